@@ -1,0 +1,17 @@
+# Notes
+
+## Open questions
+- May an allowed range move backward? SPEC.md only says that it moves. For now it may: the answers
+  stay right, and each step backward costs a new search.
+- Which split wins when two ways of combining the curves tie? For now the curve that needn't be
+  convex plays the partners, so the split that takes least from it wins.
+
+## Rules that must always hold
+1. When uncrossing never costs more, I get the partner that a full scan would give me, and the
+   earliest one if several tie.
+2. Without allowed ranges, the calls of my cost function grow only in proportion to my lists.
+3. An item never gets a partner outside its allowed range, and I'm never asked to price such a pair.
+4. Each point of a combined curve is the cheapest way to split that amount. If my curve isn't
+   convex, I'm told so, and get no wrong answer.
+5. The check passes only if the condition holds, and a failed check names four pairings that
+   really break it.
