@@ -1,0 +1,44 @@
+// Finds every item's cheapest partner in a second list, without pricing every pair.
+//
+// The costs have to meet the uncrossing condition, also known as the Monge condition. For an item a
+// before an item b, and a partner x before a partner y:
+//
+//     cost(a, x) + cost(b, y) <= cost(a, y) + cost(b, x)
+
+pub module
+
+import ./smawk
+
+// An item's best partner: `partner` is its position in the partners, and `cost` is what it costs.
+pub type Match<Cost> = smawk.Match<Cost>
+
+// There are items, but no partners for them.
+pub data NoPartners {}
+
+NoPartners is Shown {
+  fn text(self) -> Text { "there are no partners to choose from" }
+}
+
+// Returns each item's cheapest partner, or the earliest of those that tie. It calls `cost` at most
+// 7 times for each item plus 3 times for each partner, and stops if a call fails.
+//
+// It doesn't check the uncrossing condition, which would take pricing every pair. Without the
+// condition each item still gets a partner and its true cost, but maybe not the cheapest.
+pub fn cheapest<Item, Partner, Cost: Ordered + Plain, E>(
+  items: [Item],
+  partners: [Partner],
+  cost: fn(Item, Partner) -> Cost fails E,
+) -> List<Match<Cost>> fails NoPartners | E {
+  if partners.is_empty() and not items.is_empty() { fail NoPartners {} }
+  smawk.row_minima(
+    positions(0, items.size),
+    positions(0, partners.size),
+    (item, partner) => cost(items[item], partners[partner]),
+  )
+}
+
+fn positions(start: Size, end: Size) -> List<Size> {
+  require start <= end
+
+  List.filled_by(end - start, offset => Size(start + offset))
+}

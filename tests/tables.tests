@@ -1,0 +1,37 @@
+// Tables of costs for the tests, and the full scan that says what the answers should be.
+import best_partners { Match }
+import random
+
+pub type Table = List<List<Int>>
+pub type Length = Int where 0 <= it <= 40
+
+pub fn up_to(size: Int) -> List<Int> { List.filled_by(size, at => at) }
+
+// Any table that meets the uncrossing condition is a cost for each row, plus one for each column,
+// less running totals of amounts that aren't negative. Small amounts make for many ties.
+pub fn uncrossed_table(height: Int, width: Int, edit rng: random.Rng) -> Table {
+  rarity = 1 + rng.below(8)
+  var slopes = List.filled_by(width, at => at * height / (width * rarity) + rng.below(3) - 1)
+  var rows = Table()
+  for _ in 0..height {
+    var row = List<Int>(), cost = rng.below(20) - 10
+    for edit slope in slopes {
+      if rng.below(rarity) == 0 { slope -= 1 }
+      cost += slope
+      row.push(cost)
+    }
+
+    rows.push(row)
+  }
+
+  rows
+}
+
+pub fn any_table(height: Int, width: Int, edit rng: random.Rng) -> Table {
+  List.filled_by(height, _ => List.filled_by(width, _ => rng.below(9) - 4))
+}
+
+pub fn scan(row: [Int], start: Int, end: Int) -> Match<Int>? {
+  cost = try row[start..end].min()
+  Match<Int> { partner: start + try row[start..end].find(cost), cost }
+}
