@@ -9,6 +9,8 @@ pub module
 
 import ./smawk
 
+part ranges
+
 // An item's best partner: `partner` is its position in the partners, and `cost` is what it costs.
 pub type Match<Cost> = smawk.Match<Cost>
 

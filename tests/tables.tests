@@ -1,5 +1,5 @@
 // Tables of costs for the tests, and the full scan that says what the answers should be.
-import best_partners { Match }
+import best_partners { Match, Range }
 import random
 
 pub type Table = List<List<Int>>
@@ -34,4 +34,22 @@ pub fn any_table(height: Int, width: Int, edit rng: random.Rng) -> Table {
 pub fn scan(row: [Int], start: Int, end: Int) -> Match<Int>? {
   cost = try row[start..end].min()
   Match<Int> { partner: start + try row[start..end].find(cost), cost }
+}
+
+pub type Movement = forward | anywhere
+
+pub fn some_ranges(
+  height: Int,
+  width: Int,
+  movement: Movement,
+  edit rng: random.Rng,
+) -> List<Range> {
+  pairs = List.filled_by(height, _ => (rng.below(width + 1), rng.below(width + 1)))
+  var starts = pairs.map(((a, b)) => min(a, b)), ends = pairs.map(((a, b)) => max(a, b))
+  if movement is :forward {
+    starts.sort()
+    ends.sort()
+  }
+
+  List.filled_by(height, item => Range { start: starts[item], end: ends[item] })
 }

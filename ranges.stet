@@ -1,0 +1,100 @@
+// The search for items that may each choose from only some of the partners.
+
+part of best_partners
+
+// The positions of the partners that an item may have: from `start` up to, but not including,
+// `end`.
+pub data Range { start: Int, end: Int }
+
+pub type BadRanges = wrong_count(Size, Size) | out_of_bounds(Size)
+
+BadRanges is Shown {
+  fn text(self) -> Text {
+    match self {
+      :wrong_count(ranges, items) =>
+        "expected {items.with_noun("range", "ranges")}, but got {ranges}"
+      :out_of_bounds(item) =>
+        "the range of item {item} must have 0 <= start <= end <= partners.size"
+    }
+  }
+}
+
+// Like `cheapest`, but items[i] may only have a partner in ranges[i], and gets none if that's
+// empty. It never calls `cost` for a pair that isn't allowed, so only the allowed pairs have to
+// meet the uncrossing condition.
+//
+// It's quickest when neither end of the range ever moves backward, since each such step starts a
+// new search.
+pub fn cheapest_within<Item, Partner, Cost: Ordered + Addable, E>(
+  items: [Item],
+  partners: [Partner],
+  ranges: [Range],
+  cost: fn(Item, Partner) -> Cost fails E,
+) -> List<Match<Cost>?> fails BadRanges | E {
+  check_ranges(ranges, items.size, partners.size)
+  minima_within(ranges, (item, partner) => cost(items[item], partners[partner]))
+}
+
+fn check_ranges(ranges: [Range], item_count: Size, partner_count: Size) fails BadRanges {
+  if ranges.size != item_count { fail :wrong_count(ranges.size, item_count) }
+  for item, range in ranges {
+    if not (0 <= range.start <= range.end <= partner_count) { fail :out_of_bounds(item) }
+  }
+}
+
+fn minima_within<Cost: Ordered + Addable, E>(
+  ranges: [Range],
+  cost: fn(Size, Size) -> Cost fails E,
+) -> List<Match<Cost>?> fails E {
+  var matches = List<Match<Cost>?>.filled(ranges.size, none), next: Size = 0
+  while next < ranges.size {
+    run = forward_run(ranges, edit next)
+    for at, found in search_run(ranges, run, cost) { matches[run[at]] = found }
+  }
+
+  matches
+}
+
+// Returns the items from `next` on, for as long as their ranges move forward, and moves `next` past
+// them. It leaves out those whose range is empty, so that they don't break a run in two.
+fn forward_run(ranges: [Range], edit next: Size) -> List<Size> {
+  var run = List<Size>()
+  while ranges.get(next) is some(range) {
+    if range.start < range.end {
+      if run.last() is some(previous) and not range.follows(ranges[previous]) { break }
+      run.push(next)
+    }
+
+    next += 1
+  }
+
+  run
+}
+
+// A partner is ranked first by how far it lies outside the item's range, and then by its cost.
+// While the ranges move forward, a later partner that has taken the lead keeps it, as SMAWK needs.
+// One huge cost for every forbidden pair wouldn't do, since those would tie.
+fn search_run<Cost: Ordered + Addable, E>(
+  ranges: [Range],
+  run: [Size],
+  cost: fn(Size, Size) -> Cost fails E,
+) -> List<Match<Cost>> fails E {
+  if run.is_empty() { return [] }
+  reachable = positions(ranges[run[0]].start, ranges[run[run.size - 1]].end)
+  minima =
+    smawk.row_minima(run, reachable, (item, partner) => rank(ranges[item], item, partner, cost))
+  minima.map(found => Match { partner: found.partner, cost: found.cost.1 })
+}
+
+fn rank<Cost: Addable, E>(
+  range: Range,
+  item: Size,
+  partner: Size,
+  cost: fn(Size, Size) -> Cost fails E,
+) -> (Int, Cost) fails E {
+  if partner < range.start { return (range.start - partner, 0) }
+  if partner >= range.end { return (partner - range.end + 1, 0) }
+  (0, cost(item, partner))
+}
+
+fn Range.follows(self, earlier: Range) -> Bool { @start >= earlier.start and @end >= earlier.end }
