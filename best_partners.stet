@@ -9,7 +9,7 @@ pub module
 
 import ./smawk
 
-part ranges
+part curves, ranges
 
 // An item's best partner: `partner` is its position in the partners, and `cost` is what it costs.
 pub type Match<Cost> = smawk.Match<Cost>
