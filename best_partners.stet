@@ -7,9 +7,10 @@
 
 pub module
 
+import ./exact
 import ./smawk
 
-part curves, ranges
+part curves, ranges, uncrossing
 
 // An item's best partner: `partner` is its position in the partners, and `cost` is what it costs.
 pub type Match<Cost> = smawk.Match<Cost>

@@ -1,0 +1,93 @@
+// Checks the uncrossing condition, by pricing every pair.
+
+part of best_partners
+
+// An item and a partner, by their positions, and what they cost together.
+pub data Pairing<Cost> { item: Size, partner: Size, cost: Cost }
+
+// Two items and two partners that cost more uncrossed than crossed. Each pair of pairings has the
+// earlier item first.
+pub data Violation<Cost> {
+  uncrossed: (Pairing<Cost>, Pairing<Cost>),
+  crossed: (Pairing<Cost>, Pairing<Cost>),
+}
+
+// A cost is infinite or NaN. Infinite sums would all tie, and so pass costs that mislead the
+// search.
+pub data NotFinite { item: Size, partner: Size }
+
+NotFinite is Shown {
+  fn text(self) -> Text {
+    "the cost of item {@item} with partner {@partner} isn't finite"
+  }
+}
+
+// Returns four pairings that break the uncrossing condition, or none if it holds. It prices every
+// pair up to twice, so it's meant for small inputs. Sums are compared exactly, even those of
+// floats.
+pub fn find_violation<Item, Partner, Cost: Ordered + Addable, E>(
+  items: [Item],
+  partners: [Partner],
+  cost: fn(Item, Partner) -> Cost fails E,
+) -> Violation<Cost>? fails NotFinite | E {
+  ranges = List.filled(items.size, Range { start: 0, end: partners.size })
+  first_violation(ranges, partners.size, (item, partner) => cost(items[item], partners[partner]))
+}
+
+// Like `find_violation`, but it only prices and compares the pairs that the ranges allow, which is
+// all that `cheapest_within` needs.
+pub fn find_violation_within<Item, Partner, Cost: Ordered + Addable, E>(
+  items: [Item],
+  partners: [Partner],
+  ranges: [Range],
+  cost: fn(Item, Partner) -> Cost fails E,
+) -> Violation<Cost>? fails BadRanges | NotFinite | E {
+  check_ranges(ranges, items.size, partners.size)
+  first_violation(ranges, partners.size, (item, partner) => cost(items[item], partners[partner]))
+}
+
+// Neighboring partners are enough, since the condition for any two is the sum of those between
+// them.
+fn first_violation<Cost: Ordered + Addable, E>(
+  ranges: [Range],
+  partner_count: Size,
+  cost: fn(Size, Size) -> Cost fails E,
+) -> Violation<Cost>? fails NotFinite | E {
+  for right in 1..partner_count {
+    if violation_between(ranges, right - 1, right, cost) is some(violation) { return violation }
+  }
+
+  none
+}
+
+// Compares each item that may have both of these partners with the last one before it that may.
+fn violation_between<Cost: Ordered + Addable, E>(
+  ranges: [Range],
+  left: Size,
+  right: Size,
+  cost: fn(Size, Size) -> Cost fails E,
+) -> Violation<Cost>? fails NotFinite | E {
+  var previous: (Pairing<Cost>, Pairing<Cost>)? = none
+  for item, range in ranges {
+    if left < range.start or right >= range.end { continue }
+    (to_left, to_right) = (price(item, left, cost), price(item, right, cost))
+    if previous is some((earlier_left, earlier_right))
+        and exact.sum_exceeds(earlier_left.cost, to_right.cost, earlier_right.cost, to_left.cost) {
+      return Violation { uncrossed: (earlier_left, to_right), crossed: (earlier_right, to_left) }
+    }
+
+    previous = (to_left, to_right)
+  }
+
+  none
+}
+
+fn price<Cost: Addable, E>(
+  item: Size,
+  partner: Size,
+  cost: fn(Size, Size) -> Cost fails E,
+) -> Pairing<Cost> fails NotFinite | E {
+  amount = cost(item, partner)
+  if amount - amount != 0 { fail NotFinite { item, partner } }  // It's NaN unless amount is finite.
+  Pairing { item, partner, cost: amount }
+}
