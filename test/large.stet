@@ -1,0 +1,88 @@
+// Runs each search on lists of a million, and compares some of its answers with a full scan's.
+import best_partners { Match, Range, cheapest, cheapest_within, combine }
+import random
+
+const size = 1_000_000
+const sample_step = 49_999
+
+data Wrong { what: Text }
+
+fn confirm(holds: Bool, what: Str) {
+  if not holds { fail Wrong { what } }
+}
+
+fn rising(edit rng: random.Rng) -> List<Int> {
+  List.filled_by(size, _ => rng.below(10 * size)).sorted()
+}
+
+fn distance(site: Int, depot: Int) -> Int { (site - depot).abs() }
+
+fn scan(site: Int, depots: [Int], range: Range) -> Match<Int>? {
+  partner =
+    range.start + try depots[range.start..range.end].find_min_by(depot => distance(site, depot))
+  Match<Int> { partner, cost: distance(site, depots[partner]) }
+}
+
+fn timed<T, E>(name: Str, work: fn() -> T fails E) -> T fails E {
+  started = Clock.monotonic()
+  answer = work()
+  Console.print("{name}: {Clock.monotonic() - started}")
+  answer
+}
+
+fn counted_distance(site: Int, depot: Int, edit evaluations: Int) -> Int {
+  evaluations += 1
+  distance(site, depot)
+}
+
+fn confirm_few(evaluations: Int) {
+  Console.print("  {evaluations.with_commas()} evaluations")
+  confirm(evaluations <= 10 * size, "the number of evaluations")
+}
+
+fn try_cheapest(sites: [Int], depots: [Int]) {
+  var evaluations = 0
+  matches = timed(
+    "cheapest",
+    () => cheapest(sites, depots, (site, depot) => counted_distance(site, depot, edit evaluations)),
+  )
+  confirm_few(evaluations)
+  for at in 0..size by sample_step {
+    confirm(scan(sites[at], depots, Range { start: 0, end: size }) == matches[at], "site {at}")
+  }
+}
+
+fn try_sliding_window(sites: [Int], depots: [Int]) {
+  ranges = List.filled_by(size, at => Range { start: at / 2, end: at / 2 + size / 4 })
+  var evaluations = 0
+  matches = timed(
+    "cheapest_within",
+    () => cheapest_within(
+      sites,
+      depots,
+      ranges,
+      (site, depot) => counted_distance(site, depot, edit evaluations),
+    ),
+  )
+  confirm_few(evaluations)
+  for at in 0..size by sample_step {
+    confirm(scan(sites[at], depots, ranges[at]) == matches[at], "site {at} within its range")
+  }
+}
+
+fn try_combine(other: [Int]) {
+  convex = List.filled_by(size, units => units * units)
+  splits = timed("combine", () => combine(convex, other))
+  for amount in 0..size by sample_step {
+    least = List.filled_by(amount + 1, share => convex[amount - share] + other[share]).min()
+    confirm(least == splits[amount].cost, "the split of {amount}")
+  }
+}
+
+fn main() {
+  var rng = random.new(1)
+  (sites, depots) = (rising(edit rng), rising(edit rng))
+  try_cheapest(sites, depots)
+  try_sliding_window(sites, depots)
+  try_combine(depots)
+}
