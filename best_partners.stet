@@ -42,6 +42,8 @@ pub fn cheapest<Item, Partner, Cost: Ordered + Plain, E>(
 
 fn positions(start: Size, end: Size) -> List<Size> {
   require start <= end
+  claim result.size == end - start and every at, position in result { position == start + at }
+  claim every position in start..end { result.has(position) }
 
   List.filled_by(end - start, offset => Size(start + offset))
 }
