@@ -32,6 +32,8 @@ pub fn cheapest<Item, Partner, Cost: Ordered + Plain, E>(
   partners: [Partner],
   cost: fn(Item, Partner) -> Cost fails E,
 ) -> List<Match<Cost>> fails NoPartners | E {
+  claim smawk.evaluate.calls.size <= 7 * items.size + 3 * partners.size
+
   if partners.is_empty() and not items.is_empty() { fail NoPartners {} }
   smawk.row_minima(
     positions(0, items.size),

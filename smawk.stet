@@ -17,6 +17,7 @@ pub fn row_minima<Cost: Ordered + Plain, E>(
   require rows.is_empty() or not columns.is_empty()
   proved require is_rising(rows), is_rising(columns)
   decreases rows.size
+  claim evaluate.calls.size <= 7 * rows.size + 3 * columns.size
   claim if succeeds { result.size == rows.size }
   claim if succeeds {
     every found in result { columns.has(found.partner) }
@@ -54,6 +55,8 @@ fn reduce<Cost: Ordered + Plain, E>(
   cost: fn(Size, Size) -> Cost fails E,
 ) -> List<Size> fails E {
   proved require is_rising(rows), is_rising(columns), rows.size > 0, columns.size > 0
+  claim evaluate.calls.size <= 3 * columns.size
+  claim if succeeds { evaluate.calls.size <= 3 * columns.size - result.size }
   claim if succeeds { 0 < result.size <= rows.size and is_rising(result) }
   claim if succeeds {
     every column in result { columns.has(column) }
@@ -65,6 +68,7 @@ fn reduce<Cost: Ordered + Plain, E>(
   // each comparison takes one evaluation and not two.
   var stack = List<Match<Cost>>()
   for done, column in columns {
+    invariant evaluate.calls.size + stack.size <= 3 * done
     invariant stack.size <= rows.size and (done == 0 or stack.size > 0)
     invariant is_drawn_from(stack, columns, done), is_settled(stack, rows, cost)
     invariant every at, entry in stack { is_priced(rows[at], entry, cost) }
@@ -74,6 +78,7 @@ fn reduce<Cost: Ordered + Plain, E>(
 
     var winning_cost: Cost? = none
     while stack.last() is some(top) {
+      invariant evaluate.calls.size + stack.size <= 3 * done
       invariant stack.size <= rows.size
       invariant is_drawn_from(stack, columns, done), is_settled(stack, rows, cost)
       invariant every at, entry in stack { is_priced(rows[at], entry, cost) }
@@ -86,7 +91,7 @@ fn reduce<Cost: Ordered + Plain, E>(
         loses_nothing(stack, rows, columns, done, cost)
       }
 
-      challenge = cost(rows[stack.size - 1], column)
+      challenge = evaluate(rows[stack.size - 1], column, cost)
       if not (challenge < top.cost) { break }
       proof if is_monotone(rows, columns, cost) {
         popping_loses_nothing(stack, rows, columns, done, cost)
@@ -101,7 +106,8 @@ fn reduce<Cost: Ordered + Plain, E>(
     }
 
     if stack.size < rows.size {
-      stack.push(Match { partner: column, cost: winning_cost else cost(rows[stack.size], column) })
+      price = winning_cost else evaluate(rows[stack.size], column, cost)
+      stack.push(Match { partner: column, cost: price })
       proof if is_monotone(rows, columns, cost) {
         pushing_loses_nothing(stack, rows, columns, done, cost)
       }
@@ -131,6 +137,7 @@ fn fill_even_rows<Cost: Ordered + Plain, E>(
     columns.size > 0,
     odd_minima.size == rows.size / 2
   proved require every found in odd_minima { columns.has(found.partner) }
+  claim evaluate.calls.size <= (rows.size + 1) / 2 + columns.size
   claim if succeeds { result.size == rows.size }
   claim if succeeds {
     every found in result { columns.has(found.partner) }
@@ -147,6 +154,7 @@ fn fill_even_rows<Cost: Ordered + Plain, E>(
   var minima = List<Match<Cost>>(), cursor: Size = 0
   minima.reserve(rows.size)
   for at, row in rows {
+    invariant evaluate.calls.size == (at + 1) / 2 + cursor
     invariant minima.size == at and cursor < columns.size
     invariant every found in minima { columns.has(found.partner) }
     invariant if odd_are_priced {
@@ -167,7 +175,7 @@ fn fill_even_rows<Cost: Ordered + Plain, E>(
     }
 
     last = if at + 1 < rows.size { odd_minima[at / 2].partner } else { columns[columns.size - 1] }
-    var best = Match { partner: columns[cursor], cost: cost(row, columns[cursor]) }
+    var best = Match { partner: columns[cursor], cost: evaluate(row, columns[cursor], cost) }
     proof if odd_are_best and at + 1 < rows.size {
       best_divides_columns(rows, columns, at + 1, last, cost)
     }
@@ -175,6 +183,7 @@ fn fill_even_rows<Cost: Ordered + Plain, E>(
     prove columns.has(last)
     spec first = cursor
     while columns[cursor] < last {
+      invariant evaluate.calls.size == at / 2 + 1 + cursor
       invariant cursor == first or columns[cursor] <= last
       invariant cursor < columns.size
         and columns.has(best.partner)
@@ -187,7 +196,7 @@ fn fill_even_rows<Cost: Ordered + Plain, E>(
       }
 
       cursor += 1
-      challenge = cost(row, columns[cursor])
+      challenge = evaluate(row, columns[cursor], cost)
       if challenge < best.cost { best = Match { partner: columns[cursor], cost: challenge } }
     }
 
@@ -196,6 +205,12 @@ fn fill_even_rows<Cost: Ordered + Plain, E>(
   }
 
   minima
+}
+
+// The search must price every pair through here, since this is where its claims count the calls.
+fn evaluate<Cost, E>(row: Size, column: Size, cost: fn(Size, Size) -> Cost fails E) -> Cost
+    fails E {
+  cost(row, column)
 }
 
 // The claims above are written in these terms.
