@@ -3,7 +3,7 @@
 //
 // A proof is about one cost function. This one looks its answers up, so it can stand for any
 // function that gives each pair an Int.
-import ./best_partners { Match }
+import ./best_partners { Match, Range }
 
 pub data Table { items: List<List<Int>>, partners: List<Size> }
 
@@ -51,4 +51,43 @@ pub fn cheapest(costs: Table) -> List<Match<Int>> {
   }
 
   best_partners.cheapest(costs.items, costs.partners, look_up)
+}
+
+spec fn Table.fits(self, ranges: [Range]) -> Bool {
+  ranges.size == @items.size
+    and every range in ranges { 0 <= range.start <= range.end <= @partners.size }
+}
+
+spec fn Table.is_uncrossed_within(self, ranges: [Range]) -> Bool {
+  @fits(ranges) and every b in 0..@items.size {
+    every a in 0..b {
+      every y in 0..min(ranges[a].end, ranges[b].end) {
+        every x in max(ranges[a].start, ranges[b].start)..y {
+          @cost(a, x) + @cost(b, y) <= @cost(a, y) + @cost(b, x)
+        }
+      }
+    }
+  }
+}
+
+pub fn cheapest_within(costs: Table, ranges: [Range]) -> List<Match<Int>?> {
+  claim succeeds == costs.fits(ranges)
+  claim if succeeds { result.size == costs.items.size }
+  claim if succeeds {
+    every item, range in ranges {
+      if result[item] is some(found) {
+        costs.is_pairing(item, found, range.start, range.end)
+      } else {
+        range.start == range.end
+      }
+    }
+  }
+
+  claim if succeeds and costs.is_uncrossed_within(ranges) {
+    every item, range in ranges {
+      if result[item] is some(found) { costs.is_cheapest(item, found, range.start, range.end) }
+    }
+  }
+
+  best_partners.cheapest_within(costs.items, costs.partners, ranges, look_up)
 }
