@@ -10,7 +10,7 @@ pub module
 import ./exact
 import ./smawk
 
-part curves, ranges, uncrossing, proofs/curves, proofs/ranges
+part curves, ranges, uncrossing, proofs/curves, proofs/ranges, proofs/uncrossing
 
 // An item's best partner: `partner` is its position in the partners, and `cost` is what it costs.
 pub type Match<Cost> = smawk.Match<Cost>

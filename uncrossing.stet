@@ -53,7 +53,14 @@ fn first_violation<Cost: Ordered + Addable, E>(
   partner_count: Size,
   cost: fn(Size, Size) -> Cost fails E,
 ) -> Violation<Cost>? fails NotFinite | E {
+  claim if succeeds and result is some(violation) { is_violation(ranges, violation, cost) }
+  claim if succeeds and result is none {
+    every right in 1..partner_count { is_uncrossed_between(ranges, right - 1, right, cost) }
+  }
+
   for right in 1..partner_count {
+    invariant every done in 1..right { is_uncrossed_between(ranges, done - 1, done, cost) }
+
     if violation_between(ranges, right - 1, right, cost) is some(violation) { return violation }
   }
 
@@ -67,8 +74,15 @@ fn violation_between<Cost: Ordered + Addable, E>(
   right: Size,
   cost: fn(Size, Size) -> Cost fails E,
 ) -> Violation<Cost>? fails NotFinite | E {
+  require left < right
+  claim if succeeds and result is some(violation) { is_violation(ranges, violation, cost) }
+  claim if succeeds and result is none { is_uncrossed_between(ranges, left, right, cost) }
+
   var previous: (Pairing<Cost>, Pairing<Cost>)? = none
   for item, range in ranges {
+    invariant is_uncrossed_between(ranges[..item], left, right, cost)
+    invariant is_latest(previous, ranges[..item], left, right, cost)
+
     if left < range.start or right >= range.end { continue }
     (to_left, to_right) = (price(item, left, cost), price(item, right, cost))
     if previous is some((earlier_left, earlier_right))
