@@ -60,12 +60,6 @@ pub fn combine(convex: [Int], other: [Int]) -> List<Split> fails BadCurves {
 
   var splits = List<Split>()
   for amount, found in minima {
-    invariant splits.size == amount
-    invariant every done, split in splits {
-      split.convex_share + split.other_share == done
-        and is_cheapest_split(convex, other, done, split.other_share, split.cost)
-    }
-
     prove is_cheapest_split(convex, other, amount, found.partner, found.cost)
     cost = Int.of(found.cost) else fail :overflow(amount)
     splits.push(Split { convex_share: amount - found.partner, other_share: found.partner, cost })

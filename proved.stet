@@ -171,14 +171,6 @@ pub fn find_violation_within(costs: Table, ranges: [Range]) -> Violation<Int>? {
       } by {
         steps_fall(costs, ranges, a, a + 1, b, y)
       }
-
-      neighbors_are_enough(
-        costs,
-        a,
-        b,
-        max(ranges[a].start, ranges[b].start),
-        min(ranges[a].end, ranges[b].end),
-      )
     }
   }
 

@@ -92,6 +92,8 @@ fn forward_run(ranges: [Range], edit next: Size) -> List<Size> {
   while ranges.get(next) is some(range) {
     invariant old next <= next <= ranges.size and is_forward_run(ranges, run)
     invariant every item in run { old next <= item < next }
+
+    // Only the items with empty ranges are passed over.
     invariant every item in (old next)..next { ranges[item].is_empty() or run.has(item) }
 
     if not range.is_empty() {

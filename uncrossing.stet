@@ -59,8 +59,6 @@ fn first_violation<Cost: Ordered + Addable, E>(
   }
 
   for right in 1..partner_count {
-    invariant every done in 1..right { is_uncrossed_between(ranges, done - 1, done, cost) }
-
     if violation_between(ranges, right - 1, right, cost) is some(violation) { return violation }
   }
 

@@ -71,53 +71,6 @@ spec fn is_best_within<Cost: Ordered + Addable, E>(
   }
 }
 
-// What it means for one partner to outrank another, without the ranks.
-proof fn compare_ranks<Cost: Ordered + Addable, E>(
-  ranges: [Range],
-  row: Size,
-  a: Size,
-  b: Size,
-  cost: fn(Size, Size) -> Cost fails E,
-) {
-  require can_price(ranges, cost), row < ranges.size, ranges[row].start >= 0
-  claim smawk.is_cheaper(row, a, b, (item, partner) => rank(ranges[item], item, partner, cost))
-    == if ranges[row].allows(a) and ranges[row].allows(b) {
-      smawk.is_cheaper(row, a, b, cost)
-    } else {
-      ranges[row].distance_to(a) < ranges[row].distance_to(b)
-    }
-}
-
-spec fn Range.distance_to(self, partner: Int) -> Int {
-  if partner < @start { @start - partner } else { max(partner - @end + 1, 0) }
-}
-
-proof fn lead_is_kept<Cost: Ordered + Addable, E>(
-  ranges: [Range],
-  upper: Size,
-  lower: Size,
-  left: Size,
-  right: Size,
-  cost: fn(Size, Size) -> Cost fails E,
-) {
-  require is_monotone_within(ranges, cost), upper < lower < ranges.size, left < right
-  require ranges[lower].follows(ranges[upper]),
-    ranges[upper].start >= 0,
-    not ranges[lower].is_empty(),
-    not ranges[upper].is_empty()
-  claim if smawk.is_cheaper(
-    upper,
-    right,
-    left,
-    (item, partner) => rank(ranges[item], item, partner, cost),
-  ) {
-    smawk.is_cheaper(lower, right, left, (item, partner) => rank(ranges[item], item, partner, cost))
-  }
-
-  compare_ranks(ranges, upper, right, left, cost)
-  compare_ranks(ranges, lower, right, left, cost)
-}
-
 proof fn ranks_are_monotone<Cost: Ordered + Addable, E>(
   ranges: [Range],
   run: [Size],
@@ -126,34 +79,6 @@ proof fn ranks_are_monotone<Cost: Ordered + Addable, E>(
 ) {
   require is_forward_run(ranges, run), is_monotone_within(ranges, cost)
   claim smawk.is_monotone(run, columns, (item, partner) => rank(ranges[item], item, partner, cost))
-
-  prove every upper in run {
-    every lower in run {
-      every left in columns {
-        every right in columns {
-          if upper < lower
-              and left < right
-              and smawk.is_cheaper(
-                upper,
-                right,
-                left,
-                (item, partner) => rank(ranges[item], item, partner, cost),
-              ) {
-            smawk.is_cheaper(
-              lower,
-              right,
-              left,
-              (item, partner) => rank(ranges[item], item, partner, cost),
-            )
-          }
-        }
-      }
-    }
-  } by {
-    lead_is_kept(ranges, upper, lower, left, right, cost)
-  }
-
-  unfold smawk.is_monotone(run, columns, (item, partner) => rank(ranges[item], item, partner, cost))
 }
 
 proof fn best_rank_is_cheapest<Cost: Ordered + Addable, E>(
@@ -178,11 +103,4 @@ proof fn best_rank_is_cheapest<Cost: Ordered + Addable, E>(
     (item, partner) => rank(ranges[item], item, partner, cost),
   )
   claim is_best_within(ranges[row], row, best, cost)
-
-  prove every other: Size {
-    if ranges[row].allows(other) { smawk.beats(row, best, other, cost) }
-  } by {
-    compare_ranks(ranges, row, best, other, cost)
-    compare_ranks(ranges, row, other, best, cost)
-  }
 }

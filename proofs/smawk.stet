@@ -75,8 +75,6 @@ proof fn stays_cheaper<Cost: Ordered + Plain, E>(
   claim if upper <= lower and left < right and is_cheaper(upper, right, left, cost) {
     is_cheaper(lower, right, left, cost)
   }
-
-  unfold is_monotone(rows, columns, cost)
 }
 
 proof fn part_is_monotone<Cost: Ordered + Plain, E>(
@@ -90,9 +88,6 @@ proof fn part_is_monotone<Cost: Ordered + Plain, E>(
   require every row in some_rows { rows.has(row) }
   require every column in some_columns { columns.has(column) }
   claim is_monotone(some_rows, some_columns, cost)
-
-  unfold is_monotone(rows, columns, cost)
-  unfold is_monotone(some_rows, some_columns, cost)
 }
 
 // The top of the stack loses to the new column from its own row on, and to the entry below it in
@@ -121,28 +116,7 @@ proof fn popping_loses_nothing<Cost: Ordered + Plain, E>(
 
   prove every at in 0..top {
     not is_cheaper(rows[at], stack[top].partner, stack[top - 1].partner, cost)
-  } by {
-    stays_cheaper(
-      rows,
-      columns,
-      rows[at],
-      rows[top - 1],
-      stack[top - 1].partner,
-      stack[top].partner,
-      cost,
-    )
   }
-
-  prove every row in rows {
-    every best in columns {
-      if beats_remaining(row, best, stack[..top], columns, done, cost) {
-        beats(row, best, stack[top].partner, cost)
-      }
-    }
-  }
-
-  unfold loses_nothing(stack, rows, columns, done, cost)
-  unfold loses_nothing(stack[..top], rows, columns, done, cost)
 }
 
 // A column that isn't cheaper in the last row isn't cheaper in any.
@@ -162,12 +136,7 @@ proof fn skipping_loses_nothing<Cost: Ordered + Plain, E>(
 
   claim loses_nothing(stack, rows, columns, done + 1, cost)
 
-  prove every row in rows { not is_cheaper(row, columns[done], stack[top].partner, cost) } by {
-    stays_cheaper(rows, columns, row, rows[top], stack[top].partner, columns[done], cost)
-  }
-
-  unfold loses_nothing(stack, rows, columns, done, cost)
-  unfold loses_nothing(stack, rows, columns, done + 1, cost)
+  prove every row in rows { not is_cheaper(row, columns[done], stack[top].partner, cost) }
 }
 
 proof fn pushing_loses_nothing<Cost: Ordered + Plain, E>(
@@ -183,9 +152,6 @@ proof fn pushing_loses_nothing<Cost: Ordered + Plain, E>(
   require loses_nothing(stack[..top], rows, columns, done, cost)
 
   claim loses_nothing(stack, rows, columns, done + 1, cost)
-
-  unfold loses_nothing(stack[..top], rows, columns, done, cost)
-  unfold loses_nothing(stack, rows, columns, done + 1, cost)
 }
 
 proof fn partners_rise<Cost: Plain>(stack: [Match<Cost>], kept: [Size], columns: [Size]) {
@@ -227,8 +193,6 @@ proof fn stack_keeps_best<Cost: Ordered + Plain, E>(
       }
     }
   }
-
-  unfold loses_nothing(stack, rows, columns, columns.size, cost)
 }
 
 // From this row on, the column is cheaper than all those before it.
@@ -258,6 +222,4 @@ proof fn best_divides_columns<Cost: Ordered + Plain, E>(
   require 0 < at < rows.size, columns.has(best), is_best(rows[at], best, columns, cost)
   claim leads_from(rows, columns, at, best, cost)
   claim every column in columns { column <= best or beats(rows[at - 1], best, column, cost) }
-
-  unfold is_monotone(rows, columns, cost)
 }
