@@ -5,6 +5,8 @@
   stay right, and each step backward costs a new search.
 - Which split wins when two ways of combining the curves tie? For now the curve that needn't be
   convex plays the partners, so the split that takes least from it wins.
+- Should curves of floats be combined too? For now they must be Ints, since rounded sums can break
+  the uncrossing condition.
 
 ## Rules that must always hold
 1. When uncrossing never costs more, I get the partner that a full scan would give me, and the
@@ -15,3 +17,11 @@
    convex, I'm told so, and get no wrong answer.
 5. The check passes only if the condition holds, and a failed check names four pairings that
    really break it.
+
+## Other rules
+- There must be one range for each item, with 0 <= start <= end <= the number of partners. A range
+  that reaches past the list is refused, and not trimmed.
+- With no items, a search returns an empty list, even if there are no partners.
+- Combining with an empty curve gives an empty one. The first curve still has to be convex.
+- If several sets of four pairings break the condition, the check names one with the earliest two
+  neighboring partners.

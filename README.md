@@ -1,3 +1,94 @@
 # Best partners in order
 
-Finds every item's cheapest partner in a second ordered list with very few cost evaluations.
+A Stet package that finds every item's cheapest partner in a second ordered list, by the SMAWK
+method. Matching a million sites to a million depots takes about 7 million cost evaluations, where
+pricing every pair would take a trillion.
+
+Add it with `stet add PATH_TO_THIS_FOLDER local/best_partners`.
+
+```stet
+import local/best_partners { Range, cheapest, cheapest_within, combine, find_violation }
+
+fn distance(site: Int, depot: Int) -> Int { (site - depot).abs() }
+
+test "sites and depots along a road" {
+  sites = [2, 10, 31]
+  depots = [0, 20, 40]
+
+  // Try your cost function on a small input first.
+  expect find_violation(sites, depots, distance) is none
+
+  // A partner is a position in depots. The site at 10 has a tie, and gets the earlier depot.
+  nearest = cheapest(sites, depots, distance)
+  expect nearest.map(found => (found.partner, found.cost)) == [(0, 2), (0, 10), (2, 9)]
+
+  // Each site has its own range, which stops just before its end. The last one here is empty.
+  ranges = [Range { start: 0, end: 2 }, Range { start: 1, end: 3 }, Range { start: 3, end: 3 }]
+  allowed = cheapest_within(sites, depots, ranges, distance)
+  expect allowed.map(found => found?.partner) == [some(0), some(1), none]
+}
+
+test "crates by van or by rail" {
+  by_van = [0, 2, 5, 10]  // What 0, 1, 2 and 3 crates cost. It's convex: its steps never shrink.
+  by_rail = [0, 7, 8]
+  splits = combine(by_van, by_rail)
+  expect splits.map(split => split.cost) == [0, 2, 5, 10, 13, 18]
+  expect (splits[4].convex_share, splits[4].other_share) == (2, 2)
+}
+```
+
+demo/main.stet is a whole program to start from. Build it with `stet build demo/main.stet -o tmp/demo`.
+
+## The uncrossing condition
+For an item `a` before an item `b`, and a partner `x` before a partner `y`:
+
+    cost(a, x) + cost(b, y) <= cost(a, y) + cost(b, x)
+
+It holds for distances and squared distances between two sorted lists of points on a line, even with
+a fixed fee for each item or partner. **The searches don't check it,** since that takes pricing every
+pair. Without it you get real pairings at their true costs, but maybe not the cheapest.
+
+- To forbid pairs, use ranges. One huge cost for all of them usually breaks the condition, and the
+  check refuses to compare an infinite or NaN cost.
+- Rounding can make float costs break the condition by a hair, and the check reports that too. Whole
+  units, such as meters or cents, avoid it.
+
+## Calls
+For n items and m partners:
+
+| Call | Returns | Cost evaluations |
+|-|-|-|
+| `cheapest(items, partners, cost)` | Each item's cheapest `partner`, and its `cost` | At most 7n + 3m |
+| `cheapest_within(items, partners, ranges, cost)` | The same within each item's range, or none if that's empty | The same while neither end moves backward. Each step backward starts a new search |
+| `combine(convex, other)` | The cheapest split of each amount between two curves of Ints | In proportion to the curves' lengths |
+| `find_violation(items, partners, cost)` | None, or two `uncrossed` pairings that cost more than their two `crossed` ones | At most 2nm |
+| `find_violation_within(items, partners, ranges, cost)` | The same, among the allowed pairs | At most two for each allowed pair |
+
+Items and partners can be of any type, and costs can be integers, floats, Decimals or Durations.
+`cheapest` also takes tuples of those. If your cost function fails, the call stops and passes that on.
+The package's own failures are `NoPartners`, `BadRanges`, `BadCurves` and `NotFinite`.
+
+## What's proved
+These are proved for lists of any length, and any table of Int costs. They cover the calls that end
+without a panic. The claims are in proved.stet, and on `cheapest` and `combine`.
+
+- When the condition holds, each item gets the partner and cost that a full scan would give it, with
+  ties going to the earliest. With ranges, that's a scan of its range, only the allowed pairs have to
+  meet the condition, and an item gets none exactly when its range is empty.
+- Whatever the costs, `cheapest` makes at most 7n + 3m evaluations. The proof counts calls of the one
+  helper that prices a pair, and tests count the calls of the cost function itself.
+- `cheapest` fails only if there are items and no partners, and the calls with ranges fail only if
+  those don't fit the lists.
+- `combine` returns the cheapest split of every amount, and of those that tie, the one that takes
+  least from `other`. It fails only, and always, if the first curve isn't convex or a least cost
+  doesn't fit in an Int.
+- The check passes exactly when the condition holds. Otherwise its four pairings have their true
+  costs, and break the condition.
+
+## What's only tested or checked at run time
+- That a chosen partner lies in its item's range is checked on every call. That this never fails is
+  tested, on costs that break the condition too.
+- These are tested: that calls end without a panic, that a pair outside its range is never priced,
+  the number of evaluations of `cheapest_within`, cost functions that fail, and other types of cost.
+- test/large.stet runs both searches and `combine` on lists of a million, which takes each of them
+  well under a second.
