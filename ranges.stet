@@ -6,6 +6,8 @@ part of best_partners
 // `end`.
 pub data Range { start: Int, end: Int }
 
+// - `wrong_count` has the number of ranges, and then the number of items.
+// - `out_of_bounds` has the first item whose range is reversed, or reaches outside the partners.
 pub type BadRanges = wrong_count(Size, Size) | out_of_bounds(Size)
 
 BadRanges is Shown {
@@ -58,6 +60,7 @@ fn minima_within<Cost: Ordered + Addable, E>(
 
   var matches = List<Match<Cost>?>.filled(ranges.size, none), next: Size = 0
   while next < ranges.size {
+    decreases ranges.size - next
     invariant matches.size == ranges.size and next <= ranges.size
     invariant every item, best in matches {
       is_answer(ranges, item, best, cost) or (item >= next and not ranges[item].is_empty())

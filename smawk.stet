@@ -9,7 +9,9 @@ part proofs/smawk
 pub data Match<Cost> { partner: Size, cost: Cost }
 
 // Returns the earliest of the cheapest columns for each row. Both lists must be rising.
-pub fn row_minima<Cost: Ordered + Plain, E>(
+//
+// If this were `pub`, every user's release would have to prove that requirement again.
+internal fn row_minima<Cost: Ordered + Plain, E>(
   rows: [Size],
   columns: [Size],
   cost: fn(Size, Size) -> Cost fails E,
