@@ -77,3 +77,21 @@ test "empty ranges don't slow down a wide sliding window" {
 
   expect evaluations <= 7 * 1000 + 3 * 3000
 }
+
+test "even NaN and infinite costs leave each item a partner in its range" (
+  height: Length,
+  width: Length,
+  movement: Movement,
+  seed: u64,
+) {
+  var rng = random.new(seed)
+  odd_costs = [0.0 / 0.0, F64.infinity(), -F64.infinity(), 0.0, 1.0]
+  ranges = some_ranges(height, width, movement, edit rng)
+  matches = cheapest_within(up_to(height), up_to(width), ranges, (_, _) => odd_costs[rng.below(5)])
+  for item, Range { start, end } in ranges {
+    match matches[item] {
+      some(found) => expect start <= found.partner < end
+      none => expect start == end
+    }
+  }
+}
