@@ -7,13 +7,12 @@
 
 pub module
 
-import ./exact
-import ./smawk
+import ./plain/plain
 
-part curves, ranges, uncrossing, proofs/curves, proofs/ranges, proofs/uncrossing
+part curves, ranges, uncrossing
 
 // An item's best partner: `partner` is its position in the partners, and `cost` is what it costs.
-pub type Match<Cost> = smawk.Match<Cost>
+pub data Match<Cost> { partner: Size, cost: Cost }
 
 // There are items, but no partners for them.
 pub data NoPartners {}
@@ -32,20 +31,5 @@ pub fn cheapest<Item, Partner, Cost: Ordered + Plain, E>(
   partners: [Partner],
   cost: fn(Item, Partner) -> Cost fails E,
 ) -> List<Match<Cost>> fails NoPartners | E {
-  claim smawk.evaluate.calls.size <= 7 * items.size + 3 * partners.size
-
-  if partners.is_empty() and not items.is_empty() { fail NoPartners {} }
-  smawk.row_minima(
-    positions(0, items.size),
-    positions(0, partners.size),
-    (item, partner) => cost(items[item], partners[partner]),
-  )
-}
-
-fn positions(start: Size, end: Size) -> List<Size> {
-  require start <= end
-  claim result.size == end - start and every at, position in result { position == start + at }
-  claim every position in start..end { result.has(position) }
-
-  List.filled_by(end - start, offset => Size(start + offset))
+  plain.cheapest(items, partners, cost)
 }

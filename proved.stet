@@ -1,5 +1,5 @@
-// What the package's calls are proved to do, in terms that share nothing with their code. The
-// package's users can't import this file.
+// What the package's calls have to do, in terms that share nothing with their code. The package's
+// users can't import this file. plain/proved.stet proves the same claims for the plain version.
 //
 // A proof is about one cost function. This one looks its answers up, so it can stand for any
 // function that gives each pair an Int.
@@ -7,16 +7,16 @@ import ./best_partners { Match, Pairing, Range, Violation }
 
 pub data Table { items: List<List<Int>>, partners: List<Size> }
 
-fn look_up(item: List<Int>, partner: Size) -> Int { item.get(partner) else 0 }
+pub fn look_up(item: List<Int>, partner: Size) -> Int { item.get(partner) else 0 }
 
-spec fn Table.cost(self, item: Int, partner: Int) -> Int {
+pub spec fn Table.cost(self, item: Int, partner: Int) -> Int {
   require 0 <= item < @items.size, 0 <= partner < @partners.size
 
   @items[item].get(@partners[partner]) else 0
 }
 
 // Items a and b meet the uncrossing condition with every two partners in start..end.
-spec fn Table.are_uncrossed(self, a: Int, b: Int, start: Int, end: Int) -> Bool {
+pub spec fn Table.are_uncrossed(self, a: Int, b: Int, start: Int, end: Int) -> Bool {
   require 0 <= a < b < @items.size, start >= 0, end <= @partners.size
 
   every y in start..end {
@@ -24,46 +24,46 @@ spec fn Table.are_uncrossed(self, a: Int, b: Int, start: Int, end: Int) -> Bool 
   }
 }
 
-spec fn Table.is_uncrossed(self) -> Bool {
+pub spec fn Table.is_uncrossed(self) -> Bool {
   every b in 0..@items.size {
     every a in 0..b { @are_uncrossed(a, b, 0, @partners.size) }
   }
 }
 
 // The partner is one of start..end, and the cost is that partner's.
-spec fn Table.is_pairing(self, item: Int, found: Match<Int>, start: Int, end: Int) -> Bool {
+pub spec fn Table.is_pairing(self, item: Int, found: Match<Int>, start: Int, end: Int) -> Bool {
   0 <= item < @items.size
     and 0 <= start <= found.partner < end <= @partners.size
     and found.cost == @cost(item, found.partner)
 }
 
 // It's also the earliest of the cheapest among those.
-spec fn Table.is_cheapest(self, item: Int, found: Match<Int>, start: Int, end: Int) -> Bool {
+pub spec fn Table.is_cheapest(self, item: Int, found: Match<Int>, start: Int, end: Int) -> Bool {
   @is_pairing(item, found, start, end)
     and (every other in start..found.partner { found.cost < @cost(item, other) })
     and (every other in found.partner..end { found.cost <= @cost(item, other) })
 }
 
 pub fn cheapest(costs: Table) -> List<Match<Int>> {
-  claim fails == (costs.items.size > 0 and costs.partners.size == 0)
-  claim if succeeds { result.size == costs.items.size }
-  claim if succeeds {
+  tested claim fails == (costs.items.size > 0 and costs.partners.size == 0)
+  tested claim if succeeds { result.size == costs.items.size }
+  tested claim if succeeds {
     every item, found in result { costs.is_pairing(item, found, 0, costs.partners.size) }
   }
 
-  claim if succeeds and costs.is_uncrossed() {
+  tested claim if succeeds and costs.is_uncrossed() {
     every item, found in result { costs.is_cheapest(item, found, 0, costs.partners.size) }
   }
 
   best_partners.cheapest(costs.items, costs.partners, look_up)
 }
 
-spec fn Table.fits(self, ranges: [Range]) -> Bool {
+pub spec fn Table.fits(self, ranges: [Range]) -> Bool {
   ranges.size == @items.size
     and every range in ranges { 0 <= range.start <= range.end <= @partners.size }
 }
 
-spec fn Table.is_uncrossed_within(self, ranges: [Range]) -> Bool {
+pub spec fn Table.is_uncrossed_within(self, ranges: [Range]) -> Bool {
   @fits(ranges) and every b in 0..@items.size {
     every a in 0..b {
       @are_uncrossed(a, b, max(ranges[a].start, ranges[b].start), min(ranges[a].end, ranges[b].end))
@@ -72,9 +72,9 @@ spec fn Table.is_uncrossed_within(self, ranges: [Range]) -> Bool {
 }
 
 pub fn cheapest_within(costs: Table, ranges: [Range]) -> List<Match<Int>?> {
-  claim succeeds == costs.fits(ranges)
-  claim if succeeds { result.size == costs.items.size }
-  claim if succeeds {
+  tested claim succeeds == costs.fits(ranges)
+  tested claim if succeeds { result.size == costs.items.size }
+  tested claim if succeeds {
     every item, range in ranges {
       if result[item] is some(found) {
         costs.is_pairing(item, found, range.start, range.end)
@@ -84,7 +84,7 @@ pub fn cheapest_within(costs: Table, ranges: [Range]) -> List<Match<Int>?> {
     }
   }
 
-  claim if succeeds and costs.is_uncrossed_within(ranges) {
+  tested claim if succeeds and costs.is_uncrossed_within(ranges) {
     every item, range in ranges {
       if result[item] is some(found) { costs.is_cheapest(item, found, range.start, range.end) }
     }
@@ -101,7 +101,7 @@ spec fn Table.has(self, pairing: Pairing<Int>, item: Int, partner: Int) -> Bool 
     and pairing.cost == @cost(item, partner)
 }
 
-spec fn Table.is_broken_by(self, violation: Violation<Int>) -> Bool {
+pub spec fn Table.is_broken_by(self, violation: Violation<Int>) -> Bool {
   Violation { uncrossed, crossed } = violation
   (a, x, b, y) = (uncrossed.0.item, uncrossed.0.partner, uncrossed.1.item, uncrossed.1.partner)
   a < b
@@ -114,34 +114,16 @@ spec fn Table.is_broken_by(self, violation: Violation<Int>) -> Bool {
 }
 
 pub fn find_violation(costs: Table) -> Violation<Int>? {
-  claim succeeds
+  tested claim succeeds
     and if result is some(violation) { costs.is_broken_by(violation) } else { costs.is_uncrossed() }
 
-  found = best_partners.find_violation(costs.items, costs.partners, look_up)
-  prove if found is some(violation) { costs.is_broken_by(violation) }
-  proof if found is none {
-    prove every item in 1..costs.items.size {
-      every y in 1..costs.partners.size { costs.step(item, y) <= costs.step(item - 1, y) }
-    }
-
-    prove every b in 0..costs.items.size {
-      every a in 0..b { costs.are_uncrossed(a, b, 0, costs.partners.size) }
-    } by {
-      prove every y in 1..costs.partners.size { costs.step(b, y) <= costs.step(a, y) } by {
-        prove every item in a..b + 1 { costs.step(item, y) <= costs.step(a, y) }
-      }
-
-      neighbors_are_enough(costs, a, b, 0, costs.partners.size)
-    }
-  }
-
-  found
+  best_partners.find_violation(costs.items, costs.partners, look_up)
 }
 
 pub fn find_violation_within(costs: Table, ranges: [Range]) -> Violation<Int>? {
-  claim succeeds == costs.fits(ranges)
-  claim if succeeds and result is none { costs.is_uncrossed_within(ranges) }
-  claim if succeeds and result is some(violation) {
+  tested claim succeeds == costs.fits(ranges)
+  tested claim if succeeds and result is none { costs.is_uncrossed_within(ranges) }
+  tested claim if succeeds and result is some(violation) {
     costs.is_broken_by(violation)
       and every pairing in [
         violation.uncrossed.0,
@@ -153,77 +135,5 @@ pub fn find_violation_within(costs: Table, ranges: [Range]) -> Violation<Int>? {
       }
   }
 
-  found = best_partners.find_violation_within(costs.items, costs.partners, ranges, look_up)
-  proof if found is none {
-    prove every b in 0..costs.items.size {
-      every a in 0..b {
-        costs.are_uncrossed(
-          a,
-          b,
-          max(ranges[a].start, ranges[b].start),
-          min(ranges[a].end, ranges[b].end),
-        )
-      }
-    } by {
-      prove every y in max(ranges[a].start, ranges[b].start) + 1
-          ..min(ranges[a].end, ranges[b].end) {
-        costs.step(b, y) <= costs.step(a, y)
-      } by {
-        steps_fall(costs, ranges, a, a + 1, b, y)
-      }
-    }
-  }
-
-  found
-}
-
-proof fn neighbors_are_enough(costs: Table, a: Int, b: Int, start: Int, end: Int) {
-  require 0 <= a < b < costs.items.size, start >= 0, 0 <= end <= costs.partners.size
-  require every y in start + 1..end {
-    costs.cost(a, y - 1) + costs.cost(b, y) <= costs.cost(a, y) + costs.cost(b, y - 1)
-  }
-
-  decreases end
-  claim costs.are_uncrossed(a, b, start, end)
-
-  if end > start { neighbors_are_enough(costs, a, b, start, end - 1) }
-}
-
-// How much more an item pays for partner y than for the one before.
-spec fn Table.step(self, item: Int, y: Int) -> Int {
-  require 0 <= item < @items.size, 0 < y < @partners.size
-
-  @cost(item, y) - @cost(item, y - 1)
-}
-
-spec fn has_step(range: Range, y: Int) -> Bool { range.start < y < range.end }
-
-spec fn none_has_step(ranges: [Range], start: Int, end: Int, y: Int) -> Bool {
-  require start >= 0, end <= ranges.size
-
-  every item in start..end { not has_step(ranges[item], y) }
-}
-
-// If a step never grows from one item that has it to the next, it never grows from a to b.
-proof fn steps_fall(costs: Table, ranges: [Range], a: Int, next: Int, b: Int, y: Int) {
-  require ranges.size == costs.items.size,
-    0 <= a < next <= b < ranges.size,
-    0 < y < costs.partners.size
-  require has_step(ranges[a], y), has_step(ranges[b], y), none_has_step(ranges, a + 1, next, y)
-  require every lower in 0..ranges.size {
-    every upper in 0..lower {
-      if has_step(ranges[upper], y)
-          and has_step(ranges[lower], y)
-          and none_has_step(ranges, upper + 1, lower, y) {
-        costs.step(lower, y) <= costs.step(upper, y)
-      }
-    }
-  }
-
-  decreases b - next
-  claim costs.step(b, y) <= costs.step(a, y)
-
-  if next < b {
-    steps_fall(costs, ranges, if has_step(ranges[next], y) { next } else { a }, next + 1, b, y)
-  }
+  best_partners.find_violation_within(costs.items, costs.partners, ranges, look_up)
 }

@@ -1,6 +1,6 @@
 // The terms for the proof of the check.
 
-part of best_partners
+part of plain
 
 // Items a and b cost more with partners x and y uncrossed than crossed.
 spec fn is_violated<Cost: Ordered + Addable, E>(
@@ -21,7 +21,7 @@ spec fn is_pairing<Cost: Ordered + Addable, E>(
   cost: fn(Size, Size) -> Cost fails E,
 ) -> Bool {
   item < ranges.size
-    and ranges[item].allows(partner)
+    and allows(ranges[item], partner)
     and pairing.item == item
     and pairing.partner == partner
     and (identical(pairing.cost, cost(item, partner)) catch _ { false })
@@ -60,12 +60,14 @@ spec fn is_uncrossed_between<Cost: Ordered + Addable, E>(
 spec fn are_neighbors(ranges: [Range], a: Size, b: Size, x: Size, y: Size) -> Bool {
   require a < b < ranges.size
 
-  ranges[a].allows_both(x, y)
-    and ranges[b].allows_both(x, y)
-    and every between in a + 1..b { not ranges[between].allows_both(x, y) }
+  allows_both(ranges[a], x, y)
+    and allows_both(ranges[b], x, y)
+    and every between in a + 1..b { not allows_both(ranges[between], x, y) }
 }
 
-spec fn Range.allows_both(self, x: Size, y: Size) -> Bool { @allows(x) and @allows(y) }
+spec fn allows_both(range: Range, x: Size, y: Size) -> Bool {
+  allows(range, x) and allows(range, y)
+}
 
 // These are the pairings of the last item that may have both partners, if any may.
 spec fn is_latest<Cost: Ordered + Addable, E>(
@@ -76,7 +78,7 @@ spec fn is_latest<Cost: Ordered + Addable, E>(
   cost: fn(Size, Size) -> Cost fails E,
 ) -> Bool {
   next = if pairings is some((to_x, _)) { to_x.item + 1 } else { 0 }
-  (every item in next..ranges.size { not ranges[item].allows_both(x, y) })
+  (every item in next..ranges.size { not allows_both(ranges[item], x, y) })
     and if pairings is some((to_x, to_y)) {
       is_pairing(to_x, to_x.item, x, ranges, cost) and is_pairing(to_y, to_x.item, y, ranges, cost)
     }

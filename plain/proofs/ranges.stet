@@ -1,8 +1,8 @@
 // The terms and lemmas for the proof of the search within ranges.
 
-part of best_partners
+part of plain
 
-spec fn Range.allows(self, partner: Int) -> Bool { @start <= partner < @end }
+spec fn allows(range: Range, partner: Int) -> Bool { range.start <= partner < range.end }
 
 spec fn is_forward_run(ranges: [Range], run: [Size]) -> Bool {
   smawk.is_rising(run)
@@ -10,7 +10,7 @@ spec fn is_forward_run(ranges: [Range], run: [Size]) -> Bool {
       item < ranges.size and 0 <= ranges[item].start < ranges[item].end
     })
     and every earlier in run {
-      every later in run { earlier > later or ranges[later].follows(ranges[earlier]) }
+      every later in run { earlier > later or follows(ranges[later], ranges[earlier]) }
     }
 }
 
@@ -21,7 +21,7 @@ spec fn can_price<Cost: Ordered + Addable, E>(
 ) -> Bool {
   E is nothing and every item in 0..ranges.size {
     every partner: Size {
-      if ranges[item].allows(partner) { cost(item, partner) returns _ }
+      if allows(ranges[item], partner) { cost(item, partner) returns _ }
     }
   }
 }
@@ -54,9 +54,9 @@ spec fn is_answer<Cost: Ordered + Addable, E>(
   cost: fn(Size, Size) -> Cost fails E,
 ) -> Bool {
   range = ranges.get(item) else return false
-  found = best else return range.is_empty()
+  found = best else return is_empty(range)
   (if can_price(ranges, cost) {
-    range.allows(found.partner) and smawk.is_priced(item, found, cost)
+    allows(range, found.partner) and smawk.is_priced(item, found, cost)
   }) and (if is_monotone_within(ranges, cost) { is_best_within(range, item, found.partner, cost) })
 }
 
@@ -67,7 +67,7 @@ spec fn is_best_within<Cost: Ordered + Addable, E>(
   cost: fn(Size, Size) -> Cost fails E,
 ) -> Bool {
   every other: Size {
-    if range.allows(other) { smawk.beats(item, best, other, cost) }
+    if allows(range, other) { smawk.beats(item, best, other, cost) }
   }
 }
 
@@ -91,9 +91,9 @@ proof fn best_rank_is_cheapest<Cost: Ordered + Addable, E>(
   require can_price(ranges, cost),
     row < ranges.size,
     ranges[row].start >= 0,
-    ranges[row].allows(best)
+    allows(ranges[row], best)
   require every partner: Size {
-    if ranges[row].allows(partner) { columns.has(partner) }
+    if allows(ranges[row], partner) { columns.has(partner) }
   }
 
   require smawk.is_best(

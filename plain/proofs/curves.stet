@@ -1,6 +1,6 @@
 // Why a convex curve's splits meet the uncrossing condition.
 
-part of best_partners
+part of plain
 
 proof fn steps_grow(curve: [Int], low: Int, high: Int) {
   require is_convex(curve), 0 <= low <= high < curve.size - 1

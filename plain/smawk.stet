@@ -3,10 +3,9 @@
 // It relies on one fact: once a later column is cheaper than an earlier one, it stays cheaper in
 // every later row.
 
-part proofs/smawk
+import ../best_partners { Match }
 
-// A row's cheapest column, and what it costs.
-pub data Match<Cost> { partner: Size, cost: Cost }
+part proofs/smawk
 
 // Returns the earliest of the cheapest columns for each row. Both lists must be rising.
 //

@@ -1,0 +1,34 @@
+// The package's calls, written as plainly as they can be, and proved. No build includes them. The
+// tests compare the real calls with these, so the two mustn't share their searches.
+
+import ../best_partners {
+  BadCurves, BadRanges, Match, NoPartners, NotFinite, Pairing, Range, Split, Violation,
+}
+import ../exact
+import ../splits { is_cheapest_split, is_convex, least_cost_overflows }
+import ./smawk
+
+part curves, ranges, uncrossing, proofs/curves, proofs/ranges, proofs/uncrossing
+
+pub fn cheapest<Item, Partner, Cost: Ordered + Plain, E>(
+  items: [Item],
+  partners: [Partner],
+  cost: fn(Item, Partner) -> Cost fails E,
+) -> List<Match<Cost>> fails NoPartners | E {
+  claim smawk.evaluate.calls.size <= 7 * items.size + 3 * partners.size
+
+  if partners.is_empty() and not items.is_empty() { fail NoPartners {} }
+  smawk.row_minima(
+    positions(0, items.size),
+    positions(0, partners.size),
+    (item, partner) => cost(items[item], partners[partner]),
+  )
+}
+
+fn positions(start: Size, end: Size) -> List<Size> {
+  require start <= end
+  claim result.size == end - start and every at, position in result { position == start + at }
+  claim every position in start..end { result.has(position) }
+
+  List.filled_by(end - start, offset => Size(start + offset))
+}

@@ -1,0 +1,27 @@
+// Random input seldom fits its ranges or meets the condition, so these give the claims some that
+// do.
+import random
+import ./tests/tables { Movement, some_ranges, uncrossed_table, up_to }
+
+type Side = Int where 1 <= it <= 9
+
+test "the claims hold on tables that meet the condition, or nearly do" (
+  height: Side,
+  width: Side,
+  movement: Movement,
+  is_changed: Bool,
+  seed: u64,
+) {
+  var rng = random.new(seed)
+  var items = uncrossed_table(height, width, edit rng)
+  if is_changed {
+    (item, partner) = (rng.below(height), rng.below(width))
+    items[item][partner] += rng.below(19) - 9
+  }
+
+  costs = Table { items, partners: up_to(width).map(at => Size(at)) }
+  ranges = some_ranges(height, width, movement, edit rng)
+  expect cheapest(costs).size == height and cheapest_within(costs, ranges).size == height
+  expect find_violation(costs) is none or is_changed
+  expect find_violation_within(costs, ranges) is none or is_changed
+}
