@@ -8,6 +8,7 @@
 pub module
 
 import ./plain/plain
+import ./smawk
 
 part curves, ranges, uncrossing
 
@@ -31,5 +32,22 @@ pub fn cheapest<Item, Partner, Cost: Ordered + Plain, E>(
   partners: [Partner],
   cost: fn(Item, Partner) -> Cost fails E,
 ) -> List<Match<Cost>> fails NoPartners | E {
-  plain.cheapest(items, partners, cost)
+  tested claim smawk.evaluate.calls.size <= 7 * items.size + 3 * partners.size
+
+  if items.is_empty() { return [] }
+  if partners.is_empty() { fail NoPartners {} }
+  var matches = List<Match<Cost>>()
+  matches.reserve_exact(items.size)
+  smawk.row_minima(
+    items.size,
+    partners.size,
+    (item, partner) => cost(items[item], partners[partner]),
+    (item, partner) => {
+      items.prefetch(item)
+      partners.prefetch(partner)
+    },
+    minima => matches.extend(minima),
+  )
+
+  matches
 }

@@ -1,0 +1,100 @@
+// Compares each call with its plain version, on any costs, and on lists of several blocks.
+import best_partners { cheapest }
+import random
+import ../plain/plain
+import ./tables { Length, any_table, up_to }
+
+// A cost for each pair of a table too large to store. Only `bumps` breaks the condition.
+data Road { sites: List<Int>, depots: List<Int>, fees: List<Int>, bumps: Int }
+
+fn Road.new(height: Int, width: Int, seed: u64) -> Road {
+  var rng = random.new(seed)
+  length = [50, 5_000, 500_000][rng.below(3)]
+  most_fee = [1, 100, 1_000_000][rng.below(3)]
+  Road {
+    sites: List.filled_by(height, _ => rng.below(length)).sorted(),
+    depots: List.filled_by(width, _ => rng.below(length)).sorted(),
+    fees: List.filled_by(width, _ => rng.below(most_fee)),
+    bumps: [1, 97, 1_000_003][rng.below(3)],
+  }
+}
+
+fn Road.cost(self, item: Int, partner: Int) -> Int {
+  bump = (item + 7) * (partner + 3) * 7919 % @bumps
+  (@sites[item] - @depots[partner]).pow(2) + @fees[partner] + bump
+}
+
+// NaN compares as neither cheaper nor dearer, so it shows a comparison that was turned around.
+fn with_nans(cost: Int) -> F64 {
+  if cost % 11 == 0 { 0.0 / 0.0 } else { F64(cost) }
+}
+
+data NoQuote { item: Int, partner: Int }
+
+fn Road.quote(self, item: Int, partner: Int) -> Int {
+  if (item * 31 + partner) % 1009 == 1008 { fail NoQuote { item, partner } }
+  @cost(item, partner)
+}
+
+fn long_height() -> Int { each(1023, 1024, 2049, 3500) }
+fn long_width() -> Int { each(1, 40, 3000, 5000) }
+
+test "cheapest prices the same pairs, and gets the same answers" (
+  height: Length,
+  extra_width: Length,
+  seed: u64,
+) {
+  var rng = random.new(seed), priced = List<(Int, Int)>(), plainly_priced = List<(Int, Int)>()
+  (items, partners) = (up_to(height), up_to(1 + extra_width))
+  costs = any_table(items.size, partners.size, edit rng)
+  matches = cheapest(items, partners, (item, partner) => {
+    priced.push((item, partner))
+    costs[item][partner]
+  })
+
+  expect matches == plain.cheapest(items, partners, (item, partner) => {
+    plainly_priced.push((item, partner))
+    costs[item][partner]
+  })
+
+  expect priced == plainly_priced
+}
+
+test "cheapest agrees on long lists, in as many evaluations" {
+  set_time_limit(120s)
+  (items, partners) = (up_to(long_height()), up_to(long_width()))
+  road = Road.new(items.size, partners.size, u64(items.size * partners.size + each(0..3)))
+  var extra_evaluations = 0
+  matches = cheapest(items, partners, (item, partner) => {
+    extra_evaluations += 1
+    road.cost(item, partner)
+  })
+
+  expect matches == plain.cheapest(items, partners, (item, partner) => {
+    extra_evaluations -= 1
+    road.cost(item, partner)
+  })
+
+  expect extra_evaluations == 0
+}
+
+test "cheapest agrees on costs that are NaN" {
+  (items, road) = (up_to(2500), Road.new(2500, 2500, u64(each(0..4))))
+  matches = cheapest(items, items, (item, partner) => with_nans(road.cost(item, partner)))
+  expected = plain.cheapest(items, items, (item, partner) => with_nans(road.cost(item, partner)))
+  expect matches.map(found => found.partner) == expected.map(found => found.partner)
+}
+
+// The pair whose failure ends the search, if there is one.
+fn failed_pair<T, E>(search: fn() -> T fails NoQuote | E) -> NoQuote? fails E {
+  _ = search() catch NoQuote(failure) { return failure }
+  none
+}
+
+test "cheapest passes on the same failure, when several pairs fail" {
+  (items, partners) = (up_to(3500), up_to(each(1, 3, 40)))
+  road = Road.new(items.size, partners.size, u64(each(0..4)))
+  failure = failed_pair(() => cheapest(items, partners, (a, b) => road.quote(a, b)))
+  expect failure is not none
+  expect failure == failed_pair(() => plain.cheapest(items, partners, (a, b) => road.quote(a, b)))
+}
