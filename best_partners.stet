@@ -39,8 +39,13 @@ pub fn cheapest<Item, Partner, Cost: Ordered + Plain, E>(
   var matches = List<Match<Cost>>()
   matches.reserve_exact(items.size)
   smawk.row_minima(
-    items.size,
-    partners.size,
+    smawk.Table<Cost> {
+      rows: items.size,
+      columns: Range { start: 0, end: partners.size },
+      blank: none,
+    },
+    // A constant lets the tests of ranges fold away.
+    _ => smawk.any_column,
     (item, partner) => cost(items[item], partners[partner]),
     (item, partner) => {
       items.prefetch(item)

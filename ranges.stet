@@ -33,5 +33,101 @@ pub fn cheapest_within<Item, Partner, Cost: Ordered + Addable, E>(
   ranges: [Range],
   cost: fn(Item, Partner) -> Cost fails E,
 ) -> List<Match<Cost>?> fails BadRanges | E {
-  plain.cheapest_within(items, partners, ranges, cost)
+  var matches = List<Match<Cost>?>()
+  if ranges.size == items.size and is_one_run(ranges, partners.size) {
+    matches.reserve_exact(items.size)
+    search_run(items, partners, ranges, items.size, row => row, cost, minima => {
+      for found in minima { matches.push(found) }
+    })
+
+    return matches
+  }
+
+  check_ranges(ranges, items.size, partners.size)
+  matches.grow_by(items.size, none)
+  var run = List<Size>(), next: Size = 0
+  while next < items.size {
+    next = forward_run(ranges, next, edit run)
+    var done = 0
+    search_run(
+      items,
+      partners,
+      ranges,
+      run.size,
+      row => run.get(row) else items.size,
+      cost,
+      minima => {
+        for found in minima {
+          matches[run[done]] = found
+          done += 1
+        }
+      },
+    )
+  }
+
+  matches
 }
+
+fn check_ranges(ranges: [Range], item_count: Size, partner_count: Size) fails BadRanges {
+  claim succeeds
+    == (ranges.size == item_count
+      and every range in ranges { 0 <= range.start <= range.end <= partner_count })
+
+  if ranges.size != item_count { fail :wrong_count(ranges.size, item_count) }
+  for item, range in ranges {
+    if not (0 <= range.start <= range.end <= partner_count) { fail :out_of_bounds(item) }
+  }
+}
+
+// Whether the ranges fit the partners, none is empty, and they only move forward. Then the items
+// can be searched as they are, with no list of a run's.
+fn is_one_run(ranges: [Range], partner_count: Size) -> Bool {
+  var previous = Range { start: 0, end: 0 }
+  for range in ranges {
+    if range.is_empty() or not range.follows(previous) { return false }
+    previous = range
+  }
+
+  previous.end <= partner_count
+}
+
+// Puts in `run` the items from `first` on, for as long as their ranges move forward, and returns
+// where it stopped. It leaves out those whose range is empty, so that they don't break a run in
+// two.
+fn forward_run(ranges: [Range], first: Size, edit run: List<Size>) -> Size {
+  run.clear()
+  for item in first..ranges.size {
+    if ranges[item].is_empty() { continue }
+    if run.last() is some(previous) and not ranges[item].follows(ranges[previous]) { return item }
+    run.push(item)
+  }
+
+  ranges.size
+}
+
+// Searches for the items item_at(0) to item_at(size - 1), whose ranges move forward.
+fn search_run<Item, Partner, Cost: Ordered + Addable, E>(
+  items: [Item],
+  partners: [Partner],
+  ranges: [Range],
+  size: Size,
+  item_at: readonly fn(Int) -> Int,
+  cost: fn(Item, Partner) -> Cost fails E,
+  emit: fn([Match<Cost>]),
+) fails E {
+  if size == 0 { return }
+  columns = Range { start: ranges[item_at(0)].start, end: ranges[item_at(size - 1)].end }
+  smawk.row_minima(
+    smawk.Table<Cost> { rows: size, columns, blank: 0 },
+    row => ranges[item_at(row)],
+    (row, partner) => cost(items[item_at(row)], partners[partner]),
+    (row, partner) => {
+      items.prefetch(item_at(row))
+      partners.prefetch(partner)
+    },
+    emit,
+  )
+}
+
+fn Range.is_empty(self) -> Bool { @start >= @end }
+fn Range.follows(self, earlier: Range) -> Bool { @start >= earlier.start and @end >= earlier.end }

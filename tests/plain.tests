@@ -1,8 +1,8 @@
 // Compares each call with its plain version, on any costs, and on lists of several blocks.
-import best_partners { cheapest }
+import best_partners { Range, cheapest, cheapest_within }
 import random
 import ../plain/plain
-import ./tables { Length, any_table, up_to }
+import ./tables { Length, Movement, any_table, some_ranges, up_to }
 
 // A cost for each pair of a table too large to store. Only `bumps` breaks the condition.
 data Road { sites: List<Int>, depots: List<Int>, fees: List<Int>, bumps: Int }
@@ -97,4 +97,68 @@ test "cheapest passes on the same failure, when several pairs fail" {
   failure = failed_pair(() => cheapest(items, partners, (a, b) => road.quote(a, b)))
   expect failure is not none
   expect failure == failed_pair(() => plain.cheapest(items, partners, (a, b) => road.quote(a, b)))
+}
+
+test "cheapest_within prices the same pairs, and gets the same answers" (
+  height: Length,
+  width: Length,
+  movement: Movement,
+  seed: u64,
+) {
+  var rng = random.new(seed), priced = List<(Int, Int)>(), plainly_priced = List<(Int, Int)>()
+  (items, partners) = (up_to(height), up_to(width))
+  costs = any_table(height, width, edit rng)
+  ranges = some_ranges(height, width, movement, edit rng)
+  matches = cheapest_within(items, partners, ranges, (item, partner) => {
+    priced.push((item, partner))
+    costs[item][partner]
+  })
+
+  expect matches == plain.cheapest_within(items, partners, ranges, (item, partner) => {
+    plainly_priced.push((item, partner))
+    costs[item][partner]
+  })
+
+  expect priced == plainly_priced
+}
+
+type Flaw = no_flaw | some_empty | steps_back
+
+// Ranges that slide along the partners, and reach this far to each side.
+fn sliding_ranges(height: Int, width: Int, reach: Int, flaw: Flaw) -> List<Range> {
+  List.filled_by(height, item => {
+    middle = (if flaw is :steps_back { item % 2100 } else { item }) * width / height
+    start = max(middle - reach, 0)
+    is_empty = flaw is :some_empty and item % 7 == 0
+    Range { start, end: if is_empty { start } else { min(middle + reach + 1, width) } }
+  })
+}
+
+test "cheapest_within agrees on long lists, in as many evaluations" {
+  set_time_limit(120s)
+  (items, partners, reach) = (up_to(4200), up_to(each(40, 4000, 9000)), each(2, 700, 2500))
+  ranges = sliding_ranges(items.size, partners.size, reach, each(Flaw.all))
+  road = Road.new(items.size, partners.size, u64(partners.size + reach + each(0..3)))
+  var extra_evaluations = 0
+  matches = cheapest_within(items, partners, ranges, (item, partner) => {
+    expect ranges[item].start <= partner < ranges[item].end
+    extra_evaluations += 1
+    road.cost(item, partner)
+  })
+
+  expect matches == plain.cheapest_within(items, partners, ranges, (item, partner) => {
+    extra_evaluations -= 1
+    road.cost(item, partner)
+  })
+
+  expect extra_evaluations == 0
+}
+
+test "cheapest_within agrees when one partner outranks thousands before it" {
+  (items, bargain) = (up_to(6000), each(2500, 4000))
+  ranges = sliding_ranges(6000, 6000, each(2000, 3500, 6000), :no_flaw)
+  costs = items.map(partner => if partner == bargain { -1_000_000_000 } else { 0 })
+  matches = cheapest_within(items, items, ranges, (a, b) => (a - b) * (a - b) + costs[b])
+  expect matches
+    == plain.cheapest_within(items, items, ranges, (a, b) => (a - b) * (a - b) + costs[b])
 }

@@ -1,0 +1,214 @@
+// The way down, on which each level drops columns that none of its rows would choose, until it has
+// no more columns than rows.
+
+part of smawk
+
+// Returns every level, from the one with all the rows to the one with just one.
+fn reduce_levels<Cost: Ordered + Plain, E>(
+  table: Table<Cost>,
+  range_of: fn(Int) -> Range,
+  cost: fn(Int, Size) -> Cost fails E,
+  prefetch: fn(Int, Int),
+) -> List<Level> fails E {
+  var levels = List<Level>(), stack = Stack<Cost> { blank: table.blank }
+  (first, width) = (Size(table.columns.start), Size(table.columns.end - table.columns.start))
+  for depth in 0..table.rows.bit_width() {
+    (stride, rows) = (Size(1 << depth), table.rows >> depth)
+    kept: List<Size>? = if levels.last() is some(level) and level.kept is some(columns) {
+      if columns.size <= rows {
+        copy columns
+      } else {
+        stack.reduce(rows, stride, columns.size, at => columns[at], range_of, cost, (row, at) => {
+          prefetch(row + 32 * stride, columns[min(at + 64, columns.size - 1)])
+        })
+      }
+    } else if width <= rows {
+      none
+    } else {
+      stack.reduce(rows, stride, width, at => first + at, range_of, cost, (row, at) => {
+        prefetch(row + 128, first + at + 256)
+      })
+    }
+
+    levels.push(Level { stride, kept, cursor: if kept is none { first } else { 0 } })
+  }
+
+  levels
+}
+
+// No row before the level's row `at` would choose columns[at]. Its cost in that row is kept too, so
+// that each comparison takes one evaluation and not two. Entries above `top` are unused.
+type Stack<Cost: Plain> {
+  columns: List<Size> = [],
+  costs: List<Cost> = [],
+  top: Size = 0,
+  stride: Size = 1,
+  blank: Cost?,
+}
+
+fn Stack.row(self, at: Int) -> Int { (at + 1) * @stride - 1 }
+
+// Returns the columns that a level keeps, out of column_at(0) to column_at(count - 1).
+fn Stack.reduce<Cost: Ordered + Plain, E>(
+  edit self,
+  rows: Size,
+  stride: Size,
+  count: Size,
+  column_at: fn(Size) -> Size,
+  range_of: fn(Int) -> Range,
+  cost: fn(Int, Size) -> Cost fails E,
+  look_ahead: fn(Int, Size),
+) -> List<Size> fails E {
+  require rows > 0, stride > 0
+
+  (@columns, @top, @stride) = (List.filled(rows, 0), 0, stride)
+  first_cost = price(@row(0), column_at(0), @blank, range_of, cost)
+  @costs.grow_to(rows, first_cost)
+  (@columns[0], @costs[0]) = (column_at(0), first_cost)
+
+  // A batch of columns seldom goes far from the top of the stack. If all the pairs near there are
+  // allowed, it can be sifted without reading the ranges.
+  batch = if @blank is none { count } else { max(block_size / stride, 8) }
+  var next: Size = 1
+  while next < count {
+    (low, high, end) = (max(@top - batch, 0), min(@top + batch + 1, rows), min(next + batch, count))
+    if range_of(@row(high - 1)).start <= @columns[low]
+        and column_at(end - 1) < range_of(@row(low)).end {
+      window = Window { first_row: @row(low), stride, top: @top - low }
+      (top, stop) = sift(
+        edit @columns[low..high],
+        edit @costs[low..high],
+        window,
+        next,
+        end,
+        column_at,
+        cost,
+        look_ahead,
+      )
+      (@top, next) = (low + top, stop)
+      if top == 0 { @sink(range_of, cost) }
+    } else {
+      for at in next..end {
+        look_ahead(@row(@top), at)
+        @offer(column_at(at), range_of, cost)
+      }
+
+      next = end
+    }
+  }
+
+  @columns.truncate(@top + 1)
+  @columns.take()
+}
+
+// The new column replaces the entries that it outranks, or else goes on top if there's room.
+inline fn Stack.offer<Cost: Ordered + Plain, E>(
+  edit self,
+  column: Size,
+  range_of: fn(Int) -> Range,
+  cost: fn(Int, Size) -> Cost fails E,
+) fails E {
+  if @replace_if_outranked(@top, column, range_of, cost) { return @sink(range_of, cost) }
+  if @top + 1 == @columns.size { return }
+  @top += 1
+  @columns[@top] = column
+  @costs[@top] = price(@row(@top), column, @blank, range_of, cost)
+}
+
+// Moves the top column down, for as long as it outranks the one below.
+inline fn Stack.sink<Cost: Ordered + Plain, E>(
+  edit self,
+  range_of: fn(Int) -> Range,
+  cost: fn(Int, Size) -> Cost fails E,
+) fails E {
+  while @top > 0 and @replace_if_outranked(@top - 1, @columns[@top], range_of, cost) { @top -= 1 }
+}
+
+inline fn Stack.replace_if_outranked<Cost: Ordered + Plain, E>(
+  edit self,
+  at: Size,
+  column: Size,
+  range_of: fn(Int) -> Range,
+  cost: fn(Int, Size) -> Cost fails E,
+) -> Bool fails E {
+  (range, holder) = (range_of(@row(at)), @columns[at])
+  challenge = price(@row(at), column, @blank, range_of, cost)
+  wins = if range.start <= holder and column < range.end {
+    challenge < @costs[at]
+  } else {
+    distance(range, column) < distance(range, holder)
+  }
+
+  if wins { (@columns[at], @costs[at]) = (column, challenge) }
+  wins
+}
+
+fn distance(range: Range, column: Size) -> Int {
+  max(max(range.start - column, column - range.end + 1), 0)
+}
+
+inline fn price<Cost: Plain, E>(
+  row: Int,
+  column: Size,
+  blank: Cost?,
+  range_of: fn(Int) -> Range,
+  cost: fn(Int, Size) -> Cost fails E,
+) -> Cost fails E {
+  range = range_of(row)
+  if range.start <= column < range.end { return evaluate(row, column, cost) }
+  blank else panic("a table with forbidden pairs has a blank")
+}
+
+// A part of the stack: the row of its lowest entry, and where its top is.
+type Window { first_row: Size, stride: Size, top: Size }
+
+// Does what `offer` does for the columns at start..end, on a part of the stack where all pairs are
+// allowed. Returns its new top, and the position at which it stopped. That's early if a column has
+// reached the bottom of the part, and may have further to sink.
+fn sift<Cost: Ordered + Plain, E>(
+  edit columns: [Size],
+  edit costs: [Cost],
+  window: Window,
+  start: Size,
+  end: Size,
+  column_at: fn(Size) -> Size,
+  cost: fn(Int, Size) -> Cost fails E,
+  look_ahead: fn(Int, Size),
+) -> (Size, Size) fails E {
+  require window.top < columns.size, costs.size == columns.size
+
+  hint.no_inline()
+  stride = window.stride
+  var top: Int = window.top, row = window.first_row + top * stride, lead = costs[top]
+  for at in start..end {
+    invariant 0 <= top < columns.size
+
+    look_ahead(row, at)
+    column = column_at(at)
+    challenge = evaluate(row, column, cost)
+    if challenge < lead {
+      lead = challenge
+      loop {
+        invariant 0 <= top < columns.size
+
+        if top == 0 {
+          if row < stride { break }
+          (columns[0], costs[0]) = (column, lead)
+          return (0, at + 1)
+        }
+
+        next = evaluate(row - stride, column, cost)
+        if not (next < costs[top - 1]) { break }
+        (top, row, lead) = (top - 1, row - stride, next)
+      }
+    } else {
+      if top + 1 == columns.size { continue }
+      (top, row) = (top + 1, row + stride)
+      lead = evaluate(row, column, cost)
+    }
+
+    (columns[top], costs[top]) = (column, lead)
+  }
+
+  (top, end)
+}
