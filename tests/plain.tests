@@ -158,7 +158,16 @@ test "cheapest_within agrees when one partner outranks thousands before it" {
   (items, bargain) = (up_to(6000), each(2500, 4000))
   ranges = sliding_ranges(6000, 6000, each(2000, 3500, 6000), :no_flaw)
   costs = items.map(partner => if partner == bargain { -1_000_000_000 } else { 0 })
-  matches = cheapest_within(items, items, ranges, (a, b) => (a - b) * (a - b) + costs[b])
-  expect matches
-    == plain.cheapest_within(items, items, ranges, (a, b) => (a - b) * (a - b) + costs[b])
+  var extra_evaluations = 0
+  matches = cheapest_within(items, items, ranges, (item, partner) => {
+    extra_evaluations += 1
+    (item - partner).pow(2) + costs[partner]
+  })
+
+  expect matches == plain.cheapest_within(items, items, ranges, (item, partner) => {
+    extra_evaluations -= 1
+    (item - partner).pow(2) + costs[partner]
+  })
+
+  expect extra_evaluations == 0
 }
