@@ -7,8 +7,10 @@
 
 pub module
 
+import ./convolution
 import ./plain/plain
 import ./smawk
+import ./splits { is_cheapest_split, is_convex, least_cost_overflows }
 
 part curves, ranges, uncrossing
 

@@ -24,5 +24,32 @@ BadCurves is Shown {
 // The steps of `convex` must never get smaller, and `other` can have any shape. Costs are whole
 // numbers, because rounded sums wouldn't meet the uncrossing condition.
 pub fn combine(convex: [Int], other: [Int]) -> List<Split> fails BadCurves {
-  plain.combine(convex, other)
+  tested claim (fails :not_convex(_)) == not is_convex(convex)
+  tested claim if fails :overflow(amount) { least_cost_overflows(convex, other, amount) }
+  tested claim if succeeds {
+    result.size
+      == if convex.is_empty() or other.is_empty() { 0 } else { convex.size + other.size - 1 }
+  }
+
+  tested claim if succeeds {
+    every amount, split in result {
+      split.convex_share + split.other_share == amount
+        and is_cheapest_split(convex, other, amount, split.other_share, split.cost)
+    }
+  }
+
+  if convolution.is_small_and_convex(convex) and convolution.is_small(other) {
+    return convolution.combine_small(convex, other)
+  }
+
+  check_convex(convex)
+  convolution.combine_any(convex, other)
+}
+
+fn check_convex(curve: [Int]) fails BadCurves {
+  claim succeeds == is_convex(curve), not fails :overflow(_)
+
+  for at in 1..curve.size - 1 {
+    if i128(curve[at + 1]) - curve[at] < i128(curve[at]) - curve[at - 1] { fail :not_convex(at) }
+  }
 }
