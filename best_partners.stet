@@ -7,8 +7,9 @@
 
 pub module
 
+import hint
 import ./convolution
-import ./plain/plain
+import ./exact
 import ./smawk
 import ./splits { is_cheapest_split, is_convex, least_cost_overflows }
 

@@ -15,6 +15,23 @@ pub fn sum_exceeds<N: Ordered + Addable>(a: N, b: N, c: N, d: N) -> Bool {
   }
 }
 
+// The same, but it first tries comparing b - d with c - a. It only subtracts a number from one
+// that's no smaller, if neither is negative, so nothing overflows. Rounding can make two
+// differences equal, but can't turn them around.
+pub inline fn quick_sum_exceeds<N: Ordered + Addable>(a: N, b: N, c: N, d: N) -> Bool {
+  claim if a - a == 0 and b - b == 0 and c - c == 0 and d - d == 0 {
+    result == sum_exceeds(a, b, c, d)
+  }
+
+  if b >= d {
+    if d >= 0 and c >= a >= 0 and b - d < c - a { return false }
+  } else {
+    if c >= a or (b >= 0 and c >= 0 and d - b > a - c) { return false }
+  }
+
+  sum_exceeds(a, b, c, d)
+}
+
 type Larger = outer | inner | neither
 
 // Of four rising numbers, whether the outer two or the inner two have the larger sum.

@@ -1,8 +1,10 @@
 // Compares each call with its plain version, on any costs, and on lists of several blocks.
-import best_partners { Range, cheapest, cheapest_within }
+import best_partners {
+  NotFinite, Range, cheapest, cheapest_within, find_violation, find_violation_within,
+}
 import random
 import ../plain/plain
-import ./tables { Length, Movement, any_table, some_ranges, up_to }
+import ./tables { Length, Movement, any_table, some_ranges, uncrossed_table, up_to }
 
 // A cost for each pair of a table too large to store. Only `bumps` breaks the condition.
 data Road { sites: List<Int>, depots: List<Int>, fees: List<Int>, bumps: Int }
@@ -170,4 +172,56 @@ test "cheapest_within agrees when one partner outranks thousands before it" {
   })
 
   expect extra_evaluations == 0
+}
+
+// A table that meets the condition, apart from a few changed costs.
+fn flawed_table(height: Int, width: Int, edit rng: random.Rng) -> List<List<Int>> {
+  var costs = uncrossed_table(height, width, edit rng)
+  for _ in 0..min(rng.below(4), height * width) {
+    (item, partner) = (rng.below(height), rng.below(width))
+    costs[item][partner] += rng.below(41) - 20
+  }
+
+  costs
+}
+
+test "the check names the same four pairings, and prices each pair once" (
+  height: Length,
+  width: Length,
+  movement: Movement,
+  seed: u64,
+) {
+  var rng = random.new(seed), priced = Set<(Int, Int)>()
+  (costs, items, partners) = (flawed_table(height, width, edit rng), up_to(height), up_to(width))
+  ranges = some_ranges(height, width, movement, edit rng)
+  expect find_violation(costs, partners, (row, at) => row[at])
+    == plain.find_violation(costs, partners, (row, at) => row[at])
+
+  violation = find_violation_within(items, partners, ranges, (item, partner) => {
+    expect not priced.has((item, partner))
+    priced.add((item, partner))
+    costs[item][partner]
+  })
+
+  expect violation == plain.find_violation_within(costs, partners, ranges, (row, at) => row[at])
+}
+
+test "the check stops at the same violation or cost that isn't finite" (
+  height: Length,
+  width: Length,
+  seed: u64,
+) {
+  var rng = random.new(seed)
+  costs = flawed_table(height, width, edit rng).map(row => {
+    row.map(cost => if rng.below(1 + height * width) < 2 { F64.infinity() } else { F64(cost) })
+  })
+
+  partners = up_to(width)
+  expected = plain.find_violation(costs, partners, (row, at) => row[at]) catch failure {
+    expect find_violation(costs, partners, (row, at) => row[at]) fails NotFinite { item, partner }
+      and (item, partner) == (failure.item, failure.partner)
+    return
+  }
+
+  expect find_violation(costs, partners, (row, at) => row[at]) == expected
 }
