@@ -1,6 +1,8 @@
 // Compares sums of any kind of number exactly, so that integers can't overflow and floats can't
 // round a difference away.
 
+import hint
+
 // Whether a + b > c + d. All four must be finite.
 pub fn sum_exceeds<N: Ordered + Addable>(a: N, b: N, c: N, d: N) -> Bool {
   (low, high) = if a < b { (a, b) } else { (b, a) }
@@ -15,21 +17,28 @@ pub fn sum_exceeds<N: Ordered + Addable>(a: N, b: N, c: N, d: N) -> Bool {
   }
 }
 
-// The same, but it first tries comparing b - d with c - a. It only subtracts a number from one
-// that's no smaller, if neither is negative, so nothing overflows. Rounding can make two
-// differences equal, but can't turn them around.
+// The same, but it first tries comparing b - d with c - a, which takes far fewer steps.
 pub inline fn quick_sum_exceeds<N: Ordered + Addable>(a: N, b: N, c: N, d: N) -> Bool {
   claim if a - a == 0 and b - b == 0 and c - c == 0 and d - d == 0 {
     result == sum_exceeds(a, b, c, d)
   }
 
   if b >= d {
-    if d >= 0 and c >= a >= 0 and b - d < c - a { return false }
+    if d >= 0 and c >= a >= 0 and is_no_wider(d, b, a, c) { return false }
   } else {
-    if c >= a or (b >= 0 and c >= 0 and d - b > a - c) { return false }
+    if c >= a or (b >= 0 and c >= 0 and is_no_wider(c, a, b, d)) { return false }
   }
 
+  hint.cold_path()
   sum_exceeds(a, b, c, d)
+}
+
+// Whether the first gap is no wider than the second. No number may be negative.
+// Rounding can make two gaps equal, and then what it lost decides, as in `gap`.
+inline fn is_no_wider<N: Ordered + Addable>(low: N, high: N, other_low: N, other_high: N) -> Bool {
+  (width, other_width) = (high - low, other_high - other_low)
+  width <= other_width
+    and (width < other_width or (high - width) - low <= (other_high - other_width) - other_low)
 }
 
 type Larger = outer | inner | neither
