@@ -1,6 +1,8 @@
-// Runs each search on lists of a million, and compares some of its answers with a full scan's.
+// Runs each search on lists of a million. It compares some of its answers with a full scan's, and
+// all of them with the plain version's.
 import best_partners { Match, Range, cheapest, cheapest_within, combine }
 import random
+import ../plain/plain
 
 const size = 1_000_000
 const sample_step = 49_999
@@ -50,6 +52,8 @@ fn try_cheapest(sites: [Int], depots: [Int]) {
   for at in 0..size by sample_step {
     confirm(scan(sites[at], depots, Range { start: 0, end: size }) == matches[at], "site {at}")
   }
+
+  confirm(matches == plain.cheapest(sites, depots, distance), "the plain matches")
 }
 
 fn try_sliding_window(sites: [Int], depots: [Int]) {
@@ -68,6 +72,8 @@ fn try_sliding_window(sites: [Int], depots: [Int]) {
   for at in 0..size by sample_step {
     confirm(scan(sites[at], depots, ranges[at]) == matches[at], "site {at} within its range")
   }
+
+  confirm(matches == plain.cheapest_within(sites, depots, ranges, distance), "the plain ranges")
 }
 
 fn try_combine(other: [Int]) {
@@ -77,6 +83,8 @@ fn try_combine(other: [Int]) {
     least = List.filled_by(amount + 1, share => convex[amount - share] + other[share]).min()
     confirm(least == splits[amount].cost, "the split of {amount}")
   }
+
+  confirm(splits == plain.combine(convex, other), "the plain splits")
 }
 
 fn main() {
@@ -85,4 +93,5 @@ fn main() {
   try_cheapest(sites, depots)
   try_sliding_window(sites, depots)
   try_combine(depots)
+  try_combine(List.filled_by(size, units => units * size + rng.below(100 * size)))
 }
