@@ -45,7 +45,7 @@ pub spec fn Table.is_cheapest(self, item: Int, found: Match<Int>, start: Int, en
 }
 
 pub fn cheapest(costs: Table) -> List<Match<Int>> {
-  tested claim fails == (costs.items.size > 0 and costs.partners.size == 0)
+  claim fails == (costs.items.size > 0 and costs.partners.size == 0)
   tested claim if succeeds { result.size == costs.items.size }
   tested claim if succeeds {
     every item, found in result { costs.is_pairing(item, found, 0, costs.partners.size) }
@@ -72,7 +72,7 @@ pub spec fn Table.is_uncrossed_within(self, ranges: [Range]) -> Bool {
 }
 
 pub fn cheapest_within(costs: Table, ranges: [Range]) -> List<Match<Int>?> {
-  tested claim succeeds == costs.fits(ranges)
+  claim succeeds == costs.fits(ranges)
   tested claim if succeeds { result.size == costs.items.size }
   tested claim if succeeds {
     every item, range in ranges {
@@ -121,7 +121,7 @@ pub fn find_violation(costs: Table) -> Violation<Int>? {
 }
 
 pub fn find_violation_within(costs: Table, ranges: [Range]) -> Violation<Int>? {
-  tested claim succeeds == costs.fits(ranges)
+  claim succeeds == costs.fits(ranges)
   tested claim if succeeds and result is none { costs.is_uncrossed_within(ranges) }
   tested claim if succeeds and result is some(violation) {
     costs.is_broken_by(violation)

@@ -82,8 +82,15 @@ fn check_ranges(ranges: [Range], item_count: Size, partner_count: Size) fails Ba
 // Whether the ranges fit the partners, none is empty, and they only move forward. Then the items
 // can be searched as they are, with no list of a run's.
 fn is_one_run(ranges: [Range], partner_count: Size) -> Bool {
+  claim if result {
+    every range in ranges { 0 <= range.start < range.end <= partner_count }
+  }
+
   var previous = Range { start: 0, end: 0 }
-  for range in ranges {
+  for item, range in ranges {
+    invariant previous.start >= 0
+    invariant every seen in ranges[..item] { 0 <= seen.start < seen.end <= previous.end }
+
     if range.is_empty() or not range.follows(previous) { return false }
     previous = range
   }
