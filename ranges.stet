@@ -47,6 +47,8 @@ pub fn cheapest_within<Item, Partner, Cost: Ordered + Addable, E>(
   matches.grow_by(items.size, none)
   var run = List<Size>(), next: Size = 0
   while next < items.size {
+    decreases items.size - next
+
     next = forward_run(ranges, next, edit run)
     var done = 0
     search_run(
@@ -102,8 +104,12 @@ fn is_one_run(ranges: [Range], partner_count: Size) -> Bool {
 // where it stopped. It leaves out those whose range is empty, so that they don't break a run in
 // two.
 fn forward_run(ranges: [Range], first: Size, edit run: List<Size>) -> Size {
+  claim first >= ranges.size or result > first
+
   run.clear()
   for item in first..ranges.size {
+    invariant item > first or run.is_empty()
+
     if ranges[item].is_empty() { continue }
     if run.last() is some(previous) and not ranges[item].follows(ranges[previous]) { return item }
     run.push(item)

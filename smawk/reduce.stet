@@ -71,6 +71,8 @@ fn Stack.reduce<Cost: Ordered + Plain, E>(
   batch = if @blank is none { count } else { max(block_size / stride, 8) }
   var next: Size = 1
   while next < count {
+    decreases count - next
+
     (low, high, end) = (max(@top - batch, 0), min(@top + batch + 1, rows), min(next + batch, count))
     if range_of(@row(high - 1)).start <= @columns[low]
         and column_at(end - 1) < range_of(@row(low)).end {
@@ -176,6 +178,7 @@ fn sift<Cost: Ordered + Plain, E>(
   look_ahead: fn(Int, Size),
 ) -> (Size, Size) fails E {
   require window.top < columns.size, costs.size == columns.size
+  claim if succeeds and start < end { result.1 > start }
 
   hint.no_inline()
   stride = window.stride
