@@ -61,34 +61,56 @@ For n items and m partners:
 | `cheapest(items, partners, cost)` | Each item's cheapest `partner`, and its `cost` | At most 7n + 3m |
 | `cheapest_within(items, partners, ranges, cost)` | The same within each item's range, or none if that's empty | The same while neither end moves backward. Each step backward starts a new search |
 | `combine(convex, other)` | The cheapest split of each amount between two curves of Ints | In proportion to the curves' lengths |
-| `find_violation(items, partners, cost)` | None, or two `uncrossed` pairings that cost more than their two `crossed` ones | At most 2nm |
-| `find_violation_within(items, partners, ranges, cost)` | The same, among the allowed pairs | At most two for each allowed pair |
+| `find_violation(items, partners, cost)` | None, or two `uncrossed` pairings that cost more than their two `crossed` ones | At most nm |
+| `find_violation_within(items, partners, ranges, cost)` | The same, among the allowed pairs | At most one for each allowed pair |
 
 Items and partners can be of any type, and costs can be integers, floats, Decimals or Durations.
 `cheapest` also takes tuples of those. If your cost function fails, the call stops and passes that on.
 The package's own failures are `NoPartners`, `BadRanges`, `BadCurves` and `NotFinite`.
 
-## What's proved
-These are proved for lists of any length, and any table of Int costs. They cover the calls that end
-without a panic. The claims are in proved.stet, and on `cheapest` and `combine`.
+## Speed
+bench/road.stet times the calls on a road with random sites and depots, where a cost is the squared
+distance plus a fee. These are the best times of a call on a shared machine with four cores.
 
+| Call | Input | Time |
+|-|-|-|
+| `cheapest` | 2 million sites and 2 million depots, with Int or float costs | 50 ms |
+| `cheapest` | 2 million of one and 2,000 of the other | 5 to 7 ms |
+| `cheapest_within` | 2 million of each, and a sliding range of 10,000 | 60 ms |
+| `combine` | Two curves of 2 million points | 20 ms |
+| `find_violation` | 2,000 sites and 2,000 depots | 8 ms |
+
+`combine` uses every core on long curves. The other calls run your cost function on the calling
+thread, and the searches are quickest with one that can't fail.
+
+## What's proved
+plain/ has a plain version of every call, which the tuned code is tested against. The claims are in
+proved.stet and plain/proved.stet, and on both versions of `cheapest` and `combine`. The proofs are
+for lists of any length, and any table of Int costs. They cover the calls that end without a panic.
+
+For the calls that you import, only this is proved:
+- `cheapest` fails exactly when there are items and no partners, and the calls with ranges fail
+  exactly when those don't fit the lists.
+
+These are **proved for the plain version, and only tested for the calls that you import:**
 - When the condition holds, each item gets the partner and cost that a full scan would give it, with
   ties going to the earliest. With ranges, that's a scan of its range, only the allowed pairs have to
   meet the condition, and an item gets none exactly when its range is empty.
-- Whatever the costs, `cheapest` makes at most 7n + 3m evaluations. The proof counts calls of the one
+- Whatever the costs, `cheapest` makes at most 7n + 3m evaluations. The claim counts calls of the one
   helper that prices a pair, and tests count the calls of the cost function itself.
-- `cheapest` fails only if there are items and no partners, and the calls with ranges fail only if
-  those don't fit the lists.
 - `combine` returns the cheapest split of every amount, and of those that tie, the one that takes
   least from `other`. It fails only, and always, if the first curve isn't convex or a least cost
   doesn't fit in an Int.
 - The check passes exactly when the condition holds. Otherwise its four pairings have their true
   costs, and break the condition.
 
-## What's only tested or checked at run time
+## What else is tested or checked at run time
+- Each call gives the plain version's answers, even on costs that break the condition, and the
+  searches make just as many evaluations. That's tested in tests/plain.tests and convolution.tests.
 - That a chosen partner lies in its item's range is checked on every call. That this never fails is
   tested, on costs that break the condition too.
 - These are tested: that calls end without a panic, that a pair outside its range is never priced,
-  the number of evaluations of `cheapest_within`, cost functions that fail, and other types of cost.
-- test/large.stet runs both searches and `combine` on lists of a million, which takes each of them
-  well under a second.
+  the number of evaluations of `cheapest_within` and the check, cost functions that fail, and other
+  types of cost.
+- test/large.stet runs both searches and `combine` on lists of a million, and compares every answer
+  with the plain version's.
