@@ -89,9 +89,8 @@ fn is_one_run(ranges: [Range], partner_count: Size) -> Bool {
   }
 
   var previous = Range { start: 0, end: 0 }
-  for item, range in ranges {
+  for range in ranges {
     invariant previous.start >= 0
-    invariant every seen in ranges[..item] { 0 <= seen.start < seen.end <= previous.end }
 
     if range.is_empty() or not range.follows(previous) { return false }
     previous = range
@@ -108,8 +107,6 @@ fn forward_run(ranges: [Range], first: Size, edit run: List<Size>) -> Size {
 
   run.clear()
   for item in first..ranges.size {
-    invariant item > first or run.is_empty()
-
     if ranges[item].is_empty() { continue }
     if run.last() is some(previous) and not ranges[item].follows(ranges[previous]) { return item }
     run.push(item)

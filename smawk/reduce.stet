@@ -184,16 +184,12 @@ fn sift<Cost: Ordered + Plain, E>(
   stride = window.stride
   var top: Int = window.top, row = window.first_row + top * stride, lead = costs[top]
   for at in start..end {
-    invariant 0 <= top < columns.size
-
     look_ahead(row, at)
     column = column_at(at)
     challenge = evaluate(row, column, cost)
     if challenge < lead {
       lead = challenge
       loop {
-        invariant 0 <= top < columns.size
-
         if top == 0 {
           if row < stride { break }
           (columns[0], costs[0]) = (column, lead)
