@@ -7,7 +7,6 @@
 
 pub module
 
-import hint
 import ./convolution
 import ./exact
 import ./smawk

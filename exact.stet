@@ -1,8 +1,6 @@
 // Compares sums of any kind of number exactly, so that integers can't overflow and floats can't
 // round a difference away.
 
-import hint
-
 // Whether a + b > c + d. All four must be finite.
 pub fn sum_exceeds<N: Ordered + Addable>(a: N, b: N, c: N, d: N) -> Bool {
   (low, high) = if a < b { (a, b) } else { (b, a) }
@@ -29,7 +27,6 @@ pub inline fn quick_sum_exceeds<N: Ordered + Addable>(a: N, b: N, c: N, d: N) ->
     if c >= a or (b >= 0 and c >= 0 and is_no_wider(c, a, b, d)) { return false }
   }
 
-  hint.cold_path()
   sum_exceeds(a, b, c, d)
 }
 

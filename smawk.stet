@@ -12,7 +12,6 @@
 // taken the lead keeps it, as SMAWK needs. One huge cost for every forbidden pair wouldn't do,
 // since those would tie.
 
-import hint
 import ./best_partners { Match, Range }
 
 part smawk/reduce, smawk/fill

@@ -85,7 +85,6 @@ fn violation_before<Cost: Ordered + Addable, E>(
 ) -> Violation<Cost>? fails NotFinite | E {
   require right > 0
 
-  hint.no_inline()
   left = right - 1
   var earlier = -1, earlier_left: Cost = 0, earlier_right: Cost = 0
   for item in 0..known.size {

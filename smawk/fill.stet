@@ -41,7 +41,6 @@ fn fill<Cost: Ordered + Plain, E>(
   range_of: fn(Int) -> Range,
   cost: fn(Int, Size) -> Cost fails E,
 ) -> Size fails E {
-  hint.no_inline()
   var cursor = first, column = column_at(first)
   for at in rows.step - 1..minima.size by 2 * rows.step {
     row = rows.first + at * rows.spacing
@@ -116,7 +115,6 @@ fn sweep<Cost: Ordered + Plain, E>(
 ) -> Size fails E {
   require block.size == block_size, spans.size == block_size, step > 0
 
-  hint.no_inline()
   var count = 0, partner = column_at(first)
   for at in step - 1..block_size - step by 2 * step {
     last = block[at + step].partner

@@ -180,7 +180,6 @@ fn sift<Cost: Ordered + Plain, E>(
   require window.top < columns.size, costs.size == columns.size
   claim if succeeds and start < end { result.1 > start }
 
-  hint.no_inline()
   stride = window.stride
   var top: Int = window.top, row = window.first_row + top * stride, lead = costs[top]
   for at in start..end {
