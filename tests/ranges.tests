@@ -95,3 +95,46 @@ test "even NaN and infinite costs leave each item a partner in its range" (
     }
   }
 }
+
+// Rows are answered 1,024 at a time, and a block whose ranges allow it is swept without reading
+// them. In these, such a block just fails to qualify, and the forbidden partner is the cheapest.
+test "a range that moves by one partner inside a block is respected" {
+  (height, turn) = (each(1024, 2048, 2100), each(1, 500, 1022, 1023))
+  (before, after, slope) = each((range(0, 2), range(1, 2), 1), (range(0, 1), range(0, 2), -1))
+  first_moved = height / 1024 * 1024 - 1024 + turn
+  ranges = up_to(height).map(item => if item < first_moved { before } else { after })
+  matches = cheapest_within(up_to(height), up_to(2), ranges, (item, partner) => {
+    expect ranges[item].start <= partner < ranges[item].end
+    slope * partner
+  })
+
+  expect matches.map(found => found?.partner)
+    == up_to(height).map(item => some(Size(Int(item >= first_moved))))
+}
+
+// Ranges that stay put for hundreds of items, and then move one end by one partner.
+fn creeping_ranges(height: Int, width: Int, edit rng: random.Rng) -> List<Range> {
+  var start = 0, end = 1 + rng.below(width)
+  List.filled_by(height, _ => {
+    if rng.below(700) == 0 { end = min(end + 1, width) }
+    if rng.below(700) == 0 { start = min(start + 1, end - 1) }
+    range(start, end)
+  })
+}
+
+test "on long lists with few partners, no forbidden pair is priced or chosen" (seed: u64) {
+  set_time_limit(120s)
+  var rng = random.new(seed), evaluations = 0
+  (height, width, slope) = (1024 + rng.below(2200), 2 + rng.below(5), 4 * rng.below(3) - 4)
+  ranges = creeping_ranges(height, width, edit rng)
+  matches = cheapest_within(up_to(height), up_to(width), ranges, (item, partner) => {
+    expect ranges[item].start <= partner < ranges[item].end
+    evaluations += 1
+    slope * partner + rng.below(5)
+  })
+
+  expect evaluations <= 7 * height + 3 * width
+  for item, Range { start, end } in ranges {
+    expect matches[item] is some(found) and start <= found.partner < end
+  }
+}
