@@ -38,8 +38,6 @@ pub fn cheapest<Item, Partner, Cost: Ordered + Plain, E>(
 
   if items.is_empty() { return [] }
   if partners.is_empty() { fail NoPartners {} }
-  var matches = List<Match<Cost>>()
-  matches.reserve_exact(items.size)
   smawk.row_minima(
     smawk.Table<Cost> {
       rows: items.size,
@@ -53,8 +51,6 @@ pub fn cheapest<Item, Partner, Cost: Ordered + Plain, E>(
       items.prefetch(item)
       partners.prefetch(partner)
     },
-    minima => matches.extend(minima),
+    found => found,
   )
-
-  matches
 }

@@ -21,10 +21,8 @@ inline fn overshoot(convex: [Int], convex_share: Int) -> Int {
 // Combines a convex curve with another by SMAWK alone, in sums that can't overflow.
 internal fn combine_any(convex: [Int], other: [Int]) -> List<Split> fails BadCurves {
   if convex.is_empty() or other.is_empty() { return [] }
-  var splits = List<Split>(), overflow: Size? = none
   count = convex.size + other.size - 1
-  splits.reserve_exact(count)
-  smawk.row_minima(
+  shares = smawk.row_minima(
     smawk.Table<i128> { rows: count, columns: Range { start: 0, end: other.size }, blank: none },
     _ => smawk.any_column,
     (amount, share) => {
@@ -33,24 +31,16 @@ internal fn combine_any(convex: [Int], other: [Int]) -> List<Split> fails BadCur
       i128(cost) + other[share]
     },
     (_, _) => {},
-    minima => {
-      if overflow is not none { return }
-      for found in minima {
-        cost = Int.of(found.cost) else {
-          overflow = splits.size
-          return
-        }
-
-        splits.push(Split {
-          convex_share: splits.size - found.partner,
-          other_share: found.partner,
-          cost,
-        })
-      }
-    },
+    found => found.partner,
   )
 
-  if overflow is some(amount) { fail :overflow(amount) }
+  var splits = List<Split>()
+  splits.reserve_exact(count)
+  for amount, share in shares {
+    cost = convex[amount - share].checked_add(other[share]) else fail :overflow(amount)
+    splits.push(Split { convex_share: amount - share, other_share: share, cost })
+  }
+
   splits
 }
 
@@ -134,7 +124,6 @@ fn best_of_shares(
   rows: Size,
   stretch: Size,
 ) -> List<Match<Int>> {
-  var matches = List<Match<Int>>()
   smawk.row_minima(
     smawk.Table<Int> { rows, columns: shares, blank: none },
     _ => smawk.any_column,
@@ -144,10 +133,8 @@ fn best_of_shares(
       cost + other[share]
     },
     (_, share) => other.prefetch(share),
-    minima => matches.extend(minima),
+    found => found,
   )
-
-  matches
 }
 
 // Splits the amounts from `first` on, which are known to take from `low` to `high` of `other`.

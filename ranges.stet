@@ -33,38 +33,19 @@ pub fn cheapest_within<Item, Partner, Cost: Ordered + Addable, E>(
   ranges: [Range],
   cost: fn(Item, Partner) -> Cost fails E,
 ) -> List<Match<Cost>?> fails BadRanges | E {
-  var matches = List<Match<Cost>?>()
   if ranges.size == items.size and is_one_run(ranges, partners.size) {
-    matches.reserve_exact(items.size)
-    search_run(items, partners, ranges, items.size, row => row, cost, minima => {
-      for found in minima { matches.push(found) }
-    })
-
-    return matches
+    return search_run(items, partners, ranges, items.size, row => row, cost)
   }
 
   check_ranges(ranges, items.size, partners.size)
-  matches.grow_by(items.size, none)
-  var run = List<Size>(), next: Size = 0
+  var matches = List<Match<Cost>?>.filled(items.size, none), run = List<Size>(), next: Size = 0
   while next < items.size {
     decreases items.size - next
 
     next = forward_run(ranges, next, edit run)
-    var done = 0
-    search_run(
-      items,
-      partners,
-      ranges,
-      run.size,
-      row => run.get(row) else items.size,
-      cost,
-      minima => {
-        for found in minima {
-          matches[run[done]] = found
-          done += 1
-        }
-      },
-    )
+    minima =
+      search_run(items, partners, ranges, run.size, row => run.get(row) else items.size, cost)
+    for row, found in minima { matches[run[row]] = found }
   }
 
   matches
@@ -123,9 +104,8 @@ fn search_run<Item, Partner, Cost: Ordered + Addable, E>(
   size: Size,
   item_at: readonly fn(Int) -> Int,
   cost: fn(Item, Partner) -> Cost fails E,
-  emit: fn([Match<Cost>]),
-) fails E {
-  if size == 0 { return }
+) -> List<Match<Cost>?> fails E {
+  if size == 0 { return [] }
   columns = Range { start: ranges[item_at(0)].start, end: ranges[item_at(size - 1)].end }
   smawk.row_minima(
     smawk.Table<Cost> { rows: size, columns, blank: 0 },
@@ -135,7 +115,7 @@ fn search_run<Item, Partner, Cost: Ordered + Addable, E>(
       items.prefetch(item_at(row))
       partners.prefetch(partner)
     },
-    emit,
+    found => some(found),
   )
 }
 

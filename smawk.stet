@@ -16,76 +16,108 @@ import ./best_partners { Match, Range }
 
 part smawk/reduce, smawk/fill
 
-// How many rows are answered together, so that what they read stays in the cache.
-const block_size = 1024
+// How many rows are answered together, so that what they read stays in the cache. The levels
+// before `block_depth` are those that have rows inside a block.
+const block_depth = 10
+const block_size = 1 << block_depth
 
-// `columns` covers every row's range. If some pairs aren't allowed, `blank` has to be a value that
-// can be stored in place of their costs. It decides nothing.
+// Each row's range has some of `columns`. If some pairs aren't allowed, `blank` has to be a value
+// that can be stored in place of their costs. It decides nothing.
 pub data Table<Cost> { rows: Size where it > 0, columns: Range, blank: Cost? }
 
 // The range of a row with no limits. Being a constant, it lets the compiler drop the tests.
 pub const any_column = Range { start: 0, end: Int.max_value() }
 
-// The columns that a level's rows may choose, where none stands for all of them, and the position
-// among those at which its next row starts to look.
-type Level { stride: Size, kept: List<Size>?, cursor: Size }
+// The columns that a level's rows may choose: those that are kept, or else all from `first` on.
+type Level { first: Size, size: Size, kept: List<Size>? }
 
-// Finds the earliest of the cheapest columns for each row, and passes them to `emit` in order, some
-// at a time. No range may be empty, and neither end may move backward.
+inline fn Level.column(self, at: Size) -> Size {
+  if @kept is some(kept) { kept[at] } else { @first + at }
+}
+
+// Builds `work` once for each kind of level, so that its loops needn't ask which this one is.
+inline fn Level.specialize<T, E>(self, work: fn() -> T fails E) -> T fails E {
+  if @kept is none { work() } else { work() }
+}
+
+// Finds the earliest of the cheapest columns for each row, and returns what `keep` makes of each.
+// No range may be empty, and neither end may move backward.
 //
 // `cost` is only given allowed pairs. `prefetch` is told of a row and a column that will soon be
 // priced, if they exist.
-pub fn row_minima<Cost: Ordered + Plain, E>(
+internal fn row_minima<Cost: Ordered + Plain, Kept: Plain, E>(
   table: Table<Cost>,
   range_of: fn(Int) -> Range,
   cost: fn(Int, Size) -> Cost fails E,
   prefetch: fn(Int, Int),
-  emit: fn([Match<Cost>]),
-) fails E {
-  (row_count, columns) = (table.rows, table.columns)
-  var levels = reduce_levels(table, range_of, cost, prefetch)
+  keep: fn(Match<Cost>) -> Kept,
+) -> List<Kept> fails E {
+  levels = reduce_levels(table, range_of, cost, prefetch)
 
-  // The last level has one row, and so one column.
-  apex = levels.pop() else panic("every row is in a level")
-  partner = if apex.kept is some(kept) { kept[0] } else { apex.cursor }
-  confirm_allowed(range_of(apex.stride - 1), partner)
-  root = Match { partner, cost: evaluate(apex.stride - 1, partner, cost) }
-
-  // The last row of each block is answered first. Blocks change the order of the evaluations, so
-  // they aren't used where that could change which failure comes first.
-  spacing = if E is nothing and row_count >= block_size { block_size } else { 1 }
-  var landmarks = List.filled(row_count / spacing, root)
-  while levels.last() is some(level) and level.stride >= spacing {
-    var coarse = levels.remove(levels.size - 1)
-    fill_level(edit landmarks, spacing - 1, spacing, edit coarse, columns.end, range_of, cost)
+  // Blocks change the order of the evaluations, so they aren't used where that could change which
+  // failure comes first.
+  if not (E is nothing and table.rows >= block_size) {
+    return find_landmarks(table, levels, 0, range_of, cost).map(keep)
   }
 
-  if spacing == 1 { return emit(landmarks) }
-
-  var block = List.filled(block_size, root), leftmost = columns.start
+  // The last row of each block is answered first.
+  landmarks = find_landmarks(table, levels, block_depth, range_of, cost)
+  var minima = List<Kept>(), block = List.filled(block_size, landmarks[0])
+  var cursors = List<Size>.filled(block_depth, 0), leftmost = table.columns.start
   var spans = List.filled(block_size, Span { at: 0, last: 0 })
-  for start in 0..row_count by block_size {
+  minima.reserve_exact(table.rows)
+  for index in 0..table.rows.ceil_div(block_size) {
+    start = index * block_size
+
     // A block can be swept if all its rows may have every column between its two landmarks.
     var can_sweep = false
-    if landmarks.get(start / block_size) is some(landmark) {
+    if landmarks.get(index) is some(landmark) {
       can_sweep = range_of(start + block_size - 1).start <= leftmost
         and landmark.partner < range_of(start).end
       (block[block_size - 1], leftmost) = (landmark, landmark.partner)
     } else {
-      block.truncate(row_count - start)
+      block.truncate(table.rows - start)
     }
 
-    for depth in reverse 0..levels.size {
-      if can_sweep {
-        sweep_level(edit block, start, edit levels[depth], columns.end, edit spans, cost)
+    for depth in reverse 0..block_depth {
+      (level, first) = (levels[depth], cursors[depth])
+      rows = Rows { first: start, spacing: 1, step: 1 << depth }
+      cursors[depth] = if can_sweep {
+        level.specialize(() => sweep(edit block, rows, level, first, edit spans, cost))
       } else {
-        fill_level(edit block, start, 1, edit levels[depth], columns.end, range_of, cost)
+        fill(edit block, rows, level, first, range_of, cost)
       }
     }
 
-    emit(block)
+    for found in block { minima.push(keep(found)) }
     for at in 0..block_size by 4 { prefetch(start + block_size + at, leftmost + at) }
   }
+
+  minima
+}
+
+// Answers the rows of levels[depth].
+fn find_landmarks<Cost: Ordered + Plain, E>(
+  table: Table<Cost>,
+  levels: [Level],
+  depth: Size,
+  range_of: fn(Int) -> Range,
+  cost: fn(Int, Size) -> Cost fails E,
+) -> List<Match<Cost>> fails E {
+  // The last level has one row, and so one column.
+  apex = levels.size - 1
+  (row, partner) = ((1 << apex) - 1, levels[apex].column(0))
+  confirm_allowed(range_of(row), partner)
+  root = Match { partner, cost: evaluate(row, partner, cost) }
+
+  spacing = 1 << depth
+  var landmarks = List.filled(table.rows >> depth, root)
+  for coarse in reverse depth..apex {
+    rows = Rows { first: spacing - 1, spacing, step: 1 << (coarse - depth) }
+    _ = fill(edit landmarks, rows, levels[coarse], 0, range_of, cost)
+  }
+
+  landmarks
 }
 
 // The search must price every pair through here, since this is where its claim counts the calls.

@@ -9,58 +9,40 @@ inline fn confirm_allowed(range: Range, column: Size) {
   }
 }
 
-// Given the answers of the next level's rows, finds those of this level's other rows. Each lies
-// between its neighbors'.
-fn fill_level<Cost: Ordered + Plain, E>(
-  edit minima: [Match<Cost>],
-  first_row: Int,
-  spacing: Size,
-  edit level: Level,
-  column_end: Size,
-  range_of: fn(Int) -> Range,
-  cost: fn(Int, Size) -> Cost fails E,
-) fails E {
-  rows = Rows { first: first_row, spacing, step: level.stride / spacing }
-  level.cursor = if level.kept is some(kept) {
-    fill(edit minima, rows, level.cursor, kept.size, at => kept[at], range_of, cost)
-  } else {
-    fill(edit minima, rows, level.cursor, column_end, at => at, range_of, cost)
-  }
-}
-
 // minima[at] belongs to the row `first + at * spacing`, and the level has every `step`th of those.
 type Rows { first: Size, spacing: Size, step: Size where it > 0 }
 
-// Scans the columns of one row after another, from position `first` on, and returns where it stops.
+// Given the answers of the next level's rows, finds those of this level's other rows. Each lies
+// between its neighbors'. It scans the columns from position `first` on, and returns where it
+// stops.
 fn fill<Cost: Ordered + Plain, E>(
   edit minima: [Match<Cost>],
   rows: Rows,
+  level: Level,
   first: Size,
-  end: Size,
-  column_at: fn(Size) -> Size,
   range_of: fn(Int) -> Range,
   cost: fn(Int, Size) -> Cost fails E,
 ) -> Size fails E {
-  var cursor = first, column = column_at(first)
+  var cursor = first, column = level.column(first)
   for at in rows.step - 1..minima.size by 2 * rows.step {
     row = rows.first + at * rows.spacing
     range = range_of(row)
     last = if minima.get(at + rows.step) is some(below) {
       below.partner
     } else {
-      column_at(end - 1)
+      level.column(level.size - 1)
     }
 
     while column < min(range.start, last) {
       cursor += 1
-      column = column_at(cursor)
+      column = level.column(cursor)
     }
 
     confirm_allowed(range, column)
     var partner = column, least = evaluate(row, column, cost)
     while column < last {
       cursor += 1
-      column = column_at(cursor)
+      column = level.column(cursor)
       if column >= range.end { continue }
       challenge = evaluate(row, column, cost)
       partner = if challenge < least { column } else { partner }
@@ -76,46 +58,22 @@ fn fill<Cost: Ordered + Plain, E>(
 // A row of a block that has more than one column to look at, and the last of those.
 type Span { at: Int where 0 <= it < block_size, last: Size }
 
-// Does the work of `fill_level` for a whole block, which begins at row `start`.
-fn sweep_level<Cost: Ordered + Plain, E>(
-  edit block: [Match<Cost>],
-  start: Int,
-  edit level: Level,
-  column_end: Size,
-  edit spans: [Span],
-  cost: fn(Int, Size) -> Cost fails E,
-) fails E {
-  level.cursor = if level.kept is some(kept) {
-    sweep(
-      edit block,
-      start,
-      level.stride,
-      level.cursor,
-      kept.size,
-      at => kept[at],
-      edit spans,
-      cost,
-    )
-  } else {
-    sweep(edit block, start, level.stride, level.cursor, column_end, at => at, edit spans, cost)
-  }
-}
-
+// Does the work of `fill` for a whole block, whose pairs are all allowed.
+//
 // A row has about three columns, too few and too varied for the processor to predict where a loop
 // over them ends. So this prices every row's first column, and then all the others in one loop.
-fn sweep<Cost: Ordered + Plain, E>(
+inline fn sweep<Cost: Ordered + Plain, E>(
   edit block: [Match<Cost>],
-  start: Size,
-  step: Size,
+  rows: Rows,
+  level: Level,
   first: Size,
-  end: Size,
-  column_at: fn(Size) -> Size,
   edit spans: [Span],
   cost: fn(Int, Size) -> Cost fails E,
 ) -> Size fails E {
-  require block.size == block_size, spans.size == block_size, step > 0
+  require block.size == block_size, spans.size == block_size
 
-  var count = 0, partner = column_at(first)
+  (start, step) = (rows.first, rows.step)
+  var count = 0, partner = level.column(first)
   for at in step - 1..block_size - step by 2 * step {
     last = block[at + step].partner
     block[at] = Match { partner, cost: evaluate(start + at, partner, cost) }
@@ -125,9 +83,9 @@ fn sweep<Cost: Ordered + Plain, E>(
   }
 
   var done = 0
-  for cursor in first + 1..end {
+  for cursor in first + 1..level.size {
     if done >= count { return cursor - 1 }
-    (column, Span { at, last }) = (column_at(cursor), spans[done])
+    (column, Span { at, last }) = (level.column(cursor), spans[done])
     challenge = evaluate(start + at, column, cost)
     best = block[at]
     block[at] = Match {
@@ -138,5 +96,5 @@ fn sweep<Cost: Ordered + Plain, E>(
     done += Int(column >= last)
   }
 
-  end - 1
+  level.size - 1
 }

@@ -11,29 +11,35 @@ fn reduce_levels<Cost: Ordered + Plain, E>(
   prefetch: fn(Int, Int),
 ) -> List<Level> fails E {
   var levels = List<Level>(), stack = Stack<Cost> { blank: table.blank }
-  (first, width) = (Size(table.columns.start), Size(table.columns.end - table.columns.start))
+  all = Level {
+    first: table.columns.start,
+    size: table.columns.end - table.columns.start,
+    kept: none,
+  }
+
   for depth in 0..table.rows.bit_width() {
     (stride, rows) = (Size(1 << depth), table.rows >> depth)
-    kept: List<Size>? = if levels.last() is some(level) and level.kept is some(columns) {
-      if columns.size <= rows {
-        copy columns
-      } else {
-        stack.reduce(rows, stride, columns.size, at => columns[at], range_of, cost, (row, at) => {
-          prefetch(row + 32 * stride, columns[min(at + 64, columns.size - 1)])
-        })
-      }
-    } else if width <= rows {
-      none
+    offered = levels.last() else all
+    level = if offered.size <= rows {
+      copy offered
     } else {
-      stack.reduce(rows, stride, width, at => first + at, range_of, cost, (row, at) => {
-        prefetch(row + 128, first + at + 256)
-      })
+      kept = stack.reduce(rows, stride, offered, range_of, cost, prefetch)
+      Level { first: all.first, size: kept.size, kept }
     }
 
-    levels.push(Level { stride, kept, cursor: if kept is none { first } else { 0 } })
+    levels.push(level)
   }
 
   levels
+}
+
+// Tells `prefetch` of a pair that will be priced a little after this one.
+inline fn look_ahead(offered: Level, stride: Size, row: Int, at: Size, prefetch: fn(Int, Int)) {
+  if offered.kept is some(kept) {
+    prefetch(row + 32 * stride, kept[min(at + 64, kept.size - 1)])
+  } else {
+    prefetch(row + 128, offered.first + at + 256)
+  }
 }
 
 // No row before the level's row `at` would choose columns[at]. Its cost in that row is kept too, so
@@ -48,23 +54,23 @@ type Stack<Cost: Plain> {
 
 fn Stack.row(self, at: Int) -> Int { (at + 1) * @stride - 1 }
 
-// Returns the columns that a level keeps, out of column_at(0) to column_at(count - 1).
+// Returns the columns that a level keeps, out of those that it's offered.
 fn Stack.reduce<Cost: Ordered + Plain, E>(
   edit self,
   rows: Size,
   stride: Size,
-  count: Size,
-  column_at: fn(Size) -> Size,
+  offered: Level,
   range_of: fn(Int) -> Range,
   cost: fn(Int, Size) -> Cost fails E,
-  look_ahead: fn(Int, Size),
+  prefetch: fn(Int, Int),
 ) -> List<Size> fails E {
   require rows > 0, stride > 0
 
+  count = offered.size
   (@columns, @top, @stride) = (List.filled(rows, 0), 0, stride)
-  first_cost = price(@row(0), column_at(0), @blank, range_of, cost)
+  first_cost = price(@row(0), offered.column(0), @blank, range_of, cost)
   @costs.grow_to(rows, first_cost)
-  (@columns[0], @costs[0]) = (column_at(0), first_cost)
+  (@columns[0], @costs[0]) = (offered.column(0), first_cost)
 
   // A batch of columns seldom goes far from the top of the stack. If all the pairs near there are
   // allowed, it can be sifted without reading the ranges.
@@ -75,24 +81,17 @@ fn Stack.reduce<Cost: Ordered + Plain, E>(
 
     (low, high, end) = (max(@top - batch, 0), min(@top + batch + 1, rows), min(next + batch, count))
     if range_of(@row(high - 1)).start <= @columns[low]
-        and column_at(end - 1) < range_of(@row(low)).end {
-      window = Window { first_row: @row(low), stride, top: @top - low }
-      (top, stop) = sift(
-        edit @columns[low..high],
-        edit @costs[low..high],
-        window,
-        next,
-        end,
-        column_at,
-        cost,
-        look_ahead,
-      )
-      (@top, next) = (low + top, stop)
-      if top == 0 { @sink(range_of, cost) }
+        and offered.column(end - 1) < range_of(@row(low)).end {
+      window = Window { stride, floor: low, top: @top }
+      (@top, next) = offered.specialize(() => {
+        sift(edit @columns, edit @costs, window, next, end, offered, cost, prefetch)
+      })
+
+      if @top == low { @sink(range_of, cost) }
     } else {
       for at in next..end {
-        look_ahead(@row(@top), at)
-        @offer(column_at(at), range_of, cost)
+        look_ahead(offered, stride, @row(@top), at, prefetch)
+        @offer(offered.column(at), range_of, cost)
       }
 
       next = end
@@ -161,38 +160,38 @@ inline fn price<Cost: Plain, E>(
   blank else panic("a table with forbidden pairs has a blank")
 }
 
-// A part of the stack: the row of its lowest entry, and where its top is.
-type Window { first_row: Size, stride: Size, top: Size }
+// A part of the stack: the entries from `floor` to `top`, and those that may be pushed on them.
+type Window { stride: Size, floor: Size, top: Size }
 
 // Does what `offer` does for the columns at start..end, on a part of the stack where all pairs are
 // allowed. Returns its new top, and the position at which it stopped. That's early if a column has
 // reached the bottom of the part, and may have further to sink.
-fn sift<Cost: Ordered + Plain, E>(
+inline fn sift<Cost: Ordered + Plain, E>(
   edit columns: [Size],
   edit costs: [Cost],
   window: Window,
   start: Size,
   end: Size,
-  column_at: fn(Size) -> Size,
+  offered: Level,
   cost: fn(Int, Size) -> Cost fails E,
-  look_ahead: fn(Int, Size),
+  prefetch: fn(Int, Int),
 ) -> (Size, Size) fails E {
-  require window.top < columns.size, costs.size == columns.size
+  require window.top < columns.size <= costs.size
   claim if succeeds and start < end { result.1 > start }
 
-  stride = window.stride
-  var top: Int = window.top, row = window.first_row + top * stride, lead = costs[top]
+  (stride, floor) = (window.stride, window.floor)
+  var top: Int = window.top, row = (top + 1) * stride - 1, lead = costs[top]
   for at in start..end {
-    look_ahead(row, at)
-    column = column_at(at)
+    look_ahead(offered, stride, row, at, prefetch)
+    column = offered.column(at)
     challenge = evaluate(row, column, cost)
     if challenge < lead {
       lead = challenge
       loop {
-        if top == 0 {
-          if row < stride { break }
-          (columns[0], costs[0]) = (column, lead)
-          return (0, at + 1)
+        if top <= floor {
+          if top == 0 { break }
+          (columns[top], costs[top]) = (column, lead)
+          return (top, at + 1)
         }
 
         next = evaluate(row - stride, column, cost)
