@@ -102,7 +102,7 @@ fn search_run<Item, Partner, Cost: Ordered + Addable, E>(
   partners: [Partner],
   ranges: [Range],
   size: Size,
-  item_at: readonly fn(Int) -> Int,
+  item_at: pure fn(Int) -> Int,
   cost: fn(Item, Partner) -> Cost fails E,
 ) -> List<Match<Cost>?> fails E {
   if size == 0 { return [] }

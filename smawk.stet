@@ -14,7 +14,7 @@
 
 import ./best_partners { Match, Range }
 
-part smawk/reduce, smawk/fill
+part smawk/reduce, smawk/fill, smawk/terms, proofs/model, proofs/reduce
 
 // How many rows are answered together, so that what they read stays in the cache. The levels
 // before `block_depth` are those that have rows inside a block.
@@ -23,15 +23,38 @@ const block_size = 1 << block_depth
 
 // Each row's range has some of `columns`. If some pairs aren't allowed, `blank` has to be a value
 // that can be stored in place of their costs. It decides nothing.
-pub data Table<Cost> { rows: Size where it > 0, columns: Range, blank: Cost? }
+pub data Table<Cost> {
+  rows: Size where it > 0,
+  columns: Range,
+  blank: Cost?,
+  model: ProofOnly<Model> = proof_only(Model { columns: any_column, ranges: [] }),
+}
 
 // The range of a row with no limits. Being a constant, it lets the compiler drop the tests.
 pub const any_column = Range { start: 0, end: Int.max_value() }
 
 // The columns that a level's rows may choose: those that are kept, or else all from `first` on.
 type Level { first: Size, size: Size, kept: List<Size>? }
+  claim if @kept is some(kept) { kept.size == @size } else { @first + @size <= Size.largest() }
+
+spec fn Level.columns(self) -> [Int] {
+  opaque
+
+  claim result.size == @size
+
+  if @kept is some(kept) { kept } else { range_list(@first, @first + @size) }
+}
+
+fn Level.of(take kept: List<Size>) -> Level {
+  claim result.size == kept.size and result.columns() == kept
+
+  Level { first: 0, size: kept.size, kept }
+}
 
 inline fn Level.column(self, at: Size) -> Size {
+  proved require at < @size
+  claim result == @columns()[at]
+
   if @kept is some(kept) { kept[at] } else { @first + at }
 }
 
@@ -47,7 +70,7 @@ inline fn Level.specialize<T, E>(self, work: fn() -> T fails E) -> T fails E {
 // priced, if they exist.
 internal fn row_minima<Cost: Ordered + Plain, Kept: Plain, E>(
   table: Table<Cost>,
-  range_of: fn(Int) -> Range,
+  range_of: pure fn(Int) -> Range,
   cost: fn(Int, Size) -> Cost fails E,
   prefetch: fn(Int, Int),
   keep: fn(Match<Cost>) -> Kept,
@@ -83,9 +106,9 @@ internal fn row_minima<Cost: Ordered + Plain, Kept: Plain, E>(
       (level, first) = (levels[depth], cursors[depth])
       rows = Rows { first: start, spacing: 1, step: 1 << depth }
       cursors[depth] = if can_sweep {
-        level.specialize(() => sweep(edit block, rows, level, first, edit spans, cost))
+        level.specialize(() => sweep(edit block, rows, level, first, edit spans, table.model, cost))
       } else {
-        fill(edit block, rows, level, first, range_of, cost)
+        fill(edit block, rows, level, first, table.model, range_of, cost)
       }
     }
 
@@ -101,7 +124,7 @@ fn find_landmarks<Cost: Ordered + Plain, E>(
   table: Table<Cost>,
   levels: [Level],
   depth: Size,
-  range_of: fn(Int) -> Range,
+  range_of: pure fn(Int) -> Range,
   cost: fn(Int, Size) -> Cost fails E,
 ) -> List<Match<Cost>> fails E {
   // The last level has one row, and so one column.
@@ -114,14 +137,19 @@ fn find_landmarks<Cost: Ordered + Plain, E>(
   var landmarks = List.filled(table.rows >> depth, root)
   for coarse in reverse depth..apex {
     rows = Rows { first: spacing - 1, spacing, step: 1 << (coarse - depth) }
-    _ = fill(edit landmarks, rows, levels[coarse], 0, range_of, cost)
+    _ = fill(edit landmarks, rows, levels[coarse], 0, table.model, range_of, cost)
   }
 
   landmarks
 }
 
 // The search must price every pair through here, since this is where its claim counts the calls.
-inline fn evaluate<Cost, E>(row: Int, column: Size, cost: fn(Int, Size) -> Cost fails E) -> Cost
-    fails E {
+inline fn evaluate<Cost: Ordered + Plain, E>(
+  row: Int,
+  column: Size,
+  cost: fn(Int, Size) -> Cost fails E,
+) -> Cost fails E {
+  claim if succeeds and 0 <= row <= Size.largest() { is_priced(row, column, result, cost) }
+
   cost(row, column)
 }

@@ -20,7 +20,8 @@ fn fill<Cost: Ordered + Plain, E>(
   rows: Rows,
   level: Level,
   first: Size,
-  range_of: fn(Int) -> Range,
+  model: ProofOnly<Model>,
+  range_of: pure fn(Int) -> Range,
   cost: fn(Int, Size) -> Cost fails E,
 ) -> Size fails E {
   var cursor = first, column = level.column(first)
@@ -68,6 +69,7 @@ inline fn sweep<Cost: Ordered + Plain, E>(
   level: Level,
   first: Size,
   edit spans: [Span],
+  model: ProofOnly<Model>,
   cost: fn(Int, Size) -> Cost fails E,
 ) -> Size fails E {
   require block.size == block_size, spans.size == block_size

@@ -6,10 +6,24 @@ part of smawk
 // Returns every level, from the one with all the rows to the one with just one.
 fn reduce_levels<Cost: Ordered + Plain, E>(
   table: Table<Cost>,
-  range_of: fn(Int) -> Range,
+  range_of: pure fn(Int) -> Range,
   cost: fn(Int, Size) -> Cost fails E,
   prefetch: fn(Int, Int),
 ) -> List<Level> fails E {
+  spec model = table.model
+  spec budget = 6 * table.rows + 3 * (table.columns.end - table.columns.start)
+
+  proved require table.is_modeled(range_of)
+  claim before evaluate(row, column) { model.allows(row, column) }
+  claim evaluate.calls.size <= budget
+  claim if succeeds { evaluate.calls.size + column_count(result) <= budget }
+  claim if succeeds {
+    model.has_levels(result) and table.rows >> (result.size - 1) == 1
+  }
+
+  claim if succeeds { result[result.size - 1].size == 1 }
+  claim if succeeds and model.is_monotone(cost) { model.levels_have_best(result, cost) }
+
   var levels = List<Level>(), stack = Stack<Cost> { blank: table.blank }
   all = Level {
     first: table.columns.start,
@@ -17,16 +31,36 @@ fn reduce_levels<Cost: Ordered + Plain, E>(
     kept: none,
   }
 
+  proof all_columns_serve(model, all)
+  proof all_columns_have_best(model, all, cost)
   for depth in 0..table.rows.bit_width() {
+    spec latest = if depth == 0 { all } else { levels[depth - 1] }
+
+    invariant levels.size == depth and (stack.blank is none) == (table.blank is none)
+    invariant evaluate.calls.size
+        + column_count(levels)
+        + 3 * latest.size
+        + 6 * (table.rows >> depth)
+      <= budget
+    invariant depth == 0 or (model.has_levels(levels) and latest.size <= table.rows >> (depth - 1))
+    invariant model.admits(latest.columns()) and model.is_served(1 << depth, latest.columns())
+    invariant if model.is_monotone(cost) {
+      model.levels_have_best(levels, cost) and model.has_best(1 << depth, latest.columns(), cost)
+    }
+
     (stride, rows) = (Size(1 << depth), table.rows >> depth)
+    proof rows_in_level(table.rows, depth)
     offered = levels.last() else all
     level = if offered.size <= rows {
       copy offered
     } else {
-      kept = stack.reduce(rows, stride, offered, range_of, cost, prefetch)
-      Level { first: all.first, size: kept.size, kept }
+      sieve: ProofOnly<Sieve> = proof_only(Sieve { model, stride, offered: offered.columns() })
+      kept = stack.reduce(rows, stride, offered, sieve, range_of, cost, prefetch)
+      Level.of(kept)
     }
 
+    proof add_level(model, levels, level)
+    proof if model.is_monotone(cost) { add_level_with_best(model, levels, level, cost) }
     levels.push(level)
   }
 
@@ -60,84 +94,226 @@ fn Stack.reduce<Cost: Ordered + Plain, E>(
   rows: Size,
   stride: Size,
   offered: Level,
-  range_of: fn(Int) -> Range,
+  sieve: ProofOnly<Sieve>,
+  range_of: pure fn(Int) -> Range,
   cost: fn(Int, Size) -> Cost fails E,
   prefetch: fn(Int, Int),
 ) -> List<Size> fails E {
-  require rows > 0, stride > 0
+  spec model = sieve.model
+  spec is_sound = model.is_monotone(cost)
 
-  count = offered.size
+  require rows > 0, stride > 0
+  proved require sieve.is_valid() and sieve.stride == stride and sieve.offered == offered.columns()
+  proved require sieve.is_filled_by(rows) and model.is_served(stride, sieve.offered)
+  proved require model.has_ranges(range_of), @blank is not none or model.allows_all()
+  claim before evaluate(row, column) { model.allows(row, column) }
+  claim evaluate.calls.size <= 3 * offered.size, (@blank is none) == (old @blank is none)
+  claim if succeeds { evaluate.calls.size <= 3 * offered.size - result.size }
+  claim if succeeds {
+    result.size <= rows and model.admits(result) and is_part_of(result, sieve.offered)
+  }
+
+  claim if succeeds { model.is_served(stride, result) }
+  claim if succeeds and is_sound and model.has_best(stride, sieve.offered, cost) {
+    model.has_best(stride, result, cost)
+  }
+
   (@columns, @top, @stride) = (List.filled(rows, 0), 0, stride)
-  first_cost = price(@row(0), offered.column(0), @blank, range_of, cost)
+  proof columns_are_in_order(model, sieve.offered, 0, 0)
+  first_cost = @price(0, offered.column(0), sieve, range_of, cost)
   @costs.grow_to(rows, first_cost)
   (@columns[0], @costs[0]) = (offered.column(0), first_cost)
+  proof first_column(sieve, @columns[..1])
 
-  // A batch of columns seldom goes far from the top of the stack. If all the pairs near there are
-  // allowed, it can be sifted without reading the ranges.
-  batch = if @blank is none { count } else { max(block_size / stride, 8) }
   var next: Size = 1
-  while next < count {
-    decreases count - next
+  while next < offered.size {
+    decreases offered.size - next
+    invariant @suits(sieve) and @columns.size == rows and next <= offered.size
+    invariant (@blank is none) == (old @blank is none)
+    invariant evaluate.calls.size + @top + 1 <= 3 * next
+    invariant sieve.holds(next, @columns[..@top + 1])
+    invariant if is_sound { @has_best(sieve, next, cost) }
 
-    (low, high, end) = (max(@top - batch, 0), min(@top + batch + 1, rows), min(next + batch, count))
-    if range_of(@row(high - 1)).start <= @columns[low]
-        and offered.column(end - 1) < range_of(@row(low)).end {
-      window = Window { stride, floor: low, top: @top }
-      (@top, next) = offered.specialize(() => {
-        sift(edit @columns, edit @costs, window, next, end, offered, cost, prefetch)
-      })
+    next = @offer_batch(offered, next, sieve, range_of, cost, prefetch)
+  }
 
-      if @top == low { @sink(range_of, cost) }
-    } else {
-      for at in next..end {
-        look_ahead(offered, stride, @row(@top), at, prefetch)
-        @offer(offered.column(at), range_of, cost)
-      }
-
-      next = end
-    }
+  proof last_column(sieve, @columns[..@top + 1])
+  proof if is_sound and model.has_best(stride, sieve.offered, cost) {
+    best_are_kept(sieve, @columns[..@top + 1], cost)
   }
 
   @columns.truncate(@top + 1)
   @columns.take()
 }
 
-// The new column replaces the entries that it outranks, or else goes on top if there's room.
+// Offers some of the columns from position `start` on, and returns where it stops.
+//
+// A batch of columns seldom goes far from the top of the stack. If all the pairs near there are
+// allowed, it can be sifted without reading the ranges.
+inline fn Stack.offer_batch<Cost: Ordered + Plain, E>(
+  edit self,
+  offered: Level,
+  start: Size,
+  sieve: ProofOnly<Sieve>,
+  range_of: pure fn(Int) -> Range,
+  cost: fn(Int, Size) -> Cost fails E,
+  prefetch: fn(Int, Int),
+) -> Size fails E {
+  spec is_sound = sieve.model.is_monotone(cost) and (old self).has_best(sieve, start, cost)
+  spec budget = old @top - 3 * start
+
+  proved require @suits(sieve) and sieve.offered == offered.columns() and start < offered.size
+  proved require sieve.model.has_ranges(range_of), sieve.holds(start, @columns[..@top + 1])
+  claim before evaluate(row, column) { sieve.model.allows(row, column) }
+  claim @has_shape_of(old self), evaluate.calls.size <= budget + 3 * offered.size
+  claim if succeeds { start < result <= offered.size }
+  claim if succeeds { evaluate.calls.size + @top <= budget + 3 * result }
+  claim if succeeds { sieve.holds(result, @columns[..@top + 1]) }
+  claim if succeeds and is_sound { @has_best(sieve, result, cost) }
+
+  batch = if @blank is none { offered.size } else { max(block_size / @stride, 8) }
+  (low, high) = (max(@top - batch, 0), min(@top + batch, @columns.size - 1))
+  end = min(start + batch, offered.size)
+  prove 0 <= sieve.row(low) <= sieve.row(high) < sieve.model.ranges.size
+  if range_of(@row(high)).start <= @columns[low]
+      and offered.column(end - 1) < range_of(@row(low)).end {
+    proof stack_is_in_order(sieve, start, @columns[..@top + 1], low, low)
+    proof columns_are_in_order(sieve.model, sieve.offered, start, end - 1)
+    proof corners_are_enough(sieve, low, high, @columns[low], sieve.offered[end - 1])
+    window = Window { stride: @stride, floor: low, top: @top, ceiling: high }
+    (top, stop) = offered.specialize(() => {
+      sift(edit @columns, edit @costs, window, start, end, offered, sieve, cost, prefetch)
+    })
+
+    @top = top
+    if top == low and low > 0 { @sink(stop - 1, sieve, range_of, cost) }
+    return stop
+  }
+
+  for at in start..end {
+    invariant @has_shape_of(old self), evaluate.calls.size + @top <= budget + 3 * at
+    invariant sieve.holds(at, @columns[..@top + 1])
+    invariant if is_sound { @has_best(sieve, at, cost) }
+
+    look_ahead(offered, @stride, @row(@top), at, prefetch)
+    @offer(offered.column(at), at, sieve, range_of, cost)
+  }
+
+  end
+}
+
+// The new column replaces the entries that it outranks, or else goes on top if there's room. It
+// comes after `done` others.
 inline fn Stack.offer<Cost: Ordered + Plain, E>(
   edit self,
   column: Size,
-  range_of: fn(Int) -> Range,
+  done: Size,
+  sieve: ProofOnly<Sieve>,
+  range_of: pure fn(Int) -> Range,
   cost: fn(Int, Size) -> Cost fails E,
 ) fails E {
-  if @replace_if_outranked(@top, column, range_of, cost) { return @sink(range_of, cost) }
+  proved require @suits(sieve) and sieve.model.has_ranges(range_of)
+  proved require done < sieve.offered.size and sieve.offered[done] == column
+  proved require sieve.holds(done, @columns[..@top + 1])
+  claim before evaluate(row, partner) { sieve.model.allows(row, partner) }
+  claim @has_shape_of(old self), evaluate.calls.size <= old @top + 3
+  claim if succeeds { evaluate.calls.size + @top <= old @top + 3 }
+  claim if succeeds { sieve.holds(done + 1, @columns[..@top + 1]) }
+  claim if succeeds and sieve.model.is_monotone(cost) and (old self).has_best(sieve, done, cost) {
+    @has_best(sieve, done + 1, cost)
+  }
+
+  proof columns_are_in_order(sieve.model, sieve.offered, done, done)
+  if @replace_if_outranked(@top, column, done, sieve, range_of, cost) {
+    return @sink(done, sieve, range_of, cost)
+  }
+
   if @top + 1 == @columns.size { return }
+  @costs[@top + 1] = @price(@top + 1, column, sieve, range_of, cost)
+  @columns[@top + 1] = column
   @top += 1
-  @columns[@top] = column
-  @costs[@top] = price(@row(@top), column, @blank, range_of, cost)
+  prove @columns[..@top + 1] == (old @columns)[..@top] + [column]
 }
 
 // Moves the top column down, for as long as it outranks the one below.
 inline fn Stack.sink<Cost: Ordered + Plain, E>(
   edit self,
-  range_of: fn(Int) -> Range,
+  done: Size,
+  sieve: ProofOnly<Sieve>,
+  range_of: pure fn(Int) -> Range,
   cost: fn(Int, Size) -> Cost fails E,
 ) fails E {
-  while @top > 0 and @replace_if_outranked(@top - 1, @columns[@top], range_of, cost) { @top -= 1 }
+  spec is_sound = sieve.model.is_monotone(cost)
+    and sieve.has_prices(old @top + 1, old @columns, old @costs, cost)
+    and sieve.sinks_best(done, old @columns, old @top, cost)
+
+  proved require @suits(sieve) and sieve.model.has_ranges(range_of)
+  proved require done < sieve.offered.size and sieve.offered[done] == @columns[@top]
+  proved require sieve.sinks(done, @columns, @top)
+  claim before evaluate(row, column) { sieve.model.allows(row, column) }
+  claim @has_shape_of(old self), evaluate.calls.size + @top <= old @top + 1
+  claim if succeeds { sieve.holds(done + 1, @columns[..@top + 1]) }
+  claim if succeeds and is_sound { @has_best(sieve, done + 1, cost) }
+
+  while @top > 0 {
+    invariant @has_shape_of(old self), evaluate.calls.size + @top <= old @top
+    invariant sieve.offered[done] == @columns[@top] and sieve.sinks(done, @columns, @top)
+    invariant if is_sound { sieve.has_prices(@top + 1, @columns, @costs, cost) }
+    invariant if is_sound { sieve.sinks_best(done, @columns, @top, cost) }
+
+    prove @columns[..@top + 1] == @columns[..@top] + [sieve.offered[done]]
+    if not @replace_if_outranked(@top - 1, @columns[@top], done, sieve, range_of, cost) { return }
+    @top -= 1
+  }
+
+  prove @columns[..1] == [sieve.offered[done]]
 }
 
 inline fn Stack.replace_if_outranked<Cost: Ordered + Plain, E>(
   edit self,
   at: Size,
   column: Size,
-  range_of: fn(Int) -> Range,
+  done: Size,
+  sieve: ProofOnly<Sieve>,
+  range_of: pure fn(Int) -> Range,
   cost: fn(Int, Size) -> Cost fails E,
 ) -> Bool fails E {
+  spec stack = (old @columns)[..at + 1]
+  spec is_sound = sieve.model.is_monotone(cost)
+    and sieve.is_price(at, (old @columns)[at], (old @costs)[at], cost)
+    and sieve.keeps_best(done, stack, cost)
+
+  proved require @suits(sieve) and at <= @top and sieve.model.has_ranges(range_of)
+  proved require done < sieve.offered.size and sieve.offered[done] == column
+  proved require sieve.holds(done, @columns[..at + 1])
+  claim before evaluate(row, partner) { sieve.model.allows(row, partner) }
+  claim @has_shape_of(old self), @top == old @top, evaluate.calls.size <= 1
+  claim if succeeds and not result { @columns == old @columns and identical(@costs, old @costs) }
+  claim if succeeds and result {
+    @columns[at] == column
+      and @columns[..at] == stack[..at]
+      and identical(@costs[..at], (old @costs)[..at])
+      and sieve.is_price(at, column, @costs[at], cost)
+  }
+
+  claim if succeeds { sieve.goes_on(done, stack, result) }
+  claim if succeeds and is_sound { sieve.goes_on_with_best(done, stack, result, cost) }
+
+  prove 0 <= sieve.row(at) < sieve.model.ranges.size
+  proof stack_is_in_order(sieve, done, stack, at, at)
+  proof ranges_move_forward(sieve.model, sieve.row(at), sieve.row(at))
   (range, holder) = (range_of(@row(at)), @columns[at])
-  challenge = price(@row(at), column, @blank, range_of, cost)
+  prove range == sieve.model.ranges[sieve.row(at)]
+  challenge = @price(at, column, sieve, range_of, cost)
   wins = if range.start <= holder and column < range.end {
     challenge < @costs[at]
   } else {
     distance(range, column) < distance(range, holder)
+  }
+
+  proof compared(sieve, done, stack, wins)
+  proof if is_sound {
+    compared_costs(sieve, done, stack, (@costs[at], challenge), wins, cost)
   }
 
   if wins { (@columns[at], @costs[at]) = (column, challenge) }
@@ -148,20 +324,30 @@ fn distance(range: Range, column: Size) -> Int {
   max(max(range.start - column, column - range.end + 1), 0)
 }
 
-inline fn price<Cost: Plain, E>(
-  row: Int,
+// What a column costs in the level's row `at`.
+inline fn Stack.price<Cost: Ordered + Plain, E>(
+  self,
+  at: Size,
   column: Size,
-  blank: Cost?,
-  range_of: fn(Int) -> Range,
+  sieve: ProofOnly<Sieve>,
+  range_of: pure fn(Int) -> Range,
   cost: fn(Int, Size) -> Cost fails E,
 ) -> Cost fails E {
-  range = range_of(row)
-  if range.start <= column < range.end { return evaluate(row, column, cost) }
-  blank else panic("a table with forbidden pairs has a blank")
+  proved require sieve.is_valid() and sieve.model.has_ranges(range_of) and @stride == sieve.stride
+  proved require sieve.row(at) < sieve.model.ranges.size, is_in(column, sieve.model.columns)
+  proved require @blank is not none or sieve.model.allows_all()
+  claim before evaluate(row, partner) { sieve.model.allows(row, partner) }
+  claim evaluate.calls.size <= 1
+  claim if succeeds { sieve.is_price(at, column, result, cost) }
+
+  range = range_of(@row(at))
+  prove range == sieve.model.ranges[sieve.row(at)]
+  if range.start <= column < range.end { return evaluate(@row(at), column, cost) }
+  @blank else panic("a table with forbidden pairs has a blank")
 }
 
-// A part of the stack: the entries from `floor` to `top`, and those that may be pushed on them.
-type Window { stride: Size, floor: Size, top: Size }
+// A part of the stack, from `floor` to `ceiling`, and where its top is.
+type Window { stride: Size, floor: Size, top: Size, ceiling: Size }
 
 // Does what `offer` does for the columns at start..end, on a part of the stack where all pairs are
 // allowed. Returns its new top, and the position at which it stopped. That's early if a column has
@@ -173,38 +359,111 @@ inline fn sift<Cost: Ordered + Plain, E>(
   start: Size,
   end: Size,
   offered: Level,
+  sieve: ProofOnly<Sieve>,
   cost: fn(Int, Size) -> Cost fails E,
   prefetch: fn(Int, Int),
 ) -> (Size, Size) fails E {
+  spec is_sound = sieve.model.is_monotone(cost)
+    and sieve.has_prices(window.top + 1, old columns, old costs, cost)
+    and sieve.keeps_best(start, (old columns)[..window.top + 1], cost)
+  spec budget = window.top - 3 * start
+
   require window.top < columns.size <= costs.size
-  claim if succeeds and start < end { result.1 > start }
+  proved require sieve.is_valid() and sieve.is_filled_by(columns.size)
+  proved require sieve.stride == window.stride, sieve.offered == offered.columns()
+  proved require start < end <= offered.size, window.floor < window.top or window.floor == 0
+  proved require window.ceiling >= min(window.top + end - start, columns.size - 1)
+  proved require sieve.holds(start, columns[..window.top + 1])
+  proved require sieve.allows(
+    window.floor,
+    window.ceiling,
+    columns[window.floor],
+    sieve.offered[end - 1],
+  )
+  claim before evaluate(row, column) { sieve.model.allows(row, column) }
+  claim evaluate.calls.size <= budget + 3 * end
+  claim if succeeds { result.0 < columns.size and start < result.1 <= end }
+  claim if succeeds and is_sound { sieve.has_prices(result.0 + 1, columns, costs, cost) }
+  claim if succeeds and result.0 == window.floor > 0 {
+    evaluate.calls.size + result.0 < budget + 3 * result.1
+      and columns[result.0] == sieve.offered[result.1 - 1]
+      and sieve.sinks(result.1 - 1, columns, result.0)
+  } else if succeeds {
+    evaluate.calls.size + result.0 <= budget + 3 * result.1
+      and sieve.holds(result.1, columns[..result.0 + 1])
+  }
+
+  claim if succeeds and is_sound {
+    if result.0 == window.floor > 0 {
+      sieve.sinks_best(result.1 - 1, columns, result.0, cost)
+    } else {
+      sieve.keeps_best(result.1, columns[..result.0 + 1], cost)
+    }
+  }
 
   (stride, floor) = (window.stride, window.floor)
+  spec (lowest, highest) = (columns[floor], sieve.offered[end - 1])
   var top: Int = window.top, row = (top + 1) * stride - 1, lead = costs[top]
   for at in start..end {
+    invariant 0 <= top < columns.size
+      and top <= window.top + at - start
+      and (floor < top or floor == 0)
+    invariant row == sieve.row(top) and identical(lead, costs[top]) and columns[floor] >= lowest
+    invariant evaluate.calls.size + top <= budget + 3 * at
+    invariant sieve.holds(at, columns[..top + 1])
+    invariant if is_sound { sieve.has_prices(top + 1, columns, costs, cost) }
+    invariant if is_sound { sieve.keeps_best(at, columns[..top + 1], cost) }
+
     look_ahead(offered, stride, row, at, prefetch)
     column = offered.column(at)
+    proof columns_are_in_order(sieve.model, sieve.offered, at, end - 1)
+    proof stack_is_in_order(sieve, at, columns[..top + 1], floor, top)
+    proof window_allows(sieve, window, lowest, highest, top)
     challenge = evaluate(row, column, cost)
+    proof compared(sieve, at, columns[..top + 1], challenge < lead)
+    proof if is_sound {
+      compared_costs(sieve, at, columns[..top + 1], (lead, challenge), challenge < lead, cost)
+    }
+
+    spec upper = top
     if challenge < lead {
       lead = challenge
       loop {
+        invariant floor <= top <= upper and row == sieve.row(top)
+        invariant evaluate.calls.size + top <= budget + 3 * at + 1
+        invariant sieve.is_price(top, column, lead, cost) and sieve.sinks(at, columns, top)
+        invariant if is_sound { sieve.sinks_best(at, columns, top, cost) }
+
         if top <= floor {
           if top == 0 { break }
           (columns[top], costs[top]) = (column, lead)
           return (top, at + 1)
         }
 
+        proof stack_is_in_order(sieve, at, columns[..top], floor, top - 1)
+        proof window_allows(sieve, window, lowest, highest, top - 1)
         next = evaluate(row - stride, column, cost)
+        spec wins = next < costs[top - 1]
+        proof compared(sieve, at, columns[..top], wins)
+        proof if is_sound {
+          compared_costs(sieve, at, columns[..top], (costs[top - 1], next), wins, cost)
+        }
+
         if not (next < costs[top - 1]) { break }
         (top, row, lead) = (top - 1, row - stride, next)
       }
     } else {
       if top + 1 == columns.size { continue }
       (top, row) = (top + 1, row + stride)
+      proof window_allows(sieve, window, lowest, highest, top)
       lead = evaluate(row, column, cost)
     }
 
+    spec stack = columns[..top] + [column]
+    prove sieve.holds(at + 1, stack) and sieve.is_price(top, column, lead, cost)
+    prove if is_sound { sieve.keeps_best(at + 1, stack, cost) }
     (columns[top], costs[top]) = (column, lead)
+    prove columns[..top + 1] == stack
   }
 
   (top, end)
