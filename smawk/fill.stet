@@ -24,36 +24,132 @@ fn fill<Cost: Ordered + Plain, E>(
   range_of: pure fn(Int) -> Range,
   cost: fn(Int, Size) -> Cost fails E,
 ) -> Size fails E {
-  var cursor = first, column = level.column(first)
-  for at in rows.step - 1..minima.size by 2 * rows.step {
-    row = rows.first + at * rows.spacing
-    range = range_of(row)
+  spec pass = Pass { model, rows, columns: level.columns(), first }
+  spec was = old minima
+  spec is_sound = pass.is_sound(was, cost)
+
+  proved require pass.can_start(was), model.has_ranges(range_of)
+  claim before evaluate(row, column) { model.allows(row, column) }
+  claim evaluate.calls.size < own_count(was.size, rows.step) + level.size - first
+  claim if succeeds {
+    evaluate.calls.size <= own_count(was.size, rows.step) + result - first
+  }
+
+  claim if succeeds { pass.is_done(was, minima, result) }
+  claim if succeeds and is_sound { model.answers(rows, rows.step, minima, cost) }
+
+  proof first_own_row(rows.step, was.size)
+  proof pass_starts(pass, was)
+  proof nothing_is_answered(pass, was, cost)
+  var cursor = first, at = rows.step - 1
+  while at < minima.size {
+    invariant at >= rows.step - 1 and is_own(at, rows.step) and first <= cursor < level.size
+    invariant at - rows.step >= was.size or level.columns()[cursor] == pass.low(was, at)
+    invariant at < was.size + 2 * rows.step or at == rows.step - 1
+    invariant evaluate.calls.size <= own_count(at, rows.step) + cursor - first
+    invariant own_count(at, rows.step) <= own_count(was.size, rows.step)
+    invariant pass.has_picked(was, minima, at)
+    invariant if is_sound { pass.has_answered(minima, at, cost) }
+
+    proof next_own_row(at, rows.step)
+    proof own_rows_add_up(at, rows.step, was.size)
+    proof own_row_can_scan(pass, was, at)
+    proof below_is_unchanged(pass, was, minima, at)
+    proof if is_sound and model.is_monotone(cost) { own_row_hides_best(pass, was, at, cost) }
     last = if minima.get(at + rows.step) is some(below) {
       below.partner
     } else {
       level.column(level.size - 1)
     }
 
-    while column < min(range.start, last) {
-      cursor += 1
-      column = level.column(cursor)
-    }
-
-    confirm_allowed(range, column)
-    var partner = column, least = evaluate(row, column, cost)
-    while column < last {
-      cursor += 1
-      column = level.column(cursor)
-      if column >= range.end { continue }
-      challenge = evaluate(row, column, cost)
-      partner = if challenge < least { column } else { partner }
-      least = if challenge < least { challenge } else { least }
-    }
-
-    minima[at] = Match { partner, cost: least }
+    (found, stop) = scan(rows.first + at * rows.spacing, level, cursor, last, model, range_of, cost)
+    proof row_picks(pass, was, minima, at, found)
+    proof if is_sound { row_answers(pass, minima, at, found, cost) }
+    minima[at] = found
+    (cursor, at) = (stop, at + 2 * rows.step)
   }
 
+  proof next_own_row(at, rows.step)
+  proof pass_ends(pass, was, minima, at)
+  proof if is_sound { pass_answers(pass, was, minima, at, cost) }
   cursor
+}
+
+// Returns a row's answer among the columns from position `first` up to the column `last`, and the
+// position of that.
+inline fn scan<Cost: Ordered + Plain, E>(
+  row: Int,
+  level: Level,
+  first: Size,
+  last: Size,
+  model: ProofOnly<Model>,
+  range_of: pure fn(Int) -> Range,
+  cost: fn(Int, Size) -> Cost fails E,
+) -> (Match<Cost>, Size) fails E {
+  spec columns = level.columns()
+  spec low = columns[first]
+  spec is_sound = model.is_monotone(cost) and model.hides_best(row, columns, low, last, cost)
+
+  proved require first < level.size
+  proved require model.is_valid(), model.has_ranges(range_of), model.admits(columns)
+  proved require model.can_scan(row, columns, low, last)
+  claim before evaluate(priced, column) { model.allows(priced, column) }
+  claim evaluate.calls.size <= level.size - first
+  claim if succeeds { first <= result.1 < level.size and columns[result.1] == last }
+  claim if succeeds { evaluate.calls.size <= 1 + result.1 - first }
+  claim if succeeds { model.is_pick(row, columns, low, last, result.0.partner) }
+  claim if succeeds { is_priced(row, result.0.partner, result.0.cost, cost) }
+  claim if succeeds and is_sound { model.is_best(row, result.0.partner, cost) }
+
+  range = range_of(row)
+  prove range == model.ranges[row]
+  var cursor = first, column = level.column(first)
+  while column < range.start {
+    decreases level.size - cursor
+    invariant first <= cursor < level.size and column == columns[cursor]
+    invariant low <= column <= last and column < range.end
+    invariant cursor == first or columns[cursor - 1] < range.start
+
+    proof next_column(model, columns, cursor, last)
+    proof next_column_is_allowed(model, columns, cursor, range)
+    cursor += 1
+    column = level.column(cursor)
+  }
+
+  proof columns_are_in_order(model, columns, cursor, cursor)
+  proof if is_sound { scan_starts(model, row, columns, low, last, cursor, cost) }
+  var partner = column, least = evaluate(row, column, cost)
+  while column < last {
+    decreases level.size - cursor
+    invariant first <= cursor < level.size and column == columns[cursor] and column <= last
+    invariant evaluate.calls.size <= 1 + cursor - first
+    invariant model.is_pick(row, columns, low, column, partner)
+    invariant is_priced(row, partner, least, cost)
+    invariant if is_sound { model.is_holding(row, column, partner, cost) }
+
+    proof next_column(model, columns, cursor, last)
+    cursor += 1
+    column = level.column(cursor)
+    if column >= range.end {
+      proof if is_sound {
+        scan_goes_on(model, row, columns, low, last, cursor, partner, false, cost)
+      }
+
+      continue
+    }
+
+    challenge = evaluate(row, column, cost)
+    proof if is_sound {
+      prices_compare(row, column, partner, challenge, least, cost)
+      scan_goes_on(model, row, columns, low, last, cursor, partner, challenge < least, cost)
+    }
+
+    partner = if challenge < least { column } else { partner }
+    least = if challenge < least { challenge } else { least }
+  }
+
+  proof if is_sound { scan_ends(model, row, columns, low, last, partner, cost) }
+  (Match { partner, cost: least }, cursor)
 }
 
 // A row of a block that has more than one column to look at, and the last of those.

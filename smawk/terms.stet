@@ -165,3 +165,14 @@ pub spec fn Model.is_best<Cost: Ordered + Plain, E>(
 ) -> Bool {
   @allows(row, column) and @leads(row, column, @columns.end, cost)
 }
+
+// The cost is the column's, and if the costs are monotone, a full scan would choose that column.
+pub spec fn Model.is_answer<Cost: Ordered + Plain, E>(
+  self,
+  row: Int,
+  found: Match<Cost>,
+  cost: fn(Int, Size) -> Cost fails E,
+) -> Bool {
+  is_priced(row, found.partner, found.cost, cost)
+    and if @is_monotone(cost) { @is_best(row, found.partner, cost) }
+}
