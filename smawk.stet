@@ -14,7 +14,7 @@
 
 import ./best_partners { Match, Range }
 
-part smawk/reduce, smawk/fill, smawk/terms, proofs/model, proofs/reduce, proofs/fill
+part smawk/reduce, smawk/fill, smawk/terms, proofs/model, proofs/reduce, proofs/fill, proofs/sweep
 
 // How many rows are answered together, so that what they read stays in the cache. The levels
 // before `block_depth` are those that have rows inside a block.

@@ -168,31 +168,90 @@ inline fn sweep<Cost: Ordered + Plain, E>(
   model: ProofOnly<Model>,
   cost: fn(Int, Size) -> Cost fails E,
 ) -> Size fails E {
-  require block.size == block_size, spans.size == block_size
+  spec pass = Pass { model, rows, columns: level.columns(), first }
+  spec was = old block
+  spec is_sound = pass.is_sound(was, cost)
 
-  (start, step) = (rows.first, rows.step)
-  var count = 0, partner = level.column(first)
-  for at in step - 1..block_size - step by 2 * step {
-    last = block[at + step].partner
-    block[at] = Match { partner, cost: evaluate(start + at, partner, cost) }
-    spans[count] = Span { at, last }
-    count += Int(partner < last)
-    partner = last
+  require block.size == block_size, spans.size == block_size
+  proved require pass.can_sweep(was)
+  claim before evaluate(row, column) { model.allows(row, column) }
+  claim evaluate.calls.size < own_count(block_size, rows.step) + level.size - first
+  claim if succeeds {
+    evaluate.calls.size <= own_count(block_size, rows.step) + result - first
   }
 
-  var done = 0
-  for cursor in first + 1..level.size {
-    if done >= count { return cursor - 1 }
-    (column, Span { at, last }) = (level.column(cursor), spans[done])
+  claim if succeeds { pass.is_done(was, block, result) }
+  claim if succeeds and is_sound { model.answers(rows, rows.step, block, cost) }
+
+  (start, step) = (rows.first, rows.step)
+  var count = 0, partner = level.column(first), next = step - 1
+  proof first_own_row(step, block_size)
+  proof sweep_starts(pass, was, partner)
+  proof none_is_leading(pass, was, partner, cost)
+  while next < block_size {
+    invariant next >= step - 1 and is_own(next, step) and 0 <= count <= next < block_size + step
+    invariant block.size == block_size and partner == pass.low(was, next)
+    invariant evaluate.calls.size <= own_count(next, step) <= own_count(block_size, step)
+    invariant pass.are_spans(was, spans, count) and pass.span_start(spans, count) == partner
+    invariant pass.has_swept(was, block, next, pass.columns[first])
+    invariant if is_sound {
+      pass.are_leading(was, block, next, pass.columns[first], cost)
+    }
+
+    proof next_own_row(next, step)
+    proof own_rows_add_up(next, step, block_size)
+    proof own_row_can_sweep(pass, was, next)
+    proof swept_row(pass, was, block, next, pass.columns[first], next + step)
+    last = block[next + step].partner
+    found = Match { partner, cost: evaluate(start + next, partner, cost) }
+    proof row_opens(pass, was, block, next, found)
+    proof if is_sound { row_leads(pass, was, block, next, found, cost) }
+    block[next] = found
+    spans[count] = Span { at: next, last }
+    count += Int(partner < last)
+    (partner, next) = (last, next + 2 * step)
+  }
+
+  proof next_own_row(next, step)
+  prove partner == was[block_size - 1].partner
+  var done = 0, cursor = first
+  while done < count {
+    decreases level.size - cursor
+    invariant 0 <= done <= count and first <= cursor < level.size and block.size == block_size
+    invariant if done < count {
+      pass.span_start(spans, done) <= pass.columns[cursor] < spans[done].last
+    } else {
+      pass.columns[cursor] == partner
+    }
+
+    invariant evaluate.calls.size <= own_count(block_size, step) + cursor - first
+    invariant pass.has_swept(was, block, next, pass.columns[cursor])
+    invariant if is_sound {
+      pass.are_leading(was, block, next, pass.columns[cursor], cost)
+    }
+
+    Span { at, last } = spans[done]
+    proof own_row_can_sweep(pass, was, at)
+    proof next_column(model, pass.columns, cursor, last)
+    cursor += 1
+    column = level.column(cursor)
     challenge = evaluate(start + at, column, cost)
     best = block[at]
-    block[at] = Match {
+    found = Match {
       partner: if challenge < best.cost { column } else { best.partner },
       cost: if challenge < best.cost { challenge } else { best.cost },
     }
 
+    proof sweep_goes_on(pass, was, block, next, at, cursor, found)
+    proof if is_sound {
+      leaders_go_on(pass, was, block, next, at, cursor, challenge, found, cost)
+    }
+
+    block[at] = found
     done += Int(column >= last)
   }
 
-  level.size - 1
+  proof pass_ends(pass, was, block, next)
+  proof if is_sound { sweep_answers(pass, was, block, next, cost) }
+  cursor
 }
