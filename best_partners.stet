@@ -34,19 +34,15 @@ pub fn cheapest<Item, Partner, Cost: Ordered + Plain, E>(
   partners: [Partner],
   cost: fn(Item, Partner) -> Cost fails E,
 ) -> List<Match<Cost>> fails NoPartners | E {
-  tested claim smawk.evaluate.calls.size <= 7 * items.size + 3 * partners.size
+  claim smawk.evaluate.calls.size <= 7 * items.size + 3 * partners.size
 
   if items.is_empty() { return [] }
   if partners.is_empty() { fail NoPartners {} }
   smawk.row_minima(
-    smawk.Table<Cost> {
-      rows: items.size,
-      columns: Range { start: 0, end: partners.size },
-      blank: none,
-    },
+    smawk.unlimited_table<Cost>(items.size, Range { start: 0, end: partners.size }),
     // A constant lets the tests of ranges fold away.
     _ => smawk.any_column,
-    (item, partner) => cost(items[item], partners[partner]),
+    (item, partner) => cost(try items.get(item), try partners.get(partner)),
     (item, partner) => {
       items.prefetch(item)
       partners.prefetch(partner)

@@ -23,12 +23,12 @@ internal fn combine_any(convex: [Int], other: [Int]) -> List<Split> fails BadCur
   if convex.is_empty() or other.is_empty() { return [] }
   count = convex.size + other.size - 1
   shares = smawk.row_minima(
-    smawk.Table<i128> { rows: count, columns: Range { start: 0, end: other.size }, blank: none },
+    smawk.unlimited_table<i128>(count, Range { start: 0, end: other.size }),
     _ => smawk.any_column,
     (amount, share) => {
       cost =
         convex.get(amount - share) else return (i128(1) << 64) + overshoot(convex, amount - share)
-      i128(cost) + other[share]
+      i128(cost) + try other.get(share)
     },
     (_, _) => {},
     found => found.partner,
@@ -125,12 +125,12 @@ fn best_of_shares(
   stretch: Size,
 ) -> List<Match<Int>> {
   smawk.row_minima(
-    smawk.Table<Int> { rows, columns: shares, blank: none },
+    smawk.unlimited_table<Int>(rows, shares),
     _ => smawk.any_column,
     (row, share) => {
       rest = (row + 1) * stretch - share
       cost = convex.get(rest) else return 2 * small_limit + overshoot(convex, rest)
-      cost + other[share]
+      cost + try other.get(share)
     },
     (_, share) => other.prefetch(share),
     found => found,

@@ -46,12 +46,12 @@ pub spec fn Table.is_cheapest(self, item: Int, found: Match<Int>, start: Int, en
 
 pub fn cheapest(costs: Table) -> List<Match<Int>> {
   claim fails == (costs.items.size > 0 and costs.partners.size == 0)
-  tested claim if succeeds { result.size == costs.items.size }
-  tested claim if succeeds {
+  claim if succeeds { result.size == costs.items.size }
+  claim if succeeds {
     every item, found in result { costs.is_pairing(item, found, 0, costs.partners.size) }
   }
 
-  tested claim if succeeds and costs.is_uncrossed() {
+  claim if succeeds and costs.is_uncrossed() {
     every item, found in result { costs.is_cheapest(item, found, 0, costs.partners.size) }
   }
 

@@ -108,9 +108,14 @@ fn search_run<Item, Partner, Cost: Ordered + Addable, E>(
   if size == 0 { return [] }
   columns = Range { start: ranges[item_at(0)].start, end: ranges[item_at(size - 1)].end }
   smawk.row_minima(
-    smawk.Table<Cost> { rows: size, columns, blank: 0 },
-    row => ranges[item_at(row)],
-    (row, partner) => cost(items[item_at(row)], partners[partner]),
+    smawk.Table<Cost> {
+      rows: size,
+      columns,
+      blank: 0,
+      model: proof_only(smawk.Model { columns, ranges }),
+    },
+    row => ranges.get(item_at(row)),
+    (row, partner) => cost(try items.get(item_at(row)), try partners.get(partner)),
     (row, partner) => {
       items.prefetch(item_at(row))
       partners.prefetch(partner)

@@ -14,7 +14,15 @@
 
 import ./best_partners { Match, Range }
 
-part smawk/reduce, smawk/fill, smawk/terms, proofs/model, proofs/reduce, proofs/fill, proofs/sweep
+part smawk/reduce
+part smawk/blocks
+part smawk/fill
+part smawk/terms
+part proofs/model
+part proofs/reduce
+part proofs/fill
+part proofs/sweep
+part proofs/blocks
 
 // How many rows are answered together, so that what they read stays in the cache. The levels
 // before `block_depth` are those that have rows inside a block.
@@ -22,16 +30,23 @@ const block_depth = 10
 const block_size = 1 << block_depth
 
 // Each row's range has some of `columns`. If some pairs aren't allowed, `blank` has to be a value
-// that can be stored in place of their costs. It decides nothing.
+// that can be stored in place of their costs. It decides nothing. `model` says the same to a proof.
 pub data Table<Cost> {
   rows: Size where it > 0,
   columns: Range,
   blank: Cost?,
-  model: ProofOnly<Model> = proof_only(Model { columns: any_column, ranges: [] }),
+  model: ProofOnly<Model>,
 }
 
 // The range of a row with no limits. Being a constant, it lets the compiler drop the tests.
 pub const any_column = Range { start: 0, end: Int.max_value() }
+
+// A table in which every row may have every column.
+internal fn unlimited_table<Cost>(rows: Size, columns: Range) -> Table<Cost> {
+  require rows > 0
+
+  Table { rows, columns, blank: none, model: proof_only(Model.unlimited(rows, columns)) }
+}
 
 // The columns that a level's rows may choose: those that are kept, or else all from `first` on.
 type Level { first: Size, size: Size, kept: List<Size>? }
@@ -68,88 +83,57 @@ inline fn Level.specialize<T, E>(self, work: fn() -> T fails E) -> T fails E {
 //
 // `cost` is only given allowed pairs. `prefetch` is told of a row and a column that will soon be
 // priced, if they exist.
+//
+// `range_of` and `cost` return none outside the table. If they panicked there, the search would
+// have to be proved again for each closure that it's given, and that takes far too long.
 internal fn row_minima<Cost: Ordered + Plain, Kept: Plain, E>(
   table: Table<Cost>,
-  range_of: pure fn(Int) -> Range,
-  cost: fn(Int, Size) -> Cost fails E,
+  range_of: pure fn(Int) -> Range?,
+  cost: fn(Int, Size) -> Cost? fails E,
   prefetch: fn(Int, Int),
-  keep: fn(Match<Cost>) -> Kept,
+  keep: pure fn(Match<Cost>) -> Kept,
 ) -> List<Kept> fails E {
+  spec model = table.model
+
+  proved require table.is_modeled(range_of)
+  claim before evaluate(row, column) { model.allows(row, column) }
+  claim evaluate.calls.size <= 7 * table.rows + 3 * (table.columns.end - table.columns.start)
+  claim if succeeds { result.size == table.rows }
+  claim if succeeds { model.are_allowed(result, keep) }
+  claim if succeeds { model.are_answers(result, keep, cost) }
+
   levels = reduce_levels(table, range_of, cost, prefetch)
+  var minima = List<Kept>()
+  minima.reserve_exact(table.rows)
 
   // Blocks change the order of the evaluations, so they aren't used where that could change which
   // failure comes first.
   if not (E is nothing and table.rows >= block_size) {
-    return find_landmarks(table, levels, 0, range_of, cost).map(keep)
+    all = find_landmarks(table, levels, 0, range_of, cost)
+    append(edit minima, all, keep)
+    proof allowed_are_kept(model, levels[0].columns(), all, minima, keep)
+    proof answers_are_kept(model, all, minima, keep, cost)
+    return minima
   }
 
   // The last row of each block is answered first.
+  proof count_one_more(levels, block_depth)
   landmarks = find_landmarks(table, levels, block_depth, range_of, cost)
-  var minima = List<Kept>(), block = List.filled(block_size, landmarks[0])
-  var cursors = List<Size>.filled(block_depth, 0), leftmost = table.columns.start
-  var spans = List.filled(block_size, Span { at: 0, last: 0 })
-  minima.reserve_exact(table.rows)
-  for index in 0..table.rows.ceil_div(block_size) {
-    start = index * block_size
-
-    // A block can be swept if all its rows may have every column between its two landmarks.
-    var can_sweep = false
-    if landmarks.get(index) is some(landmark) {
-      can_sweep = range_of(start + block_size - 1).start <= leftmost
-        and landmark.partner < range_of(start).end
-      (block[block_size - 1], leftmost) = (landmark, landmark.partner)
-    } else {
-      block.truncate(table.rows - start)
-    }
-
-    for depth in reverse 0..block_depth {
-      (level, first) = (levels[depth], cursors[depth])
-      rows = Rows { first: start, spacing: 1, step: 1 << depth }
-      cursors[depth] = if can_sweep {
-        level.specialize(() => sweep(edit block, rows, level, first, edit spans, table.model, cost))
-      } else {
-        fill(edit block, rows, level, first, table.model, range_of, cost)
-      }
-    }
-
-    for found in block { minima.push(keep(found)) }
-    for at in 0..block_size by 4 { prefetch(start + block_size + at, leftmost + at) }
-  }
-
+  fill_blocks(edit minima, table, levels, landmarks, range_of, cost, prefetch, keep)
   minima
-}
-
-// Answers the rows of levels[depth].
-fn find_landmarks<Cost: Ordered + Plain, E>(
-  table: Table<Cost>,
-  levels: [Level],
-  depth: Size,
-  range_of: pure fn(Int) -> Range,
-  cost: fn(Int, Size) -> Cost fails E,
-) -> List<Match<Cost>> fails E {
-  // The last level has one row, and so one column.
-  apex = levels.size - 1
-  (row, partner) = ((1 << apex) - 1, levels[apex].column(0))
-  confirm_allowed(range_of(row), partner)
-  root = Match { partner, cost: evaluate(row, partner, cost) }
-
-  spacing = 1 << depth
-  var landmarks = List.filled(table.rows >> depth, root)
-  for coarse in reverse depth..apex {
-    rows = Rows { first: spacing - 1, spacing, step: 1 << (coarse - depth) }
-    _ = fill(edit landmarks, rows, levels[coarse], 0, table.model, range_of, cost)
-  }
-
-  landmarks
 }
 
 // The search must price every pair through here, since this is where its claim counts the calls.
 inline fn evaluate<Cost: Ordered + Plain, E>(
   row: Int,
   column: Size,
-  cost: fn(Int, Size) -> Cost fails E,
+  cost: fn(Int, Size) -> Cost? fails E,
 ) -> Cost fails E {
   claim if succeeds and 0 <= row <= Size.largest() { is_priced(row, column, result, cost) }
 
-  cost(row, column)
+  cost(row, column) else panic("the search prices only pairs that are in the table")
+}
+
+inline fn row_range(row: Int, range_of: pure fn(Int) -> Range?) -> Range {
+  range_of(row) else panic("the search reads only the ranges of the table's rows")
 }

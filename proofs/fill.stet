@@ -74,12 +74,19 @@ proof fn own_rows_add_up(at: Int, step: Int, size: Int) {
 }
 
 // Every `step`th row has an allowed one of the columns, and they never move backward.
-spec fn Pass.is_filled<Cost: Plain>(self, step: Int, minima: [Match<Cost>]) -> Bool {
+spec fn Model.is_filled<Cost: Plain>(
+  self,
+  first: Int,
+  spacing: Int,
+  step: Int,
+  columns: [Int],
+  minima: [Match<Cost>],
+) -> Bool {
   opaque
 
   (every at, found in minima {
     if is_in_level(at, step) {
-      @columns.has(found.partner) and @model.allows(@rows.row(at), found.partner)
+      columns.has(found.partner) and @allows(first + at * spacing, found.partner)
     }
   })
     and every later in 0..minima.size {
@@ -89,6 +96,10 @@ spec fn Pass.is_filled<Cost: Plain>(self, step: Int, minima: [Match<Cost>]) -> B
         }
       }
     }
+}
+
+spec fn Pass.is_filled<Cost: Plain>(self, step: Int, minima: [Match<Cost>]) -> Bool {
+  @model.is_filled(@rows.first, @rows.spacing, step, @columns, minima)
 }
 
 spec fn start_from<Cost: Plain>(column: Int, step: Int, minima: [Match<Cost>]) -> Bool {
@@ -115,24 +126,25 @@ spec fn Pass.can_start<Cost: Plain>(self, minima: [Match<Cost>]) -> Bool {
 
 spec fn Model.answers<Cost: Ordered + Plain, E>(
   self,
-  rows: Rows,
+  first: Int,
+  spacing: Int,
   step: Int,
   minima: [Match<Cost>],
-  cost: fn(Int, Size) -> Cost fails E,
+  cost: fn(Int, Size) -> Cost? fails E,
 ) -> Bool {
   opaque
 
   every at, found in minima {
-    if is_in_level(at, step) { @is_answer(rows.row(at), found, cost) }
+    if is_in_level(at, step) { @is_answer(first + at * spacing, found, cost) }
   }
 }
 
 spec fn Pass.is_sound<Cost: Ordered + Plain, E>(
   self,
   minima: [Match<Cost>],
-  cost: fn(Int, Size) -> Cost fails E,
+  cost: fn(Int, Size) -> Cost? fails E,
 ) -> Bool {
-  @model.answers(@rows, 2 * @rows.step, minima, cost)
+  @model.answers(@rows.first, @rows.spacing, 2 * @rows.step, minima, cost)
     and if @model.is_monotone(cost) {
       @model.has_best(@rows.spacing * @rows.step, @columns, cost)
         and if 0 < @first < @columns.size {
@@ -175,7 +187,7 @@ spec fn Model.hides_best<Cost: Ordered + Plain, E>(
   columns: [Int],
   low: Int,
   high: Int,
-  cost: fn(Int, Size) -> Cost fails E,
+  cost: fn(Int, Size) -> Cost? fails E,
 ) -> Bool {
   opaque
 
@@ -231,7 +243,7 @@ proof fn own_row_hides_best<Cost: Ordered + Plain, E>(
   pass: Pass,
   minima: [Match<Cost>],
   at: Int,
-  cost: fn(Int, Size) -> Cost fails E,
+  cost: fn(Int, Size) -> Cost? fails E,
 ) {
   spec (rows, model) = (pass.rows, pass.model)
   spec (row, low, high) = (rows.row(at), pass.low(minima, at), pass.high(minima, at))
@@ -282,7 +294,7 @@ spec fn Model.is_holding<Cost: Ordered + Plain, E>(
   row: Int,
   reached: Int,
   holder: Int,
-  cost: fn(Int, Size) -> Cost fails E,
+  cost: fn(Int, Size) -> Cost? fails E,
 ) -> Bool {
   opaque
 
@@ -299,7 +311,7 @@ proof fn scan_starts<Cost: Ordered + Plain, E>(
   low: Int,
   high: Int,
   at: Int,
-  cost: fn(Int, Size) -> Cost fails E,
+  cost: fn(Int, Size) -> Cost? fails E,
 ) {
   require model.admits(columns), model.hides_best(row, columns, low, high, cost)
   require 0 <= row < model.ranges.size, 0 <= at < columns.size
@@ -316,7 +328,7 @@ proof fn scan_goes_on<Cost: Ordered + Plain, E>(
   at: Int,
   holder: Int,
   wins: Bool,
-  cost: fn(Int, Size) -> Cost fails E,
+  cost: fn(Int, Size) -> Cost? fails E,
 ) {
   require model.admits(columns), model.hides_best(row, columns, low, high, cost)
   require model.is_valid(),
@@ -340,7 +352,7 @@ proof fn scan_ends<Cost: Ordered + Plain, E>(
   low: Int,
   high: Int,
   holder: Int,
-  cost: fn(Int, Size) -> Cost fails E,
+  cost: fn(Int, Size) -> Cost? fails E,
 ) {
   require model.is_valid(), model.is_monotone(cost), 0 <= row < model.ranges.size
   require model.hides_best(row, columns, low, high, cost), model.is_holding(row, high, holder, cost)
@@ -371,7 +383,7 @@ spec fn Pass.has_answered<Cost: Ordered + Plain, E>(
   self,
   minima: [Match<Cost>],
   done: Int,
-  cost: fn(Int, Size) -> Cost fails E,
+  cost: fn(Int, Size) -> Cost? fails E,
 ) -> Bool {
   opaque
 
@@ -389,7 +401,7 @@ proof fn pass_starts<Cost: Plain>(pass: Pass, was: [Match<Cost>]) {
 proof fn nothing_is_answered<Cost: Ordered + Plain, E>(
   pass: Pass,
   was: [Match<Cost>],
-  cost: fn(Int, Size) -> Cost fails E,
+  cost: fn(Int, Size) -> Cost? fails E,
 ) {
   claim pass.has_answered(was, pass.rows.step - 1, cost)
 
@@ -425,7 +437,7 @@ proof fn row_answers<Cost: Ordered + Plain, E>(
   now: [Match<Cost>],
   at: Int,
   found: Match<Cost>,
-  cost: fn(Int, Size) -> Cost fails E,
+  cost: fn(Int, Size) -> Cost? fails E,
 ) {
   spec step = pass.rows.step
 
@@ -502,11 +514,11 @@ proof fn pass_answers<Cost: Ordered + Plain, E>(
   was: [Match<Cost>],
   now: [Match<Cost>],
   done: Int,
-  cost: fn(Int, Size) -> Cost fails E,
+  cost: fn(Int, Size) -> Cost? fails E,
 ) {
   require pass.has_picked(was, now, done), pass.has_answered(now, done, cost), done >= was.size
-  require pass.model.answers(pass.rows, 2 * pass.rows.step, was, cost)
-  claim pass.model.answers(pass.rows, pass.rows.step, now, cost)
+  require pass.model.answers(pass.rows.first, pass.rows.spacing, 2 * pass.rows.step, was, cost)
+  claim pass.model.answers(pass.rows.first, pass.rows.spacing, pass.rows.step, now, cost)
 }
 
 proof fn below_is_unchanged<Cost: Plain>(

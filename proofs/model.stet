@@ -60,7 +60,7 @@ spec fn Model.has_best<Cost: Ordered + Plain, E>(
   self,
   stride: Int,
   columns: [Int],
-  cost: fn(Int, Size) -> Cost fails E,
+  cost: fn(Int, Size) -> Cost? fails E,
 ) -> Bool {
   opaque
 
@@ -111,7 +111,7 @@ spec fn Model.is_ruled_out<Cost: Ordered + Plain, E>(
   column: Int,
   first: Int,
   last: Int,
-  cost: fn(Int, Size) -> Cost fails E,
+  cost: fn(Int, Size) -> Cost? fails E,
 ) -> Bool {
   opaque
 
@@ -124,7 +124,7 @@ proof fn stays_cheaper<Cost: Ordered + Plain, E>(
   lower: Int,
   left: Int,
   right: Int,
-  cost: fn(Int, Size) -> Cost fails E,
+  cost: fn(Int, Size) -> Cost? fails E,
 ) {
   require model.is_monotone(cost), upper <= lower, left < right
   require model.allows(upper, right), model.allows(lower, left)
@@ -137,7 +137,7 @@ proof fn loser_is_ruled_out<Cost: Ordered + Plain, E>(
   holder: Int,
   column: Int,
   wins: Bool,
-  cost: fn(Int, Size) -> Cost fails E,
+  cost: fn(Int, Size) -> Cost? fails E,
 ) {
   require model.is_valid(), model.is_monotone(cost), 0 <= row < model.ranges.size
   require model.columns.start <= holder < column < model.columns.end
@@ -171,7 +171,7 @@ proof fn best_moves_forward<Cost: Ordered + Plain, E>(
   lower: Int,
   early: Int,
   late: Int,
-  cost: fn(Int, Size) -> Cost fails E,
+  cost: fn(Int, Size) -> Cost? fails E,
 ) {
   require model.is_valid(), model.is_monotone(cost), upper <= lower
   require model.is_best(upper, early, cost), model.is_best(lower, late, cost)
@@ -184,7 +184,7 @@ proof fn best_moves_forward<Cost: Ordered + Plain, E>(
 proof fn row_has_best<Cost: Ordered + Plain, E>(
   model: Model,
   row: Int,
-  cost: fn(Int, Size) -> Cost fails E,
+  cost: fn(Int, Size) -> Cost? fails E,
 ) {
   spec first = max(model.ranges[row].start, model.columns.start)
 
@@ -211,7 +211,7 @@ proof fn prices_compare<Cost: Ordered + Plain, E>(
   other: Int,
   price: Cost,
   other_price: Cost,
-  cost: fn(Int, Size) -> Cost fails E,
+  cost: fn(Int, Size) -> Cost? fails E,
 ) {
   require is_priced(row, column, price, cost), is_priced(row, other, other_price, cost)
   claim is_cheaper(row, column, other, cost) == (price < other_price)

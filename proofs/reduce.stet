@@ -47,7 +47,7 @@ spec fn Sieve.keeps_best<Cost: Ordered + Plain, E>(
   self,
   done: Int,
   stack: [Int],
-  cost: fn(Int, Size) -> Cost fails E,
+  cost: fn(Int, Size) -> Cost? fails E,
 ) -> Bool {
   opaque
 
@@ -100,7 +100,7 @@ spec fn Sieve.sinks_best<Cost: Ordered + Plain, E>(
   done: Int,
   columns: [Size],
   top: Int,
-  cost: fn(Int, Size) -> Cost fails E,
+  cost: fn(Int, Size) -> Cost? fails E,
 ) -> Bool {
   require 0 <= done < @offered.size, 0 <= top <= columns.size
 
@@ -112,7 +112,7 @@ spec fn Stack.has_best<Cost: Ordered + Plain, E>(
   self,
   sieve: Sieve,
   done: Int,
-  cost: fn(Int, Size) -> Cost fails E,
+  cost: fn(Int, Size) -> Cost? fails E,
 ) -> Bool {
   sieve.has_prices(@top + 1, @columns, @costs, cost)
     and sieve.keeps_best(done, @columns[..@top + 1], cost)
@@ -140,7 +140,7 @@ spec fn Sieve.has_prices<Cost: Ordered + Plain, E>(
   size: Int,
   columns: [Size],
   costs: [Cost],
-  cost: fn(Int, Size) -> Cost fails E,
+  cost: fn(Int, Size) -> Cost? fails E,
 ) -> Bool {
   size <= min(columns.size, costs.size)
     and every at in 0..size { @is_price(at, columns[at], costs[at], cost) }
@@ -151,7 +151,7 @@ spec fn Sieve.is_price<Cost: Ordered + Plain, E>(
   at: Int,
   column: Int,
   price: Cost,
-  cost: fn(Int, Size) -> Cost fails E,
+  cost: fn(Int, Size) -> Cost? fails E,
 ) -> Bool {
   opaque
 
@@ -247,7 +247,7 @@ spec fn Sieve.goes_on_with_best<Cost: Ordered + Plain, E>(
   done: Int,
   stack: [Int],
   wins: Bool,
-  cost: fn(Int, Size) -> Cost fails E,
+  cost: fn(Int, Size) -> Cost? fails E,
 ) -> Bool {
   require 0 <= done < @offered.size, stack.size > 0
 
@@ -267,7 +267,7 @@ proof fn compared_costs<Cost: Ordered + Plain, E>(
   stack: [Int],
   prices: (Cost, Cost),
   wins: Bool,
-  cost: fn(Int, Size) -> Cost fails E,
+  cost: fn(Int, Size) -> Cost? fails E,
 ) {
   spec top = stack.size - 1
   spec (row, holder, column) = (sieve.row(top), stack[top], sieve.offered[done])
@@ -301,7 +301,7 @@ proof fn pop_keeps_best<Cost: Ordered + Plain, E>(
   sieve: Sieve,
   done: Int,
   stack: [Int],
-  cost: fn(Int, Size) -> Cost fails E,
+  cost: fn(Int, Size) -> Cost? fails E,
 ) {
   spec top = stack.size - 1
 
@@ -320,7 +320,7 @@ proof fn push_keeps_best<Cost: Ordered + Plain, E>(
   sieve: Sieve,
   done: Int,
   stack: [Int],
-  cost: fn(Int, Size) -> Cost fails E,
+  cost: fn(Int, Size) -> Cost? fails E,
 ) {
   spec top = stack.size - 1
 
@@ -334,7 +334,7 @@ proof fn skip_keeps_best<Cost: Ordered + Plain, E>(
   sieve: Sieve,
   done: Int,
   stack: [Int],
-  cost: fn(Int, Size) -> Cost fails E,
+  cost: fn(Int, Size) -> Cost? fails E,
 ) {
   spec top = stack.size - 1
 
@@ -364,7 +364,7 @@ proof fn last_column(sieve: Sieve, stack: [Int]) {
 proof fn best_are_kept<Cost: Ordered + Plain, E>(
   sieve: Sieve,
   stack: [Int],
-  cost: fn(Int, Size) -> Cost fails E,
+  cost: fn(Int, Size) -> Cost? fails E,
 ) {
   require sieve.keeps_best(sieve.offered.size, stack, cost)
   require sieve.model.has_best(sieve.stride, sieve.offered, cost)
@@ -389,7 +389,7 @@ spec fn Model.is_level(self, levels: [Level], depth: Int) -> Bool {
 spec fn Model.levels_have_best<Cost: Ordered + Plain, E>(
   self,
   levels: [Level],
-  cost: fn(Int, Size) -> Cost fails E,
+  cost: fn(Int, Size) -> Cost? fails E,
 ) -> Bool {
   levels.size <= 57
     and every depth, level in levels { @has_best(1 << depth, level.columns(), cost) }
@@ -416,7 +416,7 @@ proof fn all_columns_serve(model: Model, all: Level) {
 proof fn all_columns_have_best<Cost: Ordered + Plain, E>(
   model: Model,
   all: Level,
-  cost: fn(Int, Size) -> Cost fails E,
+  cost: fn(Int, Size) -> Cost? fails E,
 ) {
   require all.kept is none,
     all.first == model.columns.start,
@@ -451,7 +451,7 @@ proof fn add_level_with_best<Cost: Ordered + Plain, E>(
   model: Model,
   levels: [Level],
   level: Level,
-  cost: fn(Int, Size) -> Cost fails E,
+  cost: fn(Int, Size) -> Cost? fails E,
 ) {
   spec depth = levels.size
 

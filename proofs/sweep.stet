@@ -70,7 +70,7 @@ spec fn Pass.is_leading<Cost: Ordered + Plain, E>(
   at: Int,
   column: Int,
   found: Match<Cost>,
-  cost: fn(Int, Size) -> Cost fails E,
+  cost: fn(Int, Size) -> Cost? fails E,
 ) -> Bool {
   is_priced(@rows.row(at), found.partner, found.cost, cost)
     and if @model.is_monotone(cost) {
@@ -84,7 +84,7 @@ spec fn Pass.are_leading<Cost: Ordered + Plain, E>(
   now: [Match<Cost>],
   done: Int,
   column: Int,
-  cost: fn(Int, Size) -> Cost fails E,
+  cost: fn(Int, Size) -> Cost? fails E,
 ) -> Bool {
   opaque
 
@@ -104,7 +104,7 @@ proof fn none_is_leading<Cost: Ordered + Plain, E>(
   pass: Pass,
   was: [Match<Cost>],
   column: Int,
-  cost: fn(Int, Size) -> Cost fails E,
+  cost: fn(Int, Size) -> Cost? fails E,
 ) {
   claim pass.are_leading(was, was, pass.rows.step - 1, column, cost)
 
@@ -141,7 +141,7 @@ proof fn row_leads<Cost: Ordered + Plain, E>(
   now: [Match<Cost>],
   at: Int,
   found: Match<Cost>,
-  cost: fn(Int, Size) -> Cost fails E,
+  cost: fn(Int, Size) -> Cost? fails E,
 ) {
   spec step = pass.rows.step
   spec column = pass.columns[pass.first]
@@ -241,7 +241,7 @@ proof fn leaders_go_on<Cost: Ordered + Plain, E>(
   cursor: Int,
   challenge: Cost,
   found: Match<Cost>,
-  cost: fn(Int, Size) -> Cost fails E,
+  cost: fn(Int, Size) -> Cost? fails E,
 ) {
   spec (row, column, holder) = (pass.rows.row(at), pass.columns[cursor], now[at])
 
@@ -285,14 +285,14 @@ proof fn sweep_answers<Cost: Ordered + Plain, E>(
   was: [Match<Cost>],
   now: [Match<Cost>],
   done: Int,
-  cost: fn(Int, Size) -> Cost fails E,
+  cost: fn(Int, Size) -> Cost? fails E,
 ) {
   spec landmark = was[block_size - 1].partner
 
   require pass.can_sweep(was), pass.is_sound(was, cost), done >= block_size
   require pass.has_picked(was, now, done), pass.are_leading(was, now, done, landmark, cost)
 
-  claim pass.model.answers(pass.rows, pass.rows.step, now, cost)
+  claim pass.model.answers(pass.rows.first, pass.rows.spacing, pass.rows.step, now, cost)
 
   prove now.size == was.size
   prove every at, found in now {

@@ -2,13 +2,6 @@
 
 part of smawk
 
-// Whatever the costs, the search leaves each row an allowed column, which outranks all the others.
-inline fn confirm_allowed(range: Range, column: Size) {
-  if not (range.start <= column < range.end) {
-    panic("the search chose a partner outside its item's range")
-  }
-}
-
 // minima[at] belongs to the row `first + at * spacing`, and the level has every `step`th of those.
 type Rows { first: Size, spacing: Size, step: Size where it > 0 }
 
@@ -21,8 +14,8 @@ fn fill<Cost: Ordered + Plain, E>(
   level: Level,
   first: Size,
   model: ProofOnly<Model>,
-  range_of: pure fn(Int) -> Range,
-  cost: fn(Int, Size) -> Cost fails E,
+  range_of: pure fn(Int) -> Range?,
+  cost: fn(Int, Size) -> Cost? fails E,
 ) -> Size fails E {
   spec pass = Pass { model, rows, columns: level.columns(), first }
   spec was = old minima
@@ -36,7 +29,9 @@ fn fill<Cost: Ordered + Plain, E>(
   }
 
   claim if succeeds { pass.is_done(was, minima, result) }
-  claim if succeeds and is_sound { model.answers(rows, rows.step, minima, cost) }
+  claim if succeeds and is_sound {
+    model.answers(rows.first, rows.spacing, rows.step, minima, cost)
+  }
 
   proof first_own_row(rows.step, was.size)
   proof pass_starts(pass, was)
@@ -83,8 +78,8 @@ inline fn scan<Cost: Ordered + Plain, E>(
   first: Size,
   last: Size,
   model: ProofOnly<Model>,
-  range_of: pure fn(Int) -> Range,
-  cost: fn(Int, Size) -> Cost fails E,
+  range_of: pure fn(Int) -> Range?,
+  cost: fn(Int, Size) -> Cost? fails E,
 ) -> (Match<Cost>, Size) fails E {
   spec columns = level.columns()
   spec low = columns[first]
@@ -101,7 +96,7 @@ inline fn scan<Cost: Ordered + Plain, E>(
   claim if succeeds { is_priced(row, result.0.partner, result.0.cost, cost) }
   claim if succeeds and is_sound { model.is_best(row, result.0.partner, cost) }
 
-  range = range_of(row)
+  range = row_range(row, range_of)
   prove range == model.ranges[row]
   var cursor = first, column = level.column(first)
   while column < range.start {
@@ -166,7 +161,7 @@ inline fn sweep<Cost: Ordered + Plain, E>(
   first: Size,
   edit spans: [Span],
   model: ProofOnly<Model>,
-  cost: fn(Int, Size) -> Cost fails E,
+  cost: fn(Int, Size) -> Cost? fails E,
 ) -> Size fails E {
   spec pass = Pass { model, rows, columns: level.columns(), first }
   spec was = old block
@@ -181,7 +176,9 @@ inline fn sweep<Cost: Ordered + Plain, E>(
   }
 
   claim if succeeds { pass.is_done(was, block, result) }
-  claim if succeeds and is_sound { model.answers(rows, rows.step, block, cost) }
+  claim if succeeds and is_sound {
+    model.answers(rows.first, rows.spacing, rows.step, block, cost)
+  }
 
   (start, step) = (rows.first, rows.step)
   var count = 0, partner = level.column(first), next = step - 1

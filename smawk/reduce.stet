@@ -6,8 +6,8 @@ part of smawk
 // Returns every level, from the one with all the rows to the one with just one.
 fn reduce_levels<Cost: Ordered + Plain, E>(
   table: Table<Cost>,
-  range_of: pure fn(Int) -> Range,
-  cost: fn(Int, Size) -> Cost fails E,
+  range_of: pure fn(Int) -> Range?,
+  cost: fn(Int, Size) -> Cost? fails E,
   prefetch: fn(Int, Int),
 ) -> List<Level> fails E {
   spec model = table.model
@@ -95,8 +95,8 @@ fn Stack.reduce<Cost: Ordered + Plain, E>(
   stride: Size,
   offered: Level,
   sieve: ProofOnly<Sieve>,
-  range_of: pure fn(Int) -> Range,
-  cost: fn(Int, Size) -> Cost fails E,
+  range_of: pure fn(Int) -> Range?,
+  cost: fn(Int, Size) -> Cost? fails E,
   prefetch: fn(Int, Int),
 ) -> List<Size> fails E {
   spec model = sieve.model
@@ -155,8 +155,8 @@ inline fn Stack.offer_batch<Cost: Ordered + Plain, E>(
   offered: Level,
   start: Size,
   sieve: ProofOnly<Sieve>,
-  range_of: pure fn(Int) -> Range,
-  cost: fn(Int, Size) -> Cost fails E,
+  range_of: pure fn(Int) -> Range?,
+  cost: fn(Int, Size) -> Cost? fails E,
   prefetch: fn(Int, Int),
 ) -> Size fails E {
   spec is_sound = sieve.model.is_monotone(cost) and (old self).has_best(sieve, start, cost)
@@ -175,8 +175,8 @@ inline fn Stack.offer_batch<Cost: Ordered + Plain, E>(
   (low, high) = (max(@top - batch, 0), min(@top + batch, @columns.size - 1))
   end = min(start + batch, offered.size)
   prove 0 <= sieve.row(low) <= sieve.row(high) < sieve.model.ranges.size
-  if range_of(@row(high)).start <= @columns[low]
-      and offered.column(end - 1) < range_of(@row(low)).end {
+  if row_range(@row(high), range_of).start <= @columns[low]
+      and offered.column(end - 1) < row_range(@row(low), range_of).end {
     proof stack_is_in_order(sieve, start, @columns[..@top + 1], low, low)
     proof columns_are_in_order(sieve.model, sieve.offered, start, end - 1)
     proof corners_are_enough(sieve, low, high, @columns[low], sieve.offered[end - 1])
@@ -209,8 +209,8 @@ inline fn Stack.offer<Cost: Ordered + Plain, E>(
   column: Size,
   done: Size,
   sieve: ProofOnly<Sieve>,
-  range_of: pure fn(Int) -> Range,
-  cost: fn(Int, Size) -> Cost fails E,
+  range_of: pure fn(Int) -> Range?,
+  cost: fn(Int, Size) -> Cost? fails E,
 ) fails E {
   proved require @suits(sieve) and sieve.model.has_ranges(range_of)
   proved require done < sieve.offered.size and sieve.offered[done] == column
@@ -240,8 +240,8 @@ inline fn Stack.sink<Cost: Ordered + Plain, E>(
   edit self,
   done: Size,
   sieve: ProofOnly<Sieve>,
-  range_of: pure fn(Int) -> Range,
-  cost: fn(Int, Size) -> Cost fails E,
+  range_of: pure fn(Int) -> Range?,
+  cost: fn(Int, Size) -> Cost? fails E,
 ) fails E {
   spec is_sound = sieve.model.is_monotone(cost)
     and sieve.has_prices(old @top + 1, old @columns, old @costs, cost)
@@ -275,8 +275,8 @@ inline fn Stack.replace_if_outranked<Cost: Ordered + Plain, E>(
   column: Size,
   done: Size,
   sieve: ProofOnly<Sieve>,
-  range_of: pure fn(Int) -> Range,
-  cost: fn(Int, Size) -> Cost fails E,
+  range_of: pure fn(Int) -> Range?,
+  cost: fn(Int, Size) -> Cost? fails E,
 ) -> Bool fails E {
   spec stack = (old @columns)[..at + 1]
   spec is_sound = sieve.model.is_monotone(cost)
@@ -302,7 +302,7 @@ inline fn Stack.replace_if_outranked<Cost: Ordered + Plain, E>(
   prove 0 <= sieve.row(at) < sieve.model.ranges.size
   proof stack_is_in_order(sieve, done, stack, at, at)
   proof ranges_move_forward(sieve.model, sieve.row(at), sieve.row(at))
-  (range, holder) = (range_of(@row(at)), @columns[at])
+  (range, holder) = (row_range(@row(at), range_of), @columns[at])
   prove range == sieve.model.ranges[sieve.row(at)]
   challenge = @price(at, column, sieve, range_of, cost)
   wins = if range.start <= holder and column < range.end {
@@ -330,8 +330,8 @@ inline fn Stack.price<Cost: Ordered + Plain, E>(
   at: Size,
   column: Size,
   sieve: ProofOnly<Sieve>,
-  range_of: pure fn(Int) -> Range,
-  cost: fn(Int, Size) -> Cost fails E,
+  range_of: pure fn(Int) -> Range?,
+  cost: fn(Int, Size) -> Cost? fails E,
 ) -> Cost fails E {
   proved require sieve.is_valid() and sieve.model.has_ranges(range_of) and @stride == sieve.stride
   proved require sieve.row(at) < sieve.model.ranges.size, is_in(column, sieve.model.columns)
@@ -340,7 +340,7 @@ inline fn Stack.price<Cost: Ordered + Plain, E>(
   claim evaluate.calls.size <= 1
   claim if succeeds { sieve.is_price(at, column, result, cost) }
 
-  range = range_of(@row(at))
+  range = row_range(@row(at), range_of)
   prove range == sieve.model.ranges[sieve.row(at)]
   if range.start <= column < range.end { return evaluate(@row(at), column, cost) }
   @blank else panic("a table with forbidden pairs has a blank")
@@ -360,7 +360,7 @@ inline fn sift<Cost: Ordered + Plain, E>(
   end: Size,
   offered: Level,
   sieve: ProofOnly<Sieve>,
-  cost: fn(Int, Size) -> Cost fails E,
+  cost: fn(Int, Size) -> Cost? fails E,
   prefetch: fn(Int, Int),
 ) -> (Size, Size) fails E {
   spec is_sound = sieve.model.is_monotone(cost)

@@ -5,6 +5,10 @@ part of smawk
 // A table's columns, and the range of each of its rows.
 pub spec data Model { columns: Range, ranges: List<Range> }
 
+pub spec fn Model.unlimited(rows: Int, columns: Range) -> Model {
+  Model { columns, ranges: range_list(0, rows).map(_ => any_column) }
+}
+
 pub spec fn Model.is_valid(self) -> Bool {
   opaque
 
@@ -20,7 +24,7 @@ pub spec fn Model.is_valid(self) -> Bool {
     }
 }
 
-spec fn Table.is_modeled(self, range_of: pure fn(Int) -> Range) -> Bool {
+spec fn Table.is_modeled(self, range_of: pure fn(Int) -> Range?) -> Bool {
   @model.is_valid()
     and @model.columns == @columns
     and @model.ranges.size == @rows
@@ -46,30 +50,17 @@ pub spec fn Model.allows_all(self) -> Bool {
   every range in @ranges { range.start <= @columns.start and @columns.end <= range.end }
 }
 
-pub spec fn Model.has_ranges(self, range_of: pure fn(Int) -> Range) -> Bool {
-  @ranges.size <= Size.largest()
-    and every row, range in @ranges { known_range(row, range_of) == range }
-}
-
-// Only proofs call these two. They take an optional result to be none if the call doesn't return,
-// so no claim has to suppose that a caller's function does.
-fn known_range(row: Int, range_of: pure fn(Int) -> Range) -> Range? { range_of(row) }
-
-fn known_cost<Cost: Plain, E>(
-  row: Int,
-  column: Size,
-  cost: fn(Int, Size) -> Cost fails E,
-) -> Cost? {
-  some(cost(row, column)) catch _ { none }
+pub spec fn Model.has_ranges(self, range_of: pure fn(Int) -> Range?) -> Bool {
+  @ranges.size <= Size.largest() and every row, range in @ranges { range_of(row) == range }
 }
 
 pub spec fn price_of<Cost: Ordered + Plain, E>(
   row: Int,
   column: Int,
-  cost: fn(Int, Size) -> Cost fails E,
+  cost: fn(Int, Size) -> Cost? fails E,
 ) -> Cost? {
   if 0 <= row <= Size.largest() and 0 <= column <= Size.largest() {
-    known_cost(row, column, cost)
+    cost(row, column) catch _ { none }
   } else {
     none
   }
@@ -79,7 +70,7 @@ pub spec fn is_priced<Cost: Ordered + Plain, E>(
   row: Int,
   column: Int,
   price: Cost,
-  cost: fn(Int, Size) -> Cost fails E,
+  cost: fn(Int, Size) -> Cost? fails E,
 ) -> Bool {
   opaque
 
@@ -90,7 +81,7 @@ pub spec fn is_cheaper<Cost: Ordered + Plain, E>(
   row: Int,
   column: Int,
   other: Int,
-  cost: fn(Int, Size) -> Cost fails E,
+  cost: fn(Int, Size) -> Cost? fails E,
 ) -> Bool {
   opaque
 
@@ -103,7 +94,7 @@ pub spec fn is_cheaper<Cost: Ordered + Plain, E>(
 // row's costs also have to be in some order, which a NaN or a failure would spoil.
 pub spec fn Model.is_monotone<Cost: Ordered + Plain, E>(
   self,
-  cost: fn(Int, Size) -> Cost fails E,
+  cost: fn(Int, Size) -> Cost? fails E,
 ) -> Bool {
   opaque
 
@@ -121,7 +112,7 @@ pub spec fn Model.is_monotone<Cost: Ordered + Plain, E>(
 pub spec fn Model.is_ordered<Cost: Ordered + Plain, E>(
   self,
   row: Int,
-  cost: fn(Int, Size) -> Cost fails E,
+  cost: fn(Int, Size) -> Cost? fails E,
 ) -> Bool {
   every x in 0..@columns.end {
     every y in 0..@columns.end {
@@ -142,7 +133,7 @@ pub spec fn Model.leads<Cost: Ordered + Plain, E>(
   row: Int,
   column: Int,
   end: Int,
-  cost: fn(Int, Size) -> Cost fails E,
+  cost: fn(Int, Size) -> Cost? fails E,
 ) -> Bool {
   opaque
 
@@ -161,7 +152,7 @@ pub spec fn Model.is_best<Cost: Ordered + Plain, E>(
   self,
   row: Int,
   column: Int,
-  cost: fn(Int, Size) -> Cost fails E,
+  cost: fn(Int, Size) -> Cost? fails E,
 ) -> Bool {
   @allows(row, column) and @leads(row, column, @columns.end, cost)
 }
@@ -171,8 +162,36 @@ pub spec fn Model.is_answer<Cost: Ordered + Plain, E>(
   self,
   row: Int,
   found: Match<Cost>,
-  cost: fn(Int, Size) -> Cost fails E,
+  cost: fn(Int, Size) -> Cost? fails E,
 ) -> Bool {
   is_priced(row, found.partner, found.cost, cost)
     and if @is_monotone(cost) { @is_best(row, found.partner, cost) }
+}
+
+// Each item was made from an allowed column of its row.
+pub spec fn Model.are_allowed<Cost: Plain, Kept: Plain>(
+  self,
+  minima: [Kept],
+  keep: pure fn(Match<Cost>) -> Kept,
+) -> Bool {
+  opaque
+
+  every row, kept in minima {
+    any found: Match<Cost> { identical(kept, keep(found)) and @allows(row, found.partner) }
+  }
+}
+
+pub spec fn Model.are_answers<Cost: Ordered + Plain, Kept: Plain, E>(
+  self,
+  minima: [Kept],
+  keep: pure fn(Match<Cost>) -> Kept,
+  cost: fn(Int, Size) -> Cost? fails E,
+) -> Bool {
+  opaque
+
+  every row, kept in minima {
+    any found: Match<Cost> {
+      identical(kept, keep(found)) and @is_answer(row, found, cost)
+    }
+  }
 }

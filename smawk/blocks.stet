@@ -1,0 +1,283 @@
+// The order of the way back up: first the landmarks, and then the blocks between them.
+
+part of smawk
+
+// Answers the rows of levels[depth].
+fn find_landmarks<Cost: Ordered + Plain, E>(
+  table: Table<Cost>,
+  levels: [Level],
+  depth: Size,
+  range_of: pure fn(Int) -> Range?,
+  cost: fn(Int, Size) -> Cost? fails E,
+) -> List<Match<Cost>> fails E {
+  spec model = table.model
+  spec apart = if depth == 0 { 1 } else { block_size }
+  spec count = table.rows / apart
+  spec is_sound = if model.is_monotone(cost) { model.levels_have_best(levels, cost) }
+
+  proved require table.is_modeled(range_of), model.has_levels(levels)
+  proved require table.rows >> (levels.size - 1) == 1 and levels[levels.size - 1].size == 1
+  proved require (depth == 0 or depth == block_depth) and depth < levels.size
+  claim before evaluate(row, column) { model.allows(row, column) }
+  claim evaluate.calls.size <= count + column_count(levels[depth..])
+  claim if succeeds { result.size == count }
+  claim if succeeds {
+    model.is_filled(apart - 1, apart, 1, levels[depth].columns(), result)
+  }
+
+  claim if succeeds and is_sound { model.answers(apart - 1, apart, 1, result, cost) }
+
+  // The last level has one row, and so one column.
+  apex = levels.size - 1
+  (row, partner) = ((1 << apex) - 1, levels[apex].column(0))
+  proof apex_is_allowed(model, levels)
+  proof apex_is_alone(table.rows, apex, depth)
+  proof count_from_later(levels, depth, apex)
+  root = Match { partner, cost: evaluate(row, partner, cost) }
+
+  spacing = 1 << depth
+  var landmarks = List.filled(table.rows >> depth, root)
+  proof lone_row(model, apart - 1, apart, 1 << (apex - depth), levels[apex].columns(), landmarks)
+  proof if is_sound and model.is_monotone(cost) { apex_is_best(model, levels, cost) }
+  for coarse in reverse depth..apex {
+    invariant landmarks.size == count
+    invariant evaluate.calls.size
+      <= level_count(count, 1 << (coarse - depth)) + column_count(levels[coarse..])
+    invariant model.is_filled(
+      apart - 1,
+      apart,
+      1 << (coarse - depth),
+      levels[coarse].columns(),
+      landmarks,
+    )
+    invariant if is_sound {
+      model.answers(apart - 1, apart, 1 << (coarse - depth), landmarks, cost)
+    }
+
+    rows = Rows { first: spacing - 1, spacing, step: 1 << (coarse - depth) }
+    prove spacing == apart
+      and spacing * rows.step == 1 << coarse
+      and 2 * rows.step == 1 << (coarse + 1 - depth)
+    prove model.is_level(levels, coarse) and model.is_level(levels, coarse + 1)
+    proof hand_down(
+      Pass { model, rows, columns: levels[coarse].columns(), first: 0 },
+      levels[coarse + 1].columns(),
+      landmarks,
+    )
+    proof first_own_row(rows.step, count)
+    proof counts_add_up(count, rows.step)
+    proof count_one_more(levels, coarse)
+    proof count_from_later(levels, depth, coarse)
+    _ = fill(edit landmarks, rows, levels[coarse], 0, table.model, range_of, cost)
+  }
+
+  proof counts_add_up(count, 1)
+  landmarks
+}
+
+// Answers the rows between the landmarks, and adds all the answers to `minima`.
+inline fn fill_blocks<Cost: Ordered + Plain, Kept: Plain, E>(
+  edit minima: List<Kept>,
+  table: Table<Cost>,
+  levels: [Level],
+  landmarks: [Match<Cost>],
+  range_of: pure fn(Int) -> Range?,
+  cost: fn(Int, Size) -> Cost? fails E,
+  prefetch: fn(Int, Int),
+  keep: pure fn(Match<Cost>) -> Kept,
+) fails E {
+  spec model = table.model
+  spec is_sound = model.answers(block_size - 1, block_size, 1, landmarks, cost)
+    and if model.is_monotone(cost) { model.levels_have_best(levels, cost) }
+
+  proved require table.is_modeled(range_of), model.has_levels(levels), levels.size > block_depth
+  proved require minima.size == 0 and landmarks.size == table.rows / block_size > 0
+  proved require model.is_filled(
+    block_size - 1,
+    block_size,
+    1,
+    levels[block_depth].columns(),
+    landmarks,
+  )
+  claim before evaluate(row, column) { model.allows(row, column) }
+  claim evaluate.calls.size <= table.rows - landmarks.size + column_count(levels[..block_depth])
+  claim if succeeds {
+    minima.size == table.rows and model.are_allowed(minima, keep)
+  }
+
+  claim if succeeds and is_sound { model.are_answers(minima, keep, cost) }
+
+  var block = List.filled(block_size, landmarks[0]), leftmost = Size(table.columns.start)
+  var cursors = List<Size>.filled(block_depth, 0)
+  var spans = List.filled(block_size, Span { at: 0, last: 0 })
+  prove every depth in 0..block_depth { levels[depth].size > 0 } by {
+    prove model.is_level(levels, depth)
+  }
+
+  for index in 0..table.rows.ceil_div(block_size) {
+    invariant minima.size == min(index * block_size, table.rows) and spans.size == block_size
+    invariant evaluate.calls.size <= minima.size - min(index, landmarks.size) + cursors.sum()
+    invariant are_inside(cursors, levels)
+    invariant if index == 0 {
+      leftmost == table.columns.start and every cursor in cursors { cursor == 0 }
+    }
+
+    invariant if index <= landmarks.size { block.size == block_size }
+    invariant if 0 < index <= landmarks.size {
+      leftmost == landmarks[index - 1].partner and are_at(cursors, levels, leftmost)
+    }
+
+    invariant model.are_allowed(minima, keep)
+    invariant if is_sound { model.are_answers(minima, keep, cost) }
+
+    start = index * block_size
+    proof if index > 0 {
+      landmark_is_filled(model, levels[block_depth].columns(), landmarks, index - 1)
+    }
+
+    proof if index > 0 and is_sound { landmark_is_answered(model, landmarks, index - 1, cost) }
+    if landmarks.get(index) is some(landmark) {
+      proof landmark_is_filled(model, levels[block_depth].columns(), landmarks, index)
+      proof if is_sound { landmark_is_answered(model, landmarks, index, cost) }
+      block[block_size - 1] = landmark
+    } else {
+      block.truncate(table.rows - start)
+    }
+
+    fill_block(
+      edit block,
+      start,
+      leftmost,
+      levels,
+      edit cursors,
+      edit spans,
+      table.model,
+      range_of,
+      cost,
+    )
+    append(edit minima, block, keep)
+    proof allowed_are_kept(model, levels[0].columns(), block, minima, keep)
+    proof if is_sound { answers_are_kept(model, block, minima, keep, cost) }
+    leftmost = block[block.size - 1].partner
+    for at in 0..block_size by 4 { prefetch(start + block_size + at, leftmost + at) }
+  }
+
+  proof cursors_are_bounded(cursors, levels)
+}
+
+// Answers the rows from `start` on. A full block comes with its last row's answer, and `leftmost`
+// is that of the row before it, or else the table's first column.
+inline fn fill_block<Cost: Ordered + Plain, E>(
+  edit block: [Match<Cost>],
+  start: Size,
+  leftmost: Size,
+  levels: [Level],
+  edit cursors: [Size],
+  edit spans: [Span],
+  model: ProofOnly<Model>,
+  range_of: pure fn(Int) -> Range?,
+  cost: fn(Int, Size) -> Cost? fails E,
+) fails E {
+  spec was = old block
+  spec is_full = was.size == block_size
+  spec budget = was.size - Int(is_full) - (old cursors).sum()
+  spec is_sound = (if is_full {
+    model.is_answer(start + block_size - 1, was[block_size - 1], cost)
+  })
+    and if model.is_monotone(cost) {
+      model.levels_have_best(levels, cost)
+        and (start == 0 or model.is_best(start - 1, leftmost, cost))
+    }
+
+  proved require model.is_valid(), model.has_ranges(range_of), model.has_levels(levels)
+  proved require 0 < block.size <= block_size and start + block.size <= model.ranges.size
+  proved require start % block_size == 0, spans.size == block_size, are_inside(cursors, levels)
+  proved require if start == 0 {
+    leftmost == model.columns.start and every cursor in cursors { cursor == 0 }
+  } else {
+    are_at(cursors, levels, leftmost) and model.allows(start - 1, leftmost)
+  }
+
+  proved require if block.get(block_size - 1) is some(landmark) {
+    levels[block_depth].columns().has(landmark.partner)
+      and model.allows(start + block_size - 1, landmark.partner)
+      and (start == 0 or landmark.partner >= leftmost)
+  }
+
+  claim before evaluate(row, column) { model.allows(row, column) }
+  claim evaluate.calls.size <= budget + column_count(levels[..block_depth])
+  claim if succeeds {
+    evaluate.calls.size <= budget + cursors.sum() and are_inside(cursors, levels)
+  }
+
+  claim if succeeds and is_full {
+    identical(block[block_size - 1], was[block_size - 1])
+      and are_at(cursors, levels, was[block_size - 1].partner)
+  }
+
+  claim if succeeds { model.is_filled(start, 1, 1, levels[0].columns(), block) }
+  claim if succeeds and is_sound { model.answers(start, 1, 1, block, cost) }
+
+  // A block can be swept if all its rows may have every column between its two landmarks.
+  can_sweep = block.size == block_size
+    and row_range(start + block_size - 1, range_of).start <= leftmost
+    and block[block_size - 1].partner < row_range(start, range_of).end
+  prove if can_sweep {
+    model.ranges[start + block_size - 1].start <= leftmost
+      and was[block_size - 1].partner < model.ranges[start].end
+  }
+
+  proof lone_row(model, start, 1, block_size, levels[block_depth].columns(), block)
+  for depth in reverse 0..block_depth {
+    invariant are_inside(cursors, levels)
+      and every finer in 0..depth { cursors[finer] == (old cursors)[finer] }
+    invariant if is_full {
+      identical(block[block_size - 1], was[block_size - 1])
+        and every coarser in depth..block_depth {
+          levels[coarser].columns()[cursors[coarser]] == was[block_size - 1].partner
+        }
+    }
+
+    invariant evaluate.calls.size
+      <= level_count(was.size, 1 << depth) - was.size + budget + cursors.sum()
+    invariant model.is_filled(start, 1, 1 << depth, levels[depth].columns(), block)
+    invariant start == 0 or start_from(leftmost, 1 << depth, block)
+    invariant if is_sound { model.answers(start, 1, 1 << depth, block, cost) }
+
+    (level, first) = (levels[depth], cursors[depth])
+    rows = Rows { first: start, spacing: 1, step: 1 << depth }
+    prove 2 * rows.step == 1 << (depth + 1)
+    prove model.is_level(levels, depth) and model.is_level(levels, depth + 1)
+    proof hand_down(
+      Pass { model, rows, columns: level.columns(), first },
+      levels[depth + 1].columns(),
+      block,
+    )
+    proof block_is_aligned(start, depth)
+    proof columns_are_in_order(model, level.columns(), first, first)
+    proof counts_add_up(was.size, rows.step)
+    proof cursors_are_bounded(cursors.with_item_at(depth, level.size - 1), levels)
+    cursors[depth] = if can_sweep {
+      level.specialize(() => sweep(edit block, rows, level, first, edit spans, model, cost))
+    } else {
+      fill(edit block, rows, level, first, model, range_of, cost)
+    }
+  }
+
+  proof counts_add_up(was.size, 1)
+  proof cursors_are_bounded(cursors, levels)
+}
+
+// Adds what `keep` makes of the next rows' answers.
+inline fn append<Cost: Ordered + Plain, Kept: Plain>(
+  edit minima: List<Kept>,
+  answers: [Match<Cost>],
+  keep: pure fn(Match<Cost>) -> Kept,
+) {
+  spec first = old minima.size
+
+  claim minima.size == first + answers.size and identical(minima[..first], old minima)
+  claim every at, found in answers { identical(minima[first + at], keep(found)) }
+
+  for found in answers { minima.push(keep(found)) }
+}
