@@ -73,8 +73,8 @@ pub spec fn Table.is_uncrossed_within(self, ranges: [Range]) -> Bool {
 
 pub fn cheapest_within(costs: Table, ranges: [Range]) -> List<Match<Int>?> {
   claim succeeds == costs.fits(ranges)
-  tested claim if succeeds { result.size == costs.items.size }
-  tested claim if succeeds {
+  claim if succeeds { result.size == costs.items.size }
+  claim if succeeds {
     every item, range in ranges {
       if result[item] is some(found) {
         costs.is_pairing(item, found, range.start, range.end)
@@ -84,7 +84,7 @@ pub fn cheapest_within(costs: Table, ranges: [Range]) -> List<Match<Int>?> {
     }
   }
 
-  tested claim if succeeds and costs.is_uncrossed_within(ranges) {
+  claim if succeeds and costs.is_uncrossed_within(ranges) {
     every item, range in ranges {
       if result[item] is some(found) { costs.is_cheapest(item, found, range.start, range.end) }
     }

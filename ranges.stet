@@ -33,19 +33,93 @@ pub fn cheapest_within<Item, Partner, Cost: Ordered + Addable, E>(
   ranges: [Range],
   cost: fn(Item, Partner) -> Cost fails E,
 ) -> List<Match<Cost>?> fails BadRanges | E {
-  if ranges.size == items.size and is_one_run(ranges, partners.size) {
-    return search_run(items, partners, ranges, items.size, row => row, cost)
+  claim if are_forward(ranges) {
+    smawk.evaluate.calls.size <= 7 * items.size + 3 * partners.size
   }
 
-  check_ranges(ranges, items.size, partners.size)
-  var matches = List<Match<Cost>?>.filled(items.size, none), run = List<Size>(), next: Size = 0
-  while next < items.size {
-    decreases items.size - next
+  if ranges.size != items.size { fail :wrong_count(ranges.size, items.size) }
+  is_forward = is_one_run(ranges, partners.size)
+  if not is_forward { check_ranges(ranges, items.size, partners.size) }
+  minima_within(
+    ranges,
+    partners.size,
+    is_forward,
+    (item, partner) => cost(try items.get(item), try partners.get(partner)),
+    (item, partner) => {
+      items.prefetch(item)
+      partners.prefetch(partner)
+    },
+  )
+}
+
+inline fn minima_within<Cost: Ordered + Addable, E>(
+  ranges: [Range],
+  partner_count: Size,
+  is_one_run: Bool,
+  cost: fn(Int, Size) -> Cost? fails E,
+  prefetch: fn(Int, Int),
+) -> List<Match<Cost>?> fails E {
+  spec whole = model_of(ranges, partner_count)
+
+  proved require are_within(ranges, partner_count)
+  proved require if is_one_run {
+    are_forward(ranges) and every range in ranges { range.start < range.end }
+  }
+
+  claim if are_forward(ranges) {
+    smawk.evaluate.calls.size <= 7 * ranges.size + 3 * partner_count
+  }
+
+  claim if succeeds { result.size == ranges.size }
+  claim if succeeds {
+    every item, best in result { is_in_range(ranges[item], best) }
+  }
+
+  claim if succeeds {
+    every item, best in result { is_answer(whole, item, best, cost) }
+  }
+
+  if is_one_run {
+    all: ProofOnly<List<Int>> = proof_only(range_list(0, ranges.size))
+    return search_run(ranges, partner_count, ranges.size, row => row, all, cost, prefetch)
+  }
+
+  var matches = List<Match<Cost>?>.filled(ranges.size, none), run = List<Size>(), next: Size = 0
+  while next < ranges.size {
+    decreases ranges.size - next
+    invariant matches.size == ranges.size and next <= ranges.size
+    invariant if are_forward(ranges) {
+      smawk.evaluate.calls.size <= 7 * ranges.size + 3 * partner_count
+        and (next == ranges.size or (next == 0 and smawk.evaluate.calls.size == 0))
+    }
+
+    invariant every item, best in matches {
+      is_in_range(ranges[item], best) or (item >= next and best is none)
+    }
+
+    invariant every item, best in matches { is_answer(whole, item, best, cost) }
 
     next = forward_run(ranges, next, edit run)
-    minima =
-      search_run(items, partners, ranges, run.size, row => run.get(row) else items.size, cost)
-    for row, found in minima { matches[run[row]] = found }
+    minima = search_run(
+      ranges,
+      partner_count,
+      run.size,
+      row => run.get(row) else ranges.size,
+      proof_only(run),
+      cost,
+      prefetch,
+    )
+    for row, found in minima {
+      invariant matches.size == ranges.size
+      invariant every item, best in matches {
+        is_in_range(ranges[item], best)
+          or (best is none and (item >= next or any later in row..run.size { run[later] == item }))
+      }
+
+      invariant every item, best in matches { is_answer(whole, item, best, cost) }
+
+      matches[run[row]] = found
+    }
   }
 
   matches
@@ -66,12 +140,15 @@ fn check_ranges(ranges: [Range], item_count: Size, partner_count: Size) fails Ba
 // can be searched as they are, with no list of a run's.
 fn is_one_run(ranges: [Range], partner_count: Size) -> Bool {
   claim if result {
-    every range in ranges { 0 <= range.start < range.end <= partner_count }
+    are_forward(ranges) and every range in ranges { 0 <= range.start < range.end <= partner_count }
   }
 
   var previous = Range { start: 0, end: 0 }
-  for range in ranges {
-    invariant previous.start >= 0
+  for done, range in ranges {
+    invariant previous.start >= 0 and are_forward(ranges[..done])
+    invariant every earlier in ranges[..done] {
+      0 <= earlier.start < earlier.end and previous.follows(earlier)
+    }
 
     if range.is_empty() or not range.follows(previous) { return false }
     previous = range
@@ -84,10 +161,17 @@ fn is_one_run(ranges: [Range], partner_count: Size) -> Bool {
 // where it stopped. It leaves out those whose range is empty, so that they don't break a run in
 // two.
 fn forward_run(ranges: [Range], first: Size, edit run: List<Size>) -> Size {
-  claim first >= ranges.size or result > first
+  proved require first < ranges.size
+  claim first < result <= ranges.size and run.size <= ranges.size and is_forward_run(ranges, run)
+  claim every item in first..result { ranges[item].is_empty() or run.has(item) }
+  claim if are_forward(ranges) { result == ranges.size }
 
   run.clear()
   for item in first..ranges.size {
+    invariant is_forward_run(ranges, run) and run.size <= item - first
+    invariant every earlier in run { first <= earlier < item }
+    invariant every earlier in first..item { ranges[earlier].is_empty() or run.has(earlier) }
+
     if ranges[item].is_empty() { continue }
     if run.last() is some(previous) and not ranges[item].follows(ranges[previous]) { return item }
     run.push(item)
@@ -97,31 +181,61 @@ fn forward_run(ranges: [Range], first: Size, edit run: List<Size>) -> Size {
 }
 
 // Searches for the items item_at(0) to item_at(size - 1), whose ranges move forward.
-fn search_run<Item, Partner, Cost: Ordered + Addable, E>(
-  items: [Item],
-  partners: [Partner],
+fn search_run<Cost: Ordered + Addable, E>(
   ranges: [Range],
+  partner_count: Size,
   size: Size,
   item_at: pure fn(Int) -> Int,
-  cost: fn(Item, Partner) -> Cost fails E,
+  run: ProofOnly<List<Int>>,
+  cost: fn(Int, Size) -> Cost? fails E,
+  prefetch: fn(Int, Int),
 ) -> List<Match<Cost>?> fails E {
+  spec whole = model_of(ranges, partner_count)
+
+  proved require are_within(ranges, partner_count), is_forward_run(ranges, run)
+  proved require run.size == size and every row, item in run { item_at(row) == item }
+  claim before smawk.evaluate(row, partner) { 0 <= row < size and whole.allows(run[row], partner) }
+  claim smawk.evaluate.calls.size <= 7 * size + 3 * partner_count
+  claim if succeeds { result.size == size }
+  claim if succeeds {
+    every row, best in result { is_in_range(ranges[run[row]], best) }
+  }
+
+  claim if succeeds {
+    every row, best in result { is_answer(whole, run[row], best, cost) }
+  }
+
   if size == 0 { return [] }
   columns = Range { start: ranges[item_at(0)].start, end: ranges[item_at(size - 1)].end }
-  smawk.row_minima(
-    smawk.Table<Cost> {
-      rows: size,
-      columns,
-      blank: 0,
-      model: proof_only(smawk.Model { columns, ranges }),
-    },
+  model: ProofOnly<smawk.Model> = proof_only(model_of_run(ranges, run))
+  minima = smawk.row_minima(
+    smawk.Table<Cost> { rows: size, columns, blank: 0, model },
     row => ranges.get(item_at(row)),
-    (row, partner) => cost(try items.get(item_at(row)), try partners.get(partner)),
-    (row, partner) => {
-      items.prefetch(item_at(row))
-      partners.prefetch(partner)
-    },
+    (row, partner) => cost(item_at(row), partner),
+    (row, partner) => prefetch(item_at(row), partner),
     found => some(found),
   )
+
+  proof run_is_answered(
+    ranges,
+    partner_count,
+    run,
+    cost,
+    (row, partner) => cost(item_at(row), partner),
+  )
+  minima
+}
+
+// Neither end moves backward from one range to the next, apart from those that are empty.
+pub spec fn are_forward(ranges: [Range]) -> Bool {
+  every later in 0..ranges.size {
+    every earlier in 0..later {
+      ranges[earlier].start >= ranges[earlier].end
+        or ranges[later].start >= ranges[later].end
+        or (ranges[earlier].start <= ranges[later].start
+          and ranges[earlier].end <= ranges[later].end)
+    }
+  }
 }
 
 fn Range.is_empty(self) -> Bool { @start >= @end }

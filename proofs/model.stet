@@ -126,9 +126,11 @@ proof fn stays_cheaper<Cost: Ordered + Plain, E>(
   right: Int,
   cost: fn(Int, Size) -> Cost? fails E,
 ) {
-  require model.is_monotone(cost), upper <= lower, left < right
+  require model.is_valid(), model.is_monotone(cost), upper <= lower, left < right
   require model.allows(upper, right), model.allows(lower, left)
   claim if is_cheaper(upper, right, left, cost) { is_cheaper(lower, right, left, cost) }
+
+  ranges_move_forward(model, upper, lower)
 }
 
 proof fn loser_is_ruled_out<Cost: Ordered + Plain, E>(
@@ -155,12 +157,16 @@ proof fn loser_is_ruled_out<Cost: Ordered + Plain, E>(
   if wins {
     prove every later in row..model.ranges.size { not model.is_best(later, holder, cost) } by {
       ranges_move_forward(model, row, later)
-      stays_cheaper(model, row, later, holder, column, cost)
+      if model.allows(row, column) and model.allows(later, holder) {
+        stays_cheaper(model, row, later, holder, column, cost)
+      }
     }
   } else {
     prove every earlier in 0..row + 1 { not model.is_best(earlier, column, cost) } by {
       ranges_move_forward(model, earlier, row)
-      stays_cheaper(model, earlier, row, holder, column, cost)
+      if model.allows(earlier, column) and model.allows(row, holder) {
+        stays_cheaper(model, earlier, row, holder, column, cost)
+      }
     }
   }
 }

@@ -100,9 +100,15 @@ pub spec fn Model.is_monotone<Cost: Ordered + Plain, E>(
 
   (every row in 0..@ranges.size { @is_ordered(row, cost) }) and every lower in 0..@ranges.size {
     every upper in 0..lower {
-      every right in @columns.start..min(@ranges[upper].end, @columns.end) {
-        every left in max(@ranges[lower].start, @columns.start)..right {
-          if is_cheaper(upper, right, left, cost) { is_cheaper(lower, right, left, cost) }
+      every right in 0..@columns.end {
+        every left in 0..right {
+          if @allows(upper, left)
+              and @allows(upper, right)
+              and @allows(lower, left)
+              and @allows(lower, right)
+              and is_cheaper(upper, right, left, cost) {
+            is_cheaper(lower, right, left, cost)
+          }
         }
       }
     }

@@ -1,0 +1,91 @@
+// How the search of a run answers the items in it.
+
+part of best_partners
+
+spec fn model_of(ranges: [Range], partner_count: Size) -> smawk.Model {
+  smawk.Model { columns: Range { start: 0, end: partner_count }, ranges }
+}
+
+spec fn are_within(ranges: [Range], partner_count: Size) -> Bool {
+  every range in ranges { 0 <= range.start <= range.end <= partner_count }
+}
+
+spec fn is_forward_run(ranges: [Range], run: [Int]) -> Bool {
+  (every item in run {
+    0 <= item < ranges.size and ranges[item].start < ranges[item].end
+  })
+    and every later in 0..run.size {
+      every earlier in 0..later {
+        run[earlier] < run[later] and ranges[run[later]].follows(ranges[run[earlier]])
+      }
+    }
+}
+
+spec fn model_of_run(ranges: [Range], run: [Int]) -> smawk.Model {
+  require run.size > 0, is_forward_run(ranges, run)
+
+  smawk.Model {
+    columns: Range { start: ranges[run[0]].start, end: ranges[run[run.size - 1]].end },
+    ranges: run.map(item => ranges[item]),
+  }
+}
+
+spec fn is_in_range<Cost: Plain>(range: Range, best: Match<Cost>?) -> Bool {
+  if best is some(found) {
+    range.start <= found.partner < range.end
+  } else {
+    range.start >= range.end
+  }
+}
+
+spec fn is_answer<Cost: Ordered + Plain, E>(
+  whole: smawk.Model,
+  item: Int,
+  best: Match<Cost>?,
+  cost: fn(Int, Size) -> Cost? fails E,
+) -> Bool {
+  if best is some(found) { whole.is_answer(item, found, cost) }
+}
+
+proof fn run_is_answered<Cost: Ordered + Plain, E>(
+  ranges: [Range],
+  partner_count: Size,
+  run: [Int],
+  cost: fn(Int, Size) -> Cost? fails E,
+  row_cost: fn(Int, Size) -> Cost? fails E,
+) {
+  spec (whole, model) = (model_of(ranges, partner_count), model_of_run(ranges, run))
+
+  require run.size > 0, is_forward_run(ranges, run), are_within(ranges, partner_count)
+  require every row, item in run {
+    every partner: Size {
+      identical(smawk.price_of(row, partner, row_cost), smawk.price_of(item, partner, cost))
+    }
+  }
+
+  claim every row, item in run {
+    every found: Match<Cost> {
+      if model.is_answer(row, found, row_cost) { whole.is_answer(item, found, cost) }
+    }
+  }
+
+  prove every row, item in run {
+    every partner: Int { model.allows(row, partner) == whole.allows(item, partner) }
+  }
+
+  prove every row, item in run {
+    every x: Size {
+      every y: Size {
+        smawk.is_cheaper(row, x, y, row_cost) == smawk.is_cheaper(item, x, y, cost)
+      }
+    }
+  }
+
+  if whole.is_monotone(cost) {
+    prove every row, item in run { model.is_ordered(row, row_cost) } by {
+      prove whole.is_ordered(item, cost)
+    }
+
+    prove model.is_monotone(row_cost)
+  }
+}
