@@ -12,7 +12,7 @@ import ./exact
 import ./smawk
 import ./splits { is_cheapest_split, is_convex, least_cost_overflows }
 
-part curves, ranges, uncrossing, proofs/ranges
+part curves, ranges, uncrossing, proofs/ranges, proofs/uncrossing
 
 // An item's best partner: `partner` is its position in the partners, and `cost` is what it costs.
 pub data Match<Cost> { partner: Size, cost: Cost }

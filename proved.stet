@@ -4,6 +4,7 @@
 // A proof is about one cost function. This one looks its answers up, so it can stand for any
 // function that gives each pair an Int.
 import ./best_partners { Match, Pairing, Range, Violation }
+import ./proofs/neighbors { neighbors_are_enough, step, steps_fall }
 
 pub data Table { items: List<List<Int>>, partners: List<Size> }
 
@@ -114,16 +115,34 @@ pub spec fn Table.is_broken_by(self, violation: Violation<Int>) -> Bool {
 }
 
 pub fn find_violation(costs: Table) -> Violation<Int>? {
-  tested claim succeeds
+  claim succeeds
     and if result is some(violation) { costs.is_broken_by(violation) } else { costs.is_uncrossed() }
 
-  best_partners.find_violation(costs.items, costs.partners, look_up)
+  found = best_partners.find_violation(costs.items, costs.partners, look_up)
+  prove if found is some(violation) { costs.is_broken_by(violation) }
+  proof if found is none {
+    prove every item in 1..costs.items.size {
+      every y in 1..costs.partners.size { step(costs, item, y) <= step(costs, item - 1, y) }
+    }
+
+    prove every b in 0..costs.items.size {
+      every a in 0..b { costs.are_uncrossed(a, b, 0, costs.partners.size) }
+    } by {
+      prove every y in 1..costs.partners.size { step(costs, b, y) <= step(costs, a, y) } by {
+        prove every item in a..b + 1 { step(costs, item, y) <= step(costs, a, y) }
+      }
+
+      neighbors_are_enough(costs, a, b, 0, costs.partners.size)
+    }
+  }
+
+  found
 }
 
 pub fn find_violation_within(costs: Table, ranges: [Range]) -> Violation<Int>? {
   claim succeeds == costs.fits(ranges)
-  tested claim if succeeds and result is none { costs.is_uncrossed_within(ranges) }
-  tested claim if succeeds and result is some(violation) {
+  claim if succeeds and result is none { costs.is_uncrossed_within(ranges) }
+  claim if succeeds and result is some(violation) {
     costs.is_broken_by(violation)
       and every pairing in [
         violation.uncrossed.0,
@@ -135,5 +154,26 @@ pub fn find_violation_within(costs: Table, ranges: [Range]) -> Violation<Int>? {
       }
   }
 
-  best_partners.find_violation_within(costs.items, costs.partners, ranges, look_up)
+  found = best_partners.find_violation_within(costs.items, costs.partners, ranges, look_up)
+  proof if found is none {
+    prove every b in 0..costs.items.size {
+      every a in 0..b {
+        costs.are_uncrossed(
+          a,
+          b,
+          max(ranges[a].start, ranges[b].start),
+          min(ranges[a].end, ranges[b].end),
+        )
+      }
+    } by {
+      prove every y in max(ranges[a].start, ranges[b].start) + 1
+          ..min(ranges[a].end, ranges[b].end) {
+        step(costs, b, y) <= step(costs, a, y)
+      } by {
+        steps_fall(costs, ranges, a, a + 1, b, y)
+      }
+    }
+  }
+
+  found
 }

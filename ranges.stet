@@ -33,6 +33,8 @@ pub fn cheapest_within<Item, Partner, Cost: Ordered + Addable, E>(
   ranges: [Range],
   cost: fn(Item, Partner) -> Cost fails E,
 ) -> List<Match<Cost>?> fails BadRanges | E {
+  // Only `search_run` prices pairs, and its own claim says that those are allowed.
+  claim never uses smawk.evaluate except [search_run]
   claim if are_forward(ranges) {
     smawk.evaluate.calls.size <= 7 * items.size + 3 * partners.size
   }

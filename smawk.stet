@@ -124,7 +124,7 @@ internal fn row_minima<Cost: Ordered + Plain, Kept: Plain, E>(
 }
 
 // The search must price every pair through here, since this is where its claim counts the calls.
-inline fn evaluate<Cost: Ordered + Plain, E>(
+internal inline fn evaluate<Cost: Ordered + Plain, E>(
   row: Int,
   column: Size,
   cost: fn(Int, Size) -> Cost? fails E,
@@ -134,6 +134,6 @@ inline fn evaluate<Cost: Ordered + Plain, E>(
   cost(row, column) else panic("the search prices only pairs that are in the table")
 }
 
-inline fn row_range(row: Int, range_of: pure fn(Int) -> Range?) -> Range {
+internal inline fn row_range(row: Int, range_of: pure fn(Int) -> Range?) -> Range {
   range_of(row) else panic("the search reads only the ranges of the table's rows")
 }

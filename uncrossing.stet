@@ -30,19 +30,15 @@ pub fn find_violation<Item, Partner, Cost: Ordered + Addable, E>(
   partners: [Partner],
   cost: fn(Item, Partner) -> Cost fails E,
 ) -> Violation<Cost>? fails NotFinite | E {
-  var known = List<Cost>.filled(items.size, 0)
-  for right in 1..partners.size {
-    found = violation_before(
-      right,
-      edit known,
-      _ => true,
-      _ => right > 1,
-      (item, partner) => cost(items[item], partners[partner]),
-    )
-    if found is not none { return found }
-  }
+  claim before smawk.evaluate(item, partner) { 0 <= item < items.size and partner < partners.size }
 
-  none
+  first_violation(
+    items.size,
+    partners.size,
+    proof_only(smawk.Model.unlimited(items.size, Range { start: 0, end: partners.size })),
+    _ => smawk.any_column,
+    (item, partner) => cost(try items.get(item), try partners.get(partner)),
+  )
 }
 
 // Like `find_violation`, but it only prices and compares the pairs that the ranges allow, which is
@@ -53,17 +49,44 @@ pub fn find_violation_within<Item, Partner, Cost: Ordered + Addable, E>(
   ranges: [Range],
   cost: fn(Item, Partner) -> Cost fails E,
 ) -> Violation<Cost>? fails BadRanges | NotFinite | E {
-  check_ranges(ranges, items.size, partners.size)
-  var known = List<Cost>.filled(items.size, 0)
-  for right in 1..partners.size {
-    found = violation_before(
-      right,
-      edit known,
-      item => ranges[item].start < right < ranges[item].end,
-      item => ranges[item].start < right - 1,
-      (item, partner) => cost(items[item], partners[partner]),
-    )
+  claim before smawk.evaluate(item, partner) {
+    0 <= item < ranges.size and ranges[item].start <= partner < ranges[item].end
+  }
 
+  check_ranges(ranges, items.size, partners.size)
+  first_violation(
+    items.size,
+    partners.size,
+    proof_only(model_of(ranges, partners.size)),
+    item => ranges.get(item),
+    (item, partner) => cost(try items.get(item), try partners.get(partner)),
+  )
+}
+
+// Neighboring partners are enough, since the condition for any two is the sum of those between
+// them.
+inline fn first_violation<Cost: Ordered + Addable, E>(
+  item_count: Size,
+  partner_count: Size,
+  model: ProofOnly<smawk.Model>,
+  range_of: pure fn(Int) -> Range?,
+  cost: fn(Int, Size) -> Cost? fails E,
+) -> Violation<Cost>? fails NotFinite | E {
+  proved require model.ranges.size == item_count and model.has_ranges(range_of)
+  proved require model.columns == Range { start: 0, end: partner_count }
+  proved require every range in model.ranges { range.start >= 0 }
+  claim before smawk.evaluate(item, partner) { model.allows(item, partner) }
+  claim if succeeds and result is some(violation) { is_violation(model, violation, cost) }
+  claim if succeeds and result is none {
+    every right in 1..partner_count { is_uncrossed_before(model, right, item_count, cost) }
+  }
+
+  var known = List<Cost>.filled(item_count, 0)
+  for right in 1..partner_count {
+    invariant known.size == item_count and are_known(model, right - 1, known, 0, item_count, cost)
+    invariant every earlier in 1..right { is_uncrossed_before(model, earlier, item_count, cost) }
+
+    found = violation_before(right, edit known, model, range_of, cost)
     if found is not none { return found }
   }
 
@@ -71,25 +94,50 @@ pub fn find_violation_within<Item, Partner, Cost: Ordered + Addable, E>(
 }
 
 // Compares each item that may have both `right` and the partner before it with the last one that
-// may. Neighboring partners are enough, since the condition for any two is the sum of those between
-// them.
+// may.
 //
-// `known` has the cost of the partner before `right`, if `is_known`, and is left with that of
-// `right`.
+// `known` has the costs of that earlier partner, for the items that were compared on the last call,
+// and is left with those of `right`.
 fn violation_before<Cost: Ordered + Addable, E>(
   right: Size,
   edit known: [Cost],
-  allows_both: fn(Size) -> Bool,
-  is_known: fn(Size) -> Bool,
-  cost: fn(Size, Size) -> Cost fails E,
+  model: ProofOnly<smawk.Model>,
+  range_of: pure fn(Int) -> Range?,
+  cost: fn(Int, Size) -> Cost? fails E,
 ) -> Violation<Cost>? fails NotFinite | E {
+  spec is_sound = are_known(model, right - 1, old known, 0, (old known).size, cost)
+
   require right > 0
+  proved require model.ranges.size == known.size and model.has_ranges(range_of)
+  proved require model.columns.start == 0 and right < model.columns.end
+  claim before smawk.evaluate(item, partner) { model.allows(item, partner) }
+  claim if succeeds and is_sound and result is some(violation) {
+    is_violation(model, violation, cost)
+  }
+
+  claim if succeeds and is_sound and result is none {
+    is_uncrossed_before(model, right, known.size, cost)
+      and are_known(model, right, known, 0, known.size, cost)
+  }
 
   left = right - 1
   var earlier = -1, earlier_left: Cost = 0, earlier_right: Cost = 0
   for item in 0..known.size {
-    if not allows_both(item) { continue }
-    to_left = if is_known(item) { known[item] } else { price(item, left, cost) }
+    invariant -1 <= earlier < item and none_has_step(model.ranges, earlier + 1, item, right)
+    invariant if is_sound and earlier >= 0 {
+      has_step(model.ranges[earlier], right)
+        and is_known(earlier, left, earlier_left, cost)
+        and is_known(earlier, right, earlier_right, cost)
+    }
+
+    invariant if is_sound { are_known(model, left, known, item, known.size, cost) }
+    invariant if is_sound { are_known(model, right, known, 0, item, cost) }
+    invariant if is_sound { is_uncrossed_before(model, right, item, cost) }
+
+    range = smawk.row_range(item, range_of)
+    prove range == model.ranges[item]
+    if not (range.start < right < range.end) { continue }
+    to_left = if range.start < left { known[item] } else { price(item, left, cost) }
     to_right = price(item, right, cost)
     known[item] = to_right
     if exact.quick_sum_exceeds(earlier_left, to_right, earlier_right, to_left) and earlier >= 0 {
@@ -111,12 +159,12 @@ fn violation_before<Cost: Ordered + Addable, E>(
   none
 }
 
-inline fn price<Cost: Addable, E>(
+inline fn price<Cost: Ordered + Addable, E>(
   item: Size,
   partner: Size,
-  cost: fn(Size, Size) -> Cost fails E,
+  cost: fn(Int, Size) -> Cost? fails E,
 ) -> Cost fails NotFinite | E {
-  amount = cost(item, partner)
+  amount = smawk.evaluate(item, partner, cost)
   if amount - amount != 0 { fail NotFinite { item, partner } }  // It's NaN unless amount is finite.
   amount
 }
