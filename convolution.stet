@@ -4,13 +4,20 @@
 import parallel
 import cpu/simd512
 import ./best_partners { BadCurves, Match, Range, Split }
+import ./proofs/convex { strides_grow }
 import ./smawk
+import ./splits { is_cheapest_split, is_convex, least_cost_overflows }
+
+part proofs/convolution
 
 // Sums of costs below this size fit in an Int, with room above them to rank the impossible splits.
 const small_limit = 1 << 61
 
 // How many points a core takes at a time.
 const job_size = 1 << 16
+
+// How many jobs share the search for the stretches' bounds.
+type JobCount = Int where 1 <= it <= 8
 
 // How far a share lies outside the convex curve. Impossible splits are ranked by this, after all
 // the possible ones, just as the search ranks forbidden pairs.
@@ -20,23 +27,24 @@ inline fn overshoot(convex: [Int], convex_share: Int) -> Int {
 
 // Combines a convex curve with another by SMAWK alone, in sums that can't overflow.
 internal fn combine_any(convex: [Int], other: [Int]) -> List<Split> fails BadCurves {
+  proved require is_convex(convex)
+  claim if fails {
+    fails :overflow(amount) and least_cost_overflows(convex, other, amount)
+  }
+
+  claim if succeeds {
+    result.size == amount_count(convex, other) and are_cheapest(convex, other, 0, result)
+  }
+
   if convex.is_empty() or other.is_empty() { return [] }
   count = convex.size + other.size - 1
-  shares = smawk.row_minima(
-    smawk.unlimited_table<i128>(count, Range { start: 0, end: other.size }),
-    _ => smawk.any_column,
-    (amount, share) => {
-      cost =
-        convex.get(amount - share) else return (i128(1) << 64) + overshoot(convex, amount - share)
-      i128(cost) + try other.get(share)
-    },
-    (_, _) => {},
-    found => found.partner,
-  )
-
+  shares = best_shares(convex, other)
   var splits = List<Split>()
   splits.reserve_exact(count)
   for amount, share in shares {
+    invariant splits.size == amount and are_cheapest(convex, other, 0, splits)
+
+    proof best_is_cheapest(convex, other, amount)
     cost = convex[amount - share].checked_add(other[share]) else fail :overflow(amount)
     splits.push(Split { convex_share: amount - share, other_share: share, cost })
   }
@@ -44,14 +52,82 @@ internal fn combine_any(convex: [Int], other: [Int]) -> List<Split> fails BadCur
   splits
 }
 
-internal fn is_small(curve: [Int]) -> Bool { all_parts(curve, part => has_small_costs(part)) }
+fn best_shares(convex: [Int], other: [Int]) -> List<Size> {
+  proved require is_convex(convex), convex.size > 0, other.size > 0
+  claim result.size == amount_count(convex, other)
+  claim every amount, share in result { share == best_share(convex, other, amount) }
+
+  table =
+    smawk.unlimited_table<i128>(convex.size + other.size - 1, Range { start: 0, end: other.size })
+  shares = smawk.row_minima(
+    table,
+    _ => smawk.any_column,
+    (amount, share) => wide_rank(convex, other, amount, share),
+    (_, _) => {},
+    found => found.partner,
+  )
+
+  proof ranks_are_monotone(
+    convex,
+    other,
+    1 << 64,
+    0,
+    1,
+    table.model,
+    (amount, share) => wide_rank(convex, other, amount, share),
+  )
+  prove every amount, share in shares {
+    is_least(convex, other, 1 << 64, amount, share, 0, other.size)
+  }
+
+  prove every amount, share in shares { share == best_share(convex, other, amount) } by {
+    least_is_best(convex, other, 1 << 64, amount, share)
+  }
+
+  shares
+}
+
+// What a split costs, or more than any does if it's impossible.
+inline fn wide_rank(convex: [Int], other: [Int], amount: Int, share: Size) -> i128? {
+  rest = (try Size.of(amount)) - share
+  cost = convex.get(rest) else return (i128(1) << 64) + overshoot(convex, rest)
+  i128(cost) + try other.get(share)
+}
+
+internal fn is_small(curve: [Int]) -> Bool {
+  claim if result { are_small(curve) }
+
+  passed = all_parts(curve, part => has_small_costs(part))
+  prove if passed {
+    every at in 0..curve.size { is_small_cost(curve[at]) }
+  } by {
+    prove every at in 0..curve.size { is_small_cost(curve[at]) } by { part_has(curve, at) }
+  }
+
+  passed
+}
 
 internal fn is_small_and_convex(curve: [Int]) -> Bool {
-  all_parts(curve, part => has_small_costs(part) and has_growing_steps(part))
+  claim if result { are_small(curve) and is_convex(curve) }
+
+  passed = all_parts(curve, part => has_small_costs(part) and has_growing_steps(part))
+  proof if passed {
+    prove every at in 0..curve.size { is_small_cost(curve[at]) } by { part_has(curve, at) }
+    prove every at in 1..curve.size - 1 { 2 * curve[at] <= curve[at - 1] + curve[at + 1] } by {
+      part_has(curve, at - 1)
+      prove is_convex(part_with(curve, at - 1))
+    }
+  }
+
+  passed
 }
 
 // The parts overlap, so that every three neighboring points are in one of them.
-fn all_parts(curve: [Int], test: pure fn([Int]) -> Bool) -> Bool {
+inline fn all_parts(curve: [Int], test: pure fn([Int]) -> Bool) -> Bool {
+  claim if result {
+    every at in 0..curve.size { test(part_with(curve, at)) }
+  }
+
   if curve.size <= job_size { return test(curve) }
   passed = parallel.filled_by(curve.size.ceil_div(job_size), job => {
     test(curve[job * job_size..].first_items(job_size + 2))
@@ -61,13 +137,22 @@ fn all_parts(curve: [Int], test: pure fn([Int]) -> Bool) -> Bool {
 }
 
 simd fn has_small_costs(part: [Int]) -> Bool {
+  claim result == are_small(part)
+
   part.count(cost => not (-small_limit < cost < small_limit)) == 0
 }
 
 // The costs have to be small.
 simd fn has_growing_steps(part: [Int]) -> Bool {
+  claim if result { is_convex(part) }
+
   var bends = 0
   for at in 2..part.size {
+    invariant bends >= 0
+      and if bends == 0 {
+        every middle in 1..at - 1 { 2 * part[middle] <= part[middle - 1] + part[middle + 1] }
+      }
+
     bends += Int(part[at] - part[at - 1] < part[at - 1] - part[at - 2])
   }
 
@@ -79,6 +164,8 @@ simd fn has_growing_steps(part: [Int]) -> Bool {
 // it's quicker, since it can use vectors and every core.
 internal fn combine_small(convex: [Int], other: [Int], stretch: Size = job_size) -> List<Split> {
   require stretch > 0
+  proved require is_convex(convex), are_small(convex), are_small(other)
+  claim result.size == amount_count(convex, other) and are_cheapest(convex, other, 0, result)
 
   if convex.is_empty() or other.is_empty() { return [] }
   count = convex.size + other.size - 1
@@ -90,6 +177,11 @@ internal fn combine_small(convex: [Int], other: [Int], stretch: Size = job_size)
 
   bounds = share_bounds(convex, other, stretch)
   splits.parallel_chunks(stretch, (first, edit part) => {
+    invariant every amount in 0..min(first, count) {
+      is_right(convex, other, amount, splits[amount])
+    }
+
+    proof stretch_is_bounded(convex, other, stretch, bounds, first, part.size)
     halve(convex, other, first, bounds[first / stretch], bounds[first / stretch + 1], edit part)
   })
 
@@ -98,22 +190,62 @@ internal fn combine_small(convex: [Int], other: [Int], stretch: Size = job_size)
 
 // The amounts of stretch k take from bounds[k] to bounds[k + 1] of `other`.
 fn share_bounds(convex: [Int], other: [Int], stretch: Size) -> List<Size> {
+  require stretch > 0
+  proved require is_convex(convex), are_small(convex), are_small(other)
+  proved require amount_count(convex, other) > stretch
+  claim are_bounds(convex, other, stretch, result)
+
   // Each job searches its own shares, for every row. There are only a few, so the work stays
   // linear.
   (rows, jobs) = ((convex.size + other.size - 2) / stretch, min(other.size.ceil_div(stretch), 8))
+  prove 0 < rows and rows * stretch < amount_count(convex, other) and 0 < jobs <= other.size
+  proof jobs_share_all(other.size, jobs)
   found = parallel.filled_by(jobs, job => {
-    shares = Range { start: job * other.size / jobs, end: (job + 1) * other.size / jobs }
-    best_of_shares(convex, other, shares, rows, stretch)
+    best_of_shares(convex, other, job_shares(other.size, jobs, job), rows, stretch)
   })
 
   var bounds: List<Size> = [0]
   for row in 0..rows {
-    best = found.min_by(minima => minima[row].cost) else panic("there is a job")
-    bounds.push(best[row].partner)
+    invariant bounds.size == row + 1 and bounds[0] == 0
+    invariant every done in 1..row + 1 { bounds[done] == best_share(convex, other, done * stretch) }
+
+    prove 0 < (row + 1) * stretch <= rows * stretch
+    prove every job in 0..jobs {
+      found[job].size == rows
+        and is_best_of(
+          convex,
+          other,
+          (row + 1) * stretch,
+          job_shares(other.size, jobs, job),
+          found[job][row],
+        )
+    }
+
+    var best = found[0][row]
+    for job in 1..jobs {
+      invariant is_best_of(
+        convex,
+        other,
+        (row + 1) * stretch,
+        Range { start: 0, end: job_shares(other.size, jobs, job - 1).end },
+        best,
+      )
+
+      if found[job][row].cost < best.cost { best = found[job][row] }
+    }
+
+    proof least_is_best(convex, other, 2 * small_limit, (row + 1) * stretch, best.partner)
+    bounds.push(best.partner)
   }
 
   bounds.push(other.size - 1)
   bounds
+}
+
+fn job_shares(share_count: Size, jobs: JobCount, job: Int) -> Range {
+  require 0 <= job < jobs
+
+  Range { start: job * share_count / jobs, end: (job + 1) * share_count / jobs }
 }
 
 // Finds the best of some shares for the amounts stretch, 2 * stretch and so on.
@@ -124,17 +256,39 @@ fn best_of_shares(
   rows: Size,
   stretch: Size,
 ) -> List<Match<Int>> {
+  require rows > 0
+  proved require is_convex(convex), are_small(convex), are_small(other)
+  proved require 0 <= shares.start < shares.end <= other.size
+  proved require 0 < rows * stretch < amount_count(convex, other)
+  claim result.size == rows
+  claim every row, found in result {
+    is_best_of(convex, other, (row + 1) * stretch, shares, found)
+  }
+
+  table = smawk.unlimited_table<Int>(rows, shares)
+  proof ranks_are_monotone(
+    convex,
+    other,
+    2 * small_limit,
+    stretch,
+    stretch,
+    table.model,
+    (row, share) => small_rank(convex, other, row, stretch, share),
+  )
   smawk.row_minima(
-    smawk.unlimited_table<Int>(rows, shares),
+    table,
     _ => smawk.any_column,
-    (row, share) => {
-      rest = (row + 1) * stretch - share
-      cost = convex.get(rest) else return 2 * small_limit + overshoot(convex, rest)
-      cost + try other.get(share)
-    },
+    (row, share) => small_rank(convex, other, row, stretch, share),
     (_, share) => other.prefetch(share),
     found => found,
   )
+}
+
+// Like `wide_rank`, for small costs, and the amount that ends `row + 1` stretches.
+inline fn small_rank(convex: [Int], other: [Int], row: Int, stretch: Size, share: Size) -> Int? {
+  rest = (try Size.of(try row.checked_mul(stretch))) + stretch - share
+  cost = convex.get(rest) else return 2 * small_limit + overshoot(convex, rest)
+  cost.checked_add(try other.get(share))
 }
 
 // Splits the amounts from `first` on, which are known to take from `low` to `high` of `other`.
@@ -147,9 +301,24 @@ simd fn halve(
   edit splits: [Split],
 ) {
   decreases splits.size
+  proved require is_convex(convex), are_small(convex), are_small(other)
+  proved require splits.size > 0 and first + splits.size <= amount_count(convex, other)
+  proved require low <= best_share(convex, other, first)
+  proved require best_share(convex, other, first + splits.size - 1) <= high < other.size
+  claim are_cheapest(convex, other, first, splits)
 
   if low == high {
+    prove every amount in first..first + splits.size {
+      best_share(convex, other, amount) == low
+    } by {
+      best_moves_forward(convex, other, first, amount)
+      best_moves_forward(convex, other, amount, first + splits.size - 1)
+    }
+
     for at, cost in convex[first - low..first - low + splits.size] {
+      invariant every done in 0..at { is_right(convex, other, first + done, splits[done]) }
+
+      proof best_is_cheapest(convex, other, first + at)
       splits[at] = Split {
         convex_share: first - low + at,
         other_share: low,
@@ -162,15 +331,25 @@ simd fn halve(
 
   middle = splits.size / 2
   amount = first + middle
+  proof best_moves_forward(convex, other, first, amount)
+  proof best_moves_forward(convex, other, amount, first + splits.size - 1)
+  proof best_is_cheapest(convex, other, amount)
   (start, end) = (max(low, amount + 1 - convex.size), min(high, amount) + 1)
   (share, cost) = cheapest_share(convex, other, amount, start, end)
   splits[middle] = Split { convex_share: amount - share, other_share: share, cost }
+  prove is_right(convex, other, amount, splits[middle])
   if middle > 0 {
+    proof best_moves_forward(convex, other, amount - 1, amount)
     halve(convex, other, first, low, share, edit splits[..middle])
   }
 
+  prove every at in 0..middle + 1 { is_right(convex, other, first + at, splits[at]) }
   if middle + 1 < splits.size {
+    proof best_moves_forward(convex, other, amount, amount + 1)
     halve(convex, other, amount + 1, share, high, edit splits[middle + 1..])
+    prove every at in middle + 1..splits.size {
+      is_right(convex, other, first + at, splits[middle + 1..][at - middle - 1])
+    }
   }
 }
 
@@ -184,12 +363,21 @@ inline fn cheapest_share(
   start: Size,
   end: Size,
 ) -> (Int, Int) {
-  require start < end <= other.size, end - 1 <= amount, amount - start < convex.size
+  spec goal = best_share(convex, other, amount)
 
+  require start < end <= other.size, end - 1 <= amount, amount - start < convex.size
+  proved require start <= goal < end
+  claim result.0 == goal and result.1 == cost_of(convex, other, amount, goal)
+
+  proof best_is_least(convex, other, amount)
   var best: Int = start, least = convex[amount - start] + other[start]
   if end - start < 2 * lanes {
     for share in start + 1..end {
+      invariant start <= best < share and least == cost_of(convex, other, amount, best)
+      invariant goal >= share or best == goal
+
       cost = convex[amount - share] + other[share]
+      prove cost == cost_of(convex, other, amount, share)
       best = if cost < least { share } else { best }
       least = min(least, cost)
     }
@@ -198,19 +386,50 @@ inline fn cheapest_share(
   }
 
   simd512.enable()
-  var costs = [least; lanes], shares = [best; lanes]
-  for next in start..end by lanes {
+  var costs = [least; lanes], shares = [best; lanes], next: Int = start
+  spec var goal_lane = 0
+  while next < end {
+    decreases end + lanes - next
+    invariant start <= next < end + lanes and 0 <= goal_lane < lanes
+    invariant every lane in 0..lanes {
+      start <= shares[lane] <= min(next, end - lanes) + lane
+        and costs[lane] == cost_of(convex, other, amount, shares[lane])
+    }
+
+    invariant goal >= next or shares[goal_lane] == goal
+
     first = min(next, end - lanes)  // The last group overlaps the one before.
+    spec goal_lane = if next <= goal < next + lanes { goal - first } else { goal_lane }
     for lane in 0..lanes {
+      invariant every each in 0..lanes {
+        start <= shares[each] <= first + each
+          and costs[each] == cost_of(convex, other, amount, shares[each])
+      }
+
+      invariant if goal < next or (goal < next + lanes and goal_lane < lane) {
+        shares[goal_lane] == goal
+      }
+
       cost = convex[amount - first - lane] + other[first + lane]
+      prove cost == cost_of(convex, other, amount, first + lane)
       shares[lane] = if cost < costs[lane] { first + lane } else { shares[lane] }
       costs[lane] = min(costs[lane], cost)
     }
+
+    next += lanes
   }
 
-  for lane in 0..lanes { least = min(least, costs[lane]) }
+  for lane in 0..lanes {
+    invariant least >= cost_of(convex, other, amount, goal)
+      and (lane <= goal_lane or least == costs[goal_lane])
+
+    least = min(least, costs[lane])
+  }
+
   best = end
   for lane in 0..lanes {
+    invariant best >= goal and (lane <= goal_lane or best == goal)
+
     best = min(best, if costs[lane] == least { shares[lane] } else { end })
   }
 

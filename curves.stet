@@ -24,14 +24,14 @@ BadCurves is Shown {
 // The steps of `convex` must never get smaller, and `other` can have any shape. Costs are whole
 // numbers, because rounded sums wouldn't meet the uncrossing condition.
 pub fn combine(convex: [Int], other: [Int]) -> List<Split> fails BadCurves {
-  tested claim (fails :not_convex(_)) == not is_convex(convex)
-  tested claim if fails :overflow(amount) { least_cost_overflows(convex, other, amount) }
-  tested claim if succeeds {
+  claim (fails :not_convex(_)) == not is_convex(convex)
+  claim if fails :overflow(amount) { least_cost_overflows(convex, other, amount) }
+  claim if succeeds {
     result.size
       == if convex.is_empty() or other.is_empty() { 0 } else { convex.size + other.size - 1 }
   }
 
-  tested claim if succeeds {
+  claim if succeeds {
     every amount, split in result {
       split.convex_share + split.other_share == amount
         and is_cheapest_split(convex, other, amount, split.other_share, split.cost)

@@ -3,7 +3,7 @@ import best_partners {
   Pairing, Range, Violation, cheapest, cheapest_within, combine, find_violation,
 }
 
-data Place { name: Text, km: Int }
+data Place { name: Text, km: Int where 0 <= it <= 1000 }
 
 // Both lists are in order along the road.
 const sites: List<Place> = [

@@ -5,10 +5,11 @@ import ../best_partners {
   BadCurves, BadRanges, Match, NoPartners, NotFinite, Pairing, Range, Split, Violation,
 }
 import ../exact
+import ../proofs/convex { convex_is_uncrossed }
 import ../splits { is_cheapest_split, is_convex, least_cost_overflows }
 import ./smawk
 
-part curves, ranges, uncrossing, proofs/curves, proofs/ranges, proofs/uncrossing
+part curves, ranges, uncrossing, proofs/ranges, proofs/uncrossing
 
 pub fn cheapest<Item, Partner, Cost: Ordered + Plain, E>(
   items: [Item],

@@ -107,7 +107,8 @@ fn Stack.reduce<Cost: Ordered + Plain, E>(
   proved require sieve.is_filled_by(rows) and model.is_served(stride, sieve.offered)
   proved require model.has_ranges(range_of), @blank is not none or model.allows_all()
   claim before evaluate(row, column) { model.allows(row, column) }
-  claim evaluate.calls.size <= 3 * offered.size, (@blank is none) == (old @blank is none)
+  claim evaluate.calls.size <= 3 * offered.size
+  claim (@blank is none) == (old @blank is none)
   claim if succeeds { evaluate.calls.size <= 3 * offered.size - result.size }
   claim if succeeds {
     result.size <= rows and model.admits(result) and is_part_of(result, sieve.offered)
@@ -165,7 +166,8 @@ inline fn Stack.offer_batch<Cost: Ordered + Plain, E>(
   proved require @suits(sieve) and sieve.offered == offered.columns() and start < offered.size
   proved require sieve.model.has_ranges(range_of), sieve.holds(start, @columns[..@top + 1])
   claim before evaluate(row, column) { sieve.model.allows(row, column) }
-  claim @has_shape_of(old self), evaluate.calls.size <= budget + 3 * offered.size
+  claim @has_shape_of(old self)
+  claim evaluate.calls.size <= budget + 3 * offered.size
   claim if succeeds { start < result <= offered.size }
   claim if succeeds { evaluate.calls.size + @top <= budget + 3 * result }
   claim if succeeds { sieve.holds(result, @columns[..@top + 1]) }
@@ -216,7 +218,8 @@ inline fn Stack.offer<Cost: Ordered + Plain, E>(
   proved require done < sieve.offered.size and sieve.offered[done] == column
   proved require sieve.holds(done, @columns[..@top + 1])
   claim before evaluate(row, partner) { sieve.model.allows(row, partner) }
-  claim @has_shape_of(old self), evaluate.calls.size <= old @top + 3
+  claim @has_shape_of(old self)
+  claim evaluate.calls.size <= old @top + 3
   claim if succeeds { evaluate.calls.size + @top <= old @top + 3 }
   claim if succeeds { sieve.holds(done + 1, @columns[..@top + 1]) }
   claim if succeeds and sieve.model.is_monotone(cost) and (old self).has_best(sieve, done, cost) {
@@ -251,7 +254,8 @@ inline fn Stack.sink<Cost: Ordered + Plain, E>(
   proved require done < sieve.offered.size and sieve.offered[done] == @columns[@top]
   proved require sieve.sinks(done, @columns, @top)
   claim before evaluate(row, column) { sieve.model.allows(row, column) }
-  claim @has_shape_of(old self), evaluate.calls.size + @top <= old @top + 1
+  claim @has_shape_of(old self)
+  claim evaluate.calls.size + @top <= old @top + 1
   claim if succeeds { sieve.holds(done + 1, @columns[..@top + 1]) }
   claim if succeeds and is_sound { @has_best(sieve, done + 1, cost) }
 
@@ -287,15 +291,16 @@ inline fn Stack.replace_if_outranked<Cost: Ordered + Plain, E>(
   proved require done < sieve.offered.size and sieve.offered[done] == column
   proved require sieve.holds(done, @columns[..at + 1])
   claim before evaluate(row, partner) { sieve.model.allows(row, partner) }
-  claim @has_shape_of(old self), @top == old @top, evaluate.calls.size <= 1
+  claim @has_shape_of(old self), @top == old @top
+  claim evaluate.calls.size <= 1
   claim if succeeds and not result { @columns == old @columns and identical(@costs, old @costs) }
   claim if succeeds and result {
     @columns[at] == column
       and @columns[..at] == stack[..at]
       and identical(@costs[..at], (old @costs)[..at])
-      and sieve.is_price(at, column, @costs[at], cost)
   }
 
+  claim if succeeds and result { sieve.is_price(at, column, @costs[at], cost) }
   claim if succeeds { sieve.goes_on(done, stack, result) }
   claim if succeeds and is_sound { sieve.goes_on_with_best(done, stack, result, cost) }
 
@@ -431,7 +436,8 @@ inline fn sift<Cost: Ordered + Plain, E>(
       loop {
         invariant floor <= top <= upper and row == sieve.row(top)
         invariant evaluate.calls.size + top <= budget + 3 * at + 1
-        invariant sieve.is_price(top, column, lead, cost) and sieve.sinks(at, columns, top)
+        invariant sieve.sinks(at, columns, top)
+        invariant sieve.is_price(top, column, lead, cost)
         invariant if is_sound { sieve.sinks_best(at, columns, top, cost) }
 
         if top <= floor {
@@ -460,7 +466,8 @@ inline fn sift<Cost: Ordered + Plain, E>(
     }
 
     spec stack = columns[..top] + [column]
-    prove sieve.holds(at + 1, stack) and sieve.is_price(top, column, lead, cost)
+    prove sieve.holds(at + 1, stack)
+    prove sieve.is_price(top, column, lead, cost)
     prove if is_sound { sieve.keeps_best(at + 1, stack, cost) }
     (columns[top], costs[top]) = (column, lead)
     prove columns[..top + 1] == stack

@@ -138,3 +138,18 @@ test "on long lists with few partners, no forbidden pair is priced or chosen" (s
     expect matches[item] is some(found) and start <= found.partner < end
   }
 }
+
+test "a sliding window over lists of a million takes few evaluations" {
+  set_time_limit(120s)
+  size = 1_000_000
+  var rng = random.new(1), evaluations = 0
+  sites = List.filled_by(size, _ => rng.below(10 * size)).sorted()
+  depots = List.filled_by(size, _ => rng.below(10 * size)).sorted()
+  ranges = List.filled_by(size, at => range(at / 2, at / 2 + size / 4))
+  _ = cheapest_within(sites, depots, ranges, (site, depot) => {
+    evaluations += 1
+    distance(site, depot)
+  })
+
+  expect evaluations <= 10 * size
+}

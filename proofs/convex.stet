@@ -1,6 +1,5 @@
-// Why a convex curve's splits meet the uncrossing condition.
-
-part of plain
+// Why a convex curve's splits meet the uncrossing condition. Both versions of `combine` use this.
+import ../splits { is_convex }
 
 proof fn steps_grow(curve: [Int], low: Int, high: Int) {
   require is_convex(curve), 0 <= low <= high < curve.size - 1
@@ -10,7 +9,7 @@ proof fn steps_grow(curve: [Int], low: Int, high: Int) {
   if low < high { steps_grow(curve, low, high - 1) }
 }
 
-proof fn strides_grow(curve: [Int], low: Int, high: Int, stride: Int) {
+pub proof fn strides_grow(curve: [Int], low: Int, high: Int, stride: Int) {
   require is_convex(curve), 0 <= low <= high, 0 <= stride < curve.size - high
   decreases stride
   claim curve[low + stride] - curve[low] <= curve[high + stride] - curve[high]
@@ -21,7 +20,7 @@ proof fn strides_grow(curve: [Int], low: Int, high: Int, stride: Int) {
   }
 }
 
-proof fn convex_is_uncrossed(curve: [Int]) {
+pub proof fn convex_is_uncrossed(curve: [Int]) {
   require is_convex(curve)
   claim every a: Size {
     every b: Size {
