@@ -53,7 +53,8 @@ internal fn combine_any(convex: [Int], other: [Int]) -> List<Split> fails BadCur
 }
 
 fn best_shares(convex: [Int], other: [Int]) -> List<Size> {
-  proved require is_convex(convex), convex.size > 0, other.size > 0
+  require convex.size > 0, other.size > 0
+  proved require is_convex(convex)
   claim result.size == amount_count(convex, other)
   claim every amount, share in result { share == best_share(convex, other, amount) }
 
@@ -144,6 +145,7 @@ simd fn has_small_costs(part: [Int]) -> Bool {
 
 // The costs have to be small.
 simd fn has_growing_steps(part: [Int]) -> Bool {
+  proved require are_small(part)
   claim if result { is_convex(part) }
 
   var bends = 0
@@ -190,9 +192,8 @@ internal fn combine_small(convex: [Int], other: [Int], stretch: Size = job_size)
 
 // The amounts of stretch k take from bounds[k] to bounds[k + 1] of `other`.
 fn share_bounds(convex: [Int], other: [Int], stretch: Size) -> List<Size> {
-  require stretch > 0
+  require convex.size > 0, other.size > 0, 0 < stretch < convex.size + other.size - 1
   proved require is_convex(convex), are_small(convex), are_small(other)
-  proved require amount_count(convex, other) > stretch
   claim are_bounds(convex, other, stretch, result)
 
   // Each job searches its own shares, for every row. There are only a few, so the work stays
@@ -300,11 +301,13 @@ simd fn halve(
   high: Size,
   edit splits: [Split],
 ) {
+  require splits.size > 0, low <= high < other.size
   decreases splits.size
   proved require is_convex(convex), are_small(convex), are_small(other)
-  proved require splits.size > 0 and first + splits.size <= amount_count(convex, other)
+  proved require first + splits.size <= amount_count(convex, other)
   proved require low <= best_share(convex, other, first)
   proved require best_share(convex, other, first + splits.size - 1) <= high < other.size
+  claim never panics except ["deep recursion"]
   claim are_cheapest(convex, other, first, splits)
 
   if low == high {
@@ -359,14 +362,15 @@ const lanes = 8
 inline fn cheapest_share(
   convex: [Int],
   other: [Int],
-  amount: Size,
-  start: Size,
-  end: Size,
+  amount: Int,
+  start: Int,
+  end: Int,
 ) -> (Int, Int) {
   spec goal = best_share(convex, other, amount)
 
-  require start < end <= other.size, end - 1 <= amount, amount - start < convex.size
+  require 0 <= start < end <= other.size, end - 1 <= amount, amount - start < convex.size
   proved require start <= goal < end
+  claim start <= result.0 < end
   claim result.0 == goal and result.1 == cost_of(convex, other, amount, goal)
 
   proof best_is_least(convex, other, amount)

@@ -3,8 +3,12 @@
 //
 // A proof is about one cost function. This one looks its answers up, so it can stand for any
 // function that gives each pair an Int.
+//
+// `smawk.evaluate` panics only for a pair outside the lists, and other claims say that it's given
+// none. The proofs that nothing panics can't connect the two, so they leave it out.
 import ./best_partners { Match, Pairing, Range, Violation }
 import ./proofs/neighbors { neighbors_are_enough, step, steps_fall }
+import ./smawk
 
 pub data Table { items: List<List<Int>>, partners: List<Size> }
 
@@ -46,6 +50,7 @@ pub spec fn Table.is_cheapest(self, item: Int, found: Match<Int>, start: Int, en
 }
 
 pub fn cheapest(costs: Table) -> List<Match<Int>> {
+  claim never panics except [smawk.evaluate]
   claim fails == (costs.items.size > 0 and costs.partners.size == 0)
   claim if succeeds { result.size == costs.items.size }
   claim if succeeds {
@@ -73,6 +78,7 @@ pub spec fn Table.is_uncrossed_within(self, ranges: [Range]) -> Bool {
 }
 
 pub fn cheapest_within(costs: Table, ranges: [Range]) -> List<Match<Int>?> {
+  claim never panics except [smawk.evaluate]
   claim succeeds == costs.fits(ranges)
   claim if succeeds { result.size == costs.items.size }
   claim if succeeds {
@@ -115,6 +121,7 @@ pub spec fn Table.is_broken_by(self, violation: Violation<Int>) -> Bool {
 }
 
 pub fn find_violation(costs: Table) -> Violation<Int>? {
+  claim never panics except [smawk.evaluate]
   claim succeeds
     and if result is some(violation) { costs.is_broken_by(violation) } else { costs.is_uncrossed() }
 
@@ -140,6 +147,7 @@ pub fn find_violation(costs: Table) -> Violation<Int>? {
 }
 
 pub fn find_violation_within(costs: Table, ranges: [Range]) -> Violation<Int>? {
+  claim never panics except [smawk.evaluate]
   claim succeeds == costs.fits(ranges)
   claim if succeeds and result is none { costs.is_uncrossed_within(ranges) }
   claim if succeeds and result is some(violation) {

@@ -1,11 +1,11 @@
-// Random input seldom fits its ranges or meets the condition, so these give the claims some that
-// do.
+// A claim about tables that meet the condition says nothing unless the calls accept some, so this
+// runs them on such tables.
 import random
 import ./tests/tables { Movement, some_ranges, uncrossed_table, up_to }
 
 type Side = Int where 1 <= it <= 9
 
-test "the claims hold on tables that meet the condition, or nearly do" (
+test "the calls accept tables that meet the condition, or nearly do" (
   height: Side,
   width: Side,
   movement: Movement,

@@ -164,7 +164,8 @@ fn is_one_run(ranges: [Range], partner_count: Size) -> Bool {
 // two.
 fn forward_run(ranges: [Range], first: Size, edit run: List<Size>) -> Size {
   proved require first < ranges.size
-  claim first < result <= ranges.size and run.size <= ranges.size and is_forward_run(ranges, run)
+  claim first >= ranges.size or result > first
+  claim result <= ranges.size and run.size <= ranges.size and is_forward_run(ranges, run)
   claim every item in first..result { ranges[item].is_empty() or run.has(item) }
   claim if are_forward(ranges) { result == ranges.size }
 
@@ -210,6 +211,7 @@ fn search_run<Cost: Ordered + Addable, E>(
   if size == 0 { return [] }
   columns = Range { start: ranges[item_at(0)].start, end: ranges[item_at(size - 1)].end }
   model: ProofOnly<smawk.Model> = proof_only(model_of_run(ranges, run))
+  proof run_is_valid(ranges, partner_count, run)
   minima = smawk.row_minima(
     smawk.Table<Cost> { rows: size, columns, blank: 0, model },
     row => ranges.get(item_at(row)),

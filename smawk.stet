@@ -33,7 +33,7 @@ const block_size = 1 << block_depth
 // that can be stored in place of their costs. It decides nothing. `model` says the same to a proof.
 pub data Table<Cost> {
   rows: Size where it > 0,
-  columns: Range,
+  columns: Range where 0 <= it.start < it.end <= Size.largest(),
   blank: Cost?,
   model: ProofOnly<Model>,
 }
@@ -43,14 +43,15 @@ pub const any_column = Range { start: 0, end: Int.max_value() }
 
 // A table in which every row may have every column.
 internal fn unlimited_table<Cost>(rows: Size, columns: Range) -> Table<Cost> {
-  require rows > 0
+  require rows > 0, 0 <= columns.start < columns.end <= Size.largest()
 
   Table { rows, columns, blank: none, model: proof_only(Model.unlimited(rows, columns)) }
 }
 
 // The columns that a level's rows may choose: those that are kept, or else all from `first` on.
 type Level { first: Size, size: Size, kept: List<Size>? }
-  claim if @kept is some(kept) { kept.size == @size } else { @first + @size <= Size.largest() }
+  where size > 0
+    and if kept is some(columns) { columns.size == size } else { first + size <= Size.largest() }
 
 spec fn Level.columns(self) -> [Int] {
   opaque
@@ -61,6 +62,7 @@ spec fn Level.columns(self) -> [Int] {
 }
 
 fn Level.of(take kept: List<Size>) -> Level {
+  require kept.size > 0
   claim result.size == kept.size and result.columns() == kept
 
   Level { first: 0, size: kept.size, kept }

@@ -11,6 +11,8 @@ spec fn are_within(ranges: [Range], partner_count: Size) -> Bool {
 }
 
 spec fn is_forward_run(ranges: [Range], run: [Int]) -> Bool {
+  opaque
+
   (every item in run {
     0 <= item < ranges.size and ranges[item].start < ranges[item].end
   })
@@ -47,6 +49,23 @@ spec fn is_answer<Cost: Ordered + Plain, E>(
   if best is some(found) { whole.is_answer(item, found, cost) }
 }
 
+proof fn run_is_valid(ranges: [Range], partner_count: Size, run: [Int]) {
+  spec (whole, model) = (model_of(ranges, partner_count), model_of_run(ranges, run))
+
+  require 0 < run.size <= Size.largest(),
+    is_forward_run(ranges, run),
+    are_within(ranges, partner_count)
+
+  claim model.is_valid() and model.columns.end - model.columns.start <= partner_count
+  claim every row, item in run {
+    0 <= item < ranges.size and model.ranges[row] == ranges[item]
+  }
+
+  claim every row, item in run {
+    every partner: Int { model.allows(row, partner) == whole.allows(item, partner) }
+  }
+}
+
 proof fn run_is_answered<Cost: Ordered + Plain, E>(
   ranges: [Range],
   partner_count: Size,
@@ -56,7 +75,9 @@ proof fn run_is_answered<Cost: Ordered + Plain, E>(
 ) {
   spec (whole, model) = (model_of(ranges, partner_count), model_of_run(ranges, run))
 
-  require run.size > 0, is_forward_run(ranges, run), are_within(ranges, partner_count)
+  require 0 < run.size <= Size.largest(),
+    is_forward_run(ranges, run),
+    are_within(ranges, partner_count)
   require every row, item in run {
     every partner: Size {
       identical(smawk.price_of(row, partner, row_cost), smawk.price_of(item, partner, cost))
@@ -69,10 +90,7 @@ proof fn run_is_answered<Cost: Ordered + Plain, E>(
     }
   }
 
-  prove every row, item in run {
-    every partner: Int { model.allows(row, partner) == whole.allows(item, partner) }
-  }
-
+  run_is_valid(ranges, partner_count, run)
   prove every row, item in run {
     every x: Size {
       every y: Size {

@@ -15,9 +15,10 @@ fn find_landmarks<Cost: Ordered + Plain, E>(
   spec count = table.rows / apart
   spec is_sound = if model.is_monotone(cost) { model.levels_have_best(levels, cost) }
 
+  require depth < levels.size <= 57
   proved require table.is_modeled(range_of), model.has_levels(levels)
   proved require table.rows >> (levels.size - 1) == 1 and levels[levels.size - 1].size == 1
-  proved require (depth == 0 or depth == block_depth) and depth < levels.size
+  proved require depth == 0 or depth == block_depth
   claim before evaluate(row, column) { model.allows(row, column) }
   claim evaluate.calls.size <= count + column_count(levels[depth..])
   claim if succeeds { result.size == count }
@@ -107,7 +108,7 @@ inline fn fill_blocks<Cost: Ordered + Plain, Kept: Plain, E>(
 
   claim if succeeds and is_sound { model.are_answers(minima, keep, cost) }
 
-  var block = List.filled(block_size, landmarks[0]), leftmost = Size(table.columns.start)
+  var block = List.filled(block_size, landmarks[0]), leftmost = table.columns.start
   var cursors = List<Size>.filled(block_depth, 0)
   var spans = List.filled(block_size, Span { at: 0, last: 0 })
   prove every depth in 0..block_depth { levels[depth].size > 0 } by {
@@ -170,7 +171,7 @@ inline fn fill_blocks<Cost: Ordered + Plain, Kept: Plain, E>(
 inline fn fill_block<Cost: Ordered + Plain, E>(
   edit block: [Match<Cost>],
   start: Size,
-  leftmost: Size,
+  leftmost: Int,
   levels: [Level],
   edit cursors: [Size],
   edit spans: [Span],

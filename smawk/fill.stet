@@ -100,7 +100,7 @@ inline fn scan<Cost: Ordered + Plain, E>(
   prove range == model.ranges[row]
   var cursor = first, column = level.column(first)
   while column < range.start {
-    decreases level.size - cursor
+    decreases Size.largest() - cursor
     invariant first <= cursor < level.size and column == columns[cursor]
     invariant low <= column <= last and column < range.end
     invariant cursor == first or columns[cursor - 1] < range.start
@@ -115,7 +115,7 @@ inline fn scan<Cost: Ordered + Plain, E>(
   proof if is_sound { scan_starts(model, row, columns, low, last, cursor, cost) }
   var partner = column, least = evaluate(row, column, cost)
   while column < last {
-    decreases level.size - cursor
+    decreases Size.largest() - cursor
     invariant first <= cursor < level.size and column == columns[cursor] and column <= last
     invariant evaluate.calls.size <= 1 + cursor - first
     invariant model.is_pick(row, columns, low, column, partner)
@@ -213,7 +213,7 @@ inline fn sweep<Cost: Ordered + Plain, E>(
   prove partner == was[block_size - 1].partner
   var done = 0, cursor = first
   while done < count {
-    decreases level.size - cursor
+    decreases Size.largest() - cursor
     invariant 0 <= done <= count and first <= cursor < level.size and block.size == block_size
     invariant if done < count {
       pass.span_start(spans, done) <= pass.columns[cursor] < spans[done].last

@@ -67,12 +67,13 @@ fn reduce_levels<Cost: Ordered + Plain, E>(
   levels
 }
 
-// Tells `prefetch` of a pair that will be priced a little after this one.
+// Tells `prefetch` of a pair that will be priced a little after this one. It's only a hint, so
+// the row may wrap.
 inline fn look_ahead(offered: Level, stride: Size, row: Int, at: Size, prefetch: fn(Int, Int)) {
   if offered.kept is some(kept) {
-    prefetch(row + 32 * stride, kept[min(at + 64, kept.size - 1)])
+    prefetch(row +% 32 * stride, kept[min(at + 64, kept.size - 1)])
   } else {
-    prefetch(row + 128, offered.first + at + 256)
+    prefetch(row +% 128, offered.first + at + 256)
   }
 }
 
