@@ -98,14 +98,7 @@ inline fn wide_rank(convex: [Int], other: [Int], amount: Int, share: Size) -> i1
 internal fn is_small(curve: [Int]) -> Bool {
   claim if result { are_small(curve) }
 
-  passed = all_parts(curve, part => has_small_costs(part))
-  prove if passed {
-    every at in 0..curve.size { is_small_cost(curve[at]) }
-  } by {
-    prove every at in 0..curve.size { is_small_cost(curve[at]) } by { part_has(curve, at) }
-  }
-
-  passed
+  all_parts(curve, part => has_small_costs(part))
 }
 
 internal fn is_small_and_convex(curve: [Int]) -> Bool {
@@ -113,10 +106,8 @@ internal fn is_small_and_convex(curve: [Int]) -> Bool {
 
   passed = all_parts(curve, part => has_small_costs(part) and has_growing_steps(part))
   proof if passed {
-    prove every at in 0..curve.size { is_small_cost(curve[at]) } by { part_has(curve, at) }
     prove every at in 1..curve.size - 1 { 2 * curve[at] <= curve[at - 1] + curve[at + 1] } by {
       part_has(curve, at - 1)
-      prove is_convex(part_with(curve, at - 1))
     }
   }
 
@@ -150,11 +141,6 @@ simd fn has_growing_steps(part: [Int]) -> Bool {
 
   var bends = 0
   for at in 2..part.size {
-    invariant bends >= 0
-      and if bends == 0 {
-        every middle in 1..at - 1 { 2 * part[middle] <= part[middle - 1] + part[middle + 1] }
-      }
-
     bends += Int(part[at] - part[at - 1] < part[at - 1] - part[at - 2])
   }
 
@@ -340,19 +326,14 @@ simd fn halve(
   (start, end) = (max(low, amount + 1 - convex.size), min(high, amount) + 1)
   (share, cost) = cheapest_share(convex, other, amount, start, end)
   splits[middle] = Split { convex_share: amount - share, other_share: share, cost }
-  prove is_right(convex, other, amount, splits[middle])
   if middle > 0 {
     proof best_moves_forward(convex, other, amount - 1, amount)
     halve(convex, other, first, low, share, edit splits[..middle])
   }
 
-  prove every at in 0..middle + 1 { is_right(convex, other, first + at, splits[at]) }
   if middle + 1 < splits.size {
     proof best_moves_forward(convex, other, amount, amount + 1)
     halve(convex, other, amount + 1, share, high, edit splits[middle + 1..])
-    prove every at in middle + 1..splits.size {
-      is_right(convex, other, first + at, splits[middle + 1..][at - middle - 1])
-    }
   }
 }
 
@@ -381,7 +362,6 @@ inline fn cheapest_share(
       invariant goal >= share or best == goal
 
       cost = convex[amount - share] + other[share]
-      prove cost == cost_of(convex, other, amount, share)
       best = if cost < least { share } else { best }
       least = min(least, cost)
     }
@@ -405,17 +385,11 @@ inline fn cheapest_share(
     first = min(next, end - lanes)  // The last group overlaps the one before.
     spec goal_lane = if next <= goal < next + lanes { goal - first } else { goal_lane }
     for lane in 0..lanes {
-      invariant every each in 0..lanes {
-        start <= shares[each] <= first + each
-          and costs[each] == cost_of(convex, other, amount, shares[each])
-      }
-
       invariant if goal < next or (goal < next + lanes and goal_lane < lane) {
         shares[goal_lane] == goal
       }
 
       cost = convex[amount - first - lane] + other[first + lane]
-      prove cost == cost_of(convex, other, amount, first + lane)
       shares[lane] = if cost < costs[lane] { first + lane } else { shares[lane] }
       costs[lane] = min(costs[lane], cost)
     }

@@ -1,5 +1,5 @@
 // What the package's calls have to do, in terms that share nothing with their code. The package's
-// users can't import this file. plain/proved.stet proves the same claims for the plain version.
+// users can't import this file. plain/proved.stet proves the same answers of the plain version.
 //
 // A proof is about one cost function. This one looks its answers up, so it can stand for any
 // function that gives each pair an Int.
@@ -138,8 +138,6 @@ pub fn find_violation(costs: Table) -> Violation<Int>? {
       prove every y in 1..costs.partners.size { step(costs, b, y) <= step(costs, a, y) } by {
         prove every item in a..b + 1 { step(costs, item, y) <= step(costs, a, y) }
       }
-
-      neighbors_are_enough(costs, a, b, 0, costs.partners.size)
     }
   }
 

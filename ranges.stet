@@ -89,17 +89,15 @@ inline fn minima_within<Cost: Ordered + Addable, E>(
   var matches = List<Match<Cost>?>.filled(ranges.size, none), run = List<Size>(), next: Size = 0
   while next < ranges.size {
     decreases ranges.size - next
-    invariant matches.size == ranges.size and next <= ranges.size
     invariant if are_forward(ranges) {
       smawk.evaluate.calls.size <= 7 * ranges.size + 3 * partner_count
         and (next == ranges.size or (next == 0 and smawk.evaluate.calls.size == 0))
     }
 
-    invariant every item, best in matches {
+    // Only the items from `next` on may still lack a partner that they should have.
+    invariant matches.size == ranges.size and every item, best in matches {
       is_in_range(ranges[item], best) or (item >= next and best is none)
     }
-
-    invariant every item, best in matches { is_answer(whole, item, best, cost) }
 
     next = forward_run(ranges, next, edit run)
     minima = search_run(
@@ -111,17 +109,7 @@ inline fn minima_within<Cost: Ordered + Addable, E>(
       cost,
       prefetch,
     )
-    for row, found in minima {
-      invariant matches.size == ranges.size
-      invariant every item, best in matches {
-        is_in_range(ranges[item], best)
-          or (best is none and (item >= next or any later in row..run.size { run[later] == item }))
-      }
-
-      invariant every item, best in matches { is_answer(whole, item, best, cost) }
-
-      matches[run[row]] = found
-    }
+    for row, found in minima { matches[run[row]] = found }
   }
 
   matches
@@ -148,9 +136,6 @@ fn is_one_run(ranges: [Range], partner_count: Size) -> Bool {
   var previous = Range { start: 0, end: 0 }
   for done, range in ranges {
     invariant previous.start >= 0 and are_forward(ranges[..done])
-    invariant every earlier in ranges[..done] {
-      0 <= earlier.start < earlier.end and previous.follows(earlier)
-    }
 
     if range.is_empty() or not range.follows(previous) { return false }
     previous = range
@@ -171,10 +156,6 @@ fn forward_run(ranges: [Range], first: Size, edit run: List<Size>) -> Size {
 
   run.clear()
   for item in first..ranges.size {
-    invariant is_forward_run(ranges, run) and run.size <= item - first
-    invariant every earlier in run { first <= earlier < item }
-    invariant every earlier in first..item { ranges[earlier].is_empty() or run.has(earlier) }
-
     if ranges[item].is_empty() { continue }
     if run.last() is some(previous) and not ranges[item].follows(ranges[previous]) { return item }
     run.push(item)

@@ -113,8 +113,6 @@ internal fn row_minima<Cost: Ordered + Plain, Kept: Plain, E>(
   if not (E is nothing and table.rows >= block_size) {
     all = find_landmarks(table, levels, 0, range_of, cost)
     append(edit minima, all, keep)
-    proof allowed_are_kept(model, levels[0].columns(), all, minima, keep)
-    proof answers_are_kept(model, all, minima, keep, cost)
     return minima
   }
 

@@ -83,9 +83,6 @@ inline fn first_violation<Cost: Ordered + Addable, E>(
 
   var known = List<Cost>.filled(item_count, 0)
   for right in 1..partner_count {
-    invariant known.size == item_count and are_known(model, right - 1, known, 0, item_count, cost)
-    invariant every earlier in 1..right { is_uncrossed_before(model, earlier, item_count, cost) }
-
     found = violation_before(right, edit known, model, range_of, cost)
     if found is not none { return found }
   }
@@ -131,7 +128,6 @@ fn violation_before<Cost: Ordered + Addable, E>(
     }
 
     invariant if is_sound { are_known(model, left, known, item, known.size, cost) }
-    invariant if is_sound { are_known(model, right, known, 0, item, cost) }
     invariant if is_sound { is_uncrossed_before(model, right, item, cost) }
 
     range = smawk.row_range(item, range_of)

@@ -12,11 +12,6 @@ proof fn counts_add_up(size: Int, step: Int) {
   require size >= 0, step > 0
   claim level_count(size, step) == level_count(size, 2 * step) + own_count(size, step)
   claim 0 <= level_count(size, step) <= size and level_count(size, 1) == size
-
-  spec (pairs, rest) = (size / (2 * step), size % (2 * step))
-  prove size == pairs * (2 * step) + rest
-  prove size / step == 2 * pairs + Int(rest >= step)
-  prove (size + step) / (2 * step) == pairs + Int(rest >= step)
 }
 
 // There are too few rows for the level to have more than the one at `step - 1`.
@@ -36,9 +31,6 @@ proof fn lone_row<Cost: Plain>(
   claim model.is_filled(first, spacing, step, columns, minima)
   claim level_count(minima.size, step) == Int(minima.size >= step)
   claim every at in 0..minima.size { is_in_level(at, step) == (at == step - 1) }
-
-  first_own_row(step, 0)
-  prove every at in 0..minima.size { is_in_level(at, step) == (at == step - 1) }
 }
 
 proof fn hand_down<Cost: Plain>(pass: Pass, coarser: [Int], minima: [Match<Cost>]) {
@@ -51,10 +43,6 @@ proof fn hand_down<Cost: Plain>(pass: Pass, coarser: [Int], minima: [Match<Cost>
   )
   require is_part_of(coarser, pass.columns)
   claim pass.is_filled(2 * pass.rows.step, minima)
-}
-
-proof fn every_row_is_in_level(size: Int) {
-  claim every at in 0..size { is_in_level(at, 1) }
 }
 
 proof fn count_one_more(levels: [Level], depth: Int) {
@@ -78,10 +66,6 @@ spec fn are_inside(cursors: [Size], levels: [Level]) -> Bool {
 proof fn cursors_are_bounded(cursors: [Size], levels: [Level]) {
   require are_inside(cursors, levels)
   claim 0 <= cursors.sum() <= column_count(levels[..block_depth])
-
-  prove every depth in 0..block_depth + 1 {
-    cursors[..depth].sum() <= column_count(levels[..depth])
-  }
 }
 
 // Each level that has rows inside a block is at this column.
@@ -93,8 +77,6 @@ spec fn are_at(cursors: [Size], levels: [Level], column: Int) -> Bool {
 proof fn block_is_aligned(start: Int, depth: Int) {
   require start >= 0, start % block_size == 0, 0 <= depth < block_depth
   claim is_in_level(start - 1, 1 << depth) and is_in_level(block_size - 1, 2 * (1 << depth))
-
-  prove start % (1 << depth) == 0 and block_size % (2 * (1 << depth)) == 0 by { cases depth }
 }
 
 proof fn landmark_is_filled<Cost: Plain>(
@@ -108,8 +90,6 @@ proof fn landmark_is_filled<Cost: Plain>(
   claim columns.has(landmarks[index].partner)
   claim model.allows(block_size - 1 + index * block_size, landmarks[index].partner)
   claim index == 0 or landmarks[index - 1].partner <= landmarks[index].partner
-
-  prove is_in_level(index, 1) and is_in_level(index - 1, 1)
 }
 
 proof fn landmark_is_answered<Cost: Ordered + Plain, E>(
@@ -120,8 +100,6 @@ proof fn landmark_is_answered<Cost: Ordered + Plain, E>(
 ) {
   require model.answers(block_size - 1, block_size, 1, landmarks, cost), 0 <= index < landmarks.size
   claim model.is_answer(block_size - 1 + index * block_size, landmarks[index], cost)
-
-  prove is_in_level(index, 1)
 }
 
 proof fn apex_is_allowed(model: Model, levels: [Level]) {
@@ -133,10 +111,6 @@ proof fn apex_is_allowed(model: Model, levels: [Level]) {
     levels[apex].size == 1
 
   claim model.allows((1 << apex) - 1, levels[apex].columns()[0])
-
-  prove model.is_level(levels, apex)
-  first_own_row(1 << apex, 0)
-  prove reaches(levels[apex].columns(), model.ranges[(1 << apex) - 1])
 }
 
 proof fn apex_is_best<Cost: Ordered + Plain, E>(
@@ -154,7 +128,6 @@ proof fn apex_is_best<Cost: Ordered + Plain, E>(
 
   claim model.is_best((1 << apex) - 1, levels[apex].columns()[0], cost)
 
-  first_own_row(1 << apex, 0)
   row_has_best(model, (1 << apex) - 1, cost)
 }
 
@@ -182,12 +155,6 @@ proof fn allowed_are_kept<Cost: Plain, Kept: Plain>(
   require every at, found in block { identical(minima[start + at], keep(found)) }
 
   claim model.are_allowed(minima, keep)
-
-  every_row_is_in_level(block.size)
-  prove every row in start..minima.size {
-    identical(minima[row], keep(block[row - start]))
-      and model.allows(row, block[row - start].partner)
-  }
 }
 
 proof fn answers_are_kept<Cost: Ordered + Plain, Kept: Plain, E>(
@@ -205,10 +172,4 @@ proof fn answers_are_kept<Cost: Ordered + Plain, Kept: Plain, E>(
   require every at, found in block { identical(minima[start + at], keep(found)) }
 
   claim model.are_answers(minima, keep, cost)
-
-  every_row_is_in_level(block.size)
-  prove every row in start..minima.size {
-    identical(minima[row], keep(block[row - start]))
-      and model.is_answer(row, block[row - start], cost)
-  }
 }

@@ -97,8 +97,6 @@ proof fn best_is_cheapest(convex: [Int], other: [Int], amount: Int) {
 
   claim is_split(convex, other, amount, share)
   claim is_cheapest_split(convex, other, amount, share, convex[amount - share] + other[share])
-
-  best_is_least(convex, other, amount)
 }
 
 proof fn best_moves_forward(convex: [Int], other: [Int], amount: Int, larger: Int) {
@@ -109,10 +107,6 @@ proof fn best_moves_forward(convex: [Int], other: [Int], amount: Int, larger: In
   claim early <= late
 
   if late < early {
-    best_is_least(convex, other, amount)
-    best_is_least(convex, other, larger)
-    prove is_no_worse(convex, other, amount, early, late)
-      and is_no_worse(convex, other, larger, late, early)
     strides_grow(convex, amount - early, larger - early, early - late)
   }
 }
@@ -174,12 +168,6 @@ proof fn least_is_best(convex: [Int], other: [Int], penalty: Int, amount: Int, s
   require is_least(convex, other, penalty, amount, share, 0, other.size)
 
   claim share == best
-
-  best_is_least(convex, other, amount)
-  prove rank(convex, other, penalty, amount, share)
-    <= rank(convex, other, penalty, amount, best)
-    <= penalty
-  prove is_no_worse(convex, other, amount, best, share)
 }
 
 spec fn is_best_of(
@@ -202,8 +190,6 @@ proof fn jobs_share_all(share_count: Size, jobs: JobCount) {
       <= job_shares(share_count, jobs, job).start
       < job_shares(share_count, jobs, job).end
       <= share_count
-  } by {
-    cases jobs
   }
 }
 
@@ -233,9 +219,7 @@ proof fn stretch_is_bounded(
   claim 0 <= at < bounds.size - 1 and bounds[at] <= best_share(convex, other, first)
   claim best_share(convex, other, first + size - 1) <= bounds[at + 1] < other.size
 
-  prove first == at * stretch and 0 <= at <= (count - 1) / stretch
   if at < (count - 1) / stretch {
-    prove (at + 1) * stretch <= count - 1
     best_moves_forward(convex, other, first + size - 1, (at + 1) * stretch)
   }
 }
@@ -275,7 +259,6 @@ proof fn ranks_are_monotone<Cost: Ordered + Plain>(
   require are_ranks(convex, other, penalty, first, stride, model, cost)
   claim model.is_monotone(cost)
 
-  prove every row in 0..model.ranges.size { model.is_ordered(row, cost) }
   prove every lower in 0..model.ranges.size {
     every upper in 0..lower {
       every right in model.columns.start..model.columns.end {

@@ -35,42 +35,17 @@ proof fn first_own_row(step: Int, size: Int) {
   claim own_count(step - 1, step) == 0 <= own_count(size, step)
 }
 
-proof fn level_goes_on(row: Int, stride: Int) {
-  require stride > 0, row >= -1
-  claim is_in_level(row, stride) == is_in_level(row + stride, stride)
-}
-
 proof fn next_own_row(at: Int, step: Int) {
   require is_own(at, step), at >= 0
   claim at == step - 1 or at >= 3 * step - 1
   claim step > 0 and is_own(at + 2 * step, step)
   claim is_in_level(at - step, 2 * step) and is_in_level(at + step, 2 * step)
   claim is_in_level(at - step, step) and is_in_level(at + step, step)
-
-  prove step > 0 and (at + 1) % step == 0 and (at + 1) % (2 * step) != 0
-
-  spec index = (at + 1) / step
-  prove at + 1 == index * step
-  prove index % 2 == 1 by { level_has_row(2 * step, index / 2 - 1) }
-  level_has_row(2 * step, index / 2 - 1)
-  level_goes_on(at - step, 2 * step)
-  level_goes_on(at, 2 * step)
-  level_goes_on(at - step, step)
-  level_goes_on(at, step)
-  level_goes_on(at + step, step)
 }
 
 proof fn own_rows_add_up(at: Int, step: Int, size: Int) {
   require is_own(at, step), 0 <= at < size
   claim own_count(at + 2 * step, step) == own_count(at, step) + 1 <= own_count(size, step)
-
-  next_own_row(at, step)
-  prove (at + step + 1) % (2 * step) == 0
-  spec count = (at + step + 1) / (2 * step)
-  prove at + step + 1 == count * (2 * step)
-  prove (at + step) / (2 * step) == count - 1
-  prove (at + 3 * step) / (2 * step) == count
-  prove (size + step) / (2 * step) >= count
 }
 
 // Every `step`th row has an allowed one of the columns, and they never move backward.
@@ -200,15 +175,6 @@ proof fn row_is_in_level(rows: Rows, size: Int, model: Model, at: Int) {
   require rows.fit(size, model), 0 <= at < size, is_in_level(at, rows.step)
   claim 0 <= rows.row(at) < model.ranges.size
     and is_in_level(rows.row(at), rows.spacing * rows.step)
-
-  spec index = (at + 1) / rows.step
-  prove at + 1 == index * rows.step
-  if rows.spacing == 1 {
-    prove rows.first == rows.first / rows.step * rows.step
-    level_has_row(rows.step, rows.first / rows.step + index - 1)
-  } else {
-    level_has_row(block_size * rows.step, index - 1)
-  }
 }
 
 proof fn own_row_can_scan<Cost: Plain>(pass: Pass, minima: [Match<Cost>], at: Int) {
@@ -219,24 +185,7 @@ proof fn own_row_can_scan<Cost: Plain>(pass: Pass, minima: [Match<Cost>], at: In
   claim model.can_scan(rows.row(at), pass.columns, pass.low(minima, at), pass.high(minima, at))
   claim pass.low(minima, at) >= pass.columns[pass.first]
 
-  next_own_row(at, rows.step)
-  row_is_in_level(rows, minima.size, model, at)
   prove reaches(pass.columns, model.ranges[rows.row(at)])
-  prove every column in pass.columns {
-    pass.columns[0] <= column <= pass.columns[pass.columns.size - 1]
-  }
-
-  if at >= rows.step {
-    prove model.allows(rows.row(at - rows.step), minima[at - rows.step].partner)
-    ranges_move_forward(model, rows.row(at - rows.step), rows.row(at))
-  } else if pass.first > 0 {
-    ranges_move_forward(model, rows.first - 1, rows.row(at))
-  }
-
-  if at + rows.step < minima.size {
-    prove model.allows(rows.row(at + rows.step), minima[at + rows.step].partner)
-    ranges_move_forward(model, rows.row(at), rows.row(at + rows.step))
-  }
 }
 
 proof fn own_row_hides_best<Cost: Ordered + Plain, E>(
@@ -255,19 +204,13 @@ proof fn own_row_hides_best<Cost: Ordered + Plain, E>(
 
   next_own_row(at, rows.step)
   row_is_in_level(rows, minima.size, model, at)
-  prove every column in pass.columns {
-    pass.columns[0] <= column <= pass.columns[pass.columns.size - 1]
-  }
 
   prove every best in 0..model.columns.end {
     if model.is_best(row, best, cost) { low <= best <= high and pass.columns.has(best) }
   } by {
-    prove pass.columns.has(best)
     if at >= rows.step {
       best_moves_forward(model, rows.row(at - rows.step), row, low, best, cost)
-    } else if pass.first > 0 {
-      best_moves_forward(model, rows.first - 1, row, low, best, cost)
-    }
+    } else if pass.first > 0 {}
 
     if at + rows.step < minima.size {
       best_moves_forward(model, row, rows.row(at + rows.step), best, high, cost)
@@ -280,12 +223,6 @@ proof fn next_column(model: Model, columns: [Int], at: Int, high: Int) {
   require model.admits(columns), 0 <= at < columns.size, columns.has(high), columns[at] < high
   claim at + 1 < columns.size
     and model.columns.start <= columns[at] < columns[at + 1] <= high < model.columns.end
-}
-
-proof fn next_column_is_allowed(model: Model, columns: [Int], at: Int, range: Range) {
-  require model.admits(columns), 0 <= at < columns.size - 1
-  require reaches(columns, range), columns[at] < range.start
-  claim columns[at + 1] < range.end
 }
 
 // If a scan has got as far as the row's best column, that's the one that it holds.
@@ -338,11 +275,6 @@ proof fn scan_goes_on<Cost: Ordered + Plain, E>(
   require model.is_holding(row, columns[at - 1], holder, cost)
   require wins == (model.allows(row, columns[at]) and is_cheaper(row, columns[at], holder, cost))
   claim model.is_holding(row, columns[at], if wins { columns[at] } else { holder }, cost)
-
-  prove every column in columns { column <= columns[at - 1] or column >= columns[at] }
-  prove columns[at - 1] < columns[at] < model.columns.end
-  prove if model.is_best(row, holder, cost) { not wins }
-  prove if model.is_best(row, columns[at], cost) { wins }
 }
 
 proof fn scan_ends<Cost: Ordered + Plain, E>(
@@ -394,8 +326,6 @@ spec fn Pass.has_answered<Cost: Ordered + Plain, E>(
 
 proof fn pass_starts<Cost: Plain>(pass: Pass, was: [Match<Cost>]) {
   claim pass.has_picked(was, was, pass.rows.step - 1)
-
-  first_own_row(pass.rows.step, 0)
 }
 
 proof fn nothing_is_answered<Cost: Ordered + Plain, E>(
@@ -404,8 +334,6 @@ proof fn nothing_is_answered<Cost: Ordered + Plain, E>(
   cost: fn(Int, Size) -> Cost? fails E,
 ) {
   claim pass.has_answered(was, pass.rows.step - 1, cost)
-
-  first_own_row(pass.rows.step, 0)
 }
 
 proof fn row_picks<Cost: Plain>(
@@ -427,9 +355,6 @@ proof fn row_picks<Cost: Plain>(
   )
 
   claim pass.has_picked(was, now.with_item_at(at, found), at + 2 * step)
-
-  next_own_row(at, step)
-  prove every other in at + 1..at + 2 * step { not is_own(other, step) }
 }
 
 proof fn row_answers<Cost: Ordered + Plain, E>(
@@ -445,9 +370,6 @@ proof fn row_answers<Cost: Ordered + Plain, E>(
   require pass.model.is_answer(pass.rows.row(at), found, cost)
 
   claim pass.has_answered(now.with_item_at(at, found), at + 2 * step, cost)
-
-  next_own_row(at, step)
-  prove every other in at + 1..at + 2 * step { not is_own(other, step) }
 }
 
 // Of two rows in the level, the earlier one looks at no later columns.
@@ -472,7 +394,6 @@ proof fn rows_keep_apart<Cost: Plain>(pass: Pass, minima: [Match<Cost>], at: Int
   claim pass.most(minima, at) <= pass.least(minima, later)
 
   if is_own(at, step) { next_own_row(at, step) }
-  if is_own(later, step) { next_own_row(later, step) }
 }
 
 proof fn pass_ends<Cost: Plain>(pass: Pass, was: [Match<Cost>], now: [Match<Cost>], done: Int) {

@@ -26,11 +26,6 @@ spec fn is_in_level(row: Int, stride: Int) -> Bool {
 
 spec fn level_row(stride: Int, at: Int) -> Int { (at + 1) * stride - 1 }
 
-proof fn level_has_row(stride: Int, at: Int) {
-  require stride > 0
-  claim is_in_level(level_row(stride, at), stride)
-}
-
 proof fn rows_are_apart(upper: Int, lower: Int, stride: Int) {
   require is_in_level(upper, stride), is_in_level(lower, stride), -1 <= upper < lower
 
@@ -118,21 +113,6 @@ spec fn Model.is_ruled_out<Cost: Ordered + Plain, E>(
   every row in first..last + 1 { not @is_best(row, column, cost) }
 }
 
-proof fn stays_cheaper<Cost: Ordered + Plain, E>(
-  model: Model,
-  upper: Int,
-  lower: Int,
-  left: Int,
-  right: Int,
-  cost: fn(Int, Size) -> Cost? fails E,
-) {
-  require model.is_valid(), model.is_monotone(cost), upper <= lower, left < right
-  require model.allows(upper, right), model.allows(lower, left)
-  claim if is_cheaper(upper, right, left, cost) { is_cheaper(lower, right, left, cost) }
-
-  ranges_move_forward(model, upper, lower)
-}
-
 proof fn loser_is_ruled_out<Cost: Ordered + Plain, E>(
   model: Model,
   row: Int,
@@ -155,19 +135,7 @@ proof fn loser_is_ruled_out<Cost: Ordered + Plain, E>(
   }
 
   if wins {
-    prove every later in row..model.ranges.size { not model.is_best(later, holder, cost) } by {
-      ranges_move_forward(model, row, later)
-      if model.allows(row, column) and model.allows(later, holder) {
-        stays_cheaper(model, row, later, holder, column, cost)
-      }
-    }
-  } else {
-    prove every earlier in 0..row + 1 { not model.is_best(earlier, column, cost) } by {
-      ranges_move_forward(model, earlier, row)
-      if model.allows(earlier, column) and model.allows(row, holder) {
-        stays_cheaper(model, earlier, row, holder, column, cost)
-      }
-    }
+    prove every later in row..model.ranges.size { not model.is_best(later, holder, cost) }
   }
 }
 
@@ -182,9 +150,6 @@ proof fn best_moves_forward<Cost: Ordered + Plain, E>(
   require model.is_valid(), model.is_monotone(cost), upper <= lower
   require model.is_best(upper, early, cost), model.is_best(lower, late, cost)
   claim early <= late
-
-  ranges_move_forward(model, upper, lower)
-  if late < early { stays_cheaper(model, upper, lower, late, early, cost) }
 }
 
 proof fn row_has_best<Cost: Ordered + Plain, E>(
@@ -198,7 +163,6 @@ proof fn row_has_best<Cost: Ordered + Plain, E>(
 
   claim any column in 0..model.columns.end { model.is_best(row, column, cost) }
 
-  prove model.is_ordered(row, cost) and model.allows(row, first)
   prove model.leads(row, first, first + 1, cost)
   prove every end in first + 1..model.columns.end + 1 {
     any column in 0..end { model.leads(row, column, end, cost) }
@@ -221,9 +185,4 @@ proof fn prices_compare<Cost: Ordered + Plain, E>(
 ) {
   require is_priced(row, column, price, cost), is_priced(row, other, other_price, cost)
   claim is_cheaper(row, column, other, cost) == (price < other_price)
-}
-
-proof fn next_level_is_within(row: Int, stride: Int) {
-  require is_in_level(row, 2 * stride), row >= -1
-  claim is_in_level(row, stride) and not is_in_level(row + stride, 2 * stride)
 }

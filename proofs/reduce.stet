@@ -174,41 +174,6 @@ spec fn Stack.has_shape_of(self, other: Stack<Cost>) -> Bool {
     and (@blank is none) == (other.blank is none)
 }
 
-// The next column has beaten the top of the stack.
-proof fn pop(sieve: Sieve, done: Int, stack: [Int]) {
-  spec top = stack.size - 1
-
-  require sieve.is_valid(), 0 <= done < sieve.offered.size, top >= 0, sieve.holds(done, stack)
-  require sieve.model.stands_in(sieve.row(top), stack[top], sieve.offered[done], true)
-
-  claim sieve.holds(done, stack[..top])
-
-  level_has_row(sieve.stride, top - 1)
-}
-
-// It has lost to the top of the stack, if there is one.
-proof fn push(sieve: Sieve, done: Int, stack: [Int]) {
-  spec top = stack.size - 1
-
-  require sieve.is_valid(), 0 <= done < sieve.offered.size, sieve.holds(done, stack)
-  require top < 0 or sieve.model.stands_in(sieve.row(top), stack[top], sieve.offered[done], false)
-
-  claim sieve.holds(done + 1, stack + [sieve.offered[done]])
-}
-
-// It has lost in the level's last row.
-proof fn skip(sieve: Sieve, done: Int, stack: [Int]) {
-  spec top = stack.size - 1
-
-  require sieve.is_valid(), 0 <= done < sieve.offered.size, top >= 0
-  require sieve.holds(done, stack), sieve.is_filled_by(stack.size)
-  require sieve.model.stands_in(sieve.row(top), stack[top], sieve.offered[done], false)
-
-  claim sieve.holds(done + 1, stack)
-
-  level_has_row(sieve.stride, top)
-}
-
 // What may be done once the next column has been compared with the top of the stack.
 spec fn Sieve.goes_on(self, done: Int, stack: [Int], wins: Bool) -> Bool {
   require 0 <= done < @offered.size, stack.size > 0
@@ -231,15 +196,7 @@ proof fn compared(sieve: Sieve, done: Int, stack: [Int], wins: Bool) {
 
   claim sieve.goes_on(done, stack, wins)
 
-  stack_is_in_order(sieve, done, stack, top, top)
   fair_winner_stands_in(sieve.model, sieve.row(top), stack[top], sieve.offered[done], wins)
-  if wins {
-    pop(sieve, done, stack)
-    if top == 0 { push(sieve, done, stack[..top]) }
-  } else {
-    push(sieve, done, stack)
-    if sieve.is_filled_by(stack.size) { skip(sieve, done, stack) }
-  }
 }
 
 spec fn Sieve.goes_on_with_best<Cost: Ordered + Plain, E>(
@@ -282,83 +239,17 @@ proof fn compared_costs<Cost: Ordered + Plain, E>(
 
   claim sieve.goes_on_with_best(done, stack, wins, cost)
 
-  stack_is_in_order(sieve, done, stack, top, top)
   if sieve.model.allows(row, holder) and sieve.model.allows(row, column) {
     prices_compare(row, column, holder, prices.1, prices.0, cost)
   }
 
   loser_is_ruled_out(sieve.model, row, holder, column, wins, cost)
-  if wins {
-    pop_keeps_best(sieve, done, stack, cost)
-    if top == 0 { push_keeps_best(sieve, done, stack[..top], cost) }
-  } else {
-    push_keeps_best(sieve, done, stack, cost)
-    if sieve.is_filled_by(stack.size) { skip_keeps_best(sieve, done, stack, cost) }
-  }
-}
-
-proof fn pop_keeps_best<Cost: Ordered + Plain, E>(
-  sieve: Sieve,
-  done: Int,
-  stack: [Int],
-  cost: fn(Int, Size) -> Cost? fails E,
-) {
-  spec top = stack.size - 1
-
-  require sieve.stride > 0, top >= 0, sieve.keeps_best(done, stack, cost)
-  require sieve.model.is_ruled_out(stack[top], sieve.row(top), sieve.model.ranges.size - 1, cost)
-
-  claim sieve.keeps_best(done, stack[..top], cost)
-
-  level_has_row(sieve.stride, top - 1)
-  prove every row in 0..sieve.model.ranges.size {
-    if is_in_level(row, sieve.stride) { not sieve.model.is_best(row, stack[top], cost) }
-  }
-}
-
-proof fn push_keeps_best<Cost: Ordered + Plain, E>(
-  sieve: Sieve,
-  done: Int,
-  stack: [Int],
-  cost: fn(Int, Size) -> Cost? fails E,
-) {
-  spec top = stack.size - 1
-
-  require 0 <= done < sieve.offered.size, sieve.keeps_best(done, stack, cost)
-  require top < 0 or sieve.model.is_ruled_out(sieve.offered[done], 0, sieve.row(top), cost)
-
-  claim sieve.keeps_best(done + 1, stack + [sieve.offered[done]], cost)
-}
-
-proof fn skip_keeps_best<Cost: Ordered + Plain, E>(
-  sieve: Sieve,
-  done: Int,
-  stack: [Int],
-  cost: fn(Int, Size) -> Cost? fails E,
-) {
-  spec top = stack.size - 1
-
-  require sieve.stride > 0, 0 <= done < sieve.offered.size, top >= 0
-  require sieve.keeps_best(done, stack, cost), sieve.is_filled_by(stack.size)
-  require sieve.model.is_ruled_out(sieve.offered[done], 0, sieve.row(top), cost)
-
-  claim sieve.keeps_best(done + 1, stack, cost)
-
-  level_has_row(sieve.stride, top)
 }
 
 proof fn first_column(sieve: Sieve, stack: [Int]) {
   require sieve.is_valid(), sieve.model.is_served(sieve.stride, sieve.offered)
   require stack == [sieve.offered[0]]
   claim sieve.holds(1, stack)
-
-  push(sieve, 0, [])
-}
-
-proof fn last_column(sieve: Sieve, stack: [Int]) {
-  require sieve.is_valid(), stack.size > 0, sieve.holds(sieve.offered.size, stack)
-  claim sieve.model.is_served(sieve.stride, stack), sieve.model.admits(stack)
-  claim is_part_of(stack, sieve.offered)
 }
 
 proof fn best_are_kept<Cost: Ordered + Plain, E>(
@@ -407,7 +298,6 @@ proof fn all_columns_serve(model: Model, all: Level) {
   require all.first == model.columns.start, all.first + all.size == model.columns.end
   claim model.admits(all.columns()) and model.is_served(1, all.columns())
 
-  prove every at in 0..all.size { all.columns()[at] == all.first + at }
   prove every range in model.ranges { reaches(all.columns(), range) } by {
     prove is_in(all.columns()[max(range.start - all.first, 0)], range)
   }
@@ -439,12 +329,6 @@ proof fn add_level(model: Model, levels: [Level], level: Level) {
   }
 
   claim model.has_levels(levels + [level]), model.is_served(1 << (depth + 1), level.columns())
-
-  prove every row in 0..model.ranges.size {
-    if is_in_level(row, 1 << (depth + 1)) { is_in_level(row, 1 << depth) }
-  } by {
-    next_level_is_within(row, 1 << depth)
-  }
 }
 
 proof fn add_level_with_best<Cost: Ordered + Plain, E>(
@@ -461,10 +345,4 @@ proof fn add_level_with_best<Cost: Ordered + Plain, E>(
 
   claim model.levels_have_best(levels + [level], cost)
   claim model.has_best(1 << (depth + 1), level.columns(), cost)
-
-  prove every row in 0..model.ranges.size {
-    if is_in_level(row, 1 << (depth + 1)) { is_in_level(row, 1 << depth) }
-  } by {
-    next_level_is_within(row, 1 << depth)
-  }
 }

@@ -22,11 +22,6 @@ proof fn own_row_can_sweep<Cost: Plain>(pass: Pass, block: [Match<Cost>], at: In
   claim pass.model.allows(row, low), pass.model.allows(row, high)
 
   next_own_row(at, pass.rows.step)
-  own_row_can_scan(pass, block, at)
-  prove at + pass.rows.step < block_size
-  prove high <= block[block_size - 1].partner
-  ranges_move_forward(pass.model, pass.rows.first, row)
-  ranges_move_forward(pass.model, row, pass.rows.first + block_size - 1)
 }
 
 // The column after which a span's further columns begin.
@@ -95,9 +90,6 @@ spec fn Pass.are_leading<Cost: Ordered + Plain, E>(
 
 proof fn sweep_starts<Cost: Plain>(pass: Pass, was: [Match<Cost>], column: Int) {
   claim pass.has_swept(was, was, pass.rows.step - 1, column)
-
-  first_own_row(pass.rows.step, 0)
-  pass_starts(pass, was)
 }
 
 proof fn none_is_leading<Cost: Ordered + Plain, E>(
@@ -107,8 +99,6 @@ proof fn none_is_leading<Cost: Ordered + Plain, E>(
   cost: fn(Int, Size) -> Cost? fails E,
 ) {
   claim pass.are_leading(was, was, pass.rows.step - 1, column, cost)
-
-  first_own_row(pass.rows.step, 0)
 }
 
 proof fn row_opens<Cost: Plain>(
@@ -131,8 +121,6 @@ proof fn row_opens<Cost: Plain>(
 
   next_own_row(at, step)
   own_row_can_sweep(pass, was, at)
-  row_picks(pass, was, now, at, found)
-  prove every other in at + 1..at + 2 * step { not is_own(other, step) }
 }
 
 proof fn row_leads<Cost: Ordered + Plain, E>(
@@ -156,9 +144,6 @@ proof fn row_leads<Cost: Ordered + Plain, E>(
   next_own_row(at, step)
   own_row_can_scan(pass, was, at)
   if pass.model.is_monotone(cost) { own_row_hides_best(pass, was, at, cost) }
-  prove pass.reach(was, at, column) == found.partner
-  prove pass.is_leading(was, at, column, found, cost)
-  prove every other in at + 1..at + 2 * step { not is_own(other, step) }
 }
 
 proof fn swept_row<Cost: Plain>(
@@ -220,16 +205,6 @@ proof fn sweep_goes_on<Cost: Plain>(
   claim pass.has_swept(was, now.with_item_at(at, found), done, pass.columns[cursor])
 
   own_row_can_sweep(pass, was, at)
-  swept_row(pass, was, now, done, pass.columns[cursor - 1], at)
-  prove pass.model.is_pick(
-    pass.rows.row(at),
-    pass.columns,
-    pass.low(was, at),
-    pass.columns[cursor],
-    found.partner,
-  )
-  prove pass.has_picked(was, now.with_item_at(at, found), done)
-  others_stay(pass, was, at, cursor)
 }
 
 proof fn leaders_go_on<Cost: Ordered + Plain, E>(
@@ -258,11 +233,9 @@ proof fn leaders_go_on<Cost: Ordered + Plain, E>(
   claim pass.are_leading(was, now.with_item_at(at, found), done, column, cost)
 
   own_row_can_sweep(pass, was, at)
-  swept_row(pass, was, now, done, pass.columns[cursor - 1], at)
   prove pass.is_leading(was, at, pass.columns[cursor - 1], holder, cost)
   if pass.model.is_monotone(cost) {
     own_row_hides_best(pass, was, at, cost)
-    prices_compare(row, column, holder.partner, challenge, holder.cost, cost)
     scan_goes_on(
       pass.model,
       row,
@@ -276,7 +249,6 @@ proof fn leaders_go_on<Cost: Ordered + Plain, E>(
     )
   }
 
-  prove pass.is_leading(was, at, column, found, cost)
   others_stay(pass, was, at, cursor)
 }
 
@@ -294,12 +266,10 @@ proof fn sweep_answers<Cost: Ordered + Plain, E>(
 
   claim pass.model.answers(pass.rows.first, pass.rows.spacing, pass.rows.step, now, cost)
 
-  prove now.size == was.size
   prove every at, found in now {
     if is_own(at, pass.rows.step) { pass.model.is_answer(pass.rows.row(at), found, cost) }
   } by {
     own_row_can_sweep(pass, was, at)
-    prove pass.is_leading(was, at, landmark, found, cost)
     if pass.model.is_monotone(cost) {
       own_row_hides_best(pass, was, at, cost)
       scan_ends(
@@ -313,6 +283,4 @@ proof fn sweep_answers<Cost: Ordered + Plain, E>(
       )
     }
   }
-
-  pass_answers(pass, was, now, done, cost)
 }

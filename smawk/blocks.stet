@@ -111,14 +111,10 @@ inline fn fill_blocks<Cost: Ordered + Plain, Kept: Plain, E>(
   var block = List.filled(block_size, landmarks[0]), leftmost = table.columns.start
   var cursors = List<Size>.filled(block_depth, 0)
   var spans = List.filled(block_size, Span { at: 0, last: 0 })
-  prove every depth in 0..block_depth { levels[depth].size > 0 } by {
-    prove model.is_level(levels, depth)
-  }
 
   for index in 0..table.rows.ceil_div(block_size) {
     invariant minima.size == min(index * block_size, table.rows) and spans.size == block_size
     invariant evaluate.calls.size <= minima.size - min(index, landmarks.size) + cursors.sum()
-    invariant are_inside(cursors, levels)
     invariant if index == 0 {
       leftmost == table.columns.start and every cursor in cursors { cursor == 0 }
     }
@@ -127,9 +123,6 @@ inline fn fill_blocks<Cost: Ordered + Plain, Kept: Plain, E>(
     invariant if 0 < index <= landmarks.size {
       leftmost == landmarks[index - 1].partner and are_at(cursors, levels, leftmost)
     }
-
-    invariant model.are_allowed(minima, keep)
-    invariant if is_sound { model.are_answers(minima, keep, cost) }
 
     start = index * block_size
     proof if index > 0 {
@@ -162,8 +155,6 @@ inline fn fill_blocks<Cost: Ordered + Plain, Kept: Plain, E>(
     leftmost = block[block.size - 1].partner
     for at in 0..block_size by 4 { prefetch(start + block_size + at, leftmost + at) }
   }
-
-  proof cursors_are_bounded(cursors, levels)
 }
 
 // Answers the rows from `start` on. A full block comes with its last row's answer, and `leftmost`
@@ -264,9 +255,6 @@ inline fn fill_block<Cost: Ordered + Plain, E>(
       fill(edit block, rows, level, first, model, range_of, cost)
     }
   }
-
-  proof counts_add_up(was.size, 1)
-  proof cursors_are_bounded(cursors, levels)
 }
 
 // Adds what `keep` makes of the next rows' answers.

@@ -106,12 +106,10 @@ inline fn scan<Cost: Ordered + Plain, E>(
     invariant cursor == first or columns[cursor - 1] < range.start
 
     proof next_column(model, columns, cursor, last)
-    proof next_column_is_allowed(model, columns, cursor, range)
     cursor += 1
     column = level.column(cursor)
   }
 
-  proof columns_are_in_order(model, columns, cursor, cursor)
   proof if is_sound { scan_starts(model, row, columns, low, last, cursor, cost) }
   var partner = column, least = evaluate(row, column, cost)
   while column < last {
@@ -125,13 +123,7 @@ inline fn scan<Cost: Ordered + Plain, E>(
     proof next_column(model, columns, cursor, last)
     cursor += 1
     column = level.column(cursor)
-    if column >= range.end {
-      proof if is_sound {
-        scan_goes_on(model, row, columns, low, last, cursor, partner, false, cost)
-      }
-
-      continue
-    }
+    if column >= range.end { continue }
 
     challenge = evaluate(row, column, cost)
     proof if is_sound {

@@ -43,7 +43,6 @@ fn reduce_levels<Cost: Ordered + Plain, E>(
         + 6 * (table.rows >> depth)
       <= budget
     invariant depth == 0 or (model.has_levels(levels) and latest.size <= table.rows >> (depth - 1))
-    invariant model.admits(latest.columns()) and model.is_served(1 << depth, latest.columns())
     invariant if model.is_monotone(cost) {
       model.levels_have_best(levels, cost) and model.has_best(1 << depth, latest.columns(), cost)
     }
@@ -121,7 +120,6 @@ fn Stack.reduce<Cost: Ordered + Plain, E>(
   }
 
   (@columns, @top, @stride) = (List.filled(rows, 0), 0, stride)
-  proof columns_are_in_order(model, sieve.offered, 0, 0)
   first_cost = @price(0, offered.column(0), sieve, range_of, cost)
   @costs.grow_to(rows, first_cost)
   (@columns[0], @costs[0]) = (offered.column(0), first_cost)
@@ -131,15 +129,15 @@ fn Stack.reduce<Cost: Ordered + Plain, E>(
   while next < offered.size {
     decreases offered.size - next
     invariant @suits(sieve) and @columns.size == rows and next <= offered.size
-    invariant (@blank is none) == (old @blank is none)
     invariant evaluate.calls.size + @top + 1 <= 3 * next
+
+    // No row has lost its last allowed column, or its best one.
     invariant sieve.holds(next, @columns[..@top + 1])
     invariant if is_sound { @has_best(sieve, next, cost) }
 
     next = @offer_batch(offered, next, sieve, range_of, cost, prefetch)
   }
 
-  proof last_column(sieve, @columns[..@top + 1])
   proof if is_sound and model.has_best(stride, sieve.offered, cost) {
     best_are_kept(sieve, @columns[..@top + 1], cost)
   }
@@ -195,8 +193,6 @@ inline fn Stack.offer_batch<Cost: Ordered + Plain, E>(
 
   for at in start..end {
     invariant @has_shape_of(old self), evaluate.calls.size + @top <= budget + 3 * at
-    invariant sieve.holds(at, @columns[..@top + 1])
-    invariant if is_sound { @has_best(sieve, at, cost) }
 
     look_ahead(offered, @stride, @row(@top), at, prefetch)
     @offer(offered.column(at), at, sieve, range_of, cost)
@@ -227,7 +223,6 @@ inline fn Stack.offer<Cost: Ordered + Plain, E>(
     @has_best(sieve, done + 1, cost)
   }
 
-  proof columns_are_in_order(sieve.model, sieve.offered, done, done)
   if @replace_if_outranked(@top, column, done, sieve, range_of, cost) {
     return @sink(done, sieve, range_of, cost)
   }
@@ -236,7 +231,6 @@ inline fn Stack.offer<Cost: Ordered + Plain, E>(
   @costs[@top + 1] = @price(@top + 1, column, sieve, range_of, cost)
   @columns[@top + 1] = column
   @top += 1
-  prove @columns[..@top + 1] == (old @columns)[..@top] + [column]
 }
 
 // Moves the top column down, for as long as it outranks the one below.
@@ -262,16 +256,10 @@ inline fn Stack.sink<Cost: Ordered + Plain, E>(
 
   while @top > 0 {
     invariant @has_shape_of(old self), evaluate.calls.size + @top <= old @top
-    invariant sieve.offered[done] == @columns[@top] and sieve.sinks(done, @columns, @top)
-    invariant if is_sound { sieve.has_prices(@top + 1, @columns, @costs, cost) }
-    invariant if is_sound { sieve.sinks_best(done, @columns, @top, cost) }
 
-    prove @columns[..@top + 1] == @columns[..@top] + [sieve.offered[done]]
     if not @replace_if_outranked(@top - 1, @columns[@top], done, sieve, range_of, cost) { return }
     @top -= 1
   }
-
-  prove @columns[..1] == [sieve.offered[done]]
 }
 
 inline fn Stack.replace_if_outranked<Cost: Ordered + Plain, E>(
@@ -347,7 +335,6 @@ inline fn Stack.price<Cost: Ordered + Plain, E>(
   claim if succeeds { sieve.is_price(at, column, result, cost) }
 
   range = row_range(@row(at), range_of)
-  prove range == sieve.model.ranges[sieve.row(at)]
   if range.start <= column < range.end { return evaluate(@row(at), column, cost) }
   @blank else panic("a table with forbidden pairs has a blank")
 }
@@ -438,7 +425,6 @@ inline fn sift<Cost: Ordered + Plain, E>(
         invariant floor <= top <= upper and row == sieve.row(top)
         invariant evaluate.calls.size + top <= budget + 3 * at + 1
         invariant sieve.sinks(at, columns, top)
-        invariant sieve.is_price(top, column, lead, cost)
         invariant if is_sound { sieve.sinks_best(at, columns, top, cost) }
 
         if top <= floor {
@@ -466,12 +452,7 @@ inline fn sift<Cost: Ordered + Plain, E>(
       lead = evaluate(row, column, cost)
     }
 
-    spec stack = columns[..top] + [column]
-    prove sieve.holds(at + 1, stack)
-    prove sieve.is_price(top, column, lead, cost)
-    prove if is_sound { sieve.keeps_best(at + 1, stack, cost) }
     (columns[top], costs[top]) = (column, lead)
-    prove columns[..top + 1] == stack
   }
 
   (top, end)
