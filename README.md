@@ -84,33 +84,43 @@ distance plus a fee. These are the best times of a call on a shared machine with
 thread, and the searches are quickest with one that can't fail.
 
 ## What's proved
-plain/ has a plain version of every call, which the tuned code is tested against. The claims are in
-proved.stet and plain/proved.stet, and on both versions of `cheapest` and `combine`. The proofs are
-for lists of any length, and any table of Int costs. They cover the calls that end without a panic.
+These are proved of the calls that you import, for lists of any length and any table of Int costs.
+The claims are in proved.stet, and on the calls themselves.
 
-For the calls that you import, only this is proved:
+- When the condition holds, each item gets the partner and cost that a full scan would give it, with
+  ties going to the earliest. With ranges, that's a scan of its range, and only the allowed pairs
+  have to meet the condition.
+- Whatever the costs, each item gets a partner in its range, at its true cost, and gets none exactly
+  when its range is empty.
+- Whatever the costs, `cheapest` makes at most 7n + 3m evaluations. So does `cheapest_within`, if
+  neither end moves backward among the ranges that aren't empty.
+- Neither `cheapest_within` nor `find_violation_within` evaluates a forbidden pair.
 - `cheapest` fails exactly when there are items and no partners, and the calls with ranges fail
   exactly when those don't fit the lists.
-
-These are **proved for the plain version, and only tested for the calls that you import:**
-- When the condition holds, each item gets the partner and cost that a full scan would give it, with
-  ties going to the earliest. With ranges, that's a scan of its range, only the allowed pairs have to
-  meet the condition, and an item gets none exactly when its range is empty.
-- Whatever the costs, `cheapest` makes at most 7n + 3m evaluations. The claim counts calls of the one
-  helper that prices a pair, and tests count the calls of the cost function itself.
 - `combine` returns the cheapest split of every amount, and of those that tie, the one that takes
   least from `other`. It fails only, and always, if the first curve isn't convex or a least cost
   doesn't fit in an Int.
-- The check passes exactly when the condition holds. Otherwise its four pairings have their true
-  costs, and break the condition.
+- The check passes exactly when the condition holds. Otherwise its four pairings are allowed, have
+  their true costs, and break the condition.
+- In the searches and the check, no index is out of range and no sum overflows. The one panic that
+  this proof leaves out is for evaluating a pair outside the lists, which other claims rule out.
 
-## What else is tested or checked at run time
-- Each call gives the plain version's answers, even on costs that break the condition, and the
-  searches make just as many evaluations. That's tested in tests/plain.tests and convolution.tests.
-- That a chosen partner lies in its item's range is checked on every call. That this never fails is
-  tested, on costs that break the condition too.
-- These are tested: that calls end without a panic, that a pair outside its range is never priced,
-  the number of evaluations of `cheapest_within` and the check, cost functions that fail, and other
-  types of cost.
+### Where the proofs stop
+- An evaluation is a call of `smawk.evaluate`, the one helper that prices a pair. That each is one
+  call of your cost function, for that pair, and that nothing else calls it, is only tested.
+- The claims on answers are about calls that end without a panic. For `combine`, that there's no
+  panic is proved only of its vector code, given enough stack, and is tested for the rest.
+- Your own claims can rely on these, but the search is then proved again for your cost function.
+  That took a minute or two for one that can't panic, and didn't finish for one that may overflow.
+
+## What's only tested
+- Costs that aren't Ints, including NaN, and cost functions that fail or have effects.
+- The number of evaluations of the check, and which violation it names if there are several.
+- plain/ has a plain version of every call, with the same answers proved of it. Each real call gives
+  that version's answers even on costs that break the condition, and the searches make just as many
+  evaluations. That's tested in tests/plain.tests and convolution.tests.
 - test/large.stet runs both searches and `combine` on lists of a million, and compares every answer
   with the plain version's.
+
+No rule depends on a check at run time. `stet add` reports 44 unproved guards and 3 panics, since it
+counts without the proofs above. For Int costs, those rule out all but a few in `combine`.
