@@ -39,7 +39,7 @@ pub fn cheapest<Item, Partner, Cost: Ordered + Plain, E>(
   if items.is_empty() { return [] }
   if partners.is_empty() { fail NoPartners {} }
   smawk.row_minima(
-    smawk.unlimited_table<Cost>(items.size, Range { start: 0, end: partners.size }),
+    smawk.unlimited_table<1, Cost>(items.size, Range { start: 0, end: partners.size }),
     // A constant lets the tests of ranges fold away.
     _ => smawk.any_column,
     (item, partner) => cost(try items.get(item), try partners.get(partner)),

@@ -58,8 +58,11 @@ fn best_shares(convex: [Int], other: [Int]) -> List<Size> {
   claim result.size == amount_count(convex, other)
   claim every amount, share in result { share == best_share(convex, other, amount) }
 
-  table =
-    smawk.unlimited_table<i128>(convex.size + other.size - 1, Range { start: 0, end: other.size })
+  table = smawk.unlimited_table<1, i128>(convex.size + other.size - 1, Range {
+    start: 0,
+    end: other.size,
+  })
+
   shares = smawk.row_minima(
     table,
     _ => smawk.any_column,
@@ -252,7 +255,7 @@ fn best_of_shares(
     is_best_of(convex, other, (row + 1) * stretch, shares, found)
   }
 
-  table = smawk.unlimited_table<Int>(rows, shares)
+  table = smawk.unlimited_table<1, Int>(rows, shares)
   proof ranks_are_monotone(
     convex,
     other,

@@ -194,7 +194,7 @@ fn search_run<Cost: Ordered + Addable, E>(
   model: ProofOnly<smawk.Model> = proof_only(model_of_run(ranges, run))
   proof run_is_valid(ranges, partner_count, run)
   minima = smawk.row_minima(
-    smawk.Table<Cost> { rows: size, columns, blank: 0, model },
+    smawk.Table<1, Cost> { rows: size, columns, blank: 0, model },
     row => ranges.get(item_at(row)),
     (row, partner) => cost(item_at(row), partner),
     (row, partner) => prefetch(item_at(row), partner),

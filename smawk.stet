@@ -11,6 +11,10 @@
 // outside the range, and then by its cost. While the ranges move forward, a later column that has
 // taken the lead keeps it, as SMAWK needs. One huge cost for every forbidden pair wouldn't do,
 // since those would tie.
+//
+// `proving` is 0 or 1, and only proof code may read it. A program has to prove the claims that it
+// reaches again, for its own cost function, which takes minutes and may not finish. So they only
+// say anything if `proving` is 1. The few that don't ask are about sizes, and are quick to prove.
 
 import ./best_partners { Match, Range }
 
@@ -31,7 +35,7 @@ const block_size = 1 << block_depth
 
 // Each row's range has some of `columns`. If some pairs aren't allowed, `blank` has to be a value
 // that can be stored in place of their costs. It decides nothing. `model` says the same to a proof.
-pub data Table<Cost> {
+pub data Table<proving, Cost> {
   rows: Size where it > 0,
   columns: Range where 0 <= it.start < it.end <= Size.largest(),
   blank: Cost?,
@@ -42,7 +46,7 @@ pub data Table<Cost> {
 pub const any_column = Range { start: 0, end: Int.max_value() }
 
 // A table in which every row may have every column.
-internal fn unlimited_table<Cost>(rows: Size, columns: Range) -> Table<Cost> {
+internal fn unlimited_table<proving, Cost>(rows: Size, columns: Range) -> Table<proving, Cost> {
   require rows > 0, 0 <= columns.start < columns.end <= Size.largest()
 
   Table { rows, columns, blank: none, model: proof_only(Model.unlimited(rows, columns)) }
@@ -69,8 +73,7 @@ fn Level.of(take kept: List<Size>) -> Level {
 }
 
 inline fn Level.column(self, at: Size) -> Size {
-  proved require at < @size
-  claim result == @columns()[at]
+  claim if at < @size { result == @columns()[at] }
 
   if @kept is some(kept) { kept[at] } else { @first + at }
 }
@@ -88,8 +91,8 @@ inline fn Level.specialize<T, E>(self, work: fn() -> T fails E) -> T fails E {
 //
 // `range_of` and `cost` return none outside the table. If they panicked there, the search would
 // have to be proved again for each closure that it's given, and that takes far too long.
-internal fn row_minima<Cost: Ordered + Plain, Kept: Plain, E>(
-  table: Table<Cost>,
+internal fn row_minima<proving, Cost: Ordered + Plain, Kept: Plain, E>(
+  table: Table<proving, Cost>,
   range_of: pure fn(Int) -> Range?,
   cost: fn(Int, Size) -> Cost? fails E,
   prefetch: fn(Int, Int),
@@ -97,12 +100,18 @@ internal fn row_minima<Cost: Ordered + Plain, Kept: Plain, E>(
 ) -> List<Kept> fails E {
   spec model = table.model
 
-  proved require table.is_modeled(range_of)
-  claim before evaluate(row, column) { model.allows(row, column) }
-  claim evaluate.calls.size <= 7 * table.rows + 3 * (table.columns.end - table.columns.start)
-  claim if succeeds { result.size == table.rows }
-  claim if succeeds { model.are_allowed(result, keep) }
-  claim if succeeds { model.are_answers(result, keep, cost) }
+  proved require if proving > 0 { table.is_modeled(range_of) }
+  claim before evaluate(row, column) {
+    if proving > 0 { model.allows(row, column) }
+  }
+
+  claim if proving > 0 {
+    evaluate.calls.size <= 7 * table.rows + 3 * (table.columns.end - table.columns.start)
+  }
+
+  claim if proving > 0 and succeeds { result.size == table.rows }
+  claim if proving > 0 and succeeds { model.are_allowed(result, keep) }
+  claim if proving > 0 and succeeds { model.are_answers(result, keep, cost) }
 
   levels = reduce_levels(table, range_of, cost, prefetch)
   var minima = List<Kept>()
@@ -117,19 +126,21 @@ internal fn row_minima<Cost: Ordered + Plain, Kept: Plain, E>(
   }
 
   // The last row of each block is answered first.
-  proof count_one_more(levels, block_depth)
+  proof if proving > 0 { count_one_more(levels, block_depth) }
   landmarks = find_landmarks(table, levels, block_depth, range_of, cost)
   fill_blocks(edit minima, table, levels, landmarks, range_of, cost, prefetch, keep)
   minima
 }
 
 // The search must price every pair through here, since this is where its claim counts the calls.
-internal inline fn evaluate<Cost: Ordered + Plain, E>(
+internal inline fn evaluate<proving, Cost: Ordered + Plain, E>(
   row: Int,
   column: Size,
   cost: fn(Int, Size) -> Cost? fails E,
 ) -> Cost fails E {
-  claim if succeeds and 0 <= row <= Size.largest() { is_priced(row, column, result, cost) }
+  claim if proving > 0 and succeeds and 0 <= row <= Size.largest() {
+    is_priced(row, column, result, cost)
+  }
 
   cost(row, column) else panic("the search prices only pairs that are in the table")
 }

@@ -160,7 +160,7 @@ inline fn price<Cost: Ordered + Addable, E>(
   partner: Size,
   cost: fn(Int, Size) -> Cost? fails E,
 ) -> Cost fails NotFinite | E {
-  amount = smawk.evaluate(item, partner, cost)
+  amount = smawk.evaluate<1, Cost>(item, partner, cost)
   if amount - amount != 0 { fail NotFinite { item, partner } }  // It's NaN unless amount is finite.
   amount
 }

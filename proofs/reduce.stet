@@ -108,7 +108,7 @@ spec fn Sieve.sinks_best<Cost: Ordered + Plain, E>(
     and if top == 0 { @keeps_best(done + 1, [@offered[done]], cost) }
 }
 
-spec fn Stack.has_best<Cost: Ordered + Plain, E>(
+spec fn Stack.has_best<proving, Cost: Ordered + Plain, E>(
   self,
   sieve: Sieve,
   done: Int,
@@ -166,7 +166,7 @@ spec fn Stack.suits(self, sieve: Sieve) -> Bool {
     and (@blank is not none or sieve.model.allows_all())
 }
 
-spec fn Stack.has_shape_of(self, other: Stack<Cost>) -> Bool {
+spec fn Stack.has_shape_of(self, other: Stack<proving, Cost>) -> Bool {
   @top < @columns.size
     and @columns.size == other.columns.size
     and @costs.size == other.costs.size
