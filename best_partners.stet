@@ -4,6 +4,9 @@
 // before an item b, and a partner x before a partner y:
 //
 //     cost(a, x) + cost(b, y) <= cost(a, y) + cost(b, x)
+//
+// Each call passes 0 for `proving` (see smawk.stet), which spares a program the package's proofs.
+// with_proofs.stet has the same calls with 1.
 
 pub module
 
@@ -34,12 +37,18 @@ pub fn cheapest<Item, Partner, Cost: Ordered + Plain, E>(
   partners: [Partner],
   cost: fn(Item, Partner) -> Cost fails E,
 ) -> List<Match<Cost>> fails NoPartners | E {
-  claim smawk.evaluate.calls.size <= 7 * items.size + 3 * partners.size
+  search<0, Item, Partner, Cost>(items, partners, cost)
+}
 
+internal inline fn search<proving, Item, Partner, Cost: Ordered + Plain, E>(
+  items: [Item],
+  partners: [Partner],
+  cost: fn(Item, Partner) -> Cost fails E,
+) -> List<Match<Cost>> fails NoPartners | E {
   if items.is_empty() { return [] }
   if partners.is_empty() { fail NoPartners {} }
   smawk.row_minima(
-    smawk.unlimited_table<1, Cost>(items.size, Range { start: 0, end: partners.size }),
+    smawk.unlimited_table<proving, Cost>(items.size, Range { start: 0, end: partners.size }),
     // A constant lets the tests of ranges fold away.
     _ => smawk.any_column,
     (item, partner) => cost(try items.get(item), try partners.get(partner)),

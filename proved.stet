@@ -9,6 +9,7 @@
 import ./best_partners { Match, Pairing, Range, Violation }
 import ./proofs/neighbors { neighbors_are_enough, step, steps_fall }
 import ./smawk
+import ./with_proofs
 
 pub data Table { items: List<List<Int>>, partners: List<Size> }
 
@@ -61,7 +62,7 @@ pub fn cheapest(costs: Table) -> List<Match<Int>> {
     every item, found in result { costs.is_cheapest(item, found, 0, costs.partners.size) }
   }
 
-  best_partners.cheapest(costs.items, costs.partners, look_up)
+  with_proofs.cheapest(costs.items, costs.partners, look_up)
 }
 
 pub spec fn Table.fits(self, ranges: [Range]) -> Bool {
@@ -97,7 +98,7 @@ pub fn cheapest_within(costs: Table, ranges: [Range]) -> List<Match<Int>?> {
     }
   }
 
-  best_partners.cheapest_within(costs.items, costs.partners, ranges, look_up)
+  with_proofs.cheapest_within(costs.items, costs.partners, ranges, look_up)
 }
 
 spec fn Table.has(self, pairing: Pairing<Int>, item: Int, partner: Int) -> Bool {

@@ -33,16 +33,22 @@ pub fn cheapest_within<Item, Partner, Cost: Ordered + Addable, E>(
   ranges: [Range],
   cost: fn(Item, Partner) -> Cost fails E,
 ) -> List<Match<Cost>?> fails BadRanges | E {
+  search_within<0, Item, Partner, Cost>(items, partners, ranges, cost)
+}
+
+internal inline fn search_within<proving, Item, Partner, Cost: Ordered + Addable, E>(
+  items: [Item],
+  partners: [Partner],
+  ranges: [Range],
+  cost: fn(Item, Partner) -> Cost fails E,
+) -> List<Match<Cost>?> fails BadRanges | E {
   // Only `search_run` prices pairs, and its own claim says that those are allowed.
   claim never uses smawk.evaluate except [search_run]
-  claim if are_forward(ranges) {
-    smawk.evaluate.calls.size <= 7 * items.size + 3 * partners.size
-  }
 
   if ranges.size != items.size { fail :wrong_count(ranges.size, items.size) }
   is_forward = is_one_run(ranges, partners.size)
   if not is_forward { check_ranges(ranges, items.size, partners.size) }
-  minima_within(
+  minima_within<proving, Cost>(
     ranges,
     partners.size,
     is_forward,
@@ -54,7 +60,7 @@ pub fn cheapest_within<Item, Partner, Cost: Ordered + Addable, E>(
   )
 }
 
-inline fn minima_within<Cost: Ordered + Addable, E>(
+inline fn minima_within<proving, Cost: Ordered + Addable, E>(
   ranges: [Range],
   partner_count: Size,
   is_one_run: Bool,
@@ -63,44 +69,56 @@ inline fn minima_within<Cost: Ordered + Addable, E>(
 ) -> List<Match<Cost>?> fails E {
   spec whole = model_of(ranges, partner_count)
 
-  proved require are_within(ranges, partner_count)
-  proved require if is_one_run {
-    are_forward(ranges) and every range in ranges { range.start < range.end }
+  proved require if proving > 0 {
+    are_within(ranges, partner_count)
+      and if is_one_run {
+        are_forward(ranges) and every range in ranges { range.start < range.end }
+      }
   }
 
-  claim if are_forward(ranges) {
+  claim if proving > 0 and are_forward(ranges) {
     smawk.evaluate.calls.size <= 7 * ranges.size + 3 * partner_count
   }
 
-  claim if succeeds { result.size == ranges.size }
-  claim if succeeds {
+  claim if proving > 0 and succeeds { result.size == ranges.size }
+  claim if proving > 0 and succeeds {
     every item, best in result { is_in_range(ranges[item], best) }
   }
 
-  claim if succeeds {
+  claim if proving > 0 and succeeds {
     every item, best in result { is_answer(whole, item, best, cost) }
   }
 
   if is_one_run {
     all: ProofOnly<List<Int>> = proof_only(range_list(0, ranges.size))
-    return search_run(ranges, partner_count, ranges.size, row => row, all, cost, prefetch)
+    return search_run<proving, Cost>(
+      ranges,
+      partner_count,
+      ranges.size,
+      row => row,
+      all,
+      cost,
+      prefetch,
+    )
   }
 
   var matches = List<Match<Cost>?>.filled(ranges.size, none), run = List<Size>(), next: Size = 0
   while next < ranges.size {
     decreases ranges.size - next
-    invariant if are_forward(ranges) {
+    invariant if proving > 0 and are_forward(ranges) {
       smawk.evaluate.calls.size <= 7 * ranges.size + 3 * partner_count
         and (next == ranges.size or (next == 0 and smawk.evaluate.calls.size == 0))
     }
 
     // Only the items from `next` on may still lack a partner that they should have.
-    invariant matches.size == ranges.size and every item, best in matches {
-      is_in_range(ranges[item], best) or (item >= next and best is none)
+    invariant if proving > 0 {
+      matches.size == ranges.size and every item, best in matches {
+        is_in_range(ranges[item], best) or (item >= next and best is none)
+      }
     }
 
-    next = forward_run(ranges, next, edit run)
-    minima = search_run(
+    next = forward_run<proving>(ranges, next, edit run)
+    minima = search_run<proving, Cost>(
       ranges,
       partner_count,
       run.size,
@@ -147,12 +165,19 @@ fn is_one_run(ranges: [Range], partner_count: Size) -> Bool {
 // Puts in `run` the items from `first` on, for as long as their ranges move forward, and returns
 // where it stopped. It leaves out those whose range is empty, so that they don't break a run in
 // two.
-fn forward_run(ranges: [Range], first: Size, edit run: List<Size>) -> Size {
-  proved require first < ranges.size
+fn forward_run<proving>(ranges: [Range], first: Size, edit run: List<Size>) -> Size {
+  proved require if proving > 0 { first < ranges.size }
   claim first >= ranges.size or result > first
-  claim result <= ranges.size and run.size <= ranges.size and is_forward_run(ranges, run)
-  claim every item in first..result { ranges[item].is_empty() or run.has(item) }
-  claim if are_forward(ranges) { result == ranges.size }
+  claim every item in run { item < ranges.size }
+  claim if proving > 0 {
+    result <= ranges.size and run.size <= ranges.size and is_forward_run(ranges, run)
+  }
+
+  claim if proving > 0 {
+    every item in first..result { ranges[item].is_empty() or run.has(item) }
+  }
+
+  claim if proving > 0 and are_forward(ranges) { result == ranges.size }
 
   run.clear()
   for item in first..ranges.size {
@@ -165,7 +190,7 @@ fn forward_run(ranges: [Range], first: Size, edit run: List<Size>) -> Size {
 }
 
 // Searches for the items item_at(0) to item_at(size - 1), whose ranges move forward.
-fn search_run<Cost: Ordered + Addable, E>(
+fn search_run<proving, Cost: Ordered + Addable, E>(
   ranges: [Range],
   partner_count: Size,
   size: Size,
@@ -176,38 +201,44 @@ fn search_run<Cost: Ordered + Addable, E>(
 ) -> List<Match<Cost>?> fails E {
   spec whole = model_of(ranges, partner_count)
 
-  proved require are_within(ranges, partner_count), is_forward_run(ranges, run)
-  proved require run.size == size and every row, item in run { item_at(row) == item }
-  claim before smawk.evaluate(row, partner) { 0 <= row < size and whole.allows(run[row], partner) }
-  claim smawk.evaluate.calls.size <= 7 * size + 3 * partner_count
-  claim if succeeds { result.size == size }
-  claim if succeeds {
+  proved require if proving > 0 {
+    are_within(ranges, partner_count)
+      and is_forward_run(ranges, run)
+      and run.size == size
+      and every row, item in run { item_at(row) == item }
+  }
+
+  claim before smawk.evaluate(row, partner) {
+    if proving > 0 { 0 <= row < size and whole.allows(run[row], partner) }
+  }
+
+  claim if proving > 0 { smawk.evaluate.calls.size <= 7 * size + 3 * partner_count }
+  claim if proving > 0 and succeeds { result.size == size }
+  claim if proving > 0 and succeeds {
     every row, best in result { is_in_range(ranges[run[row]], best) }
   }
 
-  claim if succeeds {
+  claim if proving > 0 and succeeds {
     every row, best in result { is_answer(whole, run[row], best, cost) }
   }
 
   if size == 0 { return [] }
   columns = Range { start: ranges[item_at(0)].start, end: ranges[item_at(size - 1)].end }
-  model: ProofOnly<smawk.Model> = proof_only(model_of_run(ranges, run))
-  proof run_is_valid(ranges, partner_count, run)
+  model: ProofOnly<smawk.Model> =
+    proof_only(if proving > 0 { model_of_run(ranges, run) } else { model_of(ranges, 0) })
+  proof if proving > 0 { run_is_valid(ranges, partner_count, run) }
   minima = smawk.row_minima(
-    smawk.Table<1, Cost> { rows: size, columns, blank: 0, model },
+    smawk.Table<proving, Cost> { rows: size, columns, blank: 0, model },
     row => ranges.get(item_at(row)),
     (row, partner) => cost(item_at(row), partner),
     (row, partner) => prefetch(item_at(row), partner),
     found => some(found),
   )
 
-  proof run_is_answered(
-    ranges,
-    partner_count,
-    run,
-    cost,
-    (row, partner) => cost(item_at(row), partner),
-  )
+  proof if proving > 0 {
+    run_is_answered(ranges, partner_count, run, cost, (row, partner) => cost(item_at(row), partner))
+  }
+
   minima
 }
 

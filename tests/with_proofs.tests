@@ -1,0 +1,39 @@
+// The proofs are of the calls in with_proofs. These check that the usual calls do just the same.
+import best_partners { cheapest, cheapest_within }
+import random
+import best_partners/with_proofs
+import ./tables { Length, Movement, any_table, some_ranges, up_to }
+
+type Pairs = List<(Int, Int)>
+
+fn logged(costs: [List<Int>], item: Int, partner: Int, edit priced: Pairs) -> Int {
+  priced.push((item, partner))
+  costs[item][partner]
+}
+
+fn compare_searches(height: Int, width: Int, movement: Movement, seed: u64) {
+  var rng = random.new(seed), priced = Pairs(), proved_priced = Pairs()
+  (costs, items, partners) = (any_table(height, width, edit rng), up_to(height), up_to(width))
+  ranges = some_ranges(height, width, movement, edit rng)
+  expect cheapest(items, partners, (a, b) => logged(costs, a, b, edit priced))
+    == with_proofs.cheapest(items, partners, (a, b) => logged(costs, a, b, edit proved_priced))
+  expect cheapest_within(items, partners, ranges, (a, b) => logged(costs, a, b, edit priced))
+    == with_proofs.cheapest_within(items, partners, ranges, (a, b) => {
+      logged(costs, a, b, edit proved_priced)
+    })
+
+  expect priced == proved_priced
+}
+
+test "the searches price the same pairs in the same order, and get the same answers" (
+  height: Length,
+  extra_width: Length,
+  movement: Movement,
+  seed: u64,
+) {
+  compare_searches(height, 1 + extra_width, movement, seed)
+}
+
+test "so they do on lists that are searched in blocks" {
+  compare_searches(each(1024, 2500), each(3, 40), each(Movement.all), u64(each(0..3)))
+}
