@@ -126,7 +126,7 @@ pub fn find_violation(costs: Table) -> Violation<Int>? {
   claim succeeds
     and if result is some(violation) { costs.is_broken_by(violation) } else { costs.is_uncrossed() }
 
-  found = best_partners.find_violation(costs.items, costs.partners, look_up)
+  found = with_proofs.find_violation(costs.items, costs.partners, look_up)
   prove if found is some(violation) { costs.is_broken_by(violation) }
   proof if found is none {
     prove every item in 1..costs.items.size {
@@ -161,7 +161,7 @@ pub fn find_violation_within(costs: Table, ranges: [Range]) -> Violation<Int>? {
       }
   }
 
-  found = best_partners.find_violation_within(costs.items, costs.partners, ranges, look_up)
+  found = with_proofs.find_violation_within(costs.items, costs.partners, ranges, look_up)
   proof if found is none {
     prove every b in 0..costs.items.size {
       every a in 0..b {

@@ -30,9 +30,15 @@ pub fn find_violation<Item, Partner, Cost: Ordered + Addable, E>(
   partners: [Partner],
   cost: fn(Item, Partner) -> Cost fails E,
 ) -> Violation<Cost>? fails NotFinite | E {
-  claim before smawk.evaluate(item, partner) { 0 <= item < items.size and partner < partners.size }
+  check<0, Item, Partner, Cost>(items, partners, cost)
+}
 
-  first_violation(
+internal inline fn check<proving, Item, Partner, Cost: Ordered + Addable, E>(
+  items: [Item],
+  partners: [Partner],
+  cost: fn(Item, Partner) -> Cost fails E,
+) -> Violation<Cost>? fails NotFinite | E {
+  first_violation<proving, Cost>(
     items.size,
     partners.size,
     proof_only(smawk.Model.unlimited(items.size, Range { start: 0, end: partners.size })),
@@ -49,12 +55,17 @@ pub fn find_violation_within<Item, Partner, Cost: Ordered + Addable, E>(
   ranges: [Range],
   cost: fn(Item, Partner) -> Cost fails E,
 ) -> Violation<Cost>? fails BadRanges | NotFinite | E {
-  claim before smawk.evaluate(item, partner) {
-    0 <= item < ranges.size and ranges[item].start <= partner < ranges[item].end
-  }
+  check_within<0, Item, Partner, Cost>(items, partners, ranges, cost)
+}
 
+internal inline fn check_within<proving, Item, Partner, Cost: Ordered + Addable, E>(
+  items: [Item],
+  partners: [Partner],
+  ranges: [Range],
+  cost: fn(Item, Partner) -> Cost fails E,
+) -> Violation<Cost>? fails BadRanges | NotFinite | E {
   check_ranges(ranges, items.size, partners.size)
-  first_violation(
+  first_violation<proving, Cost>(
     items.size,
     partners.size,
     proof_only(model_of(ranges, partners.size)),
@@ -65,25 +76,35 @@ pub fn find_violation_within<Item, Partner, Cost: Ordered + Addable, E>(
 
 // Neighboring partners are enough, since the condition for any two is the sum of those between
 // them.
-inline fn first_violation<Cost: Ordered + Addable, E>(
+inline fn first_violation<proving, Cost: Ordered + Addable, E>(
   item_count: Size,
   partner_count: Size,
   model: ProofOnly<smawk.Model>,
   range_of: pure fn(Int) -> Range?,
   cost: fn(Int, Size) -> Cost? fails E,
 ) -> Violation<Cost>? fails NotFinite | E {
-  proved require model.ranges.size == item_count and model.has_ranges(range_of)
-  proved require model.columns == Range { start: 0, end: partner_count }
-  proved require every range in model.ranges { range.start >= 0 }
-  claim before smawk.evaluate(item, partner) { model.allows(item, partner) }
-  claim if succeeds and result is some(violation) { is_violation(model, violation, cost) }
-  claim if succeeds and result is none {
+  proved require if proving > 0 {
+    model.ranges.size == item_count
+      and model.has_ranges(range_of)
+      and model.columns == Range { start: 0, end: partner_count }
+      and every range in model.ranges { range.start >= 0 }
+  }
+
+  claim before smawk.evaluate(item, partner) {
+    if proving > 0 { model.allows(item, partner) }
+  }
+
+  claim if proving > 0 and succeeds and result is some(violation) {
+    is_violation(model, violation, cost)
+  }
+
+  claim if proving > 0 and succeeds and result is none {
     every right in 1..partner_count { is_uncrossed_before(model, right, item_count, cost) }
   }
 
   var known = List<Cost>.filled(item_count, 0)
   for right in 1..partner_count {
-    found = violation_before(right, edit known, model, range_of, cost)
+    found = violation_before<proving, Cost>(right, edit known, model, range_of, cost)
     if found is not none { return found }
   }
 
@@ -95,19 +116,27 @@ inline fn first_violation<Cost: Ordered + Addable, E>(
 //
 // `known` has the costs of that earlier partner, for the items that were compared on the last call,
 // and is left with those of `right`.
-fn violation_before<Cost: Ordered + Addable, E>(
+fn violation_before<proving, Cost: Ordered + Addable, E>(
   right: Size,
   edit known: [Cost],
   model: ProofOnly<smawk.Model>,
   range_of: pure fn(Int) -> Range?,
   cost: fn(Int, Size) -> Cost? fails E,
 ) -> Violation<Cost>? fails NotFinite | E {
-  spec is_sound = are_known(model, right - 1, old known, 0, (old known).size, cost)
+  spec is_sound = proving > 0 and are_known(model, right - 1, old known, 0, (old known).size, cost)
 
   require right > 0
-  proved require model.ranges.size == known.size and model.has_ranges(range_of)
-  proved require model.columns.start == 0 and right < model.columns.end
-  claim before smawk.evaluate(item, partner) { model.allows(item, partner) }
+  proved require if proving > 0 {
+    model.ranges.size == known.size
+      and model.has_ranges(range_of)
+      and model.columns.start == 0
+      and right < model.columns.end
+  }
+
+  claim before smawk.evaluate(item, partner) {
+    if proving > 0 { model.allows(item, partner) }
+  }
+
   claim if succeeds and is_sound and result is some(violation) {
     is_violation(model, violation, cost)
   }
@@ -120,7 +149,10 @@ fn violation_before<Cost: Ordered + Addable, E>(
   left = right - 1
   var earlier = -1, earlier_left: Cost = 0, earlier_right: Cost = 0
   for item in 0..known.size {
-    invariant -1 <= earlier < item and none_has_step(model.ranges, earlier + 1, item, right)
+    invariant if proving > 0 {
+      -1 <= earlier < item and none_has_step(model.ranges, earlier + 1, item, right)
+    }
+
     invariant if is_sound and earlier >= 0 {
       has_step(model.ranges[earlier], right)
         and is_known(earlier, left, earlier_left, cost)
@@ -131,10 +163,10 @@ fn violation_before<Cost: Ordered + Addable, E>(
     invariant if is_sound { is_uncrossed_before(model, right, item, cost) }
 
     range = smawk.row_range(item, range_of)
-    prove range == model.ranges[item]
+    prove if proving > 0 { range == model.ranges[item] }
     if not (range.start < right < range.end) { continue }
-    to_left = if range.start < left { known[item] } else { price(item, left, cost) }
-    to_right = price(item, right, cost)
+    to_left = if range.start < left { known[item] } else { price<proving, Cost>(item, left, cost) }
+    to_right = price<proving, Cost>(item, right, cost)
     known[item] = to_right
     if exact.quick_sum_exceeds(earlier_left, to_right, earlier_right, to_left) and earlier >= 0 {
       return Violation {
@@ -155,12 +187,12 @@ fn violation_before<Cost: Ordered + Addable, E>(
   none
 }
 
-inline fn price<Cost: Ordered + Addable, E>(
+inline fn price<proving, Cost: Ordered + Addable, E>(
   item: Size,
   partner: Size,
   cost: fn(Int, Size) -> Cost? fails E,
 ) -> Cost fails NotFinite | E {
-  amount = smawk.evaluate<1, Cost>(item, partner, cost)
+  amount = smawk.evaluate<proving, Cost>(item, partner, cost)
   if amount - amount != 0 { fail NotFinite { item, partner } }  // It's NaN unless amount is finite.
   amount
 }

@@ -5,7 +5,7 @@
 
 pub module
 
-import ./best_partners { BadRanges, Match, NoPartners, Range, are_forward }
+import ./best_partners { BadRanges, Match, NoPartners, NotFinite, Range, Violation, are_forward }
 import ./smawk
 
 pub fn cheapest<Item, Partner, Cost: Ordered + Plain, E>(
@@ -29,4 +29,27 @@ pub fn cheapest_within<Item, Partner, Cost: Ordered + Addable, E>(
   }
 
   best_partners.search_within<1, Item, Partner, Cost>(items, partners, ranges, cost)
+}
+
+pub fn find_violation<Item, Partner, Cost: Ordered + Addable, E>(
+  items: [Item],
+  partners: [Partner],
+  cost: fn(Item, Partner) -> Cost fails E,
+) -> Violation<Cost>? fails NotFinite | E {
+  claim before smawk.evaluate(item, partner) { 0 <= item < items.size and partner < partners.size }
+
+  best_partners.check<1, Item, Partner, Cost>(items, partners, cost)
+}
+
+pub fn find_violation_within<Item, Partner, Cost: Ordered + Addable, E>(
+  items: [Item],
+  partners: [Partner],
+  ranges: [Range],
+  cost: fn(Item, Partner) -> Cost fails E,
+) -> Violation<Cost>? fails BadRanges | NotFinite | E {
+  claim before smawk.evaluate(item, partner) {
+    0 <= item < ranges.size and ranges[item].start <= partner < ranges[item].end
+  }
+
+  best_partners.check_within<1, Item, Partner, Cost>(items, partners, ranges, cost)
 }

@@ -1,8 +1,8 @@
 // The proofs are of the calls in with_proofs. These check that the usual calls do just the same.
-import best_partners { cheapest, cheapest_within }
+import best_partners { cheapest, cheapest_within, find_violation, find_violation_within }
 import random
 import best_partners/with_proofs
-import ./tables { Length, Movement, any_table, some_ranges, up_to }
+import ./tables { Length, Movement, any_table, some_ranges, uncrossed_table, up_to }
 
 type Pairs = List<(Int, Int)>
 
@@ -36,4 +36,33 @@ test "the searches price the same pairs in the same order, and get the same answ
 
 test "so they do on lists that are searched in blocks" {
   compare_searches(each(1024, 2500), each(3, 40), each(Movement.all), u64(each(0..3)))
+}
+
+test "the checks price the same pairs in the same order, and name the same pairings" (
+  height: Length,
+  width: Length,
+  movement: Movement,
+  is_uncrossed: Bool,
+  seed: u64,
+) {
+  var rng = random.new(seed), priced = Pairs(), proved_priced = Pairs()
+  costs = if is_uncrossed {
+    uncrossed_table(height, width, edit rng)
+  } else {
+    any_table(height, width, edit rng)
+  }
+
+  (items, partners) = (up_to(height), up_to(width))
+  ranges = some_ranges(height, width, movement, edit rng)
+  expect find_violation(items, partners, (a, b) => logged(costs, a, b, edit priced))
+    == with_proofs.find_violation(items, partners, (a, b) => {
+      logged(costs, a, b, edit proved_priced)
+    })
+
+  expect find_violation_within(items, partners, ranges, (a, b) => logged(costs, a, b, edit priced))
+    == with_proofs.find_violation_within(items, partners, ranges, (a, b) => {
+      logged(costs, a, b, edit proved_priced)
+    })
+
+  expect priced == proved_priced
 }
