@@ -13,7 +13,7 @@ pub module
 import ./convolution
 import ./exact
 import ./smawk
-import ./splits { is_cheapest_split, is_convex, least_cost_overflows }
+import ./splits { is_convex }
 
 part curves, ranges, uncrossing, proofs/ranges, proofs/uncrossing
 

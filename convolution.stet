@@ -26,25 +26,27 @@ inline fn overshoot(convex: [Int], convex_share: Int) -> Int {
 }
 
 // Combines a convex curve with another by SMAWK alone, in sums that can't overflow.
-internal fn combine_any(convex: [Int], other: [Int]) -> List<Split> fails BadCurves {
-  proved require is_convex(convex)
-  claim if fails {
+internal fn combine_any<proving>(convex: [Int], other: [Int]) -> List<Split> fails BadCurves {
+  proved require if proving > 0 { is_convex(convex) }
+  claim if proving > 0 and fails {
     fails :overflow(amount) and least_cost_overflows(convex, other, amount)
   }
 
-  claim if succeeds {
+  claim if proving > 0 and succeeds {
     result.size == amount_count(convex, other) and are_cheapest(convex, other, 0, result)
   }
 
   if convex.is_empty() or other.is_empty() { return [] }
   count = convex.size + other.size - 1
-  shares = best_shares(convex, other)
+  shares = best_shares<proving>(convex, other)
   var splits = List<Split>()
   splits.reserve_exact(count)
   for amount, share in shares {
-    invariant splits.size == amount and are_cheapest(convex, other, 0, splits)
+    invariant if proving > 0 {
+      splits.size == amount and are_cheapest(convex, other, 0, splits)
+    }
 
-    proof best_is_cheapest(convex, other, amount)
+    proof if proving > 0 { best_is_cheapest(convex, other, amount) }
     cost = convex[amount - share].checked_add(other[share]) else fail :overflow(amount)
     splits.push(Split { convex_share: amount - share, other_share: share, cost })
   }
@@ -52,17 +54,16 @@ internal fn combine_any(convex: [Int], other: [Int]) -> List<Split> fails BadCur
   splits
 }
 
-fn best_shares(convex: [Int], other: [Int]) -> List<Size> {
+fn best_shares<proving>(convex: [Int], other: [Int]) -> List<Size> {
   require convex.size > 0, other.size > 0
-  proved require is_convex(convex)
-  claim result.size == amount_count(convex, other)
-  claim every amount, share in result { share == best_share(convex, other, amount) }
+  proved require if proving > 0 { is_convex(convex) }
+  claim if proving > 0 { result.size == amount_count(convex, other) }
+  claim if proving > 0 {
+    every amount, share in result { share == best_share(convex, other, amount) }
+  }
 
-  table = smawk.unlimited_table<1, i128>(convex.size + other.size - 1, Range {
-    start: 0,
-    end: other.size,
-  })
-
+  count = convex.size + other.size - 1
+  table = smawk.unlimited_table<proving, i128>(count, Range { start: 0, end: other.size })
   shares = smawk.row_minima(
     table,
     _ => smawk.any_column,
@@ -71,21 +72,23 @@ fn best_shares(convex: [Int], other: [Int]) -> List<Size> {
     found => found.partner,
   )
 
-  proof ranks_are_monotone(
-    convex,
-    other,
-    1 << 64,
-    0,
-    1,
-    table.model,
-    (amount, share) => wide_rank(convex, other, amount, share),
-  )
-  prove every amount, share in shares {
-    is_least(convex, other, 1 << 64, amount, share, 0, other.size)
-  }
+  proof if proving > 0 {
+    ranks_are_monotone(
+      convex,
+      other,
+      1 << 64,
+      0,
+      1,
+      table.model,
+      (amount, share) => wide_rank(convex, other, amount, share),
+    )
+    prove every amount, share in shares {
+      is_least(convex, other, 1 << 64, amount, share, 0, other.size)
+    }
 
-  prove every amount, share in shares { share == best_share(convex, other, amount) } by {
-    least_is_best(convex, other, 1 << 64, amount, share)
+    prove every amount, share in shares { share == best_share(convex, other, amount) } by {
+      least_is_best(convex, other, 1 << 64, amount, share)
+    }
   }
 
   shares
@@ -104,11 +107,11 @@ internal fn is_small(curve: [Int]) -> Bool {
   all_parts(curve, part => has_small_costs(part))
 }
 
-internal fn is_small_and_convex(curve: [Int]) -> Bool {
-  claim if result { are_small(curve) and is_convex(curve) }
+internal fn is_small_and_convex<proving>(curve: [Int]) -> Bool {
+  claim if proving > 0 and result { are_small(curve) and is_convex(curve) }
 
-  passed = all_parts(curve, part => has_small_costs(part) and has_growing_steps(part))
-  proof if passed {
+  passed = all_parts(curve, part => has_small_costs(part) and has_growing_steps<proving>(part))
+  proof if proving > 0 and passed {
     prove every at in 1..curve.size - 1 { 2 * curve[at] <= curve[at - 1] + curve[at + 1] } by {
       part_has(curve, at - 1)
     }
@@ -138,9 +141,9 @@ simd fn has_small_costs(part: [Int]) -> Bool {
 }
 
 // The costs have to be small.
-simd fn has_growing_steps(part: [Int]) -> Bool {
-  proved require are_small(part)
-  claim if result { is_convex(part) }
+simd fn has_growing_steps<proving>(part: [Int]) -> Bool {
+  proved require if proving > 0 { are_small(part) }
+  claim if proving > 0 and result { is_convex(part) }
 
   var bends = 0
   for at in 2..part.size {
@@ -153,78 +156,107 @@ simd fn has_growing_steps(part: [Int]) -> Bool {
 // Combines a convex curve with another, if both are small. SMAWK splits one amount in each
 // `stretch`, and the rest are found by halving. That looks at a share once for each halving, but
 // it's quicker, since it can use vectors and every core.
-internal fn combine_small(convex: [Int], other: [Int], stretch: Size = job_size) -> List<Split> {
+internal fn combine_small<proving>(
+  convex: [Int],
+  other: [Int],
+  stretch: Size = job_size,
+) -> List<Split> {
   require stretch > 0
-  proved require is_convex(convex), are_small(convex), are_small(other)
-  claim result.size == amount_count(convex, other) and are_cheapest(convex, other, 0, result)
+  proved require if proving > 0 { is_convex(convex) and are_small(convex) and are_small(other) }
+  claim if proving > 0 {
+    result.size == amount_count(convex, other) and are_cheapest(convex, other, 0, result)
+  }
 
   if convex.is_empty() or other.is_empty() { return [] }
   count = convex.size + other.size - 1
   var splits = List.filled(count, Split { convex_share: 0, other_share: 0, cost: 0 })
   if count <= stretch {
-    halve(convex, other, 0, 0, other.size - 1, edit splits)
+    halve<proving>(convex, other, 0, 0, other.size - 1, edit splits)
     return splits
   }
 
-  bounds = share_bounds(convex, other, stretch)
+  bounds = share_bounds<proving>(convex, other, stretch)
   splits.parallel_chunks(stretch, (first, edit part) => {
-    invariant every amount in 0..min(first, count) {
-      is_right(convex, other, amount, splits[amount])
+    invariant if proving > 0 {
+      every amount in 0..min(first, count) { is_right(convex, other, amount, splits[amount]) }
     }
 
-    proof stretch_is_bounded(convex, other, stretch, bounds, first, part.size)
-    halve(convex, other, first, bounds[first / stretch], bounds[first / stretch + 1], edit part)
+    proof if proving > 0 {
+      stretch_is_bounded(convex, other, stretch, bounds, first, part.size)
+    }
+
+    halve<proving>(
+      convex,
+      other,
+      first,
+      bounds[first / stretch],
+      bounds[first / stretch + 1],
+      edit part,
+    )
   })
 
   splits
 }
 
 // The amounts of stretch k take from bounds[k] to bounds[k + 1] of `other`.
-fn share_bounds(convex: [Int], other: [Int], stretch: Size) -> List<Size> {
+fn share_bounds<proving>(convex: [Int], other: [Int], stretch: Size) -> List<Size> {
   require convex.size > 0, other.size > 0, 0 < stretch < convex.size + other.size - 1
-  proved require is_convex(convex), are_small(convex), are_small(other)
-  claim are_bounds(convex, other, stretch, result)
+  proved require if proving > 0 { is_convex(convex) and are_small(convex) and are_small(other) }
+  claim result.size == (convex.size + other.size - 2) / stretch + 2
+  claim if proving > 0 { are_bounds(convex, other, stretch, result) }
 
   // Each job searches its own shares, for every row. There are only a few, so the work stays
   // linear.
   (rows, jobs) = ((convex.size + other.size - 2) / stretch, min(other.size.ceil_div(stretch), 8))
-  prove 0 < rows and rows * stretch < amount_count(convex, other) and 0 < jobs <= other.size
-  proof jobs_share_all(other.size, jobs)
+  proof if proving > 0 {
+    prove 0 < rows and rows * stretch < amount_count(convex, other) and 0 < jobs <= other.size
+    jobs_share_all(other.size, jobs)
+  }
+
   found = parallel.filled_by(jobs, job => {
-    best_of_shares(convex, other, job_shares(other.size, jobs, job), rows, stretch)
+    best_of_shares<proving>(convex, other, job_shares(other.size, jobs, job), rows, stretch)
   })
 
   var bounds: List<Size> = [0]
   for row in 0..rows {
     invariant bounds.size == row + 1 and bounds[0] == 0
-    invariant every done in 1..row + 1 { bounds[done] == best_share(convex, other, done * stretch) }
+    invariant if proving > 0 {
+      every done in 1..row + 1 { bounds[done] == best_share(convex, other, done * stretch) }
+    }
 
-    prove 0 < (row + 1) * stretch <= rows * stretch
-    prove every job in 0..jobs {
-      found[job].size == rows
-        and is_best_of(
-          convex,
-          other,
-          (row + 1) * stretch,
-          job_shares(other.size, jobs, job),
-          found[job][row],
-        )
+    proof if proving > 0 {
+      prove 0 < (row + 1) * stretch <= rows * stretch
+      prove every job in 0..jobs {
+        found[job].size == rows
+          and is_best_of(
+            convex,
+            other,
+            (row + 1) * stretch,
+            job_shares(other.size, jobs, job),
+            found[job][row],
+          )
+      }
     }
 
     var best = found[0][row]
     for job in 1..jobs {
-      invariant is_best_of(
-        convex,
-        other,
-        (row + 1) * stretch,
-        Range { start: 0, end: job_shares(other.size, jobs, job - 1).end },
-        best,
-      )
+      invariant if proving > 0 {
+        is_best_of(
+          convex,
+          other,
+          (row + 1) * stretch,
+          Range { start: 0, end: job_shares(other.size, jobs, job - 1).end },
+          best,
+        )
+      }
 
       if found[job][row].cost < best.cost { best = found[job][row] }
     }
 
-    proof least_is_best(convex, other, 2 * small_limit, (row + 1) * stretch, best.partner)
+    proof if proving > 0 {
+      least_is_best(convex, other, 2 * small_limit, (row + 1) * stretch, best.partner)
+    }
+
     bounds.push(best.partner)
   }
 
@@ -239,7 +271,7 @@ fn job_shares(share_count: Size, jobs: JobCount, job: Int) -> Range {
 }
 
 // Finds the best of some shares for the amounts stretch, 2 * stretch and so on.
-fn best_of_shares(
+fn best_of_shares<proving>(
   convex: [Int],
   other: [Int],
   shares: Range,
@@ -247,24 +279,34 @@ fn best_of_shares(
   stretch: Size,
 ) -> List<Match<Int>> {
   require rows > 0
-  proved require is_convex(convex), are_small(convex), are_small(other)
-  proved require 0 <= shares.start < shares.end <= other.size
-  proved require 0 < rows * stretch < amount_count(convex, other)
-  claim result.size == rows
-  claim every row, found in result {
-    is_best_of(convex, other, (row + 1) * stretch, shares, found)
+  proved require if proving > 0 {
+    is_convex(convex)
+      and are_small(convex)
+      and are_small(other)
+      and 0 <= shares.start < shares.end <= other.size
+      and 0 < rows * stretch < amount_count(convex, other)
   }
 
-  table = smawk.unlimited_table<1, Int>(rows, shares)
-  proof ranks_are_monotone(
-    convex,
-    other,
-    2 * small_limit,
-    stretch,
-    stretch,
-    table.model,
-    (row, share) => small_rank(convex, other, row, stretch, share),
-  )
+  claim if proving > 0 { result.size == rows }
+  claim if proving > 0 {
+    every row, found in result {
+      is_best_of(convex, other, (row + 1) * stretch, shares, found)
+    }
+  }
+
+  table = smawk.unlimited_table<proving, Int>(rows, shares)
+  proof if proving > 0 {
+    ranks_are_monotone(
+      convex,
+      other,
+      2 * small_limit,
+      stretch,
+      stretch,
+      table.model,
+      (row, share) => small_rank(convex, other, row, stretch, share),
+    )
+  }
+
   smawk.row_minima(
     table,
     _ => smawk.any_column,
@@ -282,7 +324,7 @@ inline fn small_rank(convex: [Int], other: [Int], row: Int, stretch: Size, share
 }
 
 // Splits the amounts from `first` on, which are known to take from `low` to `high` of `other`.
-simd fn halve(
+simd fn halve<proving>(
   convex: [Int],
   other: [Int],
   first: Size,
@@ -292,25 +334,33 @@ simd fn halve(
 ) {
   require splits.size > 0, low <= high < other.size
   decreases splits.size
-  proved require is_convex(convex), are_small(convex), are_small(other)
-  proved require first + splits.size <= amount_count(convex, other)
-  proved require low <= best_share(convex, other, first)
-  proved require best_share(convex, other, first + splits.size - 1) <= high < other.size
-  claim never panics except ["deep recursion"]
-  claim are_cheapest(convex, other, first, splits)
+  proved require if proving > 0 {
+    is_convex(convex)
+      and are_small(convex)
+      and are_small(other)
+      and first + splits.size <= amount_count(convex, other)
+      and low <= best_share(convex, other, first)
+      and best_share(convex, other, first + splits.size - 1) <= high < other.size
+  }
+
+  claim if proving > 0 { are_cheapest(convex, other, first, splits) }
 
   if low == high {
-    prove every amount in first..first + splits.size {
-      best_share(convex, other, amount) == low
-    } by {
-      best_moves_forward(convex, other, first, amount)
-      best_moves_forward(convex, other, amount, first + splits.size - 1)
+    proof if proving > 0 {
+      prove every amount in first..first + splits.size {
+        best_share(convex, other, amount) == low
+      } by {
+        best_moves_forward(convex, other, first, amount)
+        best_moves_forward(convex, other, amount, first + splits.size - 1)
+      }
     }
 
     for at, cost in convex[first - low..first - low + splits.size] {
-      invariant every done in 0..at { is_right(convex, other, first + done, splits[done]) }
+      invariant if proving > 0 {
+        every done in 0..at { is_right(convex, other, first + done, splits[done]) }
+      }
 
-      proof best_is_cheapest(convex, other, first + at)
+      proof if proving > 0 { best_is_cheapest(convex, other, first + at) }
       splits[at] = Split {
         convex_share: first - low + at,
         other_share: low,
@@ -323,27 +373,30 @@ simd fn halve(
 
   middle = splits.size / 2
   amount = first + middle
-  proof best_moves_forward(convex, other, first, amount)
-  proof best_moves_forward(convex, other, amount, first + splits.size - 1)
-  proof best_is_cheapest(convex, other, amount)
+  proof if proving > 0 {
+    best_moves_forward(convex, other, first, amount)
+    best_moves_forward(convex, other, amount, first + splits.size - 1)
+    best_is_cheapest(convex, other, amount)
+  }
+
   (start, end) = (max(low, amount + 1 - convex.size), min(high, amount) + 1)
-  (share, cost) = cheapest_share(convex, other, amount, start, end)
+  (share, cost) = cheapest_share<proving>(convex, other, amount, start, end)
   splits[middle] = Split { convex_share: amount - share, other_share: share, cost }
   if middle > 0 {
-    proof best_moves_forward(convex, other, amount - 1, amount)
-    halve(convex, other, first, low, share, edit splits[..middle])
+    proof if proving > 0 { best_moves_forward(convex, other, amount - 1, amount) }
+    halve<proving>(convex, other, first, low, share, edit splits[..middle])
   }
 
   if middle + 1 < splits.size {
-    proof best_moves_forward(convex, other, amount, amount + 1)
-    halve(convex, other, amount + 1, share, high, edit splits[middle + 1..])
+    proof if proving > 0 { best_moves_forward(convex, other, amount, amount + 1) }
+    halve<proving>(convex, other, amount + 1, share, high, edit splits[middle + 1..])
   }
 }
 
 const lanes = 8
 
 // Scans the shares start..end of an amount, and returns the first of the cheapest, and its cost.
-inline fn cheapest_share(
+inline fn cheapest_share<proving>(
   convex: [Int],
   other: [Int],
   amount: Int,
@@ -353,16 +406,21 @@ inline fn cheapest_share(
   spec goal = best_share(convex, other, amount)
 
   require 0 <= start < end <= other.size, end - 1 <= amount, amount - start < convex.size
-  proved require start <= goal < end
-  claim start <= result.0 < end
-  claim result.0 == goal and result.1 == cost_of(convex, other, amount, goal)
+  proved require if proving > 0 { start <= goal < end }
+  claim if proving > 0 { start <= result.0 < end }
+  claim if proving > 0 {
+    result.0 == goal and result.1 == cost_of(convex, other, amount, goal)
+  }
 
-  proof best_is_least(convex, other, amount)
+  proof if proving > 0 { best_is_least(convex, other, amount) }
   var best: Int = start, least = convex[amount - start] + other[start]
   if end - start < 2 * lanes {
     for share in start + 1..end {
-      invariant start <= best < share and least == cost_of(convex, other, amount, best)
-      invariant goal >= share or best == goal
+      invariant if proving > 0 {
+        start <= best < share and least == cost_of(convex, other, amount, best)
+      }
+
+      invariant if proving > 0 { goal >= share or best == goal }
 
       cost = convex[amount - share] + other[share]
       best = if cost < least { share } else { best }
@@ -377,18 +435,20 @@ inline fn cheapest_share(
   spec var goal_lane = 0
   while next < end {
     decreases end + lanes - next
-    invariant start <= next < end + lanes and 0 <= goal_lane < lanes
-    invariant every lane in 0..lanes {
-      start <= shares[lane] <= min(next, end - lanes) + lane
-        and costs[lane] == cost_of(convex, other, amount, shares[lane])
+    invariant if proving > 0 { start <= next < end + lanes and 0 <= goal_lane < lanes }
+    invariant if proving > 0 {
+      every lane in 0..lanes {
+        start <= shares[lane] <= min(next, end - lanes) + lane
+          and costs[lane] == cost_of(convex, other, amount, shares[lane])
+      }
     }
 
-    invariant goal >= next or shares[goal_lane] == goal
+    invariant if proving > 0 { goal >= next or shares[goal_lane] == goal }
 
     first = min(next, end - lanes)  // The last group overlaps the one before.
     spec goal_lane = if next <= goal < next + lanes { goal - first } else { goal_lane }
     for lane in 0..lanes {
-      invariant if goal < next or (goal < next + lanes and goal_lane < lane) {
+      invariant if proving > 0 and (goal < next or (goal < next + lanes and goal_lane < lane)) {
         shares[goal_lane] == goal
       }
 
@@ -401,15 +461,17 @@ inline fn cheapest_share(
   }
 
   for lane in 0..lanes {
-    invariant least >= cost_of(convex, other, amount, goal)
-      and (lane <= goal_lane or least == costs[goal_lane])
+    invariant if proving > 0 {
+      least >= cost_of(convex, other, amount, goal)
+        and (lane <= goal_lane or least == costs[goal_lane])
+    }
 
     least = min(least, costs[lane])
   }
 
   best = end
   for lane in 0..lanes {
-    invariant best >= goal and (lane <= goal_lane or best == goal)
+    invariant if proving > 0 { best >= goal and (lane <= goal_lane or best == goal) }
 
     best = min(best, if costs[lane] == least { shares[lane] } else { end })
   }

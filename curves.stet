@@ -24,26 +24,16 @@ BadCurves is Shown {
 // The steps of `convex` must never get smaller, and `other` can have any shape. Costs are whole
 // numbers, because rounded sums wouldn't meet the uncrossing condition.
 pub fn combine(convex: [Int], other: [Int]) -> List<Split> fails BadCurves {
-  claim (fails :not_convex(_)) == not is_convex(convex)
-  claim if fails :overflow(amount) { least_cost_overflows(convex, other, amount) }
-  claim if succeeds {
-    result.size
-      == if convex.is_empty() or other.is_empty() { 0 } else { convex.size + other.size - 1 }
-  }
+  split_all<0>(convex, other)
+}
 
-  claim if succeeds {
-    every amount, split in result {
-      split.convex_share + split.other_share == amount
-        and is_cheapest_split(convex, other, amount, split.other_share, split.cost)
-    }
-  }
-
-  if convolution.is_small_and_convex(convex) and convolution.is_small(other) {
-    return convolution.combine_small(convex, other)
+internal inline fn split_all<proving>(convex: [Int], other: [Int]) -> List<Split> fails BadCurves {
+  if convolution.is_small_and_convex<proving>(convex) and convolution.is_small(other) {
+    return convolution.combine_small<proving>(convex, other)
   }
 
   check_convex(convex)
-  convolution.combine_any(convex, other)
+  convolution.combine_any<proving>(convex, other)
 }
 
 fn check_convex(curve: [Int]) fails BadCurves {

@@ -5,8 +5,11 @@
 
 pub module
 
-import ./best_partners { BadRanges, Match, NoPartners, NotFinite, Range, Violation, are_forward }
+import ./best_partners {
+  BadCurves, BadRanges, Match, NoPartners, NotFinite, Range, Split, Violation, are_forward,
+}
 import ./smawk
+import ./splits { is_cheapest_split, is_convex, least_cost_overflows }
 
 pub fn cheapest<Item, Partner, Cost: Ordered + Plain, E>(
   items: [Item],
@@ -52,4 +55,22 @@ pub fn find_violation_within<Item, Partner, Cost: Ordered + Addable, E>(
   }
 
   best_partners.check_within<1, Item, Partner, Cost>(items, partners, ranges, cost)
+}
+
+pub fn combine(convex: [Int], other: [Int]) -> List<Split> fails BadCurves {
+  claim (fails :not_convex(_)) == not is_convex(convex)
+  claim if fails :overflow(amount) { least_cost_overflows(convex, other, amount) }
+  claim if succeeds {
+    result.size
+      == if convex.is_empty() or other.is_empty() { 0 } else { convex.size + other.size - 1 }
+  }
+
+  claim if succeeds {
+    every amount, split in result {
+      split.convex_share + split.other_share == amount
+        and is_cheapest_split(convex, other, amount, split.other_share, split.cost)
+    }
+  }
+
+  best_partners.split_all<1>(convex, other)
 }

@@ -281,3 +281,22 @@ proof fn ranks_are_monotone<Cost: Ordered + Plain>(
     )
   }
 }
+
+// A claim about panics can't have a condition, so `halve` can't make this one itself.
+internal fn halve_without_panic(
+  convex: [Int],
+  other: [Int],
+  first: Size,
+  low: Size,
+  high: Size,
+  edit splits: [Split],
+) {
+  require splits.size > 0, low <= high < other.size
+  proved require is_convex(convex), are_small(convex), are_small(other)
+  proved require first + splits.size <= amount_count(convex, other)
+  proved require low <= best_share(convex, other, first)
+  proved require best_share(convex, other, first + splits.size - 1) <= high
+  claim never panics except ["deep recursion"]
+
+  halve<1>(convex, other, first, low, high, edit splits)
+}

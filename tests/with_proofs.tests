@@ -1,5 +1,5 @@
 // The proofs are of the calls in with_proofs. These check that the usual calls do just the same.
-import best_partners { cheapest, cheapest_within, find_violation, find_violation_within }
+import best_partners { cheapest, cheapest_within, combine, find_violation, find_violation_within }
 import random
 import best_partners/with_proofs
 import ./tables { Length, Movement, any_table, some_ranges, uncrossed_table, up_to }
@@ -65,4 +65,17 @@ test "the checks price the same pairs in the same order, and name the same pairi
     })
 
   expect priced == proved_priced
+}
+
+test "curves get the same splits, whether their costs are small or large" (
+  convex_size: Length,
+  other_size: Length,
+  is_large: Bool,
+  seed: u64,
+) {
+  var rng = random.new(seed)
+  fee = if is_large { 1 << 62 } else { 0 }
+  convex = List.filled_by(convex_size, units => units * units)
+  other = List.filled_by(other_size, _ => fee + rng.below(200))
+  expect combine(convex, other) == with_proofs.combine(convex, other)
 }
