@@ -37,6 +37,8 @@ pub fn cheapest<Item, Partner, Cost: Ordered + Plain, E>(
   partners: [Partner],
   cost: fn(Item, Partner) -> Cost fails E,
 ) -> List<Match<Cost>> fails NoPartners | E {
+  claim if succeeds { result.size == items.size }
+
   search<0, Item, Partner, Cost>(items, partners, cost)
 }
 

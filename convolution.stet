@@ -32,9 +32,8 @@ internal fn combine_any<proving>(convex: [Int], other: [Int]) -> List<Split> fai
     fails :overflow(amount) and least_cost_overflows(convex, other, amount)
   }
 
-  claim if proving > 0 and succeeds {
-    result.size == amount_count(convex, other) and are_cheapest(convex, other, 0, result)
-  }
+  claim if succeeds { result.size == amount_count(convex, other) }
+  claim if proving > 0 and succeeds { are_cheapest(convex, other, 0, result) }
 
   if convex.is_empty() or other.is_empty() { return [] }
   count = convex.size + other.size - 1
@@ -42,9 +41,8 @@ internal fn combine_any<proving>(convex: [Int], other: [Int]) -> List<Split> fai
   var splits = List<Split>()
   splits.reserve_exact(count)
   for amount, share in shares {
-    invariant if proving > 0 {
-      splits.size == amount and are_cheapest(convex, other, 0, splits)
-    }
+    invariant splits.size == amount
+    invariant if proving > 0 { are_cheapest(convex, other, 0, splits) }
 
     proof if proving > 0 { best_is_cheapest(convex, other, amount) }
     cost = convex[amount - share].checked_add(other[share]) else fail :overflow(amount)
@@ -57,7 +55,7 @@ internal fn combine_any<proving>(convex: [Int], other: [Int]) -> List<Split> fai
 fn best_shares<proving>(convex: [Int], other: [Int]) -> List<Size> {
   require convex.size > 0, other.size > 0
   proved require if proving > 0 { is_convex(convex) }
-  claim if proving > 0 { result.size == amount_count(convex, other) }
+  claim result.size == amount_count(convex, other)
   claim if proving > 0 {
     every amount, share in result { share == best_share(convex, other, amount) }
   }
@@ -163,9 +161,8 @@ internal fn combine_small<proving>(
 ) -> List<Split> {
   require stretch > 0
   proved require if proving > 0 { is_convex(convex) and are_small(convex) and are_small(other) }
-  claim if proving > 0 {
-    result.size == amount_count(convex, other) and are_cheapest(convex, other, 0, result)
-  }
+  claim result.size == amount_count(convex, other)
+  claim if proving > 0 { are_cheapest(convex, other, 0, result) }
 
   if convex.is_empty() or other.is_empty() { return [] }
   count = convex.size + other.size - 1

@@ -24,6 +24,11 @@ BadCurves is Shown {
 // The steps of `convex` must never get smaller, and `other` can have any shape. Costs are whole
 // numbers, because rounded sums wouldn't meet the uncrossing condition.
 pub fn combine(convex: [Int], other: [Int]) -> List<Split> fails BadCurves {
+  claim if succeeds {
+    result.size
+      == if convex.is_empty() or other.is_empty() { 0 } else { convex.size + other.size - 1 }
+  }
+
   split_all<0>(convex, other)
 }
 

@@ -33,6 +33,8 @@ pub fn cheapest_within<Item, Partner, Cost: Ordered + Addable, E>(
   ranges: [Range],
   cost: fn(Item, Partner) -> Cost fails E,
 ) -> List<Match<Cost>?> fails BadRanges | E {
+  claim if succeeds { result.size == items.size }
+
   search_within<0, Item, Partner, Cost>(items, partners, ranges, cost)
 }
 
@@ -80,7 +82,7 @@ inline fn minima_within<proving, Cost: Ordered + Addable, E>(
     smawk.evaluate.calls.size <= 7 * ranges.size + 3 * partner_count
   }
 
-  claim if proving > 0 and succeeds { result.size == ranges.size }
+  claim if succeeds { result.size == ranges.size }
   claim if proving > 0 and succeeds {
     every item, best in result { is_in_range(ranges[item], best) }
   }
@@ -213,7 +215,7 @@ fn search_run<proving, Cost: Ordered + Addable, E>(
   }
 
   claim if proving > 0 { smawk.evaluate.calls.size <= 7 * size + 3 * partner_count }
-  claim if proving > 0 and succeeds { result.size == size }
+  claim if succeeds { result.size == size }
   claim if proving > 0 and succeeds {
     every row, best in result { is_in_range(ranges[run[row]], best) }
   }

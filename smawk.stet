@@ -109,7 +109,7 @@ internal fn row_minima<proving, Cost: Ordered + Plain, Kept: Plain, E>(
     evaluate.calls.size <= 7 * table.rows + 3 * (table.columns.end - table.columns.start)
   }
 
-  claim if proving > 0 and succeeds { result.size == table.rows }
+  claim if succeeds { result.size == table.rows }
   claim if proving > 0 and succeeds { model.are_allowed(result, keep) }
   claim if proving > 0 and succeeds { model.are_answers(result, keep, cost) }
 

@@ -30,6 +30,7 @@ fn find_landmarks<proving, Cost: Ordered + Plain, E>(
   }
 
   claim if proving > 0 { evaluate.calls.size <= count + column_count(levels[depth..]) }
+  claim if succeeds { result.size == table.rows >> depth }
   claim if proving > 0 and succeeds { result.size == count }
   claim if proving > 0 and succeeds {
     model.is_filled(apart - 1, apart, 1, levels[depth].columns(), result)
@@ -106,6 +107,7 @@ inline fn fill_blocks<proving, Cost: Ordered + Plain, Kept: Plain, E>(
   keep: pure fn(Match<Cost>) -> Kept,
 ) fails E {
   spec model = table.model
+  spec is_sized = old minima.size == 0 and landmarks.size == table.rows / block_size
   spec is_sound = proving > 0
     and model.answers(block_size - 1, block_size, 1, landmarks, cost)
     and if model.is_monotone(cost) { model.levels_have_best(levels, cost) }
@@ -127,10 +129,8 @@ inline fn fill_blocks<proving, Cost: Ordered + Plain, Kept: Plain, E>(
     evaluate.calls.size <= table.rows - landmarks.size + column_count(levels[..block_depth])
   }
 
-  claim if proving > 0 and succeeds {
-    minima.size == table.rows and model.are_allowed(minima, keep)
-  }
-
+  claim if succeeds and is_sized { minima.size == table.rows }
+  claim if proving > 0 and succeeds { model.are_allowed(minima, keep) }
   claim if succeeds and is_sound { model.are_answers(minima, keep, cost) }
 
   var block = List.filled(block_size, landmarks[0]), leftmost = table.columns.start
@@ -138,7 +138,7 @@ inline fn fill_blocks<proving, Cost: Ordered + Plain, Kept: Plain, E>(
   var spans = List.filled(block_size, Span { at: 0, last: 0 })
 
   for index in 0..table.rows.ceil_div(block_size) {
-    invariant if proving > 0 {
+    invariant if is_sized {
       minima.size == min(index * block_size, table.rows) and spans.size == block_size
     }
 
