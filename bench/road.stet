@@ -10,12 +10,9 @@ const few = 2_000
 const window = 10_000
 const rounds = 10
 
-// With this bound a cost can't overflow, which keeps the proofs quick (see AGENTS.md).
-type Whole = Int where 0 <= it <= road
-
 data Depot<N> { place: N, fee: N }
 
-fn whole_cost(site: Whole, depot: Depot<Whole>) -> Int {
+fn whole_cost(site: Int, depot: Depot<Int>) -> Int {
   (site - depot.place) * (site - depot.place) + depot.fee
 }
 
@@ -23,12 +20,12 @@ fn float_cost(site: F64, depot: Depot<F64>) -> F64 {
   (site - depot.place) * (site - depot.place) + depot.fee
 }
 
-fn places(count: Size, edit rng: random.Rng) -> List<Whole> {
-  List.filled_by(count, _ => Whole(rng.below(road))).sorted()
+fn places(count: Size, edit rng: random.Rng) -> List<Int> {
+  List.filled_by(count, _ => rng.below(road)).sorted()
 }
 
-fn priced_places(count: Size, most_fee: Int, edit rng: random.Rng) -> List<Depot<Whole>> {
-  places(count, edit rng).map(place => Depot { place, fee: Whole(rng.below(most_fee + 1)) })
+fn priced_places(count: Size, most_fee: Int, edit rng: random.Rng) -> List<Depot<Int>> {
+  places(count, edit rng).map(place => Depot { place, fee: rng.below(most_fee + 1) })
 }
 
 // Prints a total of each call's answers, so that two builds can be compared, and logs its time.

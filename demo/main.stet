@@ -3,7 +3,7 @@ import best_partners {
   Pairing, Range, Violation, cheapest, cheapest_within, combine, find_violation,
 }
 
-data Place { name: Text, km: Int where 0 <= it <= 1000 }
+data Place { name: Text, km: Int }
 
 // Both lists are in order along the road.
 const sites: List<Place> = [

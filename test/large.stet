@@ -7,22 +7,19 @@ import ../plain/plain
 const size = 1_000_000
 const sample_step = 49_999
 
-// With this bound a cost can't overflow, which keeps the proofs quick (see AGENTS.md).
-type Place = Int where 0 <= it < 10 * size
-
 data Wrong { what: Text }
 
 fn confirm(holds: Bool, what: Str) {
   if not holds { fail Wrong { what } }
 }
 
-fn rising(edit rng: random.Rng) -> List<Place> {
-  List.filled_by(size, _ => Place(rng.below(10 * size))).sorted()
+fn rising(edit rng: random.Rng) -> List<Int> {
+  List.filled_by(size, _ => rng.below(10 * size)).sorted()
 }
 
-fn distance(site: Place, depot: Place) -> Int { (site - depot).abs() }
+fn distance(site: Int, depot: Int) -> Int { (site - depot).abs() }
 
-fn scan(site: Place, depots: [Place], range: Range) -> Match<Int>? {
+fn scan(site: Int, depots: [Int], range: Range) -> Match<Int>? {
   partner =
     range.start + try depots[range.start..range.end].find_min_by(depot => distance(site, depot))
   Match<Int> { partner, cost: distance(site, depots[partner]) }
@@ -35,23 +32,8 @@ fn timed<T, E>(name: Str, work: fn() -> T fails E) -> T fails E {
   answer
 }
 
-fn counted_distance(site: Place, depot: Place, edit evaluations: Int) -> Int {
-  evaluations += 1
-  distance(site, depot)
-}
-
-fn confirm_few(evaluations: Int) {
-  Console.print("  {evaluations.with_commas()} evaluations")
-  confirm(evaluations <= 10 * size, "the number of evaluations")
-}
-
-fn try_cheapest(sites: [Place], depots: [Place]) {
-  var evaluations = 0
-  matches = timed(
-    "cheapest",
-    () => cheapest(sites, depots, (site, depot) => counted_distance(site, depot, edit evaluations)),
-  )
-  confirm_few(evaluations)
+fn try_cheapest(sites: [Int], depots: [Int]) {
+  matches = timed("cheapest", () => cheapest(sites, depots, distance))
   for at in 0..size by sample_step {
     confirm(scan(sites[at], depots, Range { start: 0, end: size }) == matches[at], "site {at}")
   }
@@ -59,7 +41,7 @@ fn try_cheapest(sites: [Place], depots: [Place]) {
   confirm(matches == plain.cheapest(sites, depots, distance), "the plain matches")
 }
 
-fn try_sliding_window(sites: [Place], depots: [Place]) {
+fn try_sliding_window(sites: [Int], depots: [Int]) {
   ranges = List.filled_by(size, at => Range { start: at / 2, end: at / 2 + size / 4 })
   matches = timed("cheapest_within", () => cheapest_within(sites, depots, ranges, distance))
   for at in 0..size by sample_step {
@@ -85,6 +67,6 @@ fn main() {
   (sites, depots) = (rising(edit rng), rising(edit rng))
   try_cheapest(sites, depots)
   try_sliding_window(sites, depots)
-  try_combine(depots.map(depot => Int(depot)))
+  try_combine(depots)
   try_combine(List.filled_by(size, units => units * size + rng.below(100 * size)))
 }

@@ -52,6 +52,20 @@ test "long lists take few evaluations, whatever their shape" {
   expect evaluations <= 7 * height + 3 * width
 }
 
+test "lists of a million take few evaluations" {
+  set_time_limit(120s)
+  size = 1_000_000
+  var rng = random.new(1), evaluations = 0
+  sites = List.filled_by(size, _ => rng.below(10 * size)).sorted()
+  depots = List.filled_by(size, _ => rng.below(10 * size)).sorted()
+  _ = cheapest(sites, depots, (site, depot) => {
+    evaluations += 1
+    distance(site, depot)
+  })
+
+  expect evaluations <= 10 * size
+}
+
 test "the lists can hold anything, and costs can be floats or tuples" {
   words: List<Text> = ["a", "three", "seventeen"]
   by_size = cheapest(words, [0.5, 8.0], (word, size) => (F64(word.size) - size).abs())
