@@ -184,3 +184,17 @@ pub fn find_violation_within(costs: Table, ranges: [Range]) -> Violation<Int>? {
 
   found
 }
+
+// The usual calls leave the proofs off. The prover can line the checks up with those above, but
+// not the searches or `combine`, so tests/with_proofs.tests compares those.
+pub fn usual_find_violation(costs: Table) -> Violation<Int>? {
+  claim same as find_violation
+
+  best_partners.find_violation(costs.items, costs.partners, look_up)
+}
+
+pub fn usual_find_violation_within(costs: Table, ranges: [Range]) -> Violation<Int>? {
+  claim same as find_violation_within
+
+  best_partners.find_violation_within(costs.items, costs.partners, ranges, look_up)
+}
