@@ -33,12 +33,13 @@ releases() {
   fi
 }
 
-# The time limit leaves room for a slow machine. Stet saves any proof that took a long search, so
-# having none to save shows that it was quick, whatever the machine.
+# The time limit leaves room for a slow machine, so two other signs show that the search wasn't proved
+# again. The summary names none of its functions, and no proof took long enough to be saved.
 prove_and_run() {
   export STET_CACHE="$PWD.cache"
-  stet prove --time-limit 40 || return
-  stet release --time-limit 40 -o out/main || return
+  summary=$(stet prove --time-limit 120 2>&1) || { echo "$summary"; return 1; }
+  if echo "$summary" | grep smawk; then return 1; fi
+  stet release --time-limit 120 -o out/main || return
   if [ -e proofs/found ]; then echo "A proof took a long search."; return 1; fi
   printed=$(out/main) || return
   if [ "$printed" != "$1" ]; then echo "It printed $printed, and not $1."; return 1; fi
