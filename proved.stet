@@ -187,6 +187,18 @@ pub fn find_violation_within(costs: Table, ranges: [Range]) -> Violation<Int>? {
 
 // The usual calls leave the proofs off. The prover can line the checks up with those above, but
 // not the searches or `combine`, so tests/with_proofs.tests compares those.
+pub fn usual_cheapest(costs: Table) -> List<Match<Int>> {
+  claim fails == (costs.items.size > 0 and costs.partners.size == 0)
+
+  best_partners.cheapest(costs.items, costs.partners, look_up)
+}
+
+pub fn usual_cheapest_within(costs: Table, ranges: [Range]) -> List<Match<Int>?> {
+  claim succeeds == costs.fits(ranges)
+
+  best_partners.cheapest_within(costs.items, costs.partners, ranges, look_up)
+}
+
 pub fn usual_find_violation(costs: Table) -> Violation<Int>? {
   claim same as find_violation
 
