@@ -1,14 +1,8 @@
 # Notes
 
 ## Open questions
-- May an allowed range move backward? SPEC.md only says that it moves. For now it may: the answers
-  stay right, and each step backward costs a new search.
-- Which split wins when two ways of combining the curves tie? For now the curve that needn't be
-  convex plays the partners, so the split that takes least from it wins.
-- May a search's answer change, on costs that break the condition? SPEC.md promises nothing there.
-  For now it may not: the searches make the plain version's comparisons, which limits their speed.
-- Should curves of floats be combined too? For now they must be Ints, since rounded sums can break
-  the uncrossing condition.
+- Does rule 6 cover a claim that a caller of a search or of `combine` never panics, or that a caller
+  of `combine` terminates? For now it doesn't, since Stet needs the search's own proof for those.
 
 ## Rules that must always hold
 1. When uncrossing never costs more, I get the partner that a full scan would give me, and the
@@ -19,8 +13,14 @@
    convex, I'm told so, and get no wrong answer.
 5. The check passes only if the condition holds, and a failed check names four pairings that
    really break it.
+6. Using the package never stops me from proving and releasing claims that don't depend on its
+   answers. That takes seconds, with any call and any cost function.
 
 ## Other rules
+- Ranges may move backward, and curves hold only whole numbers.
+- When two splits tie, the one that takes least from the other curve wins.
+- On costs that break the condition, a search's answers may change from one version to the next.
+  Each is still an allowed pairing at its true cost.
 - There must be one range for each item, with 0 <= start <= end <= the number of partners. A range
   that reaches past the list is refused, and not trimmed.
 - With no items, a search returns an empty list, even if there are no partners.

@@ -83,9 +83,46 @@ distance plus a fee. These are the best times of a call on a shared machine with
 `combine` uses every core on long curves. The other calls run your cost function on the calling
 thread, and the searches are quickest with one that can't fail.
 
+## Your own claims
+A program that has claims of its own is proved and released in seconds, with any cost function. Its
+claims can rely on how many answers a call returns, and on its failing if there are no partners or
+the ranges don't fit.
+
+To rely on which partners or costs come back, make the call through `with_proofs`, which has all
+five:
+
+```stet
+import local/best_partners { Match }
+import local/best_partners/with_proofs
+
+type Km = Int where 0 <= it <= 100_000
+
+fn distance(site: Km, depot: Km) -> Int { (site - depot).abs() }
+
+fn nearest(sites: [Km], depots: [Km]) -> List<Match<Int>> {
+  claim if succeeds {
+    every at, found in result {
+      found.partner < depots.size and found.cost == distance(sites[at], depots[found.partner])
+    }
+  }
+
+  with_proofs.cheapest(sites, depots, distance)
+}
+```
+
+Your program then proves the search again, for your cost function. That takes about 10 seconds here,
+and may take minutes. The function mustn't be able to panic, so bound its types as above: with plain
+Ints, which may overflow, the proof gives up. A claim about costs also needs a function that edits
+no variable and uses no port.
+
+Two other claims need the search's own proof, and so fail with the usual calls: `never panics` on a
+caller of a search or of `combine`, and `terminates` on a caller of `combine`. Through `with_proofs`,
+the first has only been proved for `cheapest`, in a minute and a half. `must terminate` passes.
+
 ## What's proved
-These are proved of the calls that you import, for lists of any length and any table of Int costs.
-The claims are in proved.stet, and on the calls themselves.
+These are proved of the calls in `with_proofs`, for lists of any length and any table of Int costs.
+The claims are in proved.stet and with_proofs.stet. The usual calls run the same source, with a
+switch turned off that only the proofs read.
 
 - When the condition holds, each item gets the partner and cost that a full scan would give it, with
   ties going to the earliest. With ranges, that's a scan of its range, and only the allowed pairs
@@ -106,12 +143,15 @@ The claims are in proved.stet, and on the calls themselves.
   this proof leaves out is for evaluating a pair outside the lists, which other claims rule out.
 
 ### Where the proofs stop
+- Of the usual calls themselves, it's proved how many answers the searches and `combine` return,
+  exactly when the searches fail, and that the two checks give the same results as those in
+  `with_proofs`. **Every other rule above is only tested on them,** since proving it there would make
+  importers prove it too. The tests also check that both kinds of call give the same answers, and
+  price the same pairs in the same order.
 - An evaluation is a call of `smawk.evaluate`, the one helper that prices a pair. That each is one
   call of your cost function, for that pair, and that nothing else calls it, is only tested.
 - The claims on answers are about calls that end without a panic. For `combine`, that there's no
   panic is proved only of its vector code, given enough stack, and is tested for the rest.
-- Your own claims can rely on these, but the search is then proved again for your cost function.
-  That took a minute or two for one that can't panic, and didn't finish for one that may overflow.
 
 ## What's only tested
 - Costs that aren't Ints, including NaN, and cost functions that fail or have effects.
@@ -121,6 +161,7 @@ The claims are in proved.stet, and on the calls themselves.
   evaluations. That's tested in tests/plain.tests and convolution.tests.
 - test/large.stet runs both searches and `combine` on lists of a million, and compares every answer
   with the plain version's.
+- The scripts in test/ prove and release programs that have claims of their own.
 
-No rule depends on a check at run time. `stet add` reports 44 unproved guards and 3 panics, since it
+No rule depends on a check at run time. `stet add` reports 37 unproved guards and 3 panics, since it
 counts without the proofs above. For Int costs, those rule out all but a few in `combine`.

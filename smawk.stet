@@ -14,7 +14,7 @@
 //
 // `proving` is 0 or 1, and only proof code may read it. A program has to prove the claims that it
 // reaches again, for its own cost function, which takes minutes and may not finish. So they only
-// say anything if `proving` is 1. The few that don't ask are about sizes, and are quick to prove.
+// say anything if `proving` is 1. The few that hold either way are about sizes, and quick to prove.
 
 import ./best_partners { Match, Range }
 
