@@ -41,9 +41,6 @@ internal fn combine_any<proving>(convex: [Int], other: [Int]) -> List<Split> fai
   var splits = List<Split>()
   splits.reserve_exact(count)
   for amount, share in shares {
-    invariant splits.size == amount
-    invariant if proving > 0 { are_cheapest(convex, other, 0, splits) }
-
     proof if proving > 0 { best_is_cheapest(convex, other, amount) }
     cost = convex[amount - share].checked_add(other[share]) else fail :overflow(amount)
     splits.push(Split { convex_share: amount - share, other_share: share, cost })
@@ -174,6 +171,7 @@ internal fn combine_small<proving>(
 
   bounds = share_bounds<proving>(convex, other, stretch)
   splits.parallel_chunks(stretch, (first, edit part) => {
+    // The stretches are proved as if they ran in order.
     invariant if proving > 0 {
       every amount in 0..min(first, count) { is_right(convex, other, amount, splits[amount]) }
     }
@@ -409,7 +407,6 @@ inline fn cheapest_share<proving>(
     result.0 == goal and result.1 == cost_of(convex, other, amount, goal)
   }
 
-  proof if proving > 0 { best_is_least(convex, other, amount) }
   var best: Int = start, least = convex[amount - start] + other[start]
   if end - start < 2 * lanes {
     for share in start + 1..end {

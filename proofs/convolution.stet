@@ -81,15 +81,6 @@ spec fn best_share(convex: [Int], other: [Int], amount: Int) -> Int {
   best_before(convex, other, amount, min(amount + 1, other.size))
 }
 
-proof fn best_is_least(convex: [Int], other: [Int], amount: Int) {
-  require 0 <= amount < amount_count(convex, other)
-  claim every share in 0..other.size {
-    if is_split(convex, other, amount, share) {
-      is_no_worse(convex, other, amount, best_share(convex, other, amount), share)
-    }
-  }
-}
-
 proof fn best_is_cheapest(convex: [Int], other: [Int], amount: Int) {
   spec share = best_share(convex, other, amount)
 

@@ -171,12 +171,6 @@ spec fn Model.hides_best<Cost: Ordered + Plain, E>(
   }
 }
 
-proof fn row_is_in_level(rows: Rows, size: Int, model: Model, at: Int) {
-  require rows.fit(size, model), 0 <= at < size, is_in_level(at, rows.step)
-  claim 0 <= rows.row(at) < model.ranges.size
-    and is_in_level(rows.row(at), rows.spacing * rows.step)
-}
-
 proof fn own_row_can_scan<Cost: Plain>(pass: Pass, minima: [Match<Cost>], at: Int) {
   spec (rows, model) = (pass.rows, pass.model)
 
@@ -203,7 +197,6 @@ proof fn own_row_hides_best<Cost: Ordered + Plain, E>(
   claim model.hides_best(row, pass.columns, low, high, cost)
 
   next_own_row(at, rows.step)
-  row_is_in_level(rows, minima.size, model, at)
 
   prove every best in 0..model.columns.end {
     if model.is_best(row, best, cost) { low <= best <= high and pass.columns.has(best) }
@@ -392,8 +385,6 @@ proof fn rows_keep_apart<Cost: Plain>(pass: Pass, minima: [Match<Cost>], at: Int
   require is_in_level(at, step), is_in_level(later, step)
 
   claim pass.most(minima, at) <= pass.least(minima, later)
-
-  if is_own(at, step) { next_own_row(at, step) }
 }
 
 proof fn pass_ends<Cost: Plain>(pass: Pass, was: [Match<Cost>], now: [Match<Cost>], done: Int) {
@@ -405,6 +396,7 @@ proof fn pass_ends<Cost: Plain>(pass: Pass, was: [Match<Cost>], now: [Match<Cost
   claim now.size == was.size
   claim if is_in_level(was.size - 1, 2 * step) { identical(now[was.size - 1], was[was.size - 1]) }
 
+  // Each answer lies within its row's bounds, which is what keeps the rows in order.
   prove every at, found in now {
     if is_in_level(at, step) {
       pass.least(was, at) <= found.partner <= pass.most(was, at)

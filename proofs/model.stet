@@ -94,12 +94,6 @@ spec fn Model.stands_in(self, row: Int, holder: Int, column: Int, wins: Bool) ->
   }
 }
 
-proof fn fair_winner_stands_in(model: Model, row: Int, holder: Int, column: Int, wins: Bool) {
-  require model.is_valid(), 0 <= row < model.ranges.size, holder < column
-  require is_fair(model.ranges[row], holder, column, wins)
-  claim model.stands_in(row, holder, column, wins)
-}
-
 // The column isn't the best of any row from `first` to `last`.
 spec fn Model.is_ruled_out<Cost: Ordered + Plain, E>(
   self,
@@ -133,10 +127,6 @@ proof fn loser_is_ruled_out<Cost: Ordered + Plain, E>(
   } else {
     model.is_ruled_out(column, 0, row, cost)
   }
-
-  if wins {
-    prove every later in row..model.ranges.size { not model.is_best(later, holder, cost) }
-  }
 }
 
 proof fn best_moves_forward<Cost: Ordered + Plain, E>(
@@ -163,7 +153,6 @@ proof fn row_has_best<Cost: Ordered + Plain, E>(
 
   claim any column in 0..model.columns.end { model.is_best(row, column, cost) }
 
-  prove model.leads(row, first, first + 1, cost)
   prove every end in first + 1..model.columns.end + 1 {
     any column in 0..end { model.leads(row, column, end, cost) }
   } by {

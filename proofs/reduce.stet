@@ -195,8 +195,6 @@ proof fn compared(sieve: Sieve, done: Int, stack: [Int], wins: Bool) {
   require is_fair(sieve.model.ranges[sieve.row(top)], stack[top], sieve.offered[done], wins)
 
   claim sieve.goes_on(done, stack, wins)
-
-  fair_winner_stands_in(sieve.model, sieve.row(top), stack[top], sieve.offered[done], wins)
 }
 
 spec fn Sieve.goes_on_with_best<Cost: Ordered + Plain, E>(
@@ -238,10 +236,6 @@ proof fn compared_costs<Cost: Ordered + Plain, E>(
   }
 
   claim sieve.goes_on_with_best(done, stack, wins, cost)
-
-  if sieve.model.allows(row, holder) and sieve.model.allows(row, column) {
-    prices_compare(row, column, holder, prices.1, prices.0, cost)
-  }
 
   loser_is_ruled_out(sieve.model, row, holder, column, wins, cost)
 }
