@@ -153,3 +153,11 @@ test "a sliding window over lists of a million takes few evaluations" {
 
   expect evaluations <= 10 * size
 }
+
+// A scan of these ranges takes 20,000 steps. Crossing the depots between them runs out of time.
+test "items that take turns between two distant depots are matched quickly" {
+  depots = up_to(1_000_000)
+  chosen = up_to(20_000).map(item => item % 2 * (depots.size - 1))
+  matches = cheapest_within(chosen, depots, chosen.map(at => range(at, at + 1)), distance)
+  expect matches.map(found => Int(found?.partner else -1)) == chosen
+}
