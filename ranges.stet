@@ -26,7 +26,7 @@ BadRanges is Shown {
 // meet the uncrossing condition.
 //
 // It's quickest when neither end of the range ever moves backward, since each such step starts a
-// new search.
+// new search. If that happens every few items, it does about as much work as a scan of each range.
 pub fn cheapest_within<Item, Partner, Cost: Ordered + Addable, E>(
   items: [Item],
   partners: [Partner],
@@ -105,11 +105,16 @@ inline fn minima_within<proving, Cost: Ordered + Addable, E>(
   }
 
   var matches = List<Match<Cost>?>.filled(ranges.size, none), run = List<Size>(), next: Size = 0
+  spec var reached = 0
   while next < ranges.size {
     decreases ranges.size - next
+
+    // If the ranges move forward, no two runs share a partner.
     invariant if proving > 0 and are_forward(ranges) {
-      smawk.evaluate.calls.size <= 7 * ranges.size + 3 * partner_count
-        and (next == ranges.size or (next == 0 and smawk.evaluate.calls.size == 0))
+      smawk.evaluate.calls.size <= 7 * next + 3 * reached
+        and next <= ranges.size
+        and reached <= partner_count
+        and start_from(ranges, next, reached)
     }
 
     // Only the items from `next` on may still lack a partner that they should have.
@@ -130,6 +135,7 @@ inline fn minima_within<proving, Cost: Ordered + Addable, E>(
       prefetch,
     )
     for row, found in minima { matches[run[row]] = found }
+    spec reached = if proving > 0 and run.size > 0 { span(ranges, run).end } else { reached }
   }
 
   matches
@@ -146,8 +152,8 @@ fn check_ranges(ranges: [Range], item_count: Size, partner_count: Size) fails Ba
   }
 }
 
-// Whether the ranges fit the partners, none is empty, and they only move forward. Then the items
-// can be searched as they are, with no list of a run's.
+// Whether the ranges fit the partners, none is empty, and each continues the one before. Then the
+// items can be searched as they are, with no list of a run's.
 fn is_one_run(ranges: [Range], partner_count: Size) -> Bool {
   claim if result {
     are_forward(ranges) and every range in ranges { 0 <= range.start < range.end <= partner_count }
@@ -157,34 +163,41 @@ fn is_one_run(ranges: [Range], partner_count: Size) -> Bool {
   for done, range in ranges {
     invariant previous.start >= 0 and are_forward(ranges[..done])
 
-    if range.is_empty() or not range.follows(previous) { return false }
+    if range.is_empty() or range.start < 0 { return false }
+    if done > 0 and not range.continues(previous) { return false }
     previous = range
   }
 
   previous.end <= partner_count
 }
 
-// Puts in `run` the items from `first` on, for as long as their ranges move forward, and returns
-// where it stopped. It leaves out those whose range is empty, so that they don't break a run in
-// two.
+// Puts in `run` the items from `first` on, for as long as each range continues the one before, and
+// returns where it stopped. It leaves out those whose range is empty, so that they don't break a
+// run in two.
 fn forward_run<proving>(ranges: [Range], first: Size, edit run: List<Size>) -> Size {
   proved require if proving > 0 { first < ranges.size }
   claim first >= ranges.size or result > first
   claim every item in run { item < ranges.size }
   claim if proving > 0 {
-    result <= ranges.size and run.size <= ranges.size and is_forward_run(ranges, run)
+    result <= ranges.size and run.size <= result - first and is_forward_run(ranges, run)
+  }
+
+  claim if proving > 0 {
+    every item in run { item >= first }
   }
 
   claim if proving > 0 {
     every item in first..result { ranges[item].is_empty() or run.has(item) }
   }
 
-  claim if proving > 0 and are_forward(ranges) { result == ranges.size }
+  claim if proving > 0 and are_forward(ranges) and run.size > 0 {
+    start_from(ranges, result, span(ranges, run).end)
+  }
 
   run.clear()
   for item in first..ranges.size {
     if ranges[item].is_empty() { continue }
-    if run.last() is some(previous) and not ranges[item].follows(ranges[previous]) { return item }
+    if run.last() is some(previous) and not ranges[item].continues(ranges[previous]) { return item }
     run.push(item)
   }
 
@@ -214,7 +227,10 @@ fn search_run<proving, Cost: Ordered + Addable, E>(
     if proving > 0 { 0 <= row < size and whole.allows(run[row], partner) }
   }
 
-  claim if proving > 0 { smawk.evaluate.calls.size <= 7 * size + 3 * partner_count }
+  claim if proving > 0 {
+    smawk.evaluate.calls.size <= 7 * size + 3 * (span(ranges, run).end - span(ranges, run).start)
+  }
+
   claim if succeeds { result.size == size }
   claim if proving > 0 and succeeds {
     every row, best in result { is_in_range(ranges[run[row]], best) }
@@ -258,3 +274,7 @@ pub spec fn are_forward(ranges: [Range]) -> Bool {
 
 fn Range.is_empty(self) -> Bool { @start >= @end }
 fn Range.follows(self, earlier: Range) -> Bool { @start >= earlier.start and @end >= earlier.end }
+
+// A search steps through every partner from its first range to its last, so a run mustn't have a
+// gap. Otherwise many short runs could each cross most of the partners.
+fn Range.continues(self, earlier: Range) -> Bool { @follows(earlier) and @start <= earlier.end }

@@ -58,8 +58,9 @@ fn minima_within<Cost: Ordered + Addable, E>(
   matches
 }
 
-// Returns the items from `next` on, for as long as their ranges move forward, and moves `next` past
-// them. It leaves out those whose range is empty, so that they don't break a run in two.
+// Returns the items from `next` on, for as long as their ranges move forward without a gap, and
+// moves `next` past them. It leaves out those whose range is empty, so that they don't break a run
+// in two.
 fn forward_run(ranges: [Range], edit next: Size) -> List<Size> {
   require next < ranges.size
   proved require every range in ranges { range.start >= 0 }
@@ -75,7 +76,7 @@ fn forward_run(ranges: [Range], edit next: Size) -> List<Size> {
     invariant every item in (old next)..next { is_empty(ranges[item]) or run.has(item) }
 
     if not is_empty(range) {
-      if run.last() is some(previous) and not follows(range, ranges[previous]) { break }
+      if run.last() is some(previous) and not continues(range, ranges[previous]) { break }
       run.push(next)
     }
 
@@ -160,4 +161,8 @@ fn is_empty(range: Range) -> Bool { range.start >= range.end }
 
 fn follows(range: Range, earlier: Range) -> Bool {
   range.start >= earlier.start and range.end >= earlier.end
+}
+
+fn continues(range: Range, earlier: Range) -> Bool {
+  follows(range, earlier) and range.start <= earlier.end
 }

@@ -23,13 +23,25 @@ spec fn is_forward_run(ranges: [Range], run: [Int]) -> Bool {
     }
 }
 
+// The partners from a run's first range to its last.
+spec fn span(ranges: [Range], run: [Int]) -> Range {
+  require is_forward_run(ranges, run)
+
+  if run.size == 0 { return Range { start: 0, end: 0 } }
+  Range { start: ranges[run[0]].start, end: ranges[run[run.size - 1]].end }
+}
+
+// No item from `first` on may have a partner before this one.
+spec fn start_from(ranges: [Range], first: Int, partner: Int) -> Bool {
+  every item in max(first, 0)..ranges.size {
+    ranges[item].start >= ranges[item].end or ranges[item].start >= partner
+  }
+}
+
 spec fn model_of_run(ranges: [Range], run: [Int]) -> smawk.Model {
   require run.size > 0, is_forward_run(ranges, run)
 
-  smawk.Model {
-    columns: Range { start: ranges[run[0]].start, end: ranges[run[run.size - 1]].end },
-    ranges: run.map(item => ranges[item]),
-  }
+  smawk.Model { columns: span(ranges, run), ranges: run.map(item => ranges[item]) }
 }
 
 spec fn is_in_range<Cost: Plain>(range: Range, best: Match<Cost>?) -> Bool {
