@@ -115,3 +115,10 @@ test "costs can be money or time" {
   expect cheapest(fares, [0, 1], (row, at) => row[at])[1].partner == 1
   expect find_violation([[2s, 1s], [1s, 2s]], [0, 1], (row, at) => row[at]) is not none
 }
+
+// There are 200,000 allowed pairs. Looking at every item for every partner runs out of time.
+test "a long list with a narrow sliding range is checked quickly" {
+  items = up_to(100_000)
+  ranges = items.map(item => Range { start: max(item - 1, 0), end: item + 1 })
+  expect find_violation_within(items, items, ranges, (a, b) => (a - b).abs()) is none
+}
