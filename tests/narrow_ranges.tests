@@ -1,7 +1,7 @@
 // A call's work should follow the pairs that are allowed, and not those that are forbidden. A count
 // of evaluations can't show that, so these tests have ten billion pairs, of which they allow very
 // few. A call that looks at the others runs out of time.
-import best_partners { Range, cheapest_within }
+import best_partners { Range, cheapest_within, find_violation_within }
 import random
 import ./tables { up_to }
 
@@ -33,4 +33,16 @@ test "the search is quick, wherever the ranges lie" (layout: Layout, seed: u64) 
     nearest = partners[start..end].min_by(partner => distance(item, partner))
     expect matches[item].map(found => Int(found.partner)) == nearest
   }
+}
+
+test "the check is quick, wherever the ranges lie" (layout: Layout, seed: u64) {
+  (ranges, partners) = (layout.ranges(seed), up_to(partner_count))
+  var evaluations = 0
+  expect find_violation_within(up_to(item_count), partners, ranges, (item, partner) => {
+    evaluations += 1
+    distance(item, partner)
+  }) is none
+
+  // Nothing can cross in a range of one partner. Every other allowed pair has to be priced.
+  expect evaluations == ranges.map(range => range.end - range.start).filter(size => size > 1).sum()
 }
