@@ -15,6 +15,8 @@
    really break it.
 6. Using the package never stops me from proving and releasing claims that don't depend on its
    answers. That takes seconds, with any call and any cost function.
+7. With ranges, a call's time grows at most in proportion to my lists and the allowed pairs, however
+   many pairs are forbidden.
 
 ## Other rules
 - Ranges may move backward, and curves hold only whole numbers.

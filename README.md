@@ -163,5 +163,5 @@ switch turned off that only the proofs read.
   with the plain version's.
 - The scripts in test/ prove and release programs that have claims of their own.
 
-No rule depends on a check at run time. `stet add` reports 37 unproved guards and 3 panics, since it
+No rule depends on a check at run time. `stet add` reports 41 unproved guards and 3 panics, since it
 counts without the proofs above. For Int costs, those rule out all but a few in `combine`.

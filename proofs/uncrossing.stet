@@ -9,6 +9,32 @@ spec fn none_has_step(ranges: [Range], start: Int, end: Int, partner: Int) -> Bo
   every item in max(start, 0)..min(end, ranges.size) { not has_step(ranges[item], partner) }
 }
 
+spec fn is_rising(items: [Int]) -> Bool {
+  every later in 0..items.size {
+    every earlier in 0..later { items[earlier] < items[later] }
+  }
+}
+
+// These are all the items that have the step to this partner, in order.
+spec fn have_step(ranges: [Range], items: [Int], partner: Int) -> Bool {
+  is_rising(items)
+    and (every item in items { 0 <= item < ranges.size and has_step(ranges[item], partner) })
+    and every item, range in ranges {
+      if has_step(range, partner) { items.has(item) }
+    }
+}
+
+// Each item before `end` is listed under the start of its range, in order.
+spec fn are_by_start(ranges: [Range], starting: [List<Size>], end: Int) -> Bool {
+  end <= ranges.size
+    and (every start, items in starting {
+      is_rising(items) and every item in items { item < end and ranges[item].start == start }
+    })
+    and every item in 0..end {
+      0 <= ranges[item].start < starting.size and starting[ranges[item].start].has(item)
+    }
+}
+
 spec fn is_known<Cost: Ordered + Addable, E>(
   item: Int,
   partner: Int,
