@@ -161,8 +161,6 @@ fn is_one_run(ranges: [Range], partner_count: Size) -> Bool {
 
   var previous = Range { start: 0, end: 0 }
   for done, range in ranges {
-    invariant previous.start >= 0 and are_forward(ranges[..done])
-
     if range.is_empty() or range.start < 0 { return false }
     if done > 0 and not range.continues(previous) { return false }
     previous = range

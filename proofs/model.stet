@@ -153,6 +153,7 @@ proof fn row_has_best<Cost: Ordered + Plain, E>(
 
   claim any column in 0..model.columns.end { model.is_best(row, column, cost) }
 
+  // As a scan takes in one more column, either its leader stays or the new column takes over.
   prove every end in first + 1..model.columns.end + 1 {
     any column in 0..end { model.leads(row, column, end, cost) }
   } by {

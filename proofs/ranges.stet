@@ -111,9 +111,5 @@ proof fn run_is_answered<Cost: Ordered + Plain, E>(
     }
   }
 
-  if whole.is_monotone(cost) {
-    prove every row, item in run { model.is_ordered(row, row_cost) }
-
-    prove model.is_monotone(row_cost)
-  }
+  if whole.is_monotone(cost) { prove model.is_monotone(row_cost) }
 }
