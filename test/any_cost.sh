@@ -129,4 +129,25 @@ fn amount_count(by_van: [Int], by_rail: [Int]) -> Int {
 fn main() { Console.print("{at_least_zero(amount_count([0, 2, 5, 10], [0, 7, 8]))}") }
 END
 
+releases checks_never_panic "true" <<'END'
+import local/best_partners { Range, find_violation, find_violation_within }
+
+type Km = Int where 0 <= it <= 100_000
+
+fn distance(site: Km, depot: Km) -> Int { (site - depot).abs() }
+
+fn both_pass(sites: [Km], depots: [Km], ranges: [Range]) -> Bool {
+  claim never panics
+  claim terminates
+
+  find_violation(sites, depots, distance) is none
+    and find_violation_within(sites, depots, ranges, distance) is none
+}
+
+fn main() {
+  ranges = [Range { start: 1, end: 3 }, Range { start: 0, end: at_least_zero(3) }]
+  Console.print("{both_pass([2, 10], [0, 20, 40], ranges)}")
+}
+END
+
 exit $status
