@@ -3,6 +3,14 @@
 ## Open questions
 - Does rule 6 cover a claim that a caller of a search or of `combine` never panics, or that a caller
   of `combine` terminates? For now it doesn't, since Stet needs the search's own proof for those.
+  Nor can a program that uses the package say `must not panic`.
+- Should wide ranges that often move backward be quick too? SPEC.md sets no limit for ranges, and
+  for now these price nearly every allowed pair. With 100,000 sites that each have their own radius,
+  that's 1.4 billion evaluations. Searching aligned blocks of partners would take about
+  (n + m) log m, but needs a second method and its proof.
+- Should a search refuse an infinite or NaN cost, as the check does? For now it doesn't, so someone
+  who forbids pairs that way can get a dearer partner with no warning. Refusing would add a test to
+  each evaluation, and would only catch the pairs that are priced.
 
 ## Rules that must always hold
 1. When uncrossing never costs more, I get the partner that a full scan would give me, and the

@@ -48,8 +48,9 @@ It holds for distances and squared distances between two sorted lists of points 
 a fixed fee for each item or partner. **The searches don't check it,** since that takes pricing every
 pair. Without it you get real pairings at their true costs, but maybe not the cheapest.
 
-- To forbid pairs, use ranges. One huge cost for all of them usually breaks the condition, and the
-  check refuses to compare an infinite or NaN cost.
+- To forbid pairs, use ranges. One huge or infinite cost for all of them usually breaks the
+  condition, and a search then misses cheaper partners without warning. The check refuses to compare
+  an infinite or NaN cost.
 - Rounding can make float costs break the condition by a hair, and the check reports that too. Whole
   units, such as meters or cents, avoid it.
 
@@ -59,10 +60,15 @@ For n items and m partners:
 | Call | Returns | Cost evaluations |
 |-|-|-|
 | `cheapest(items, partners, cost)` | Each item's cheapest `partner`, and its `cost` | At most 7n + 3m |
-| `cheapest_within(items, partners, ranges, cost)` | The same within each item's range, or none if that's empty | The same while neither end moves backward. Each step backward starts a new search |
+| `cheapest_within(items, partners, ranges, cost)` | The same within each item's range, or none if that's empty | The same while neither end moves backward. Otherwise see below |
 | `combine(convex, other)` | The cheapest split of each amount between two curves of Ints | In proportion to the curves' lengths |
 | `find_violation(items, partners, cost)` | None, or two `uncrossed` pairings that cost more than their two `crossed` ones | At most nm |
 | `find_violation_within(items, partners, ranges, cost)` | The same, among the allowed pairs | At most one for each allowed pair |
+
+**Each time that either end of the range moves backward, `cheapest_within` starts a new search.** If
+that happens every few items, as when each site has its own radius, it prices nearly every allowed
+pair, and is slower than a plain scan of the ranges. Forbidden pairs never add to a call's time,
+beyond one pass over the partners.
 
 Items and partners can be of any type, and costs can be integers, floats, Decimals or Durations.
 `cheapest` also takes tuples of those. If your cost function fails, the call stops and passes that on.
@@ -117,7 +123,8 @@ no variable and uses no port.
 
 Two other claims need the search's own proof, and so fail with the usual calls: `never panics` on a
 caller of a search or of `combine`, and `terminates` on a caller of `combine`. Through `with_proofs`,
-the first has only been proved for `cheapest`, in a minute and a half. `must terminate` passes.
+the first has only been proved for `cheapest`, in a minute and a half. `must terminate` and
+`must only panic explicitly` pass, but `must not panic` doesn't, even with the checks.
 
 ## What's proved
 These are proved of the calls in `with_proofs`, for lists of any length and any table of Int costs.
@@ -156,6 +163,8 @@ switch turned off that only the proofs read.
 ## What's only tested
 - Costs that aren't Ints, including NaN, and cost functions that fail or have effects.
 - The number of evaluations of the check, and which violation it names if there are several.
+- That forbidden pairs add no time, in tests/narrow_ranges.tests. No claim is about time, so nothing
+  proves that `combine`'s is in proportion to its curves either.
 - plain/ has a plain version of every call, with the same answers proved of it. Each real call gives
   that version's answers even on costs that break the condition, and the searches make just as many
   evaluations. That's tested in tests/plain.tests and convolution.tests.
