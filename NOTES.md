@@ -8,9 +8,6 @@
   for now these price nearly every allowed pair. With 100,000 sites that each have their own radius,
   that's 1.4 billion evaluations. Searching aligned blocks of partners would take about
   (n + m) log m, but needs a second method and its proof.
-- Should a search refuse an infinite or NaN cost, as the check does? For now it doesn't, so someone
-  who forbids pairs that way can get a dearer partner with no warning. Refusing would add a test to
-  each evaluation, and would only catch the pairs that are priced.
 
 ## Rules that must always hold
 1. When uncrossing never costs more, I get the partner that a full scan would give me, and the
@@ -25,6 +22,8 @@
    answers. That takes seconds, with any call and any cost function.
 7. With ranges, a call's time grows at most in proportion to my lists and the allowed pairs, however
    many pairs are forbidden.
+8. A search never returns answers after my cost function gave it an infinite or NaN number. It tells
+   me the pair.
 
 ## Other rules
 - Ranges may move backward, and curves hold only whole numbers.
