@@ -23,7 +23,7 @@
 7. With ranges, a call's time grows at most in proportion to my lists and the allowed pairs, however
    many pairs are forbidden.
 8. A search never returns answers after my cost function gave it an infinite or NaN number. It tells
-   me the pair.
+   me the pair. Only `cheapest_unexamined` doesn't look.
 
 ## Other rules
 - Ranges may move backward, and curves hold only whole numbers.
@@ -35,6 +35,7 @@
 - With no items, a search returns an empty list, even if there are no partners.
 - If the cost function fails on several pairs, a call passes on the failure that the plain version
   meets first. One that can't fail may be given the pairs in another order.
+- If several priced pairs aren't finite, a search may name any of them. It stops at the one it names.
 - Combining with an empty curve gives an empty one. The first curve still has to be convex.
 - If several sets of four pairings break the condition, the check names one with the earliest two
   neighboring partners.

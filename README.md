@@ -48,9 +48,11 @@ It holds for distances and squared distances between two sorted lists of points 
 a fixed fee for each item or partner. **The searches don't check it,** since that takes pricing every
 pair. Without it you get real pairings at their true costs, but maybe not the cheapest.
 
-- To forbid pairs, use ranges. One huge or infinite cost for all of them usually breaks the
-  condition, and a search then misses cheaper partners without warning. The check refuses to compare
-  an infinite or NaN cost.
+- **To forbid pairs, use ranges.** One huge cost for all of them usually breaks the condition, and a
+  search then misses cheaper partners without warning.
+- If a pair that's priced has an infinite or NaN cost, the call fails with `NotFinite`, and names the
+  pair. But a search skips most pairs, and **one that's never priced is never seen.** So a search
+  that succeeds doesn't show that all your costs are finite.
 - Rounding can make float costs break the condition by a hair, and the check reports that too. Whole
   units, such as meters or cents, avoid it.
 
@@ -60,6 +62,7 @@ For n items and m partners:
 | Call | Returns | Cost evaluations |
 |-|-|-|
 | `cheapest(items, partners, cost)` | Each item's cheapest `partner`, and its `cost` | At most 7n + 3m |
+| `cheapest_unexamined(items, partners, cost)` | The same, for costs that can't be subtracted, such as tuples | The same |
 | `cheapest_within(items, partners, ranges, cost)` | The same within each item's range, or none if that's empty | The same while neither end moves backward. Otherwise see below |
 | `combine(convex, other)` | The cheapest split of each amount between two curves of Ints | In proportion to the curves' lengths |
 | `find_violation(items, partners, cost)` | None, or two `uncrossed` pairings that cost more than their two `crossed` ones | At most nm |
@@ -71,8 +74,9 @@ pair, and is slower than a plain scan of the ranges. Forbidden pairs never add t
 beyond one pass over the partners.
 
 Items and partners can be of any type, and costs can be integers, floats, Decimals or Durations.
-`cheapest` also takes tuples of those. If your cost function fails, the call stops and passes that on.
-The package's own failures are `NoPartners`, `BadRanges`, `BadCurves` and `NotFinite`.
+`cheapest_unexamined` takes tuples of those, or any other plain value that has an order. **It doesn't
+examine its costs,** so an infinity or a NaN in one can hide a cheaper partner without warning. If
+your cost function fails, the call stops and passes that on. The package's own failures are `NoPartners`, `BadRanges`, `BadCurves` and `NotFinite`.
 
 ## Speed
 bench/road.stet times the calls on a road with random sites and depots, where a cost is the squared
@@ -95,7 +99,7 @@ claims can rely on how many answers a call returns, and on its failing if there 
 the ranges don't fit.
 
 To rely on which partners or costs come back, make the call through `with_proofs`, which has all
-five:
+six:
 
 ```stet
 import local/best_partners { Match }
@@ -129,7 +133,8 @@ the first has only been proved for `cheapest`, in a minute and a half. `must ter
 ## What's proved
 These are proved of the calls in `with_proofs`, for lists of any length and any table of Int costs.
 The claims are in proved.stet and with_proofs.stet. The usual calls run the same source, with a
-switch turned off that only the proofs read.
+switch turned off that only the proofs read. What's said of `cheapest` goes for
+`cheapest_unexamined` too.
 
 - When the condition holds, each item gets the partner and cost that a full scan would give it, with
   ties going to the earliest. With ranges, that's a scan of its range, and only the allowed pairs
@@ -140,7 +145,7 @@ switch turned off that only the proofs read.
   neither end moves backward among the ranges that aren't empty.
 - Neither `cheapest_within` nor `find_violation_within` evaluates a forbidden pair.
 - `cheapest` fails exactly when there are items and no partners, and the calls with ranges fail
-  exactly when those don't fit the lists.
+  exactly when those don't fit the lists. So Int costs never fail with `NotFinite`.
 - `combine` returns the cheapest split of every amount, and of those that tie, the one that takes
   least from `other`. It fails only, and always, if the first curve isn't convex or a least cost
   doesn't fit in an Int.
@@ -161,7 +166,8 @@ switch turned off that only the proofs read.
   panic is proved only of its vector code, given enough stack, and is tested for the rest.
 
 ## What's only tested
-- Costs that aren't Ints, including NaN, and cost functions that fail or have effects.
+- Costs that aren't Ints, and cost functions that fail or have effects.
+- That a search refuses an infinite or NaN cost, and names its pair, in tests/not_finite.tests.
 - The number of evaluations of the check, and which violation it names if there are several.
 - That forbidden pairs add no time, in tests/narrow_ranges.tests. No claim is about time, so nothing
   proves that `combine`'s is in proportion to its curves either.

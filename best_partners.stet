@@ -15,7 +15,7 @@ import ./exact
 import ./smawk
 import ./splits { is_convex }
 
-part curves, ranges, uncrossing, proofs/ranges, proofs/uncrossing
+part curves, finite, ranges, uncrossing, proofs/ranges, proofs/uncrossing
 
 // An item's best partner: `partner` is its position in the partners, and `cost` is what it costs.
 pub data Match<Cost> { partner: Size, cost: Cost }
@@ -28,24 +28,62 @@ NoPartners is Shown {
 }
 
 // Returns each item's cheapest partner, or the earliest of those that tie. It calls `cost` at most
-// 7 times for each item plus 3 times for each partner, and stops if a call fails.
+// 7 times for each item plus 3 times for each partner, and stops if a call fails, or gives a cost
+// that's infinite or NaN.
 //
 // It doesn't check the uncrossing condition, which would take pricing every pair. Without the
 // condition each item still gets a partner and its true cost, but maybe not the cheapest.
-pub fn cheapest<Item, Partner, Cost: Ordered + Plain, E>(
+pub fn cheapest<Item, Partner, Cost: Ordered + Addable, E>(
+  items: [Item],
+  partners: [Partner],
+  cost: fn(Item, Partner) -> Cost fails E,
+) -> List<Match<Cost>> fails NoPartners | NotFinite | E {
+  claim if succeeds { result.size == items.size }
+
+  search<0, Item, Partner, Cost>(items, partners, cost)
+}
+
+// Like `cheapest`, for costs that can only be compared, such as tuples. It doesn't examine them, so
+// one that holds an infinity or a NaN can hide a cheaper partner.
+pub fn cheapest_unexamined<Item, Partner, Cost: Ordered + Plain, E>(
   items: [Item],
   partners: [Partner],
   cost: fn(Item, Partner) -> Cost fails E,
 ) -> List<Match<Cost>> fails NoPartners | E {
   claim if succeeds { result.size == items.size }
 
-  search<0, Item, Partner, Cost>(items, partners, cost)
+  search_unexamined<0, Item, Partner, Cost>(items, partners, cost)
 }
 
-internal inline fn search<proving, Item, Partner, Cost: Ordered + Plain, E>(
+internal inline fn search<proving, Item, Partner, Cost: Ordered + Addable, E>(
   items: [Item],
   partners: [Partner],
   cost: fn(Item, Partner) -> Cost fails E,
+) -> List<Match<Cost>> fails NoPartners | NotFinite | E {
+  search_all<proving, Item, Partner, Cost>(items, partners, E is nothing, (item, partner) => {
+    finite(item, partner, cost(try items.get(item), try partners.get(partner)))
+  }) catch BadCost(bad) {
+    fail bad.pair
+  }
+}
+
+internal inline fn search_unexamined<proving, Item, Partner, Cost: Ordered + Plain, E>(
+  items: [Item],
+  partners: [Partner],
+  cost: fn(Item, Partner) -> Cost fails E,
+) -> List<Match<Cost>> fails NoPartners | E {
+  search_all<proving, Item, Partner, Cost>(items, partners, E is nothing, (item, partner) => {
+    cost(try items.get(item), try partners.get(partner))
+  })
+}
+
+// `may_reorder` says that the caller's own function can't fail. `cost` may still refuse what that
+// returns, but it doesn't matter which of those refusals comes first.
+inline fn search_all<proving, Item, Partner, Cost: Ordered + Plain, E>(
+  items: [Item],
+  partners: [Partner],
+  may_reorder: Bool,
+  cost: fn(Int, Size) -> Cost? fails E,
 ) -> List<Match<Cost>> fails NoPartners | E {
   if items.is_empty() { return [] }
   if partners.is_empty() { fail NoPartners {} }
@@ -53,11 +91,12 @@ internal inline fn search<proving, Item, Partner, Cost: Ordered + Plain, E>(
     smawk.unlimited_table<proving, Cost>(items.size, Range { start: 0, end: partners.size }),
     // A constant lets the tests of ranges fold away.
     _ => smawk.any_column,
-    (item, partner) => cost(try items.get(item), try partners.get(partner)),
+    cost,
     (item, partner) => {
       items.prefetch(item)
       partners.prefetch(partner)
     },
     found => found,
+    may_reorder,
   )
 }

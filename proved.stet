@@ -65,6 +65,21 @@ pub fn cheapest(costs: Table) -> List<Match<Int>> {
   with_proofs.cheapest(costs.items, costs.partners, look_up)
 }
 
+pub fn cheapest_unexamined(costs: Table) -> List<Match<Int>> {
+  claim never panics except [smawk.evaluate]
+  claim fails == (costs.items.size > 0 and costs.partners.size == 0)
+  claim if succeeds { result.size == costs.items.size }
+  claim if succeeds {
+    every item, found in result { costs.is_pairing(item, found, 0, costs.partners.size) }
+  }
+
+  claim if succeeds and costs.is_uncrossed() {
+    every item, found in result { costs.is_cheapest(item, found, 0, costs.partners.size) }
+  }
+
+  with_proofs.cheapest_unexamined(costs.items, costs.partners, look_up)
+}
+
 pub spec fn Table.fits(self, ranges: [Range]) -> Bool {
   ranges.size == @items.size
     and every range in ranges { 0 <= range.start <= range.end <= @partners.size }
@@ -191,6 +206,12 @@ pub fn usual_cheapest(costs: Table) -> List<Match<Int>> {
   claim fails == (costs.items.size > 0 and costs.partners.size == 0)
 
   best_partners.cheapest(costs.items, costs.partners, look_up)
+}
+
+pub fn usual_cheapest_unexamined(costs: Table) -> List<Match<Int>> {
+  claim fails == (costs.items.size > 0 and costs.partners.size == 0)
+
+  best_partners.cheapest_unexamined(costs.items, costs.partners, look_up)
 }
 
 pub fn usual_cheapest_within(costs: Table, ranges: [Range]) -> List<Match<Int>?> {

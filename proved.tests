@@ -22,6 +22,7 @@ test "the calls accept tables that meet the condition, or nearly do" (
   costs = Table { items, partners: up_to(width).map(at => Size(at)) }
   ranges = some_ranges(height, width, movement, edit rng)
   expect cheapest(costs).size == height and cheapest_within(costs, ranges).size == height
+  expect cheapest_unexamined(costs) == cheapest(costs)
   expect find_violation(costs) is none or is_changed
   expect find_violation_within(costs, ranges) is none or is_changed
 }

@@ -23,7 +23,7 @@ BadRanges is Shown {
 
 // Like `cheapest`, but items[i] may only have a partner in ranges[i], and gets none if that's
 // empty. It never calls `cost` for a pair that isn't allowed, so only the allowed pairs have to
-// meet the uncrossing condition.
+// meet the uncrossing condition, or be finite.
 //
 // It's quickest when neither end of the range ever moves backward, since each such step starts a
 // new search. If that happens every few items, it does about as much work as a scan of each range.
@@ -32,7 +32,7 @@ pub fn cheapest_within<Item, Partner, Cost: Ordered + Addable, E>(
   partners: [Partner],
   ranges: [Range],
   cost: fn(Item, Partner) -> Cost fails E,
-) -> List<Match<Cost>?> fails BadRanges | E {
+) -> List<Match<Cost>?> fails BadRanges | NotFinite | E {
   claim if succeeds { result.size == items.size }
 
   search_within<0, Item, Partner, Cost>(items, partners, ranges, cost)
@@ -43,7 +43,7 @@ internal inline fn search_within<proving, Item, Partner, Cost: Ordered + Addable
   partners: [Partner],
   ranges: [Range],
   cost: fn(Item, Partner) -> Cost fails E,
-) -> List<Match<Cost>?> fails BadRanges | E {
+) -> List<Match<Cost>?> fails BadRanges | NotFinite | E {
   // Only `search_run` prices pairs, and its own claim says that those are allowed.
   claim never uses smawk.evaluate except [search_run]
 
@@ -54,18 +54,22 @@ internal inline fn search_within<proving, Item, Partner, Cost: Ordered + Addable
     ranges,
     partners.size,
     is_forward,
-    (item, partner) => cost(try items.get(item), try partners.get(partner)),
+    E is nothing,
+    (item, partner) => finite(item, partner, cost(try items.get(item), try partners.get(partner))),
     (item, partner) => {
       items.prefetch(item)
       partners.prefetch(partner)
     },
-  )
+  ) catch BadCost(bad) {
+    fail bad.pair
+  }
 }
 
 inline fn minima_within<proving, Cost: Ordered + Addable, E>(
   ranges: [Range],
   partner_count: Size,
   is_one_run: Bool,
+  may_reorder: Bool,
   cost: fn(Int, Size) -> Cost? fails E,
   prefetch: fn(Int, Int),
 ) -> List<Match<Cost>?> fails E {
@@ -99,6 +103,7 @@ inline fn minima_within<proving, Cost: Ordered + Addable, E>(
       ranges.size,
       row => row,
       all,
+      may_reorder,
       cost,
       prefetch,
     )
@@ -131,6 +136,7 @@ inline fn minima_within<proving, Cost: Ordered + Addable, E>(
       run.size,
       row => run.get(row) else ranges.size,
       proof_only(run),
+      may_reorder,
       cost,
       prefetch,
     )
@@ -209,6 +215,7 @@ fn search_run<proving, Cost: Ordered + Addable, E>(
   size: Size,
   item_at: pure fn(Int) -> Int,
   run: ProofOnly<List<Int>>,
+  may_reorder: Bool,
   cost: fn(Int, Size) -> Cost? fails E,
   prefetch: fn(Int, Int),
 ) -> List<Match<Cost>?> fails E {
@@ -249,10 +256,18 @@ fn search_run<proving, Cost: Ordered + Addable, E>(
     (row, partner) => cost(item_at(row), partner),
     (row, partner) => prefetch(item_at(row), partner),
     found => some(found),
+    may_reorder,
   )
 
+  // Without the E, this closure mustn't fail, and it does on a float that isn't finite.
   proof if proving > 0 {
-    run_is_answered(ranges, partner_count, run, cost, (row, partner) => cost(item_at(row), partner))
+    run_is_answered<Cost, E>(
+      ranges,
+      partner_count,
+      run,
+      cost,
+      (row, partner) => cost(item_at(row), partner),
+    )
   }
 
   minima

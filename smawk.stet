@@ -87,7 +87,8 @@ inline fn Level.specialize<T, E>(self, work: fn() -> T fails E) -> T fails E {
 // No range may be empty, and neither end may move backward.
 //
 // `cost` is only given allowed pairs. `prefetch` is told of a row and a column that will soon be
-// priced, if they exist.
+// priced, if they exist. `may_reorder` lets it price the pairs in a quicker order than the plain
+// version's, which could change which of `cost`'s failures comes first.
 //
 // `range_of` and `cost` return none outside the table. If they panicked there, the search would
 // have to be proved again for each closure that it's given, and that takes far too long.
@@ -97,6 +98,7 @@ internal fn row_minima<proving, Cost: Ordered + Plain, Kept: Plain, E>(
   cost: fn(Int, Size) -> Cost? fails E,
   prefetch: fn(Int, Int),
   keep: pure fn(Match<Cost>) -> Kept,
+  may_reorder: Bool = true,
 ) -> List<Kept> fails E {
   spec model = table.model
 
@@ -117,9 +119,8 @@ internal fn row_minima<proving, Cost: Ordered + Plain, Kept: Plain, E>(
   var minima = List<Kept>()
   minima.reserve_exact(table.rows)
 
-  // Blocks change the order of the evaluations, so they aren't used where that could change which
-  // failure comes first.
-  if not (E is nothing and table.rows >= block_size) {
+  // Blocks change the order of the evaluations.
+  if not (may_reorder and table.rows >= block_size) {
     all = find_landmarks(table, levels, 0, range_of, cost)
     append(edit minima, all, keep)
     return minima

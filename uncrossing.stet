@@ -12,16 +12,6 @@ pub data Violation<Cost> {
   crossed: (Pairing<Cost>, Pairing<Cost>),
 }
 
-// A cost is infinite or NaN. Infinite sums would all tie, and so pass costs that mislead the
-// search.
-pub data NotFinite { item: Size, partner: Size }
-
-NotFinite is Shown {
-  fn text(self) -> Text {
-    "the cost of item {@item} with partner {@partner} isn't finite"
-  }
-}
-
 // Returns four pairings that break the uncrossing condition, or none if it holds. It prices every
 // pair, so it's meant for small inputs. Sums are compared exactly, even those of
 // floats.

@@ -11,14 +11,24 @@ import ./best_partners {
 import ./smawk
 import ./splits { is_cheapest_split, is_convex, least_cost_overflows }
 
-pub fn cheapest<Item, Partner, Cost: Ordered + Plain, E>(
+pub fn cheapest<Item, Partner, Cost: Ordered + Addable, E>(
+  items: [Item],
+  partners: [Partner],
+  cost: fn(Item, Partner) -> Cost fails E,
+) -> List<Match<Cost>> fails NoPartners | NotFinite | E {
+  claim smawk.evaluate.calls.size <= 7 * items.size + 3 * partners.size
+
+  best_partners.search<1, Item, Partner, Cost>(items, partners, cost)
+}
+
+pub fn cheapest_unexamined<Item, Partner, Cost: Ordered + Plain, E>(
   items: [Item],
   partners: [Partner],
   cost: fn(Item, Partner) -> Cost fails E,
 ) -> List<Match<Cost>> fails NoPartners | E {
   claim smawk.evaluate.calls.size <= 7 * items.size + 3 * partners.size
 
-  best_partners.search<1, Item, Partner, Cost>(items, partners, cost)
+  best_partners.search_unexamined<1, Item, Partner, Cost>(items, partners, cost)
 }
 
 pub fn cheapest_within<Item, Partner, Cost: Ordered + Addable, E>(
@@ -26,7 +36,7 @@ pub fn cheapest_within<Item, Partner, Cost: Ordered + Addable, E>(
   partners: [Partner],
   ranges: [Range],
   cost: fn(Item, Partner) -> Cost fails E,
-) -> List<Match<Cost>?> fails BadRanges | E {
+) -> List<Match<Cost>?> fails BadRanges | NotFinite | E {
   claim if are_forward(ranges) {
     smawk.evaluate.calls.size <= 7 * items.size + 3 * partners.size
   }

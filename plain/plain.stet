@@ -11,7 +11,21 @@ import ./smawk
 
 part curves, ranges, uncrossing, proofs/ranges, proofs/uncrossing
 
-pub fn cheapest<Item, Partner, Cost: Ordered + Plain, E>(
+pub fn cheapest<Item, Partner, Cost: Ordered + Addable, E>(
+  items: [Item],
+  partners: [Partner],
+  cost: fn(Item, Partner) -> Cost fails E,
+) -> List<Match<Cost>> fails NoPartners | NotFinite | E {
+  claim smawk.evaluate.calls.size <= 7 * items.size + 3 * partners.size
+
+  cheapest_unexamined(positions(0, items.size), positions(0, partners.size), (item, partner) => {
+    finite(item, partner, cost(items[item], partners[partner]))
+  }) catch BadCost(bad) {
+    fail bad.pair
+  }
+}
+
+pub fn cheapest_unexamined<Item, Partner, Cost: Ordered + Plain, E>(
   items: [Item],
   partners: [Partner],
   cost: fn(Item, Partner) -> Cost fails E,
@@ -24,6 +38,15 @@ pub fn cheapest<Item, Partner, Cost: Ordered + Plain, E>(
     positions(0, partners.size),
     (item, partner) => cost(items[item], partners[partner]),
   )
+}
+
+// Its claim shows a proof that whole numbers never fail this way.
+type BadCost<Cost: Addable> { pair: NotFinite, amount: Cost }
+  claim @amount - @amount != 0
+
+fn finite<Cost: Addable>(item: Size, partner: Size, amount: Cost) -> Cost fails BadCost<Cost> {
+  if amount - amount != 0 { fail BadCost { pair: NotFinite { item, partner }, amount } }
+  amount
 }
 
 fn positions(start: Size, end: Size) -> List<Size> {

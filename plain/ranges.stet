@@ -7,9 +7,13 @@ pub fn cheapest_within<Item, Partner, Cost: Ordered + Addable, E>(
   partners: [Partner],
   ranges: [Range],
   cost: fn(Item, Partner) -> Cost fails E,
-) -> List<Match<Cost>?> fails BadRanges | E {
+) -> List<Match<Cost>?> fails BadRanges | NotFinite | E {
   check_ranges(ranges, items.size, partners.size)
-  minima_within(ranges, (item, partner) => cost(items[item], partners[partner]))
+  minima_within(ranges, (item, partner) => {
+    finite(item, partner, cost(items[item], partners[partner]))
+  }) catch BadCost(bad) {
+    fail bad.pair
+  }
 }
 
 fn check_ranges(ranges: [Range], item_count: Size, partner_count: Size) fails BadRanges {

@@ -206,7 +206,7 @@ inline fn Stack.offer_batch<proving, Cost: Ordered + Plain, E>(
     if proving > 0 { sieve.model.allows(row, column) }
   }
 
-  claim if proving > 0 { @has_shape_of(old self) }
+  claim @has_shape_of(old self)
   claim if proving > 0 { evaluate.calls.size <= budget + 3 * offered.size }
   claim if proving > 0 and succeeds { start < result <= offered.size }
   claim if proving > 0 and succeeds { evaluate.calls.size + @top <= budget + 3 * result }

@@ -4,11 +4,11 @@
 
 # Each call is made from a function that has a claim, so the prover reads its way into the package.
 callers='
-fn nearest<Cost: Ordered + Plain, E>(
+fn nearest<Cost: Ordered + Addable, E>(
   sites: [Int],
   depots: [Int],
   cost: fn(Int, Int) -> Cost fails E,
-) -> List<Match<Cost>> fails NoPartners | E {
+) -> List<Match<Cost>> fails NoPartners | NotFinite | E {
   claim if succeeds { result.size == sites.size }
   claim if sites.size > 0 and depots.size == 0 { fails }
 
@@ -20,7 +20,7 @@ fn allowed<Cost: Ordered + Addable, E>(
   depots: [Int],
   ranges: [Range],
   cost: fn(Int, Int) -> Cost fails E,
-) -> List<Match<Cost>?> fails BadRanges | E {
+) -> List<Match<Cost>?> fails BadRanges | NotFinite | E {
   claim if succeeds { result.size == sites.size == ranges.size }
 
   cheapest_within(sites, depots, ranges, cost)
@@ -71,8 +71,14 @@ fn main() {
   try_all((site, depot) => F64(site - depot).abs())
   try_all((site, depot) => Usd.units((site - depot).abs()))
   try_all((site, depot) => Duration.from_ms((site - depot).abs()))
-  latest = nearest([2, 10, 31], [0, 20, 40], (site, depot) => ((site - depot).abs(), -depot))
-  Console.print("{latest.map(found => found.partner)}")
+  Console.print("{latest([2, 10, 31], [0, 20, 40]).map(found => found.partner)}")
+}
+
+fn latest(sites: [Int], depots: [Int]) -> List<Match<(Int, Int)>> {
+  claim if succeeds { result.size == sites.size }
+  claim if sites.size > 0 and depots.size == 0 { fails }
+
+  best_partners.cheapest_unexamined(sites, depots, (site, depot) => ((site - depot).abs(), -depot))
 }
 $callers
 END

@@ -1,4 +1,4 @@
-import best_partners { Match, NoPartners, cheapest }
+import best_partners { Match, NoPartners, cheapest, cheapest_unexamined }
 import random
 import ./tables { Length, any_table, scan, uncrossed_table, up_to }
 
@@ -71,7 +71,7 @@ test "the lists can hold anything, and costs can be floats or tuples" {
   by_size = cheapest(words, [0.5, 8.0], (word, size) => (F64(word.size) - size).abs())
   expect by_size.map(found => found.cost) == [0.5, 3.0, 1.0]
 
-  latest = cheapest([5], [0, 10], (site, depot) => (distance(site, depot), -depot))
+  latest = cheapest_unexamined([5], [0, 10], (site, depot) => (distance(site, depot), -depot))
   expect latest[0].partner == 1
 }
 

@@ -1,6 +1,7 @@
 // Compares each call with its plain version, on any costs, and on lists of several blocks.
 import best_partners {
-  NotFinite, Range, cheapest, cheapest_within, find_violation, find_violation_within,
+  NotFinite, Range, cheapest, cheapest_unexamined, cheapest_within, find_violation,
+  find_violation_within,
 }
 import random
 import ../plain/plain
@@ -80,10 +81,12 @@ test "cheapest agrees on long lists, in as many evaluations" {
   expect extra_evaluations == 0
 }
 
-test "cheapest agrees on costs that are NaN" {
+test "cheapest_unexamined agrees on costs that are NaN" {
   (items, road) = (up_to(2500), Road.new(2500, 2500, u64(each(0..4))))
-  matches = cheapest(items, items, (item, partner) => with_nans(road.cost(item, partner)))
-  expected = plain.cheapest(items, items, (item, partner) => with_nans(road.cost(item, partner)))
+  matches =
+    cheapest_unexamined(items, items, (item, partner) => with_nans(road.cost(item, partner)))
+  expected =
+    plain.cheapest_unexamined(items, items, (item, partner) => with_nans(road.cost(item, partner)))
   expect matches.map(found => found.partner) == expected.map(found => found.partner)
 }
 

@@ -1,4 +1,4 @@
-import best_partners { BadRanges, Range, cheapest_within }
+import best_partners { BadRanges, NotFinite, Range, cheapest_within }
 import random
 import ./tables { Length, Movement, any_table, scan, some_ranges, uncrossed_table, up_to }
 
@@ -78,7 +78,7 @@ test "empty ranges don't slow down a wide sliding window" {
   expect evaluations <= 7 * 1000 + 3 * 3000
 }
 
-test "even NaN and infinite costs leave each item a partner in its range" (
+test "NaN and infinite costs are refused, and otherwise each item has a partner in its range" (
   height: Length,
   width: Length,
   movement: Movement,
@@ -87,7 +87,17 @@ test "even NaN and infinite costs leave each item a partner in its range" (
   var rng = random.new(seed)
   odd_costs = [0.0 / 0.0, F64.infinity(), -F64.infinity(), 0.0, 1.0]
   ranges = some_ranges(height, width, movement, edit rng)
-  matches = cheapest_within(up_to(height), up_to(width), ranges, (_, _) => odd_costs[rng.below(5)])
+  var bad_pairs = List<(Int, Int)>()
+  matches = cheapest_within(up_to(height), up_to(width), ranges, (item, partner) => {
+    cost = odd_costs[rng.below(5)]
+    if not cost.is_finite() { bad_pairs.push((item, partner)) }
+    cost
+  }) catch NotFinite(named) {
+    expect bad_pairs.has((named.item, named.partner))
+    return
+  }
+
+  expect bad_pairs.is_empty()
   for item, Range { start, end } in ranges {
     match matches[item] {
       some(found) => expect start <= found.partner < end

@@ -1,5 +1,7 @@
 // The proofs are of the calls in with_proofs. These check that the usual calls do just the same.
-import best_partners { cheapest, cheapest_within, combine, find_violation, find_violation_within }
+import best_partners {
+  cheapest, cheapest_unexamined, cheapest_within, combine, find_violation, find_violation_within,
+}
 import random
 import best_partners/with_proofs
 import ./tables { Length, Movement, any_table, some_ranges, uncrossed_table, up_to }
@@ -17,6 +19,12 @@ fn compare_searches(height: Int, width: Int, movement: Movement, seed: u64) {
   ranges = some_ranges(height, width, movement, edit rng)
   expect cheapest(items, partners, (a, b) => logged(costs, a, b, edit priced))
     == with_proofs.cheapest(items, partners, (a, b) => logged(costs, a, b, edit proved_priced))
+  expect cheapest_unexamined(items, partners, (a, b) => logged(costs, a, b, edit priced))
+    == with_proofs.cheapest_unexamined(
+      items,
+      partners,
+      (a, b) => logged(costs, a, b, edit proved_priced),
+    )
   expect cheapest_within(items, partners, ranges, (a, b) => logged(costs, a, b, edit priced))
     == with_proofs.cheapest_within(items, partners, ranges, (a, b) => {
       logged(costs, a, b, edit proved_priced)

@@ -19,7 +19,7 @@ spec fn can_price<Cost: Ordered + Addable, E>(
   ranges: [Range],
   cost: fn(Size, Size) -> Cost fails E,
 ) -> Bool {
-  E is nothing and every item in 0..ranges.size {
+  every item in 0..ranges.size {
     every partner: Size {
       if allows(ranges[item], partner) { cost(item, partner) returns _ }
     }
