@@ -1,13 +1,7 @@
 # Notes
 
 ## Open questions
-- Does rule 6 cover a claim that a caller of a search or of `combine` never panics, or that a caller
-  of `combine` terminates? For now it doesn't, since Stet needs the search's own proof for those.
-  Nor can a program that uses the package say `must not panic`.
-- Should wide ranges that often move backward be quick too? SPEC.md sets no limit for ranges, and
-  for now these price nearly every allowed pair. With 100,000 sites that each have their own radius,
-  that's 1.4 billion evaluations. Searching aligned blocks of partners would take about
-  (n + m) log m, but needs a second method and its proof.
+None.
 
 ## Rules that must always hold
 1. When uncrossing never costs more, I get the partner that a full scan would give me, and the
@@ -19,11 +13,15 @@
 5. The check passes only if the condition holds, and a failed check names four pairings that
    really break it.
 6. Using the package never stops me from proving and releasing claims that don't depend on its
-   answers. That takes seconds, with any call and any cost function.
+   answers. That takes seconds, with any call and any cost function. It leaves out `never panics`,
+   `must not panic` and `terminates` on a caller, which rest on the search's own proof.
 7. With ranges, a call's time grows at most in proportion to my lists and the allowed pairs, however
    many pairs are forbidden.
 8. A search never returns answers after my cost function gave it an infinite or NaN number. It tells
    me the pair. Only `cheapest_unexamined` doesn't look.
+9. However my ranges move, the calls of my cost function stay within 15 (n + m) d, for n items and m
+   partners, where m has d binary digits. When the allowed pairs meet the condition, each item gets
+   what a scan of its range would give, with ties going to the earliest.
 
 ## Other rules
 - Ranges may move backward, and curves hold only whole numbers.

@@ -37,6 +37,7 @@ pub fn cheapest_within<Item, Partner, Cost: Ordered + Addable, E>(
   ranges: [Range],
   cost: fn(Item, Partner) -> Cost fails E,
 ) -> List<Match<Cost>?> fails BadRanges | NotFinite | E {
+  claim smawk.evaluate.calls.size <= 15 * (items.size + partners.size) * partners.size.bit_width()
   claim if are_forward(ranges) {
     smawk.evaluate.calls.size <= 7 * items.size + 3 * partners.size
   }

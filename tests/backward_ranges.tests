@@ -1,6 +1,7 @@
 // Ranges that move backward shouldn't make a search price nearly every allowed pair.
 import best_partners { Match, Range, cheapest_within }
-import ./tables { up_to }
+import random
+import ./tables { Shape, any_table, scan, uncrossed_table, up_to, wide_ranges, wide_sizes }
 
 fn distance(site: Int, depot: Int) -> Int { (site - depot).abs() }
 
@@ -40,5 +41,37 @@ test "a range that shrinks with every site takes few evaluations" {
   ranges = up_to(size).map(site => Range { start: 0, end: size - site })
   for site, best in search_road(ranges) {
     expect best is some(found) and found.partner == min(site, size - 1 - site)
+  }
+}
+
+test "however the ranges move, a search keeps to its limit, and gets a scan's answers" (
+  shape: Shape,
+  is_uncrossed: Bool,
+  seed: u64,
+) {
+  set_time_limit(120s)
+  var rng = random.new(seed), evaluations = 0
+  (height, width) = wide_sizes(edit rng)
+  ranges = wide_ranges(height, width, shape, edit rng)
+  costs = if is_uncrossed {
+    uncrossed_table(height, width, edit rng)
+  } else {
+    any_table(height, width, edit rng)
+  }
+
+  matches = cheapest_within(up_to(height), up_to(width), ranges, (item, partner) => {
+    expect ranges[item].start <= partner < ranges[item].end
+    evaluations += 1
+    costs[item][partner]
+  })
+
+  expect evaluations <= 15 * (height + width) * width.bit_width()
+  for item, Range { start, end } in ranges {
+    if is_uncrossed { expect matches[item] == scan(costs[item], start, end) }
+    match matches[item] {
+      some(found) =>
+        expect start <= found.partner < end and found.cost == costs[item][found.partner]
+      none => expect start == end
+    }
   }
 }

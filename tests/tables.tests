@@ -53,3 +53,30 @@ pub fn some_ranges(
 
   List.filled_by(height, item => Range { start: starts[item], end: ends[item] })
 }
+
+pub type Shape = scattered | own_radius | shrinking | sawtooth | nearly_all
+
+// Wide ranges that often move backward, with some among them that are narrow or empty.
+pub fn wide_ranges(height: Int, width: Int, shape: Shape, edit rng: random.Rng) -> List<Range> {
+  (tooth, rarity) = (2 + rng.below(8), 2 + rng.below(50))
+  List.filled_by(height, item => {
+    (middle, drawn) = (item * width / height, rng.below(width + 1))
+    (a, b) = match shape {
+      :scattered => (drawn, rng.below(width + 1))
+      :own_radius => (middle - drawn, middle + drawn)
+      :shrinking => (0, width - middle)
+      :sawtooth => (item % tooth, width - tooth + item % tooth)
+      :nearly_all => (rng.below(3), width - rng.below(3))
+    }
+
+    (start, end) = (min(a, b).clamp(0, width), max(a, b).clamp(0, width))
+    Range { start, end: if rng.below(rarity) == 0 { min(start + rng.below(4), end) } else { end } }
+  })
+}
+
+// Enough items and partners for a scan of wide ranges to break the limit on evaluations. Half the
+// time, the number of partners is within one of a power of two.
+pub fn wide_sizes(edit rng: random.Rng) -> (Int, Int) {
+  near_power = (1 << (5 + rng.below(5))) - 1 + rng.below(3)
+  (200 + rng.below(500), if rng.below(2) == 0 { near_power } else { 1 + rng.below(700) })
+}
