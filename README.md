@@ -57,21 +57,21 @@ pair. Without it you get real pairings at their true costs, but maybe not the ch
   units, such as meters or cents, avoid it.
 
 ## Calls
-For n items and m partners:
+For n items and m partners, where m has d binary digits:
 
 | Call | Returns | Cost evaluations |
 |-|-|-|
 | `cheapest(items, partners, cost)` | Each item's cheapest `partner`, and its `cost` | At most 7n + 3m |
 | `cheapest_unexamined(items, partners, cost)` | The same, for costs that can't be subtracted, such as tuples | The same |
-| `cheapest_within(items, partners, ranges, cost)` | The same within each item's range, or none if that's empty | The same while neither end moves backward. Otherwise see below |
+| `cheapest_within(items, partners, ranges, cost)` | The same within each item's range, or none if that's empty | The same while neither end moves backward. Otherwise at most 15 (n + m) d |
 | `combine(convex, other)` | The cheapest split of each amount between two curves of Ints | In proportion to the curves' lengths |
 | `find_violation(items, partners, cost)` | None, or two `uncrossed` pairings that cost more than their two `crossed` ones | At most nm |
 | `find_violation_within(items, partners, ranges, cost)` | The same, among the allowed pairs | At most one for each allowed pair |
 
-**Each time that either end of the range moves backward, `cheapest_within` starts a new search.** If
-that happens every few items, as when each site has its own radius, it prices nearly every allowed
-pair, and is slower than a plain scan of the ranges. Forbidden pairs never add to a call's time,
-beyond one pass over the partners.
+Each time that either end of the range moves backward, `cheapest_within` starts a new search. If those
+could break its limit, as when each site has its own wide radius, it cuts the partners into sections
+instead, and searches each once for all the items that need it. Forbidden pairs never add to a call's
+time, beyond one pass over the partners.
 
 Items and partners can be of any type, and costs can be integers, floats, Decimals or Durations.
 `cheapest_unexamined` takes tuples of those, or any other plain value that has an order. **It doesn't
@@ -87,6 +87,7 @@ distance plus a fee. These are the best times of a call on a shared machine with
 | `cheapest` | 2 million sites and 2 million depots, with Int or float costs | 50 ms |
 | `cheapest` | 2 million of one and 2,000 of the other | 5 to 7 ms |
 | `cheapest_within` | 2 million of each, and a sliding range of 10,000 | 60 ms |
+| `cheapest_within` | 2 million of each, and each site has its own radius, of 2,500 to 7,500 | 870 ms |
 | `combine` | Two curves of 2 million points | 20 ms |
 | `find_violation` | 2,000 sites and 2,000 depots | 8 ms |
 
@@ -142,7 +143,8 @@ switch turned off that only the proofs read. What's said of `cheapest` goes for
 - Whatever the costs, each item gets a partner in its range, at its true cost, and gets none exactly
   when its range is empty.
 - Whatever the costs, `cheapest` makes at most 7n + 3m evaluations. So does `cheapest_within`, if
-  neither end moves backward among the ranges that aren't empty.
+  neither end moves backward among the ranges that aren't empty. With any ranges, it makes at most
+  15 (n + m) d.
 - Neither `cheapest_within` nor `find_violation_within` evaluates a forbidden pair.
 - `cheapest` fails exactly when there are items and no partners, and the calls with ranges fail
   exactly when those don't fit the lists. So Int costs never fail with `NotFinite`.
@@ -170,12 +172,12 @@ switch turned off that only the proofs read. What's said of `cheapest` goes for
 - That a search refuses an infinite or NaN cost, and names its pair, in tests/not_finite.tests.
 - The number of evaluations of the check, and which violation it names if there are several.
 - That forbidden pairs add no time, in tests/narrow_ranges.tests. No claim is about time, so nothing
-  proves that `combine`'s is in proportion to its curves either.
+  proves that a search's follows its evaluations, or that `combine`'s is in proportion to its curves.
 - plain/ has a plain version of every call, with the same answers proved of it. Each real call gives
   that version's answers even on costs that break the condition, and the searches make just as many
   evaluations. That's tested in tests/plain.tests and convolution.tests.
 - test/large.stet runs both searches and `combine` on lists of a million, and compares every answer
-  with the plain version's.
+  with the plain version's. For ranges that move backward, it compares them with `cheapest`'s.
 - The scripts in test/ prove and release programs that have claims of their own.
 
 No rule depends on a check at run time. `stet add` reports 41 unproved guards and 3 panics, since it

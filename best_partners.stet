@@ -15,7 +15,7 @@ import ./exact
 import ./smawk
 import ./splits { is_convex }
 
-part curves, finite, ranges, uncrossing, proofs/ranges, proofs/uncrossing
+part curves, finite, ranges, sections, uncrossing, proofs/ranges, proofs/sections, proofs/uncrossing
 
 // An item's best partner: `partner` is its position in the partners, and `cost` is what it costs.
 pub data Match<Cost> { partner: Size, cost: Cost }

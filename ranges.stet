@@ -25,8 +25,8 @@ BadRanges is Shown {
 // empty. It never calls `cost` for a pair that isn't allowed, so only the allowed pairs have to
 // meet the uncrossing condition, or be finite.
 //
-// It's quickest when neither end of the range ever moves backward, since each such step starts a
-// new search. If that happens every few items, it does about as much work as a scan of each range.
+// While neither end of the range moves backward, it calls `cost` no more than `cheapest` may. With
+// any ranges, it's at most 15 (n + m) d times, for n items and m partners, where m has d bits.
 pub fn cheapest_within<Item, Partner, Cost: Ordered + Addable, E>(
   items: [Item],
   partners: [Partner],
@@ -44,8 +44,8 @@ internal inline fn search_within<proving, Item, Partner, Cost: Ordered + Addable
   ranges: [Range],
   cost: fn(Item, Partner) -> Cost fails E,
 ) -> List<Match<Cost>?> fails BadRanges | NotFinite | E {
-  // Only `search_run` prices pairs, and its own claim says that those are allowed.
-  claim never uses smawk.evaluate except [search_run]
+  // Only these price pairs, and their own claims say that those are allowed.
+  claim never uses smawk.evaluate except [search_run, search_section, scan_ends]
 
   if ranges.size != items.size { fail :wrong_count(ranges.size, items.size) }
   is_forward = is_one_run(ranges, partners.size)
@@ -86,6 +86,10 @@ inline fn minima_within<proving, Cost: Ordered + Addable, E>(
     smawk.evaluate.calls.size <= 7 * ranges.size + 3 * partner_count
   }
 
+  claim if proving > 0 {
+    smawk.evaluate.calls.size <= evaluation_limit(ranges.size, partner_count)
+  }
+
   claim if succeeds { result.size == ranges.size }
   claim if proving > 0 and succeeds {
     every item, best in result { is_in_range(ranges[item], best) }
@@ -109,17 +113,18 @@ inline fn minima_within<proving, Cost: Ordered + Addable, E>(
     )
   }
 
+  if not runs_fit_limit<proving>(ranges, partner_count) {
+    return search_sections<proving, Cost>(ranges, partner_count, may_reorder, cost, prefetch)
+  }
+
   var matches = List<Match<Cost>?>.filled(ranges.size, none), run = List<Size>(), next: Size = 0
-  spec var reached = 0
   while next < ranges.size {
     decreases ranges.size - next
 
-    // If the ranges move forward, no two runs share a partner.
-    invariant if proving > 0 and are_forward(ranges) {
-      smawk.evaluate.calls.size <= 7 * next + 3 * reached
-        and next <= ranges.size
-        and reached <= partner_count
-        and start_from(ranges, next, reached)
+    invariant if proving > 0 {
+      next <= ranges.size
+        and smawk.evaluate.calls.size + 3 * run_widths(ranges, next, no_range)
+          <= 7 * next + 3 * run_widths(ranges, 0, no_range)
     }
 
     // Only the items from `next` on may still lack a partner that they should have.
@@ -140,8 +145,16 @@ inline fn minima_within<proving, Cost: Ordered + Addable, E>(
       cost,
       prefetch,
     )
-    for row, found in minima { matches[run[row]] = found }
-    spec reached = if proving > 0 and run.size > 0 { span(ranges, run).end } else { reached }
+    for row, found in minima {
+      invariant if proving > 0 {
+        matches.size == ranges.size and every item, best in matches {
+          is_in_range(ranges[item], best)
+            or ((item >= next or run[row..].has(item)) and best is none)
+        }
+      }
+
+      matches[run[row]] = found
+    }
   }
 
   matches
@@ -175,11 +188,54 @@ fn is_one_run(ranges: [Range], partner_count: Size) -> Bool {
   previous.end <= partner_count
 }
 
+// Whether searching run by run is sure to stay within `evaluation_limit`. A run takes at most 7
+// evaluations for each of its items, and 3 for each partner from its first range to its last.
+//
+// If not, the ranges allow more than (n + m) d pairs. So the search by sections, which takes about
+// that many steps even on narrow ranges, still takes time in proportion to the allowed pairs.
+fn runs_fit_limit<proving>(ranges: [Range], partner_count: Size) -> Bool {
+  proved require if proving > 0 { are_within(ranges, partner_count) }
+  claim if proving > 0 {
+    result
+      == (7 * ranges.size + 3 * run_widths(ranges, 0, no_range)
+        <= evaluation_limit(ranges.size, partner_count))
+  }
+
+  claim if proving > 0 and are_forward(ranges) { run_widths(ranges, 0, no_range) <= partner_count }
+
+  var widths: i128 = 0, previous = no_range
+  for item, range in ranges {
+    invariant if proving > 0 {
+      widths + run_widths(ranges, item, previous) == run_widths(ranges, 0, no_range)
+    }
+
+    invariant if proving > 0 {
+      0 <= widths <= item * Size.largest() and 0 <= previous.start <= previous.end <= partner_count
+    }
+
+    invariant if proving > 0 and are_forward(ranges) {
+      widths <= previous.end and every later in item..ranges.size {
+        ranges[later].is_empty() or ranges[later].follows(previous)
+      }
+    }
+
+    if range.is_empty() { continue }
+    widths += range.end - if range.continues(previous) { previous.end } else { range.start }
+    previous = range
+  }
+
+  limit = 15 * i128(ranges.size + partner_count) * partner_count.bit_width()
+  7 * i128(ranges.size) + 3 * widths <= limit
+}
+
 // Puts in `run` the items from `first` on, for as long as each range continues the one before, and
 // returns where it stopped. It leaves out those whose range is empty, so that they don't break a
 // run in two.
 fn forward_run<proving>(ranges: [Range], first: Size, edit run: List<Size>) -> Size {
-  proved require if proving > 0 { first < ranges.size }
+  proved require if proving > 0 {
+    first < ranges.size and every range in ranges { range.start >= 0 }
+  }
+
   claim first >= ranges.size or result > first
   claim every item in run { item < ranges.size }
   claim if proving > 0 {
@@ -194,12 +250,21 @@ fn forward_run<proving>(ranges: [Range], first: Size, edit run: List<Size>) -> S
     every item in first..result { ranges[item].is_empty() or run.has(item) }
   }
 
-  claim if proving > 0 and are_forward(ranges) and run.size > 0 {
-    start_from(ranges, result, span(ranges, run).end)
+  claim if proving > 0 {
+    run_widths(ranges, first, no_range)
+      == span(ranges, run).end - span(ranges, run).start + run_widths(ranges, result, no_range)
   }
 
   run.clear()
   for item in first..ranges.size {
+    invariant if proving > 0 { is_forward_run(ranges, run) }
+    invariant if proving > 0 {
+      run_widths(ranges, first, no_range)
+        == span(ranges, run).end
+          - span(ranges, run).start
+          + run_widths(ranges, item, if run.last() is some(last) { ranges[last] } else { no_range })
+    }
+
     if ranges[item].is_empty() { continue }
     if run.last() is some(previous) and not ranges[item].continues(ranges[previous]) { return item }
     run.push(item)
@@ -284,6 +349,13 @@ pub spec fn are_forward(ranges: [Range]) -> Bool {
     }
   }
 }
+
+// The most evaluations that a search may make, however the ranges move.
+spec fn evaluation_limit(item_count: Size, partner_count: Size) -> Int {
+  15 * (item_count + partner_count) * partner_count.bit_width()
+}
+
+const no_range = Range { start: 0, end: 0 }
 
 fn Range.is_empty(self) -> Bool { @start >= @end }
 fn Range.follows(self, earlier: Range) -> Bool { @start >= earlier.start and @end >= earlier.end }

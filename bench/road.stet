@@ -56,6 +56,11 @@ fn main() {
     end: min(at + window / 2, many),
   })
 
+  radii = List.filled_by(many, at => {
+    radius = window / 4 + 7919 * at % (window / 2)
+    Range { start: max(at - radius, 0), end: min(at + radius, many) }
+  })
+
   convex = List.filled_by(many, units => units * (units + 1) / 2)
   bumpy = List.filled_by(many, units => units * many / 4 + rng.below(most_fee + 1) * 100)
 
@@ -64,6 +69,7 @@ fn main() {
   time("few depots", () => cheapest(sites, few_depots, whole_cost), partner_of)
   time("few sites", () => cheapest(few_sites, depots, whole_cost), partner_of)
   time("ranges", () => cheapest_within(sites, depots, ranges, whole_cost), at => at?.partner else 0)
+  time("radii", () => cheapest_within(sites, depots, radii, whole_cost), at => at?.partner else 0)
   time("combine", () => combine(convex, bumpy), split => split.other_share)
   time("check", () => [find_violation(few_sites, few_depots, whole_cost)], at => Int(at is none))
 }

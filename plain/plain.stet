@@ -9,7 +9,7 @@ import ../proofs/convex { convex_is_uncrossed }
 import ../splits { is_cheapest_split, is_convex, least_cost_overflows }
 import ./smawk
 
-part curves, ranges, uncrossing, proofs/ranges, proofs/uncrossing
+part curves, ranges, sections, uncrossing, proofs/ranges, proofs/sections, proofs/uncrossing
 
 pub fn cheapest<Item, Partner, Cost: Ordered + Addable, E>(
   items: [Item],

@@ -9,7 +9,7 @@ pub fn cheapest_within<Item, Partner, Cost: Ordered + Addable, E>(
   cost: fn(Item, Partner) -> Cost fails E,
 ) -> List<Match<Cost>?> fails BadRanges | NotFinite | E {
   check_ranges(ranges, items.size, partners.size)
-  minima_within(ranges, (item, partner) => {
+  minima_within(ranges, partners.size, (item, partner) => {
     finite(item, partner, cost(items[item], partners[partner]))
   }) catch BadCost(bad) {
     fail bad.pair
@@ -29,13 +29,17 @@ fn check_ranges(ranges: [Range], item_count: Size, partner_count: Size) fails Ba
 
 fn minima_within<Cost: Ordered + Addable, E>(
   ranges: [Range],
+  partner_count: Size,
   cost: fn(Size, Size) -> Cost fails E,
 ) -> List<Match<Cost>?> fails E {
-  proved require every range in ranges { range.start >= 0 }
+  proved require every range in ranges { 0 <= range.start <= range.end <= partner_count }
   claim if succeeds { result.size == ranges.size }
   claim if succeeds {
     every item, best in result { is_answer(ranges, item, best, cost) }
   }
+
+  limit = 15 * i128(ranges.size + partner_count) * partner_count.bit_width()
+  if most_evaluations(ranges) > limit { return search_sections(ranges, partner_count, cost) }
 
   var matches = List<Match<Cost>?>.filled(ranges.size, none), next: Size = 0
   while next < ranges.size {
@@ -60,6 +64,22 @@ fn minima_within<Cost: Ordered + Addable, E>(
   }
 
   matches
+}
+
+// The most evaluations that a search run by run could make.
+fn most_evaluations(ranges: [Range]) -> i128 {
+  proved require every range in ranges { range.start >= 0 }
+
+  var most = 7 * i128(ranges.size), next: Size = 0
+  while next < ranges.size {
+    decreases ranges.size - next
+
+    run = forward_run(ranges, edit next)
+    if run.is_empty() { continue }
+    most += 3 * i128(ranges[run[run.size - 1]].end - ranges[run[0]].start)
+  }
+
+  most
 }
 
 // Returns the items from `next` on, for as long as their ranges move forward without a gap, and

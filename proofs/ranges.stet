@@ -31,11 +31,16 @@ spec fn span(ranges: [Range], run: [Int]) -> Range {
   Range { start: ranges[run[0]].start, end: ranges[run[run.size - 1]].end }
 }
 
-// No item from `first` on may have a partner before this one.
-spec fn start_from(ranges: [Range], first: Int, partner: Int) -> Bool {
-  every item in max(first, 0)..ranges.size {
-    ranges[item].start >= ranges[item].end or ranges[item].start >= partner
-  }
+// How many partners the runs step through from this item on, after the range `previous`.
+spec fn run_widths(ranges: [Range], item: Int, previous: Range) -> Int {
+  decreases ranges.size - item
+  claim result >= 0
+
+  if not (0 <= item < ranges.size) { return 0 }
+  range = ranges[item]
+  if range.is_empty() { return run_widths(ranges, item + 1, previous) }
+  start = if range.continues(previous) { previous.end } else { range.start }
+  range.end - start + run_widths(ranges, item + 1, range)
 }
 
 spec fn model_of_run(ranges: [Range], run: [Int]) -> smawk.Model {

@@ -1,5 +1,5 @@
 // Runs each search on lists of a million. It compares some of its answers with a full scan's, and
-// all of them with the plain version's.
+// all of them with those of another search.
 import best_partners { Match, Range, cheapest, cheapest_within, combine }
 import random
 import ../plain/plain
@@ -51,6 +51,22 @@ fn try_sliding_window(sites: [Int], depots: [Int]) {
   confirm(matches == plain.cheapest_within(sites, depots, ranges, distance), "the plain ranges")
 }
 
+// The plain version looks at every item for every section, so it's too slow for this one.
+fn try_own_radius(sites: [Int], depots: [Int]) {
+  ranges = List.filled_by(size, at => {
+    radius = 20_000 + 7919 * at % 300_000
+    Range { start: max(at - radius, 0), end: min(at + radius, size) }
+  })
+
+  matches = timed("backward ranges", () => cheapest_within(sites, depots, ranges, distance))
+  for at in 0..size by sample_step {
+    confirm(scan(sites[at], depots, ranges[at]) == matches[at], "site {at} within its radius")
+  }
+
+  // Every radius reaches the nearest depot.
+  confirm(matches == cheapest(sites, depots, distance).map(found => some(found)), "the radii")
+}
+
 fn try_combine(other: [Int]) {
   convex = List.filled_by(size, units => units * units)
   splits = timed("combine", () => combine(convex, other))
@@ -67,6 +83,7 @@ fn main() {
   (sites, depots) = (rising(edit rng), rising(edit rng))
   try_cheapest(sites, depots)
   try_sliding_window(sites, depots)
+  try_own_radius(sites, depots)
   try_combine(depots)
   try_combine(List.filled_by(size, units => units * size + rng.below(100 * size)))
 }

@@ -75,3 +75,28 @@ test "however the ranges move, a search keeps to its limit, and gets a scan's an
     }
   }
 }
+
+// Searching these in sections would take several times as many.
+test "a few steps backward cost no more than a search for each" {
+  (height, width, passes) = (20_000, 5_000, each(2, 4))
+  ranges = up_to(height).map(site => {
+    middle = site * passes % height * width / height
+    Range { start: max(middle - 700, 0), end: min(middle + 700, width) }
+  })
+
+  var evaluations = 0
+  _ = cheapest_within(up_to(height), up_to(width), ranges, (site, depot) => {
+    evaluations += 1
+    distance(site, 4 * depot)
+  })
+
+  expect evaluations <= 7 * height + 3 * width * passes
+}
+
+test "of partners that tie in different sections, the earliest wins" {
+  ranges = up_to(1000).map(site => Range { start: 499 - site % 500, end: 1000 - site % 500 })
+  matches = cheapest_within(ranges, up_to(1000), ranges, (_, depot) => [0.0, -0.0][depot % 3 % 2])
+  for site, range in ranges {
+    expect matches[site] is some(found) and found.partner == range.start
+  }
+}

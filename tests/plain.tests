@@ -5,7 +5,9 @@ import best_partners {
 }
 import random
 import ../plain/plain
-import ./tables { Length, Movement, any_table, some_ranges, uncrossed_table, up_to }
+import ./tables {
+  Length, Movement, Shape, any_table, some_ranges, uncrossed_table, up_to, wide_ranges, wide_sizes,
+}
 
 // A cost for each pair of a table too large to store. Only `bumps` breaks the condition.
 data Road { sites: List<Int>, depots: List<Int>, fees: List<Int>, bumps: Int }
@@ -125,6 +127,56 @@ test "cheapest_within prices the same pairs, and gets the same answers" (
   })
 
   expect priced == plainly_priced
+}
+
+test "so it does when wide ranges move backward" (shape: Shape, seed: u64) {
+  set_time_limit(120s)
+  var rng = random.new(seed), priced = List<(Int, Int)>(), plainly_priced = List<(Int, Int)>()
+  (height, width) = wide_sizes(edit rng)
+  (items, partners, road) = (up_to(height), up_to(width), Road.new(height, width, seed))
+  ranges = wide_ranges(height, width, shape, edit rng)
+  matches = cheapest_within(items, partners, ranges, (item, partner) => {
+    priced.push((item, partner))
+    road.cost(item, partner)
+  })
+
+  expect matches == plain.cheapest_within(items, partners, ranges, (item, partner) => {
+    plainly_priced.push((item, partner))
+    road.cost(item, partner)
+  })
+
+  expect priced == plainly_priced
+}
+
+// Here the items that take one section are enough to be answered in blocks.
+test "cheapest_within agrees on long lists whose wide ranges move backward" {
+  set_time_limit(120s)
+  (items, partners, seed) = (up_to(3500), up_to(each(100, 600)), u64(each(0..2)))
+  var rng = random.new(seed), extra_evaluations = 0
+  ranges = wide_ranges(items.size, partners.size, each(Shape.all), edit rng)
+  road = Road.new(items.size, partners.size, seed)
+  matches = cheapest_within(items, partners, ranges, (item, partner) => {
+    extra_evaluations += 1
+    road.cost(item, partner)
+  })
+
+  expect matches == plain.cheapest_within(items, partners, ranges, (item, partner) => {
+    extra_evaluations -= 1
+    road.cost(item, partner)
+  })
+
+  expect extra_evaluations == 0
+}
+
+test "cheapest_within passes on the same failure, when several pairs fail" {
+  (items, partners, road) = (up_to(3500), up_to(128), Road.new(3500, 128, u64(each(0..4))))
+  step_back = each(0, 64)
+  ranges = items.map(item => Range { start: item % 2 * step_back, end: 128 })
+  failure = failed_pair(() => cheapest_within(items, partners, ranges, (a, b) => road.quote(a, b)))
+  expect failure is not none
+  expect failure == failed_pair(() => {
+    plain.cheapest_within(items, partners, ranges, (a, b) => road.quote(a, b))
+  })
 }
 
 type Flaw = no_flaw | some_empty | steps_back

@@ -46,6 +46,10 @@ test "so they do on lists that are searched in blocks" {
   compare_searches(each(1024, 2500), each(3, 40), each(Movement.all), u64(each(0..3)))
 }
 
+test "so they do on wide ranges that are searched in sections" {
+  compare_searches(each(600, 2500), 300, :anywhere, u64(each(0..3)))
+}
+
 test "the checks price the same pairs in the same order, and name the same pairings" (
   height: Length,
   width: Length,
