@@ -291,6 +291,7 @@ fn search_section<proving, Cost: Ordered + Addable, E>(
   }
 
   for row, found in minima {
+    // Only the items from this row on have yet to get past the section.
     invariant if proving > 0 {
       every item, best in matches {
         is_allowed_so_far(
@@ -302,6 +303,7 @@ fn search_section<proving, Cost: Ordered + Addable, E>(
       }
     }
 
+    // The others' matches beat every partner in it.
     invariant if is_sound {
       every item, best in matches {
         is_best_so_far(

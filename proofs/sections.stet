@@ -153,10 +153,6 @@ proof fn depths_fit_limit(item_count: Size, partner_count: Size, depth: Int) {
     <= evaluation_limit(item_count, partner_count)
 
   prove min(62, partner_count) <= 14 * min(partner_count.bit_width(), least_depth)
-  prove evaluations_before(item_count, partner_count, depth)
-      <= evaluation_limit(item_count, partner_count) by {
-    cases partner_count.bit_width()
-  }
 }
 
 proof fn one_more_section(takers: [List<Size>], section: Int) {
@@ -190,12 +186,6 @@ proof fn ends_are_taken(range: Range, partner_count: Size, depth: Size, inside: 
         and ((section == inside.start and section % 2 == 1)
           or (section == inside.end - 1 and section % 2 == 0)))
   }
-
-  prove every section: Int {
-    covers(range, depth, section) == smawk.is_in(section, inside)
-  }
-
-  prove every section: Int { first_of(depth + 1, section) == first_of(depth, 2 * section) }
 }
 
 proof fn gap_is_pending(range: Range, gap: Int, gap_size: Int) {
@@ -220,10 +210,6 @@ proof fn depth_is_done(ranges: [Range], partner_count: Size, depth: Size) {
     section_of(depth + 1, partner) == section_of(depth, partner) / 2
       and section_of(depth, partner) >= 0
   }
-
-  prove every section: Int {
-    if first_of(depth, section + 1) <= partner_count { section < partner_count >> depth }
-  }
 }
 
 proof fn nothing_is_pending(ranges: [Range], partner_count: Size, depth: Size) {
@@ -231,10 +217,6 @@ proof fn nothing_is_pending(ranges: [Range], partner_count: Size, depth: Size) {
   claim every range in ranges {
     every partner in range.start..range.end { not is_pending(range, depth, 0, partner) }
   }
-
-  prove partner_count < 1 << depth
-  prove every partner in 0..partner_count { section_of(depth, partner) == 0 }
-  prove first_of(depth, 1) > partner_count
 }
 
 proof fn better_beats_both<Cost: Ordered + Plain, E>(
@@ -281,7 +263,6 @@ proof fn section_is_taken<Cost: Ordered + Plain, E>(
 
   claim is_best_so_far(whole, item, depth, section + 1, some(better(best, found)), cost)
 
-  section_is_placed(whole.columns.end, depth, section)
   better_beats_both(whole, item, best, found, cost)
 }
 
