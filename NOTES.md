@@ -33,7 +33,8 @@ None.
 - With no items, a search returns an empty list, even if there are no partners.
 - If the cost function fails on several pairs, a call passes on the failure that the plain version
   meets first. One that can't fail may be given the pairs in another order.
-- If several priced pairs aren't finite, a search may name any of them. It stops at the one it names.
+- If several priced pairs aren't finite, a search may name any of them. It stops at the one it
+  names.
 - Combining with an empty curve gives an empty one. The first curve still has to be convex.
 - If several sets of four pairings break the condition, the check names one with the earliest two
   neighboring partners.

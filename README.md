@@ -50,9 +50,9 @@ pair. Without it you get real pairings at their true costs, but maybe not the ch
 
 - **To forbid pairs, use ranges.** One huge cost for all of them usually breaks the condition, and a
   search then misses cheaper partners without warning.
-- If a pair that's priced has an infinite or NaN cost, the call fails with `NotFinite`, and names the
-  pair. But a search skips most pairs, and **one that's never priced is never seen.** So a search
-  that succeeds doesn't show that all your costs are finite.
+- If a pair that's priced has an infinite or NaN cost, the call fails with `NotFinite`, and names
+  the pair. But a search skips most pairs, and **one that's never priced is never seen.** So a
+  search that succeeds doesn't show that all your costs are finite.
 - Rounding can make float costs break the condition by a hair, and the check reports that too. Whole
   units, such as meters or cents, avoid it.
 
@@ -68,15 +68,16 @@ For n items and m partners, where m has d binary digits:
 | `find_violation(items, partners, cost)` | None, or two `uncrossed` pairings that cost more than their two `crossed` ones | At most nm |
 | `find_violation_within(items, partners, ranges, cost)` | The same, among the allowed pairs | At most one for each allowed pair |
 
-Each time that either end of the range moves backward, `cheapest_within` starts a new search. If those
-could break its limit, as when each site has its own wide radius, it cuts the partners into sections
-instead, and searches each once for all the items that need it. Forbidden pairs never add to a call's
-time, beyond one pass over the partners.
+Each time that either end of the range moves backward, `cheapest_within` starts a new search. If
+those searches could break its limit, as when each site has its own wide radius, it cuts the
+partners into sections instead, and searches each once for all the items that need it. Forbidden
+pairs never add to a call's time, beyond one pass over the partners.
 
 Items and partners can be of any type, and costs can be integers, floats, Decimals or Durations.
-`cheapest_unexamined` takes tuples of those, or any other plain value that has an order. **It doesn't
-examine its costs,** so an infinity or a NaN in one can hide a cheaper partner without warning. If
-your cost function fails, the call stops and passes that on. The package's own failures are `NoPartners`, `BadRanges`, `BadCurves` and `NotFinite`.
+`cheapest_unexamined` takes tuples of those, or any other plain value that has an order. **It
+doesn't examine its costs,** so an infinity or a NaN in one can hide a cheaper partner without
+warning. If your cost function fails, the call stops and passes that on. The package's own failures
+are `NoPartners`, `BadRanges`, `BadCurves` and `NotFinite`.
 
 ## Speed
 bench/road.stet times the calls on a road with random sites and depots, where a cost is the squared
@@ -127,9 +128,10 @@ Ints, which may overflow, the proof gives up. A claim about costs also needs a f
 no variable and uses no port.
 
 Two other claims need the search's own proof, and so fail with the usual calls: `never panics` on a
-caller of a search or of `combine`, and `terminates` on a caller of `combine`. Through `with_proofs`,
-the first has only been proved for `cheapest`, in a minute and a half. `must terminate` and
-`must only panic explicitly` pass, but `must not panic` doesn't, even with the checks.
+caller of a search or of `combine`, and `terminates` on a caller of `combine`. Through
+`with_proofs`, the first has only been proved for `cheapest`, with `--thorough`, in about three
+minutes. `must terminate` and `must only panic explicitly` pass, but `must not panic` doesn't, even
+with the checks.
 
 ## What's proved
 These are proved of the calls in `with_proofs`, for lists of any length and any table of Int costs.
@@ -172,13 +174,15 @@ switch turned off that only the proofs read. What's said of `cheapest` goes for
 - That a search refuses an infinite or NaN cost, and names its pair, in tests/not_finite.tests.
 - The number of evaluations of the check, and which violation it names if there are several.
 - That forbidden pairs add no time, in tests/narrow_ranges.tests. No claim is about time, so nothing
-  proves that a search's follows its evaluations, or that `combine`'s is in proportion to its curves.
-- plain/ has a plain version of every call, with the same answers proved of it. Each real call gives
-  that version's answers even on costs that break the condition, and the searches make just as many
-  evaluations. That's tested in tests/plain.tests and convolution.tests.
+  proves that a search's follows its evaluations, or that `combine`'s is in proportion to its
+  curves.
+- plain/ has a plain version of every call, with the same answers proved of it, though for
+  `cheapest_unexamined` only as `cheapest` calls it. Each real call gives that version's answers
+  even on costs that break the condition, and the searches make just as many evaluations. That's
+  tested in tests/plain.tests and convolution.tests.
 - test/large.stet runs both searches and `combine` on lists of a million, and compares every answer
   with the plain version's. For ranges that move backward, it compares them with `cheapest`'s.
 - The scripts in test/ prove and release programs that have claims of their own.
 
-No rule depends on a check at run time. `stet add` reports 41 unproved guards and 3 panics, since it
+No rule depends on a check at run time. `stet add` reports 54 unproved guards and 3 panics, since it
 counts without the proofs above. For Int costs, those rule out all but a few in `combine`.
