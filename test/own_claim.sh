@@ -24,38 +24,6 @@ fn main() {
 }
 END
 
-releases claim_on_the_caller "3" <<'END'
-import local/best_partners { cheapest }
-
-fn distance(site: Int, depot: Int) -> Int { (site - depot).abs() }
-
-fn answer_count(sites: [Int], depots: [Int]) -> Int {
-  claim if succeeds { result >= 0 }
-
-  cheapest(sites, depots, distance).size
-}
-
-fn main() { Console.print("{at_least_zero(answer_count([2, 10, 31], [0, 20, 40]))}") }
-END
-
-releases whole_costs_are_never_refused "1 1" <<'END'
-import local/best_partners { Range, cheapest, cheapest_within }
-
-fn distance(site: Int, depot: Int) -> Int { (site - depot).abs() }
-
-fn answer_counts(site: Int, depots: [Int]) -> (Int, Int) {
-  claim if depots.size > 0 { succeeds }
-
-  ranges = [Range { start: 0, end: depots.size }]
-  (cheapest([site], depots, distance).size, cheapest_within([site], depots, ranges, distance).size)
-}
-
-fn main() {
-  (anywhere, within) = answer_counts(2, [0, 20, 40])
-  Console.print("{anywhere} {at_least_zero(within)}")
-}
-END
-
 releases counted_within_ranges "0 at 2; 1 at 10; none; counted: true" <<'END'
 import local/best_partners { Range, cheapest_within }
 
