@@ -22,19 +22,32 @@ None.
 9. However my ranges move, the calls of my cost function stay within 15 (n + m) d, for n items and m
    partners, where m has d binary digits. When the allowed pairs meet the condition, each item gets
    what a scan of its range would give, with ties going to the earliest.
+10. Whatever my costs, a call for a cutting that succeeds gives one exactly when one is allowed. It
+    covers every item once, keeps to my ranges and count, and shows true costs. I'm never asked to
+    price an empty or forbidden stretch.
+11. When my stretches meet the condition, I get the cutting that trying them all would give. Of
+    those that tie, it's the one whose last stretch starts earliest, and then likewise for the
+    stretch before it, and so on.
+12. To cut n items, my function is called at most 50n times, or 20kn with a count of k.
 
 ## Other rules
-- Ranges may move backward, and curves hold only whole numbers.
+- Ranges of partners may move backward, and curves hold only whole numbers.
 - When two splits tie, the one that takes least from the other curve wins.
-- On costs that break the condition, a search's answers may change from one version to the next.
-  Each is still an allowed pairing at its true cost.
-- There must be one range for each item, with 0 <= start <= end <= the number of partners. A range
-  that reaches past the list is refused, and not trimmed.
+- On costs that break the condition, a search's answers or a cutting may change from one version to
+  the next. Each is still allowed, and at its true cost.
+- A search needs one range for each item, with 0 <= start <= end <= the number of partners. A
+  range that reaches past the list is refused, and not trimmed.
 - With no items, a search returns an empty list, even if there are no partners.
-- If the cost function fails on several pairs, a call passes on the failure that the plain version
-  meets first. One that can't fail may be given the pairs in another order.
+- If the cost function fails on several pairs, a search or a check passes on the failure that the
+  plain version meets first. One that can't fail may be given the pairs in another order.
 - If several priced pairs aren't finite, a search may name any of them. It stops at the one it
   names.
 - Combining with an empty curve gives an empty one. The first curve still has to be convex.
 - If several sets of four pairings break the condition, the check names one with the earliest two
   neighboring partners.
+- A cutting's refusals come in this order: a negative number of items, a negative count, the number
+  of ranges, their bounds, and their direction. All come before the none for a count above n.
+- A cutting's empty ranges have to be in bounds too. If a range moves backward, the item at fault is
+  the later of the two.
+- If no cutting fits, nothing is priced, so a function that would fail still gets its none.
+- A stretch may be priced more than once, and in any order. The first failure is passed on.
