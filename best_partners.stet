@@ -14,8 +14,10 @@ import ./convolution
 import ./exact
 import ./smawk
 import ./splits { is_convex }
+import ./stretches
 
-part curves, finite, ranges, sections, uncrossing, proofs/ranges, proofs/sections, proofs/uncrossing
+part curves, cutting, finite, ranges, sections, uncrossing
+part proofs/ranges, proofs/sections, proofs/uncrossing
 
 // An item's best partner: `partner` is its position in the partners, and `cost` is what it costs.
 pub data Match<Cost> { partner: Size, cost: Cost }
