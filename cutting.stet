@@ -8,13 +8,21 @@ pub data Stretch { start: Size, end: Size, cost: Int }
 // Stretches that cover a list, in order, and the sum of their costs.
 pub data Cutting { stretches: List<Stretch>, total: Int }
 
-// - `overflow` means that the cheapest cutting's total doesn't fit in an Int.
-pub type BadCutting = negative_size | overflow
+// - `wrong_range_count` has the number of ranges, and then the number of items.
+// - `out_of_bounds` has the first item whose range is reversed, or reaches outside the items up to it.
+// - `backward` has the first item whose range moves backward from the last one that isn't empty.
+// - `overflow` means that the cutting's total doesn't fit in an Int.
+pub type BadCutting =
+  negative_size | wrong_range_count(Size, Int) | out_of_bounds(Size) | backward(Size) | overflow
 
 BadCutting is Shown {
   fn text(self) -> Text {
     match self {
       :negative_size => "the number of items can't be negative"
+      :wrong_range_count(ranges, items) =>
+        "expected {items.with_noun("range", "ranges")}, but got {ranges}"
+      :out_of_bounds(item) => "the range of item {item} must have 0 <= start <= end <= item + 1"
+      :backward(item) => "the range of item {item} moves backward"
       :overflow => "the cutting's total doesn't fit in an Int"
     }
   }
@@ -31,9 +39,48 @@ BadCutting is Shown {
 // Without it the cutting is still allowed and has its true costs, but may not be the cheapest.
 pub fn cheapest_cutting<E>(size: Int, cost: fn(Size, Size) -> Int fails E) -> Cutting?
     fails BadCutting | E {
+  cut<0>(size, cost)
+}
+
+// Like `cheapest_cutting`, but a stretch whose last item is i has to start in ranges[i]. Neither end
+// may move backward among the ranges that aren't empty. It never calls `cost` for a stretch that
+// isn't allowed, and returns none without calling it if no cutting is.
+pub fn cheapest_cutting_within<E>(
+  size: Int,
+  ranges: [Range],
+  cost: fn(Size, Size) -> Int fails E,
+) -> Cutting? fails BadCutting | E {
+  cut_within<0>(size, ranges, cost)
+}
+
+internal inline fn cut<proving, E>(size: Int, cost: fn(Size, Size) -> Int fails E) -> Cutting?
+    fails BadCutting | E {
   if size < 0 { fail BadCutting.negative_size }
-  ranges = List.filled_by(size, item => Range { start: 0, end: item + 1 })
-  found = stretches.cut_freely<0>(ranges, (start, end) => cost(try Size.of(start), end))
+  cut_within<proving>(size, List.filled_by(size, item => Range { start: 0, end: item + 1 }), cost)
+}
+
+internal inline fn cut_within<proving, E>(
+  size: Int,
+  ranges: [Range],
+  cost: fn(Size, Size) -> Int fails E,
+) -> Cutting? fails BadCutting | E {
+  if size < 0 { fail BadCutting.negative_size }
+  check_starts(ranges, size)
+  found = try stretches.search<proving>(ranges, (start, end) => cost(try Size.of(start), end))
   total = Int.of(found.sum(stretch => i128(stretch.cost))) else fail BadCutting.overflow
   Cutting { stretches: found, total }
+}
+
+fn check_starts(ranges: [Range], size: Int) fails BadCutting {
+  if ranges.size != size { fail :wrong_range_count(ranges.size, size) }
+  for item, range in ranges {
+    if not (0 <= range.start <= range.end <= item + 1) { fail :out_of_bounds(item) }
+  }
+
+  var previous = no_range
+  for item, range in ranges {
+    if range.is_empty() { continue }
+    if not range.follows(previous) { fail :backward(item) }
+    previous = range
+  }
 }

@@ -7,7 +7,7 @@
 
 part of stretches
 
-internal fn cut_freely<proving, E>(
+fn cut_freely<proving, E>(
   ranges: [Range],
   cost: fn(Int, Size) -> Int? fails E,
 ) -> List<Stretch> fails E {
@@ -16,13 +16,21 @@ internal fn cut_freely<proving, E>(
   var arrivals: List<Arrival> = [departure], base = 0, settled = 1
   arrivals.reserve_exact(ranges.size)
   while settled <= ranges.size {
+    if ranges[settled - 1].end <= base {
+      settled += 1
+      continue
+    }
+
     starts = Range { start: base, end: settled }
-    ends = Range { start: settled, end: min(2 * settled - base, ranges.size + 1) }
+    limit = min(2 * settled - base, ranges.size + 1)
+    ends = Range { start: settled, end: first_end_past(ranges, starts, settled, limit) }
     found = best_starts<proving>(ranges, ends, starts, arrivals[base..settled], cost)
     keep_better(edit arrivals, ends.start, found)
-    if first_better_start<proving>(ends, arrivals, cost) is some(start) {
+    if first_better_start<proving>(ranges, ends, arrivals, cost) is some(start) {
       (base, settled) = (start, start + 1)
     } else {
+      // If the ends ran out before the starts did, no later one may have those starts.
+      if ends.end < 2 * settled - base { base = settled }
       settled = ends.end
     }
   }
@@ -45,12 +53,13 @@ fn keep_better(edit arrivals: List<Arrival>, first_end: Size, found: [Arrival]) 
 // Returns the first of `ends` that's a better start for the last of them than the one that has. A
 // later start keeps its lead, so one that isn't better there isn't better for any of the others.
 fn first_better_start<proving, E>(
+  ranges: [Range],
   ends: Range,
   arrivals: [Arrival],
   cost: fn(Int, Size) -> Int? fails E,
 ) -> Size? fails E {
   last = Size(ends.end - 1)
-  for start in ends.start..last {
+  for start in ends.start..ranges[last - 1].end {
     price = smawk.evaluate<proving, Int>(start, last, cost)
     if arrivals[start].cost + price < arrivals[last].cost { return start }
   }

@@ -30,6 +30,22 @@ pub fn unlimited(size: Int) -> List<Range> {
   List.filled_by(size, item => Range { start: 0, end: item + 1 })
 }
 
+// Ranges that move forward, for stretches of some least and greatest lengths. Each end may stall,
+// and some ranges are empty, so that there are positions that no cutting can reach.
+pub fn some_starts(size: Int, edit rng: random.Rng) -> List<Range> {
+  shortest = 1 + (rng.below(1 + size / 3) >> rng.below(5))
+  longest = shortest + (rng.below(size + 1) >> rng.below(5))
+  (patience, rarity) = (1 + (rng.below(8) >> rng.below(4)), 2 + rng.below(20))
+  var start = 0, end = 0
+  List.filled_by(size, item => {
+    if rng.below(patience) == 0 { start = max(item + 1 - longest, 0) }
+    if rng.below(patience) == 0 or end == 0 { end = max(item + 2 - shortest, 0) }
+    if start < end and rng.below(rarity) > 0 { return Range { start, end } }
+    anywhere = rng.below(item + 2)
+    Range { start: anywhere, end: anywhere }
+  })
+}
+
 pub fn is_allowed(ranges: [Range], start: Int, end: Int) -> Bool {
   0 <= start < end <= ranges.size and ranges[end - 1].start <= start < ranges[end - 1].end
 }
