@@ -13,12 +13,13 @@ pub data Cutting { stretches: List<Stretch>, total: Int }
 // - `backward` has the first item whose range moves backward from the last one that isn't empty.
 // - `overflow` means that the cutting's total doesn't fit in an Int.
 pub type BadCutting =
-  negative_size | wrong_range_count(Size, Int) | out_of_bounds(Size) | backward(Size) | overflow
+  negative_size | negative_count | wrong_range_count(Size, Int) | out_of_bounds(Size) | backward(Size) | overflow
 
 BadCutting is Shown {
   fn text(self) -> Text {
     match self {
       :negative_size => "the number of items can't be negative"
+      :negative_count => "the number of stretches can't be negative"
       :wrong_range_count(ranges, items) =>
         "expected {items.with_noun("range", "ranges")}, but got {ranges}"
       :out_of_bounds(item) => "the range of item {item} must have 0 <= start <= end <= item + 1"
@@ -32,14 +33,17 @@ BadCutting is Shown {
 // Of cuttings that tie, it's the one whose last stretch starts earliest, and then likewise for the
 // stretch before it. It calls `cost` at most 50 times for each item, and stops if a call fails.
 //
+// With a `count`, the cutting has exactly that many stretches, or is none if it can't. Each of them
+// may take 20 calls for each item.
+//
 // For a < b < c < d, the costs have to meet this condition, which isn't checked:
 //
 //     cost(a, c) + cost(b, d) <= cost(a, d) + cost(b, c)
 //
 // Without it the cutting is still allowed and has its true costs, but may not be the cheapest.
-pub fn cheapest_cutting<E>(size: Int, cost: fn(Size, Size) -> Int fails E) -> Cutting?
+pub fn cheapest_cutting<E>(size: Int, cost: fn(Size, Size) -> Int fails E, count: Int? = none) -> Cutting?
     fails BadCutting | E {
-  cut<0>(size, cost)
+  cut<0>(size, cost, count)
 }
 
 // Like `cheapest_cutting`, but a stretch whose last item is i has to start in ranges[i]. Neither end
@@ -49,26 +53,41 @@ pub fn cheapest_cutting_within<E>(
   size: Int,
   ranges: [Range],
   cost: fn(Size, Size) -> Int fails E,
+  count: Int? = none,
 ) -> Cutting? fails BadCutting | E {
-  cut_within<0>(size, ranges, cost)
+  cut_within<0>(size, ranges, cost, count)
 }
 
-internal inline fn cut<proving, E>(size: Int, cost: fn(Size, Size) -> Int fails E) -> Cutting?
+internal inline fn cut<proving, E>(size: Int, cost: fn(Size, Size) -> Int fails E, count: Int?) -> Cutting?
     fails BadCutting | E {
-  if size < 0 { fail BadCutting.negative_size }
-  cut_within<proving>(size, List.filled_by(size, item => Range { start: 0, end: item + 1 }), cost)
+  check_numbers(size, count)
+  if not has_room(size, count) { return none }
+  ranges = List.filled_by(size, item => Range { start: 0, end: item + 1 })
+  cut_within<proving>(size, ranges, cost, count)
 }
 
 internal inline fn cut_within<proving, E>(
   size: Int,
   ranges: [Range],
   cost: fn(Size, Size) -> Int fails E,
+  count: Int?,
 ) -> Cutting? fails BadCutting | E {
-  if size < 0 { fail BadCutting.negative_size }
+  check_numbers(size, count)
   check_starts(ranges, size)
-  found = try stretches.search<proving>(ranges, (start, end) => cost(try Size.of(start), end))
+  if not has_room(size, count) { return none }
+  found = try stretches.search<proving>(ranges, count, (start, end) => cost(try Size.of(start), end))
   total = Int.of(found.sum(stretch => i128(stretch.cost))) else fail BadCutting.overflow
   Cutting { stretches: found, total }
+}
+
+fn check_numbers(size: Int, count: Int?) fails BadCutting {
+  if size < 0 { fail :negative_size }
+  if count is some(exact) and exact < 0 { fail :negative_count }
+}
+
+// Whether the items could make that many stretches, if any stretch were allowed.
+fn has_room(size: Int, count: Int?) -> Bool {
+  if count is some(exact) { min(size, 1) <= exact <= size } else { true }
 }
 
 fn check_starts(ranges: [Range], size: Int) fails BadCutting {

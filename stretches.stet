@@ -10,7 +10,7 @@
 import ./best_partners { Match, Range, Stretch }
 import ./smawk
 
-part stretches/any_count
+part stretches/any_count, stretches/exact_count
 
 // The way to reach an end: `partner` is where the last stretch starts, and `cost` is the total of
 // all the stretches. An i128 has room for the total of any list.
@@ -20,11 +20,11 @@ const departure = Arrival { partner: 0, cost: 0 }
 
 // Returns the stretches of the cheapest cutting, if any is allowed. The ranges have to be in
 // bounds, and those that aren't empty have to move forward.
-internal fn search<proving, E>(ranges: [Range], cost: fn(Int, Size) -> Int? fails E) -> List<Stretch>?
+internal fn search<proving, E>(ranges: [Range], count: Int?, cost: fn(Int, Size) -> Int? fails E) -> List<Stretch>?
     fails E {
   Stops { positions, ranges: stop_ranges } = find_stops(ranges)
   if positions.last() != ranges.size { return none }
-  found = cut_freely<proving>(stop_ranges, (start, end) => {
+  found = try cut_stops<proving>(stop_ranges, count, (start, end) => {
     cost(try positions.get(start), try positions.get(end))
   })
 
@@ -49,6 +49,12 @@ fn find_stops(ranges: [Range]) -> Stops {
   }
 
   stops
+}
+
+fn cut_stops<proving, E>(ranges: [Range], count: Int?, cost: fn(Int, Size) -> Int? fails E) -> List<Stretch>? fails E {
+  exact = count else return cut_freely<proving>(ranges, cost)
+  if not can_cut(ranges, exact) { return none }
+  if exact == 0 { [] } else { cut_exactly<proving>(ranges, 0, ranges.size, exact, cost) }
 }
 
 // Returns the first end from `first` on whose range lies past all of `starts`, or else `limit`.

@@ -11,11 +11,16 @@ fn depot_cost(start: Int, end: Int) -> Int {
 
 test "depots go where the sites are close together" {
   expect words(cheapest_cutting(8, depot_cost)) == "0-3 at 21, 3-5 at 19, 5-8 at 23, for 63"
+  expect words(cheapest_cutting(8, depot_cost, count: 2)) == "0-5 at 56, 5-8 at 23, for 79"
+  expect words(cheapest_cutting(8, depot_cost, count: 4))
+    == "0-3 at 21, 3-5 at 19, 5-7 at 19, 7-8 at 18, for 77"
 }
 
 test "of cuttings that tie, the last stretches start earliest" {
   expect words(cheapest_cutting(5, (start, end) => (end - start).pow(2) + 2))
     == "0-1 at 3, 1-3 at 6, 3-5 at 6, for 15"
+  expect words(cheapest_cutting(5, (start, end) => (end - start).pow(2) + 2, count: 4))
+    == "0-1 at 3, 1-2 at 3, 2-3 at 3, 3-5 at 6, for 15"
 }
 
 test "an empty list has one cutting, and a negative size is refused" {
@@ -28,6 +33,9 @@ test "only the cheapest cutting's total has to fit" {
   expect words(cheapest_cutting(40, (_, _) => most)) == "0-40 at {most}, for {most}"
   expect cheapest_cutting(1, (_, _) => least)?.total == least
   expect cheapest_cutting(2, (_, _) => least) fails :overflow
+  expect cheapest_cutting(40, (_, _) => most, count: 2) fails :overflow
+  expect cheapest_cutting(40, (start, _) => if start == 0 { least } else { most }, count: 3)?.total
+    == most - 1
 }
 
 data NoQuote { call: Int }
@@ -39,7 +47,7 @@ test "a failure of the cost function stops the call" {
     calls += 1
     if calls >= failing { fail NoQuote { call: calls } }
     (end - start).pow(2) + 9
-  }) fails NoQuote { call: _ }
+  }, count: each(none, some(4))) fails NoQuote { call: _ }
 
   expect calls == failing
 }

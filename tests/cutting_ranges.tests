@@ -1,17 +1,14 @@
 import best_partners { BadCutting, Range, cheapest_cutting_within, find_violation_within }
 import random
 import ./stretch_tables {
-  Costs, Few, expect_allowed, is_allowed, scan_all, some_starts, stretch_table, try_all, words,
+  Costs, Few, expect_allowed, is_allowed, never_priced, scan_all, some_starts, stretch_table,
+  try_all, words,
 }
 import ./tables { up_to }
 
 fn ranges_of(pairs: [(Int, Int)]) -> List<Range> {
   pairs.map(((start, end)) => Range { start, end })
 }
-
-data Priced {}
-
-fn never_priced(_start: Int, _end: Int) -> Int { fail Priced {} }
 
 fn line_cost(start: Int, end: Int) -> Int {
   letters = [3, 2, 2, 5]
@@ -22,6 +19,7 @@ test "lines break where they leave the least room" {
   var ranges = ranges_of([(0, 1), (0, 2), (1, 3), (3, 4)])
   expect words(cheapest_cutting_within(4, ranges, line_cost))
     == "0-1 at 9, 1-3 at 1, 3-4 at 1, for 11"
+  expect cheapest_cutting_within(4, ranges, never_priced, count: 2) is none
 
   ranges[0] = Range { start: 0, end: 0 }
   expect words(cheapest_cutting_within(4, ranges, line_cost))

@@ -26,6 +26,10 @@ pub fn stretch_table(size: Int, costs: Costs, edit rng: random.Rng) -> Table {
   }
 }
 
+pub data Priced {}
+
+pub fn never_priced(_start: Int, _end: Int) -> Int { fail Priced {} }
+
 pub fn unlimited(size: Int) -> List<Range> {
   List.filled_by(size, item => Range { start: 0, end: item + 1 })
 }
@@ -60,7 +64,7 @@ fn cutting_of(stretches: [Stretch]) -> Cutting {
 }
 
 // Each bit of `cuts` says whether a stretch ends after that item.
-pub fn try_all(table: Table, ranges: [Range]) -> Cutting? {
+pub fn try_all(table: Table, ranges: [Range], count: Int? = none) -> Cutting? {
   var allowed = List<Cutting>()
   for cuts in 0..1 << max(ranges.size - 1, 0) {
     var stretches = List<Stretch>(), start = 0
@@ -70,6 +74,7 @@ pub fn try_all(table: Table, ranges: [Range]) -> Cutting? {
       start = end
     }
 
+    if count is some(exact) and stretches.size != exact { continue }
     if stretches.all(it => is_allowed(ranges, it.start, it.end)) {
       allowed.push(cutting_of(stretches))
     }
@@ -82,6 +87,19 @@ pub fn try_all(table: Table, ranges: [Range]) -> Cutting? {
 pub fn scan_all(table: Table, ranges: [Range]) -> Cutting? {
   var best: List<Cutting?> = [cutting_of([])]
   for end in 1..=ranges.size { best.push(extend_best(table, ranges, best, end)) }
+  best[ranges.size]
+}
+
+// The same, once for each stretch.
+pub fn scan_exactly(table: Table, ranges: [Range], count: Int) -> Cutting? {
+  var best = List<Cutting?>.filled(ranges.size + 1, none)
+  best[0] = cutting_of([])
+  for _ in 0..count {
+    best = List.filled_by(best.size, end => {
+      if end > 0 { extend_best(table, ranges, best, end) } else { none }
+    })
+  }
+
   best[ranges.size]
 }
 
