@@ -9,11 +9,17 @@ pub data Stretch { start: Size, end: Size, cost: Int }
 pub data Cutting { stretches: List<Stretch>, total: Int }
 
 // - `wrong_range_count` has the number of ranges, and then the number of items.
-// - `out_of_bounds` has the first item whose range is reversed, or reaches outside the items up to it.
+// - `out_of_bounds` has the first item whose range is reversed, or reaches outside the items up to
+//   it.
 // - `backward` has the first item whose range moves backward from the last one that isn't empty.
 // - `overflow` means that the cutting's total doesn't fit in an Int.
 pub type BadCutting =
-  negative_size | negative_count | wrong_range_count(Size, Int) | out_of_bounds(Size) | backward(Size) | overflow
+  | negative_size
+  | negative_count
+  | wrong_range_count(Size, Int)
+  | out_of_bounds(Size)
+  | backward(Size)
+  | overflow
 
 BadCutting is Shown {
   fn text(self) -> Text {
@@ -41,14 +47,17 @@ BadCutting is Shown {
 //     cost(a, c) + cost(b, d) <= cost(a, d) + cost(b, c)
 //
 // Without it the cutting is still allowed and has its true costs, but may not be the cheapest.
-pub fn cheapest_cutting<E>(size: Int, cost: fn(Size, Size) -> Int fails E, count: Int? = none) -> Cutting?
-    fails BadCutting | E {
+pub fn cheapest_cutting<E>(
+  size: Int,
+  cost: fn(Size, Size) -> Int fails E,
+  count: Int? = none,
+) -> Cutting? fails BadCutting | E {
   cut<0>(size, cost, count)
 }
 
-// Like `cheapest_cutting`, but a stretch whose last item is i has to start in ranges[i]. Neither end
-// may move backward among the ranges that aren't empty. It never calls `cost` for a stretch that
-// isn't allowed, and returns none without calling it if no cutting is.
+// Like `cheapest_cutting`, but a stretch whose last item is i has to start in ranges[i]. Neither
+// end may move backward among the ranges that aren't empty. It never calls `cost` for a stretch
+// that isn't allowed, and returns none without calling it if no cutting is.
 pub fn cheapest_cutting_within<E>(
   size: Int,
   ranges: [Range],
@@ -58,8 +67,11 @@ pub fn cheapest_cutting_within<E>(
   cut_within<0>(size, ranges, cost, count)
 }
 
-internal inline fn cut<proving, E>(size: Int, cost: fn(Size, Size) -> Int fails E, count: Int?) -> Cutting?
-    fails BadCutting | E {
+internal inline fn cut<proving, E>(
+  size: Int,
+  cost: fn(Size, Size) -> Int fails E,
+  count: Int?,
+) -> Cutting? fails BadCutting | E {
   check_numbers(size, count)
   if not has_room(size, count) { return none }
   ranges = List.filled_by(size, item => Range { start: 0, end: item + 1 })
@@ -75,7 +87,8 @@ internal inline fn cut_within<proving, E>(
   check_numbers(size, count)
   check_starts(ranges, size)
   if not has_room(size, count) { return none }
-  found = try stretches.search<proving>(ranges, count, (start, end) => cost(try Size.of(start), end))
+  found =
+    try stretches.search<proving>(ranges, count, (start, end) => cost(try Size.of(start), end))
   total = Int.of(found.sum(stretch => i128(stretch.cost))) else fail BadCutting.overflow
   Cutting { stretches: found, total }
 }

@@ -20,8 +20,11 @@ const departure = Arrival { partner: 0, cost: 0 }
 
 // Returns the stretches of the cheapest cutting, if any is allowed. The ranges have to be in
 // bounds, and those that aren't empty have to move forward.
-internal fn search<proving, E>(ranges: [Range], count: Int?, cost: fn(Int, Size) -> Int? fails E) -> List<Stretch>?
-    fails E {
+internal fn search<proving, E>(
+  ranges: [Range],
+  count: Int?,
+  cost: fn(Int, Size) -> Int? fails E,
+) -> List<Stretch>? fails E {
   Stops { positions, ranges: stop_ranges } = find_stops(ranges)
   if positions.last() != ranges.size { return none }
   found = try cut_stops<proving>(stop_ranges, count, (start, end) => {
@@ -51,7 +54,11 @@ fn find_stops(ranges: [Range]) -> Stops {
   stops
 }
 
-fn cut_stops<proving, E>(ranges: [Range], count: Int?, cost: fn(Int, Size) -> Int? fails E) -> List<Stretch>? fails E {
+fn cut_stops<proving, E>(
+  ranges: [Range],
+  count: Int?,
+  cost: fn(Int, Size) -> Int? fails E,
+) -> List<Stretch>? fails E {
   exact = count else return cut_freely<proving>(ranges, cost)
   if not can_cut(ranges, exact) { return none }
   if exact == 0 { [] } else { cut_exactly<proving>(ranges, 0, ranges.size, exact, cost) }

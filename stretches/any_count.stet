@@ -7,10 +7,8 @@
 
 part of stretches
 
-fn cut_freely<proving, E>(
-  ranges: [Range],
-  cost: fn(Int, Size) -> Int? fails E,
-) -> List<Stretch> fails E {
+fn cut_freely<proving, E>(ranges: [Range], cost: fn(Int, Size) -> Int? fails E) -> List<Stretch>
+    fails E {
   // The ends before `settled` have their best arrivals, and later ones the best that's been found.
   // The starts before `base` have nothing more to offer.
   var arrivals: List<Arrival> = [departure], base = 0, settled = 1

@@ -55,10 +55,19 @@ fn find_middle<proving, E>(
   for done in 0..count {
     // Each stretch that's still to come needs an item.
     left = count - done - 1
-    ends = if left == 0 { Range { start: to, end: to + 1 } } else { next_ends(ranges, starts, to - left + 1) }
+    ends = if left == 0 {
+      Range { start: to, end: to + 1 }
+    } else {
+      next_ends(ranges, starts, to - left + 1)
+    }
+
     arrivals = best_starts<proving>(ranges, ends, starts, arrivals, cost)
     middles = List.filled_by(arrivals.size, row => {
-      if done < count / 2 { Size(ends.start + row) } else { middles[arrivals[row].partner - starts.start] }
+      if done < count / 2 {
+        Size(ends.start + row)
+      } else {
+        middles[arrivals[row].partner - starts.start]
+      }
     })
 
     starts = ends

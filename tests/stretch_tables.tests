@@ -8,7 +8,8 @@ pub type Few = Int where 0 <= it <= 9
 
 pub type Costs = scattered_ties | convex_lengths | breaking
 
-// A table has a row for each end, and a column for each start. Only `breaking` breaks the condition.
+// A table has a row for each end, and a column for each start. Only `breaking` breaks the
+// condition.
 pub fn stretch_table(size: Int, costs: Costs, edit rng: random.Rng) -> Table {
   match costs {
     :scattered_ties => uncrossed_table(size + 1, size + 1, edit rng)
