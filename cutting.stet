@@ -104,6 +104,8 @@ fn has_room(size: Int, count: Int?) -> Bool {
 }
 
 fn check_starts(ranges: [Range], size: Int) fails BadCutting {
+  claim succeeds == (ranges.size == size and stretches.are_starts(ranges))
+
   if ranges.size != size { fail :wrong_range_count(ranges.size, size) }
   for item, range in ranges {
     if not (0 <= range.start <= range.end <= item + 1) { fail :out_of_bounds(item) }
@@ -111,6 +113,10 @@ fn check_starts(ranges: [Range], size: Int) fails BadCutting {
 
   var previous = no_range
   for item, range in ranges {
+    invariant are_forward(ranges[..item])
+    invariant every earlier in ranges[..item] { earlier.is_empty() or previous.follows(earlier) }
+    invariant previous == no_range or (not previous.is_empty() and ranges[..item].has(previous))
+
     if range.is_empty() { continue }
     if not range.follows(previous) { fail :backward(item) }
     previous = range

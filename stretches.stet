@@ -7,10 +7,11 @@
 // ranges[end - 1] has the starts that an end may have. `cost` takes a start and an end, and returns
 // none outside the list. smawk.stet says why, and what `proving` is for.
 
-import ./best_partners { Match, Range, Stretch }
+import ./best_partners { Match, Range, Stretch, are_forward }
 import ./smawk
 
-part stretches/any_count, stretches/exact_count
+part stretches/any_count, stretches/exact_count, stretches/terms
+part proofs/best_starts, proofs/any_count, proofs/stops
 
 // The way to reach an end: `partner` is where the last stretch starts, and `cost` is the total of
 // all the stretches. An i128 has room for the total of any list.
@@ -25,7 +26,9 @@ internal fn search<proving, E>(
   count: Int?,
   cost: fn(Int, Size) -> Int? fails E,
 ) -> List<Stretch>? fails E {
-  Stops { positions, ranges: stop_ranges } = find_stops(ranges)
+  proved require if proving > 0 { are_starts(ranges) }
+
+  Stops { positions, ranges: stop_ranges } = find_stops<proving>(ranges)
   if positions.last() != ranges.size { return none }
   found = try cut_stops<proving>(stop_ranges, count, (start, end) => {
     cost(try positions.get(start), try positions.get(end))
@@ -39,9 +42,17 @@ internal fn search<proving, E>(
 // total.
 type Stops { positions: List<Size>, ranges: List<Range> }
 
-fn find_stops(ranges: [Range]) -> Stops {
+fn find_stops<proving>(ranges: [Range]) -> Stops {
+  proved require if proving > 0 { are_starts(ranges) }
+  claim if proving > 0 { result.are_of(ranges) }
+
   var stops = Stops { positions: [0], ranges: [] }, stops_before: List<Size> = [0, 1]
   for item, range in ranges {
+    spec was = stops
+    spec was_before = stops_before
+
+    invariant if proving > 0 { was.are_counted(ranges, item, was_before) }
+
     starts = Range { start: stops_before[range.start], end: stops_before[range.end] }
     if starts.start < starts.end {
       stops.positions.push(item + 1)
@@ -49,8 +60,12 @@ fn find_stops(ranges: [Range]) -> Stops {
     }
 
     stops_before.push(stops.positions.size)
+    proof if proving > 0 {
+      item_is_counted(ranges, item, was, was_before, stops, stops_before)
+    }
   }
 
+  proof if proving > 0 { all_are_counted(ranges, stops, stops_before) }
   stops
 }
 
@@ -59,14 +74,41 @@ fn cut_stops<proving, E>(
   count: Int?,
   cost: fn(Int, Size) -> Int? fails E,
 ) -> List<Stretch>? fails E {
+  proved require if proving > 0 { are_dense(ranges) }
+
   exact = count else return cut_freely<proving>(ranges, cost)
   if not can_cut(ranges, exact) { return none }
-  if exact == 0 { [] } else { cut_exactly<proving>(ranges, 0, ranges.size, exact, cost) }
+  if exact == 0 { [] } else { cut_exactly<0>(ranges, 0, ranges.size, exact, cost) }
 }
 
 // Returns the first end from `first` on whose range lies past all of `starts`, or else `limit`.
-fn first_end_past(ranges: [Range], starts: Range, first: Int, limit: Int) -> Int {
+fn first_end_past<proving>(ranges: [Range], starts: Range, first: Int, limit: Int) -> Int {
+  proved require if proving > 0 { 1 <= first <= limit <= ranges.size + 1 }
+  claim first <= result <= limit
+  claim if proving > 0 {
+    (result == first or ranges[result - 2].start < starts.end)
+      and (result == limit or ranges[result - 1].start >= starts.end)
+  }
+
   first + ranges[first - 1..limit - 1].partition_point(range => range.start < starts.end)
+}
+
+// Prices one stretch. Only this and `best_starts` may, since their claims say that it's allowed.
+fn evaluate<proving, E>(
+  ranges: [Range],
+  start: Int,
+  end: Size,
+  cost: fn(Int, Size) -> Int? fails E,
+) -> Int fails E {
+  proved require if proving > 0 { allows(ranges, start, end) }
+  claim before smawk.evaluate(from, to) {
+    if proving > 0 { allows(ranges, from, to) }
+  }
+
+  claim if proving > 0 { smawk.evaluate.calls.size <= 1 }
+  claim if proving > 0 and succeeds { result == price(start, end, cost) }
+
+  smawk.evaluate<proving, Int>(start, end, cost)
 }
 
 // Finds the best of `starts` for each of `ends`, which must all be allowed one of them. `arrivals`
@@ -78,17 +120,71 @@ fn best_starts<proving, E>(
   arrivals: [Arrival],
   cost: fn(Int, Size) -> Int? fails E,
 ) -> List<Arrival> fails E {
+  spec block = Block { ranges, ends, starts, arrivals }
+
+  proved require if proving > 0 { block.is_valid() }
+  claim before smawk.evaluate(row, start) {
+    if proving > 0 { allows(ranges, start, ends.start + row) }
+  }
+
+  claim if proving > 0 {
+    smawk.evaluate.calls.size <= 7 * (ends.end - ends.start) + 3 * (starts.end - starts.start)
+  }
+
+  claim if proving > 0 and succeeds { block.is_answered(result, cost) }
+
   (first_end, first_start) = (Size(ends.start), Size(starts.start))
   allowed = ranges[ends.start - 1..ends.end - 1]
   model: ProofOnly<smawk.Model> = proof_only(smawk.Model { columns: starts, ranges: allowed })
-  smawk.row_minima(
+  proof if proving > 0 { block_is_a_table(block) }
+  found = smawk.row_minima(
     smawk.Table<proving, i128> { rows: allowed.size, columns: starts, blank: 0, model },
     row => allowed.get(row),
-    (row, start) => {
-      arrival = try arrivals.get(start - first_start)
-      arrival.cost.checked_add(try cost(start, try Size.of(first_end + try Size.of(row))))
-    },
+    (row, start) => total_by(arrivals, first_start, first_end, row, start, cost),
     (_, _) => {},
-    found => found,
+    best => best,
   )
+
+  prove if proving > 0 {
+    model.are_answers<i128, Arrival, E>(
+      found,
+      best => best,
+      (row, start) => total_by(arrivals, first_start, first_end, row, start, cost),
+    )
+  }
+
+  prove if proving > 0 {
+    every row, arrival in found {
+      model.is_answer<i128, E>(
+        row,
+        arrival,
+        (r, start) => total_by(arrivals, first_start, first_end, r, start, cost),
+      )
+    }
+  }
+
+  prove if proving > 0 { identical(model, block.model()) }
+  proof if proving > 0 {
+    block_is_answered<E>(
+      block,
+      found,
+      cost,
+      (row, start) => total_by(arrivals, first_start, first_end, row, start, cost),
+    )
+  }
+
+  found
+}
+
+// The total at the end first_end + row, by way of `start`. Like `cost`, it mustn't panic.
+inline fn total_by<E>(
+  arrivals: [Arrival],
+  first_start: Size,
+  first_end: Size,
+  row: Int,
+  start: Size,
+  cost: fn(Int, Size) -> Int? fails E,
+) -> i128? fails E {
+  arrival = try arrivals.get(start - first_start)
+  arrival.cost.checked_add(try cost(start, try Size.of(first_end + try Size.of(row))))
 }

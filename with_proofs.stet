@@ -6,7 +6,8 @@
 pub module
 
 import ./best_partners {
-  BadCurves, BadRanges, Match, NoPartners, NotFinite, Range, Split, Violation, are_forward,
+  BadCurves, BadCutting, BadRanges, Cutting, Match, NoPartners, NotFinite, Range, Split, Violation,
+  are_forward,
 }
 import ./smawk
 import ./splits { is_cheapest_split, is_convex, least_cost_overflows }
@@ -84,4 +85,21 @@ pub fn combine(convex: [Int], other: [Int]) -> List<Split> fails BadCurves {
   }
 
   best_partners.split_all<1>(convex, other)
+}
+
+pub fn cheapest_cutting<E>(
+  size: Int,
+  cost: fn(Size, Size) -> Int fails E,
+  count: Int? = none,
+) -> Cutting? fails BadCutting | E {
+  best_partners.cut<1>(size, cost, count)
+}
+
+pub fn cheapest_cutting_within<E>(
+  size: Int,
+  ranges: [Range],
+  cost: fn(Size, Size) -> Int fails E,
+  count: Int? = none,
+) -> Cutting? fails BadCutting | E {
+  best_partners.cut_within<1>(size, ranges, cost, count)
 }

@@ -19,7 +19,7 @@ fn can_cut(ranges: [Range], count: Int) -> Bool {
 // The ends before `limit` that may have one of `starts`.
 fn next_ends(ranges: [Range], starts: Range, limit: Int) -> Range {
   first = 1 + ranges[..limit - 1].partition_point(range => range.end <= starts.start)
-  Range { start: first, end: first_end_past(ranges, starts, first, limit) }
+  Range { start: first, end: first_end_past<0>(ranges, starts, first, limit) }
 }
 
 // Cuts the items in from..to, which must have a cutting with that count.
@@ -33,7 +33,7 @@ fn cut_exactly<proving, E>(
   decreases count
 
   if count <= 1 {
-    return [Stretch { start: from, end: to, cost: smawk.evaluate<proving, Int>(from, to, cost) }]
+    return [Stretch { start: from, end: to, cost: evaluate<proving>(ranges, from, to, cost) }]
   }
 
   middle = find_middle<proving>(ranges, from, to, count, cost)

@@ -1,9 +1,11 @@
 // The proofs are of the calls in with_proofs. These check that the usual calls do just the same.
 import best_partners {
-  cheapest, cheapest_unexamined, cheapest_within, combine, find_violation, find_violation_within,
+  cheapest, cheapest_cutting, cheapest_cutting_within, cheapest_unexamined, cheapest_within,
+  combine, find_violation, find_violation_within,
 }
 import random
 import best_partners/with_proofs
+import ./stretch_tables { Costs, some_starts, stretch_table }
 import ./tables { Length, Movement, any_table, some_ranges, uncrossed_table, up_to }
 
 type Pairs = List<(Int, Int)>
@@ -90,4 +92,24 @@ test "curves get the same splits, whether their costs are small or large" (
   convex = List.filled_by(convex_size, units => units * units)
   other = List.filled_by(other_size, _ => fee + rng.below(200))
   expect combine(convex, other) == with_proofs.combine(convex, other)
+}
+
+test "the cuttings price the same stretches in the same order, and are the same" (
+  size: Length,
+  costs: Costs,
+  seed: u64,
+) {
+  var rng = random.new(seed), priced = Pairs(), proved_priced = Pairs()
+  (table, ranges) = (stretch_table(size, costs, edit rng), some_starts(size, edit rng))
+  count = each(none, some(rng.below(size + 2)))
+  expect cheapest_cutting(size, (a, b) => logged(table, b, a, edit priced), count)
+    == with_proofs.cheapest_cutting(size, (a, b) => logged(table, b, a, edit proved_priced), count)
+  expect cheapest_cutting_within(size, ranges, (a, b) => logged(table, b, a, edit priced), count)
+    == with_proofs.cheapest_cutting_within(
+      size,
+      ranges,
+      (a, b) => logged(table, b, a, edit proved_priced),
+      count,
+    )
+  expect priced == proved_priced
 }
