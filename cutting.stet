@@ -87,8 +87,11 @@ internal inline fn cut_within<proving, E>(
   check_numbers(size, count)
   check_starts(ranges, size)
   if not has_room(size, count) { return none }
-  found =
-    try stretches.search<proving>(ranges, count, (start, end) => cost(try Size.of(start), end))
+  found = try stretches.search<proving>(
+    ranges,
+    count.map(exact => Size(exact)),
+    (start, end) => cost(try Size.of(start), end),
+  )
   total = Int.of(found.sum(stretch => i128(stretch.cost))) else fail BadCutting.overflow
   Cutting { stretches: found, total }
 }

@@ -11,7 +11,7 @@ import ./best_partners { Match, Range, Stretch, are_forward }
 import ./smawk
 
 part stretches/any_count, stretches/exact_count, stretches/terms
-part proofs/best_starts, proofs/any_count, proofs/stops
+part proofs/best_starts, proofs/any_count, proofs/exact_count, proofs/layers, proofs/stops
 
 // The way to reach an end: `partner` is where the last stretch starts, and `cost` is the total of
 // all the stretches. An i128 has room for the total of any list.
@@ -23,7 +23,7 @@ const departure = Arrival { partner: 0, cost: 0 }
 // bounds, and those that aren't empty have to move forward.
 internal fn search<proving, E>(
   ranges: [Range],
-  count: Int?,
+  count: Size?,
   cost: fn(Int, Size) -> Int? fails E,
 ) -> List<Stretch>? fails E {
   proved require if proving > 0 { are_starts(ranges) }
@@ -71,14 +71,14 @@ fn find_stops<proving>(ranges: [Range]) -> Stops {
 
 fn cut_stops<proving, E>(
   ranges: [Range],
-  count: Int?,
+  count: Size?,
   cost: fn(Int, Size) -> Int? fails E,
 ) -> List<Stretch>? fails E {
   proved require if proving > 0 { are_dense(ranges) }
 
   exact = count else return cut_freely<proving>(ranges, cost)
-  if not can_cut(ranges, exact) { return none }
-  if exact == 0 { [] } else { cut_exactly<0>(ranges, 0, ranges.size, exact, cost) }
+  if not can_cut<proving>(ranges, exact) { return none }
+  if exact == 0 { [] } else { cut_exactly<proving>(ranges, 0, ranges.size, exact, cost) }
 }
 
 // Returns the first end from `first` on whose range lies past all of `starts`, or else `limit`.

@@ -6,20 +6,42 @@
 
 part of stretches
 
-fn can_cut(ranges: [Range], count: Int) -> Bool {
+fn can_cut<proving>(ranges: [Range], count: Size) -> Bool {
+  proved require if proving > 0 { are_dense(ranges) }
+  claim if proving > 0 { result == reaches(ranges, 0, ranges.size, count) }
+
   var reached = Range { start: 0, end: 1 }
-  for _ in 0..count {
-    reached = next_ends(ranges, reached, ranges.size + 1)
-    if reached.start == reached.end { return false }
+  for done in 0..count {
+    invariant if proving > 0 { is_layer(ranges, 0, done, ranges.size + 1, reached) }
+
+    ends = next_ends<proving>(ranges, reached, ranges.size + 1)
+    proof if proving > 0 {
+      next_layer(ranges, 0, done, ranges.size + 1, reached, ranges.size + 1, ends)
+    }
+
+    if ends.start == ends.end {
+      proof if proving > 0 and reaches(ranges, 0, ranges.size, count) {
+        layer_has_an_end(ranges, 0, ranges.size, count, done + 1, ranges.size + 1, ends)
+      }
+
+      return false
+    }
+
+    reached = ends
   }
 
   reached.end == ranges.size + 1
 }
 
 // The ends before `limit` that may have one of `starts`.
-fn next_ends(ranges: [Range], starts: Range, limit: Int) -> Range {
+fn next_ends<proving>(ranges: [Range], starts: Range, limit: Int) -> Range {
+  proved require if proving > 0 { are_dense(ranges) and 1 <= limit <= ranges.size + 1 }
+  claim if proving > 0 { are_ends_of(ranges, starts, limit, result) }
+
   first = 1 + ranges[..limit - 1].partition_point(range => range.end <= starts.start)
-  Range { start: first, end: first_end_past<0>(ranges, starts, first, limit) }
+  ends = Range { start: first, end: first_end_past<proving>(ranges, starts, first, limit) }
+  proof if proving > 0 { edges_are_enough(ranges, starts, limit, ends) }
+  ends
 }
 
 // Cuts the items in from..to, which must have a cutting with that count.
@@ -30,15 +52,33 @@ fn cut_exactly<proving, E>(
   count: Size,
   cost: fn(Int, Size) -> Int? fails E,
 ) -> List<Stretch> fails E {
-  decreases count
-
-  if count <= 1 {
-    return [Stretch { start: from, end: to, cost: evaluate<proving>(ranges, from, to, cost) }]
+  proved require if proving > 0 {
+    are_dense(ranges) and count > 0 and reaches(ranges, from, to, count)
   }
 
+  decreases count
+  claim if proving > 0 {
+    smawk.evaluate.calls.size <= 20 * (count - 1) * (to - from) + count
+  }
+
+  claim if proving > 0 and succeeds { is_answer(ranges, from, to, count, result, cost) }
+
+  if count <= 1 {
+    only = Stretch { start: from, end: to, cost: evaluate<proving>(ranges, from, to, cost) }
+    proof if proving > 0 { one_stretch_is_answer(ranges, only, cost) }
+    return [only]
+  }
+
+  half = count / 2
   middle = find_middle<proving>(ranges, from, to, count, cost)
-  cut_exactly<proving>(ranges, from, middle, count / 2, cost)
-    + cut_exactly<proving>(ranges, middle, to, count - count / 2, cost)
+  proof if proving > 0 { halves_fit_limit(count, middle - from, to - middle) }
+  left = cut_exactly<proving>(ranges, from, middle, half, cost)
+  right = cut_exactly<proving>(ranges, middle, to, count - half, cost)
+  proof if proving > 0 {
+    halves_are_answer(ranges, from, middle, to, count, left, right, cost)
+  }
+
+  left + right
 }
 
 // Returns where the cheapest cutting's first count / 2 stretches end.
@@ -49,28 +89,56 @@ fn find_middle<proving, E>(
   count: Size,
   cost: fn(Int, Size) -> Int? fails E,
 ) -> Size fails E {
+  spec half = count / 2
+
+  proved require if proving > 0 {
+    are_dense(ranges) and count > 1 and reaches(ranges, from, to, count)
+  }
+
+  claim if proving > 0 { smawk.evaluate.calls.size <= 10 * (count - 1) * (to - from) }
+  claim if proving > 0 and succeeds {
+    reaches(ranges, from, result, half) and reaches(ranges, result, to, count - half)
+  }
+
+  claim if proving > 0 and succeeds { is_middle(ranges, from, result, to, count, cost) }
+
   // Each start has its best arrival, and the middle cut that's on the way there.
   var starts = Range { start: from, end: from + 1 }
   var arrivals: List<Arrival> = [departure], middles: List<Size> = [from]
+  proof if proving > 0 {
+    pass_starts(Pass { ranges, from, to, count, done: 0, starts, arrivals, middles }, cost)
+  }
+
   for done in 0..count {
+    spec now = Pass { ranges, from, to, count, done, starts, arrivals, middles }
+
+    invariant if proving > 0 { now.is_sound(cost) }
+    invariant if proving > 0 { smawk.evaluate.calls.size <= now.budget() }
+
     // Each stretch that's still to come needs an item.
     left = count - done - 1
     ends = if left == 0 {
       Range { start: to, end: to + 1 }
     } else {
-      next_ends(ranges, starts, to - left + 1)
+      next_ends<proving>(ranges, starts, to - left + 1)
     }
 
+    proof if proving > 0 { step_starts(now, ends, cost) }
     arrivals = best_starts<proving>(ranges, ends, starts, arrivals, cost)
-    middles = List.filled_by(arrivals.size, row => {
-      if done < count / 2 {
-        Size(ends.start + row)
-      } else {
-        middles[arrivals[row].partner - starts.start]
-      }
-    })
+    middles = if done < count / 2 {
+      List.filled_by(arrivals.size, row => Size(ends.start + row))
+    } else {
+      arrivals.map(arrival => middles[arrival.partner - starts.start])
+    }
 
     starts = ends
+    proof if proving > 0 {
+      step_ends(now, Pass { ..now, done: done + 1, starts, arrivals, middles }, cost)
+    }
+  }
+
+  proof if proving > 0 {
+    pass_ends(Pass { ranges, from, to, count, done: count, starts, arrivals, middles }, cost)
   }
 
   middles[0]
