@@ -27,14 +27,42 @@ internal fn search<proving, E>(
   cost: fn(Int, Size) -> Int? fails E,
 ) -> List<Stretch>? fails E {
   proved require if proving > 0 { are_starts(ranges) }
+  claim never uses smawk.evaluate except [best_starts, evaluate]
+  claim if proving > 0 {
+    smawk.evaluate.calls.size <= evaluation_limit(ranges.size, count)
+  }
 
-  Stops { positions, ranges: stop_ranges } = find_stops<proving>(ranges)
-  if positions.last() != ranges.size { return none }
-  found = try cut_stops<proving>(stop_ranges, count, (start, end) => {
+  claim if proving > 0 and succeeds { is_outcome(ranges, count, result, cost) }
+  claim if proving > 0 and succeeds and result is none { smawk.evaluate.calls.size == 0 }
+
+  stops = find_stops<proving>(ranges)
+  positions = stops.positions
+  if positions.last() != ranges.size {
+    proof if proving > 0 { end_is_out_of_reach(ranges, stops, count) }
+    return none
+  }
+
+  prove if proving > 0 {
+    evaluation_limit(stops.ranges.size, count) <= evaluation_limit(ranges.size, count)
+  }
+
+  found = cut_stops<proving>(stops.ranges, count, (start, end) => {
     cost(try positions.get(start), try positions.get(end))
   })
 
-  found.map(it => Stretch { start: positions[it.start], end: positions[it.end], cost: it.cost })
+  path = found.map(between_stops => between_stops.map(it => Stretch {
+    start: positions[it.start],
+    end: positions[it.end],
+    cost: it.cost,
+  }))
+
+  proof if proving > 0 {
+    outcome_carries_over<E>(ranges, stops, count, found, path, cost, (start, end) => {
+      cost(try positions.get(start), try positions.get(end))
+    })
+  }
+
+  path
 }
 
 // The positions that allowed stretches can reach from 0. The rest of the search cuts only there,
@@ -75,9 +103,19 @@ fn cut_stops<proving, E>(
   cost: fn(Int, Size) -> Int? fails E,
 ) -> List<Stretch>? fails E {
   proved require if proving > 0 { are_dense(ranges) }
+  claim if proving > 0 {
+    smawk.evaluate.calls.size <= evaluation_limit(ranges.size, count)
+  }
+
+  claim if proving > 0 and succeeds { is_outcome(ranges, count, result, cost) }
+  claim if proving > 0 and succeeds and result is none { smawk.evaluate.calls.size == 0 }
 
   exact = count else return cut_freely<proving>(ranges, cost)
-  if not can_cut<proving>(ranges, exact) { return none }
+  if not can_cut<proving>(ranges, exact) {
+    proof if proving > 0 { count_is_out_of_reach(ranges, exact) }
+    return none
+  }
+
   if exact == 0 { [] } else { cut_exactly<proving>(ranges, 0, ranges.size, exact, cost) }
 }
 

@@ -92,6 +92,12 @@ pub fn cheapest_cutting<E>(
   cost: fn(Size, Size) -> Int fails E,
   count: Int? = none,
 ) -> Cutting? fails BadCutting | E {
+  claim if succeeds and result is none { smawk.evaluate.calls.size == 0 }
+  claim if size >= 0 and count is none { smawk.evaluate.calls.size <= 50 * size }
+  claim if size >= 0 and count is some(exact) and exact >= 0 {
+    smawk.evaluate.calls.size <= 20 * exact * size
+  }
+
   best_partners.cut<1>(size, cost, count)
 }
 
@@ -101,5 +107,11 @@ pub fn cheapest_cutting_within<E>(
   cost: fn(Size, Size) -> Int fails E,
   count: Int? = none,
 ) -> Cutting? fails BadCutting | E {
+  claim if succeeds and result is none { smawk.evaluate.calls.size == 0 }
+  claim if size >= 0 and count is none { smawk.evaluate.calls.size <= 50 * size }
+  claim if size >= 0 and count is some(exact) and exact >= 0 {
+    smawk.evaluate.calls.size <= 20 * exact * size
+  }
+
   best_partners.cut_within<1>(size, ranges, cost, count)
 }

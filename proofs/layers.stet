@@ -118,3 +118,15 @@ proof fn layer_has_an_end(
     prove smawk.is_in(to, layer)
   }
 }
+
+proof fn count_is_out_of_reach(ranges: [Range], count: Int) {
+  require not reaches(ranges, 0, ranges.size, count)
+
+  claim has_no_cutting(ranges, count)
+
+  prove every path: List<Stretch> { not is_cutting(ranges, 0, ranges.size, count, path) } by {
+    if is_cutting(ranges, 0, ranges.size, count, path) {
+      cutting_reaches(ranges, 0, ranges.size, path)
+    }
+  }
+}

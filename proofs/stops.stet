@@ -141,3 +141,224 @@ proof fn all_are_counted(ranges: [Range], stops: Stops, counts: [Int]) {
     prove has_stops(counts, ranges[positions[end] - 1], stops.ranges[end - 1])
   }
 }
+
+// The two paths are the same, but `counted` counts in stops.
+spec fn Stops.translates(self, counted: [Stretch], path: [Stretch]) -> Bool {
+  counted.size == path.size and every at, stretch in counted {
+    stretch.start < @positions.size
+      and stretch.end < @positions.size
+      and path[at].start == @positions[stretch.start]
+      and path[at].end == @positions[stretch.end]
+      and path[at].cost == stretch.cost
+  }
+}
+
+spec fn Stops.stop_at(self, position: Size) -> Size {
+  opaque
+
+  require @positions.size <= Size.largest()
+  claim if @positions.has(position) { result < @positions.size and @positions[result] == position }
+
+  @positions.find(position) else 0
+}
+
+spec fn Stops.counted(self, path: [Stretch]) -> [Stretch] {
+  require @positions.size <= Size.largest()
+
+  path.map(it => Stretch { start: @stop_at(it.start), end: @stop_at(it.end), cost: it.cost })
+}
+
+proof fn cuts_are_stops(ranges: [Range], stops: Stops, end: Int, path: [Stretch]) {
+  require stops.are_of(ranges), is_cutting(ranges, 0, end, none, path)
+  decreases path.size
+
+  claim stops.positions.has(end)
+  claim every stretch in path {
+    stops.positions.has(stretch.start) and stops.positions.has(stretch.end)
+  }
+
+  if path.size > 0 {
+    rest = path[..path.size - 1]
+    cuts_are_stops(ranges, stops, path[rest.size].start, rest)
+    prove allows(ranges, path[rest.size].start, end) and stops.positions.has(end)
+    prove every at in 0..rest.size { path[at] == rest[at] }
+  }
+}
+
+proof fn end_is_out_of_reach(ranges: [Range], stops: Stops, count: Int?) {
+  require stops.are_of(ranges), stops.positions[stops.ranges.size] != ranges.size
+
+  claim has_no_cutting(ranges, count)
+
+  prove not stops.positions.has(ranges.size)
+  prove every path: List<Stretch> { not is_cutting(ranges, 0, ranges.size, count, path) } by {
+    if is_cutting(ranges, 0, ranges.size, count, path) {
+      cuts_are_stops(ranges, stops, ranges.size, path)
+    }
+  }
+}
+
+spec fn Stops.span(self, ranges: [Range]) -> Bool {
+  @are_of(ranges) and @positions[@ranges.size] == ranges.size
+}
+
+proof fn cutting_carries_over(
+  ranges: [Range],
+  stops: Stops,
+  count: Int?,
+  counted: [Stretch],
+  path: [Stretch],
+) {
+  require stops.span(ranges), stops.translates(counted, path)
+
+  claim is_cutting(stops.ranges, 0, stops.ranges.size, count, counted)
+    == is_cutting(ranges, 0, ranges.size, count, path)
+
+  prove covers(0, stops.ranges.size, counted) == covers(0, ranges.size, path)
+  prove every at, stretch in counted {
+    allows(stops.ranges, stretch.start, stretch.end) == allows(ranges, path[at].start, path[at].end)
+  }
+}
+
+proof fn rival_is_counted(ranges: [Range], stops: Stops, count: Int?, rival: [Stretch]) {
+  spec counted = stops.counted(rival)
+
+  require stops.span(ranges), is_cutting(ranges, 0, ranges.size, count, rival)
+
+  claim stops.translates(counted, rival)
+    and is_cutting(stops.ranges, 0, stops.ranges.size, count, counted)
+
+  cuts_are_stops(ranges, stops, ranges.size, rival)
+  cutting_carries_over(ranges, stops, count, counted, rival)
+}
+
+proof fn total_carries_over(stops: Stops, counted: [Stretch], path: [Stretch]) {
+  require stops.translates(counted, path)
+  decreases path.size
+
+  claim total_of(counted) == total_of(path)
+
+  if path.size > 0 {
+    total_carries_over(stops, counted[..path.size - 1], path[..path.size - 1])
+  }
+}
+
+proof fn tie_carries_over(
+  stops: Stops,
+  counted: [Stretch],
+  path: [Stretch],
+  counted_rival: [Stretch],
+  rival: [Stretch],
+) {
+  spec (own, other) = (path.size - 1, rival.size - 1)
+
+  require is_rising(stops.positions),
+    stops.translates(counted, path),
+    stops.translates(counted_rival, rival)
+  require wins_tie(counted, counted_rival)
+  decreases path.size
+
+  claim wins_tie(path, rival)
+
+  if own >= 0 and other >= 0 and counted[own].start == counted_rival[other].start {
+    tie_carries_over(stops, counted[..own], path[..own], counted_rival[..other], rival[..other])
+  }
+}
+
+// `stop_cost` is `cost`, counted in stops.
+spec fn Stops.share_prices<E>(
+  self,
+  cost: fn(Int, Size) -> Int? fails E,
+  stop_cost: fn(Int, Size) -> Int? fails E,
+) -> Bool {
+  every end in 0..@positions.size {
+    every start in 0..@positions.size {
+      smawk.price_of(start, end, stop_cost)
+        == smawk.price_of(@positions[start], @positions[end], cost)
+    }
+  }
+}
+
+proof fn prices_carry_over<E>(
+  stops: Stops,
+  counted: [Stretch],
+  path: [Stretch],
+  cost: fn(Int, Size) -> Int? fails E,
+  stop_cost: fn(Int, Size) -> Int? fails E,
+) {
+  require stops.share_prices(cost, stop_cost), stops.translates(counted, path)
+
+  claim is_priced(counted, stop_cost) == is_priced(path, cost)
+
+  prove every at, stretch in counted {
+    price(stretch.start, stretch.end, stop_cost) == price(path[at].start, path[at].end, cost)
+  }
+}
+
+proof fn condition_carries_over<E>(
+  ranges: [Range],
+  stops: Stops,
+  cost: fn(Int, Size) -> Int? fails E,
+  stop_cost: fn(Int, Size) -> Int? fails E,
+) {
+  spec positions = stops.positions
+
+  require stops.are_of(ranges), stops.share_prices(cost, stop_cost), is_uncrossed(ranges, cost)
+
+  claim is_uncrossed(stops.ranges, stop_cost)
+
+  prove every end in 0..positions.size {
+    every start in 0..end {
+      price(start, end, stop_cost) == price(positions[start], positions[end], cost)
+        and has_price(start, end, stop_cost) == has_price(positions[start], positions[end], cost)
+        and allows(stops.ranges, start, end) == allows(ranges, positions[start], positions[end])
+    }
+  }
+}
+
+proof fn outcome_carries_over<E>(
+  ranges: [Range],
+  stops: Stops,
+  count: Int?,
+  counted: List<Stretch>?,
+  found: List<Stretch>?,
+  cost: fn(Int, Size) -> Int? fails E,
+  stop_cost: fn(Int, Size) -> Int? fails E,
+) {
+  require stops.span(ranges), stops.share_prices(cost, stop_cost)
+  require is_outcome(stops.ranges, count, counted, stop_cost)
+  require if counted is some(own) {
+    found is some(path) and stops.translates(own, path)
+  } else {
+    found is none
+  }
+
+  claim is_outcome(ranges, count, found, cost)
+
+  if counted is some(own) and found is some(path) {
+    cutting_carries_over(ranges, stops, count, own, path)
+    prices_carry_over(stops, own, path, cost, stop_cost)
+    total_carries_over(stops, own, path)
+    if is_uncrossed(ranges, cost) {
+      condition_carries_over(ranges, stops, cost, stop_cost)
+      prove every rival: List<Stretch> {
+        if is_cutting(ranges, 0, ranges.size, count, rival) and is_priced(rival, cost) {
+          wins(path, rival)
+        }
+      } by {
+        other = stops.counted(rival)
+        rival_is_counted(ranges, stops, count, rival)
+        prices_carry_over(stops, other, rival, cost, stop_cost)
+        total_carries_over(stops, other, rival)
+        best_wins(stops.ranges, 0, stops.ranges.size, count, own, other, stop_cost)
+        if wins_tie(own, other) { tie_carries_over(stops, own, path, other, rival) }
+      }
+    }
+  } else {
+    prove every rival: List<Stretch> { not is_cutting(ranges, 0, ranges.size, count, rival) } by {
+      if is_cutting(ranges, 0, ranges.size, count, rival) {
+        rival_is_counted(ranges, stops, count, rival)
+      }
+    }
+  }
+}

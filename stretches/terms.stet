@@ -112,6 +112,30 @@ pub spec fn is_answer<E>(
     and if is_uncrossed(ranges, cost) { is_best(ranges, from, to, count, path, cost) }
 }
 
+pub spec fn has_no_cutting(ranges: [Range], count: Int?) -> Bool {
+  opaque
+
+  every path: List<Stretch> { not is_cutting(ranges, 0, ranges.size, count, path) }
+}
+
+spec fn is_outcome<E>(
+  ranges: [Range],
+  count: Int?,
+  found: List<Stretch>?,
+  cost: fn(Int, Size) -> Int? fails E,
+) -> Bool {
+  if found is some(path) {
+    is_answer(ranges, 0, ranges.size, count, path, cost)
+  } else {
+    has_no_cutting(ranges, count)
+  }
+}
+
+// The most evaluations that a cutting may take.
+spec fn evaluation_limit(size: Int, count: Int?) -> Int {
+  if count is some(exact) { 20 * exact * size } else { 22 * size }
+}
+
 // The ranges of a list in which every position is a stop.
 spec fn are_dense(ranges: [Range]) -> Bool {
   opaque
