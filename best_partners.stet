@@ -12,6 +12,7 @@ pub module
 
 import ./convolution
 import ./exact
+import ./prices { Prices, unlimited }
 import ./smawk
 import ./splits { is_convex }
 import ./stretches

@@ -52,7 +52,7 @@ pub fn cheapest_cutting<E>(
   cost: fn(Size, Size) -> Int fails E,
   count: Int? = none,
 ) -> Cutting? fails BadCutting | E {
-  cut<0>(size, cost, count)
+  cut<0>(size, count, (start, end) => cost(try Size.of(start), end))
 }
 
 // Like `cheapest_cutting`, but a stretch whose last item is i has to start in ranges[i]. Neither
@@ -64,36 +64,79 @@ pub fn cheapest_cutting_within<E>(
   cost: fn(Size, Size) -> Int fails E,
   count: Int? = none,
 ) -> Cutting? fails BadCutting | E {
-  cut_within<0>(size, ranges, cost, count)
+  cut_within<0>(size, ranges, count, (start, end) => cost(try Size.of(start), end))
 }
 
-internal inline fn cut<proving, E>(
-  size: Int,
-  cost: fn(Size, Size) -> Int fails E,
-  count: Int?,
-) -> Cutting? fails BadCutting | E {
+// Here and below, `cost` returns none outside the list, as the search needs it to.
+internal fn cut<proving, E>(size: Int, count: Int?, cost: fn(Int, Size) -> Int? fails E) -> Cutting?
+    fails BadCutting | E {
+  claim if proving > 0 and size <= Size.largest() and succeeds {
+    every table: Prices {
+      if table.are_from(size, cost) { table.is_outcome(unlimited(size), count, result) }
+    }
+  }
+
+  claim if proving > 0 and size <= Size.largest() and E is nothing and fails :overflow {
+    every table: Prices {
+      if table.are_from(size, cost) { table.overflow(unlimited(size), count) }
+    }
+  }
+
   check_numbers(size, count)
-  if not has_room(size, count) { return none }
+  if not has_room(size, count) {
+    proof if proving > 0 and size <= Size.largest() {
+      prices.count_needs_room(unlimited(size), count else 0)
+    }
+
+    return none
+  }
+
   ranges = List.filled_by(size, item => Range { start: 0, end: item + 1 })
-  cut_within<proving>(size, ranges, cost, count)
+  prove if proving > 0 { ranges == unlimited(size) }
+  cut_within<proving>(size, ranges, count, cost)
 }
 
-internal inline fn cut_within<proving, E>(
+internal fn cut_within<proving, E>(
   size: Int,
   ranges: [Range],
-  cost: fn(Size, Size) -> Int fails E,
   count: Int?,
+  cost: fn(Int, Size) -> Int? fails E,
 ) -> Cutting? fails BadCutting | E {
+  claim if proving > 0 and succeeds {
+    every table: Prices {
+      if table.are_from(size, cost) { table.is_outcome(ranges, count, result) }
+    }
+  }
+
+  claim if proving > 0 and E is nothing and fails :overflow {
+    every table: Prices {
+      if table.are_from(size, cost) { table.overflow(ranges, count) }
+    }
+  }
+
   check_numbers(size, count)
   check_starts(ranges, size)
-  if not has_room(size, count) { return none }
-  found = try stretches.search<proving>(
-    ranges,
-    count.map(exact => Size(exact)),
-    (start, end) => cost(try Size.of(start), end),
-  )
-  total = Int.of(found.sum(stretch => i128(stretch.cost))) else fail BadCutting.overflow
-  Cutting { stretches: found, total }
+  if not has_room(size, count) {
+    proof if proving > 0 { prices.count_needs_room(ranges, count else 0) }
+    return none
+  }
+
+  found = stretches.search<proving>(ranges, count.map(exact => Size(exact)), cost)
+  proof if proving > 0 { prices.outcomes_agree(ranges, count, found, cost) }
+  path = try found
+  Cutting { total: add_up<proving>(path), stretches: path }
+}
+
+fn add_up<proving>(found: [Stretch]) -> Int fails BadCutting {
+  claim if proving > 0 {
+    if prices.is_int(stretches.total_of(found)) {
+      succeeds and result == stretches.total_of(found)
+    } else {
+      fails :overflow
+    }
+  }
+
+  Int.of(found.sum(stretch => i128(stretch.cost))) else fail :overflow
 }
 
 fn check_numbers(size: Int, count: Int?) fails BadCutting {
@@ -107,7 +150,7 @@ fn has_room(size: Int, count: Int?) -> Bool {
 }
 
 fn check_starts(ranges: [Range], size: Int) fails BadCutting {
-  claim succeeds == (ranges.size == size and stretches.are_starts(ranges))
+  claim succeeds == (ranges.size == size and stretches.are_starts(ranges)), not fails :overflow
 
   if ranges.size != size { fail :wrong_range_count(ranges.size, size) }
   for item, range in ranges {

@@ -6,10 +6,13 @@
 //
 // `smawk.evaluate` panics only for a pair outside the lists, and other claims say that it's given
 // none. The proofs that nothing panics can't connect the two, so they leave it out.
-import ./best_partners { Match, Pairing, Range, Violation }
+import ./best_partners { Cutting, Match, Pairing, Range, Violation, are_forward }
+import ./prices { Prices, unlimited }
 import ./proofs/neighbors { neighbors_are_enough, step, steps_fall }
 import ./smawk
 import ./with_proofs
+
+part proved/cuttings
 
 pub data Table { items: List<List<Int>>, partners: List<Size> }
 

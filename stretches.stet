@@ -46,23 +46,32 @@ internal fn search<proving, E>(
     evaluation_limit(stops.ranges.size, count) <= evaluation_limit(ranges.size, count)
   }
 
-  found = cut_stops<proving>(stops.ranges, count, (start, end) => {
+  counted = cut_stops<proving>(stops.ranges, count, (start, end) => {
     cost(try positions.get(start), try positions.get(end))
   })
 
-  path = found.map(between_stops => between_stops.map(it => Stretch {
-    start: positions[it.start],
-    end: positions[it.end],
-    cost: it.cost,
-  }))
-
+  found = counted.map(path => at_positions<proving>(stops, path))
   proof if proving > 0 {
-    outcome_carries_over<E>(ranges, stops, count, found, path, cost, (start, end) => {
+    outcome_carries_over<E>(ranges, stops, count, counted, found, cost, (start, end) => {
       cost(try positions.get(start), try positions.get(end))
     })
   }
 
-  path
+  found
+}
+
+fn at_positions<proving>(stops: Stops, counted: [Stretch]) -> List<Stretch> {
+  proved require if proving > 0 {
+    every stretch in counted { stretch.start < stretch.end < stops.positions.size }
+  }
+
+  claim if proving > 0 { stops.translates(counted, result) }
+
+  counted.map(it => Stretch {
+    start: stops.positions[it.start],
+    end: stops.positions[it.end],
+    cost: it.cost,
+  })
 }
 
 // The positions that allowed stretches can reach from 0. The rest of the search cuts only there,

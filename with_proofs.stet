@@ -98,7 +98,7 @@ pub fn cheapest_cutting<E>(
     smawk.evaluate.calls.size <= 20 * exact * size
   }
 
-  best_partners.cut<1>(size, cost, count)
+  best_partners.cut<1>(size, count, (start, end) => cost(try Size.of(start), end))
 }
 
 pub fn cheapest_cutting_within<E>(
@@ -113,5 +113,5 @@ pub fn cheapest_cutting_within<E>(
     smawk.evaluate.calls.size <= 20 * exact * size
   }
 
-  best_partners.cut_within<1>(size, ranges, cost, count)
+  best_partners.cut_within<1>(size, ranges, count, (start, end) => cost(try Size.of(start), end))
 }

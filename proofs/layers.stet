@@ -119,7 +119,7 @@ proof fn layer_has_an_end(
   }
 }
 
-proof fn count_is_out_of_reach(ranges: [Range], count: Int) {
+internal proof fn count_is_out_of_reach(ranges: [Range], count: Int) {
   require not reaches(ranges, 0, ranges.size, count)
 
   claim has_no_cutting(ranges, count)

@@ -118,7 +118,7 @@ pub spec fn has_no_cutting(ranges: [Range], count: Int?) -> Bool {
   every path: List<Stretch> { not is_cutting(ranges, 0, ranges.size, count, path) }
 }
 
-spec fn is_outcome<E>(
+pub spec fn is_outcome<E>(
   ranges: [Range],
   count: Int?,
   found: List<Stretch>?,

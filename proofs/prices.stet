@@ -1,0 +1,83 @@
+// Why the search's own terms say the same as those of a table of its prices.
+
+part of prices
+
+internal proof fn none_fits(ranges: [Range], count: Int?) {
+  require stretches.has_no_cutting(ranges, count)
+
+  claim every table: Prices { table.is_outcome(ranges, count, none) }
+
+  prove every cut: List<Stretch> {
+    fits(ranges, count, cut) == stretches.is_cutting(ranges, 0, ranges.size, count, cut)
+  }
+
+  prove has_none(ranges, count)
+}
+
+proof fn answers_agree<E>(
+  table: Prices,
+  ranges: [Range],
+  count: Int?,
+  cut: [Stretch],
+  cost: fn(Int, Size) -> Int? fails E,
+) {
+  require table.are_from(ranges.size, cost),
+    stretches.is_answer(ranges, 0, ranges.size, count, cut, cost)
+
+  claim table.is_answer(ranges, count, cut)
+
+  prove every end in 0..ranges.size + 1 {
+    every start in 0..end {
+      stretches.has_price(start, end, cost)
+        and stretches.price(start, end, cost) == table.cost(start, end)
+    }
+  }
+
+  prove every other: List<Stretch> {
+    if fits(ranges, count, other) and table.are_shown(other) {
+      stretches.is_cutting(ranges, 0, ranges.size, count, other)
+        and stretches.is_priced(other, cost)
+    }
+  }
+
+  prove if table.are_uncrossed(ranges) { stretches.is_uncrossed(ranges, cost) }
+}
+
+internal proof fn outcomes_agree<E>(
+  ranges: [Range],
+  count: Int?,
+  found: List<Stretch>?,
+  cost: fn(Int, Size) -> Int? fails E,
+) {
+  require stretches.is_outcome(ranges, count, found, cost)
+
+  claim every table: Prices {
+    if table.are_from(ranges.size, cost) {
+      if found is some(cut) {
+        table.is_answer(ranges, count, cut)
+          and (is_int(total_of(cut)) or table.overflow(ranges, count))
+      } else {
+        table.is_outcome(ranges, count, none)
+      }
+    }
+  }
+
+  if found is some(cut) {
+    prove every table: Prices {
+      if table.are_from(ranges.size, cost) { table.is_answer(ranges, count, cut) }
+    } by {
+      answers_agree(table, ranges, count, cut, cost)
+    }
+  } else {
+    none_fits(ranges, count)
+  }
+}
+
+internal proof fn count_needs_room(ranges: [Range], count: Int) {
+  require not (min(ranges.size, 1) <= count <= ranges.size)
+
+  claim every table: Prices { table.is_outcome(ranges, count, none) }
+
+  stretches.count_is_out_of_reach(ranges, count)
+  none_fits(ranges, count)
+}
