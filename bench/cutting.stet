@@ -8,14 +8,9 @@ const size = 1_000_000
 fn main() {
   fee = Env.args().first()?.to_int() else 1_000_000
   count = Env.args().get(1)?.to_int()
-  var evaluations = 0
   started = Clock.monotonic()
-  found = cheapest_cutting(size, (start, end) => {
-    evaluations += 1
-    (end - start) * (end - start) + fee
-  }, count)
-
-  Log.line("{evaluations} evaluations in {Clock.monotonic() - started}")
+  found = cheapest_cutting(size, (start, end) => (end - start) * (end - start) + fee, count)
+  Log.line("{Clock.monotonic() - started}")
   if found is some(cutting) {
     Console.print("{cutting.stretches.size} stretches, for {cutting.total}")
   }

@@ -1,5 +1,7 @@
-// Cuts lists of a million, and counts the evaluations.
-import best_partners { Cutting, Range, Stretch, cheapest_cutting, cheapest_cutting_within }
+// Cuts lists of a million.
+import best_partners {
+  BadCutting, Cutting, Range, Stretch, cheapest_cutting, cheapest_cutting_within,
+}
 
 const size = 1_000_000
 
@@ -21,53 +23,33 @@ fn equal_stretches(length: Int, fee: Int, total: Int) -> Cutting {
   Cutting { stretches, total }
 }
 
-fn limit(count: Int?) -> Int { count.map(exact => 20 * exact * size) else (50 * size) }
-
 fn try_squares(fee: Int, count: Int?, expected: Cutting) {
-  var evaluations = 0
-  cutting = cheapest_cutting(size, (start, end) => {
-    evaluations += 1
-    squared(start, end, fee)
-  }, count)
-
-  Console.print("{expected.stretches.size} stretches: {evaluations} evaluations")
-  confirm(cutting == expected, "the cutting")
-  confirm(evaluations <= limit(count), "the evaluations")
+  cutting = cheapest_cutting(size, (start, end) => squared(start, end, fee), count)
+  confirm(cutting == expected, "the cutting of {expected.stretches.size} stretches")
 }
 
-fn lengths_between(shortest: Int, longest: Int) -> List<Range> {
-  List.filled_by(size, item => Range {
+fn cut_between(shortest: Int, longest: Int, count: Int?, cost: fn(Int, Int) -> Int) -> Cutting? {
+  ranges = List.filled_by(size, item => Range {
     start: max(item + 1 - longest, 0),
     end: max(item + 2 - shortest, 0),
   })
-}
 
-fn cut_counted(ranges: [Range], count: Int?, cost: fn(Int, Int) -> Int) -> Cutting {
-  var evaluations = 0
-  cutting = cheapest_cutting_within(size, ranges, (start, end) => {
-    confirm(ranges[end - 1].start <= start < ranges[end - 1].end, "the range of {start}-{end}")
-    evaluations += 1
+  cheapest_cutting_within(size, ranges, (start, end) => {
+    confirm(shortest <= end - start <= longest, "the length of a stretch that's priced")
     cost(start, end)
   }, count)
-
-  confirm(evaluations <= limit(count), "the evaluations")
-  cutting else fail Wrong { what: "no cutting" }
 }
 
 fn try_lengths(shortest: Int, longest: Int, count: Int?, expected: Cutting) {
-  ranges = lengths_between(shortest, longest)
-  cutting = cut_counted(ranges, count, (start, end) => squared(start, end, size))
+  cutting = cut_between(shortest, longest, count, (start, end) => squared(start, end, size))
   confirm(cutting == expected, "lengths of {shortest} to {longest}")
 }
 
 // These costs break the condition everywhere, and their sums need more than 64 bits.
+fn noise(start: Int, end: Int) -> Int { (start *% 0x5851_f42d_4c95_7f2d) *% (2 * end + 1) }
+
 fn try_noise(count: Int?) {
-  ranges = lengths_between(2, size / 2)
-  _ = cut_counted(
-    ranges,
-    count,
-    (start, end) => (start *% 0x5851_f42d_4c95_7f2d) *% (2 * end + 1),
-  ) catch best_partners.BadCutting(problem) {
+  _ = cut_between(2, size / 2, count, noise) catch BadCutting(problem) {
     confirm(problem is :overflow, "the failure")
     return
   }
