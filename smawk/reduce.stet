@@ -281,7 +281,7 @@ inline fn Stack.offer<proving, Cost: Ordered + Plain, E>(
     if proving > 0 { sieve.model.allows(row, partner) }
   }
 
-  claim if proving > 0 { @has_shape_of(old self) }
+  claim if old @top < (old @columns).size { @has_shape_of(old self) }
   claim if proving > 0 { evaluate.calls.size <= old @top + 3 }
   claim if proving > 0 and succeeds { evaluate.calls.size + @top <= old @top + 3 }
   claim if proving > 0 and succeeds { sieve.holds(done + 1, @columns[..@top + 1]) }
@@ -327,15 +327,14 @@ inline fn Stack.sink<proving, Cost: Ordered + Plain, E>(
     if proving > 0 { sieve.model.allows(row, column) }
   }
 
-  claim if proving > 0 { @has_shape_of(old self) }
+  claim if old @top < (old @columns).size { @has_shape_of(old self) }
   claim if proving > 0 { evaluate.calls.size + @top <= old @top + 1 }
   claim if proving > 0 and succeeds { sieve.holds(done + 1, @columns[..@top + 1]) }
   claim if succeeds and is_sound { @has_best(sieve, done + 1, cost) }
 
   while @top > 0 {
-    invariant if proving > 0 {
-      @has_shape_of(old self) and evaluate.calls.size + @top <= old @top
-    }
+    invariant if old @top < (old @columns).size { @has_shape_of(old self) }
+    invariant if proving > 0 { evaluate.calls.size + @top <= old @top }
 
     if not @replace_if_outranked(@top - 1, @columns[@top], done, sieve, range_of, cost) { return }
     @top -= 1
@@ -370,7 +369,7 @@ inline fn Stack.replace_if_outranked<proving, Cost: Ordered + Plain, E>(
     if proving > 0 { sieve.model.allows(row, partner) }
   }
 
-  claim if proving > 0 { @has_shape_of(old self) and @top == old @top }
+  claim if old @top < (old @columns).size { @has_shape_of(old self) and @top == old @top }
   claim if proving > 0 { evaluate.calls.size <= 1 }
   claim if proving > 0 and succeeds and not result {
     @columns == old @columns and identical(@costs, old @costs)
@@ -487,7 +486,8 @@ inline fn sift<proving, Cost: Ordered + Plain, E>(
   }
 
   claim if proving > 0 { evaluate.calls.size <= budget + 3 * end }
-  claim if proving > 0 and succeeds { result.0 < columns.size and start < result.1 <= end }
+  claim if succeeds { result.0 < columns.size }
+  claim if proving > 0 and succeeds { start < result.1 <= end }
   claim if succeeds and is_sound { sieve.has_prices(result.0 + 1, columns, costs, cost) }
   claim if proving > 0 {
     if succeeds and result.0 == window.floor > 0 {
