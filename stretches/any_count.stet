@@ -21,6 +21,8 @@ fn cut_freely<proving, E>(ranges: [Range], cost: fn(Int, Size) -> Int? fails E) 
   while settled <= ranges.size {
     spec now = Progress { ranges, arrivals, base, settled }
 
+    decreases ranges.size + 1 - settled
+
     invariant if proving > 0 { now.is_sound(cost) }
     invariant if proving > 0 { smawk.evaluate.calls.size <= 11 * (base + settled - 1) }
 
@@ -97,8 +99,9 @@ fn first_better_start<proving, E>(
     has_no_better_start(ranges, ends, arrivals, result else ends.end, cost)
   }
 
+  claim if succeeds and result is some(start) { start >= ends.start }
   claim if proving > 0 and succeeds and result is some(start) {
-    start >= ends.start and is_better_start(ranges, arrivals, start, ends.end - 1, cost)
+    is_better_start(ranges, arrivals, start, ends.end - 1, cost)
   }
 
   last = Size(ends.end - 1)
