@@ -2,7 +2,8 @@
 
 A Stet package that finds every item's cheapest partner in a second ordered list, by the SMAWK
 method. Matching a million sites to a million depots takes about 7 million cost evaluations, where
-pricing every pair would take a trillion.
+pricing every pair would take a trillion. It also [cuts one list](#cutting-a-list) into its cheapest
+stretches.
 
 Add it with `stet add PATH_TO_THIS_FOLDER local/best_partners`.
 
@@ -77,7 +78,7 @@ Items and partners can be of any type, and costs can be integers, floats, Decima
 `cheapest_unexamined` takes tuples of those, or any other plain value that has an order. **It
 doesn't examine its costs,** so an infinity or a NaN in one can hide a cheaper partner without
 warning. If your cost function fails, the call stops and passes that on. The package's own failures
-are `NoPartners`, `BadRanges`, `BadCurves` and `NotFinite`.
+are `NoPartners`, `BadRanges`, `BadCurves`, `NotFinite` and, for a cutting, `BadCutting`.
 
 ## Speed
 bench/road.stet times the calls on a road with random sites and depots, where a cost is the squared
@@ -95,13 +96,83 @@ distance plus a fee. These are the best times of a call on a shared machine with
 `combine` uses every core on long curves. The other calls run your cost function on the calling
 thread, and the searches are quickest with one that can't fail.
 
+## Cutting a list
+Placing depots along a road, batching orders and breaking lines all cut one list into stretches.
+Give the number of items, and a function that prices the stretch from `start` up to, but not
+including, `end`. Costs are Ints, and may be negative.
+
+```stet
+import local/best_partners { Range, cheapest_cutting_within, find_violation_within }
+
+const letters = [3, 2, 2, 5]
+
+// A line holds 6, and costs the square of the room that its words and spaces leave.
+fn line_cost(start: Int, end: Int) -> Int {
+  room = 6 - (letters[start..end].sum() + end - start - 1)
+  room * room
+}
+
+test "four words in lines" {
+  // ranges[i] has the words that may start a line whose last word is i.
+  ranges = [(0, 1), (0, 2), (1, 3), (3, 4)].map(((start, end)) => Range { start, end })
+
+  // Try your costs on a small input first. The check's item is a stretch's last item, and its
+  // partner is the start.
+  words = [0, 1, 2, 3]
+  expect find_violation_within(words, words, ranges, (last, start) => line_cost(start, last + 1))
+    is none
+
+  cutting = cheapest_cutting_within(4, ranges, line_cost) else panic("the words fit")
+  expect cutting.stretches.map(line => (line.start, line.end, line.cost))
+    == [(0, 1, 9), (1, 3, 1), (3, 4, 1)]
+  expect cutting.total == 11
+
+  // They don't fit in exactly two lines.
+  expect cheapest_cutting_within(4, ranges, line_cost, count: 2) is none
+}
+```
+
+| Call | Cost evaluations, for n items |
+|-|-|
+| `cheapest_cutting(n, cost)` | At most 50n |
+| `cheapest_cutting_within(n, ranges, cost)` | The same |
+| Either, with `count: k` for exactly k stretches | At most 20kn |
+
+- **The condition isn't checked.** For a < b < c < d, wherever all four stretches are allowed, it's
+  `cost(a, c) + cost(b, d) <= cost(a, d) + cost(b, c)`. Without it you get an allowed cutting at its
+  true costs, but maybe not the cheapest.
+- The example shows how to check it. If you have no ranges, give the check one from 0 to i + 1 for
+  each item i, since `find_violation` would price empty and reversed stretches.
+- Of cuttings that tie, you get the one whose last stretch starts earliest, then likewise for the
+  stretch before it, and so on.
+- If no cutting fits your ranges and count, you get none, and nothing is priced. An empty range
+  means that no stretch may end with that item.
+- Each item i needs a range with 0 <= start <= end <= i + 1, and neither end may move backward among
+  those that aren't empty. Other ranges fail with `BadCutting` before anything is priced. So does a
+  negative number of items, or a negative count.
+- The call also fails with `BadCutting` if the cutting's own total doesn't fit in an Int. If your
+  function fails, it stops and passes that on.
+
+bench/cutting.stet cuts a million items, where a stretch costs its length squared, plus a fee.
+These are the best times on a shared machine with four cores, of which a call uses one.
+
+| Count | Stretches | Time | Peak memory |
+|-|-|-|-|
+| None | 1,000 | 70 ms | 62 MB |
+| None | A million | 100 ms | 96 MB |
+| 10 | 10 | 0.5 s | 110 MB |
+| 100 | 100 | 8 s | 110 MB |
+| 1,000 | 1,000 | 2 minutes | 110 MB |
+
+Time grows with the count, and memory doesn't. So if any number of stretches will do, leave it out.
+
 ## Your own claims
 A program that has claims of its own is proved and released in seconds, with any cost function. Its
-claims can rely on how many answers a call returns, and on its failing if there are no partners or
-the ranges don't fit.
+claims can rely on how many answers a search or `combine` returns, and on a call's failing if there
+are no partners or the ranges don't fit.
 
-To rely on which partners or costs come back, make the call through `with_proofs`, which has all
-six:
+To rely on which partners, stretches or costs come back, make the call through `with_proofs`, which
+has all eight:
 
 ```stet
 import local/best_partners { Match }
@@ -123,20 +194,20 @@ fn nearest(sites: [Km], depots: [Km]) -> List<Match<Int>> {
 ```
 
 Your program then proves the search again, for your cost function. That takes about 10 seconds here,
-and may take minutes. The function mustn't be able to panic, so bound its types as above: with plain
-Ints, which may overflow, the proof gives up. A claim about costs also needs a function that edits
-no variable and uses no port.
+or 35 for a cutting, and may take minutes. The function mustn't be able to panic, so bound its types
+as above: with plain Ints, which may overflow, the proof gives up. A claim about costs also needs a
+function that edits no variable and uses no port.
 
 Two other claims need the search's own proof, and so fail with the usual calls: `never panics` on a
-caller of a search or of `combine`, and `terminates` on a caller of `combine`. Through
+caller of a search, a cutting or `combine`, and `terminates` on a caller of `combine`. Through
 `with_proofs`, the first has only been proved for `cheapest`, with `--thorough`, in about three
 minutes. `must terminate` and `must only panic explicitly` pass, but `must not panic` doesn't, even
 with the checks.
 
 ## What's proved
 These are proved of the calls in `with_proofs`, for lists of any length and any table of Int costs.
-The claims are in proved.stet and with_proofs.stet. The usual calls run the same source, with a
-switch turned off that only the proofs read. What's said of `cheapest` goes for
+The claims are in proved.stet, proved/cuttings.stet and with_proofs.stet. The usual calls run the
+same source, with a switch turned off that only the proofs read. What's said of `cheapest` goes for
 `cheapest_unexamined` too.
 
 - When the condition holds, each item gets the partner and cost that a full scan would give it, with
@@ -148,8 +219,8 @@ switch turned off that only the proofs read. What's said of `cheapest` goes for
   neither end moves backward among the ranges that aren't empty. With any ranges, it makes at most
   15 (n + m) d.
 - Neither `cheapest_within` nor `find_violation_within` evaluates a forbidden pair.
-- `cheapest` fails exactly when there are items and no partners, and the calls with ranges fail
-  exactly when those don't fit the lists. So Int costs never fail with `NotFinite`.
+- `cheapest` fails exactly when there are items and no partners, and the search and the check
+  with ranges fail exactly when those don't fit the lists. So Int costs never fail with `NotFinite`.
 - `combine` returns the cheapest split of every amount, and of those that tie, the one that takes
   least from `other`. It fails only, and always, if the first curve isn't convex or a least cost
   doesn't fit in an Int.
@@ -158,14 +229,28 @@ switch turned off that only the proofs read. What's said of `cheapest` goes for
 - In the searches and the check, no index is out of range and no sum overflows. The one panic that
   this proof leaves out is for evaluating a pair outside the lists, which other claims rule out.
 
+And of both calls for a cutting, with or without a count:
+
+- Whatever the costs, a call that succeeds gives a cutting exactly when one is allowed. It covers
+  every item once, keeps to the ranges and the count, and shows its true costs and their total.
+- When the condition holds, no allowed cutting is cheaper, and it wins every tie by the rule above.
+- Whatever the costs, a call makes at most 50n evaluations, or 20kn with a count, and none if it
+  returns none. It never evaluates an empty or forbidden stretch.
+- A call is refused exactly when a number is negative or the ranges break their rules. Its only
+  other failure is for an allowed cutting whose total doesn't fit, and under the condition that's
+  the cheapest one.
+- No index is out of range and no sum overflows, given enough stack for a recursion that halves the
+  count. This leaves out the same panic as above.
+
 ### Where the proofs stop
 - Of the usual calls themselves, it's proved how many answers the searches and `combine` return,
-  exactly when the searches fail, and that the two checks give the same results as those in
-  `with_proofs`. **Every other rule above is only tested on them,** since proving it there would make
-  importers prove it too. The tests also check that both kinds of call give the same answers, and
-  price the same pairs in the same order.
+  exactly when the searches fail or a cutting is refused, and that the two checks give the same
+  results as those in `with_proofs`. **Every other rule above is only tested on them,** since
+  proving it there would make importers prove it too. The tests also check that both kinds of call
+  give the same answers, and price the same pairs in the same order.
 - An evaluation is a call of `smawk.evaluate`, the one helper that prices a pair. That each is one
-  call of your cost function, for that pair, and that nothing else calls it, is only tested.
+  call of your cost function, for that pair or stretch, and that nothing else calls it, is only
+  tested.
 - The claims on answers are about calls that end without a panic. For `combine`, that there's no
   panic is proved only of its vector code, given enough stack, and is tested for the rest.
 
@@ -173,16 +258,19 @@ switch turned off that only the proofs read. What's said of `cheapest` goes for
 - Costs that aren't Ints, and cost functions that fail or have effects.
 - That a search refuses an infinite or NaN cost, and names its pair, in tests/not_finite.tests.
 - The number of evaluations of the check, and which violation it names if there are several.
-- That forbidden pairs add no time, in tests/narrow_ranges.tests. No claim is about time, so nothing
-  proves that a search's follows its evaluations, or that `combine`'s is in proportion to its
-  curves.
-- plain/ has a plain version of every call, with the same answers proved of it, though for
-  `cheapest_unexamined` only as `cheapest` calls it. Each real call gives that version's answers
-  even on costs that break the condition, and the searches make just as many evaluations. That's
-  tested in tests/plain.tests and convolution.tests.
+- Which refusal a cutting gets, which item that names, and that nothing is priced first.
+- That forbidden pairs add no time, in tests/narrow_ranges.tests. No claim is about time or memory,
+  so nothing proves that a search's or a cutting's time follows its evaluations, or that `combine`'s
+  is in proportion to its curves.
+- plain/ has a plain version of every call but the cuttings, with the same answers proved of it,
+  though for `cheapest_unexamined` only as `cheapest` calls it. Each real call gives that version's
+  answers even on costs that break the condition, and the searches make just as many evaluations.
+  That's tested in tests/plain.tests and convolution.tests.
+- The cuttings are compared with trying them all, and on longer lists with a scan of every start.
+  test/large_cutting.stet and tests/cutting_limits.tests cut lists of a million.
 - test/large.stet runs both searches and `combine` on lists of a million, and compares every answer
   with the plain version's. For ranges that move backward, it compares them with `cheapest`'s.
 - The scripts in test/ prove and release programs that have claims of their own.
 
-No rule depends on a check at run time. `stet add` reports 54 unproved guards and 3 panics, since it
+No rule depends on a check at run time. `stet add` reports 83 unproved guards and 3 panics, since it
 counts without the proofs above. For Int costs, those rule out all but a few in `combine`.
