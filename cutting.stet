@@ -92,7 +92,6 @@ internal fn cut<proving, E>(size: Int, count: Int?, cost: fn(Int, Size) -> Int? 
   }
 
   ranges = List.filled_by(size, item => Range { start: 0, end: item + 1 })
-  prove if proving > 0 { ranges == unlimited(size) }
   cut_within<proving>(size, ranges, count, cost)
 }
 
@@ -159,9 +158,7 @@ fn check_starts(ranges: [Range], size: Int) fails BadCutting {
 
   var previous = no_range
   for item, range in ranges {
-    invariant are_forward(ranges[..item])
     invariant every earlier in ranges[..item] { earlier.is_empty() or previous.follows(earlier) }
-    invariant previous == no_range or (not previous.is_empty() and ranges[..item].has(previous))
 
     if range.is_empty() { continue }
     if not range.follows(previous) { fail :backward(item) }

@@ -88,6 +88,7 @@ fn find_stops<proving>(ranges: [Range]) -> Stops {
     spec was = stops
     spec was_before = stops_before
 
+    // These are the stops so far, and how many of them come before each position.
     invariant if proving > 0 { was.are_counted(ranges, item, was_before) }
 
     starts = Range { start: stops_before[range.start], end: stops_before[range.end] }

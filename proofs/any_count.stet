@@ -96,11 +96,6 @@ proof fn end_is_settled<E>(now: Progress, cost: fn(Int, Size) -> Int? fails E) {
   require now.ranges[now.settled - 1].end <= now.base
 
   claim Progress { ..now, settled: now.settled + 1 }.is_sound(cost)
-
-  prove now.settled < now.arrivals.size
-  prove if is_uncrossed(now.ranges, cost) {
-    leads(now.ranges, now.arrivals, now.settled, now.settled, cost)
-  }
 }
 
 // Each of the ends may have one of the starts from `base` to `settled`.
@@ -181,7 +176,6 @@ proof fn round_is_merged<E>(
   claim now.has_searched(ends, arrivals, cost)
 
   prove every start in 0..now.settled { arrivals[start] == now.arrivals[start] }
-  prove every end in ends.start..ends.end { block.is_answer(end, found[end - ends.start], cost) }
   prove are_linked(now.ranges, arrivals, now.settled, cost)
   if is_uncrossed(now.ranges, cost) {
     prove every end in 1..ends.start { leads(now.ranges, arrivals, end, now.settled, cost) } by {
@@ -195,16 +189,12 @@ proof fn round_is_merged<E>(
         if allows(now.ranges, start, end) {
           beats(found[end - ends.start], start, offer(now.arrivals, start, end, cost))
         }
-      } by {
-        prove block.offer(start, end, cost) == offer(now.arrivals, start, end, cost)
       }
 
       prove every start in 0..now.base {
         if allows(now.ranges, start, end) {
           beats(arrivals[end], start, offer(arrivals, start, end, cost))
         }
-      } by {
-        prove now.has_lost(start, end, cost)
       }
     }
   }
@@ -250,19 +240,12 @@ proof fn new_starts_lose<E>(
   claim every end in 1..ends.end { leads(ranges, arrivals, end, limit, cost) }
 
   prove every end in 1..ends.end { leads(ranges, arrivals, end, limit, cost) } by {
-    prove leads(ranges, arrivals, end, now.settled, cost)
     prove every start in ends.start..limit {
       if allows(ranges, start, end) {
         beats(arrivals[end], start, offer(arrivals, start, end, cost))
       }
     } by {
       uncross(ranges, arrivals[last].partner, start, end, last, cost)
-      prove not is_better_start(ranges, arrivals, start, last, cost)
-      prove beats(
-        arrivals[end],
-        arrivals[last].partner,
-        offer(arrivals, arrivals[last].partner, end, cost),
-      )
     }
   }
 }
@@ -286,7 +269,8 @@ proof fn round_is_cut_short<E>(
   if arrivals.size <= ranges.size { ranges_rise(ranges, last, arrivals.size) }
   if is_uncrossed(ranges, cost) {
     new_starts_lose(now, ends, arrivals, better, cost)
-    prove are_best(ranges, arrivals, better + 1, cost)
+
+    // The better start beats all the earlier ones at the last end, and keeps its lead after that.
     prove every end in better + 1..ranges.size + 1 {
       every start in 0..better {
         if allows(ranges, start, end) { next.has_lost(start, end, cost) }
@@ -321,14 +305,13 @@ proof fn round_is_finished<E>(
   }
 
   if is_uncrossed(ranges, cost) {
+    // So all of the round's ends are settled.
     new_starts_lose(now, ends, arrivals, ends.end, cost)
-    prove are_best(ranges, arrivals, ends.end, cost)
     prove every end in ends.end..ranges.size + 1 {
       every start in 0..base {
         if allows(ranges, start, end) { next.has_lost(start, end, cost) }
       }
     } by {
-      ranges_rise(ranges, ends.end, end)
       prove base == now.base and now.has_lost(start, end, cost)
     }
   }
@@ -394,7 +377,6 @@ proof fn arrival_is_least<E>(
 
   if rival.size > 0 {
     arrival_is_least(ranges, arrivals, rival[rival.size - 1].start, rival[..rival.size - 1], cost)
-    prove leads(ranges, arrivals, end, end, cost)
   }
 }
 
@@ -414,12 +396,10 @@ proof fn trail_wins<E>(
   claim wins(path, rival)
 
   trail_adds_up(arrivals, end, path)
-  arrival_is_least(ranges, arrivals, end, rival, cost)
   if path.size > 0 and rival.size > 0 {
     (start, rest) = (rival[rival.size - 1].start, rival[..rival.size - 1])
     arrival_is_least(ranges, arrivals, start, rest, cost)
     prove leads(ranges, arrivals, end, end, cost)
-    prove beats(arrivals[end], start, offer(arrivals, start, end, cost))
     if start == path[path.size - 1].start {
       trail_wins(ranges, arrivals, start, path[..path.size - 1], rest, cost)
     }

@@ -23,8 +23,6 @@ proof fn uncross<E>(
 
   claim allows(ranges, a, c) and allows(ranges, b, d)
   claim price(a, c, cost) + price(b, d, cost) <= price(a, d, cost) + price(b, c, cost)
-
-  ranges_rise(ranges, c, d)
 }
 
 spec fn Block.model(self) -> smawk.Model {
@@ -47,16 +45,6 @@ proof fn block_is_a_table(block: Block) {
           and allows(block.ranges, start, block.ends.start + row))
     }
   }
-
-  prove every row, range in model.ranges {
-    0 <= range.start < block.starts.end
-      and max(range.start, block.starts.start) < range.end <= block.ends.start + row
-  } by {
-    ranges_rise(block.ranges, block.ends.start, block.ends.start + row)
-    ranges_rise(block.ranges, block.ends.start + row, block.ends.end - 1)
-  }
-
-  prove smawk.moves_forward(model.ranges)
 }
 
 // `total` gives each of the block's pairs its offer.
@@ -91,9 +79,6 @@ proof fn offers_are_compared<E>(
 
   claim smawk.is_cheaper(row, start, other, total)
     == (block.offer(start, end, cost) < block.offer(other, end, cost))
-
-  block_is_a_table(block)
-  prove has_price(start, end, cost) and has_price(other, end, cost)
 }
 
 proof fn block_is_monotone<E>(
@@ -121,6 +106,7 @@ proof fn block_is_monotone<E>(
     }
   }
 
+  // The starts' totals are on both sides of the condition, so they don't disturb it.
   prove every lower in 0..model.ranges.size {
     every upper in 0..lower {
       every right in 0..model.columns.end {
@@ -157,9 +143,7 @@ proof fn block_is_answered<E>(
 
   claim block.is_answered(found, cost)
 
-  block_is_a_table(block)
   prove every row, arrival in found { block.is_answer(first + row, arrival, cost) } by {
-    prove arrival.cost == block.offer(arrival.partner, first + row, cost)
     if is_uncrossed(block.ranges, cost) {
       block_is_monotone(block, cost, total)
       prove every start in block.starts.start..block.starts.end {
@@ -168,7 +152,6 @@ proof fn block_is_answered<E>(
         }
       } by {
         offers_are_compared(block, row, start, arrival.partner, cost, total)
-        offers_are_compared(block, row, arrival.partner, start, cost, total)
       }
     }
   }

@@ -10,14 +10,6 @@ proof fn one_stretch_is_answer<E>(
   require allows(ranges, only.start, only.end), only.cost == price(only.start, only.end, cost)
 
   claim is_answer(ranges, only.start, only.end, 1, [only], cost)
-
-  prove every rival: List<Stretch> {
-    if is_cutting(ranges, only.start, only.end, 1, rival) and is_priced(rival, cost) {
-      wins([only], rival)
-    }
-  } by {
-    prove rival == [only]
-  }
 }
 
 // Where the first `count` stretches end.
@@ -87,17 +79,6 @@ spec fn Pass.is_sound<E>(self, cost: fn(Int, Size) -> Int? fails E) -> Bool {
     }
 }
 
-proof fn way_is_found<E>(
-  pass: Pass,
-  at: Int,
-  path: List<Stretch>,
-  cost: fn(Int, Size) -> Int? fails E,
-) {
-  require pass.is_way(at, path, cost), path.size <= Size.max_items()
-
-  claim pass.has_way(at, cost)
-}
-
 proof fn pass_starts<E>(now: Pass, cost: fn(Int, Size) -> Int? fails E) {
   require are_dense(now.ranges), now.count > 1, reaches(now.ranges, now.from, now.to, now.count)
   require now.done == 0, now.starts.start == now.from, now.starts.end == now.from + 1
@@ -106,8 +87,6 @@ proof fn pass_starts<E>(now: Pass, cost: fn(Int, Size) -> Int? fails E) {
   claim now.is_sound(cost)
 
   prove is_best(now.ranges, now.from, now.from, 0, [], cost)
-
-  way_is_found(now, 0, [], cost)
 }
 
 spec fn Pass.block(self, ends: Range) -> Block {
@@ -132,12 +111,6 @@ proof fn step_starts<E>(now: Pass, ends: Range, cost: fn(Int, Size) -> Int? fail
   if next.done < next.count {
     next_layer(now.ranges, now.from, now.done, now.limit(), now.starts, next.limit(), ends)
     layer_has_an_end(now.ranges, now.from, now.to, now.count, next.done, next.limit(), ends)
-    prove reaches(now.ranges, now.from, ends.start, next.done)
-    prove smawk.is_in(ends.end - 1, ends)
-  } else {
-    prove any start in 0..now.to {
-      allows(now.ranges, start, now.to) and smawk.is_in(start, now.starts)
-    }
   }
 }
 
@@ -163,7 +136,6 @@ proof fn rival_is_offered<E>(
 
   cutting_reaches(now.ranges, now.from, start, rest)
   at = start - now.starts.start
-  prove now.has_way(at, cost)
   prove every path: List<Stretch> {
     if now.is_way(at, path, cost) { now.arrivals[at].cost <= total_of(rest) }
   } by {
@@ -224,7 +196,6 @@ proof fn way_goes_on<E>(
 
   prove now.block(next.starts).is_answer(last.end, next.arrivals[at], cost)
   prove is_cutting(ranges, now.from, last.end, next.done, longer) and is_priced(longer, cost)
-  prove total_of(longer) == next.arrivals[at].cost
   if is_uncrossed(ranges, cost) {
     prove every rival: List<Stretch> {
       if is_cutting(ranges, now.from, last.end, next.done, rival) and is_priced(rival, cost) {
@@ -233,18 +204,11 @@ proof fn way_goes_on<E>(
     } by {
       (start, rest) = (rival[now.done].start, rival[..now.done])
       rival_is_offered(now, last.end, rival, cost)
-      prove total_of(rival) == total_of(rest) + price(start, last.end, cost)
-      prove beats(next.arrivals[at], start, now.block(next.starts).offer(start, last.end, cost))
-      prove longer[..now.done] == path
       if start == last.start {
         best_wins(ranges, now.from, start, now.done, path, rest, cost)
       }
     }
-
-    prove is_best(ranges, now.from, last.end, next.done, longer, cost)
   }
-
-  way_is_found(next, at, longer, cost)
 }
 
 proof fn step_ends<E>(now: Pass, next: Pass, cost: fn(Int, Size) -> Int? fails E) {
@@ -254,8 +218,6 @@ proof fn step_ends<E>(now: Pass, next: Pass, cost: fn(Int, Size) -> Int? fails E
 
   prove every at, arrival in next.arrivals { next.has_way(at, cost) } by {
     (start, end) = (arrival.partner, next.starts.start + at)
-    prove now.block(next.starts).is_answer(end, arrival, cost)
-    prove now.has_way(start - now.starts.start, cost)
     prove every path: List<Stretch> {
       if now.is_way(start - now.starts.start, path, cost) { next.has_way(at, cost) }
     } by {
@@ -289,7 +251,6 @@ proof fn pass_ends<E>(now: Pass, cost: fn(Int, Size) -> Int? fails E) {
   claim reaches(ranges, now.from, middle, half)
     and reaches(ranges, middle, now.to, now.count - half)
 
-  prove now.has_way(0, cost)
   prove every path: List<Stretch> {
     if now.is_way(0, path, cost) {
       reaches(ranges, now.from, middle, half) and reaches(ranges, middle, now.to, now.count - half)
@@ -313,13 +274,9 @@ proof fn ties_join(
 
   if right.size > 0 {
     last = right.size - 1
-    prove (left + right)[..left.size + last] == left + right[..last]
-    prove (rival_left + rival_right)[..rival_left.size + last] == rival_left + rival_right[..last]
     if right[last].start == rival_right[last].start {
       ties_join(left, right[..last], rival_left, rival_right[..last])
     }
-  } else {
-    prove left + right == left and rival_left + rival_right == rival_left
   }
 }
 
@@ -354,7 +311,6 @@ proof fn halves_are_answer<E>(
 
   claim is_answer(ranges, from, to, count, whole, cost)
 
-  prove is_cutting(ranges, from, to, count, whole) and is_priced(whole, cost)
   prove every best: List<Stretch> {
     if is_uncrossed(ranges, cost)
         and is_answer(ranges, from, to, count, best, cost)
@@ -365,15 +321,12 @@ proof fn halves_are_answer<E>(
     best_wins(ranges, from, middle, half, left, best[..half], cost)
     best_wins(ranges, middle, to, count - half, right, best[half..], cost)
     prove best == best[..half] + best[half..]
-    prove total_of(best) == total_of(best[..half]) + total_of(best[half..])
-    prove total_of(whole) == total_of(left) + total_of(right)
     if total_of(whole) == total_of(best) { ties_join(left, right, best[..half], best[half..]) }
     prove every rival: List<Stretch> {
       if is_cutting(ranges, from, to, count, rival) and is_priced(rival, cost) {
         wins(whole, rival)
       }
     } by {
-      best_wins(ranges, from, to, count, best, rival, cost)
       if total_of(whole) == total_of(rival) { ties_pass_on(whole, best, rival) }
     }
   }

@@ -48,23 +48,6 @@ proof fn edges_are_enough(ranges: [Range], starts: Range, limit: Int, ends: Rang
   require ends.end == limit or ranges[ends.end - 1].start >= starts.end
 
   claim are_ends_of(ranges, starts, limit, ends)
-
-  prove every end in 1..limit {
-    smawk.is_in(end, ends)
-      == (starts.start < ranges[end - 1].end and ranges[end - 1].start < starts.end)
-  } by {
-    if end < ends.start {
-      ranges_rise(ranges, end, ends.start - 1)
-    } else {
-      ranges_rise(ranges, ends.start, end)
-    }
-
-    if end < ends.end {
-      ranges_rise(ranges, end, ends.end - 1)
-    } else {
-      ranges_rise(ranges, ends.end, end)
-    }
-  }
 }
 
 proof fn next_layer(
@@ -82,13 +65,8 @@ proof fn next_layer(
   claim has_ends(ranges, from, done + 1, next_limit, ends)
 
   prove every end in ends.start..ends.end { reaches(ranges, from, end, done + 1) } by {
-    ranges_rise(ranges, end, end)
     start = max(starts.start, ranges[end - 1].start)
     prove allows(ranges, start, end) and reaches(ranges, from, start, done)
-  }
-
-  prove every end in 0..next_limit {
-    if reaches(ranges, from, end, done + 1) { smawk.is_in(end, ends) }
   }
 }
 
@@ -114,8 +92,6 @@ proof fn layer_has_an_end(
     } by {
       layer_has_an_end(ranges, from, start, count - 1, done, limit, layer)
     }
-  } else {
-    prove smawk.is_in(to, layer)
   }
 }
 

@@ -6,12 +6,6 @@ internal proof fn none_fits(ranges: [Range], count: Int?) {
   require stretches.has_no_cutting(ranges, count)
 
   claim every table: Prices { table.is_outcome(ranges, count, none) }
-
-  prove every cut: List<Stretch> {
-    fits(ranges, count, cut) == stretches.is_cutting(ranges, 0, ranges.size, count, cut)
-  }
-
-  prove has_none(ranges, count)
 }
 
 proof fn answers_agree<E>(
@@ -25,13 +19,6 @@ proof fn answers_agree<E>(
     stretches.is_answer(ranges, 0, ranges.size, count, cut, cost)
 
   claim table.is_answer(ranges, count, cut)
-
-  prove every end in 0..ranges.size + 1 {
-    every start in 0..end {
-      stretches.has_price(start, end, cost)
-        and stretches.price(start, end, cost) == table.cost(start, end)
-    }
-  }
 
   prove every other: List<Stretch> {
     if fits(ranges, count, other) and table.are_shown(other) {
@@ -79,5 +66,4 @@ internal proof fn count_needs_room(ranges: [Range], count: Int) {
   claim every table: Prices { table.is_outcome(ranges, count, none) }
 
   stretches.count_is_out_of_reach(ranges, count)
-  none_fits(ranges, count)
 }

@@ -87,24 +87,12 @@ proof fn item_is_counted(
   }
 
   claim now.are_counted(ranges, item + 1, counts)
-
-  prove now.lie_within(item + 1)
-  prove are_counts(counts, now.positions)
-  prove every stop, range in now.ranges {
-    has_stops(counts, ranges[now.positions[stop + 1] - 1], range)
-  }
-
-  prove every start in now.positions {
-    if allows(ranges, start, item + 1) { now.positions.has(item + 1) }
-  }
 }
 
 proof fn counts_rise(counts: [Int], positions: [Int], early: Int, late: Int) {
   require are_counts(counts, positions), 0 <= early <= late < counts.size
 
   claim counts[early] <= counts[late]
-
-  if counts[late] < positions.size { prove positions[counts[late]] >= late }
 }
 
 proof fn all_are_counted(ranges: [Range], stops: Stops, counts: [Int]) {
@@ -114,10 +102,6 @@ proof fn all_are_counted(ranges: [Range], stops: Stops, counts: [Int]) {
 
   claim stops.are_of(ranges)
 
-  prove every stop, range in stops.ranges { 0 <= range.start < range.end <= stop + 1 } by {
-    prove has_stops(counts, ranges[positions[stop + 1] - 1], range)
-  }
-
   prove every later in 0..stops.ranges.size {
     every earlier in 0..later {
       stops.ranges[earlier].start <= stops.ranges[later].start
@@ -125,20 +109,7 @@ proof fn all_are_counted(ranges: [Range], stops: Stops, counts: [Int]) {
     }
   } by {
     (early, late) = (ranges[positions[earlier + 1] - 1], ranges[positions[later + 1] - 1])
-    prove has_stops(counts, early, stops.ranges[earlier])
-      and has_stops(counts, late, stops.ranges[later])
-    prove early.start <= late.start and early.end <= late.end
     counts_rise(counts, positions, early.start, late.start)
-    counts_rise(counts, positions, early.end, late.end)
-  }
-
-  prove are_dense(stops.ranges)
-  prove every end in 1..positions.size {
-    every start in 0..positions.size {
-      allows(stops.ranges, start, end) == allows(ranges, positions[start], positions[end])
-    }
-  } by {
-    prove has_stops(counts, ranges[positions[end] - 1], stops.ranges[end - 1])
   }
 }
 
@@ -180,8 +151,6 @@ proof fn cuts_are_stops(ranges: [Range], stops: Stops, end: Int, path: [Stretch]
   if path.size > 0 {
     rest = path[..path.size - 1]
     cuts_are_stops(ranges, stops, path[rest.size].start, rest)
-    prove allows(ranges, path[rest.size].start, end) and stops.positions.has(end)
-    prove every at in 0..rest.size { path[at] == rest[at] }
   }
 }
 
@@ -190,7 +159,6 @@ proof fn end_is_out_of_reach(ranges: [Range], stops: Stops, count: Int?) {
 
   claim has_no_cutting(ranges, count)
 
-  prove not stops.positions.has(ranges.size)
   prove every path: List<Stretch> { not is_cutting(ranges, 0, ranges.size, count, path) } by {
     if is_cutting(ranges, 0, ranges.size, count, path) {
       cuts_are_stops(ranges, stops, ranges.size, path)
@@ -213,11 +181,6 @@ proof fn cutting_carries_over(
 
   claim is_cutting(stops.ranges, 0, stops.ranges.size, count, counted)
     == is_cutting(ranges, 0, ranges.size, count, path)
-
-  prove covers(0, stops.ranges.size, counted) == covers(0, ranges.size, path)
-  prove every at, stretch in counted {
-    allows(stops.ranges, stretch.start, stretch.end) == allows(ranges, path[at].start, path[at].end)
-  }
 }
 
 proof fn rival_is_counted(ranges: [Range], stops: Stops, count: Int?, rival: [Stretch]) {
@@ -229,7 +192,6 @@ proof fn rival_is_counted(ranges: [Range], stops: Stops, count: Int?, rival: [St
     and is_cutting(stops.ranges, 0, stops.ranges.size, count, counted)
 
   cuts_are_stops(ranges, stops, ranges.size, rival)
-  cutting_carries_over(ranges, stops, count, counted, rival)
 }
 
 proof fn total_carries_over(stops: Stops, counted: [Stretch], path: [Stretch]) {
@@ -289,10 +251,6 @@ proof fn prices_carry_over<E>(
   require stops.share_prices(cost, stop_cost), stops.translates(counted, path)
 
   claim is_priced(counted, stop_cost) == is_priced(path, cost)
-
-  prove every at, stretch in counted {
-    price(stretch.start, stretch.end, stop_cost) == price(path[at].start, path[at].end, cost)
-  }
 }
 
 proof fn condition_carries_over<E>(
@@ -346,6 +304,7 @@ proof fn outcome_carries_over<E>(
           wins(path, rival)
         }
       } by {
+        // A rival cuts only at stops, so the search has beaten it there, at the same costs.
         other = stops.counted(rival)
         rival_is_counted(ranges, stops, count, rival)
         prices_carry_over(stops, other, rival, cost, stop_cost)

@@ -69,8 +69,6 @@ fn keep_better<proving>(edit arrivals: List<Arrival>, first_end: Size, found: [A
   claim if proving > 0 { is_merged(was, first_end, found, arrivals) }
 
   for row, arrival in found {
-    invariant if proving > 0 { is_merged(was, first_end, found[..row], arrivals) }
-
     end = first_end + row
     if end == arrivals.size {
       arrivals.push(arrival)

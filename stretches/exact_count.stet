@@ -12,6 +12,7 @@ fn can_cut<proving>(ranges: [Range], count: Size) -> Bool {
 
   var reached = Range { start: 0, end: 1 }
   for done in 0..count {
+    // As the ranges move forward, the ends that `done` stretches can reach have no gap.
     invariant if proving > 0 { is_layer(ranges, 0, done, ranges.size + 1, reached) }
 
     ends = next_ends<proving>(ranges, reached, ranges.size + 1)
