@@ -49,5 +49,4 @@ None.
   of ranges, their bounds, and their direction. All come before the none for a count above n.
 - A cutting's empty ranges have to be in bounds too. If a range moves backward, the item at fault is
   the later of the two.
-- If no cutting fits, nothing is priced, so a function that would fail still gets its none.
 - A stretch may be priced more than once, and in any order. The first failure is passed on.
