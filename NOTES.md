@@ -1,7 +1,12 @@
 # Notes
 
 ## Open questions
-None.
+- In a replan, should an item be able to keep a current partner that its range now forbids? The
+  ticket keeps any partner unless moving saves enough, but rule 3 outranks it. So the item moves,
+  whatever the margin, or gets none if its range is empty. The call isn't refused.
+- Does rule 9's limit have to cover a replan's extra evaluations too? I took rule 15 to allow them
+  on top. Making room for them would change how `cheapest_within` searches some ranges, and the
+  ticket says that existing calls keep their answers and speed.
 
 ## Rules that must always hold
 1. When uncrossing never costs more, I get the partner that a full scan would give me, and the
@@ -29,6 +34,11 @@ None.
     those that tie, it's the one whose last stretch starts earliest, and then likewise for the
     stretch before it, and so on.
 12. To cut n items, my function is called at most 50n times, or 20kn with a count of k.
+13. A replan runs a search, to which rules 1 and 9 apply. An item then keeps its current partner, if
+    its range allows that, unless the search's saves more than the margin. So when the condition
+    holds, no item pays more than the margin above its cheapest partner.
+14. Every cost that a replan shows is that pair's true cost.
+15. A replan makes at most one more evaluation for each item than the search alone.
 
 ## Other rules
 - Ranges of partners may move backward, and curves hold only whole numbers.
@@ -50,3 +60,8 @@ None.
 - A cutting's empty ranges have to be in bounds too. If a range moves backward, the item at fault is
   the later of the two.
 - A stretch may be priced more than once, and in any order. The first failure is passed on.
+- A replan's refusals come in this order: a negative margin, the number of current partners, their
+  positions, and then the search's own. So with no partners, any current partner is refused as such.
+- A replan prices current partners after its search, in the items' order, and passes on the first
+  failure. It doesn't price one that the search chose.
+- On costs that break the condition, a current partner that's cheaper than the search's is kept.
