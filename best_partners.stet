@@ -17,7 +17,7 @@ import ./smawk
 import ./splits { is_convex }
 import ./stretches
 
-part curves, cutting, finite, ranges, sections, uncrossing
+part curves, cutting, finite, ranges, replan, sections, uncrossing
 part proofs/ranges, proofs/sections, proofs/uncrossing
 
 // An item's best partner: `partner` is its position in the partners, and `cost` is what it costs.

@@ -36,6 +36,11 @@ pub fn scan(row: [Int], start: Int, end: Int) -> Match<Int>? {
   Match<Int> { partner: start + try row[start..end].find(cost), cost }
 }
 
+// A current partner for each item, or for about one in four, none.
+pub fn some_current(height: Int, width: Int, edit rng: random.Rng) -> List<Int?> {
+  List.filled_by(height, _ => if width == 0 or rng.below(4) == 0 { none } else { rng.below(width) })
+}
+
 pub type Movement = forward | anywhere
 
 pub fn some_ranges(
