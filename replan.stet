@@ -32,6 +32,21 @@ pub fn replan<Item, Partner, E>(
   search_again<0, Item, Partner>(items, partners, current, margin, cost)
 }
 
+// Like `replan`, but with the ranges of `cheapest_within`. An item can't keep a partner outside its
+// range, whatever the margin, and that pair isn't priced.
+pub fn replan_within<Item, Partner, E>(
+  items: [Item],
+  partners: [Partner],
+  ranges: [Range],
+  current: [Int?],
+  margin: Int,
+  cost: fn(Item, Partner) -> Int fails E,
+) -> List<Match<Int>?> fails BadReplan | BadRanges | NotFinite | E {
+  claim if succeeds { result.size == items.size }
+
+  search_again_within<0, Item, Partner>(items, partners, ranges, current, margin, cost)
+}
+
 internal inline fn search_again<proving, Item, Partner, E>(
   items: [Item],
   partners: [Partner],
@@ -42,6 +57,23 @@ internal inline fn search_again<proving, Item, Partner, E>(
   check_current(current, margin, items.size, partners.size)
   var matches = search<proving, Item, Partner, Int>(items, partners, cost)
   keep_current<proving>(edit matches, current, margin, (item, partner) => {
+    cost(try items.get(item), try partners.get(partner))
+  })
+
+  matches
+}
+
+internal inline fn search_again_within<proving, Item, Partner, E>(
+  items: [Item],
+  partners: [Partner],
+  ranges: [Range],
+  current: [Int?],
+  margin: Int,
+  cost: fn(Item, Partner) -> Int fails E,
+) -> List<Match<Int>?> fails BadReplan | BadRanges | NotFinite | E {
+  check_current(current, margin, items.size, partners.size)
+  var matches = search_within<proving, Item, Partner, Int>(items, partners, ranges, cost)
+  keep_current_within<proving>(edit matches, ranges, current, margin, (item, partner) => {
     cost(try items.get(item), try partners.get(partner))
   })
 
@@ -66,6 +98,22 @@ fn keep_current<proving, E>(
   for item, entry in current {
     if entry is some(partner) {
       matches[item] = keep_or_move<proving>(item, partner, matches[item], margin, cost)
+    }
+  }
+}
+
+fn keep_current_within<proving, E>(
+  edit matches: [Match<Int>?],
+  ranges: [Range],
+  current: [Int?],
+  margin: Int,
+  cost: fn(Int, Size) -> Int? fails E,
+) fails E {
+  for item, entry in current {
+    if entry is some(partner)
+        and ranges[item].start <= partner < ranges[item].end
+        and matches[item] is some(found) {
+      matches[item] = keep_or_move<proving>(item, partner, found, margin, cost)
     }
   }
 }
