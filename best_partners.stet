@@ -18,7 +18,7 @@ import ./splits { is_convex }
 import ./stretches
 
 part curves, cutting, finite, ranges, replan, sections, uncrossing
-part proofs/ranges, proofs/sections, proofs/uncrossing
+part proofs/ranges, proofs/replan, proofs/sections, proofs/uncrossing
 
 // An item's best partner: `partner` is its position in the partners, and `cost` is what it costs.
 pub data Match<Cost> { partner: Size, cost: Cost }

@@ -12,7 +12,7 @@ import ./proofs/neighbors { neighbors_are_enough, step, steps_fall }
 import ./smawk
 import ./with_proofs
 
-part proved/cuttings
+part proved/cuttings, proved/replans
 
 pub data Table { items: List<List<Int>>, partners: List<Size> }
 

@@ -2,7 +2,7 @@
 // runs them on such tables.
 import random
 import ./tests/stretch_tables { Few, some_starts, stretch_table, try_all }
-import ./tests/tables { Movement, some_ranges, uncrossed_table, up_to }
+import ./tests/tables { Movement, some_current, some_ranges, uncrossed_table, up_to }
 
 type Side = Int where 1 <= it <= 9
 
@@ -24,6 +24,9 @@ test "the calls accept tables that meet the condition, or nearly do" (
   ranges = some_ranges(height, width, movement, edit rng)
   expect cheapest(costs).size == height and cheapest_within(costs, ranges).size == height
   expect cheapest_unexamined(costs) == cheapest(costs)
+  current = some_current(height, width, edit rng)
+  expect replan(costs, current, 2).size == height
+  expect replan_within(costs, ranges, current, 2).size == height
   expect find_violation(costs) is none or is_changed
   expect find_violation_within(costs, ranges) is none or is_changed
 }

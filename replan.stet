@@ -54,6 +54,10 @@ internal inline fn search_again<proving, Item, Partner, E>(
   margin: Int,
   cost: fn(Item, Partner) -> Int fails E,
 ) -> List<Match<Int>> fails BadReplan | NoPartners | NotFinite | E {
+  // Beyond one search, only current partners are priced.
+  claim if proving > 0 { search.calls.size <= 1 and keep_current.calls.size <= 1 }
+  claim never uses smawk.evaluate except [search, keep_current]
+
   check_current(current, margin, items.size, partners.size)
   var matches = search<proving, Item, Partner, Int>(items, partners, cost)
   keep_current<proving>(edit matches, current, margin, (item, partner) => {
@@ -71,6 +75,12 @@ internal inline fn search_again_within<proving, Item, Partner, E>(
   margin: Int,
   cost: fn(Item, Partner) -> Int fails E,
 ) -> List<Match<Int>?> fails BadReplan | BadRanges | NotFinite | E {
+  claim if proving > 0 {
+    search_within.calls.size <= 1 and keep_current_within.calls.size <= 1
+  }
+
+  claim never uses smawk.evaluate except [search_within, keep_current_within]
+
   check_current(current, margin, items.size, partners.size)
   var matches = search_within<proving, Item, Partner, Int>(items, partners, ranges, cost)
   keep_current_within<proving>(edit matches, ranges, current, margin, (item, partner) => {
@@ -82,6 +92,9 @@ internal inline fn search_again_within<proving, Item, Partner, E>(
 
 fn check_current(current: [Int?], margin: Int, item_count: Size, partner_count: Size)
     fails BadReplan {
+  claim succeeds
+    == (margin >= 0 and current.size == item_count and are_positions(current, partner_count))
+
   if margin < 0 { fail :negative_margin }
   if current.size != item_count { fail :wrong_current_count(current.size, item_count) }
   for item, entry in current {
@@ -95,7 +108,36 @@ fn keep_current<proving, E>(
   margin: Int,
   cost: fn(Int, Size) -> Int? fails E,
 ) fails E {
+  proved require if proving > 0 {
+    current.size == matches.size and are_positions(current, Size.largest())
+  }
+
+  claim before smawk.evaluate(item, partner) {
+    if proving > 0 { 0 <= item < current.size and current[item] == Int(partner) }
+  }
+
+  claim if proving > 0 { smawk.evaluate.calls.size <= current.size }
+  claim if proving > 0 and succeeds {
+    every item, chosen in matches {
+      is_choice(item, current[item], (old matches)[item], margin, chosen, cost)
+    }
+  }
+
   for item, entry in current {
+    invariant if proving > 0 { smawk.evaluate.calls.size <= item }
+    invariant if proving > 0 {
+      every at, chosen in matches {
+        is_choice(
+          at,
+          if at < item { current[at] } else { none },
+          (old matches)[at],
+          margin,
+          chosen,
+          cost,
+        )
+      }
+    }
+
     if entry is some(partner) {
       matches[item] = keep_or_move<proving>(item, partner, matches[item], margin, cost)
     }
@@ -109,7 +151,39 @@ fn keep_current_within<proving, E>(
   margin: Int,
   cost: fn(Int, Size) -> Int? fails E,
 ) fails E {
+  proved require if proving > 0 {
+    current.size == matches.size == ranges.size and are_positions(current, Size.largest())
+  }
+
+  claim before smawk.evaluate(item, partner) {
+    if proving > 0 {
+      0 <= item < ranges.size and smawk.is_in(partner, ranges[item])
+    }
+  }
+
+  claim if proving > 0 { smawk.evaluate.calls.size <= current.size }
+  claim if proving > 0 and succeeds {
+    every item, chosen in matches {
+      is_choice_within(item, ranges[item], current[item], (old matches)[item], margin, chosen, cost)
+    }
+  }
+
   for item, entry in current {
+    invariant if proving > 0 { smawk.evaluate.calls.size <= item }
+    invariant if proving > 0 {
+      every at, chosen in matches {
+        is_choice_within(
+          at,
+          ranges[at],
+          if at < item { current[at] } else { none },
+          (old matches)[at],
+          margin,
+          chosen,
+          cost,
+        )
+      }
+    }
+
     if entry is some(partner)
         and ranges[item].start <= partner < ranges[item].end
         and matches[item] is some(found) {

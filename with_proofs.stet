@@ -6,8 +6,8 @@
 pub module
 
 import ./best_partners {
-  BadCurves, BadCutting, BadRanges, Cutting, Match, NoPartners, NotFinite, Range, Split, Violation,
-  are_forward,
+  BadCurves, BadCutting, BadRanges, BadReplan, Cutting, Match, NoPartners, NotFinite, Range, Split,
+  Violation, are_forward,
 }
 import ./smawk
 import ./splits { is_cheapest_split, is_convex, least_cost_overflows }
@@ -44,6 +44,37 @@ pub fn cheapest_within<Item, Partner, Cost: Ordered + Addable, E>(
   }
 
   best_partners.search_within<1, Item, Partner, Cost>(items, partners, ranges, cost)
+}
+
+pub fn replan<Item, Partner, E>(
+  items: [Item],
+  partners: [Partner],
+  current: [Int?],
+  margin: Int,
+  cost: fn(Item, Partner) -> Int fails E,
+) -> List<Match<Int>> fails BadReplan | NoPartners | NotFinite | E {
+  claim smawk.evaluate.calls.size <= 8 * items.size + 3 * partners.size
+
+  best_partners.search_again<1, Item, Partner>(items, partners, current, margin, cost)
+}
+
+pub fn replan_within<Item, Partner, E>(
+  items: [Item],
+  partners: [Partner],
+  ranges: [Range],
+  current: [Int?],
+  margin: Int,
+  cost: fn(Item, Partner) -> Int fails E,
+) -> List<Match<Int>?> fails BadReplan | BadRanges | NotFinite | E {
+  claim smawk.evaluate.calls.size
+    <= 15 * (items.size + partners.size) * partners.size.bit_width() + items.size
+  claim if are_forward(ranges) {
+    smawk.evaluate.calls.size <= 8 * items.size + 3 * partners.size
+  }
+
+  best_partners.search_again_within<1, Item, Partner>(
+    items, partners, ranges, current, margin, cost,
+  )
 }
 
 pub fn find_violation<Item, Partner, Cost: Ordered + Addable, E>(

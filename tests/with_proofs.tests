@@ -1,12 +1,12 @@
 // The proofs are of the calls in with_proofs. These check that the usual calls do just the same.
 import best_partners {
   cheapest, cheapest_cutting, cheapest_cutting_within, cheapest_unexamined, cheapest_within,
-  combine, find_violation, find_violation_within,
+  combine, find_violation, find_violation_within, replan, replan_within,
 }
 import random
 import best_partners/with_proofs
 import ./stretch_tables { Costs, some_starts, stretch_table }
-import ./tables { Length, Movement, any_table, some_ranges, uncrossed_table, up_to }
+import ./tables { Length, Movement, any_table, some_current, some_ranges, uncrossed_table, up_to }
 
 type Pairs = List<(Int, Int)>
 
@@ -29,6 +29,19 @@ fn compare_searches(height: Int, width: Int, movement: Movement, seed: u64) {
     )
   expect cheapest_within(items, partners, ranges, (a, b) => logged(costs, a, b, edit priced))
     == with_proofs.cheapest_within(items, partners, ranges, (a, b) => {
+      logged(costs, a, b, edit proved_priced)
+    })
+
+  (current, margin) = (some_current(height, width, edit rng), rng.below(5))
+  expect replan(items, partners, current, margin, (a, b) => logged(costs, a, b, edit priced))
+    == with_proofs.replan(items, partners, current, margin, (a, b) => {
+      logged(costs, a, b, edit proved_priced)
+    })
+
+  expect replan_within(items, partners, ranges, current, margin, (a, b) => {
+    logged(costs, a, b, edit priced)
+  })
+    == with_proofs.replan_within(items, partners, ranges, current, margin, (a, b) => {
       logged(costs, a, b, edit proved_priced)
     })
 
