@@ -1,7 +1,7 @@
 // Times ten rounds of the package's calls on sites and depots along a road.
 //
 // The first argument is the largest fee or bump, which decides how many depots ever win.
-import best_partners { Match, Range, cheapest, cheapest_within, combine, find_violation }
+import best_partners { Match, Range, cheapest, cheapest_within, combine, find_violation, replan }
 import random
 
 const road = 100_000_000
@@ -61,6 +61,7 @@ fn main() {
     Range { start: max(at - radius, 0), end: min(at + radius, many) }
   })
 
+  current = List<Int?>.filled_by(many, at => at)
   convex = List.filled_by(many, units => units * (units + 1) / 2)
   bumpy = List.filled_by(many, units => units * many / 4 + rng.below(most_fee + 1) * 100)
 
@@ -70,6 +71,7 @@ fn main() {
   time("few sites", () => cheapest(few_sites, depots, whole_cost), partner_of)
   time("ranges", () => cheapest_within(sites, depots, ranges, whole_cost), at => at?.partner else 0)
   time("radii", () => cheapest_within(sites, depots, radii, whole_cost), at => at?.partner else 0)
+  time("replan", () => replan(sites, depots, current, most_fee / 10, whole_cost), partner_of)
   time("combine", () => combine(convex, bumpy), split => split.other_share)
   time("check", () => [find_violation(few_sites, few_depots, whole_cost)], at => Int(at is none))
 }

@@ -1,6 +1,6 @@
 // Runs each search on lists of a million. It compares some of its answers with a full scan's, and
-// all of them with those of another search.
-import best_partners { Match, Range, cheapest, cheapest_within, combine }
+// all of them with those of another search, or with answers that are known.
+import best_partners { Match, Range, cheapest, cheapest_within, combine, replan, replan_within }
 import random
 import ../plain/plain
 
@@ -67,6 +67,25 @@ fn try_own_radius(sites: [Int], depots: [Int]) {
   confirm(matches == cheapest(sites, depots, distance).map(found => some(found)), "the radii")
 }
 
+// Each site is halfway between two depots, and has the later one.
+fn try_replan() {
+  sites = List.filled_by(size, at => 10 * at + 5)
+  depots = List.filled_by(size + 1, at => 10 * at)
+  current = List<Int?>.filled_by(size, at => at + 1)
+  matches = timed("replan", () => replan(sites, depots, current, 0, distance))
+  confirm(matches.size == size, "the number of sites")
+  for at, found in matches {
+    confirm(found.partner == at + 1 and found.cost == 5, "site {at}")
+  }
+
+  // Every other site's range stops just short of its depot.
+  ranges = List.filled_by(size, at => Range { start: at / 2, end: at + 1 + at % 2 })
+  allowed = timed("replan_within", () => replan_within(sites, depots, ranges, current, 0, distance))
+  for at in 0..size {
+    confirm(allowed[at] == Match<Int> { partner: at + at % 2, cost: 5 }, "site {at} in its range")
+  }
+}
+
 fn try_combine(other: [Int]) {
   convex = List.filled_by(size, units => units * units)
   splits = timed("combine", () => combine(convex, other))
@@ -84,6 +103,7 @@ fn main() {
   try_cheapest(sites, depots)
   try_sliding_window(sites, depots)
   try_own_radius(sites, depots)
+  try_replan()
   try_combine(depots)
   try_combine(List.filled_by(size, units => units * size + rng.below(100 * size)))
 }
