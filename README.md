@@ -2,8 +2,8 @@
 
 A Stet package that finds every item's cheapest partner in a second ordered list, by the SMAWK
 method. Matching a million sites to a million depots takes about 7 million cost evaluations, where
-pricing every pair would take a trillion. It also [cuts one list](#cutting-a-list) into its cheapest
-stretches.
+pricing every pair would take a trillion. It can [keep today's partners](#keeping-todays-partners)
+unless moving is worth it, and also [cuts one list](#cutting-a-list) into its cheapest stretches.
 
 Add it with `stet add PATH_TO_THIS_FOLDER local/best_partners`.
 
@@ -78,7 +78,7 @@ Items and partners can be of any type, and costs can be integers, floats, Decima
 `cheapest_unexamined` takes tuples of those, or any other plain value that has an order. **It
 doesn't examine its costs,** so an infinity or a NaN in one can hide a cheaper partner without
 warning. If your cost function fails, the call stops and passes that on. The package's own failures
-are `NoPartners`, `BadRanges`, `BadCurves`, `NotFinite` and, for a cutting, `BadCutting`.
+are `NoPartners`, `BadRanges`, `BadCurves`, `NotFinite`, `BadReplan` and `BadCutting`.
 
 ## Speed
 bench/road.stet times the calls on a road with random sites and depots, where a cost is the squared
@@ -90,11 +90,53 @@ distance plus a fee. These are the best times of a call on a shared machine with
 | `cheapest` | 2 million of one and 2,000 of the other | 5 to 7 ms |
 | `cheapest_within` | 2 million of each, and a sliding range of 10,000 | 60 ms |
 | `cheapest_within` | 2 million of each, and each site has its own radius, of 2,500 to 7,500 | 870 ms |
+| `replan` | 2 million of each, and every site has a current depot | 60 ms |
 | `combine` | Two curves of 2 million points | 20 ms |
 | `find_violation` | 2,000 sites and 2,000 depots | 8 ms |
 
 `combine` uses every core on long curves. The other calls run your cost function on the calling
 thread, and the searches are quickest with one that can't fail.
+
+## Keeping today's partners
+When fees change a little, a fresh search moves many items for a tiny saving. `replan` leaves each
+item with its current partner, unless its cheapest one saves more than a margin. The margin and the
+costs are Ints, and costs may be negative.
+
+```stet
+import local/best_partners { replan }
+
+fn distance(site: Int, depot: Int) -> Int { (site - depot).abs() }
+
+test "sites move only to save more than 2 km" {
+  sites = [2, 10, 31, 38]
+  depots = [0, 20, 40]
+
+  // These are positions in depots. The last site is new.
+  current: List<Int?> = [1, 1, 1, none]
+
+  // The first site saves 16, and moves. The second would save nothing, and the third just 2.
+  plan = replan(sites, depots, current, 2, distance)
+  expect plan.map(found => (found.partner, found.cost)) == [(0, 2), (1, 10), (1, 11), (2, 2)]
+
+  // Next time, start from this plan.
+  next: List<Int?> = plan.map(found => found.partner)
+  expect replan(sites, depots, next, 2, distance) == plan
+}
+```
+
+| Call | Cost evaluations |
+|-|-|
+| `replan(items, partners, current, margin, cost)` | At most n more than `cheapest` makes |
+| `replan_within(items, partners, ranges, current, margin, cost)` | At most n more than `cheapest_within` makes |
+
+- Saving exactly the margin isn't enough, so with a margin of 0 an item stays put on a tie. A saving
+  that's too large for an Int still counts.
+- An item that moves, or is new, gets what the search alone would give it.
+- **An item can't keep a partner outside its range,** whatever the margin. It moves, or gets none if
+  its range is empty, and the forbidden pair isn't priced.
+- The call fails with `BadReplan`, before anything is priced, if the margin is negative, if
+  `current` doesn't have one entry for each item, or if an entry isn't a position in `partners`.
+  That last failure names the first item at fault. The search's own failures apply too.
 
 ## Cutting a list
 Placing depots along a road, batching orders and breaking lines all cut one list into stretches.
@@ -168,11 +210,11 @@ Time grows with the count, and memory doesn't. So if any number of stretches wil
 
 ## Your own claims
 A program that has claims of its own is proved and released in seconds, with any cost function. Its
-claims can rely on how many answers a search or `combine` returns, and on a call's failing if there
-are no partners or the ranges don't fit.
+claims can rely on how many answers a search, a replan or `combine` returns, and on a call's failing
+if there are no partners or the ranges don't fit.
 
 To rely on which partners, stretches or costs come back, make the call through `with_proofs`, which
-has all eight:
+has all ten:
 
 ```stet
 import local/best_partners { Match }
@@ -199,14 +241,14 @@ as above: with plain Ints, which may overflow, the proof gives up. A claim about
 function that edits no variable and uses no port.
 
 Two other claims need the search's own proof, and so fail with the usual calls: `never panics` on a
-caller of a search, a cutting or `combine`, and `terminates` on a caller of `combine`. Through
-`with_proofs`, the first has only been proved for `cheapest`, with `--thorough`, in about three
-minutes. `must terminate` and `must only panic explicitly` pass, but `must not panic` doesn't, even
-with the checks.
+caller of a search, a replan, a cutting or `combine`, and `terminates` on a caller of `combine`.
+Through `with_proofs`, the first has only been proved for `cheapest`, with `--thorough`, in about
+three minutes. `must terminate` and `must only panic explicitly` pass, but `must not panic` doesn't,
+even with the checks.
 
 ## What's proved
 These are proved of the calls in `with_proofs`, for lists of any length and any table of Int costs.
-The claims are in proved.stet, proved/cuttings.stet and with_proofs.stet. The usual calls run the
+The claims are in proved.stet, proved/, replan.stet and with_proofs.stet. The usual calls run the
 same source, with a switch turned off that only the proofs read. What's said of `cheapest` goes for
 `cheapest_unexamined` too.
 
@@ -229,6 +271,19 @@ same source, with a switch turned off that only the proofs read. What's said of 
 - In the searches and the check, no index is out of range and no sum overflows. The one panic that
   this proof leaves out is for evaluating a pair outside the lists, which other claims rule out.
 
+Of both calls for a replan:
+
+- When the condition holds, no item pays more than the margin above its cheapest allowed partner. It
+  keeps its current partner if that's allowed and within the margin, and otherwise gets a scan's.
+- Whatever the costs, each item gets a partner in its range, at its true cost, and gets none exactly
+  when its range is empty. No forbidden pair is evaluated.
+- Whatever the costs, a call runs one search at most, and makes at most n evaluations besides. In
+  all, that's at most n more than the search's limits above.
+- A call fails exactly when the margin or the current partners break their rules, or the search
+  would fail. In the first case nothing is evaluated, and an item that's named is the first at
+  fault.
+- No index is out of range and no saving overflows. This leaves out the same panic as above.
+
 And of both calls for a cutting, with or without a count:
 
 - Whatever the costs, a call that succeeds gives a cutting exactly when one is allowed. It covers
@@ -243,11 +298,11 @@ And of both calls for a cutting, with or without a count:
   count. This leaves out the same panic as above.
 
 ### Where the proofs stop
-- Of the usual calls themselves, it's proved how many answers the searches and `combine` return,
-  exactly when the searches fail or a cutting is refused, and that the two checks give the same
-  results as those in `with_proofs`. **Every other rule above is only tested on them,** since
-  proving it there would make importers prove it too. The tests also check that both kinds of call
-  give the same answers, and price the same pairs in the same order.
+- Of the usual calls themselves, it's proved how many answers the searches, the replans and
+  `combine` return, exactly when the searches and the replans fail or a cutting is refused, and that
+  the two checks give the same results as those in `with_proofs`. **Every other rule above is only
+  tested on them,** since proving it there would make importers prove it too. The tests also check
+  that both kinds of call give the same answers, and price the same pairs in the same order.
 - An evaluation is a call of `smawk.evaluate`, the one helper that prices a pair. That each is one
   call of your cost function, for that pair or stretch, and that nothing else calls it, is only
   tested.
@@ -259,18 +314,21 @@ And of both calls for a cutting, with or without a count:
 - That a search refuses an infinite or NaN cost, and names its pair, in tests/not_finite.tests.
 - The number of evaluations of the check, and which violation it names if there are several.
 - Which refusal a cutting gets, which item that names, and that nothing is priced first.
+- Which refusal a replan gets. Also that its search prices just the pairs that the search alone
+  would, and gives an item that moves the same partner, even on costs that break the condition.
 - That forbidden pairs add no time, in tests/narrow_ranges.tests. No claim is about time or memory,
   so nothing proves that a search's or a cutting's time follows its evaluations, or that `combine`'s
   is in proportion to its curves.
-- plain/ has a plain version of every call but the cuttings, with the same answers proved of it,
-  though for `cheapest_unexamined` only as `cheapest` calls it. Each real call gives that version's
-  answers even on costs that break the condition, and the searches make just as many evaluations.
-  That's tested in tests/plain.tests and convolution.tests.
+- plain/ has a plain version of every call but the replans and the cuttings, with the same answers
+  proved of it, though for `cheapest_unexamined` only as `cheapest` calls it. Each real call gives
+  that version's answers even on costs that break the condition, and the searches make just as many
+  evaluations. That's tested in tests/plain.tests and convolution.tests.
 - The cuttings are compared with trying them all, and on longer lists with a scan of every start.
   test/large_cutting.stet and tests/cutting_limits.tests cut lists of a million.
 - test/large.stet runs both searches and `combine` on lists of a million, and compares every answer
-  with the plain version's. For ranges that move backward, it compares them with `cheapest`'s.
+  with the plain version's. For ranges that move backward, it compares them with `cheapest`'s. It
+  also runs both replans on a million items.
 - The scripts in test/ prove and release programs that have claims of their own.
 
-No rule depends on a check at run time. `stet add` reports 83 unproved guards and 3 panics, since it
+No rule depends on a check at run time. `stet add` reports 88 unproved guards and 3 panics, since it
 counts without the proofs above. For Int costs, those rule out all but a few in `combine`.
