@@ -247,75 +247,93 @@ three minutes. `must terminate` and `must only panic explicitly` pass, but `must
 even with the checks.
 
 ## What's proved
-These are proved of the calls in `with_proofs`, for lists of any length and any table of Int costs.
-The claims are in proved.stet, proved/, replan.stet and with_proofs.stet. The usual calls run the
-same source, with a switch turned off that only the proofs read. What's said of `cheapest` goes for
-`cheapest_unexamined` too.
+These rules are proved of the calls in `with_proofs`, for lists of any length and any table of Int
+costs. The usual calls run the same source with the proofs switched off, so **on them most of the
+rules are only tested.** See [where the proofs stop](#where-the-proofs-stop). To read the claims,
+start with with_proofs.stet, proved.stet and proved/.
+
+Of the searches, where what's said of `cheapest` goes for `cheapest_unexamined` too:
 
 - When the condition holds, each item gets the partner and cost that a full scan would give it, with
   ties going to the earliest. With ranges, that's a scan of its range, and only the allowed pairs
   have to meet the condition.
 - Whatever the costs, each item gets a partner in its range, at its true cost, and gets none exactly
-  when its range is empty.
+  when its range is empty. No forbidden pair is evaluated.
 - Whatever the costs, `cheapest` makes at most 7n + 3m evaluations. So does `cheapest_within`, if
   neither end moves backward among the ranges that aren't empty. With any ranges, it makes at most
   15 (n + m) d.
-- Neither `cheapest_within` nor `find_violation_within` evaluates a forbidden pair.
-- `cheapest` fails exactly when there are items and no partners, and the search and the check
-  with ranges fail exactly when those don't fit the lists. So Int costs never fail with `NotFinite`.
-- `combine` returns the cheapest split of every amount, and of those that tie, the one that takes
-  least from `other`. It fails only, and always, if the first curve isn't convex or a least cost
-  doesn't fit in an Int.
-- The check passes exactly when the condition holds. Otherwise its four pairings are allowed, have
-  their true costs, and break the condition.
-- In the searches and the check, no index is out of range and no sum overflows. The one panic that
-  this proof leaves out is for evaluating a pair outside the lists, which other claims rule out.
+- `cheapest` fails exactly when there are items and no partners, and `cheapest_within` exactly when
+  the ranges don't fit the lists. So Int costs never fail with `NotFinite`.
 
-Of both calls for a replan:
+Of both checks:
+
+- A check passes exactly when the allowed pairs meet the condition. Otherwise its four pairings are
+  allowed, have their true costs, and break the condition.
+- No forbidden pair is evaluated, and a call fails exactly when its ranges don't fit the lists.
+
+Of `combine`:
+
+- It returns the cheapest split of every amount, and of those that tie, the one that takes least
+  from `other`.
+- It fails exactly when the first curve isn't convex, or a least cost doesn't fit in an Int.
+
+Of both replans:
 
 - When the condition holds, no item pays more than the margin above its cheapest allowed partner. It
-  keeps its current partner if that's allowed and within the margin, and otherwise gets a scan's.
+  keeps its current partner if that's allowed and within the margin, and otherwise gets what a scan
+  would give it.
 - Whatever the costs, each item gets a partner in its range, at its true cost, and gets none exactly
   when its range is empty. No forbidden pair is evaluated.
 - Whatever the costs, a call runs one search at most, and makes at most n evaluations besides. In
   all, that's at most n more than the search's limits above.
-- A call fails exactly when the margin or the current partners break their rules, or the search
-  would fail. In the first case nothing is evaluated, and an item that's named is the first at
-  fault.
-- No index is out of range and no saving overflows. This leaves out the same panic as above.
+- A call fails exactly when the margin is negative, `current` doesn't fit the lists, or the search
+  would fail.
+- If the margin or `current` is refused, nothing is evaluated, and any item that the refusal names
+  is the first at fault.
 
-And of both calls for a cutting, with or without a count:
+Of both cuttings, with or without a count:
 
 - Whatever the costs, a call that succeeds gives a cutting exactly when one is allowed. It covers
   every item once, keeps to the ranges and the count, and shows its true costs and their total.
-- When the condition holds, no allowed cutting is cheaper, and it wins every tie by the rule above.
-- Whatever the costs, a call makes at most 50n evaluations, or 20kn with a count, and none if it
-  returns none. It never evaluates an empty or forbidden stretch.
-- A call is refused exactly when a number is negative or the ranges break their rules. Its only
-  other failure is for an allowed cutting whose total doesn't fit, and under the condition that's
-  the cheapest one.
-- No index is out of range and no sum overflows, given enough stack for a recursion that halves the
-  count. This leaves out the same panic as above.
+- When the condition holds, no allowed cutting is cheaper. Of those that tie, it's the one whose
+  last stretch starts earliest, and so on back through the list.
+- Whatever the costs, a call makes at most 50n evaluations, or 20kn with a count. If there's no
+  cutting, it evaluates nothing. It never evaluates an empty or forbidden stretch.
+- A call is refused exactly when the number of items or the count is negative, or the ranges break
+  their rules. Its only other failure is for an allowed cutting whose total doesn't fit, and under
+  the condition that's the cheapest one.
+
+And in every call but `combine`, no index is out of range, and no sum or saving overflows.
 
 ### Where the proofs stop
-- Of the usual calls themselves, it's proved how many answers the searches, the replans and
-  `combine` return, exactly when the searches and the replans fail or a cutting is refused, and that
-  the two checks give the same results as those in `with_proofs`. **Every other rule above is only
-  tested on them,** since proving it there would make importers prove it too. The tests also check
-  that both kinds of call give the same answers, and price the same pairs in the same order.
-- An evaluation is a call of `smawk.evaluate`, the one helper that prices a pair. That each is one
-  call of your cost function, for that pair or stretch, and that nothing else calls it, is only
-  tested.
-- The claims on answers are about calls that end without a panic. For `combine`, that there's no
-  panic is proved only of its vector code, given enough stack, and is tested for the rest.
+- Only three things are proved of the usual calls, since importers would have to prove any more
+  again:
+  - how many answers a search, a replan or `combine` returns
+  - exactly when a search or a replan fails, or a cutting is refused
+  - that the two checks give the same results as those in `with_proofs`
+
+  For the rest, tests check that both kinds of call give the same answers, and price the same pairs
+  in the same order.
+- The rules on evaluations, both how many and which, are proved of the package's one helper that
+  asks for a price, `smawk.evaluate`. It's only tested that each request becomes one call of your
+  function, for the right pair or stretch, and that nothing else calls it.
+- The rules on answers are about calls that end without a panic. The proofs that nothing panics
+  leave out three things:
+  - a panic for pricing a pair outside the lists, though separate claims show that none is asked for
+  - running out of stack in a cutting with a count, which recurses once for each halving of it
+  - most of `combine`, which is only tested for panics
 
 ## What's only tested
 - Costs that aren't Ints, and cost functions that fail or have effects.
 - That a search refuses an infinite or NaN cost, and names its pair, in tests/not_finite.tests.
 - The number of evaluations of the check, and which violation it names if there are several.
+- Which refusal bad ranges get, and which item that names. Also which point or amount a failure of
+  `combine` names, if several are at fault.
 - Which refusal a cutting gets, which item that names, and that nothing is priced first.
-- Which refusal a replan gets. Also that its search prices just the pairs that the search alone
-  would, and gives an item that moves the same partner, even on costs that break the condition.
+- Which refusal a replan gets.
+- That a replan's search is just the same as the search alone. So "at most n more evaluations than
+  the search alone makes" is only tested, though n more than the search's limit is proved.
+- That on costs that break the condition, an item that moves gets what the search alone would give.
 - That forbidden pairs add no time, in tests/narrow_ranges.tests. No claim is about time or memory,
   so nothing proves that a search's or a cutting's time follows its evaluations, or that `combine`'s
   is in proportion to its curves.
