@@ -211,7 +211,8 @@ Time grows with the count, and memory doesn't. So if any number of stretches wil
 ## Your own claims
 A program that has claims of its own is proved and released in seconds, with any cost function. Its
 claims can rely on how many answers a search, a replan or `combine` returns, and on a call's failing
-if there are no partners or the ranges don't fit.
+if there are no partners or the ranges don't fit. To claim something of a variable that your cost
+function edits, such as a count of its calls, begin that function with an `invariant`.
 
 To rely on which partners, stretches or costs come back, make the call through `with_proofs`, which
 has all ten:
@@ -318,9 +319,8 @@ And in every call but `combine`, no index is out of range, and no sum or saving 
   asks for a price, `smawk.evaluate`. It's only tested that each request becomes one call of your
   function, for the right pair or stretch, and that nothing else calls it.
 - The rules on answers are about calls that end without a panic. The proofs that nothing panics
-  leave out three things:
+  leave out two things:
   - a panic for pricing a pair outside the lists, though separate claims show that none is asked for
-  - running out of stack in a cutting with a count, which recurses once for each halving of it
   - most of `combine`, which is only tested for panics
 
 ## What's only tested

@@ -11,7 +11,8 @@ import ./best_partners { Match, Range, Stretch, are_forward }
 import ./smawk
 
 part stretches/any_count, stretches/exact_count, stretches/terms
-part proofs/best_starts, proofs/any_count, proofs/exact_count, proofs/layers, proofs/stops
+part proofs/best_starts, proofs/any_count, proofs/exact_count, proofs/layers, proofs/pieces
+part proofs/stops
 
 // The way to reach an end: `partner` is where the last stretch starts, and `cost` is the total of
 // all the stretches. An i128 has room for the total of any list.
@@ -126,7 +127,8 @@ fn cut_stops<proving, E>(
     return none
   }
 
-  if exact == 0 { [] } else { cut_exactly<proving>(ranges, 0, ranges.size, exact, cost) }
+  if exact == 0 { return [] }
+  cut_exactly<proving>(ranges, Piece { from: 0, to: ranges.size, count: exact }, cost)
 }
 
 // Returns the first end from `first` on whose range lies past all of `starts`, or else `limit`.

@@ -16,7 +16,7 @@ pub spec fn are_starts(size: Int, ranges: [Range]) -> Bool {
 
 pub fn cheapest_cutting(table: Prices, size: Int, count: Int?) -> Cutting? {
   require size <= Size.largest()
-  claim never panics except [smawk.evaluate, "deep recursion"]
+  claim never panics except [smawk.evaluate]
   claim (succeeds or fails :overflow) == are_numbers(size, count)
   claim if succeeds { table.is_outcome(unlimited(size), count, result) }
   claim if fails :overflow { table.overflow(unlimited(size), count) }
@@ -25,7 +25,7 @@ pub fn cheapest_cutting(table: Prices, size: Int, count: Int?) -> Cutting? {
 }
 
 pub fn cheapest_cutting_within(table: Prices, size: Int, ranges: [Range], count: Int?) -> Cutting? {
-  claim never panics except [smawk.evaluate, "deep recursion"]
+  claim never panics except [smawk.evaluate]
   claim (succeeds or fails :overflow) == (are_numbers(size, count) and are_starts(size, ranges))
   claim if succeeds { table.is_outcome(ranges, count, result) }
   claim if fails :overflow { table.overflow(ranges, count) }

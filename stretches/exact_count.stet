@@ -45,41 +45,60 @@ fn next_ends<proving>(ranges: [Range], starts: Range, limit: Int) -> Range {
   ends
 }
 
-// Cuts the items in from..to, which must have a cutting with that count.
+// The items in from..to, which are to make `count` stretches.
+data Piece { from: Size, to: Size, count: Size where it > 0 }
+
+// Cuts the whole piece, which must have a cutting. It keeps its own stack, since an importer's
+// proof can't follow its cost function into a recursion.
 fn cut_exactly<proving, E>(
   ranges: [Range],
-  from: Size,
-  to: Size,
-  count: Size,
+  whole: Piece,
   cost: fn(Int, Size) -> Int? fails E,
 ) -> List<Stretch> fails E {
-  proved require if proving > 0 {
-    are_dense(ranges) and count > 0 and reaches(ranges, from, to, count)
+  proved require if proving > 0 { are_dense(ranges) and whole.has_cutting(ranges) }
+  claim if proving > 0 { smawk.evaluate.calls.size <= whole.budget() }
+  claim if proving > 0 and succeeds { whole.is_answer(ranges, result, cost) }
+
+  // The last piece that's waiting is the next along the list.
+  var found = List<Stretch>(), waiting: List<Piece> = [whole]
+  found.reserve_exact(whole.count)
+  proof if proving > 0 { cutting_starts(ranges, whole, cost) }
+  while waiting.size > 0 {
+    spec was_found = found
+    spec was_waiting = waiting
+
+    decreases waiting.sum(piece => 2 * piece.count - 1)
+
+    invariant if proving > 0 {
+      every piece in waiting { piece.has_cutting(ranges) }
+    }
+
+    invariant if proving > 0 { will_answer(ranges, whole, found, waiting, cost) }
+    invariant if proving > 0 {
+      smawk.evaluate.calls.size + budget_of(waiting) <= whole.budget()
+    }
+
+    Piece { from, to, count } = waiting.remove(waiting.size - 1)
+    proof if proving > 0 { budget_covers_last(ranges, was_waiting) }
+    if count == 1 {
+      only = Stretch { start: from, end: to, cost: evaluate<proving>(ranges, from, to, cost) }
+      found.push(only)
+      proof if proving > 0 {
+        piece_is_cut(ranges, whole, was_found, was_waiting, only, cost)
+      }
+    } else {
+      middle = find_middle<proving>(ranges, from, to, count, cost)
+      left = Piece { from, to: middle, count: count / 2 }
+      right = Piece { from: middle, to, count: count - left.count }
+      waiting.push(right)
+      waiting.push(left)
+      proof if proving > 0 {
+        piece_is_halved(ranges, whole, found, was_waiting, left, right, cost)
+      }
+    }
   }
 
-  decreases count
-  claim if proving > 0 {
-    smawk.evaluate.calls.size <= 20 * (count - 1) * (to - from) + count
-  }
-
-  claim if proving > 0 and succeeds { is_answer(ranges, from, to, count, result, cost) }
-
-  if count <= 1 {
-    only = Stretch { start: from, end: to, cost: evaluate<proving>(ranges, from, to, cost) }
-    proof if proving > 0 { one_stretch_is_answer(ranges, only, cost) }
-    return [only]
-  }
-
-  half = count / 2
-  middle = find_middle<proving>(ranges, from, to, count, cost)
-  proof if proving > 0 { halves_fit_limit(count, middle - from, to - middle) }
-  left = cut_exactly<proving>(ranges, from, middle, half, cost)
-  right = cut_exactly<proving>(ranges, middle, to, count - half, cost)
-  proof if proving > 0 {
-    halves_are_answer(ranges, from, middle, to, count, left, right, cost)
-  }
-
-  left + right
+  found
 }
 
 // Returns where the cheapest cutting's first count / 2 stretches end.

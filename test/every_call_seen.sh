@@ -3,6 +3,7 @@
 # comes to. The prover has to see each call of the function for that, so this fails if the package
 # hands it to a recursion. Every argument is a parameter, so that no path is left out.
 . test/importers/release.sh
+may_save=true
 
 # `counted NAME ARGUMENTS` prints a function that counts the evaluations of that call.
 # COST in the arguments stands for the cost function.

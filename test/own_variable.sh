@@ -1,6 +1,7 @@
 #!/bin/sh
 # A cutting with a count lets a program release a claim about a variable that its cost function edits.
 . test/importers/release.sh
+may_save=true
 
 releases budget "0-1, 1-2, 2-3, 3-5, for 15
 true true true" <<'END'
@@ -89,5 +90,15 @@ END
 releases never_negative "true" <<END
 $(counter ">= 0")
 END
+
+# A long list takes more than 1,000 evaluations.
+cd "$work/empty" || exit 1
+{ counter "<= 1000"; echo "$helper"; } > src/main.stet
+if stet release -o out/main 2>&1 | grep -q "FAILED: the claim at src/main.stet:4 is false"; then
+  echo "ok: false_claim"
+else
+  echo "FAILED: false_claim"
+  status=1
+fi
 
 exit $status

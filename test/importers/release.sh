@@ -35,12 +35,17 @@ releases() {
 
 # The time limit leaves room for a slow machine, so two other signs show that the search wasn't proved
 # again. The summary names none of its functions, and no proof took long enough to be saved.
+#
+# A claim about a cost function's own variable has to follow that function through a cutting, with or
+# without a count. Those few seconds are long enough to be saved, so its script sets `may_save`.
+may_save=false
+
 prove_and_run() {
   export STET_CACHE="$PWD.cache"
   summary=$(stet prove --time-limit 120 2>&1) || { echo "$summary"; return 1; }
   if echo "$summary" | grep smawk; then return 1; fi
   stet release --time-limit 120 -o out/main || return
-  if [ -e proofs/found ]; then echo "A proof took a long search."; return 1; fi
+  if ! $may_save && [ -e proofs/found ]; then echo "A proof took a long search."; return 1; fi
   printed=$(out/main) || return
   if [ "$printed" != "$1" ]; then echo "It printed $printed, and not $1."; return 1; fi
 }
