@@ -1,6 +1,7 @@
 // A cutting has to be quick if its ranges and its count leave each cut only a few places to fall.
 import best_partners { Cutting, Range, cheapest_cutting_within }
-import ./stretch_tables { never_priced, words }
+import random
+import ./stretch_tables { Costs, expect_allowed, never_priced, scan_exactly, stretch_table, words }
 
 fn at_most_four(size: Int) -> List<Range> {
   List.filled_by(size, item => Range { start: max(0, item - 3), end: item + 1 })
@@ -43,4 +44,102 @@ test "so do ten spare trucks" {
   cutting = load(at_most_four(200_000), 50_010, 50_000_000)
   expect lengths(cutting) == List.filled(40, 3) + List.filled(49_970, 4)
   expect cutting.total == 5_800_880
+}
+
+// Ranges that allow some cutting into short stretches. Each end of a range is then moved out by
+// nothing, a little or all the way. So some positions can't be reached, and some lead nowhere.
+fn around_a_cutting(size: Int, edit rng: random.Rng) -> List<Range> {
+  longest = 2 + rng.below(8)
+  (early, late) = ([0, 1, 3, size][rng.below(4)], [0, 1, 3, size][rng.below(4)])
+  var ranges = List<Range>(), widest = Range { start: 0, end: 0 }
+  while ranges.size < size {
+    cut = ranges.size
+    next_cut = min(cut + 1 + rng.below(longest), size)
+    for end in cut + 1..=next_cut {
+      widest.start = max(widest.start, cut - early + rng.below(min(early, 1) + 1))
+      widest.end = max(widest.end, min(cut + 1 + late - rng.below(min(late, 1) + 1), end))
+      is_barred = end < next_cut and rng.below(10) == 0
+      ranges.push(if is_barred { Range { start: 0, end: 0 } } else { widest })
+    }
+  }
+
+  ranges
+}
+
+// The fewest and the most stretches that lead from one position to another.
+data Steps { fewest: Int, most: Int }
+
+fn or_one_more(known: Steps?, others: Steps?) -> Steps? {
+  Steps { fewest, most } = others else return known
+  Steps {
+    fewest: min(known?.fewest else (fewest + 1), fewest + 1),
+    most: max(known?.most else 0, most + 1),
+  }
+}
+
+// For each position, the steps from the start of the list to it, and those from it to the end.
+fn steps_around(ranges: [Range]) -> (List<Steps?>, List<Steps?>) {
+  var before = List<Steps?>.filled(ranges.size + 1, none), after = copy before
+  before[0] = Steps { fewest: 0, most: 0 }
+  after[ranges.size] = Steps { fewest: 0, most: 0 }
+  for item, range in ranges {
+    for start in range.start..range.end {
+      before[item + 1] = or_one_more(before[item + 1], before[start])
+    }
+  }
+
+  for item, range in reverse ranges {
+    for start in range.start..range.end {
+      after[start] = or_one_more(after[start], after[item + 1])
+    }
+  }
+
+  (before, after)
+}
+
+// A count that's near the fewest or the most that the ranges allow, and the most places where any
+// one of its cuts could fall.
+fn tight_count(ranges: [Range], edit rng: random.Rng) -> (Int, Int) {
+  (before, after) = steps_around(ranges)
+  Steps { fewest, most } = after[0] else panic("the ranges allow a cutting")
+  spare = min(rng.below(3), most - fewest)
+  count = if rng.below(2) == 0 { fewest + spare } else { most - spare }
+  var places = List.filled(count + 1, 0)
+  for position in 0..=ranges.size {
+    done = before[position] else continue
+    left = after[position] else continue
+    for cut in max(done.fewest, count - left.most)..=min(done.most, count - left.fewest) {
+      places[cut] += 1
+    }
+  }
+
+  (count, places.max() else 1)
+}
+
+test "the evaluations follow the places where a cut could fall, whatever the costs" (seed: u64) {
+  set_time_limit(120s)
+  var rng = random.new(seed), evaluations = 0
+  (size, bumps) = (1_000, [1, 1_000_003][rng.below(2)])
+  ranges = around_a_cutting(size, edit rng)
+  (count, places) = tight_count(ranges, edit rng)
+  found = cheapest_cutting_within(size, ranges, (start, end) => {
+    evaluations += 1
+    truck_cost(start, end) + (start + 7) * (end + 3) * 7919 % bumps
+  }, count)
+
+  expect found?.stretches.size == count
+  expect evaluations <= 10 * (places + 1) * size * count.to_radix(2, 1).size
+}
+
+test "a tight count gets an allowed cutting, and a scan's if it can" (costs: Costs, seed: u64) {
+  var rng = random.new(seed)
+  size = rng.below(70)
+  (table, ranges) = (stretch_table(size, costs, edit rng), around_a_cutting(size, edit rng))
+  (count, _) = tight_count(ranges, edit rng)
+  cutting = cheapest_cutting_within(size, ranges, (start, end) => table[end][start], count)
+    else panic("the count fits")
+
+  expect_allowed(cutting, table, ranges)
+  expect cutting.stretches.size == count
+  expect costs is :breaking or cutting == scan_exactly(table, ranges, count)
 }
