@@ -18,8 +18,9 @@
 5. The check passes only if the condition holds, and a failed check names four pairings that
    really break it.
 6. Using the package never stops me from proving and releasing claims that don't depend on its
-   answers. That takes seconds, with any call and any cost function. It leaves out `never panics`,
-   `must not panic` and `terminates` on a caller, which rest on the search's own proof.
+   answers. That takes seconds, with any call, any count and any cost function. It leaves out
+   `never panics`, `must not panic` and `terminates` on a caller, which rest on the search's own
+   proof.
 7. With ranges, a call's time grows at most in proportion to my lists and the allowed pairs, however
    many pairs are forbidden.
 8. A search never returns answers after my cost function gave it an infinite or NaN number. It tells
@@ -39,6 +40,8 @@
     holds, no item pays more than the margin above its cheapest partner.
 14. Every cost that a replan shows is that pair's true cost.
 15. A replan makes at most one more evaluation for each item than the search alone.
+16. With a count, a cutting is quick whenever each cut has only a few places where it could fall.
+    With any count, its memory stays in proportion to my list.
 
 ## Other rules
 - Ranges of partners may move backward, and curves hold only whole numbers.

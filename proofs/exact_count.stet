@@ -23,6 +23,7 @@ spec data Pass {
   from: Int,
   to: Int,
   count: Size,
+  windows: List<Range>,
   done: Size,
   starts: Range,
   arrivals: List<Arrival>,
@@ -36,7 +37,11 @@ spec fn Pass.budget(self) -> Int {
   10 * (@done - 1) * (@to - @from) + 7 * (@to - @from) - 4
 }
 
-spec fn Pass.limit(self) -> Int { @to - (@count - @done) + 1 }
+spec fn Pass.window(self) -> Range {
+  require @done <= @count < @windows.size
+
+  @windows[@count - @done]
+}
 
 // The path is the answer for one of the starts, and has its total and its middle cut.
 spec fn Pass.is_way<E>(
@@ -62,13 +67,12 @@ spec fn Pass.is_laid_out(self) -> Bool {
     and @done <= @count
     and @count > 1
     and reaches(@ranges, @from, @to, @count)
-    and @from + @done <= @starts.start < @starts.end <= @limit()
+    and @windows.size == @count + 1
+    and are_windows(@ranges, @from, @to, @count, @windows)
+    and @from + @done <= @starts.start < @starts.end <= @to - (@count - @done) + 1
     and (@done > 0 or @starts.end == @from + 1)
-    and if @done == @count {
-      @starts.start == @to
-    } else {
-      is_layer(@ranges, @from, @done, @limit(), @starts)
-    }
+    and (@done < @count or @starts.start == @to)
+    and is_layer(@ranges, @from, @done, @window(), @starts)
 }
 
 spec fn Pass.is_sound<E>(self, cost: fn(Int, Size) -> Int? fails E) -> Bool {
@@ -81,11 +85,14 @@ spec fn Pass.is_sound<E>(self, cost: fn(Int, Size) -> Int? fails E) -> Bool {
 
 proof fn pass_starts<E>(now: Pass, cost: fn(Int, Size) -> Int? fails E) {
   require are_dense(now.ranges), now.count > 1, reaches(now.ranges, now.from, now.to, now.count)
+  require now.windows.size == now.count + 1
+  require are_windows(now.ranges, now.from, now.to, now.count, now.windows)
   require now.done == 0, now.starts.start == now.from, now.starts.end == now.from + 1
   require now.arrivals == [departure], now.middles == [now.from]
 
   claim now.is_sound(cost)
 
+  read_window(now.ranges, now.from, now.to, now.count, now.windows, now.count)
   prove is_best(now.ranges, now.from, now.from, 0, [], cost)
 }
 
@@ -97,21 +104,16 @@ proof fn step_starts<E>(now: Pass, ends: Range, cost: fn(Int, Size) -> Int? fail
   spec next = Pass { ..now, done: now.done + 1, starts: ends }
 
   require now.is_sound(cost), now.done < now.count
-  require if now.done + 1 == now.count {
-    ends.start == now.to and ends.end == now.to + 1
-  } else {
-    are_ends_of(now.ranges, now.starts, now.limit() + 1, ends)
-  }
+  require are_ends_of(now.ranges, now.starts, next.window(), ends)
 
   claim now.block(ends).is_valid() and next.is_laid_out()
   claim now.budget() + 7 * (ends.end - ends.start) + 3 * (now.starts.end - now.starts.start)
     <= next.budget()
   claim next.budget() <= 10 * (now.count - 1) * (now.to - now.from)
 
-  if next.done < next.count {
-    next_layer(now.ranges, now.from, now.done, now.limit(), now.starts, next.limit(), ends)
-    layer_has_an_end(now.ranges, now.from, now.to, now.count, next.done, next.limit(), ends)
-  }
+  read_window(now.ranges, now.from, now.to, now.count, now.windows, now.count - now.done)
+  read_window(now.ranges, now.from, now.to, now.count, now.windows, now.count - next.done)
+  next_layer(now.ranges, now.from, now.done, now.window(), now.starts, next.window(), ends)
 }
 
 // A rival is no cheaper before its last stretch than the arrival at that stretch's start.
@@ -126,7 +128,7 @@ proof fn rival_is_offered<E>(
   require now.is_sound(cost),
     now.done < now.count,
     is_uncrossed(now.ranges, cost),
-    end <= now.limit()
+    smawk.is_in(end, now.windows[now.count - now.done - 1])
   require rival.size == now.done + 1,
     is_cutting(now.ranges, now.from, end, none, rival),
     is_priced(rival, cost)
@@ -135,6 +137,7 @@ proof fn rival_is_offered<E>(
     and now.arrivals[start - now.starts.start].cost <= total_of(rest)
 
   cutting_reaches(now.ranges, now.from, start, rest)
+  read_window(now.ranges, now.from, now.to, now.count, now.windows, now.count - now.done)
   at = start - now.starts.start
   prove every path: List<Stretch> {
     if now.is_way(at, path, cost) { now.arrivals[at].cost <= total_of(rest) }
@@ -163,6 +166,7 @@ spec fn Pass.leads_to<E>(self, next: Pass, cost: fn(Int, Size) -> Int? fails E) 
   @is_sound(cost)
     and next.is_laid_out()
     and (next.ranges == @ranges and next.from == @from and next.to == @to and next.count == @count)
+    and next.windows == @windows
     and next.done == @done + 1
     and @block(next.starts).is_answered(next.arrivals, cost)
     and next.middles.size == next.arrivals.size

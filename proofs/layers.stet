@@ -24,45 +24,60 @@ proof fn cutting_reaches(ranges: [Range], from: Int, to: Int, path: [Stretch]) {
   }
 }
 
-// Of the ends before `limit`, the layer has just those that so many stretches can reach.
-spec fn is_layer(ranges: [Range], from: Int, count: Int, limit: Int, layer: Range) -> Bool {
-  0 <= layer.start < layer.end <= limit and has_ends(ranges, from, count, limit, layer)
+// Of the ends in the window, the layer has just those that so many stretches can reach.
+spec fn is_layer(ranges: [Range], from: Int, count: Int, window: Range, layer: Range) -> Bool {
+  0 <= window.start <= layer.start < layer.end <= window.end
+    and has_ends(ranges, from, count, window, layer)
 }
 
-spec fn has_ends(ranges: [Range], from: Int, count: Int, limit: Int, layer: Range) -> Bool {
-  every end in 0..limit { smawk.is_in(end, layer) == reaches(ranges, from, end, count) }
-}
-
-spec fn are_ends_of(ranges: [Range], starts: Range, limit: Int, ends: Range) -> Bool {
-  1 <= ends.start <= ends.end <= limit <= ranges.size + 1 and every end in 1..limit {
-    smawk.is_in(end, ends)
-      == (starts.start < ranges[end - 1].end and ranges[end - 1].start < starts.end)
+spec fn has_ends(ranges: [Range], from: Int, count: Int, window: Range, layer: Range) -> Bool {
+  every end in window.start..window.end {
+    smawk.is_in(end, layer) == reaches(ranges, from, end, count)
   }
 }
 
-proof fn edges_are_enough(ranges: [Range], starts: Range, limit: Int, ends: Range) {
-  require are_dense(ranges), 1 <= ends.start <= ends.end <= limit <= ranges.size + 1
-  require ends.start == 1 or ranges[ends.start - 2].end <= starts.start
-  require ends.start == limit or ranges[ends.start - 1].end > starts.start
-  require ends.end == ends.start or ranges[ends.end - 2].start < starts.end
-  require ends.end == limit or ranges[ends.end - 1].start >= starts.end
+spec fn are_ends_of(ranges: [Range], starts: Range, window: Range, ends: Range) -> Bool {
+  1 <= window.start <= ends.start <= ends.end <= window.end <= ranges.size + 1
+    and every end in window.start..window.end {
+      smawk.is_in(end, ends)
+        == (starts.start < ranges[end - 1].end and ranges[end - 1].start < starts.end)
+    }
+}
 
-  claim are_ends_of(ranges, starts, limit, ends)
+proof fn edges_are_enough(ranges: [Range], starts: Range, window: Range, ends: Range) {
+  require are_dense(ranges)
+  require 1 <= window.start <= ends.start <= ends.end <= window.end <= ranges.size + 1
+  require ends.start == window.start or ranges[ends.start - 2].end <= starts.start
+  require ends.start == window.end or ranges[ends.start - 1].end > starts.start
+  require ends.end == ends.start or ranges[ends.end - 2].start < starts.end
+  require ends.end == window.end or ranges[ends.end - 1].start >= starts.end
+
+  claim are_ends_of(ranges, starts, window, ends)
+}
+
+// The window has every start from `first` on that the next one's ends may have.
+spec fn has_starts_of(ranges: [Range], first: Int, window: Range, next: Range) -> Bool {
+  every end in next.start..next.end {
+    every start in first..end {
+      if allows(ranges, start, end) { smawk.is_in(start, window) }
+    }
+  }
 }
 
 proof fn next_layer(
   ranges: [Range],
   from: Int,
   done: Int,
-  limit: Int,
+  window: Range,
   starts: Range,
-  next_limit: Int,
+  next_window: Range,
   ends: Range,
 ) {
-  require are_dense(ranges), done >= 0, is_layer(ranges, from, done, limit, starts)
-  require next_limit <= limit + 1, are_ends_of(ranges, starts, next_limit, ends)
+  require are_dense(ranges), done >= 0, is_layer(ranges, from, done, window, starts)
+  require has_starts_of(ranges, from + done, window, next_window)
+  require are_ends_of(ranges, starts, next_window, ends)
 
-  claim has_ends(ranges, from, done + 1, next_limit, ends)
+  claim has_ends(ranges, from, done + 1, next_window, ends)
 
   prove every end in ends.start..ends.end { reaches(ranges, from, end, done + 1) } by {
     start = max(starts.start, ranges[end - 1].start)
@@ -70,29 +85,83 @@ proof fn next_layer(
   }
 }
 
-// A cutting passes through every layer, early enough to leave an item for each later stretch.
-proof fn layer_has_an_end(
-  ranges: [Range],
-  from: Int,
-  to: Int,
-  count: Int,
-  done: Int,
-  limit: Int,
-  layer: Range,
-) {
-  require reaches(ranges, from, to, count), 0 < done <= count, to - (count - done) < limit
-  require has_ends(ranges, from, done, limit, layer)
+// A cutting passes through every layer.
+proof fn layer_has_an_end(ranges: [Range], to: Int, count: Int, done: Int, layer: Range) {
+  require ranges.size <= Size.max_items(), reaches(ranges, 0, to, count), 0 < done <= count
+  require has_ends(ranges, 0, done, Range { start: 1, end: ranges.size + 1 }, layer)
   decreases count
 
   claim layer.start < layer.end
 
   if done < count {
     prove every start in 0..to {
-      if reaches(ranges, from, start, count - 1) { layer.start < layer.end }
+      if reaches(ranges, 0, start, count - 1) { layer.start < layer.end }
     } by {
-      layer_has_an_end(ranges, from, start, count - 1, done, limit, layer)
+      layer_has_an_end(ranges, start, count - 1, done, layer)
     }
   }
+}
+
+// The window leaves an item for each stretch on either side, and `done` stretches can reach it.
+spec fn is_window(
+  ranges: [Range],
+  from: Int,
+  to: Int,
+  done: Int,
+  left: Int,
+  window: Range,
+) -> Bool {
+  0 <= from + done <= window.start < window.end <= to - left + 1
+    and any end in window.start..window.end { reaches(ranges, from, end, done) }
+}
+
+spec fn are_windows(ranges: [Range], from: Int, to: Int, count: Int, windows: [Range]) -> Bool {
+  opaque
+
+  0 < windows.size <= count + 1
+    and windows[0].start == to
+    and (every left, window in windows { is_window(ranges, from, to, count - left, left, window) })
+    and every left in 1..windows.size {
+      has_starts_of(ranges, from + count - left, windows[left], windows[left - 1])
+    }
+}
+
+proof fn windows_start(ranges: [Range], from: Size, to: Size, count: Size, windows: [Range]) {
+  require reaches(ranges, from, to, count)
+  require windows.size == 1, windows[0].start == to, windows[0].end == to + 1
+
+  claim are_windows(ranges, from, to, count, windows)
+}
+
+proof fn read_window(ranges: [Range], from: Int, to: Int, count: Int, windows: [Range], left: Int) {
+  require are_windows(ranges, from, to, count, windows), 0 <= left < windows.size
+
+  claim is_window(ranges, from, to, count - left, left, windows[left]), windows[0].start == to
+  claim if left > 0 {
+    has_starts_of(ranges, from + count - left, windows[left], windows[left - 1])
+  }
+}
+
+proof fn windows_go_on(
+  ranges: [Range],
+  from: Size,
+  to: Size,
+  count: Size,
+  windows: [Range],
+  starts: Range,
+) {
+  spec (ends, done) = (windows[windows.size - 1], count - windows.size)
+
+  require are_dense(ranges), are_windows(ranges, from, to, count, windows)
+  require 0 < windows.size <= count, 1 <= ends.start < ends.end <= ranges.size + 1
+  require starts.start == max(ranges[ends.start - 1].start, from + done)
+  require starts.end == ranges[ends.end - 2].end
+
+  claim are_windows(ranges, from, to, count, windows + [starts])
+
+  read_window(ranges, from, to, count, windows, windows.size - 1)
+  prove has_starts_of(ranges, from + done, starts, ends)
+  prove is_window(ranges, from, to, done, windows.size, starts)
 }
 
 internal proof fn count_is_out_of_reach(ranges: [Range], count: Int) {

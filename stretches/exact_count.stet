@@ -3,6 +3,9 @@
 // Each stretch takes a search, from the ends that the one before can reach. Keeping every search's
 // answers would take memory for each item in each stretch. So, as in Hirschberg's method, one pass
 // finds only the middle cut, and then each side is cut by itself. That takes twice the searches.
+//
+// A search only looks at the ends from which the stretches that are left might reach the last one.
+// So it's short if the ranges and the count leave its cut few places to fall.
 
 part of stretches
 
@@ -10,19 +13,20 @@ fn can_cut<proving>(ranges: [Range], count: Size) -> Bool {
   proved require if proving > 0 { are_dense(ranges) }
   claim if proving > 0 { result == reaches(ranges, 0, ranges.size, count) }
 
+  all_ends = Range { start: 1, end: ranges.size + 1 }
   var reached = Range { start: 0, end: 1 }
   for done in 0..count {
-    // As the ranges move forward, the ends that `done` stretches can reach have no gap.
-    invariant if proving > 0 { is_layer(ranges, 0, done, ranges.size + 1, reached) }
+    spec window = Range { start: min(done, 1), end: all_ends.end }
 
-    ends = next_ends<proving>(ranges, reached, ranges.size + 1)
-    proof if proving > 0 {
-      next_layer(ranges, 0, done, ranges.size + 1, reached, ranges.size + 1, ends)
-    }
+    // As the ranges move forward, the ends that `done` stretches can reach have no gap.
+    invariant if proving > 0 { is_layer(ranges, 0, done, window, reached) }
+
+    ends = next_ends<proving>(ranges, reached, all_ends)
+    proof if proving > 0 { next_layer(ranges, 0, done, window, reached, all_ends, ends) }
 
     if ends.start == ends.end {
       proof if proving > 0 and reaches(ranges, 0, ranges.size, count) {
-        layer_has_an_end(ranges, 0, ranges.size, count, done + 1, ranges.size + 1, ends)
+        layer_has_an_end(ranges, ranges.size, count, done + 1, ends)
       }
 
       return false
@@ -34,15 +38,50 @@ fn can_cut<proving>(ranges: [Range], count: Size) -> Bool {
   reached.end == ranges.size + 1
 }
 
-// The ends before `limit` that may have one of `starts`.
-fn next_ends<proving>(ranges: [Range], starts: Range, limit: Int) -> Range {
-  proved require if proving > 0 { are_dense(ranges) and 1 <= limit <= ranges.size + 1 }
-  claim if proving > 0 { are_ends_of(ranges, starts, limit, result) }
+// The ends in `window` that may have one of `starts`.
+fn next_ends<proving>(ranges: [Range], starts: Range, window: Range) -> Range {
+  proved require if proving > 0 {
+    are_dense(ranges) and 1 <= window.start <= window.end <= ranges.size + 1
+  }
 
-  first = 1 + ranges[..limit - 1].partition_point(range => range.end <= starts.start)
-  ends = Range { start: first, end: first_end_past<proving>(ranges, starts, first, limit) }
-  proof if proving > 0 { edges_are_enough(ranges, starts, limit, ends) }
+  claim if proving > 0 { are_ends_of(ranges, starts, window, result) }
+
+  first = window.start
+    + ranges[window.start - 1..window.end - 1].partition_point(range => range.end <= starts.start)
+  ends = Range { start: first, end: first_end_past<proving>(ranges, starts, first, window.end) }
+  proof if proving > 0 { edges_are_enough(ranges, starts, window, ends) }
   ends
+}
+
+// For each number of stretches that are left, up to `count`, a window with all the positions from
+// which those can reach `to`. Some of its others may lead nowhere, which costs only a little time.
+fn find_windows<proving>(ranges: [Range], from: Size, to: Size, count: Size) -> List<Range> {
+  proved require if proving > 0 { are_dense(ranges) and reaches(ranges, from, to, count) }
+  claim if proving > 0 {
+    result.size == count + 1 and are_windows(ranges, from, to, count, result)
+  }
+
+  var windows: List<Range> = [Range { start: to, end: to + 1 }]
+  windows.reserve_exact(count)
+  proof if proving > 0 { windows_start(ranges, from, to, count, windows) }
+  for left in 0..count {
+    invariant if proving > 0 {
+      windows.size == left + 1 and are_windows(ranges, from, to, count, windows)
+    }
+
+    // Each stretch before this one needs an item.
+    (ends, done) = (windows[left], count - left - 1)
+    proof if proving > 0 { read_window(ranges, from, to, count, windows, left) }
+    starts = Range {
+      start: max(ranges[ends.start - 1].start, from + done),
+      end: ranges[ends.end - 2].end,
+    }
+
+    proof if proving > 0 { windows_go_on(ranges, from, to, count, windows, starts) }
+    windows.push(starts)
+  }
+
+  windows
 }
 
 // The items in from..to, which are to make `count` stretches.
@@ -73,7 +112,7 @@ fn cut_exactly<proving, E>(
       every piece in waiting { piece.has_cutting(ranges) }
     }
 
-    invariant if proving > 0 { will_answer(ranges, whole, found, waiting, cost) }
+    invariant if proving > 0 { will_answer(ranges, whole, was_found, was_waiting, cost) }
     invariant if proving > 0 {
       smawk.evaluate.calls.size + budget_of(waiting) <= whole.budget()
     }
@@ -122,27 +161,24 @@ fn find_middle<proving, E>(
 
   claim if proving > 0 and succeeds { is_middle(ranges, from, result, to, count, cost) }
 
+  windows = find_windows<proving>(ranges, from, to, count)
+
   // Each start has its best arrival, and the middle cut that's on the way there.
   var starts = Range { start: from, end: from + 1 }
   var arrivals: List<Arrival> = [departure], middles: List<Size> = [from]
   proof if proving > 0 {
-    pass_starts(Pass { ranges, from, to, count, done: 0, starts, arrivals, middles }, cost)
+    pass_starts(Pass { ranges, from, to, count, windows, done: 0, starts, arrivals, middles }, cost)
   }
 
   for done in 0..count {
-    spec now = Pass { ranges, from, to, count, done, starts, arrivals, middles }
+    spec now = Pass { ranges, from, to, count, windows, done, starts, arrivals, middles }
 
     invariant if proving > 0 { now.is_sound(cost) }
     invariant if proving > 0 { smawk.evaluate.calls.size <= now.budget() }
 
-    // Each stretch that's still to come needs an item.
     left = count - done - 1
-    ends = if left == 0 {
-      Range { start: to, end: to + 1 }
-    } else {
-      next_ends<proving>(ranges, starts, to - left + 1)
-    }
-
+    proof if proving > 0 { read_window(ranges, from, to, count, windows, left) }
+    ends = next_ends<proving>(ranges, starts, windows[left])
     proof if proving > 0 { step_starts(now, ends, cost) }
     arrivals = best_starts<proving>(ranges, ends, starts, arrivals, cost)
     middles = if done < count / 2 {
@@ -158,7 +194,10 @@ fn find_middle<proving, E>(
   }
 
   proof if proving > 0 {
-    pass_ends(Pass { ranges, from, to, count, done: count, starts, arrivals, middles }, cost)
+    pass_ends(
+      Pass { ranges, from, to, count, windows, done: count, starts, arrivals, middles },
+      cost,
+    )
   }
 
   middles[0]

@@ -66,6 +66,8 @@ fn main() {
   try_lengths(3, 4, none, equal_stretches(4, size, 250_004_000_000))
   try_lengths(2_000, 50_000, none, equal_stretches(2_000, size, 2_500_000_000))
   try_lengths(2_000, 60_000, 20, equal_stretches(50_000, size, 50_020_000_000))
+  try_lengths(1, 4, size / 4, equal_stretches(4, size, 250_004_000_000))
+  try_lengths(4, size, size / 4, equal_stretches(4, size, 250_004_000_000))
   try_noise(none)
   try_noise(10)
 }
