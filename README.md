@@ -108,15 +108,15 @@ import local/best_partners { replan }
 fn distance(site: Int, depot: Int) -> Int { (site - depot).abs() }
 
 test "sites move only to save more than 2 km" {
-  sites = [2, 10, 31, 38]
+  sites = [2, 10, 24, 31]
   depots = [0, 20, 40]
 
-  // These are positions in depots. The last site is new.
-  current: List<Int?> = [1, 1, 1, none]
+  // These are positions in depots. The site at 24 is new, and goes in its place along the road.
+  current: List<Int?> = [1, 1, none, 1]
 
-  // The first site saves 16, and moves. The second would save nothing, and the third just 2.
+  // The first site saves 16, and moves. The second would save nothing, and the last just 2.
   plan = replan(sites, depots, current, 2, distance)
-  expect plan.map(found => (found.partner, found.cost)) == [(0, 2), (1, 10), (1, 11), (2, 2)]
+  expect plan.map(found => (found.partner, found.cost)) == [(0, 2), (1, 10), (1, 4), (1, 11)]
 
   // Next time, start from this plan.
   next: List<Int?> = plan.map(found => found.partner)
@@ -129,6 +129,10 @@ test "sites move only to save more than 2 km" {
 | `replan(items, partners, current, margin, cost)` | At most n more than `cheapest` makes |
 | `replan_within(items, partners, ranges, current, margin, cost)` | At most n more than `cheapest_within` makes |
 
+- **A new item or partner goes in its place along the line, not at the end of its list.** A list
+  that's out of order breaks the condition, and an item can then get a far partner without warning.
+  Adjust `current` to match: for a new item, insert none at the same position, and for a new partner
+  at position p, add 1 to every entry that's p or more. Any ranges have to match the new lists too.
 - Saving exactly the margin isn't enough, so with a margin of 0 an item stays put on a tie. A saving
   that's too large for an Int still counts.
 - An item that moves, or is new, gets what the search alone would give it.

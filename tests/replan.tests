@@ -26,6 +26,16 @@ test "a site that moves or is new gets the earliest of its nearest depots" {
   expect on_road([none, 2, none], 5) == [(0, 2), (0, 10), (2, 9)]
 }
 
+test "a new site goes in its place along the road" {
+  plan = replan([1, 2, 10, 31, 38], [0, 20, 40], [none, 0, 0, 2, 2], 2, distance)
+  expect plan.map(found => (found.partner, found.cost)) == [(0, 1), (0, 2), (0, 10), (2, 9), (2, 2)]
+}
+
+test "so does a new depot, and the current partners after it move up by one" {
+  plan = replan([2, 10, 31], [0, 9, 20, 40], [0, 2, 3], 2, distance)
+  expect plan.map(found => (found.partner, found.cost)) == [(0, 2), (1, 1), (3, 9)]
+}
+
 test "one plan's answers can be the next one's current partners" {
   today = cheapest([2, 10, 31], [0, 20, 40], distance)
   expect replan([2, 10, 31], [0, 19, 40], today.map(found => found.partner), 1, distance) == today
