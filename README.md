@@ -45,17 +45,22 @@ For an item `a` before an item `b`, and a partner `x` before a partner `y`:
 
     cost(a, x) + cost(b, y) <= cost(a, y) + cost(b, x)
 
-It holds for distances and squared distances between two sorted lists of points on a line, even with
-a fixed fee for each item or partner. **The searches don't check it,** since that takes pricing every
-pair. Without it you get real pairings at their true costs, but maybe not the cheapest.
+It holds for distances and squared distances between two sorted lists of points on a line. It still
+does with a fixed fee for each item or partner, so long as the sums aren't rounded. **The searches
+don't check it,** since that takes pricing every pair. Without it you get real pairings at their true
+costs, but maybe not the cheapest.
 
 - **To forbid pairs, use ranges.** One huge cost for all of them usually breaks the condition, and a
   search then misses cheaper partners without warning.
 - If a pair that's priced has an infinite or NaN cost, the call fails with `NotFinite`, and names
   the pair. But a search skips most pairs, and **one that's never priced is never seen.** So a
   search that succeeds doesn't show that all your costs are finite.
-- Rounding can make float costs break the condition by a hair, and the check reports that too. Whole
-  units, such as meters or cents, avoid it.
+- **With float costs, rounding is relative to the largest cost, and the error can fall on other
+  items.** An F32 near a billion moves in steps of 64, so a fee that large on one site can give its
+  neighbor a depot at 18 km where there's one at 2 km. An F64 does the same near 1e18. The check
+  reports that as a violation. Whole units, such as meters or cents, avoid it.
+- **An item's own fee changes no choice,** since it pays that with every partner. It's best left out
+  of the cost function, and added to the answer afterward.
 
 ## Calls
 For n items and m partners, where m has d binary digits:

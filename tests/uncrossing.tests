@@ -11,6 +11,17 @@ fn breaks_condition(costs: [List<Int>], ranges: [Range], a: Int, b: Int, x: Int,
     and costs[a][x] + costs[b][y] > costs[a][y] + costs[b][x]
 }
 
+test "rounding a large fee breaks the condition, and a search without the fee is right" {
+  sites: List<F32> = [38.0, 39.0, 41.0]
+  depots: List<F32> = [0.0, 20.0, 40.0]
+  expect find_violation(sites, depots, (site, depot) => {
+    (site - depot).abs() + if site == 39.0 { 1e9 } else { 0.0 }
+  }) is not none
+
+  nearest = cheapest(sites, depots, (site, depot) => (site - depot).abs())
+  expect nearest.map(found => (found.partner, found.cost)) == [(2, 2.0), (2, 1.0), (2, 1.0)]
+}
+
 test "sites that are out of order are named, with the four costs" {
   expect find_violation([1, 8], [0, 10], (site, depot) => (site - depot).abs()) is none
   expect find_violation([8, 1], [0, 10], (site, depot) => Int((site - depot).abs()))
