@@ -1,18 +1,14 @@
 # Notes
 
 ## Open questions
-- In a replan, should an item be able to keep a current partner that its range now forbids? The
-  ticket keeps any partner unless moving saves enough, but rule 3 outranks it. So the item moves,
-  whatever the margin, or gets none if its range is empty. The call isn't refused.
-- Does rule 9's limit have to cover a replan's extra evaluations too? I took rule 15 to allow them
-  on top. Making room for them would change how `cheapest_within` searches some ranges, and the
-  ticket says that existing calls keep their answers and speed.
+None.
 
 ## Rules that must always hold
 1. When uncrossing never costs more, I get the partner that a full scan would give me, and the
    earliest one if several tie.
 2. Without allowed ranges, the calls of my cost function grow only in proportion to my lists.
-3. An item never gets a partner outside its allowed range, and I'm never asked to price such a pair.
+3. An item never gets or keeps a partner outside its allowed range, and I'm never asked to price
+   such a pair.
 4. Each point of a combined curve is the cheapest way to split that amount. If my curve isn't
    convex, I'm told so, and get no wrong answer.
 5. The check passes only if the condition holds, and a failed check names four pairings that
@@ -22,12 +18,12 @@
    `never panics`, `must not panic` and `terminates` on a caller, which rest on the search's own
    proof.
 7. With ranges, a call's time grows at most in proportion to my lists and the allowed pairs, however
-   many pairs are forbidden.
+   many pairs are forbidden. That leaves out a cutting with a count, which has rule 16.
 8. A search never returns answers after my cost function gave it an infinite or NaN number. It tells
    me the pair. Only `cheapest_unexamined` doesn't look.
-9. However my ranges move, the calls of my cost function stay within 15 (n + m) d, for n items and m
-   partners, where m has d binary digits. When the allowed pairs meet the condition, each item gets
-   what a scan of its range would give, with ties going to the earliest.
+9. However my ranges move, a search's calls of my cost function stay within 15 (n + m) d, for n
+   items and m partners, where m has d binary digits. When the allowed pairs meet the condition,
+   each item gets what a scan of its range would give, with ties going to the earliest.
 10. Whatever my costs, a call for a cutting that succeeds gives one exactly when one is allowed. It
     covers every item once, keeps to my ranges and count, and shows true costs. I'm never asked to
     price an empty or forbidden stretch.
@@ -39,7 +35,8 @@
     its range allows that, unless the search's saves more than the margin. So when the condition
     holds, no item pays more than the margin above its cheapest partner.
 14. Every cost that a replan shows is that pair's true cost.
-15. A replan makes at most one more evaluation for each item than the search alone.
+15. A replan makes at most one more evaluation for each item than the search alone. Those come on top
+    of rule 9's limit.
 16. With a count, a cutting is quick whenever each cut has only a few places where it could fall.
     With any count, its memory stays in proportion to my list.
 
