@@ -357,5 +357,5 @@ And in every call but `combine`, no index is out of range, and no sum or saving 
   also runs both replans on a million items.
 - The scripts in test/ prove and release programs that have claims of their own.
 
-No rule depends on a check at run time. `stet add` reports 88 unproved guards and 3 panics, since it
+No rule depends on a check at run time. `stet add` reports 94 unproved guards and 3 panics, since it
 counts without the proofs above. For Int costs, those rule out all but a few in `combine`.

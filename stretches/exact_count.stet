@@ -102,12 +102,14 @@ fn cut_exactly<proving, E>(
   var found = List<Stretch>(), waiting: List<Piece> = [whole]
   found.reserve_exact(whole.count)
   proof if proving > 0 { cutting_starts(ranges, whole, cost) }
-  while waiting.size > 0 {
+
+  // Each step finds one of the cuts, or prices one of the stretches.
+  steps = 2 * whole.count - 1
+  for step in 0..steps {
     spec was_found = found
     spec was_waiting = waiting
 
-    decreases waiting.sum(piece => 2 * piece.count - 1)
-
+    invariant if proving > 0 { step + waiting.sum(piece => 2 * piece.count - 1) == steps }
     invariant if proving > 0 {
       every piece in waiting { piece.has_cutting(ranges) }
     }
