@@ -47,8 +47,8 @@ For an item `a` before an item `b`, and a partner `x` before a partner `y`:
 
 It holds for distances and squared distances between two sorted lists of points on a line. It still
 does with a fixed fee for each item or partner, so long as the sums aren't rounded. **The searches
-don't check it,** since that takes pricing every pair. Without it you get real pairings at their true
-costs, but maybe not the cheapest.
+don't check it,** since that takes pricing every pair. Without it you get real pairings at their
+true costs, but maybe not the cheapest.
 
 - **To forbid pairs, use ranges.** One huge cost for all of them usually breaks the condition, and a
   search then misses cheaper partners without warning.
@@ -204,8 +204,27 @@ test "four words in lines" {
 - The call also fails with `BadCutting` if the cutting's own total doesn't fit in an Int. If your
   function fails, it stops and passes that on.
 
-bench/cutting.stet cuts a million items, where a stretch costs its length squared, plus a fee.
-These are the best times on a shared machine with four cores, of which a call uses one.
+### Which counts are quick
+**A count is quick if each cut has only a few places where it could fall,** as with a fleet that's
+nearly full. Any count near the fewest or the most stretches that your ranges allow is quick, and so
+is a small one. **A large count that leaves the cuts much freedom can take minutes,** even with
+narrow ranges. So if any number of stretches will do, leave it out. Memory stays in proportion to
+the list, whatever the count.
+
+bench/trucks.stet loads 200,000 orders onto trucks that hold four. The times here and below are the
+best on a shared machine with four cores, of which a call uses one.
+
+| Count | Places for a cut | Time | Peak memory |
+|-|-|-|-|
+| 50,000 | 1 | 0.1 s | 10 MB |
+| 50,010 | Up to 41 | 0.3 s | 10 MB |
+| 50,100 | Up to 401 | 1.4 s | 10 MB |
+| 51,000 | Up to 4,001 | 10 s | 10 MB |
+| 100,000 | Up to 100,001 | 8 minutes | 22 MB |
+| 199,990 | Up to 11 | 0.4 s | 19 MB |
+
+bench/cutting.stet cuts a million items with no ranges, where a stretch costs its length squared,
+plus a fee. There the cuts are free, so the time grows with the count.
 
 | Count | Stretches | Time | Peak memory |
 |-|-|-|-|
@@ -214,8 +233,6 @@ These are the best times on a shared machine with four cores, of which a call us
 | 10 | 10 | 0.5 s | 110 MB |
 | 100 | 100 | 8 s | 110 MB |
 | 1,000 | 1,000 | 2 minutes | 110 MB |
-
-Time grows with the count, and memory doesn't. So if any number of stretches will do, leave it out.
 
 ## Your own claims
 A program that has claims of its own is proved and released in seconds, with any cost function. Its
@@ -346,6 +363,9 @@ And in every call but `combine`, no index is out of range, and no sum or saving 
 - That forbidden pairs add no time, in tests/narrow_ranges.tests. No claim is about time or memory,
   so nothing proves that a search's or a cutting's time follows its evaluations, or that `combine`'s
   is in proportion to its curves.
+- That a count is quick if each cut has few places to fall, in tests/tight_counts.tests. With at most
+  w places and a count of d binary digits, that test allows 10 (w + 1) n d evaluations. The only
+  limit that's proved is 20kn.
 - plain/ has a plain version of every call but the replans and the cuttings, with the same answers
   proved of it, though for `cheapest_unexamined` only as `cheapest` calls it. Each real call gives
   that version's answers even on costs that break the condition, and the searches make just as many
@@ -355,7 +375,8 @@ And in every call but `combine`, no index is out of range, and no sum or saving 
 - test/large.stet runs both searches and `combine` on lists of a million, and compares every answer
   with the plain version's. For ranges that move backward, it compares them with `cheapest`'s. It
   also runs both replans on a million items.
-- The scripts in test/ prove and release programs that have claims of their own.
+- The scripts in test/ prove and release programs that have claims of their own, including claims
+  about a variable that the cost function edits.
 
 No rule depends on a check at run time. `stet add` reports 94 unproved guards and 3 panics, since it
 counts without the proofs above. For Int costs, those rule out all but a few in `combine`.

@@ -40,7 +40,7 @@ BadCutting is Shown {
 // stretch before it. It calls `cost` at most 50 times for each item, and stops if a call fails.
 //
 // With a `count`, the cutting has exactly that many stretches, or is none if it can't. Each of them
-// may take 20 calls for each item.
+// may take 20 calls for each item, but it's far fewer if each cut has few places where it can fall.
 //
 // For a < b < c < d, the costs have to meet this condition, which isn't checked:
 //
