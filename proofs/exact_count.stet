@@ -2,16 +2,6 @@
 
 part of stretches
 
-proof fn one_stretch_is_answer<E>(
-  ranges: [Range],
-  only: Stretch,
-  cost: fn(Int, Size) -> Int? fails E,
-) {
-  require allows(ranges, only.start, only.end), only.cost == price(only.start, only.end, cost)
-
-  claim is_answer(ranges, only.start, only.end, 1, [only], cost)
-}
-
 // Where the first `count` stretches end.
 spec fn cut_after(from: Int, path: [Stretch], count: Int) -> Int {
   if 0 < count <= path.size { path[count - 1].end } else { from }
@@ -92,7 +82,6 @@ proof fn pass_starts<E>(now: Pass, cost: fn(Int, Size) -> Int? fails E) {
 
   claim now.is_sound(cost)
 
-  read_window(now.ranges, now.from, now.to, now.count, now.windows, now.count)
   prove is_best(now.ranges, now.from, now.from, 0, [], cost)
 }
 
@@ -111,8 +100,6 @@ proof fn step_starts<E>(now: Pass, ends: Range, cost: fn(Int, Size) -> Int? fail
     <= next.budget()
   claim next.budget() <= 10 * (now.count - 1) * (now.to - now.from)
 
-  read_window(now.ranges, now.from, now.to, now.count, now.windows, now.count - now.done)
-  read_window(now.ranges, now.from, now.to, now.count, now.windows, now.count - next.done)
   next_layer(now.ranges, now.from, now.done, now.window(), now.starts, next.window(), ends)
 }
 

@@ -158,10 +158,6 @@ proof fn windows_go_on(
   require starts.end == ranges[ends.end - 2].end
 
   claim are_windows(ranges, from, to, count, windows + [starts])
-
-  read_window(ranges, from, to, count, windows, windows.size - 1)
-  prove has_starts_of(ranges, from + done, starts, ends)
-  prove is_window(ranges, from, to, done, windows.size, starts)
 }
 
 internal proof fn count_is_out_of_reach(ranges: [Range], count: Int) {

@@ -51,8 +51,6 @@ proof fn budget_covers_last(ranges: [Range], waiting: [Piece]) {
   claim budget_of(waiting[..last]) >= 0
   claim waiting[last].budget()
     >= 10 * (waiting[last].count - 1) * (waiting[last].to - waiting[last].from) + 1
-
-  prove every piece in waiting { piece.budget() >= 0 }
 }
 
 proof fn piece_is_cut<E>(
@@ -70,9 +68,6 @@ proof fn piece_is_cut<E>(
   require allows(ranges, only.start, only.end), only.cost == price(only.start, only.end, cost)
 
   claim will_answer(ranges, whole, found + [only], waiting[..last], cost)
-
-  one_stretch_is_answer(ranges, only, cost)
-  prove waiting[last].is_answer(ranges, [only], cost)
 }
 
 proof fn piece_is_halved<E>(

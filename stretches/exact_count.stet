@@ -65,6 +65,7 @@ fn find_windows<proving>(ranges: [Range], from: Size, to: Size, count: Size) -> 
   windows.reserve_exact(count)
   proof if proving > 0 { windows_start(ranges, from, to, count, windows) }
   for left in 0..count {
+    // Each window has the starts of the one before, and a cutting passes through it.
     invariant if proving > 0 {
       windows.size == left + 1 and are_windows(ranges, from, to, count, windows)
     }
