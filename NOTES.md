@@ -35,8 +35,8 @@ None.
     its range allows that, unless the search's saves more than the margin. So when the condition
     holds, no item pays more than the margin above its cheapest partner.
 14. Every cost that a replan shows is that pair's true cost.
-15. A replan makes at most one more evaluation for each item than the search alone. Those come on top
-    of rule 9's limit.
+15. A replan makes at most one more evaluation for each item than the search alone. Those come on
+    top of rule 9's limit.
 16. With a count, a cutting is quick whenever each cut has only a few places where it could fall.
     With any count, its memory stays in proportion to my list.
 

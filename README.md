@@ -363,9 +363,9 @@ And in every call but `combine`, no index is out of range, and no sum or saving 
 - That forbidden pairs add no time, in tests/narrow_ranges.tests. No claim is about time or memory,
   so nothing proves that a search's or a cutting's time follows its evaluations, or that `combine`'s
   is in proportion to its curves.
-- That a count is quick if each cut has few places to fall, in tests/tight_counts.tests. With at most
-  w places and a count of d binary digits, that test allows 10 (w + 1) n d evaluations. The only
-  limit that's proved is 20kn.
+- That a count is quick if each cut has few places to fall, in tests/tight_counts.tests. With at
+  most w places and a count of d binary digits, that test allows 10 (w + 1) n d evaluations. The
+  only limit that's proved is 20kn.
 - plain/ has a plain version of every call but the replans and the cuttings, with the same answers
   proved of it, though for `cheapest_unexamined` only as `cheapest` calls it. Each real call gives
   that version's answers even on costs that break the condition, and the searches make just as many
