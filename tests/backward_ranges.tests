@@ -1,13 +1,11 @@
 // Ranges that move backward shouldn't make a search price nearly every allowed pair.
 import best_partners { Match, Range, cheapest_within }
 import random
+import ./helpers { distance, ranges_of }
 import ./tables { Shape, any_table, scan, uncrossed_table, up_to, wide_ranges, wide_sizes }
 
-fn distance(site: Int, depot: Int) -> Int { (site - depot).abs() }
-
 test "ranges that move both ways get a scan's answers" {
-  ends = [(0, 5), (1, 3), (0, 2), (2, 2), (0, 4)]
-  ranges = ends.map(((start, end)) => Range { start, end })
+  ranges = ranges_of([(0, 5), (1, 3), (0, 2), (2, 2), (0, 4)])
   matches = cheapest_within([10, 20, 30, 40, 45], [0, 15, 25, 35, 50], ranges, distance)
   expect matches.map(best => best.map(found => (Int(found.partner), found.cost)))
     == [some((1, 5)), some((1, 5)), some((1, 15)), none, some((3, 10))]

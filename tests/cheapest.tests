@@ -1,8 +1,7 @@
 import best_partners { Match, NoPartners, cheapest, cheapest_unexamined }
 import random
+import ./helpers { NoQuote, distance }
 import ./tables { Length, any_table, scan, uncrossed_table, up_to }
-
-fn distance(site: Int, depot: Int) -> Int { (site - depot).abs() }
 
 test "each site gets its nearest depot, and the earlier of two that tie" {
   matches = cheapest([1, 5, 6, 40], [0, 10, 10, 30], distance)
@@ -75,16 +74,14 @@ test "the lists can hold anything, and costs can be floats or tuples" {
   expect latest[0].partner == 1
 }
 
-data NoQuote {}
-
 test "the search stops at the cost function's first failure" {
   limit = each(1..=20)
   var evaluations = 0
   expect cheapest(up_to(9), up_to(12), (site, depot) => {
     evaluations += 1
-    if evaluations == limit { fail NoQuote {} }
+    if evaluations == limit { fail NoQuote { pair: (site, depot) } }
     distance(site, depot)
-  }) fails NoQuote {}
+  }) fails NoQuote { .. }
 
   expect evaluations == limit
 }

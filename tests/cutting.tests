@@ -1,5 +1,6 @@
 import best_partners { BadCutting, Cutting, Stretch, cheapest_cutting }
 import random
+import ./helpers { NoQuote }
 import ./stretch_tables {
   Costs, Few, expect_allowed, is_allowed, scan_all, stretch_table, try_all, unlimited, words,
 }
@@ -38,16 +39,14 @@ test "only the cheapest cutting's total has to fit" {
     == most - 1
 }
 
-data NoQuote { call: Int }
-
 test "a failure of the cost function stops the call" {
   var calls = 0
   failing = each(1..=20)
   expect cheapest_cutting(20, (start, end) => {
     calls += 1
-    if calls >= failing { fail NoQuote { call: calls } }
+    if calls >= failing { fail NoQuote { pair: (start, end) } }
     (end - start).pow(2) + 9
-  }, count: each(none, some(4))) fails NoQuote { call: _ }
+  }, count: each(none, some(4))) fails NoQuote { .. }
 
   expect calls == failing
 }

@@ -1,8 +1,9 @@
 import best_partners { BadCutting, Cutting, Range, cheapest_cutting, cheapest_cutting_within }
 import random
+import ./helpers { never_priced }
 import ./stretch_tables {
-  Costs, Few, expect_allowed, is_allowed, never_priced, scan_all, scan_exactly, some_starts,
-  stretch_table, try_all, unlimited,
+  Costs, Few, expect_allowed, is_allowed, scan_all, scan_exactly, some_starts, stretch_table,
+  try_all, unlimited,
 }
 
 const trillion = 1_000_000_000_000

@@ -1,5 +1,6 @@
 // Counts the evaluations on lists of a million. test/large_cutting.stet checks more of the answers.
-import best_partners { Range, cheapest_cutting, cheapest_cutting_within }
+import best_partners { cheapest_cutting, cheapest_cutting_within }
+import ./stretch_tables { with_lengths }
 
 const size = 1_000_000
 
@@ -30,11 +31,7 @@ test "so they are within ranges, and on costs that break the condition" {
   (shortest, longest, count) =
     each((3, 4, none), (2_000, 50_000, none), (2, size / 2, none), (2_000, 260_000, some(4)))
   bumps = each(1, 1_000_000_007)
-  ranges = List.filled_by(size, item => Range {
-    start: max(item + 1 - longest, 0),
-    end: max(item + 2 - shortest, 0),
-  })
-
+  ranges = with_lengths(size, shortest, longest)
   var evaluations = 0
   cutting = cheapest_cutting_within(size, ranges, (start, end) => {
     evaluations += 1

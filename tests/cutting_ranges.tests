@@ -1,14 +1,11 @@
 import best_partners { BadCutting, Range, cheapest_cutting_within, find_violation_within }
 import random
+import ./helpers { never_priced, ranges_of }
 import ./stretch_tables {
-  Costs, Few, expect_allowed, is_allowed, never_priced, scan_all, some_starts, stretch_table,
-  try_all, words,
+  Costs, Few, expect_allowed, is_allowed, scan_all, some_starts, stretch_table, try_all,
+  with_lengths, words,
 }
 import ./tables { up_to }
-
-fn ranges_of(pairs: [(Int, Int)]) -> List<Range> {
-  pairs.map(((start, end)) => Range { start, end })
-}
 
 fn line_cost(start: Int, end: Int) -> Int {
   letters = [3, 2, 2, 5]
@@ -26,14 +23,11 @@ test "lines break where they leave the least room" {
     == "0-2 at 0, 2-3 at 16, 3-4 at 1, for 17"
 }
 
-fn batches(size: Int) -> List<Range> {
-  List.filled_by(size, item => Range { start: max(0, item - 3), end: max(0, item - 1) })
-}
-
 test "batches have three or four items" {
-  expect cheapest_cutting_within(5, batches(5), never_priced) is none
-  expect words(cheapest_cutting_within(7, batches(7), (_, _) => 1)) == "0-3 at 1, 3-7 at 1, for 2"
-  expect words(cheapest_cutting_within(10, batches(10), (_, _) => 1))
+  expect cheapest_cutting_within(5, with_lengths(5, 3, 4), never_priced) is none
+  expect words(cheapest_cutting_within(7, with_lengths(7, 3, 4), (_, _) => 1))
+    == "0-3 at 1, 3-7 at 1, for 2"
+  expect words(cheapest_cutting_within(10, with_lengths(10, 3, 4), (_, _) => 1))
     == "0-3 at 1, 3-6 at 1, 6-10 at 1, for 3"
 }
 
@@ -47,7 +41,7 @@ test "bad ranges are refused before anything is priced" {
   expect cut_three([(0, 1)]) fails :wrong_range_count(1, 3)
   expect cut_three([(0, 9), (0, 1), (0, 1), (0, 1)]) fails :wrong_range_count(4, 3)
   expect cut_three([(0, 1), (0, 2), (0, 1)]) fails :backward(2)
-  expect cheapest_cutting_within(-1, batches(0), never_priced) fails :negative_size
+  expect cheapest_cutting_within(-1, with_lengths(0, 3, 4), never_priced) fails :negative_size
 
   bad = each((-1, 1), (2, 1), (3, 3), (-1, -1), (Int.min_value(), Int.max_value()))
   expect cut_three([(0, 1), bad, (0, 9)]) fails :out_of_bounds(1)

@@ -22,15 +22,15 @@ fn Layout.ranges(self, seed: u64) -> List<Range> {
   starts.map(start => Range { start, end: start + rng.below(@widest + 1) })
 }
 
-fn distance(item: Int, partner: Int) -> Int {
+fn scaled_distance(item: Int, partner: Int) -> Int {
   (item * (partner_count / item_count) - partner).abs()
 }
 
 test "the search is quick, wherever the ranges lie" (layout: Layout, seed: u64) {
   (ranges, partners) = (layout.ranges(seed), up_to(partner_count))
-  matches = cheapest_within(up_to(item_count), partners, ranges, distance)
+  matches = cheapest_within(up_to(item_count), partners, ranges, scaled_distance)
   for item, Range { start, end } in ranges {
-    nearest = partners[start..end].min_by(partner => distance(item, partner))
+    nearest = partners[start..end].min_by(partner => scaled_distance(item, partner))
     expect matches[item].map(found => Int(found.partner)) == nearest
   }
 }
@@ -40,7 +40,7 @@ test "the check is quick, wherever the ranges lie" (layout: Layout, seed: u64) {
   var evaluations = 0
   expect find_violation_within(up_to(item_count), partners, ranges, (item, partner) => {
     evaluations += 1
-    distance(item, partner)
+    scaled_distance(item, partner)
   }) is none
 
   // Nothing can cross in a range of one partner. Every other allowed pair has to be priced.

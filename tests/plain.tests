@@ -5,6 +5,7 @@ import best_partners {
 }
 import random
 import ../plain/plain
+import ./helpers { NoQuote }
 import ./tables {
   Length, Movement, Shape, any_table, some_ranges, uncrossed_table, up_to, wide_ranges, wide_sizes,
 }
@@ -34,10 +35,8 @@ fn with_nans(cost: Int) -> F64 {
   if cost % 11 == 0 { 0.0 / 0.0 } else { F64(cost) }
 }
 
-data NoQuote { item: Int, partner: Int }
-
 fn Road.quote(self, item: Int, partner: Int) -> Int {
-  if (item * 31 + partner) % 1009 == 1008 { fail NoQuote { item, partner } }
+  if (item * 31 + partner) % 1009 == 1008 { fail NoQuote { pair: (item, partner) } }
   @cost(item, partner)
 }
 

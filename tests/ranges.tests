@@ -1,9 +1,7 @@
 import best_partners { BadRanges, NotFinite, Range, cheapest_within }
 import random
+import ./helpers { distance, range }
 import ./tables { Length, Movement, any_table, scan, some_ranges, uncrossed_table, up_to }
-
-fn distance(site: Int, depot: Int) -> Int { (site - depot).abs() }
-fn range(start: Int, end: Int) -> Range { Range { start, end } }
 
 test "each site gets the nearest depot in its range, if it has any" {
   ranges = [range(1, 3), range(0, 0), range(1, 3), range(0, 1)]

@@ -1,11 +1,7 @@
 import best_partners { BadReplan, Match, NoPartners, cheapest, replan }
 import random
+import ./helpers { Margin, NoQuote, distance, never_priced }
 import ./tables { Length, any_table, scan, some_current, uncrossed_table, up_to }
-
-type Margin = Int where 0 <= it <= 12
-
-fn distance(site: Int, depot: Int) -> Int { (site - depot).abs() }
-fn never_priced(_site: Int, _depot: Int) -> Int { panic("nothing may be priced") }
 
 fn on_road(current: [Int?], margin: Int) -> List<(Int, Int)> {
   matches = replan([2, 10, 31], [0, 20, 40], current, margin, distance)
@@ -125,8 +121,6 @@ test "whatever the costs, it's the search and then at most one evaluation for ea
   expect matches == expected and priced == alone + extra
 }
 
-data NoQuote {}
-
 test "a replan stops at the cost function's first failure, in the search or after it" {
   (sites, depots, current) = (up_to(5), up_to(7), List<Int?>.filled(5, 6))
   var total = 0, evaluations = 0
@@ -138,9 +132,9 @@ test "a replan stops at the cost function's first failure, in the search or afte
   limit = each(1..=total)
   expect replan(sites, depots, current, 0, (site, depot) => {
     evaluations += 1
-    if evaluations == limit { fail NoQuote {} }
+    if evaluations == limit { fail NoQuote { pair: (site, depot) } }
     distance(site, depot)
-  }) fails NoQuote {}
+  }) fails NoQuote { .. }
 
   expect evaluations == limit
 }

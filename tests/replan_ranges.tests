@@ -1,15 +1,10 @@
 import best_partners { BadRanges, BadReplan, Match, Range, cheapest_within, replan_within }
 import random
+import ./helpers { Margin, NoQuote, distance, never_priced, range }
 import ./tables {
   Length, Movement, Shape, any_table, scan, some_current, some_ranges, uncrossed_table, up_to,
   wide_ranges, wide_sizes,
 }
-
-type Margin = Int where 0 <= it <= 12
-
-fn distance(site: Int, depot: Int) -> Int { (site - depot).abs() }
-fn never_priced(_site: Int, _depot: Int) -> Int { panic("nothing may be priced") }
-fn range(start: Int, end: Int) -> Range { Range { start, end } }
 
 fn on_road(current: [Int?], margin: Int) -> List<(Int, Int)?> {
   ranges = [range(0, 2), range(1, 3), range(3, 3)]
@@ -125,15 +120,13 @@ test "so it is on wide ranges that are searched in sections" {
   compare_with_search(ranges, width, 3, edit rng)
 }
 
-data NoQuote {}
-
 fn quote(site: Int, depot: Int) -> Int {
-  if site == 0 and depot == 3 { fail NoQuote {} }
+  if site == 0 and depot == 3 { fail NoQuote { pair: (site, depot) } }
   distance(site, depot)
 }
 
 test "a failure to price a current partner is passed on, though the search skips that pair" {
   (places, ranges) = (up_to(4), List.filled(4, range(0, 4)))
   expect replan_within(places, places, ranges, [2, 1, 2, 3], 0, quote).size == 4
-  expect replan_within(places, places, ranges, [3, 1, 2, 3], 0, quote) fails NoQuote {}
+  expect replan_within(places, places, ranges, [3, 1, 2, 3], 0, quote) fails NoQuote { .. }
 }

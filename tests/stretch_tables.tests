@@ -27,13 +27,15 @@ pub fn stretch_table(size: Int, costs: Costs, edit rng: random.Rng) -> Table {
   }
 }
 
-pub data Priced {}
-
-pub fn never_priced(_start: Int, _end: Int) -> Int { fail Priced {} }
-
-pub fn unlimited(size: Int) -> List<Range> {
-  List.filled_by(size, item => Range { start: 0, end: item + 1 })
+// The ranges that allow just the stretches with from `shortest` to `longest` items.
+pub fn with_lengths(size: Int, shortest: Int, longest: Int) -> List<Range> {
+  List.filled_by(size, item => Range {
+    start: max(item + 1 - longest, 0),
+    end: max(item + 2 - shortest, 0),
+  })
 }
+
+pub fn unlimited(size: Int) -> List<Range> { with_lengths(size, 1, size) }
 
 // Ranges that move forward, for stretches of some least and greatest lengths. Each end may stall,
 // and some ranges are empty, so that there are positions that no cutting can reach.
