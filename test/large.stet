@@ -3,15 +3,10 @@
 import best_partners { Match, Range, cheapest, cheapest_within, combine, replan, replan_within }
 import random
 import ../plain/plain
+import ./shared/confirm { confirm }
 
 const size = 1_000_000
 const sample_step = 49_999
-
-data Wrong { what: Text }
-
-fn confirm(holds: Bool, what: Str) {
-  if not holds { fail Wrong { what } }
-}
 
 fn rising(edit rng: random.Rng) -> List<Int> {
   List.filled_by(size, _ => rng.below(10 * size)).sorted()

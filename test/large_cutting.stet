@@ -2,14 +2,9 @@
 import best_partners {
   BadCutting, Cutting, Range, Stretch, cheapest_cutting, cheapest_cutting_within,
 }
+import ./shared/confirm { Wrong, confirm }
 
 const size = 1_000_000
-
-data Wrong { what: Text }
-
-fn confirm(holds: Bool, what: Str) {
-  if not holds { fail Wrong { what } }
-}
 
 fn squared(start: Int, end: Int, fee: Int) -> Int { (end - start) * (end - start) + fee }
 

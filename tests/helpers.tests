@@ -14,3 +14,11 @@ pub fn range(start: Int, end: Int) -> Range { Range { start, end } }
 pub fn ranges_of(ends: [(Int, Int)]) -> List<Range> {
   ends.map(((start, end)) => range(start, end))
 }
+
+pub type Pairs = List<(Int, Int)>
+
+// Notes that a pair was priced, and passes its cost on.
+pub fn logged(edit priced: Pairs, first: Int, second: Int, cost: Int) -> Int {
+  priced.push((first, second))
+  cost
+}

@@ -5,7 +5,7 @@ import best_partners {
 }
 import random
 import ../plain/plain
-import ./helpers { NoQuote }
+import ./helpers { NoQuote, Pairs, logged }
 import ./tables {
   Length, Movement, Shape, any_table, some_ranges, uncrossed_table, up_to, wide_ranges, wide_sizes,
 }
@@ -43,43 +43,46 @@ fn Road.quote(self, item: Int, partner: Int) -> Int {
 fn long_height() -> Int { each(1023, 1024, 2049, 3500) }
 fn long_width() -> Int { each(1, 40, 3000, 5000) }
 
+// Expects both versions to give the same answers, and returns the pairs that each one priced.
+fn compare(height: Int, width: Int, cost: fn(Int, Int) -> Int) -> (Pairs, Pairs) {
+  var priced = Pairs(), plainly_priced = Pairs()
+  (items, partners) = (up_to(height), up_to(width))
+  expect cheapest(items, partners, (a, b) => logged(edit priced, a, b, cost(a, b)))
+    == plain.cheapest(items, partners, (a, b) => logged(edit plainly_priced, a, b, cost(a, b)))
+
+  (priced, plainly_priced)
+}
+
+// The same within ranges, where it also expects that no forbidden pair is priced.
+fn compare_within(ranges: [Range], width: Int, cost: fn(Int, Int) -> Int) -> (Pairs, Pairs) {
+  var priced = Pairs(), plainly_priced = Pairs()
+  (items, partners) = (up_to(ranges.size), up_to(width))
+  expect cheapest_within(items, partners, ranges, (a, b) => logged(edit priced, a, b, cost(a, b)))
+    == plain.cheapest_within(items, partners, ranges, (a, b) => {
+      logged(edit plainly_priced, a, b, cost(a, b))
+    })
+
+  for (item, partner) in priced { expect ranges[item].start <= partner < ranges[item].end }
+  (priced, plainly_priced)
+}
+
 test "cheapest prices the same pairs, and gets the same answers" (
   height: Length,
   extra_width: Length,
   seed: u64,
 ) {
-  var rng = random.new(seed), priced = List<(Int, Int)>(), plainly_priced = List<(Int, Int)>()
-  (items, partners) = (up_to(height), up_to(1 + extra_width))
-  costs = any_table(items.size, partners.size, edit rng)
-  matches = cheapest(items, partners, (item, partner) => {
-    priced.push((item, partner))
-    costs[item][partner]
-  })
-
-  expect matches == plain.cheapest(items, partners, (item, partner) => {
-    plainly_priced.push((item, partner))
-    costs[item][partner]
-  })
-
+  var rng = random.new(seed)
+  costs = any_table(height, 1 + extra_width, edit rng)
+  (priced, plainly_priced) = compare(height, 1 + extra_width, (a, b) => costs[a][b])
   expect priced == plainly_priced
 }
 
 test "cheapest agrees on long lists, in as many evaluations" {
   set_time_limit(120s)
-  (items, partners) = (up_to(long_height()), up_to(long_width()))
-  road = Road.new(items.size, partners.size, u64(items.size * partners.size + each(0..3)))
-  var extra_evaluations = 0
-  matches = cheapest(items, partners, (item, partner) => {
-    extra_evaluations += 1
-    road.cost(item, partner)
-  })
-
-  expect matches == plain.cheapest(items, partners, (item, partner) => {
-    extra_evaluations -= 1
-    road.cost(item, partner)
-  })
-
-  expect extra_evaluations == 0
+  (height, width) = (long_height(), long_width())
+  road = Road.new(height, width, u64(height * width + each(0..3)))
+  (priced, plainly_priced) = compare(height, width, (a, b) => road.cost(a, b))
+  expect priced.size == plainly_priced.size
 }
 
 test "cheapest_unexamined agrees on costs that are NaN" {
@@ -111,60 +114,31 @@ test "cheapest_within prices the same pairs, and gets the same answers" (
   movement: Movement,
   seed: u64,
 ) {
-  var rng = random.new(seed), priced = List<(Int, Int)>(), plainly_priced = List<(Int, Int)>()
-  (items, partners) = (up_to(height), up_to(width))
+  var rng = random.new(seed)
   costs = any_table(height, width, edit rng)
   ranges = some_ranges(height, width, movement, edit rng)
-  matches = cheapest_within(items, partners, ranges, (item, partner) => {
-    priced.push((item, partner))
-    costs[item][partner]
-  })
-
-  expect matches == plain.cheapest_within(items, partners, ranges, (item, partner) => {
-    plainly_priced.push((item, partner))
-    costs[item][partner]
-  })
-
+  (priced, plainly_priced) = compare_within(ranges, width, (a, b) => costs[a][b])
   expect priced == plainly_priced
 }
 
 test "so it does when wide ranges move backward" (shape: Shape, seed: u64) {
   set_time_limit(120s)
-  var rng = random.new(seed), priced = List<(Int, Int)>(), plainly_priced = List<(Int, Int)>()
+  var rng = random.new(seed)
   (height, width) = wide_sizes(edit rng)
-  (items, partners, road) = (up_to(height), up_to(width), Road.new(height, width, seed))
-  ranges = wide_ranges(height, width, shape, edit rng)
-  matches = cheapest_within(items, partners, ranges, (item, partner) => {
-    priced.push((item, partner))
-    road.cost(item, partner)
-  })
-
-  expect matches == plain.cheapest_within(items, partners, ranges, (item, partner) => {
-    plainly_priced.push((item, partner))
-    road.cost(item, partner)
-  })
-
+  (ranges, road) = (wide_ranges(height, width, shape, edit rng), Road.new(height, width, seed))
+  (priced, plainly_priced) = compare_within(ranges, width, (a, b) => road.cost(a, b))
   expect priced == plainly_priced
 }
 
 // Here the items that take one section are enough to be answered in blocks.
 test "cheapest_within agrees on long lists whose wide ranges move backward" {
   set_time_limit(120s)
-  (items, partners, seed) = (up_to(3500), up_to(each(100, 600)), u64(each(0..2)))
-  var rng = random.new(seed), extra_evaluations = 0
-  ranges = wide_ranges(items.size, partners.size, each(Shape.all), edit rng)
-  road = Road.new(items.size, partners.size, seed)
-  matches = cheapest_within(items, partners, ranges, (item, partner) => {
-    extra_evaluations += 1
-    road.cost(item, partner)
-  })
-
-  expect matches == plain.cheapest_within(items, partners, ranges, (item, partner) => {
-    extra_evaluations -= 1
-    road.cost(item, partner)
-  })
-
-  expect extra_evaluations == 0
+  (height, width, seed) = (3500, each(100, 600), u64(each(0..2)))
+  var rng = random.new(seed)
+  ranges = wide_ranges(height, width, each(Shape.all), edit rng)
+  road = Road.new(height, width, seed)
+  (priced, plainly_priced) = compare_within(ranges, width, (a, b) => road.cost(a, b))
+  expect priced.size == plainly_priced.size
 }
 
 test "cheapest_within passes on the same failure, when several pairs fail" {
@@ -192,40 +166,19 @@ fn sliding_ranges(height: Int, width: Int, reach: Int, flaw: Flaw) -> List<Range
 
 test "cheapest_within agrees on long lists, in as many evaluations" {
   set_time_limit(120s)
-  (items, partners, reach) = (up_to(4200), up_to(each(40, 4000, 9000)), each(2, 700, 2500))
-  ranges = sliding_ranges(items.size, partners.size, reach, each(Flaw.all))
-  road = Road.new(items.size, partners.size, u64(partners.size + reach + each(0..3)))
-  var extra_evaluations = 0
-  matches = cheapest_within(items, partners, ranges, (item, partner) => {
-    expect ranges[item].start <= partner < ranges[item].end
-    extra_evaluations += 1
-    road.cost(item, partner)
-  })
-
-  expect matches == plain.cheapest_within(items, partners, ranges, (item, partner) => {
-    extra_evaluations -= 1
-    road.cost(item, partner)
-  })
-
-  expect extra_evaluations == 0
+  (height, width, reach) = (4200, each(40, 4000, 9000), each(2, 700, 2500))
+  ranges = sliding_ranges(height, width, reach, each(Flaw.all))
+  road = Road.new(height, width, u64(width + reach + each(0..3)))
+  (priced, plainly_priced) = compare_within(ranges, width, (a, b) => road.cost(a, b))
+  expect priced.size == plainly_priced.size
 }
 
 test "cheapest_within agrees when one partner outranks thousands before it" {
-  (items, bargain) = (up_to(6000), each(2500, 4000))
+  bargain = each(2500, 4000)
   ranges = sliding_ranges(6000, 6000, each(2000, 3500, 6000), :no_flaw)
-  costs = items.map(partner => if partner == bargain { -1_000_000_000 } else { 0 })
-  var extra_evaluations = 0
-  matches = cheapest_within(items, items, ranges, (item, partner) => {
-    extra_evaluations += 1
-    (item - partner).pow(2) + costs[partner]
-  })
-
-  expect matches == plain.cheapest_within(items, items, ranges, (item, partner) => {
-    extra_evaluations -= 1
-    (item - partner).pow(2) + costs[partner]
-  })
-
-  expect extra_evaluations == 0
+  fees = up_to(6000).map(partner => if partner == bargain { -1_000_000_000 } else { 0 })
+  (priced, plainly_priced) = compare_within(ranges, 6000, (a, b) => (a - b).pow(2) + fees[b])
+  expect priced.size == plainly_priced.size
 }
 
 // A table that meets the condition, apart from a few changed costs.

@@ -1,6 +1,6 @@
 import best_partners { BadReplan, Match, NoPartners, cheapest, replan }
 import random
-import ./helpers { Margin, NoQuote, distance, never_priced }
+import ./helpers { Margin, NoQuote, Pairs, distance, logged, never_priced }
 import ./tables { Length, any_table, scan, some_current, uncrossed_table, up_to }
 
 fn on_road(current: [Int?], margin: Int) -> List<(Int, Int)> {
@@ -96,20 +96,18 @@ test "whatever the costs, it's the search and then at most one evaluation for ea
   margin: Margin,
   seed: u64,
 ) {
-  var rng = random.new(seed), alone = List<(Int, Int)>(), priced = List<(Int, Int)>()
+  var rng = random.new(seed), alone = Pairs(), priced = Pairs()
   width = 1 + extra_width
   (costs, current) = (any_table(height, width, edit rng), some_current(height, width, edit rng))
   var expected = cheapest(up_to(height), up_to(width), (item, partner) => {
-    alone.push((item, partner))
-    costs[item][partner]
+    logged(edit alone, item, partner, costs[item][partner])
   })
 
   matches = replan(up_to(height), up_to(width), current, margin, (item, partner) => {
-    priced.push((item, partner))
-    costs[item][partner]
+    logged(edit priced, item, partner, costs[item][partner])
   })
 
-  var extra = List<(Int, Int)>()
+  var extra = Pairs()
   for item, row in costs {
     partner = current[item] else continue
     if partner != expected[item].partner { extra.push((item, partner)) }

@@ -1,6 +1,6 @@
 import best_partners { BadRanges, BadReplan, Match, Range, cheapest_within, replan_within }
 import random
-import ./helpers { Margin, NoQuote, distance, never_priced, range }
+import ./helpers { Margin, NoQuote, Pairs, distance, logged, never_priced, range }
 import ./tables {
   Length, Movement, Shape, any_table, scan, some_current, some_ranges, uncrossed_table, up_to,
   wide_ranges, wide_sizes,
@@ -72,22 +72,20 @@ test "no item pays more than the margin above a scan of its range, or moves for 
 }
 
 fn compare_with_search(ranges: [Range], width: Int, margin: Int, edit rng: random.Rng) {
-  var alone = List<(Int, Int)>(), priced = List<(Int, Int)>()
+  var alone = Pairs(), priced = Pairs()
   (items, partners) = (up_to(ranges.size), up_to(width))
   costs = any_table(items.size, width, edit rng)
   current = some_current(items.size, width, edit rng)
   var expected = cheapest_within(items, partners, ranges, (item, partner) => {
-    alone.push((item, partner))
-    costs[item][partner]
+    logged(edit alone, item, partner, costs[item][partner])
   })
 
   matches = replan_within(items, partners, ranges, current, margin, (item, partner) => {
     expect ranges[item].start <= partner < ranges[item].end
-    priced.push((item, partner))
-    costs[item][partner]
+    logged(edit priced, item, partner, costs[item][partner])
   })
 
-  var extra = List<(Int, Int)>()
+  var extra = Pairs()
   for item, row in costs {
     partner = current[item] else continue
     found = expected[item] else continue

@@ -5,44 +5,42 @@ import best_partners {
 }
 import random
 import best_partners/with_proofs
+import ./helpers { Pairs, logged }
 import ./stretch_tables { Costs, some_starts, stretch_table }
 import ./tables { Length, Movement, any_table, some_current, some_ranges, uncrossed_table, up_to }
-
-type Pairs = List<(Int, Int)>
-
-fn logged(costs: [List<Int>], item: Int, partner: Int, edit priced: Pairs) -> Int {
-  priced.push((item, partner))
-  costs[item][partner]
-}
 
 fn compare_searches(height: Int, width: Int, movement: Movement, seed: u64) {
   var rng = random.new(seed), priced = Pairs(), proved_priced = Pairs()
   (costs, items, partners) = (any_table(height, width, edit rng), up_to(height), up_to(width))
   ranges = some_ranges(height, width, movement, edit rng)
-  expect cheapest(items, partners, (a, b) => logged(costs, a, b, edit priced))
-    == with_proofs.cheapest(items, partners, (a, b) => logged(costs, a, b, edit proved_priced))
-  expect cheapest_unexamined(items, partners, (a, b) => logged(costs, a, b, edit priced))
+  expect cheapest(items, partners, (a, b) => logged(edit priced, a, b, costs[a][b]))
+    == with_proofs.cheapest(
+      items,
+      partners,
+      (a, b) => logged(edit proved_priced, a, b, costs[a][b]),
+    )
+  expect cheapest_unexamined(items, partners, (a, b) => logged(edit priced, a, b, costs[a][b]))
     == with_proofs.cheapest_unexamined(
       items,
       partners,
-      (a, b) => logged(costs, a, b, edit proved_priced),
+      (a, b) => logged(edit proved_priced, a, b, costs[a][b]),
     )
-  expect cheapest_within(items, partners, ranges, (a, b) => logged(costs, a, b, edit priced))
+  expect cheapest_within(items, partners, ranges, (a, b) => logged(edit priced, a, b, costs[a][b]))
     == with_proofs.cheapest_within(items, partners, ranges, (a, b) => {
-      logged(costs, a, b, edit proved_priced)
+      logged(edit proved_priced, a, b, costs[a][b])
     })
 
   (current, margin) = (some_current(height, width, edit rng), rng.below(5))
-  expect replan(items, partners, current, margin, (a, b) => logged(costs, a, b, edit priced))
+  expect replan(items, partners, current, margin, (a, b) => logged(edit priced, a, b, costs[a][b]))
     == with_proofs.replan(items, partners, current, margin, (a, b) => {
-      logged(costs, a, b, edit proved_priced)
+      logged(edit proved_priced, a, b, costs[a][b])
     })
 
   expect replan_within(items, partners, ranges, current, margin, (a, b) => {
-    logged(costs, a, b, edit priced)
+    logged(edit priced, a, b, costs[a][b])
   })
     == with_proofs.replan_within(items, partners, ranges, current, margin, (a, b) => {
-      logged(costs, a, b, edit proved_priced)
+      logged(edit proved_priced, a, b, costs[a][b])
     })
 
   expect priced == proved_priced
@@ -81,14 +79,19 @@ test "the checks price the same pairs in the same order, and name the same pairi
 
   (items, partners) = (up_to(height), up_to(width))
   ranges = some_ranges(height, width, movement, edit rng)
-  expect find_violation(items, partners, (a, b) => logged(costs, a, b, edit priced))
+  expect find_violation(items, partners, (a, b) => logged(edit priced, a, b, costs[a][b]))
     == with_proofs.find_violation(items, partners, (a, b) => {
-      logged(costs, a, b, edit proved_priced)
+      logged(edit proved_priced, a, b, costs[a][b])
     })
 
-  expect find_violation_within(items, partners, ranges, (a, b) => logged(costs, a, b, edit priced))
+  expect find_violation_within(
+    items,
+    partners,
+    ranges,
+    (a, b) => logged(edit priced, a, b, costs[a][b]),
+  )
     == with_proofs.find_violation_within(items, partners, ranges, (a, b) => {
-      logged(costs, a, b, edit proved_priced)
+      logged(edit proved_priced, a, b, costs[a][b])
     })
 
   expect priced == proved_priced
@@ -115,13 +118,22 @@ test "the cuttings price the same stretches in the same order, and are the same"
   var rng = random.new(seed), priced = Pairs(), proved_priced = Pairs()
   (table, ranges) = (stretch_table(size, costs, edit rng), some_starts(size, edit rng))
   count = each(none, some(rng.below(size + 2)))
-  expect cheapest_cutting(size, (a, b) => logged(table, b, a, edit priced), count)
-    == with_proofs.cheapest_cutting(size, (a, b) => logged(table, b, a, edit proved_priced), count)
-  expect cheapest_cutting_within(size, ranges, (a, b) => logged(table, b, a, edit priced), count)
+  expect cheapest_cutting(size, (a, b) => logged(edit priced, a, b, table[b][a]), count)
+    == with_proofs.cheapest_cutting(
+      size,
+      (a, b) => logged(edit proved_priced, a, b, table[b][a]),
+      count,
+    )
+  expect cheapest_cutting_within(
+    size,
+    ranges,
+    (a, b) => logged(edit priced, a, b, table[b][a]),
+    count,
+  )
     == with_proofs.cheapest_cutting_within(
       size,
       ranges,
-      (a, b) => logged(table, b, a, edit proved_priced),
+      (a, b) => logged(edit proved_priced, a, b, table[b][a]),
       count,
     )
   expect priced == proved_priced
