@@ -26,6 +26,13 @@ test "a tie takes least from the other curve" {
   expect combine([0, 1, 2], [0, 1, 2]).map(split => split.other_share) == [0, 0, 0, 1, 2]
 }
 
+test "a curve of one point gives no share, whichever one it is" {
+  expect combine([0, -3, -4, -2], [5]).map(split => (split.cost, split.other_share))
+    == [(5, 0), (2, 0), (1, 0), (3, 0)]
+  expect combine([5], [0, -3, 4, -2]).map(split => (split.cost, split.convex_share))
+    == [(5, 0), (2, 0), (9, 0), (3, 0)]
+}
+
 test "an empty curve covers no amount" {
   expect combine([], [1, 2]).is_empty() and combine([1, 2], []).is_empty()
 }

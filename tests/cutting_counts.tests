@@ -1,9 +1,9 @@
 import best_partners { BadCutting, Cutting, Range, cheapest_cutting, cheapest_cutting_within }
 import random
-import ./helpers { never_priced }
+import ./helpers { never_priced, ranges_of }
 import ./stretch_tables {
   Costs, Few, expect_allowed, is_allowed, scan_all, scan_exactly, some_starts, stretch_table,
-  try_all, unlimited,
+  try_all, unlimited, words,
 }
 
 const trillion = 1_000_000_000_000
@@ -26,6 +26,19 @@ test "refusals come in order, and before the none for a count that's too large" 
   expect cheapest_cutting_within(-1, too_few, never_priced, count: -1) fails :negative_size
   expect cheapest_cutting_within(3, too_few, never_priced, count: -1) fails :negative_count
   expect cheapest_cutting_within(3, too_few, never_priced, count: 4) fails :wrong_range_count(1, 3)
+}
+
+fn cut_past_dead_ends(count: Int?) -> Text {
+  // A cut at 1 or 2 leads nowhere.
+  ranges = ranges_of([(0, 1), (0, 1), (0, 1), (3, 4), (3, 4), (3, 6), (6, 7)])
+  words(cheapest_cutting_within(7, ranges, (start, end) => (end - start).pow(2) - 10, count))
+}
+
+test "cuts that lead nowhere are passed over, whatever the count" {
+  expect cut_past_dead_ends(3) == "0-3 at -1, 3-6 at -1, 6-7 at -9, for -11"
+  expect cut_past_dead_ends(each(some(4), none))
+    == "0-3 at -1, 3-4 at -9, 4-6 at -6, 6-7 at -9, for -25"
+  expect cut_past_dead_ends(each(2, 5)) == "none"
 }
 
 test "with each count, the cutting is the one that trying them all gives" (size: Few, seed: u64) {

@@ -1,7 +1,8 @@
 // A search mustn't answer once it has been given a cost that's infinite or NaN.
-import best_partners { NotFinite, Range, cheapest, cheapest_within }
+import best_partners { NotFinite, Range, cheapest, cheapest_within, find_violation_within }
 import random
 import best_partners/with_proofs
+import ./helpers { ranges_of }
 import ./tables { Movement, some_ranges, up_to }
 
 fn refusal<T, E>(search: fn() -> T fails NotFinite | E) -> (Int, Int)? fails E {
@@ -30,6 +31,12 @@ test "an infinite cost that the ranges forbid is never seen" {
   ranges = [Range { start: 2, end: 3 }, Range { start: 3, end: 4 }]
   matches = cheapest_within(sites, depots, ranges, within_reach).filter_map(best => best)
   expect matches.map(found => (found.partner, found.cost)) == [(2, 2.0), (3, 2.0)]
+}
+
+test "in a range of one partner, the check passes over a NaN that a search refuses" {
+  (costs, ranges) = ([[1.0, 0.0 / 0.0], [2.0, 3.0]], ranges_of([(1, 2), (0, 2)]))
+  expect find_violation_within(costs, [0, 1], ranges, (row, at) => row[at]) is none
+  expect refusal(() => cheapest_within(costs, [0, 1], ranges, (row, at) => row[at])) == (0, 1)
 }
 
 test "NaN and minus infinity are refused" {

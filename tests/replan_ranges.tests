@@ -1,6 +1,6 @@
 import best_partners { BadRanges, BadReplan, Match, Range, cheapest_within, replan_within }
 import random
-import ./helpers { Margin, NoQuote, Pairs, distance, logged, never_priced, range }
+import ./helpers { Margin, NoQuote, Pairs, distance, logged, never_priced, range, ranges_of }
 import ./tables {
   Length, Movement, Shape, any_table, scan, some_current, some_ranges, uncrossed_table, up_to,
   wide_ranges, wide_sizes,
@@ -18,6 +18,14 @@ test "a site stays or moves within its range, and gets none if that's empty" {
 
 test "no margin lets a site keep a depot outside its range" {
   expect on_road([2, 0, 2], each(0, Int.max_value())) == [some((0, 2)), some((1, 10)), none]
+}
+
+test "sites stay or move within ranges that move both ways" {
+  (sites, depots) = ([10, 20, 30, 40, 45], [0, 15, 25, 35, 50])
+  ranges = ranges_of([(0, 5), (1, 3), (0, 2), (2, 2), (0, 4)])
+  matches = replan_within(sites, depots, ranges, [0, 2, 0, 2, 4], 5, distance)
+  expect matches.map(best => best.map(found => (Int(found.partner), found.cost)))
+    == [some((0, 10)), some((2, 5)), some((1, 15)), none, some((3, 10))]
 }
 
 test "with no partners, a new item gets none" {

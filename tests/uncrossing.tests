@@ -34,6 +34,18 @@ test "sites that are out of order are named, with the four costs" {
     }
 }
 
+test "of several violations, it names one with the earliest partners" {
+  // The first two items also break the condition, but only at the last two partners.
+  expect find_violation([[0, 0, 0], [0, 0, 5], [0, 1, 6]], up_to(3), (row, at) => Int(row[at]))
+    == Violation<Int> {
+      uncrossed: (
+        Pairing { item: 1, partner: 0, cost: 0 },
+        Pairing { item: 2, partner: 1, cost: 1 },
+      ),
+      crossed: (Pairing { item: 1, partner: 1, cost: 0 }, Pairing { item: 2, partner: 0, cost: 0 }),
+    }
+}
+
 test "nothing can cross in a list of fewer than two" {
   short = up_to(each(0, 1))
   expect find_violation(short, up_to(3), (a, b) => a * b) is none
