@@ -1,6 +1,6 @@
 #!/bin/sh
 # A caller can prove how many answers it gets, and that it doesn't fail or panic.
-. test/importers/release.sh
+. test/shared/importer.sh
 
 releases claim_on_the_caller "3" <<'END'
 import local/best_partners { cheapest }

@@ -1,6 +1,6 @@
 #!/bin/sh
-# A program that has a claim of its own can be proved and released.
-. test/importers/release.sh
+# A program can be proved and released if its only claim has nothing to do with the package's calls.
+. test/shared/importer.sh
 
 releases squared "[(0, 4), (0, 100), (2, 81)]" <<'END'
 import local/best_partners { cheapest }

@@ -1,7 +1,8 @@
 #!/bin/sh
-# Every call, with every kind of cost function, lets its caller prove what doesn't rely on an answer.
-. test/importers/release.sh
-. test/importers/callers.sh
+# The searches and checks, with every kind of cost function, let a caller prove what doesn't
+# rely on an answer.
+. test/shared/importer.sh
+. test/shared/search_callers.sh
 
 releases kinds_of_function "$right
 $right

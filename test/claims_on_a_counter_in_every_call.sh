@@ -2,7 +2,7 @@
 # With every call that takes a cost function, a program can prove what that function's own variable
 # comes to. The prover has to see each call of the function for that, so this fails if the package
 # hands it to a recursion. Every argument is a parameter, so that no path is left out.
-. test/importers/release.sh
+. test/shared/importer.sh
 may_save=true
 
 # `counted NAME ARGUMENTS` prints a function that counts the evaluations of that call.

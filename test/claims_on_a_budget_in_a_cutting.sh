@@ -1,6 +1,6 @@
 #!/bin/sh
 # A cutting with a count lets a program release a claim about a variable that its cost function edits.
-. test/importers/release.sh
+. test/shared/importer.sh
 may_save=true
 
 releases budget "0-1, 1-2, 2-3, 3-5, for 15

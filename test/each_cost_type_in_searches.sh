@@ -1,7 +1,8 @@
 #!/bin/sh
-# Every call, with every kind of cost, lets its caller prove what doesn't rely on an answer.
-. test/importers/release.sh
-. test/importers/callers.sh
+# The searches and checks, with every kind of cost, let a caller prove what doesn't rely on
+# an answer.
+. test/shared/importer.sh
+. test/shared/search_callers.sh
 
 releases kinds_of_cost "$right
 $right

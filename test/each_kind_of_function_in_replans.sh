@@ -1,6 +1,6 @@
 #!/bin/sh
 # Both replans, with every kind of cost function, let a caller prove what doesn't rely on an answer.
-. test/importers/release.sh
+. test/shared/importer.sh
 
 releases replans "[1, 1, 1] [1, 1]
 [1, 1, 1] [1, 1]

@@ -1,6 +1,6 @@
 #!/bin/sh
 # A program can rely on the answers for float costs too, though a search may refuse those.
-. test/importers/release.sh
+. test/shared/importer.sh
 
 cd "$work/empty" || exit 1
 cat > src/main.stet <<'END'

@@ -1,6 +1,6 @@
 #!/bin/sh
 # Both cuttings, with every kind of cost function, let a caller prove what doesn't rely on an answer.
-. test/importers/release.sh
+. test/shared/importer.sh
 
 releases cuttings "15 15 17
 15 15 17

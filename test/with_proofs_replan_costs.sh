@@ -1,6 +1,6 @@
 #!/bin/sh
 # A program can rely on a replan's partners and costs in its own claims.
-. test/importers/release.sh
+. test/shared/importer.sh
 
 cd "$work/empty" || exit 1
 cat > src/main.stet <<'END'

@@ -1,6 +1,6 @@
 #!/bin/sh
 # A program can rely on the answers in its own claims, in the way that README.md shows.
-. test/importers/release.sh
+. test/shared/importer.sh
 
 cd "$work/empty" || exit 1
 cat > src/main.stet <<'END'

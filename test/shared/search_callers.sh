@@ -1,4 +1,4 @@
-# What the programs in any_cost.sh and any_function.sh share.
+# What the programs in the two scripts each_*_in_searches.sh share.
 
 # Each call is made from a function that has a claim, so the prover reads its way into the package.
 callers='
