@@ -3,27 +3,10 @@
 # comes to. The prover has to see each call of the function for that, so this fails if the package
 # hands it to a recursion. Every argument is a parameter, so that no path is left out.
 . test/shared/importer.sh
-may_save=true
+. test/shared/counting.sh
 
 # `counted NAME ARGUMENTS` prints a function that counts the evaluations of that call.
-# COST in the arguments stands for the cost function.
-counted() {
-  cat <<END
-fn with_$1(given: Given) -> Int {
-  claim if succeeds { result >= 0 }
-
-  var calls = 0
-  _ = $1(${2%COST*}(a, b) => {
-    invariant calls >= 0
-
-    calls += 1
-    (a - b).abs()
-  }${2#*COST})
-
-  calls
-}
-END
-}
+counted() { counting "with_$1(given: Given)" ">= 0" "$1($2)" "(a - b).abs()"; }
 
 header='import local/best_partners {
   Range, cheapest, cheapest_cutting, cheapest_cutting_within, cheapest_unexamined, cheapest_within,

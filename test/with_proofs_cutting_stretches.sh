@@ -2,8 +2,7 @@
 # A program can rely on a cutting's count, ranges and costs in its own claims.
 . test/shared/importer.sh
 
-cd "$work/empty" || exit 1
-cat > src/main.stet <<'END'
+releases_with_proofs cutting_stretches "[3, 7]" <<'END'
 import local/best_partners { Cutting, Range }
 import local/best_partners/with_proofs
 
@@ -27,4 +26,4 @@ fn main() {
 }
 END
 
-stet release -o out/main && [ "$(out/main)" = "[3, 7]" ]
+exit $status

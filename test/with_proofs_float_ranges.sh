@@ -2,8 +2,7 @@
 # A program can rely on the answers for float costs too, though a search may refuse those.
 . test/shared/importer.sh
 
-cd "$work/empty" || exit 1
-cat > src/main.stet <<'END'
+releases_with_proofs float_ranges "[1, 0]" <<'END'
 import local/best_partners { Match, Range }
 import local/best_partners/with_proofs
 
@@ -25,4 +24,4 @@ fn main() {
 }
 END
 
-stet release -o out/main && [ "$(out/main)" = "[1, 0]" ]
+exit $status

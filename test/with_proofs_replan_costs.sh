@@ -2,8 +2,7 @@
 # A program can rely on a replan's partners and costs in its own claims.
 . test/shared/importer.sh
 
-cd "$work/empty" || exit 1
-cat > src/main.stet <<'END'
+releases_with_proofs replan_costs "[0, 1, 1]" <<'END'
 import local/best_partners { Match }
 import local/best_partners/with_proofs
 
@@ -24,4 +23,4 @@ fn tomorrow(sites: [Km], depots: [Km], today: [Int?]) -> List<Match<Int>> {
 fn main() { Console.print("{tomorrow([2, 10, 31], [0, 20, 40], [1, 1, 1]).map(it => it.partner)}") }
 END
 
-stet release -o out/main && [ "$(out/main)" = "[0, 1, 1]" ]
+exit $status

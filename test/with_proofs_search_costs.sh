@@ -2,8 +2,7 @@
 # A program can rely on the answers in its own claims, in the way that README.md shows.
 . test/shared/importer.sh
 
-cd "$work/empty" || exit 1
-cat > src/main.stet <<'END'
+releases_with_proofs search_costs "[0, 0, 2]" <<'END'
 import local/best_partners { Match }
 import local/best_partners/with_proofs
 
@@ -24,4 +23,4 @@ fn nearest(sites: [Km], depots: [Km]) -> List<Match<Int>> {
 fn main() { Console.print("{nearest([2, 10, 31], [0, 20, 40]).map(found => found.partner)}") }
 END
 
-stet release -o out/main && [ "$(out/main)" = "[0, 0, 2]" ]
+exit $status
