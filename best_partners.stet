@@ -10,14 +10,15 @@
 
 pub module
 
-import ./convolution
+import ./combining/search as combining
+import ./combining/terms/promises { is_convex }
 import ./exact
 import ./prices { Prices, unlimited }
 import ./smawk
-import ./splits { is_convex }
 import ./stretches
 
-part curves, cutting, finite, ranges, replan, sections, uncrossing
+part combining/calls
+part cutting, finite, ranges, replan, sections, uncrossing
 part proofs/ranges, proofs/replan, proofs/sections, proofs/uncrossing
 
 // An item's best partner: `partner` is its position in the partners, and `cost` is what it costs.

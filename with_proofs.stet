@@ -9,8 +9,8 @@ import ./best_partners {
   BadCurves, BadCutting, BadRanges, BadReplan, Cutting, Match, NoPartners, NotFinite, Range, Split,
   Violation, are_forward,
 }
+import ./combining/terms/promises { is_cheapest_split, is_convex, least_cost_overflows }
 import ./smawk
-import ./splits { is_cheapest_split, is_convex, least_cost_overflows }
 
 pub fn cheapest<Item, Partner, Cost: Ordered + Addable, E>(
   items: [Item],

@@ -3,12 +3,12 @@
 
 import parallel
 import cpu/simd512
-import ./best_partners { BadCurves, Match, Range, Split }
-import ./proofs/convex { strides_grow }
-import ./smawk
-import ./splits { is_cheapest_split, is_convex, least_cost_overflows }
+import ../best_partners { BadCurves, Match, Range, Split }
+import ./lemmas/convex { strides_grow }
+import ../smawk
+import ./terms/promises { is_cheapest_split, is_convex, least_cost_overflows }
 
-part proofs/convolution
+part terms/search, lemmas/search
 
 // Sums of costs below this size fit in an Int, with room above them to rank the impossible splits.
 const small_limit = 1 << 61
@@ -26,7 +26,7 @@ inline fn overshoot(convex: [Int], convex_share: Int) -> Int {
 }
 
 // Combines a convex curve with another by SMAWK alone, in sums that can't overflow.
-internal fn combine_any<proving>(convex: [Int], other: [Int]) -> List<Split> fails BadCurves {
+pub fn combine_any<proving>(convex: [Int], other: [Int]) -> List<Split> fails BadCurves {
   proved require if proving > 0 { is_convex(convex) }
   claim if proving > 0 and fails {
     fails :overflow(amount) and least_cost_overflows(convex, other, amount)
@@ -96,13 +96,13 @@ inline fn wide_rank(convex: [Int], other: [Int], amount: Int, share: Size) -> i1
   i128(cost) + try other.get(share)
 }
 
-internal fn is_small(curve: [Int]) -> Bool {
+pub fn is_small(curve: [Int]) -> Bool {
   claim if result { are_small(curve) }
 
   all_parts(curve, part => has_small_costs(part))
 }
 
-internal fn is_small_and_convex<proving>(curve: [Int]) -> Bool {
+pub fn is_small_and_convex<proving>(curve: [Int]) -> Bool {
   claim if proving > 0 and result { are_small(curve) and is_convex(curve) }
 
   passed = all_parts(curve, part => has_small_costs(part) and has_growing_steps<proving>(part))
@@ -151,7 +151,7 @@ simd fn has_growing_steps<proving>(part: [Int]) -> Bool {
 // Combines a convex curve with another, if both are small. SMAWK splits one amount in each
 // `stretch`, and the rest are found by halving. That looks at a share once for each halving, but
 // it's quicker, since it can use vectors and every core.
-internal fn combine_small<proving>(
+pub fn combine_small<proving>(
   convex: [Int],
   other: [Int],
   stretch: Size = job_size,

@@ -1,5 +1,5 @@
 // Why a convex curve's splits meet the uncrossing condition. Both versions of `combine` use this.
-import ../splits { is_convex }
+import ../terms/promises { is_convex }
 
 proof fn steps_grow(curve: [Int], low: Int, high: Int) {
   require is_convex(curve), 0 <= low <= high < curve.size - 1

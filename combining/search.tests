@@ -1,5 +1,5 @@
 import random
-import ./plain/plain
+import ../plain/plain
 
 type Length = Int where 1 <= it <= 90
 type Stretch = Int where 1 <= it <= 200

@@ -1,4 +1,4 @@
-// The terms of the claims about combining two curves.
+// The terms of what `combine` promises. The promises themselves are on `with_proofs.combine`.
 
 pub spec fn is_convex(curve: [Int]) -> Bool {
   every at in 1..curve.size - 1 { 2 * curve[at] <= curve[at - 1] + curve[at + 1] }

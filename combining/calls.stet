@@ -1,4 +1,4 @@
-// Combines two cost curves, which is also known as min-plus convolution.
+// The call that combines two cost curves, which is also known as min-plus convolution.
 
 part of best_partners
 
@@ -33,12 +33,12 @@ pub fn combine(convex: [Int], other: [Int]) -> List<Split> fails BadCurves {
 }
 
 internal inline fn split_all<proving>(convex: [Int], other: [Int]) -> List<Split> fails BadCurves {
-  if convolution.is_small_and_convex<proving>(convex) and convolution.is_small(other) {
-    return convolution.combine_small<proving>(convex, other)
+  if combining.is_small_and_convex<proving>(convex) and combining.is_small(other) {
+    return combining.combine_small<proving>(convex, other)
   }
 
   check_convex(convex)
-  convolution.combine_any<proving>(convex, other)
+  combining.combine_any<proving>(convex, other)
 }
 
 fn check_convex(curve: [Int]) fails BadCurves {
