@@ -16,7 +16,7 @@ const small_limit = 1 << 61
 // How many points a core takes at a time.
 const job_size = 1 << 16
 
-// How many jobs share the search for the stretches' bounds.
+// How many jobs share the search for the batches' bounds.
 type JobCount = Int where 1 <= it <= 8
 
 // How far a share lies outside the convex curve. Impossible splits are ranked by this, after all
@@ -148,15 +148,11 @@ simd fn has_growing_steps<proving>(part: [Int]) -> Bool {
   bends == 0
 }
 
-// Combines a convex curve with another, if both are small. SMAWK splits one amount in each
-// `stretch`, and the rest are found by halving. That looks at a share once for each halving, but
+// Combines a convex curve with another, if both are small. SMAWK splits the first of every `batch`
+// amounts, and the rest are found by halving. That looks at a share once for each halving, but
 // it's quicker, since it can use vectors and every core.
-pub fn combine_small<proving>(
-  convex: [Int],
-  other: [Int],
-  stretch: Size = job_size,
-) -> List<Split> {
-  require stretch > 0
+pub fn combine_small<proving>(convex: [Int], other: [Int], batch: Size = job_size) -> List<Split> {
+  require batch > 0
   proved require if proving > 0 { is_convex(convex) and are_small(convex) and are_small(other) }
   claim result.size == amount_count(convex, other)
   claim if proving > 0 { are_cheapest(convex, other, 0, result) }
@@ -164,28 +160,28 @@ pub fn combine_small<proving>(
   if convex.is_empty() or other.is_empty() { return [] }
   count = convex.size + other.size - 1
   var splits = List.filled(count, Split { convex_share: 0, other_share: 0, cost: 0 })
-  if count <= stretch {
+  if count <= batch {
     halve<proving>(convex, other, 0, 0, other.size - 1, edit splits)
     return splits
   }
 
-  bounds = share_bounds<proving>(convex, other, stretch)
-  splits.parallel_chunks(stretch, (first, edit part) => {
-    // The stretches are proved as if they ran in order.
+  bounds = share_bounds<proving>(convex, other, batch)
+  splits.parallel_chunks(batch, (first, edit part) => {
+    // The batches are proved as if they ran in order.
     invariant if proving > 0 {
       every amount in 0..min(first, count) { is_right(convex, other, amount, splits[amount]) }
     }
 
     proof if proving > 0 {
-      stretch_is_bounded(convex, other, stretch, bounds, first, part.size)
+      batch_is_bounded(convex, other, batch, bounds, first, part.size)
     }
 
     halve<proving>(
       convex,
       other,
       first,
-      bounds[first / stretch],
-      bounds[first / stretch + 1],
+      bounds[first / batch],
+      bounds[first / batch + 1],
       edit part,
     )
   })
@@ -193,40 +189,40 @@ pub fn combine_small<proving>(
   splits
 }
 
-// The amounts of stretch k take from bounds[k] to bounds[k + 1] of `other`.
-fn share_bounds<proving>(convex: [Int], other: [Int], stretch: Size) -> List<Size> {
-  require convex.size > 0, other.size > 0, 0 < stretch < convex.size + other.size - 1
+// The amounts of batch k take from bounds[k] to bounds[k + 1] of `other`.
+fn share_bounds<proving>(convex: [Int], other: [Int], batch: Size) -> List<Size> {
+  require convex.size > 0, other.size > 0, 0 < batch < convex.size + other.size - 1
   proved require if proving > 0 { is_convex(convex) and are_small(convex) and are_small(other) }
-  claim result.size == (convex.size + other.size - 2) / stretch + 2
-  claim if proving > 0 { are_bounds(convex, other, stretch, result) }
+  claim result.size == (convex.size + other.size - 2) / batch + 2
+  claim if proving > 0 { are_bounds(convex, other, batch, result) }
 
   // Each job searches its own shares, for every row. There are only a few, so the work stays
   // linear.
-  (rows, jobs) = ((convex.size + other.size - 2) / stretch, min(other.size.ceil_div(stretch), 8))
+  (rows, jobs) = ((convex.size + other.size - 2) / batch, min(other.size.ceil_div(batch), 8))
   proof if proving > 0 {
-    prove 0 < rows and rows * stretch < amount_count(convex, other) and 0 < jobs <= other.size
+    prove 0 < rows and rows * batch < amount_count(convex, other) and 0 < jobs <= other.size
     jobs_share_all(other.size, jobs)
   }
 
   found = parallel.filled_by(jobs, job => {
-    best_of_shares<proving>(convex, other, job_shares(other.size, jobs, job), rows, stretch)
+    best_of_shares<proving>(convex, other, job_shares(other.size, jobs, job), rows, batch)
   })
 
   var bounds: List<Size> = [0]
   for row in 0..rows {
     invariant bounds.size == row + 1 and bounds[0] == 0
     invariant if proving > 0 {
-      every done in 1..row + 1 { bounds[done] == best_share(convex, other, done * stretch) }
+      every done in 1..row + 1 { bounds[done] == best_share(convex, other, done * batch) }
     }
 
     proof if proving > 0 {
-      prove 0 < (row + 1) * stretch <= rows * stretch
+      prove 0 < (row + 1) * batch <= rows * batch
       prove every job in 0..jobs {
         found[job].size == rows
           and is_best_of(
             convex,
             other,
-            (row + 1) * stretch,
+            (row + 1) * batch,
             job_shares(other.size, jobs, job),
             found[job][row],
           )
@@ -239,7 +235,7 @@ fn share_bounds<proving>(convex: [Int], other: [Int], stretch: Size) -> List<Siz
         is_best_of(
           convex,
           other,
-          (row + 1) * stretch,
+          (row + 1) * batch,
           Range { start: 0, end: job_shares(other.size, jobs, job - 1).end },
           best,
         )
@@ -249,7 +245,7 @@ fn share_bounds<proving>(convex: [Int], other: [Int], stretch: Size) -> List<Siz
     }
 
     proof if proving > 0 {
-      least_is_best(convex, other, 2 * small_limit, (row + 1) * stretch, best.partner)
+      least_is_best(convex, other, 2 * small_limit, (row + 1) * batch, best.partner)
     }
 
     bounds.push(best.partner)
@@ -265,13 +261,13 @@ fn job_shares(share_count: Size, jobs: JobCount, job: Int) -> Range {
   Range { start: job * share_count / jobs, end: (job + 1) * share_count / jobs }
 }
 
-// Finds the best of some shares for the amounts stretch, 2 * stretch and so on.
+// Finds the best of some shares for the amounts batch, 2 * batch and so on.
 fn best_of_shares<proving>(
   convex: [Int],
   other: [Int],
   shares: Range,
   rows: Size,
-  stretch: Size,
+  batch: Size,
 ) -> List<Match<Int>> {
   require rows > 0
   proved require if proving > 0 {
@@ -279,14 +275,12 @@ fn best_of_shares<proving>(
       and are_small(convex)
       and are_small(other)
       and 0 <= shares.start < shares.end <= other.size
-      and 0 < rows * stretch < amount_count(convex, other)
+      and 0 < rows * batch < amount_count(convex, other)
   }
 
   claim if proving > 0 { result.size == rows }
   claim if proving > 0 {
-    every row, found in result {
-      is_best_of(convex, other, (row + 1) * stretch, shares, found)
-    }
+    every row, found in result { is_best_of(convex, other, (row + 1) * batch, shares, found) }
   }
 
   table = smawk.unlimited_table<proving, Int>(rows, shares)
@@ -295,25 +289,25 @@ fn best_of_shares<proving>(
       convex,
       other,
       2 * small_limit,
-      stretch,
-      stretch,
+      batch,
+      batch,
       table.model,
-      (row, share) => small_rank(convex, other, row, stretch, share),
+      (row, share) => small_rank(convex, other, row, batch, share),
     )
   }
 
   smawk.row_minima(
     table,
     _ => smawk.any_column,
-    (row, share) => small_rank(convex, other, row, stretch, share),
+    (row, share) => small_rank(convex, other, row, batch, share),
     (_, share) => other.prefetch(share),
     found => found,
   )
 }
 
-// Like `wide_rank`, for small costs, and the amount that ends `row + 1` stretches.
-inline fn small_rank(convex: [Int], other: [Int], row: Int, stretch: Size, share: Size) -> Int? {
-  rest = (try Size.of(try row.checked_mul(stretch))) + stretch - share
+// Like `wide_rank`, for small costs, and the amount that ends `row + 1` batches.
+inline fn small_rank(convex: [Int], other: [Int], row: Int, batch: Size, share: Size) -> Int? {
+  rest = (try Size.of(try row.checked_mul(batch))) + batch - share
   cost = convex.get(rest) else return 2 * small_limit + overshoot(convex, rest)
   cost.checked_add(try other.get(share))
 }

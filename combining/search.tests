@@ -2,7 +2,7 @@ import random
 import ../plain/plain
 
 type Length = Int where 1 <= it <= 90
-type Stretch = Int where 1 <= it <= 200
+type BatchSize = Int where 1 <= it <= 200
 
 // Slopes and bumps this small make for many ties.
 fn convex_curve(size: Int, edit rng: random.Rng) -> List<Int> {
@@ -20,17 +20,17 @@ fn bumpy_curve(size: Int, edit rng: random.Rng) -> List<Int> {
   List.filled_by(size, at => slope * at + rng.below(height))
 }
 
-test "both ways agree with the plain version, whatever the stretch" (
+test "both ways agree with the plain version, whatever the batches' size" (
   convex_size: Length,
   other_size: Length,
-  stretch: Stretch,
+  batch: BatchSize,
   seed: u64,
 ) {
   var rng = random.new(seed)
   (convex, other) = (convex_curve(convex_size, edit rng), bumpy_curve(other_size, edit rng))
   expected = plain.combine(convex, other)
-  expect combine_small<0>(convex, other, stretch) == expected
-  expect combine_small<0>(convex, other, 1 + stretch % 8) == expected
+  expect combine_small<0>(convex, other, batch) == expected
+  expect combine_small<0>(convex, other, 1 + batch % 8) == expected
   expect combine_any<0>(convex, other) == expected
 }
 

@@ -78,24 +78,24 @@ proof fn jobs_share_all(share_count: Size, jobs: JobCount) {
   }
 }
 
-proof fn stretch_is_bounded(
+proof fn batch_is_bounded(
   convex: [Int],
   other: [Int],
-  stretch: Int,
+  batch: Int,
   bounds: [Size],
   first: Int,
   size: Int,
 ) {
-  spec (at, count) = (first / stretch, amount_count(convex, other))
+  spec (at, count) = (first / batch, amount_count(convex, other))
 
-  require is_convex(convex), are_bounds(convex, other, stretch, bounds)
-  require first >= 0, first % stretch == 0, 0 < size <= stretch, first + size <= count
+  require is_convex(convex), are_bounds(convex, other, batch, bounds)
+  require first >= 0, first % batch == 0, 0 < size <= batch, first + size <= count
 
   claim 0 <= at < bounds.size - 1 and bounds[at] <= best_share(convex, other, first)
   claim best_share(convex, other, first + size - 1) <= bounds[at + 1] < other.size
 
-  if at < (count - 1) / stretch {
-    best_moves_forward(convex, other, first + size - 1, (at + 1) * stretch)
+  if at < (count - 1) / batch {
+    best_moves_forward(convex, other, first + size - 1, (at + 1) * batch)
   }
 }
 

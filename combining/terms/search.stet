@@ -108,14 +108,14 @@ spec fn is_best_of(
     and found.cost == rank(convex, other, 2 * small_limit, amount, found.partner)
 }
 
-// Each bound is the best share of a stretch's first amount, and the last is the largest share.
-spec fn are_bounds(convex: [Int], other: [Int], stretch: Int, bounds: [Size]) -> Bool {
-  stretch > 0
-    and bounds.size == (amount_count(convex, other) - 1) / stretch + 2
+// Each bound is the best share of a batch's first amount, and the last is the largest share.
+spec fn are_bounds(convex: [Int], other: [Int], batch: Int, bounds: [Size]) -> Bool {
+  batch > 0
+    and bounds.size == (amount_count(convex, other) - 1) / batch + 2
     and bounds.size >= 2
     and bounds[0] == 0
     and bounds[bounds.size - 1] == other.size - 1
-    and every at in 1..bounds.size - 1 { bounds[at] == best_share(convex, other, at * stretch) }
+    and every at in 1..bounds.size - 1 { bounds[at] == best_share(convex, other, at * batch) }
 }
 
 // The search's costs are the ranks of the amounts `first`, `first + stride` and so on.
