@@ -12,13 +12,14 @@ pub module
 
 import ./combining/search as combining
 import ./combining/terms/promises { is_convex }
+import ./cutting/lemmas/terms_agree { count_needs_room, outcomes_agree }
+import ./cutting/search as cutting
+import ./cutting/terms/promises as prices { Prices, is_int, unlimited }
 import ./exact
-import ./prices { Prices, unlimited }
 import ./smawk
-import ./stretches
 
-part combining/calls
-part cutting, finite, ranges, replan, sections, uncrossing
+part combining/calls, cutting/calls
+part finite, ranges, replan, sections, uncrossing
 part proofs/ranges, proofs/replan, proofs/sections, proofs/uncrossing
 
 // An item's best partner: `partner` is its position in the partners, and `cost` is what it costs.

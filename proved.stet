@@ -6,13 +6,13 @@
 //
 // `smawk.evaluate` panics only for a pair outside the lists, and other claims say that it's given
 // none. The proofs that nothing panics can't connect the two, so they leave it out.
-import ./best_partners { Cutting, Match, Pairing, Range, Violation, are_forward }
-import ./prices { Prices, unlimited }
+import ./best_partners { Cutting, Match, Pairing, Range, Violation }
+import ./cutting/terms/promises { Prices, are_numbers, are_starts, unlimited }
 import ./proofs/neighbors { neighbors_are_enough, step, steps_fall }
 import ./smawk
 import ./with_proofs
 
-part proved/cuttings, proved/replans
+part cutting/promises, proved/replans
 
 pub data Table { items: List<List<Int>>, partners: List<Size> }
 

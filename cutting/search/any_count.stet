@@ -5,7 +5,7 @@
 // them is a better start. If one is, the round's starts have lost for good, which pays for the
 // ends that it searched in vain.
 
-part of stretches
+part of search
 
 fn cut_freely<proving, E>(ranges: [Range], cost: fn(Int, Size) -> Int? fails E) -> List<Stretch>
     fails E {

@@ -1,9 +1,11 @@
 // Why the search's own terms say the same as those of a table of its prices.
 
-part of prices
+import ../../best_partners { Range, Stretch }
+import ../search as cutting { total_of }
+import ../terms/promises { Prices, fits, is_int }
 
-internal proof fn none_fits(ranges: [Range], count: Int?) {
-  require stretches.has_no_cutting(ranges, count)
+pub proof fn none_fits(ranges: [Range], count: Int?) {
+  require cutting.has_no_cutting(ranges, count)
 
   claim every table: Prices { table.is_outcome(ranges, count, none) }
 }
@@ -16,27 +18,26 @@ proof fn answers_agree<E>(
   cost: fn(Int, Size) -> Int? fails E,
 ) {
   require table.are_from(ranges.size, cost),
-    stretches.is_answer(ranges, 0, ranges.size, count, cut, cost)
+    cutting.is_answer(ranges, 0, ranges.size, count, cut, cost)
 
   claim table.is_answer(ranges, count, cut)
 
   prove every other: List<Stretch> {
     if fits(ranges, count, other) and table.are_shown(other) {
-      stretches.is_cutting(ranges, 0, ranges.size, count, other)
-        and stretches.is_priced(other, cost)
+      cutting.is_cutting(ranges, 0, ranges.size, count, other) and cutting.is_priced(other, cost)
     }
   }
 
-  prove if table.are_uncrossed(ranges) { stretches.is_uncrossed(ranges, cost) }
+  prove if table.are_uncrossed(ranges) { cutting.is_uncrossed(ranges, cost) }
 }
 
-internal proof fn outcomes_agree<E>(
+pub proof fn outcomes_agree<E>(
   ranges: [Range],
   count: Int?,
   found: List<Stretch>?,
   cost: fn(Int, Size) -> Int? fails E,
 ) {
-  require stretches.is_outcome(ranges, count, found, cost)
+  require cutting.is_outcome(ranges, count, found, cost)
 
   claim every table: Prices {
     if table.are_from(ranges.size, cost) {
@@ -60,10 +61,10 @@ internal proof fn outcomes_agree<E>(
   }
 }
 
-internal proof fn count_needs_room(ranges: [Range], count: Int) {
+pub proof fn count_needs_room(ranges: [Range], count: Int) {
   require not (min(ranges.size, 1) <= count <= ranges.size)
 
   claim every table: Prices { table.is_outcome(ranges, count, none) }
 
-  stretches.count_is_out_of_reach(ranges, count)
+  cutting.count_is_out_of_reach(ranges, count)
 }

@@ -1,4 +1,4 @@
-// Cuts one list into its cheapest stretches.
+// The calls that cut one list into its cheapest stretches.
 
 part of best_partners
 
@@ -85,7 +85,7 @@ internal fn cut<proving, E>(size: Int, count: Int?, cost: fn(Int, Size) -> Int? 
   check_numbers(size, count)
   if not has_room(size, count) {
     proof if proving > 0 and size <= Size.largest() {
-      prices.count_needs_room(unlimited(size), count else 0)
+      count_needs_room(unlimited(size), count else 0)
     }
 
     return none
@@ -116,20 +116,20 @@ internal fn cut_within<proving, E>(
   check_numbers(size, count)
   check_starts(ranges, size)
   if not has_room(size, count) {
-    proof if proving > 0 { prices.count_needs_room(ranges, count else 0) }
+    proof if proving > 0 { count_needs_room(ranges, count else 0) }
     return none
   }
 
-  found = stretches.search<proving>(ranges, count.map(exact => Size(exact)), cost)
-  proof if proving > 0 { prices.outcomes_agree(ranges, count, found, cost) }
+  found = cutting.search<proving>(ranges, count.map(exact => Size(exact)), cost)
+  proof if proving > 0 { outcomes_agree(ranges, count, found, cost) }
   path = try found
   Cutting { total: add_up<proving>(path), stretches: path }
 }
 
 fn add_up<proving>(found: [Stretch]) -> Int fails BadCutting {
   claim if proving > 0 {
-    if prices.is_int(stretches.total_of(found)) {
-      succeeds and result == stretches.total_of(found)
+    if is_int(cutting.total_of(found)) {
+      succeeds and result == cutting.total_of(found)
     } else {
       fails :overflow
     }
@@ -149,7 +149,7 @@ fn has_room(size: Int, count: Int?) -> Bool {
 }
 
 fn check_starts(ranges: [Range], size: Int) fails BadCutting {
-  claim succeeds == (ranges.size == size and stretches.are_starts(ranges)), not fails :overflow
+  claim succeeds == (ranges.size == size and cutting.are_starts(ranges)), not fails :overflow
 
   if ranges.size != size { fail :wrong_range_count(ranges.size, size) }
   for item, range in ranges {

@@ -7,7 +7,7 @@
 // A search only looks at the ends from which the stretches that are left might reach the last one.
 // So it's short if the ranges and the count leave its cut few places to fall.
 
-part of stretches
+part of search
 
 fn can_cut<proving>(ranges: [Range], count: Size) -> Bool {
   proved require if proving > 0 { are_dense(ranges) }

@@ -1,10 +1,9 @@
-// What a cutting has to be, in terms of a table of prices, which can stand for any cost function.
+// The terms of what the cuttings promise. They use a table of prices, which can stand for any cost
+// function.
 
-import ./best_partners { Cutting, Range, Stretch }
-import ./smawk
-import ./stretches { total_of, wins }
-
-part proofs/prices
+import ../../best_partners { Cutting, Range, Stretch, are_forward }
+import ../../smawk
+import ../search { total_of, wins }
 
 pub data Prices { by_end: List<List<Int>> }
 
@@ -100,3 +99,11 @@ pub spec fn Prices.overflow(self, ranges: [Range], count: Int?) -> Bool {
 }
 
 pub spec fn is_int(total: Int) -> Bool { Int.min_value() <= total <= Int.max_value() }
+
+pub spec fn are_numbers(size: Int, count: Int?) -> Bool { size >= 0 and (count else 0) >= 0 }
+
+pub spec fn are_starts(size: Int, ranges: [Range]) -> Bool {
+  ranges.size == size
+    and (every item, range in ranges { 0 <= range.start <= range.end <= item + 1 })
+    and are_forward(ranges)
+}

@@ -1,6 +1,6 @@
 // How a search of a table finds each end's best start.
 
-part of stretches
+part of search
 
 proof fn ranges_rise(ranges: [Range], early: Int, late: Int) {
   require are_dense(ranges), 1 <= early <= late <= ranges.size
@@ -25,12 +25,6 @@ proof fn uncross<E>(
   claim price(a, c, cost) + price(b, d, cost) <= price(a, d, cost) + price(b, c, cost)
 }
 
-spec fn Block.model(self) -> smawk.Model {
-  require @is_valid()
-
-  smawk.Model { columns: @starts, ranges: @ranges[@ends.start - 1..@ends.end - 1] }
-}
-
 proof fn block_is_a_table(block: Block) {
   spec model = block.model()
 
@@ -43,23 +37,6 @@ proof fn block_is_a_table(block: Block) {
         == (0 <= row < model.ranges.size
           and smawk.is_in(start, block.starts)
           and allows(block.ranges, start, block.ends.start + row))
-    }
-  }
-}
-
-// `total` gives each of the block's pairs its offer.
-spec fn Block.is_totaled<E>(
-  self,
-  cost: fn(Int, Size) -> Int? fails E,
-  total: fn(Int, Size) -> i128? fails E,
-) -> Bool {
-  every row in 0..@ends.end - @ends.start {
-    every start in @starts.start..@starts.end {
-      if smawk.price_of(row, start, total) is some(sum) {
-        sum == @offer(start, @ends.start + row, cost)
-      } else {
-        not has_price(start, @ends.start + row, cost)
-      }
     }
   }
 }

@@ -1,6 +1,7 @@
-// The terms of the cutting's claims.
+// The terms of the search's claims. Those in promises.stet say much the same, but are kept apart,
+// so that one slip can't change both.
 
-part of stretches
+part of search
 
 pub spec fn allows(ranges: [Range], start: Int, end: Int) -> Bool {
   0 <= start < end <= ranges.size and ranges[end - 1].start <= start < ranges[end - 1].end
@@ -194,4 +195,27 @@ spec fn Block.is_answer<E>(
 spec fn Block.is_answered<E>(self, found: [Arrival], cost: fn(Int, Size) -> Int? fails E) -> Bool {
   found.size == @ends.end - @ends.start
     and every row, arrival in found { @is_answer(@ends.start + row, arrival, cost) }
+}
+
+spec fn Block.model(self) -> smawk.Model {
+  require @is_valid()
+
+  smawk.Model { columns: @starts, ranges: @ranges[@ends.start - 1..@ends.end - 1] }
+}
+
+// `total` gives each of the block's pairs its offer.
+spec fn Block.is_totaled<E>(
+  self,
+  cost: fn(Int, Size) -> Int? fails E,
+  total: fn(Int, Size) -> i128? fails E,
+) -> Bool {
+  every row in 0..@ends.end - @ends.start {
+    every start in @starts.start..@starts.end {
+      if smawk.price_of(row, start, total) is some(sum) {
+        sum == @offer(start, @ends.start + row, cost)
+      } else {
+        not has_price(start, @ends.start + row, cost)
+      }
+    }
+  }
 }

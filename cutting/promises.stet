@@ -6,14 +6,6 @@ pub fn quote(table: Prices, start: Size, end: Size) -> Int {
   table.by_end.get(end)?.get(start) else 0
 }
 
-pub spec fn are_numbers(size: Int, count: Int?) -> Bool { size >= 0 and (count else 0) >= 0 }
-
-pub spec fn are_starts(size: Int, ranges: [Range]) -> Bool {
-  ranges.size == size
-    and (every item, range in ranges { 0 <= range.start <= range.end <= item + 1 })
-    and are_forward(ranges)
-}
-
 pub fn cheapest_cutting(table: Prices, size: Int, count: Int?) -> Cutting? {
   require size <= Size.largest()
   claim never panics except [smawk.evaluate]

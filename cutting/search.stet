@@ -7,12 +7,13 @@
 // ranges[end - 1] has the starts that an end may have. `cost` takes a start and an end, and returns
 // none outside the list. smawk.stet says why, and what `proving` is for.
 
-import ./best_partners { Match, Range, Stretch, are_forward }
-import ./smawk
+import ../best_partners { Match, Range, Stretch, are_forward }
+import ../smawk
 
-part stretches/any_count, stretches/exact_count, stretches/terms
-part proofs/best_starts, proofs/any_count, proofs/exact_count, proofs/layers, proofs/pieces
-part proofs/stops
+part search/any_count, search/exact_count
+part terms/search, terms/any_count, terms/exact_count, terms/layers, terms/pieces, terms/stops
+part lemmas/best_starts, lemmas/any_count, lemmas/exact_count, lemmas/layers, lemmas/pieces
+part lemmas/stops
 
 // The way to reach an end: `partner` is where the last stretch starts, and `cost` is the total of
 // all the stretches. An i128 has room for the total of any list.
@@ -22,7 +23,7 @@ const departure = Arrival { partner: 0, cost: 0 }
 
 // Returns the stretches of the cheapest cutting, if any is allowed. The ranges have to be in
 // bounds, and those that aren't empty have to move forward.
-internal fn search<proving, E>(
+pub fn search<proving, E>(
   ranges: [Range],
   count: Size?,
   cost: fn(Int, Size) -> Int? fails E,
