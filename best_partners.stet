@@ -5,8 +5,8 @@
 //
 //     cost(a, x) + cost(b, y) <= cost(a, y) + cost(b, x)
 //
-// Each call passes 0 for `proving` (see smawk.stet), which spares a program the package's proofs.
-// with_proofs.stet has the same calls with 1.
+// Each call passes 0 for `proving` (see smawk/smawk.stet), which spares a program the package's
+// proofs. with_proofs.stet has the same calls with 1.
 
 pub module
 
@@ -16,7 +16,7 @@ import ./cutting/lemmas/terms_agree { count_needs_room, outcomes_agree }
 import ./cutting/search as cutting
 import ./cutting/terms/promises as prices { Prices, is_int, unlimited }
 import ./exact
-import ./smawk
+import ./smawk/smawk
 
 part combining/calls, cutting/calls
 part finite, ranges, replan, sections, uncrossing

@@ -9,7 +9,7 @@
 import ./best_partners { Cutting, Match, Pairing, Range, Violation }
 import ./cutting/terms/promises { Prices, are_numbers, are_starts, unlimited }
 import ./proofs/neighbors { neighbors_are_enough, step, steps_fall }
-import ./smawk
+import ./smawk/smawk
 import ./with_proofs
 
 part cutting/promises, proved/replans

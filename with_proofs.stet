@@ -10,7 +10,7 @@ import ./best_partners {
   Violation, are_forward,
 }
 import ./combining/terms/promises { is_cheapest_split, is_convex, least_cost_overflows }
-import ./smawk
+import ./smawk/smawk
 
 pub fn cheapest<Item, Partner, Cost: Ordered + Addable, E>(
   items: [Item],

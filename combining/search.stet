@@ -5,7 +5,7 @@ import parallel
 import cpu/simd512
 import ../best_partners { BadCurves, Match, Range, Split }
 import ./lemmas/convex { strides_grow }
-import ../smawk
+import ../smawk/smawk
 import ./terms/promises { is_cheapest_split, is_convex, least_cost_overflows }
 
 part terms/search, lemmas/search

@@ -5,10 +5,10 @@
 // a start's costs leaves the uncrossing condition as it was, so SMAWK can do the looking.
 //
 // ranges[end - 1] has the starts that an end may have. `cost` takes a start and an end, and returns
-// none outside the list. smawk.stet says why, and what `proving` is for.
+// none outside the list. smawk/smawk.stet says why, and what `proving` is for.
 
 import ../best_partners { Match, Range, Stretch, are_forward }
-import ../smawk
+import ../smawk/smawk
 
 part search/any_count, search/exact_count
 part terms/search, terms/any_count, terms/exact_count, terms/layers, terms/pieces, terms/stops

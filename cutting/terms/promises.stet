@@ -2,7 +2,7 @@
 // function.
 
 import ../../best_partners { Cutting, Range, Stretch, are_forward }
-import ../../smawk
+import ../../smawk/smawk
 import ../search { total_of, wins }
 
 pub data Prices { by_end: List<List<Int>> }

@@ -2,12 +2,6 @@
 
 part of smawk
 
-spec fn level_count(size: Int, step: Int) -> Int {
-  opaque
-
-  if step > 0 { size / step } else { 0 }
-}
-
 proof fn counts_add_up(size: Int, step: Int) {
   require size >= 0, step > 0
   claim level_count(size, step) == level_count(size, 2 * step) + own_count(size, step)
@@ -58,20 +52,9 @@ proof fn count_from_later(levels: [Level], depth: Int, later: Int) {
   claim column_count(levels[later..]) <= column_count(levels[depth..])
 }
 
-spec fn are_inside(cursors: [Size], levels: [Level]) -> Bool {
-  cursors.size == block_depth < levels.size
-    and every depth in 0..block_depth { cursors[depth] < levels[depth].size }
-}
-
 proof fn cursors_are_bounded(cursors: [Size], levels: [Level]) {
   require are_inside(cursors, levels)
   claim 0 <= cursors.sum() <= column_count(levels[..block_depth])
-}
-
-// Each level that has rows inside a block is at this column.
-spec fn are_at(cursors: [Size], levels: [Level], column: Int) -> Bool {
-  are_inside(cursors, levels)
-    and every depth in 0..block_depth { levels[depth].columns()[cursors[depth]] == column }
 }
 
 proof fn block_is_aligned(start: Int, depth: Int) {

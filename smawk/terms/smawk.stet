@@ -1,4 +1,4 @@
-// The terms of the search's claims.
+// The terms of the claims of `row_minima`, which its callers use too.
 
 part of smawk
 

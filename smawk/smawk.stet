@@ -16,17 +16,11 @@
 // reaches again, for its own cost function, which takes minutes and may not finish. So they only
 // say anything if `proving` is 1. The few that hold either way are about sizes, and quick to prove.
 
-import ./best_partners { Match, Range }
+import ../best_partners { Match, Range }
 
-part smawk/reduce
-part smawk/blocks
-part smawk/fill
-part smawk/terms
-part proofs/model
-part proofs/reduce
-part proofs/fill
-part proofs/sweep
-part proofs/blocks
+part reduce, blocks, fill
+part terms/smawk, terms/model, terms/reduce, terms/fill, terms/sweep, terms/blocks
+part lemmas/model, lemmas/reduce, lemmas/fill, lemmas/sweep, lemmas/blocks
 
 // How many rows are answered together, so that what they read stays in the cache. The levels
 // before `block_depth` are those that have rows inside a block.
@@ -46,7 +40,7 @@ pub data Table<proving, Cost> {
 pub const any_column = Range { start: 0, end: Int.max_value() }
 
 // A table in which every row may have every column.
-internal fn unlimited_table<proving, Cost>(rows: Size, columns: Range) -> Table<proving, Cost> {
+pub fn unlimited_table<proving, Cost>(rows: Size, columns: Range) -> Table<proving, Cost> {
   require rows > 0, 0 <= columns.start < columns.end <= Size.largest()
 
   Table { rows, columns, blank: none, model: proof_only(Model.unlimited(rows, columns)) }
@@ -56,14 +50,6 @@ internal fn unlimited_table<proving, Cost>(rows: Size, columns: Range) -> Table<
 type Level { first: Size, size: Size, kept: List<Size>? }
   where size > 0
     and if kept is some(columns) { columns.size == size } else { first + size <= Size.largest() }
-
-spec fn Level.columns(self) -> [Int] {
-  opaque
-
-  claim result.size == @size
-
-  if @kept is some(kept) { kept } else { range_list(@first, @first + @size) }
-}
 
 fn Level.of(take kept: List<Size>) -> Level {
   require kept.size > 0
@@ -92,7 +78,7 @@ inline fn Level.specialize<T, E>(self, work: fn() -> T fails E) -> T fails E {
 //
 // `range_of` and `cost` return none outside the table. If they panicked there, the search would
 // have to be proved again for each closure that it's given, and that takes far too long.
-internal fn row_minima<proving, Cost: Ordered + Plain, Kept: Plain, E>(
+pub fn row_minima<proving, Cost: Ordered + Plain, Kept: Plain, E>(
   table: Table<proving, Cost>,
   range_of: pure fn(Int) -> Range?,
   cost: fn(Int, Size) -> Cost? fails E,
@@ -134,7 +120,7 @@ internal fn row_minima<proving, Cost: Ordered + Plain, Kept: Plain, E>(
 }
 
 // The search must price every pair through here, since this is where its claim counts the calls.
-internal inline fn evaluate<proving, Cost: Ordered + Plain, E>(
+pub inline fn evaluate<proving, Cost: Ordered + Plain, E>(
   row: Int,
   column: Size,
   cost: fn(Int, Size) -> Cost? fails E,
@@ -146,6 +132,6 @@ internal inline fn evaluate<proving, Cost: Ordered + Plain, E>(
   cost(row, column) else panic("the search prices only pairs that are in the table")
 }
 
-internal inline fn row_range(row: Int, range_of: pure fn(Int) -> Range?) -> Range {
+pub inline fn row_range(row: Int, range_of: pure fn(Int) -> Range?) -> Range {
   range_of(row) else panic("the search reads only the ranges of the table's rows")
 }
