@@ -18,8 +18,9 @@ import ./cutting/terms/promises as prices { Prices, is_int, unlimited }
 import ./exact
 import ./smawk/smawk
 
+part common/finite, common/range, common/terms/range
 part combining/calls, cutting/calls
-part finite, ranges, replan, sections, uncrossing
+part ranges, replan, sections, uncrossing
 part proofs/ranges, proofs/replan, proofs/sections, proofs/uncrossing
 
 // An item's best partner: `partner` is its position in the partners, and `cost` is what it costs.

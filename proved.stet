@@ -12,32 +12,12 @@ import ./proofs/neighbors { neighbors_are_enough, step, steps_fall }
 import ./smawk/smawk
 import ./with_proofs
 
+part common/terms/promises
 part cutting/promises, proved/replans
 
 pub data Table { items: List<List<Int>>, partners: List<Size> }
 
 pub fn look_up(item: List<Int>, partner: Size) -> Int { item.get(partner) else 0 }
-
-pub spec fn Table.cost(self, item: Int, partner: Int) -> Int {
-  require 0 <= item < @items.size, 0 <= partner < @partners.size
-
-  @items[item].get(@partners[partner]) else 0
-}
-
-// Items a and b meet the uncrossing condition with every two partners in start..end.
-pub spec fn Table.are_uncrossed(self, a: Int, b: Int, start: Int, end: Int) -> Bool {
-  require 0 <= a < b < @items.size, start >= 0, end <= @partners.size
-
-  every y in start..end {
-    every x in start..y { @cost(a, x) + @cost(b, y) <= @cost(a, y) + @cost(b, x) }
-  }
-}
-
-pub spec fn Table.is_uncrossed(self) -> Bool {
-  every b in 0..@items.size {
-    every a in 0..b { @are_uncrossed(a, b, 0, @partners.size) }
-  }
-}
 
 // The partner is one of start..end, and the cost is that partner's.
 pub spec fn Table.is_pairing(self, item: Int, found: Match<Int>, start: Int, end: Int) -> Bool {
@@ -81,19 +61,6 @@ pub fn cheapest_unexamined(costs: Table) -> List<Match<Int>> {
   }
 
   with_proofs.cheapest_unexamined(costs.items, costs.partners, look_up)
-}
-
-pub spec fn Table.fits(self, ranges: [Range]) -> Bool {
-  ranges.size == @items.size
-    and every range in ranges { 0 <= range.start <= range.end <= @partners.size }
-}
-
-pub spec fn Table.is_uncrossed_within(self, ranges: [Range]) -> Bool {
-  @fits(ranges) and every b in 0..@items.size {
-    every a in 0..b {
-      @are_uncrossed(a, b, max(ranges[a].start, ranges[b].start), min(ranges[a].end, ranges[b].end))
-    }
-  }
 }
 
 pub fn cheapest_within(costs: Table, ranges: [Range]) -> List<Match<Int>?> {

@@ -2,25 +2,6 @@
 
 part of best_partners
 
-// The positions of the partners that an item may have: from `start` up to, but not including,
-// `end`.
-pub data Range { start: Int, end: Int }
-
-// - `wrong_count` has the number of ranges, and then the number of items.
-// - `out_of_bounds` has the first item whose range is reversed, or reaches outside the partners.
-pub type BadRanges = wrong_count(Size, Size) | out_of_bounds(Size)
-
-BadRanges is Shown {
-  fn text(self) -> Text {
-    match self {
-      :wrong_count(ranges, items) =>
-        "expected {items.with_noun("range", "ranges")}, but got {ranges}"
-      :out_of_bounds(item) =>
-        "the range of item {item} must have 0 <= start <= end <= partners.size"
-    }
-  }
-}
-
 // Like `cheapest`, but items[i] may only have a partner in ranges[i], and gets none if that's
 // empty. It never calls `cost` for a pair that isn't allowed, so only the allowed pairs have to
 // meet the uncrossing condition, or be finite.
@@ -158,17 +139,6 @@ inline fn minima_within<proving, Cost: Ordered + Addable, E>(
   }
 
   matches
-}
-
-fn check_ranges(ranges: [Range], item_count: Size, partner_count: Size) fails BadRanges {
-  claim succeeds
-    == (ranges.size == item_count
-      and every range in ranges { 0 <= range.start <= range.end <= partner_count })
-
-  if ranges.size != item_count { fail :wrong_count(ranges.size, item_count) }
-  for item, range in ranges {
-    if not (0 <= range.start <= range.end <= partner_count) { fail :out_of_bounds(item) }
-  }
 }
 
 // Whether the ranges fit the partners, none is empty, and each continues the one before. Then the
@@ -338,28 +308,7 @@ fn search_run<proving, Cost: Ordered + Addable, E>(
   minima
 }
 
-// Neither end moves backward from one range to the next, apart from those that are empty.
-pub spec fn are_forward(ranges: [Range]) -> Bool {
-  every later in 0..ranges.size {
-    every earlier in 0..later {
-      ranges[earlier].start >= ranges[earlier].end
-        or ranges[later].start >= ranges[later].end
-        or (ranges[earlier].start <= ranges[later].start
-          and ranges[earlier].end <= ranges[later].end)
-    }
-  }
-}
-
 // The most evaluations that a search may make, however the ranges move.
 spec fn evaluation_limit(item_count: Size, partner_count: Size) -> Int {
   15 * (item_count + partner_count) * partner_count.bit_width()
 }
-
-const no_range = Range { start: 0, end: 0 }
-
-fn Range.is_empty(self) -> Bool { @start >= @end }
-fn Range.follows(self, earlier: Range) -> Bool { @start >= earlier.start and @end >= earlier.end }
-
-// A search steps through every partner from its first range to its last, so a run mustn't have a
-// gap. Otherwise many short runs could each cross most of the partners.
-fn Range.continues(self, earlier: Range) -> Bool { @follows(earlier) and @start <= earlier.end }

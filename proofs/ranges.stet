@@ -2,14 +2,6 @@
 
 part of best_partners
 
-spec fn model_of(ranges: [Range], partner_count: Size) -> smawk.Model {
-  smawk.Model { columns: Range { start: 0, end: partner_count }, ranges }
-}
-
-spec fn are_within(ranges: [Range], partner_count: Size) -> Bool {
-  every range in ranges { 0 <= range.start <= range.end <= partner_count }
-}
-
 spec fn is_forward_run(ranges: [Range], run: [Int]) -> Bool {
   opaque
 

@@ -9,12 +9,6 @@ spec fn none_has_step(ranges: [Range], start: Int, end: Int, partner: Int) -> Bo
   every item in max(start, 0)..min(end, ranges.size) { not has_step(ranges[item], partner) }
 }
 
-spec fn is_rising(items: [Int]) -> Bool {
-  every later in 0..items.size {
-    every earlier in 0..later { items[earlier] < items[later] }
-  }
-}
-
 // These are all the items that have the step to this partner, in order.
 spec fn have_step(ranges: [Range], items: [Int], partner: Int) -> Bool {
   is_rising(items)
