@@ -10,18 +10,19 @@
 
 pub module
 
+import ./checking/exact
 import ./combining/search as combining
 import ./combining/terms/promises { is_convex }
 import ./cutting/lemmas/terms_agree { count_needs_room, outcomes_agree }
 import ./cutting/search as cutting
 import ./cutting/terms/promises as prices { Prices, is_int, unlimited }
-import ./exact
 import ./smawk/smawk
 
 part common/finite, common/range, common/terms/range
+part checking/calls, checking/search, checking/terms/search
 part combining/calls, cutting/calls
-part ranges, replan, sections, uncrossing
-part proofs/ranges, proofs/replan, proofs/sections, proofs/uncrossing
+part ranges, replan, sections
+part proofs/ranges, proofs/replan, proofs/sections
 
 // An item's best partner: `partner` is its position in the partners, and `cost` is what it costs.
 pub data Match<Cost> { partner: Size, cost: Cost }

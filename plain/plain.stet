@@ -4,9 +4,9 @@
 import ../best_partners {
   BadCurves, BadRanges, Match, NoPartners, NotFinite, Pairing, Range, Split, Violation,
 }
+import ../checking/exact
 import ../combining/lemmas/convex { convex_is_uncrossed }
 import ../combining/terms/promises { is_cheapest_split, is_convex, least_cost_overflows }
-import ../exact
 import ./smawk
 
 part curves, ranges, sections, uncrossing, proofs/ranges, proofs/sections, proofs/uncrossing

@@ -1,7 +1,6 @@
 // The claims of ../proved.stet, as they're proved for the plain version.
 import ../best_partners { Match, Range, Violation }
-import ../proved { Table, look_up }
-import ../proofs/neighbors { neighbors_are_enough, step, steps_fall }
+import ../proved { Table, look_up, neighbors_are_enough, step, steps_fall }
 import ./plain
 
 pub fn cheapest(costs: Table) -> List<Match<Int>> {

@@ -1,4 +1,4 @@
-// The terms for the proof of the check.
+// The terms of the search's claims.
 
 part of best_partners
 

@@ -1,6 +1,6 @@
 // Why comparing neighbors is enough to check a table, for the proofs of both versions of the check.
-import ../best_partners { Range }
-import ../proved { Table }
+
+part of proved
 
 pub proof fn neighbors_are_enough(costs: Table, a: Int, b: Int, start: Int, end: Int) {
   require 0 <= a < b < costs.items.size, start >= 0, 0 <= end <= costs.partners.size
@@ -12,21 +12,6 @@ pub proof fn neighbors_are_enough(costs: Table, a: Int, b: Int, start: Int, end:
   claim costs.are_uncrossed(a, b, start, end)
 
   if end > start { neighbors_are_enough(costs, a, b, start, end - 1) }
-}
-
-// How much more an item pays for partner y than for the one before.
-pub spec fn step(costs: Table, item: Int, y: Int) -> Int {
-  require 0 <= item < costs.items.size, 0 < y < costs.partners.size
-
-  costs.cost(item, y) - costs.cost(item, y - 1)
-}
-
-pub spec fn has_step(range: Range, y: Int) -> Bool { range.start < y < range.end }
-
-pub spec fn none_has_step(ranges: [Range], start: Int, end: Int, y: Int) -> Bool {
-  require start >= 0, end <= ranges.size
-
-  every item in start..end { not has_step(ranges[item], y) }
 }
 
 // If a step never grows from one item that has it to the next, it never grows from a to b.
