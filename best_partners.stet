@@ -21,8 +21,9 @@ import ./smawk/smawk
 part common/finite, common/range, common/terms/range
 part checking/calls, checking/search, checking/terms/search
 part combining/calls, cutting/calls
-part ranges, replan, sections
-part proofs/ranges, proofs/replan, proofs/sections
+part replanning/calls, replanning/search, replanning/terms/search
+part ranges, sections
+part proofs/ranges, proofs/sections
 
 // An item's best partner: `partner` is its position in the partners, and `cost` is what it costs.
 pub data Match<Cost> { partner: Size, cost: Cost }

@@ -13,7 +13,8 @@ import ./with_proofs
 
 part common/terms/promises
 part checking/promises, checking/terms/promises, checking/terms/neighbors, checking/lemmas/neighbors
-part cutting/promises, proved/replans
+part cutting/promises
+part replanning/promises, replanning/terms/promises
 
 pub data Table { items: List<List<Int>>, partners: List<Size> }
 

@@ -1,4 +1,4 @@
-// The terms of a replan's claims.
+// The terms of the search's claims.
 
 part of best_partners
 
