@@ -1,145 +1,9 @@
-// The search for items that may each choose from only some of the partners.
+// The search for ranges that mostly move forward.
+//
+// A run is some items in a row whose ranges each continue the one before, so that one SMAWK search
+// answers them all.
 
 part of best_partners
-
-// Like `cheapest`, but items[i] may only have a partner in ranges[i], and gets none if that's
-// empty. It never calls `cost` for a pair that isn't allowed, so only the allowed pairs have to
-// meet the uncrossing condition, or be finite.
-//
-// While neither end of the range moves backward, it calls `cost` no more than `cheapest` may. With
-// any ranges, it's at most 15 (n + m) d times, for n items and m partners, where m has d bits.
-pub fn cheapest_within<Item, Partner, Cost: Ordered + Addable, E>(
-  items: [Item],
-  partners: [Partner],
-  ranges: [Range],
-  cost: fn(Item, Partner) -> Cost fails E,
-) -> List<Match<Cost>?> fails BadRanges | NotFinite | E {
-  claim if succeeds { result.size == items.size }
-
-  search_within<0, Item, Partner, Cost>(items, partners, ranges, cost)
-}
-
-internal inline fn search_within<proving, Item, Partner, Cost: Ordered + Addable, E>(
-  items: [Item],
-  partners: [Partner],
-  ranges: [Range],
-  cost: fn(Item, Partner) -> Cost fails E,
-) -> List<Match<Cost>?> fails BadRanges | NotFinite | E {
-  // Only these price pairs, and their own claims say that those are allowed.
-  claim never uses smawk.evaluate except [search_run, search_section, scan_ends]
-
-  if ranges.size != items.size { fail :wrong_count(ranges.size, items.size) }
-  is_forward = is_one_run(ranges, partners.size)
-  if not is_forward { check_ranges(ranges, items.size, partners.size) }
-  minima_within<proving, Cost>(
-    ranges,
-    partners.size,
-    is_forward,
-    E is nothing,
-    (item, partner) => finite(item, partner, cost(try items.get(item), try partners.get(partner))),
-    (item, partner) => {
-      items.prefetch(item)
-      partners.prefetch(partner)
-    },
-  ) catch BadCost(bad) {
-    fail bad.pair
-  }
-}
-
-inline fn minima_within<proving, Cost: Ordered + Addable, E>(
-  ranges: [Range],
-  partner_count: Size,
-  is_one_run: Bool,
-  may_reorder: Bool,
-  cost: fn(Int, Size) -> Cost? fails E,
-  prefetch: fn(Int, Int),
-) -> List<Match<Cost>?> fails E {
-  spec whole = model_of(ranges, partner_count)
-
-  proved require if proving > 0 {
-    are_within(ranges, partner_count)
-      and if is_one_run {
-        are_forward(ranges) and every range in ranges { range.start < range.end }
-      }
-  }
-
-  claim if proving > 0 and are_forward(ranges) {
-    smawk.evaluate.calls.size <= 7 * ranges.size + 3 * partner_count
-  }
-
-  claim if proving > 0 {
-    smawk.evaluate.calls.size <= evaluation_limit(ranges.size, partner_count)
-  }
-
-  claim if succeeds { result.size == ranges.size }
-  claim if proving > 0 and succeeds {
-    every item, best in result { is_in_range(ranges[item], best) }
-  }
-
-  claim if proving > 0 and succeeds {
-    every item, best in result { is_answer(whole, item, best, cost) }
-  }
-
-  if is_one_run {
-    all: ProofOnly<List<Int>> = proof_only(range_list(0, ranges.size))
-    return search_run<proving, Cost>(
-      ranges,
-      partner_count,
-      ranges.size,
-      row => row,
-      all,
-      may_reorder,
-      cost,
-      prefetch,
-    )
-  }
-
-  if not runs_fit_limit<proving>(ranges, partner_count) {
-    return search_sections<proving, Cost>(ranges, partner_count, may_reorder, cost, prefetch)
-  }
-
-  var matches = List<Match<Cost>?>.filled(ranges.size, none), run = List<Size>(), next: Size = 0
-  while next < ranges.size {
-    decreases ranges.size - next
-
-    invariant if proving > 0 {
-      next <= ranges.size
-        and smawk.evaluate.calls.size + 3 * run_widths(ranges, next, no_range)
-          <= 7 * next + 3 * run_widths(ranges, 0, no_range)
-    }
-
-    // Only the items from `next` on may still lack a partner that they should have.
-    invariant if proving > 0 {
-      matches.size == ranges.size and every item, best in matches {
-        is_in_range(ranges[item], best) or (item >= next and best is none)
-      }
-    }
-
-    next = forward_run<proving>(ranges, next, edit run)
-    minima = search_run<proving, Cost>(
-      ranges,
-      partner_count,
-      run.size,
-      row => run.get(row) else ranges.size,
-      proof_only(run),
-      may_reorder,
-      cost,
-      prefetch,
-    )
-    for row, found in minima {
-      invariant if proving > 0 {
-        matches.size == ranges.size and every item, best in matches {
-          is_in_range(ranges[item], best)
-            or ((item >= next or run[row..].has(item)) and best is none)
-        }
-      }
-
-      matches[run[row]] = found
-    }
-  }
-
-  matches
-}
 
 // Whether the ranges fit the partners, none is empty, and each continues the one before. Then the
 // items can be searched as they are, with no list of a run's.
@@ -306,9 +170,4 @@ fn search_run<proving, Cost: Ordered + Addable, E>(
   }
 
   minima
-}
-
-// The most evaluations that a search may make, however the ranges move.
-spec fn evaluation_limit(item_count: Size, partner_count: Size) -> Int {
-  15 * (item_count + partner_count) * partner_count.bit_width()
 }
