@@ -88,13 +88,11 @@ internal inline fn search_within<proving, Item, Partner, Cost: Ordered + Addable
   // Only these price pairs, and their own claims say that those are allowed.
   claim never uses smawk.evaluate except [search_run, search_section, scan_ends]
 
-  if ranges.size != items.size { fail :wrong_count(ranges.size, items.size) }
-  is_forward = is_one_run(ranges, partners.size)
-  if not is_forward { check_ranges(ranges, items.size, partners.size) }
+  method = choose_method<proving>(ranges, items.size, partners.size)
   minima_within<proving, Cost>(
     ranges,
     partners.size,
-    is_forward,
+    method,
     E is nothing,
     (item, partner) => finite(item, partner, cost(try items.get(item), try partners.get(partner))),
     (item, partner) => {

@@ -5,11 +5,12 @@
 
 part of best_partners
 
-// Whether the ranges fit the partners, none is empty, and each continues the one before. Then the
-// items can be searched as they are, with no list of a run's.
-fn is_one_run(ranges: [Range], partner_count: Size) -> Bool {
+// Whether the ranges fit the lists, none is empty, and each continues the one before.
+fn is_one_run(ranges: [Range], item_count: Size, partner_count: Size) -> Bool {
   claim if result {
-    are_forward(ranges) and every range in ranges { 0 <= range.start < range.end <= partner_count }
+    ranges.size == item_count
+      and are_forward(ranges)
+      and every range in ranges { 0 <= range.start < range.end <= partner_count }
   }
 
   var previous = Range { start: 0, end: 0 }
@@ -19,7 +20,30 @@ fn is_one_run(ranges: [Range], partner_count: Size) -> Bool {
     previous = range
   }
 
-  previous.end <= partner_count
+  ranges.size == item_count and previous.end <= partner_count
+}
+
+// Searches the items as they are, with no list of the run's.
+inline fn search_one_run<proving, Cost: Ordered + Addable, E>(
+  ranges: [Range],
+  partner_count: Size,
+  may_reorder: Bool,
+  cost: fn(Int, Size) -> Cost? fails E,
+  prefetch: fn(Int, Int),
+) -> List<Match<Cost>?> fails E {
+  proved require if proving > 0 { Method.one_run.suits(ranges, partner_count) }
+
+  all: ProofOnly<List<Int>> = proof_only(range_list(0, ranges.size))
+  search_run<proving, Cost>(
+    ranges,
+    partner_count,
+    ranges.size,
+    row => row,
+    all,
+    may_reorder,
+    cost,
+    prefetch,
+  )
 }
 
 // Whether searching run by run is sure to stay within `evaluation_limit`. A run takes at most 7
@@ -60,6 +84,73 @@ fn runs_fit_limit<proving>(ranges: [Range], partner_count: Size) -> Bool {
 
   limit = 15 * i128(ranges.size + partner_count) * partner_count.bit_width()
   7 * i128(ranges.size) + 3 * widths <= limit
+}
+
+// Searches each run in turn.
+inline fn search_runs<proving, Cost: Ordered + Addable, E>(
+  ranges: [Range],
+  partner_count: Size,
+  may_reorder: Bool,
+  cost: fn(Int, Size) -> Cost? fails E,
+  prefetch: fn(Int, Int),
+) -> List<Match<Cost>?> fails E {
+  spec whole = model_of(ranges, partner_count)
+
+  proved require if proving > 0 { are_within(ranges, partner_count) }
+  claim if proving > 0 {
+    smawk.evaluate.calls.size <= 7 * ranges.size + 3 * run_widths(ranges, 0, no_range)
+  }
+
+  claim if succeeds { result.size == ranges.size }
+  claim if proving > 0 and succeeds {
+    every item, best in result { is_in_range(ranges[item], best) }
+  }
+
+  claim if proving > 0 and succeeds {
+    every item, best in result { is_answer(whole, item, best, cost) }
+  }
+
+  var matches = List<Match<Cost>?>.filled(ranges.size, none), run = List<Size>(), next: Size = 0
+  while next < ranges.size {
+    decreases ranges.size - next
+
+    invariant if proving > 0 {
+      next <= ranges.size
+        and smawk.evaluate.calls.size + 3 * run_widths(ranges, next, no_range)
+          <= 7 * next + 3 * run_widths(ranges, 0, no_range)
+    }
+
+    // Only the items from `next` on may still lack a partner that they should have.
+    invariant if proving > 0 {
+      matches.size == ranges.size and every item, best in matches {
+        is_in_range(ranges[item], best) or (item >= next and best is none)
+      }
+    }
+
+    next = forward_run<proving>(ranges, next, edit run)
+    minima = search_run<proving, Cost>(
+      ranges,
+      partner_count,
+      run.size,
+      row => run.get(row) else ranges.size,
+      proof_only(run),
+      may_reorder,
+      cost,
+      prefetch,
+    )
+    for row, found in minima {
+      invariant if proving > 0 {
+        matches.size == ranges.size and every item, best in matches {
+          is_in_range(ranges[item], best)
+            or ((item >= next or run[row..].has(item)) and best is none)
+        }
+      }
+
+      matches[run[row]] = found
+    }
+  }
+
+  matches
 }
 
 // Puts in `run` the items from `first` on, for as long as each range continues the one before, and

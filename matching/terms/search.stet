@@ -23,3 +23,15 @@ spec fn is_answer<Cost: Ordered + Plain, E>(
 spec fn evaluation_limit(item_count: Size, partner_count: Size) -> Int {
   15 * (item_count + partner_count) * partner_count.bit_width()
 }
+
+// The method can search these ranges, and its own limit is within those that the call promises.
+spec fn Method.suits(self, ranges: [Range], partner_count: Size) -> Bool {
+  limit = evaluation_limit(ranges.size, partner_count)
+  widths = run_widths(ranges, 0, no_range)
+  are_within(ranges, partner_count) and match self {
+    :one_run => are_forward(ranges) and every range in ranges { range.start < range.end }
+    :runs => 7 * ranges.size + 3 * widths <= limit
+      and if are_forward(ranges) { widths <= partner_count }
+    :sections => if are_forward(ranges) { limit <= 7 * ranges.size + 3 * partner_count }
+  }
+}
