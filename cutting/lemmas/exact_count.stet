@@ -3,29 +3,29 @@
 part of search
 
 proof fn pass_starts<E>(now: Pass, cost: fn(Int, Size) -> Int? fails E) {
-  require are_dense(now.ranges), now.count > 1, reaches(now.ranges, now.from, now.to, now.count)
-  require now.windows.size == now.count + 1
-  require are_windows(now.ranges, now.from, now.to, now.count, now.windows)
-  require now.done == 0, now.starts.start == now.from, now.starts.end == now.from + 1
-  require now.arrivals == [departure], now.middles == [now.from]
+  require are_dense(now.ranges), now.piece.count > 1, now.piece.has_cutting(now.ranges)
+  require now.windows.size == now.piece.count + 1
+  require are_windows(now.ranges, now.piece, now.windows)
+  require now.done == 0, now.starts.start == now.piece.from, now.starts.end == now.piece.from + 1
+  require now.arrivals == [departure], now.middles == [now.piece.from]
 
   claim now.is_sound(cost)
 
-  prove is_best(now.ranges, now.from, now.from, 0, [], cost)
+  prove is_best(now.ranges, now.piece.from, now.piece.from, 0, [], cost)
 }
 
 proof fn step_starts<E>(now: Pass, ends: Range, cost: fn(Int, Size) -> Int? fails E) {
   spec next = Pass { ..now, done: now.done + 1, starts: ends }
 
-  require now.is_sound(cost), now.done < now.count
+  require now.is_sound(cost), now.done < now.piece.count
   require are_ends_of(now.ranges, now.starts, next.window(), ends)
 
   claim now.block(ends).is_valid() and next.is_laid_out()
   claim now.budget() + 7 * (ends.end - ends.start) + 3 * (now.starts.end - now.starts.start)
     <= next.budget()
-  claim next.budget() <= 10 * (now.count - 1) * (now.to - now.from)
+  claim next.budget() <= 10 * (now.piece.count - 1) * (now.piece.to - now.piece.from)
 
-  next_layer(now.ranges, now.from, now.done, now.window(), now.starts, next.window(), ends)
+  next_layer(now.ranges, now.piece.from, now.done, now.window(), now.starts, next.window(), ends)
 }
 
 // A rival is no cheaper before its last stretch than the arrival at that stretch's start.
@@ -38,23 +38,23 @@ proof fn rival_is_offered<E>(
   spec (start, rest) = (rival[now.done].start, rival[..now.done])
 
   require now.is_sound(cost),
-    now.done < now.count,
+    now.done < now.piece.count,
     is_uncrossed(now.ranges, cost),
-    smawk.is_in(end, now.windows[now.count - now.done - 1])
+    smawk.is_in(end, now.windows[now.piece.count - now.done - 1])
   require rival.size == now.done + 1,
-    is_cutting(now.ranges, now.from, end, none, rival),
+    is_cutting(now.ranges, now.piece.from, end, none, rival),
     is_priced(rival, cost)
 
   claim smawk.is_in(start, now.starts)
     and now.arrivals[start - now.starts.start].cost <= total_of(rest)
 
-  cutting_reaches(now.ranges, now.from, start, rest)
-  read_window(now.ranges, now.from, now.to, now.count, now.windows, now.count - now.done)
+  cutting_reaches(now.ranges, now.piece.from, start, rest)
+  read_window(now.ranges, now.piece, now.windows, now.piece.count - now.done)
   at = start - now.starts.start
   prove every path: List<Stretch> {
     if now.is_way(at, path, cost) { now.arrivals[at].cost <= total_of(rest) }
   } by {
-    best_wins(now.ranges, now.from, start, now.done, path, rest, cost)
+    best_wins(now.ranges, now.piece.from, start, now.done, path, rest, cost)
   }
 }
 
@@ -92,17 +92,17 @@ proof fn way_goes_on<E>(
   claim next.has_way(at, cost)
 
   prove now.block(next.starts).is_answer(last.end, next.arrivals[at], cost)
-  prove is_cutting(ranges, now.from, last.end, next.done, longer) and is_priced(longer, cost)
+  prove is_cutting(ranges, now.piece.from, last.end, next.done, longer) and is_priced(longer, cost)
   if is_uncrossed(ranges, cost) {
     prove every rival: List<Stretch> {
-      if is_cutting(ranges, now.from, last.end, next.done, rival) and is_priced(rival, cost) {
+      if is_cutting(ranges, now.piece.from, last.end, next.done, rival) and is_priced(rival, cost) {
         wins(longer, rival)
       }
     } by {
       (start, rest) = (rival[now.done].start, rival[..now.done])
       rival_is_offered(now, last.end, rival, cost)
       if start == last.start {
-        best_wins(ranges, now.from, start, now.done, path, rest, cost)
+        best_wins(ranges, now.piece.from, start, now.done, path, rest, cost)
       }
     }
   }
@@ -124,21 +124,18 @@ proof fn step_ends<E>(now: Pass, next: Pass, cost: fn(Int, Size) -> Int? fails E
 }
 
 proof fn pass_ends<E>(now: Pass, cost: fn(Int, Size) -> Int? fails E) {
-  spec (ranges, middle, half) = (now.ranges, now.middles[0], now.count / 2)
+  spec (ranges, middle, half) = (now.ranges, now.middles[0], now.piece.left_count())
 
-  require now.is_sound(cost), now.done == now.count
+  require now.is_sound(cost), now.done == now.piece.count
 
-  claim is_middle(ranges, now.from, middle, now.to, now.count, cost)
-  claim reaches(ranges, now.from, middle, half)
-    and reaches(ranges, middle, now.to, now.count - half)
+  claim is_middle(ranges, now.piece, middle, cost)
+  claim now.piece.can_halve(ranges, middle)
 
   prove every path: List<Stretch> {
-    if now.is_way(0, path, cost) {
-      reaches(ranges, now.from, middle, half) and reaches(ranges, middle, now.to, now.count - half)
-    }
+    if now.is_way(0, path, cost) { now.piece.can_halve(ranges, middle) }
   } by {
-    cutting_reaches(ranges, now.from, middle, path[..half])
-    cutting_reaches(ranges, middle, now.to, path[half..])
+    cutting_reaches(ranges, now.piece.from, middle, path[..half])
+    cutting_reaches(ranges, middle, now.piece.to, path[half..])
   }
 }
 
@@ -176,17 +173,16 @@ proof fn ties_pass_on(first: [Stretch], second: [Stretch], third: [Stretch]) {
 
 proof fn halves_are_answer<E>(
   ranges: [Range],
-  from: Int,
+  piece: Piece,
   middle: Int,
-  to: Int,
-  count: Size,
   left: [Stretch],
   right: [Stretch],
   cost: fn(Int, Size) -> Int? fails E,
 ) {
-  spec (half, whole) = (count / 2, left + right)
+  spec (from, to, count) = (piece.from, piece.to, piece.count)
+  spec (half, whole) = (piece.left_count(), left + right)
 
-  require count > 1, is_middle(ranges, from, middle, to, count, cost)
+  require count > 1, is_middle(ranges, piece, middle, cost)
   require is_answer(ranges, from, middle, half, left, cost)
   require is_answer(ranges, middle, to, count - half, right, cost)
 

@@ -62,38 +62,34 @@ proof fn layer_has_an_end(ranges: [Range], to: Int, count: Int, done: Int, layer
   }
 }
 
-proof fn windows_start(ranges: [Range], from: Size, to: Size, count: Size, windows: [Range]) {
-  require reaches(ranges, from, to, count)
-  require windows.size == 1, windows[0].start == to, windows[0].end == to + 1
+proof fn windows_start(ranges: [Range], piece: Piece, windows: [Range]) {
+  require piece.has_cutting(ranges)
+  require windows.size == 1, windows[0].start == piece.to, windows[0].end == piece.to + 1
 
-  claim are_windows(ranges, from, to, count, windows)
+  claim are_windows(ranges, piece, windows)
 }
 
-proof fn read_window(ranges: [Range], from: Int, to: Int, count: Int, windows: [Range], left: Int) {
-  require are_windows(ranges, from, to, count, windows), 0 <= left < windows.size
+proof fn read_window(ranges: [Range], piece: Piece, windows: [Range], left: Int) {
+  spec done = piece.count - left
 
-  claim is_window(ranges, from, to, count - left, left, windows[left]), windows[0].start == to
+  require are_windows(ranges, piece, windows), 0 <= left < windows.size
+
+  claim is_window(ranges, piece.from, piece.to, done, left, windows[left])
+  claim windows[0].start == piece.to
   claim if left > 0 {
-    has_starts_of(ranges, from + count - left, windows[left], windows[left - 1])
+    has_starts_of(ranges, piece.from + done, windows[left], windows[left - 1])
   }
 }
 
-proof fn windows_go_on(
-  ranges: [Range],
-  from: Size,
-  to: Size,
-  count: Size,
-  windows: [Range],
-  starts: Range,
-) {
-  spec (ends, done) = (windows[windows.size - 1], count - windows.size)
+proof fn windows_go_on(ranges: [Range], piece: Piece, windows: [Range], starts: Range) {
+  spec (ends, done) = (windows[windows.size - 1], piece.count - windows.size)
 
-  require are_dense(ranges), are_windows(ranges, from, to, count, windows)
-  require 0 < windows.size <= count, 1 <= ends.start < ends.end <= ranges.size + 1
-  require starts.start == max(ranges[ends.start - 1].start, from + done)
+  require are_dense(ranges), are_windows(ranges, piece, windows)
+  require 0 < windows.size <= piece.count, 1 <= ends.start < ends.end <= ranges.size + 1
+  require starts.start == max(ranges[ends.start - 1].start, piece.from + done)
   require starts.end == ranges[ends.end - 2].end
 
-  claim are_windows(ranges, from, to, count, windows + [starts])
+  claim are_windows(ranges, piece, windows + [starts])
 }
 
 pub proof fn count_is_out_of_reach(ranges: [Range], count: Int) {

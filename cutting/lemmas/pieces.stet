@@ -49,8 +49,8 @@ proof fn piece_is_halved<E>(
   require waiting.size > 0, will_answer(ranges, whole, found, waiting, cost)
   require left.from == piece.from, left.to == right.from, right.to == piece.to
   require piece.from <= left.to <= piece.to
-  require left.count == piece.count / 2, right.count == piece.count - left.count
-  require is_middle(ranges, piece.from, left.to, piece.to, piece.count, cost)
+  require left.count == piece.left_count(), right.count == piece.count - left.count
+  require is_middle(ranges, piece, left.to, cost)
 
   claim will_answer(ranges, whole, found, rest + [right] + [left], cost)
   claim 10 * (piece.count - 1) * (piece.to - piece.from) + budget_of(rest + [right] + [left])
@@ -67,7 +67,7 @@ proof fn piece_is_halved<E>(
         will_answer(ranges, whole, found + first + second, rest, cost)
       }
     } by {
-      halves_are_answer(ranges, piece.from, left.to, piece.to, piece.count, first, second, cost)
+      halves_are_answer(ranges, piece, left.to, first, second, cost)
       prove piece.is_answer(ranges, first + second, cost)
       prove found + first + second == found + (first + second)
     }

@@ -9,6 +9,12 @@
 
 part of search
 
+// The items in from..to, which are to make `count` stretches.
+data Piece { from: Size, to: Size, count: Size where it > 0 }
+
+// How many of its stretches come before its middle cut.
+fn Piece.left_count(self) -> Size { @count / 2 }
+
 fn can_cut<proving>(ranges: [Range], count: Size) -> Bool {
   proved require if proving > 0 { are_dense(ranges) }
   claim if proving > 0 { result == reaches(ranges, 0, ranges.size, count) }
@@ -53,40 +59,37 @@ fn next_ends<proving>(ranges: [Range], starts: Range, window: Range) -> Range {
   ends
 }
 
-// For each number of stretches that are left, up to `count`, a window with all the positions from
-// which those can reach `to`. Some of its others may lead nowhere, which costs only a little time.
-fn find_windows<proving>(ranges: [Range], from: Size, to: Size, count: Size) -> List<Range> {
-  proved require if proving > 0 { are_dense(ranges) and reaches(ranges, from, to, count) }
+// For each number of stretches that are left, a window with all the positions from which those can
+// reach the piece's end. Some of its others may lead nowhere, which costs only a little time.
+fn find_windows<proving>(ranges: [Range], piece: Piece) -> List<Range> {
+  proved require if proving > 0 { are_dense(ranges) and piece.has_cutting(ranges) }
   claim if proving > 0 {
-    result.size == count + 1 and are_windows(ranges, from, to, count, result)
+    result.size == piece.count + 1 and are_windows(ranges, piece, result)
   }
 
-  var windows: List<Range> = [Range { start: to, end: to + 1 }]
-  windows.reserve_exact(count)
-  proof if proving > 0 { windows_start(ranges, from, to, count, windows) }
-  for left in 0..count {
+  var windows: List<Range> = [Range { start: piece.to, end: piece.to + 1 }]
+  windows.reserve_exact(piece.count)
+  proof if proving > 0 { windows_start(ranges, piece, windows) }
+  for left in 0..piece.count {
     // Each window has the starts of the one before, and a cutting passes through it.
     invariant if proving > 0 {
-      windows.size == left + 1 and are_windows(ranges, from, to, count, windows)
+      windows.size == left + 1 and are_windows(ranges, piece, windows)
     }
 
     // Each stretch before this one needs an item.
-    (ends, done) = (windows[left], count - left - 1)
-    proof if proving > 0 { read_window(ranges, from, to, count, windows, left) }
+    (ends, done) = (windows[left], piece.count - left - 1)
+    proof if proving > 0 { read_window(ranges, piece, windows, left) }
     starts = Range {
-      start: max(ranges[ends.start - 1].start, from + done),
+      start: max(ranges[ends.start - 1].start, piece.from + done),
       end: ranges[ends.end - 2].end,
     }
 
-    proof if proving > 0 { windows_go_on(ranges, from, to, count, windows, starts) }
+    proof if proving > 0 { windows_go_on(ranges, piece, windows, starts) }
     windows.push(starts)
   }
 
   windows
 }
-
-// The items in from..to, which are to make `count` stretches.
-data Piece { from: Size, to: Size, count: Size where it > 0 }
 
 // Cuts the whole piece, which must have a cutting. It keeps its own stack, since an importer's
 // proof can't follow its cost function into a recursion.
@@ -110,9 +113,9 @@ fn cut_exactly<proving, E>(
     spec was_found = found
     spec was_waiting = waiting
 
-    invariant if proving > 0 { step + waiting.sum(piece => 2 * piece.count - 1) == steps }
+    invariant if proving > 0 { step + waiting.sum(it => 2 * it.count - 1) == steps }
     invariant if proving > 0 {
-      every piece in waiting { piece.has_cutting(ranges) }
+      every later in waiting { later.has_cutting(ranges) }
     }
 
     invariant if proving > 0 { will_answer(ranges, whole, was_found, was_waiting, cost) }
@@ -120,18 +123,19 @@ fn cut_exactly<proving, E>(
       smawk.evaluate.calls.size + budget_of(waiting) <= whole.budget()
     }
 
-    Piece { from, to, count } = waiting.remove(waiting.size - 1)
+    piece = waiting.remove(waiting.size - 1)
     proof if proving > 0 { budget_covers_last(ranges, was_waiting) }
-    if count == 1 {
-      only = Stretch { start: from, end: to, cost: evaluate<proving>(ranges, from, to, cost) }
+    if piece.count == 1 {
+      (start, end) = (piece.from, piece.to)
+      only = Stretch { start, end, cost: evaluate<proving>(ranges, start, end, cost) }
       found.push(only)
       proof if proving > 0 {
         piece_is_cut(ranges, whole, was_found, was_waiting, only, cost)
       }
     } else {
-      middle = find_middle<proving>(ranges, from, to, count, cost)
-      left = Piece { from, to: middle, count: count / 2 }
-      right = Piece { from: middle, to, count: count - left.count }
+      middle = find_middle<proving>(ranges, piece, cost)
+      left = Piece { from: piece.from, to: middle, count: piece.left_count() }
+      right = Piece { from: middle, to: piece.to, count: piece.count - left.count }
       waiting.push(right)
       waiting.push(left)
       proof if proving > 0 {
@@ -143,48 +147,42 @@ fn cut_exactly<proving, E>(
   found
 }
 
-// Returns where the cheapest cutting's first count / 2 stretches end.
+// Returns where the first `left_count` stretches of the piece's cheapest cutting end.
 fn find_middle<proving, E>(
   ranges: [Range],
-  from: Size,
-  to: Size,
-  count: Size,
+  piece: Piece,
   cost: fn(Int, Size) -> Int? fails E,
 ) -> Size fails E {
-  spec half = count / 2
-
   proved require if proving > 0 {
-    are_dense(ranges) and count > 1 and reaches(ranges, from, to, count)
+    are_dense(ranges) and piece.count > 1 and piece.has_cutting(ranges)
   }
 
-  claim if proving > 0 { smawk.evaluate.calls.size <= 10 * (count - 1) * (to - from) }
-  claim if proving > 0 and succeeds {
-    reaches(ranges, from, result, half) and reaches(ranges, result, to, count - half)
+  claim if proving > 0 {
+    smawk.evaluate.calls.size <= 10 * (piece.count - 1) * (piece.to - piece.from)
   }
 
-  claim if proving > 0 and succeeds { is_middle(ranges, from, result, to, count, cost) }
+  claim if proving > 0 and succeeds { piece.can_halve(ranges, result) }
+  claim if proving > 0 and succeeds { is_middle(ranges, piece, result, cost) }
 
-  windows = find_windows<proving>(ranges, from, to, count)
+  windows = find_windows<proving>(ranges, piece)
 
   // Each start has its best arrival, and the middle cut that's on the way there.
-  var starts = Range { start: from, end: from + 1 }
-  var arrivals: List<Arrival> = [departure], middles: List<Size> = [from]
-  proof if proving > 0 {
-    pass_starts(Pass { ranges, from, to, count, windows, done: 0, starts, arrivals, middles }, cost)
-  }
-
-  for done in 0..count {
-    spec now = Pass { ranges, from, to, count, windows, done, starts, arrivals, middles }
+  var starts = Range { start: piece.from, end: piece.from + 1 }
+  var arrivals: List<Arrival> = [departure], middles: List<Size> = [piece.from]
+  spec first = Pass { ranges, piece, windows, done: 0, starts, arrivals, middles }
+  proof if proving > 0 { pass_starts(first, cost) }
+  for done in 0..piece.count {
+    spec now = Pass { ..first, done, starts, arrivals, middles }
 
     invariant if proving > 0 { now.is_sound(cost) }
     invariant if proving > 0 { smawk.evaluate.calls.size <= now.budget() }
 
-    left = count - done - 1
-    proof if proving > 0 { read_window(ranges, from, to, count, windows, left) }
+    left = piece.count - done - 1
+    proof if proving > 0 { read_window(ranges, piece, windows, left) }
     ends = next_ends<proving>(ranges, starts, windows[left])
     proof if proving > 0 { step_starts(now, ends, cost) }
     arrivals = best_starts<proving>(ranges, ends, starts, arrivals, cost)
-    middles = if done < count / 2 {
+    middles = if done < piece.left_count() {
       List.filled_by(arrivals.size, row => Size(ends.start + row))
     } else {
       arrivals.map(arrival => middles[arrival.partner - starts.start])
@@ -192,15 +190,12 @@ fn find_middle<proving, E>(
 
     starts = ends
     proof if proving > 0 {
-      step_ends(now, Pass { ..now, done: done + 1, starts, arrivals, middles }, cost)
+      step_ends(now, Pass { ..first, done: done + 1, starts, arrivals, middles }, cost)
     }
   }
 
   proof if proving > 0 {
-    pass_ends(
-      Pass { ranges, from, to, count, windows, done: count, starts, arrivals, middles },
-      cost,
-    )
+    pass_ends(Pass { ..first, done: piece.count, starts, arrivals, middles }, cost)
   }
 
   middles[0]

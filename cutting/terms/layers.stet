@@ -55,9 +55,10 @@ spec fn is_window(
     and any end in window.start..window.end { reaches(ranges, from, end, done) }
 }
 
-spec fn are_windows(ranges: [Range], from: Int, to: Int, count: Int, windows: [Range]) -> Bool {
+spec fn are_windows(ranges: [Range], piece: Piece, windows: [Range]) -> Bool {
   opaque
 
+  Piece { from, to, count } = piece
   0 < windows.size <= count + 1
     and windows[0].start == to
     and (every left, window in windows { is_window(ranges, from, to, count - left, left, window) })
