@@ -82,6 +82,8 @@ internal fn cut<proving, E>(size: Int, count: Int?, cost: fn(Int, Size) -> Int? 
     }
   }
 
+  // These come before the ranges are made, so that a size or a count that's refused, or can't be
+  // met, takes no memory.
   check_numbers(size, count)
   if not has_room(size, count) {
     proof if proving > 0 and size <= Size.largest() {
@@ -92,7 +94,7 @@ internal fn cut<proving, E>(size: Int, count: Int?, cost: fn(Int, Size) -> Int? 
   }
 
   ranges = List.filled_by(size, item => Range { start: 0, end: item + 1 })
-  cut_within<proving>(size, ranges, count, cost)
+  cut_checked<proving>(ranges, count, cost)
 }
 
 internal fn cut_within<proving, E>(
@@ -119,6 +121,17 @@ internal fn cut_within<proving, E>(
     proof if proving > 0 { count_needs_room(ranges, count else 0) }
     return none
   }
+
+  cut_checked<proving>(ranges, count, cost)
+}
+
+// Cuts a list whose ranges and count have passed their checks.
+inline fn cut_checked<proving, E>(
+  ranges: [Range],
+  count: Int?,
+  cost: fn(Int, Size) -> Int? fails E,
+) -> Cutting? fails BadCutting | E {
+  proved require if proving > 0 { cutting.are_starts(ranges) and has_room(ranges.size, count) }
 
   found = cutting.search<proving>(ranges, count.map(exact => Size(exact)), cost)
   proof if proving > 0 { outcomes_agree(ranges, count, found, cost) }
