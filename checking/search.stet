@@ -237,6 +237,6 @@ inline fn price<proving, Cost: Ordered + Addable, E>(
   cost: fn(Int, Size) -> Cost? fails E,
 ) -> Cost fails NotFinite | E {
   amount = smawk.evaluate<proving, Cost>(item, partner, cost)
-  if amount - amount != 0 { fail NotFinite { item, partner } }  // It's NaN unless amount is finite.
+  if not is_finite(amount) { fail NotFinite { item, partner } }
   amount
 }
