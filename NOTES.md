@@ -36,8 +36,6 @@ Here there are n items and m partners, and m has d binary digits.
 ## Other rules
 - On costs that break the condition, a search's answers or a cutting may change from one version to
   the next.
-- A search needs one range for each item, with 0 <= start <= end <= the number of partners. A
-  range that reaches past the list is refused, and not trimmed.
 - With no items, a search returns an empty list, even if there are no partners.
 - If the cost function fails on several pairs, a search or a check passes on the failure that the
   plain version meets first. One that can't fail may be given the pairs in another order.
@@ -48,9 +46,8 @@ Here there are n items and m partners, and m has d binary digits.
   neighboring partners.
 - A cutting's refusals come in this order: a negative number of items, a negative count, the number
   of ranges, their bounds, and their direction. All come before the none for a count above n.
-- A cutting's empty ranges have to be in bounds too. If a range moves backward, the item at fault is
-  the later of the two.
-- A stretch may be priced more than once, and in any order. The first failure is passed on.
+- If a cutting's range moves backward, the item at fault is the later of the two.
+- A stretch may be priced more than once, and in any order.
 - A replan's refusals come in this order: a negative margin, the number of current partners, their
   positions, and then the search's own. So with no partners, any current partner is refused as such.
 - A replan prices current partners after its search, in the items' order, and passes on the first

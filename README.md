@@ -1,247 +1,266 @@
 # Best partners in order
 
-A Stet package that finds every item's cheapest partner in a second ordered list, by the SMAWK
-method. Matching a million sites to a million depots takes about 7 million cost evaluations, where
-pricing every pair would take a trillion. It can [keep today's partners](#keeping-todays-partners)
-unless moving is worth it, and also [cuts one list](#cutting-a-list) into its cheapest stretches.
+This Stet package finds every item's cheapest partner in a second ordered list, without pricing
+every pair. Matching a million sites to a million depots along a road takes about 7 million
+evaluations of your cost function, where a full scan would take a trillion. The same method, which
+is called SMAWK, also does a few related jobs.
 
-Add it with `stet add PATH_TO_THIS_FOLDER local/best_partners`.
+| If you want to | Call |
+|-|-|
+| Give each item its cheapest partner | `cheapest(items, partners, cost)` |
+| Do that with costs that can only be compared, such as tuples | `cheapest_unexamined(items, partners, cost)` |
+| Keep today's partners unless moving is worth it | `replan(items, partners, current, margin, cost)` |
+| Cut one list into its cheapest stretches, such as loads or lines | `cheapest_cutting(size, cost)` |
+| Split each amount between two cost curves | `combine(convex, other)` |
+| Check on a small input that your costs suit the method | `find_violation(items, partners, cost)` |
+
+To allow only some pairs, call `cheapest_within`, `replan_within`, `cheapest_cutting_within` or
+`find_violation_within`. They take a range for each item, after the lists or the size.
+
+## Getting started
+Make a project, and add the package to it:
+
+```sh
+stet new roads tool empty
+cd roads
+stet add PATH_TO_THIS_FOLDER local/best_partners
+```
+
+Put this in src/main.stet:
 
 ```stet
-import local/best_partners { Range, cheapest, cheapest_within, combine, find_violation }
+import local/best_partners { cheapest, find_violation }
 
 fn distance(site: Int, depot: Int) -> Int { (site - depot).abs() }
 
-test "sites and depots along a road" {
+fn main() {
+  // Both lists are in order along the road.
   sites = [2, 10, 31]
   depots = [0, 20, 40]
 
-  // Try your cost function on a small input first.
-  expect find_violation(sites, depots, distance) is none
+  // This prices every pair, so use it only to try your cost function on a small input.
+  if find_violation(sites, depots, distance) is not none { panic("the costs don't suit a search") }
 
   // A partner is a position in depots. The site at 10 has a tie, and gets the earlier depot.
-  nearest = cheapest(sites, depots, distance)
-  expect nearest.map(found => (found.partner, found.cost)) == [(0, 2), (0, 10), (2, 9)]
-
-  // Each site has its own range, which stops just before its end. The last one here is empty.
-  ranges = [Range { start: 0, end: 2 }, Range { start: 1, end: 3 }, Range { start: 3, end: 3 }]
-  allowed = cheapest_within(sites, depots, ranges, distance)
-  expect allowed.map(found => found?.partner) == [some(0), some(1), none]
-}
-
-test "crates by van or by rail" {
-  by_van = [0, 2, 5, 10]  // What 0, 1, 2 and 3 crates cost. It's convex: its steps never shrink.
-  by_rail = [0, 7, 8]
-  splits = combine(by_van, by_rail)
-  expect splits.map(split => split.cost) == [0, 2, 5, 10, 13, 18]
-  expect (splits[4].convex_share, splits[4].other_share) == (2, 2)
+  for at, found in cheapest(sites, depots, distance) {
+    Console.print("Site {sites[at]} uses depot {depots[found.partner]}, {found.cost} km away.")
+  }
 }
 ```
 
-demo/main.stet is a whole program to start from. Build it with `stet build demo/main.stet -o tmp/demo`.
+Then `stet run src/main.stet` prints:
 
-## The uncrossing condition
-For an item `a` before an item `b`, and a partner `x` before a partner `y`:
+```text
+Site 2 uses depot 0, 2 km away.
+Site 10 uses depot 0, 10 km away.
+Site 31 uses depot 40, 9 km away.
+```
+
+demo/main.stet is a longer program, which also uses ranges and curves.
+
+## What to watch for
+The method needs your costs to meet the *uncrossing condition*. For an item `a` before an item `b`,
+and a partner `x` before a partner `y`, that is:
 
     cost(a, x) + cost(b, y) <= cost(a, y) + cost(b, x)
 
-It holds for distances and squared distances between two sorted lists of points on a line. It still
-does with a fixed fee for each item or partner, so long as the sums aren't rounded. **The searches
-don't check it,** since that takes pricing every pair. Without it you get real pairings at their
-true costs, but maybe not the cheapest.
+It holds for distances and squared distances between two sorted lists of points on a line, even with
+a fixed fee for each item or partner, so long as the sums aren't rounded. **Searches, replans and
+cuttings don't check it.** Without it you get allowed answers at their true costs, but maybe not the
+cheapest, and there's no warning.
 
-- **To forbid pairs, use ranges.** One huge cost for all of them usually breaks the condition, and a
-  search then misses cheaper partners without warning.
-- If a pair that's priced has an infinite or NaN cost, the call fails with `NotFinite`, and names
-  the pair. But a search skips most pairs, and **one that's never priced is never seen.** So a
-  search that succeeds doesn't show that all your costs are finite.
-- **With float costs, rounding is relative to the largest cost, and the error can fall on other
-  items.** An F32 near a billion moves in steps of 64, so a fee that large on one site can give its
-  neighbor a depot at 18 km where there's one at 2 km. An F64 does the same near 1e18. The check
-  reports that as a violation. Whole units, such as meters or cents, avoid it.
-- **An item's own fee changes no choice,** since it pays that with every partner. It's best left out
-  of the cost function, and added to the answer afterward.
+- **Keep both lists in order.** A new item or partner goes in its place along the line, not at the
+  end of its list. Otherwise an item can get a far partner.
+- **Don't forbid pairs by a huge cost.** That usually breaks the condition, and hides cheaper
+  partners. Use ranges.
+- **Float rounding is relative to the largest cost, and the error can fall on other items.** An F32
+  near a billion moves in steps of 64, so a fee that large on one site can give its neighbor a depot
+  at 18 km where there's one at 2 km. An F64 does the same near 1e18. The check reports that as a
+  violation. Whole units, such as meters or cents, avoid it. An item's own fee changes no choice, so
+  leave it out of the cost function, and add it to the answer afterward.
+- **An infinite or NaN cost is only seen if its pair is priced.** The call then fails with
+  `NotFinite`, but a search skips most pairs, so success doesn't show that all your costs are
+  finite. `cheapest_unexamined` never looks, and there such a cost can hide a cheaper partner.
+- **A cutting into an exact number of stretches can take minutes,** if the count is large and leaves
+  the cuts much freedom, even with narrow ranges. If any number will do, leave the count out. See
+  [Speed](#speed).
 
-## Calls
-For n items and m partners, where m has d binary digits:
+## Using the calls
+If your cost function fails, a call stops and passes that on. The package's own failures are
+`NoPartners`, `BadRanges`, `NotFinite`, `BadReplan`, `BadCutting` and `BadCurves`.
 
-| Call | Returns | Cost evaluations |
-|-|-|-|
-| `cheapest(items, partners, cost)` | Each item's cheapest `partner`, and its `cost` | At most 7n + 3m |
-| `cheapest_unexamined(items, partners, cost)` | The same, for costs that can't be subtracted, such as tuples | The same |
-| `cheapest_within(items, partners, ranges, cost)` | The same within each item's range, or none if that's empty | The same while neither end moves backward. Otherwise at most 15 (n + m) d |
-| `combine(convex, other)` | The cheapest split of each amount between two curves of Ints | In proportion to the curves' lengths |
-| `find_violation(items, partners, cost)` | None, or two `uncrossed` pairings that cost more than their two `crossed` ones | At most nm |
-| `find_violation_within(items, partners, ranges, cost)` | The same, among the allowed pairs | At most one for each allowed pair |
-
-Each time that either end of the range moves backward, `cheapest_within` starts a new search. If
-those searches could break its limit, as when each site has its own wide radius, it cuts the
-partners into sections instead, and searches each once for all the items that need it. Forbidden
-pairs never add to a call's time, beyond one pass over the partners.
-
+### Searching and checking
 Items and partners can be of any type, and costs can be integers, floats, Decimals or Durations.
-`cheapest_unexamined` takes tuples of those, or any other plain value that has an order. **It
-doesn't examine its costs,** so an infinity or a NaN in one can hide a cheaper partner without
-warning. If your cost function fails, the call stops and passes that on. The package's own failures
-are `NoPartners`, `BadRanges`, `BadCurves`, `NotFinite`, `BadReplan` and `BadCutting`.
+`cheapest_unexamined` takes any plain value that has an order. A search gives each item a `partner`
+and its `cost`, and a tie goes to the earliest partner.
 
-## Speed
-bench/road.stet times the calls on a road with random sites and depots, where a cost is the squared
-distance plus a fee. These are the best times of a call on a shared machine with four cores.
+A range holds the positions from `start` up to, but not including, `end`, so
+`Range { start: 1, end: 3 }` allows partners 1 and 2. Each item needs one, with
+`0 <= start <= end <= partners.size`. Ranges may move backward, and an item whose range is empty
+gets none. Only the allowed pairs have to meet the condition.
 
-| Call | Input | Time |
-|-|-|-|
-| `cheapest` | 2 million sites and 2 million depots, with Int or float costs | 50 ms |
-| `cheapest` | 2 million of one and 2,000 of the other | 5 to 7 ms |
-| `cheapest_within` | 2 million of each, and a sliding range of 10,000 | 60 ms |
-| `cheapest_within` | 2 million of each, and each site has its own radius, of 2,500 to 7,500 | 870 ms |
-| `replan` | 2 million of each, and every site has a current depot | 60 ms |
-| `combine` | Two curves of 2 million points | 20 ms |
-| `find_violation` | 2,000 sites and 2,000 depots | 8 ms |
+A check returns none if the condition holds. Otherwise it returns two `uncrossed` pairings that cost
+more than their two `crossed` ones.
 
-`combine` uses every core on long curves. The other calls run your cost function on the calling
-thread, and the searches are quickest with one that can't fail.
-
-## Keeping today's partners
-When fees change a little, a fresh search moves many items for a tiny saving. `replan` leaves each
-item with its current partner, unless its cheapest one saves more than a margin. The margin and the
-costs are Ints, and costs may be negative.
+### Replanning
+A replan leaves each item with its current partner, unless its cheapest one saves more than the
+margin. The margin and the costs are Ints, and costs may be negative.
 
 ```stet
-import local/best_partners { replan }
+// These are positions in the depots. The site at 24 is new, so it has none.
+current: List<Int?> = [1, 1, none, 1]
 
-fn distance(site: Int, depot: Int) -> Int { (site - depot).abs() }
-
-test "sites move only to save more than 2 km" {
-  sites = [2, 10, 24, 31]
-  depots = [0, 20, 40]
-
-  // These are positions in depots. The site at 24 is new, and goes in its place along the road.
-  current: List<Int?> = [1, 1, none, 1]
-
-  // The first site saves 16, and moves. The second would save nothing, and the last just 2.
-  plan = replan(sites, depots, current, 2, distance)
-  expect plan.map(found => (found.partner, found.cost)) == [(0, 2), (1, 10), (1, 4), (1, 11)]
-
-  // Next time, start from this plan.
-  next: List<Int?> = plan.map(found => found.partner)
-  expect replan(sites, depots, next, 2, distance) == plan
-}
+// The first site saves 16, and moves. The second would save nothing, and the last just 2.
+plan = replan([2, 10, 24, 31], [0, 20, 40], current, 2, distance)
+expect plan.map(found => found.partner) == [0, 1, 1, 1]
 ```
 
-| Call | Cost evaluations |
-|-|-|
-| `replan(items, partners, current, margin, cost)` | At most n more than `cheapest` makes |
-| `replan_within(items, partners, ranges, current, margin, cost)` | At most n more than `cheapest_within` makes |
+- When the lists change, adjust `current` and any ranges to match. For a new item, insert none at
+  its position. For a new partner at position p, add 1 to every entry that's p or more.
+- An item that moves, or is new, gets what a search would give it. A saving that's too large for an
+  Int still counts.
+- An item can't keep a partner outside its range, whatever the margin.
+- The call fails before anything is priced if the margin is negative, if `current` doesn't have one
+  entry for each item, or if an entry isn't a position in `partners`.
 
-- **A new item or partner goes in its place along the line, not at the end of its list.** A list
-  that's out of order breaks the condition, and an item can then get a far partner without warning.
-  Adjust `current` to match: for a new item, insert none at the same position, and for a new partner
-  at position p, add 1 to every entry that's p or more. Any ranges have to match the new lists too.
-- Saving exactly the margin isn't enough, so with a margin of 0 an item stays put on a tie. A saving
-  that's too large for an Int still counts.
-- An item that moves, or is new, gets what the search alone would give it.
-- **An item can't keep a partner outside its range,** whatever the margin. It moves, or gets none if
-  its range is empty, and the forbidden pair isn't priced.
-- The call fails with `BadReplan`, before anything is priced, if the margin is negative, if
-  `current` doesn't have one entry for each item, or if an entry isn't a position in `partners`.
-  That last failure names the first item at fault. The search's own failures apply too.
-
-## Cutting a list
-Placing depots along a road, batching orders and breaking lines all cut one list into stretches.
+### Cutting
 Give the number of items, and a function that prices the stretch from `start` up to, but not
-including, `end`. Costs are Ints, and may be negative.
+including, `end`. Costs are Ints, and may be negative. Add `count` for an exact number of stretches.
 
 ```stet
-import local/best_partners { Range, cheapest_cutting_within, find_violation_within }
-
-const letters = [3, 2, 2, 5]
-
-// A line holds 6, and costs the square of the room that its words and spaces leave.
-fn line_cost(start: Int, end: Int) -> Int {
-  room = 6 - (letters[start..end].sum() + end - start - 1)
-  room * room
-}
-
-test "four words in lines" {
-  // ranges[i] has the words that may start a line whose last word is i.
-  ranges = [(0, 1), (0, 2), (1, 3), (3, 4)].map(((start, end)) => Range { start, end })
-
-  // Try your costs on a small input first. The check's item is a stretch's last item, and its
-  // partner is the start.
-  words = [0, 1, 2, 3]
-  expect find_violation_within(words, words, ranges, (last, start) => line_cost(start, last + 1))
-    is none
-
-  cutting = cheapest_cutting_within(4, ranges, line_cost) else panic("the words fit")
-  expect cutting.stretches.map(line => (line.start, line.end, line.cost))
-    == [(0, 1, 9), (1, 3, 1), (3, 4, 1)]
-  expect cutting.total == 11
-
-  // They don't fit in exactly two lines.
-  expect cheapest_cutting_within(4, ranges, line_cost, count: 2) is none
-}
+// A load costs its size squared, plus 2.
+cutting = cheapest_cutting(5, (start, end) => (end - start).pow(2) + 2, count: 4)
+  else panic("five orders can make four loads")
+expect cutting.stretches.map(load => (load.start, load.end)) == [(0, 1), (1, 2), (2, 3), (3, 5)]
+expect cutting.total == 15
 ```
 
-| Call | Cost evaluations, for n items |
-|-|-|
-| `cheapest_cutting(n, cost)` | At most 50n |
-| `cheapest_cutting_within(n, ranges, cost)` | The same |
-| Either, with `count: k` for exactly k stretches | At most 20kn |
-
-- **The condition isn't checked.** For a < b < c < d, wherever all four stretches are allowed, it's
-  `cost(a, c) + cost(b, d) <= cost(a, d) + cost(b, c)`. Without it you get an allowed cutting at its
-  true costs, but maybe not the cheapest.
-- The example shows how to check it. If you have no ranges, give the check one from 0 to i + 1 for
-  each item i, since `find_violation` would price empty and reversed stretches.
 - Of cuttings that tie, you get the one whose last stretch starts earliest, then likewise for the
   stretch before it, and so on.
-- If no cutting fits your ranges and count, you get none, and nothing is priced. An empty range
-  means that no stretch may end with that item.
-- Each item i needs a range with 0 <= start <= end <= i + 1, and neither end may move backward among
-  those that aren't empty. Other ranges fail with `BadCutting` before anything is priced. So does a
-  negative number of items, or a negative count.
-- The call also fails with `BadCutting` if the cutting's own total doesn't fit in an Int. If your
-  function fails, it stops and passes that on.
+- With ranges, a stretch whose last item is i has to start in `ranges[i]`, so an empty range means
+  that none may end there. Each range needs `0 <= start <= end <= i + 1`, and neither end may move
+  backward among those that aren't empty.
+- If no cutting fits your ranges and count, you get none. The call fails before anything is priced
+  if the ranges break their rules, or if the size or the count is negative. It also fails if the
+  cutting's total doesn't fit in an Int.
+- Here the condition is `cost(a, c) + cost(b, d) <= cost(a, d) + cost(b, c)` for a < b < c < d,
+  wherever all four stretches are allowed. To check it, give `find_violation_within` the items'
+  positions as both lists, your ranges, and `(last, start) => cost(start, last + 1)`. If you have no
+  ranges, give each item i one from 0 to i + 1, since `find_violation` would price empty and
+  reversed stretches.
 
-### Which counts are quick
-**A count is quick if each cut has only a few places where it could fall,** as with a fleet that's
-nearly full. Any count near the fewest or the most stretches that your ranges allow is quick, and so
-is a small one. **A large count that leaves the cuts much freedom can take minutes,** even with
-narrow ranges. So if any number of stretches will do, leave it out. Memory stays in proportion to
-the list, whatever the count.
+### Combining
+Each curve is a list of Ints, which are the costs of 0, 1, 2 and more units. The first has to be
+convex, which means that its steps never shrink. You get the cheapest split of each amount, and of
+those that tie, the one that takes least from the other curve.
 
-bench/trucks.stet loads 200,000 orders onto trucks that hold four. The times here and below are the
-best on a shared machine with four cores, of which a call uses one.
+```stet
+splits = combine([0, 2, 5, 10], [0, 7, 8])
+expect splits.map(split => split.cost) == [0, 2, 5, 10, 13, 18]
+expect (splits[4].convex_share, splits[4].other_share) == (2, 2)
+```
 
-| Count | Places for a cut | Time | Peak memory |
-|-|-|-|-|
-| 50,000 | 1 | 0.1 s | 10 MB |
-| 50,010 | Up to 41 | 0.3 s | 10 MB |
-| 50,100 | Up to 401 | 1.4 s | 10 MB |
-| 51,000 | Up to 4,001 | 10 s | 10 MB |
-| 100,000 | Up to 100,001 | 8 minutes | 22 MB |
-| 199,990 | Up to 11 | 0.4 s | 19 MB |
+## Speed
+These are the most times that a call evaluates your cost function, for n items and m partners, where
+m has d binary digits.
 
-bench/cutting.stet cuts a million items with no ranges, where a stretch costs its length squared,
-plus a fee. There the cuts are free, so the time grows with the count.
+| Call | Evaluations |
+|-|-|
+| A search with no ranges, or with ranges whose ends never move backward | 7n + 3m |
+| A search with any ranges | 15 (n + m) d |
+| A replan | n more than its search |
+| A cutting | 50n, or 20kn with a count of k |
+| A check | One for each allowed pair |
 
-| Count | Stretches | Time | Peak memory |
-|-|-|-|-|
-| None | 1,000 | 70 ms | 62 MB |
-| None | A million | 100 ms | 96 MB |
-| 10 | 10 | 0.5 s | 110 MB |
-| 100 | 100 | 8 s | 110 MB |
-| 1,000 | 1,000 | 2 minutes | 110 MB |
+Forbidden pairs add no time, beyond one pass over the partners. `combine` takes time in proportion
+to its curves, and uses every core on long ones. The other calls run your cost function on the
+calling thread, and the searches are quickest with one that can't fail.
+
+A count is quick if it's small, or if each cut has only a few places where it could fall. So any
+count near the fewest or the most stretches that your ranges allow is quick. Memory stays in
+proportion to the list, whatever the count, and no cutting below takes more than 110 MB.
+
+These are the best times on a shared machine with four cores.
+
+| Job | Time |
+|-|-|
+| Match or replan 2 million sites and 2 million depots, with no ranges or a sliding one | 50 to 60 ms |
+| Match them when each site has its own radius, of 2,500 to 7,500 depots | 870 ms |
+| Check 2,000 sites and 2,000 depots | 8 ms |
+| Combine two curves of 2 million points | 20 ms |
+| Cut a million items, with no ranges and no count | 70 to 100 ms |
+| Cut them with a count of 10, 100 or 1,000 | 0.5 s, 8 s or 2 minutes |
+| Cut 200,000 orders into 50,000, 50,010 or 199,990 loads of at most four | 0.1 to 0.4 s |
+| Cut them into 50,100, 51,000 or 100,000 such loads | 1.4 s, 10 s or 8 minutes |
+
+## What's proved
+The module `with_proofs` has all ten calls, with their proofs switched on. The rules below are
+proved of those, for lists of any length and any table of Int costs. The usual calls run the same
+source with the proofs switched off, so **on them most of the rules are only tested.**
+
+- **A search or a replan** gives each item an allowed partner at its true cost, whatever the costs,
+  and gives none exactly when its range is empty.
+- **A search** gives each item what a full scan of its range would, when the condition holds. It
+  fails exactly when its ranges don't fit the lists or, without ranges, when there are items and no
+  partners.
+- **A replan** lets no item pay more than the margin above its cheapest allowed partner, when the
+  condition holds. An item then keeps its current partner if that's allowed and within the margin,
+  and otherwise gets a scan's. The call fails exactly when the search would, or when the margin or
+  `current` is refused. Such a refusal prices nothing, and any item that it names is the first at
+  fault.
+- **A check** passes exactly when the allowed pairs meet the condition. Otherwise its four pairings
+  are allowed, have their true costs, and break the condition. It fails exactly when its ranges
+  don't fit the lists.
+- **A cutting** that succeeds gives an answer exactly when one is allowed, and prices nothing if it
+  gives none. The answer covers every item once, keeps to the ranges and the count, and shows its
+  true costs and their total. When the condition holds, it's the cheapest, with ties broken as
+  above. The call is refused exactly when the size, the count or the ranges break their rules. Its
+  only other failure is for an allowed cutting whose total doesn't fit, which under the condition is
+  the cheapest one.
+- **`combine`** gives the cheapest split of every amount, with ties broken as above. It fails
+  exactly when the first curve isn't convex, or a least cost doesn't fit in an Int.
+- **No forbidden pair is priced,** and no empty or forbidden stretch. Searches and cuttings keep to
+  their limits on evaluations, whatever the costs, and a replan to n more than its search's limit.
+  This is proved of the package's requests for a price. It's only tested that each request becomes
+  one call of your function, for the right pair, and that nothing else calls it.
+- **No index is out of range, and no sum or saving overflows,** in any call but `combine`. That
+  proof leaves out pricing a pair outside the lists, but others show that none is asked for. The
+  rules on answers are about calls that end without a panic.
+
+Of the usual calls, just three things are proved:
+
+- A search, a replan or `combine` returns the right number of answers.
+- A search or a replan fails, and a cutting is refused, exactly when the rules above say so.
+- The two checks give the same results as those in `with_proofs`.
+
+No rule depends on a check at run time. `stet add` reports 94 unproved guards and 3 panics, since it
+counts without these proofs. For Int costs, they rule out all but a few in `combine`.
+
+## What's only tested
+Tests compare the calls with slow, plain versions, and run them on lists of a million. They are the
+only check of these things:
+
+- The usual calls give the same answers as those in `with_proofs`, and price the same pairs in the
+  same order.
+- The calls work with costs that aren't Ints, and with cost functions that fail or have effects.
+- A search refuses an infinite or NaN cost, and names its pair.
+- A refusal gives the right reason and names the right item, point or amount, beyond what's proved
+  above. A cutting that's refused prices nothing first.
+- A check prices each pair at most once, and names the expected violation if there are several.
+- A replan's search is the same as the search alone, even on costs that break the condition.
+- Most of `combine` can't panic.
+- Forbidden pairs add no time, and a count that leaves its cuts few places is quick. Nothing about
+  time or memory is proved.
+- A program that has claims of its own can be proved and released, as the next section says.
 
 ## Your own claims
-A program that has claims of its own is proved and released in seconds, with any cost function. Its
-claims can rely on how many answers a search, a replan or `combine` returns, and on a call's failing
-if there are no partners or the ranges don't fit. To claim something of a variable that your cost
-function edits, such as a count of its calls, begin that function with an `invariant`.
+With the usual calls, a program that has claims is proved and released in seconds, whatever its cost
+function. Its claims can rely on how many answers a search, a replan or `combine` returns, and on a
+call's failing if there are no partners or the ranges don't fit. To claim something of a variable
+that your cost function edits, such as a count of its calls, begin that function with an
+`invariant`.
 
-To rely on which partners, stretches or costs come back, make the call through `with_proofs`, which
-has all ten:
+To rely on which partners, stretches or costs come back, make the call through `with_proofs`:
 
 ```stet
 import local/best_partners { Match }
@@ -264,119 +283,11 @@ fn nearest(sites: [Km], depots: [Km]) -> List<Match<Int>> {
 
 Your program then proves the search again, for your cost function. That takes about 10 seconds here,
 or 35 for a cutting, and may take minutes. The function mustn't be able to panic, so bound its types
-as above: with plain Ints, which may overflow, the proof gives up. A claim about costs also needs a
+as above, since the proof gives up on plain Ints that may overflow. A claim about costs also needs a
 function that edits no variable and uses no port.
 
-Two other claims need the search's own proof, and so fail with the usual calls: `never panics` on a
-caller of a search, a replan, a cutting or `combine`, and `terminates` on a caller of `combine`.
-Through `with_proofs`, the first has only been proved for `cheapest`, with `--thorough`, in about
-three minutes. `must terminate` and `must only panic explicitly` pass, but `must not panic` doesn't,
-even with the checks.
-
-## What's proved
-These rules are proved of the calls in `with_proofs`, for lists of any length and any table of Int
-costs. The usual calls run the same source with the proofs switched off, so **on them most of the
-rules are only tested.** See [where the proofs stop](#where-the-proofs-stop). To read the claims,
-start with with_proofs.stet, proved.stet and proved/.
-
-Of the searches, where what's said of `cheapest` goes for `cheapest_unexamined` too:
-
-- When the condition holds, each item gets the partner and cost that a full scan would give it, with
-  ties going to the earliest. With ranges, that's a scan of its range, and only the allowed pairs
-  have to meet the condition.
-- Whatever the costs, each item gets a partner in its range, at its true cost, and gets none exactly
-  when its range is empty. No forbidden pair is evaluated.
-- Whatever the costs, `cheapest` makes at most 7n + 3m evaluations. So does `cheapest_within`, if
-  neither end moves backward among the ranges that aren't empty. With any ranges, it makes at most
-  15 (n + m) d.
-- `cheapest` fails exactly when there are items and no partners, and `cheapest_within` exactly when
-  the ranges don't fit the lists. So Int costs never fail with `NotFinite`.
-
-Of both checks:
-
-- A check passes exactly when the allowed pairs meet the condition. Otherwise its four pairings are
-  allowed, have their true costs, and break the condition.
-- No forbidden pair is evaluated, and a call fails exactly when its ranges don't fit the lists.
-
-Of `combine`:
-
-- It returns the cheapest split of every amount, and of those that tie, the one that takes least
-  from `other`.
-- It fails exactly when the first curve isn't convex, or a least cost doesn't fit in an Int.
-
-Of both replans:
-
-- When the condition holds, no item pays more than the margin above its cheapest allowed partner. It
-  keeps its current partner if that's allowed and within the margin, and otherwise gets what a scan
-  would give it.
-- Whatever the costs, each item gets a partner in its range, at its true cost, and gets none exactly
-  when its range is empty. No forbidden pair is evaluated.
-- Whatever the costs, a call runs one search at most, and makes at most n evaluations besides. In
-  all, that's at most n more than the search's limits above.
-- A call fails exactly when the margin is negative, `current` doesn't fit the lists, or the search
-  would fail.
-- If the margin or `current` is refused, nothing is evaluated, and any item that the refusal names
-  is the first at fault.
-
-Of both cuttings, with or without a count:
-
-- Whatever the costs, a call that succeeds gives a cutting exactly when one is allowed. It covers
-  every item once, keeps to the ranges and the count, and shows its true costs and their total.
-- When the condition holds, no allowed cutting is cheaper. Of those that tie, it's the one whose
-  last stretch starts earliest, and so on back through the list.
-- Whatever the costs, a call makes at most 50n evaluations, or 20kn with a count. If there's no
-  cutting, it evaluates nothing. It never evaluates an empty or forbidden stretch.
-- A call is refused exactly when the number of items or the count is negative, or the ranges break
-  their rules. Its only other failure is for an allowed cutting whose total doesn't fit, and under
-  the condition that's the cheapest one.
-
-And in every call but `combine`, no index is out of range, and no sum or saving overflows.
-
-### Where the proofs stop
-- Only three things are proved of the usual calls, since importers would have to prove any more
-  again:
-  - how many answers a search, a replan or `combine` returns
-  - exactly when a search or a replan fails, or a cutting is refused
-  - that the two checks give the same results as those in `with_proofs`
-
-  For the rest, tests check that both kinds of call give the same answers, and price the same pairs
-  in the same order.
-- The rules on evaluations, both how many and which, are proved of the package's one helper that
-  asks for a price, `smawk.evaluate`. It's only tested that each request becomes one call of your
-  function, for the right pair or stretch, and that nothing else calls it.
-- The rules on answers are about calls that end without a panic. The proofs that nothing panics
-  leave out two things:
-  - a panic for pricing a pair outside the lists, though separate claims show that none is asked for
-  - most of `combine`, which is only tested for panics
-
-## What's only tested
-- Costs that aren't Ints, and cost functions that fail or have effects.
-- That a search refuses an infinite or NaN cost, and names its pair, in tests/not_finite.tests.
-- The number of evaluations of the check, and which violation it names if there are several.
-- Which refusal bad ranges get, and which item that names. Also which point or amount a failure of
-  `combine` names, if several are at fault.
-- Which refusal a cutting gets, which item that names, and that nothing is priced first.
-- Which refusal a replan gets.
-- That a replan's search is just the same as the search alone. So "at most n more evaluations than
-  the search alone makes" is only tested, though n more than the search's limit is proved.
-- That on costs that break the condition, an item that moves gets what the search alone would give.
-- That forbidden pairs add no time, in tests/narrow_ranges.tests. No claim is about time or memory,
-  so nothing proves that a search's or a cutting's time follows its evaluations, or that `combine`'s
-  is in proportion to its curves.
-- That a count is quick if each cut has few places to fall, in tests/tight_counts.tests. With at
-  most w places and a count of d binary digits, that test allows 10 (w + 1) n d evaluations. The
-  only limit that's proved is 20kn.
-- plain/ has a plain version of every call but the replans and the cuttings, with the same answers
-  proved of it, though for `cheapest_unexamined` only as `cheapest` calls it. Each real call gives
-  that version's answers even on costs that break the condition, and the searches make just as many
-  evaluations. That's tested in tests/plain.tests and convolution.tests.
-- The cuttings are compared with trying them all, and on longer lists with a scan of every start.
-  test/large_cutting.stet and tests/cutting_limits.tests cut lists of a million.
-- test/large.stet runs both searches and `combine` on lists of a million, and compares every answer
-  with the plain version's. For ranges that move backward, it compares them with `cheapest`'s. It
-  also runs both replans on a million items.
-- The scripts in test/ prove and release programs that have claims of their own, including claims
-  about a variable that the cost function edits.
-
-No rule depends on a check at run time. `stet add` reports 94 unproved guards and 3 panics, since it
-counts without the proofs above. For Int costs, those rule out all but a few in `combine`.
+Two other claims fail with the usual calls, because they need the search's own proof. One is `never
+panics` on a caller of a search, a replan, a cutting or `combine`, and the other is `terminates` on
+a caller of `combine`. Through `with_proofs`, the first has only been proved for `cheapest`, with
+`--thorough`, in about three minutes. `must terminate` and `must only panic explicitly` pass, but
+`must not panic` doesn't, even with the checks.
